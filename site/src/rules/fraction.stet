@@ -1,0 +1,57 @@
+// Exact fractions that are never negative. They're made of big numbers, since every uneven split
+// multiplies a denominator, and a long dilution would outgrow an Int.
+import big { Nat }
+
+pub type Fraction { pub readonly numerator: Nat, pub readonly denominator: Nat }
+  claim @denominator.value() > 0
+
+// Whether this is worth exactly `top` over `bottom`.
+pub spec fn Fraction.equals(self, top: Int, bottom: Int) -> Bool {
+  bottom > 0 and @numerator.value() * bottom == top * @denominator.value()
+}
+
+// The result is in its lowest terms, so `==` compares two fractions by their worth.
+pub fn Fraction.new(top: Nat, bottom: Nat) -> Fraction {
+  require not bottom.is_zero()
+  claim result.equals(top.value(), bottom.value())
+
+  factor = top.gcd(bottom)
+  Fraction { numerator: divide_exactly(top, factor), denominator: divide_exactly(bottom, factor) }
+}
+
+fn divide_exactly(number: Nat, factor: Nat) -> Nat {
+  claim factor.value() > 0 and result.value() * factor.value() == number.value()
+
+  division = number.div_rem(factor) else panic("a common factor is never zero")
+  if not division.remainder.is_zero() { panic("a common factor leaves no remainder") }
+  division.quotient
+}
+
+pub fn Fraction.whole(number: Size) -> Fraction {
+  claim result.equals(number, 1)
+
+  Fraction { numerator: Nat.from_u64(u64(number)), denominator: Nat.from_u64(1) }
+}
+
+pub fn Fraction.plus(self, other: Fraction) -> Fraction {
+  claim result.equals(
+    @numerator.value() * other.denominator.value() + other.numerator.value() * @denominator.value(),
+    @denominator.value() * other.denominator.value(),
+  )
+
+  top = @numerator.mul(other.denominator).add(other.numerator.mul(@denominator))
+  Fraction(top, @denominator.mul(other.denominator))
+}
+
+pub fn Fraction.is_zero(self) -> Bool { @numerator.is_zero() }
+
+// Gives "3/8", or just "3" for a whole number.
+pub fn Fraction.text(self) -> Text {
+  if @denominator.to_u64() == 1 { "{@numerator}" } else { "{@numerator}/{@denominator}" }
+}
+
+// The nearest float, which is only for drawing and for rounded percentages.
+pub fn Fraction.to_float(self) -> F64 {
+  @numerator.to_integer().divide_to_float(@denominator.to_integer())
+    else panic("no volume is too large for a float")
+}
