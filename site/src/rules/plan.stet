@@ -1,0 +1,56 @@
+// An experiment as the student wrote it. This is all that's saved, and the rest is worked out.
+import json { Json }
+import ./droplet { Droplet }
+import ./grid { Direction, Plate, Square }
+import ./ledger { Share, Volume }
+import ./mixture { Reagent, reagent_count }
+
+// Everything is worked out again after each edit, and this keeps that quick.
+pub const max_steps = 600
+
+pub data Dose { square: Square, reagent: Reagent, volume: Volume }
+
+// The child goes one square `toward` that side, and the parent goes one square the other way.
+pub data Split { child: Droplet, toward: Direction, share: Share }
+
+// A merge is a split played backward. The two droplets start in line with one square between them,
+// and both step onto it. The joiner's track ends there.
+pub type Action = dispense(Dose) | move(Direction) | wait | merge(joiner: Droplet) | split(Split)
+
+pub data Step { droplet: Droplet, action: Action }
+
+pub type ReagentNames = List<Text> where it.size == reagent_count
+
+// The tracks are interleaved in one list, in an order in which they could be carried out. So two
+// droplets can never be left waiting for each other.
+pub data Plan {
+  title: Text = "Untitled experiment",
+  notes: Text = "",
+  plate: Plate = Plate {},
+  reagent_names: ReagentNames = [
+    "Water", "Blue dye", "Yellow dye", "Red dye", "Green dye", "Violet dye",
+  ],
+  steps: List<Step>,
+  inserts_waits: Bool = false,
+}
+
+pub Plan is Json
+
+// The droplet that this step absorbs or creates, besides its own.
+pub fn Step.partner(self) -> Droplet? {
+  match @action {
+    :merge(joiner) => joiner
+    :split(split) => split.child
+    else => none
+  }
+}
+
+pub fn Step.involves(self, droplet: Droplet) -> Bool {
+  @droplet == droplet or @partner() == droplet
+}
+
+// A name that has been left blank falls back on the bottle's color.
+pub fn Plan.reagent_name(self, reagent: Reagent) -> Text {
+  name = @reagent_names[Int(reagent)].trim()
+  if name.is_empty() { "The {reagent.name} reagent" } else { name }
+}
