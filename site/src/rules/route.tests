@@ -1,7 +1,5 @@
 import ./droplet { name_of }
-import ./script { steps_from }
-
-fn stops_of(script: Str) -> List<Stop> { follow(Plate {}, steps_from(script)) }
+import ./helpers { stops_of }
 
 fn describe(stop: Stop) -> Text {
   "{name_of(stop.droplet)} {stop.square.name()} {stop.mixture.volume.text()}"

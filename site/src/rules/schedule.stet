@@ -1,0 +1,78 @@
+// Puts times on the stops. Time is counted in ticks, which the page calls steps. Everything is
+// dispensed at tick 0, and each step comes one tick after the steps that it depends on, so the
+// first droplet to reach a merge holds still for the other.
+import ./route { Stop }
+
+// A droplet is at its stop from the tick at which it `arrives`, and is gone at the one at which it
+// `leaves`. It never leaves its last stop.
+pub data Stay { stop: Stop, arrives: Size, leaves: Size? }
+
+pub fn Stay.covers(self, tick: Int) -> Bool {
+  claim result == (@arrives <= tick and if @leaves is some(gone) { tick < gone })
+
+  @arrives <= tick and tick < (@leaves else return true)
+}
+
+// `waits` has the number of ticks by which to hold back each step of the plan.
+pub fn schedule(stops: [Stop], waits: [Size]) -> List<Stay> {
+  // Whatever the waits, the stops are the same, with their squares and their mixtures.
+  claim result.size == stops.size
+  claim every at, stay in result { identical(stay.stop, stops[at]) }
+
+  // Each one is really visited, and a droplet stays for good at just those that no step ends.
+  claim every stay in result { stay.covers(stay.arrives) }
+  claim every stay in result { (stay.leaves is none) == (stay.stop.ended_by is none) }
+
+  // They're visited in the plan's order, with no gap or overlap between one and the next.
+  claim every stay in result {
+    every next in result {
+      if stay.stop.ended_by == next.stop.began_by { stay.leaves == next.arrives }
+    }
+  }
+
+  ticks = step_ticks(stops, waits)
+  stops.map(stop => Stay {
+    stop,
+    arrives: ticks[stop.began_by],
+    leaves: stop.ended_by.map(step => ticks[step]),
+  })
+}
+
+// The tick at which each step is taken.
+pub fn step_ticks(stops: [Stop], waits: [Size]) -> List<Size> {
+  claim result.size == waits.size
+  claim every stop in stops { is_timed(stop, result) }
+
+  var ticks = List<Size>()
+  for step, wait in waits {
+    invariant ticks.size == step and every stop in stops { is_timed(stop, ticks) }
+
+    ticks.push(earliest_tick(step, stops, ticks) + wait)
+  }
+
+  ticks
+}
+
+spec fn is_timed(stop: Stop, ticks: [Size]) -> Bool {
+  if stop.ended_by is some(step) and step < ticks.size { ticks[stop.began_by] < ticks[step] }
+}
+
+fn earliest_tick(step: Size, stops: [Stop], ticks: [Size]) -> Size {
+  require step == ticks.size
+  claim every stop in stops {
+    if stop.ended_by == step { ticks[stop.began_by] < result }
+  }
+
+  var earliest: Size = 0
+  for stop in stops {
+    if stop.ended_by == step { earliest = max(earliest, ticks[stop.began_by] + 1) }
+  }
+
+  earliest
+}
+
+pub fn last_tick(stays: [Stay]) -> Size {
+  claim every stay in stays { stay.arrives <= result }
+
+  stays.map(stay => stay.arrives).max() else 0
+}
