@@ -1,0 +1,65 @@
+// Something that the student should know about two droplets, over a run of ticks.
+import ./droplet { Droplet }
+import ./grid { Square }
+
+// In a `touch` they sit on neighboring squares. In a `brush` one steps next to a square that the
+// other is only just leaving, which can catch its tail. In `residue`, `droplet` is on a square that
+// `other` has soiled.
+pub type Kind = touch | brush | residue
+
+// `from` and `to` are both included. The two squares are where the droplets are when it begins.
+pub data Warning {
+  kind: Kind,
+  droplet: Droplet,
+  other: Droplet,
+  from: Size,
+  to: Size,
+  square: Square,
+  other_square: Square,
+}
+
+pub fn Warning.is_near_miss(self) -> Bool { @kind != :residue }
+
+pub fn Warning.covers(self, tick: Int) -> Bool { @from <= tick <= @to }
+
+pub fn Warning.is_between(self, one: Droplet, another: Droplet) -> Bool {
+  (@droplet == one and @other == another) or (@droplet == another and @other == one)
+}
+
+// Who crosses whose residue matters, but a near miss is the same from either side.
+pub fn Warning.has_subject_of(self, warning: Warning) -> Bool {
+  if warning.is_near_miss() {
+    @is_near_miss() and @is_between(warning.droplet, warning.other)
+  } else {
+    @kind == :residue and @droplet == warning.droplet and @other == warning.other
+  }
+}
+
+pub spec fn Warning.includes(self, part: Warning) -> Bool {
+  @has_subject_of(part) and @from <= part.from and part.to <= @to
+}
+
+// Joins the warnings that follow on from each other, so that two droplets which travel side by side
+// get one warning and not twenty. They come out in the order in which they begin.
+pub fn combine(parts: [Warning]) -> List<Warning> {
+  claim every part in parts {
+    any warning in result { warning.includes(part) }
+  }
+
+  claim every warning in result {
+    any part in parts { warning.has_subject_of(part) and warning.from == part.from }
+  }
+
+  var warnings = List<Warning>()
+  for part in parts.sorted_by(part => part.from) { add(edit warnings, part) }
+  warnings
+}
+
+fn add(edit warnings: List<Warning>, part: Warning) {
+  found = warnings.find_last_where(
+    warning => warning.has_subject_of(part) and warning.from <= part.from <= warning.to + 1
+  )
+  at = found else return warnings.push(part)
+  warnings[at].to = max(warnings[at].to, part.to)
+  if part.kind == :touch { warnings[at].kind = :touch }
+}
