@@ -1,0 +1,76 @@
+// A plan as it would be carried out, with its times and its warnings. The page draws only from
+// this.
+import ./contact { near_misses }
+import ./plan { Plan }
+import ./residue { crossings }
+import ./route { Fault, Stop, follow }
+import ./schedule { Stay, last_tick, schedule, step_ticks }
+import ./waits { propose_waits }
+import ./warning { Warning }
+
+// `ticks` and `waits` have an entry for each step of the plan: when it's taken, and how many waits
+// were inserted just before it. `resolved` is how many fewer near misses those waits leave.
+pub type Run {
+  pub readonly plan: Plan,
+  pub readonly stays: List<Stay>,
+  pub readonly ticks: List<Size>,
+  pub readonly waits: List<Size>,
+  pub readonly end: Size,
+  pub readonly near_misses: List<Warning>,
+  pub readonly crossings: List<Warning>,
+  pub readonly resolved: Size = 0,
+}
+  // The warnings are those of the very stays that are drawn, with any inserted waits.
+  claim @end == last_tick(@stays)
+  claim @near_misses == near_misses(@stays) and @crossings == crossings(@stays)
+
+pub fn Run.new(plan: Plan) -> Run fails Fault {
+  // With or without inserted waits, the routes and the mixtures are those of the student's steps.
+  claim if succeeds {
+    result.has_stops(follow(plan.plate, plan.steps)) and result.plan == plan
+  }
+
+  stops = follow(plan.plate, plan.steps)
+  plain = timed(plan, stops, List.filled(plan.steps.size, 0))
+  if not plan.inserts_waits or plain.near_misses.is_empty() { return plain }
+  safer_of(plain, timed(plan, stops, propose_waits(stops, plan.steps.size)))
+}
+
+spec fn Run.has_stops(self, stops: [Stop]) -> Bool {
+  @stays.size == stops.size and every at, stay in @stays { stay.stop == stops[at] }
+}
+
+fn timed(plan: Plan, stops: [Stop], waits: [Size]) -> Run {
+  claim result.has_stops(stops) and result.plan == plan
+
+  stays = schedule(stops, waits)
+  Run {
+    plan,
+    stays,
+    ticks: step_ticks(stops, waits),
+    waits,
+    end: last_tick(stays),
+    near_misses: near_misses(stays),
+    crossings: crossings(stays),
+  }
+}
+
+// Waits are only kept if they leave fewer near misses, and bring no two droplets together that were
+// apart without them.
+fn safer_of(take plain: Run, take waiting: Run) -> Run {
+  claim result.near_misses.size <= plain.near_misses.size
+  claim every warning in result.near_misses {
+    any before in plain.near_misses { before.is_between(warning.droplet, warning.other) }
+  }
+
+  resolved = plain.near_misses.size - waiting.near_misses.size
+  adds_no_pair = waiting.near_misses.all(
+    warning => plain.near_misses.any(before => before.is_between(warning.droplet, warning.other))
+  )
+  if resolved > 0 and adds_no_pair { Run { ..waiting, resolved } } else { plain }
+}
+
+// Every warning, in the order in which they begin.
+pub fn Run.warnings(self) -> List<Warning> {
+  (@near_misses + @crossings).sorted_by(warning => warning.from)
+}

@@ -1,0 +1,60 @@
+// The earliest tick for each step, under a growing set of orders between steps.
+import ./route { Stop }
+import ./schedule { step_ticks }
+import ./zone { Order }
+
+pub type Timetable { pub readonly ticks: List<Size>, followers: List<List<Size>> }
+
+// Starts with just the orders that the plan itself imposes.
+pub fn Timetable.new(stops: [Stop], step_count: Size) -> Timetable {
+  var followers = List.filled(step_count, List<Size>())
+  for stop in stops {
+    if stop.ended_by is some(step) { followers[stop.began_by].push(step) }
+  }
+
+  Timetable { ticks: step_ticks(stops, List.filled(step_count, 0)), followers }
+}
+
+// Returns none if the orders would leave some step waiting for itself. The work that it does is
+// taken from `effort`.
+pub fn Timetable.with_orders(self, orders: [Order], edit effort: Int) -> Timetable? {
+  var timetable = copy self
+  effort -= @ticks.size + orders.size
+  for order in orders {
+    if not timetable.impose(order, edit effort) { return none }
+  }
+
+  timetable
+}
+
+// Puts off the later step, and whatever follows it, for as long as is needed.
+fn Timetable.impose(edit self, order: Order, edit effort: Int) -> Bool {
+  @followers[order.first].push(order.then)
+  var pending: List<Order> = [order]
+  while pending.pop() is some(next) {
+    effort -= 1
+    if @ticks[next.first] < @ticks[next.then] { continue }
+    if next.then == order.first { return false }
+
+    @ticks[next.then] = @ticks[next.first] + 1
+    for then in @followers[next.then] { pending.push(Order { first: next.then, then }) }
+  }
+
+  true
+}
+
+// A timetable is better if it ends sooner, and then if it delays less.
+pub fn Timetable.cost(self) -> (Int, Int) { (@ticks.max() else 0, @ticks.sum()) }
+
+// How many ticks later each step is than the steps of the plan that lead to it would allow.
+pub fn Timetable.waits(self, stops: [Stop]) -> List<Size> {
+  claim result.size == @ticks.size
+
+  var waits = copy @ticks
+  for stop in stops {
+    step = stop.ended_by else continue
+    waits[step] = min(waits[step], @ticks[step] - @ticks[stop.began_by] - 1)
+  }
+
+  waits
+}

@@ -1,0 +1,64 @@
+// Searches for waits that keep the droplets apart. It only proposes them: ./run decides whether
+// they're an improvement.
+import ./route { Stop }
+import ./timetable { Timetable }
+import ./zone { Zone, find_zones }
+
+// The search runs after every edit, so it gives up after about this many small operations.
+const max_effort = 3_000_000
+
+// One stubborn zone mustn't use up all of the effort.
+const max_effort_per_zone = 300_000
+
+// Returns the number of waits to insert before each step. The zones are taken in order of time, and
+// each is cleared if that can be done while those that are already clear stay so.
+pub fn propose_waits(stops: [Stop], step_count: Size) -> List<Size> {
+  plain = Timetable(stops, step_count)
+  zones = find_zones(stops).sorted_by(zone => zone.start(plain.ticks))
+  var kept_clear = zones.filter(zone => zone.is_clear(plain.ticks))
+  var best = copy plain, effort_left = max_effort
+
+  for zone in zones {
+    if zone.is_clear(plain.ticks) { continue }
+
+    allowed = min(effort_left, max_effort_per_zone)
+    var effort = allowed
+    kept_clear.push(zone)
+    if clear_last(kept_clear, best, plain, edit effort) is some(found) {
+      best = found
+    } else {
+      _ = kept_clear.pop()
+    }
+
+    effort_left -= allowed - effort
+  }
+
+  best.waits(stops)
+}
+
+// Tries to add the last zone to the choices that have been made. If they stand in its way, it
+// starts again from the plain timetable, and chooses for this zone first.
+fn clear_last(zones: [Zone], best: Timetable, plain: Timetable, edit effort: Int) -> Timetable? {
+  if clear_all(zones, best, edit effort) is some(found) { return found }
+  choose_way(zones[zones.size - 1], zones, plain, edit effort)
+}
+
+fn clear_all(zones: [Zone], timetable: Timetable, edit effort: Int) -> Timetable? {
+  if effort <= 0 { return none }
+
+  effort -= zones.sum(zone => zone.ways[0].size)
+  blocked = zones.first_where(zone => not zone.is_clear(timetable.ticks)) else return copy timetable
+  choose_way(blocked, zones, timetable, edit effort)
+}
+
+// Tries the cheaper way through the zone, and backs up to the other if the rest can't be cleared.
+fn choose_way(zone: Zone, zones: [Zone], timetable: Timetable, edit effort: Int) -> Timetable? {
+  if effort <= 0 { return none }
+
+  choices = zone.ways.filter_map(way => timetable.with_orders(way, edit effort))
+  for choice in choices.sorted_by(it => it.cost()) {
+    if clear_all(zones, choice, edit effort) is some(found) { return found }
+  }
+
+  none
+}
