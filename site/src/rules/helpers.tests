@@ -1,6 +1,8 @@
-import ./droplet { name_of }
-import ./grid { Plate }
+import ./droplet { Droplet, name_of }
+import ./grid { Plate, Square }
+import ./plan { Plan, Step }
 import ./route { Stop, follow }
+import ./run { Run }
 import ./schedule { Stay, schedule }
 import ./script { steps_from }
 import ./warning { Warning }
@@ -14,4 +16,16 @@ pub fn stays_of(script: Str) -> List<Stay> {
 pub fn summary(warning: Warning) -> Text {
   pair = "{name_of(warning.droplet)} {name_of(warning.other)}"
   "{warning.kind.name} {pair} {warning.from}-{warning.to} {warning.square.name()}"
+}
+
+pub fn run_of(script: Str, inserts_waits: Bool = false) -> Run {
+  Run(Plan { steps: steps_from(script), inserts_waits })
+}
+
+pub fn square(name: Str) -> Square { Square.parse(name) else panic("no square has this name") }
+
+// The squares that a droplet visits under these steps, with one repeated for each wait.
+pub fn route_of(steps: [Step], droplet: Droplet) -> Text {
+  stops = follow(Plate {}, steps).filter(stop => stop.droplet == droplet)
+  stops.map(stop => stop.square.name()).join(" ")
 }

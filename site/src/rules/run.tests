@@ -1,44 +1,43 @@
-import ./helpers { summary }
-import ./script { steps_from }
+import ./helpers { run_of, summary }
 
-fn run_of(script: Str, inserts_waits: Bool = true) -> Run {
-  Run(Plan { steps: steps_from(script), inserts_waits })
-}
+fn waiting_run_of(script: Str) -> Run { run_of(script, inserts_waits: true) }
 
 const crossroads = "Ada starts A4 blue 1\nAda goes RRRRRR\nBo starts D1 red 1\nBo goes DDDDDD"
 
 test "no waits are inserted unless the plan asks for them" {
-  run = run_of(crossroads, inserts_waits: false)
+  run = run_of(crossroads)
   expect run.near_misses.size == 1 and run.waits.sum() == 0 and run.end == 6
 }
 
 test "at a crossing, one droplet lets the other by" {
-  run = run_of(crossroads)
+  run = waiting_run_of(crossroads)
   expect run.near_misses == [] and run.resolved == 1
   expect run.waits.sum() == 4 and run.end == 10
 }
 
 test "a follower drops back by one tick" {
-  run = run_of("Ada starts C1 blue 1\nAda goes RRR\nBo starts A1 blue 1\nBo goes RRR")
+  run = waiting_run_of("Ada starts C1 blue 1\nAda goes RRR\nBo starts A1 blue 1\nBo goes RRR")
   expect run.near_misses == [] and run.waits == [0, 0, 0, 0, 0, 1, 0, 0]
 }
 
 test "a droplet that would park in the way goes second" {
-  run = run_of("Ada starts F1 blue 1\nAda goes DD\nBo starts A4 red 1\nBo goes RRRRRRRR")
+  run = waiting_run_of("Ada starts F1 blue 1\nAda goes DD\nBo starts A4 red 1\nBo goes RRRRRRRR")
   expect run.near_misses == [] and run.waits == [0, 0, 6, 0, 0, 0, 0, 0, 0, 0, 0, 0]
 }
 
 test "no wait can help droplets that meet head on" {
-  run = run_of("Ada starts A1 blue 1\nAda goes RRRRR\nBo starts F1 blue 1\nBo goes LLLLL")
+  run = waiting_run_of("Ada starts A1 blue 1\nAda goes RRRRR\nBo starts F1 blue 1\nBo goes LLLLL")
   expect run.near_misses.map(summary) == ["touch Ada Bo 2-3 C1"] and run.waits.sum() == 0
 }
 
 test "a near miss that can't be resolved doesn't stop one that can" {
-  run = run_of("Cy starts M1 red 1\nDot starts N1 red 1\n{crossroads}")
+  run = waiting_run_of("Cy starts M1 red 1\nDot starts N1 red 1\n{crossroads}")
   expect run.near_misses.map(summary) == ["touch Cy Dot 0-10 M1"] and run.resolved == 1
 }
 
 test "a split is put off until its child has room" {
-  run = run_of("Ada starts C2 blue 2\nAda splits D 1/2 Cy\nBo starts B4 red 1\nBo goes RRRR")
+  run = waiting_run_of(
+    "Ada starts C2 blue 2\nAda splits D 1/2 Cy\nBo starts B4 red 1\nBo goes RRRR"
+  )
   expect run.near_misses == [] and run.ticks[1] == 4
 }

@@ -1,0 +1,83 @@
+// Suggests routes. It steers around the places where other droplets come to rest and around their
+// trails, since no wait can help with those. Meetings on the way are left to the waits.
+import ./droplet { Droplet }
+import ./grid { Direction, Plate, Square }
+import ./mixture { Mixture }
+import ./run { Run }
+
+const move_cost = 4
+const turn_cost = 1
+const trail_cost = 200
+const resting_droplet_cost = 2000
+
+// What it costs one droplet to step on each square, in reading order.
+pub type Terrain { plate: Plate, costs: List<Int> }
+
+pub data Path { moves: List<Direction>, cost: Int }
+
+pub fn Terrain.new(run: Run, droplet: Droplet, mixture: Mixture) -> Terrain {
+  plate = run.plan.plate
+  var terrain = Terrain { plate, costs: List.filled(plate.columns * plate.rows, move_cost) }
+  for stay in run.stays {
+    if stay.stop.droplet == droplet { continue }
+    if not stay.stop.mixture.is_same_liquid(mixture) { terrain.raise(stay.stop.square, trail_cost) }
+    if stay.leaves is not none { continue }
+    for square in plate.squares() {
+      if square.is_near(stay.stop.square) { terrain.raise(square, resting_droplet_cost) }
+    }
+  }
+
+  terrain
+}
+
+fn Terrain.position(self, square: Square) -> Size { square.row * @plate.columns + square.column }
+
+fn Terrain.raise(edit self, square: Square, cost: Int) {
+  at = @position(square)
+  @costs[at] = max(@costs[at], cost)
+}
+
+// A way of reaching a square. `previous` is the position of the settled visit that it came from.
+data Visit { square: Square, cost: Int, previous: Size? = none, heading: Direction? = none }
+
+// Dijkstra's search. A square is visited once for each heading, so that turns can have a cost.
+pub fn Terrain.cheapest_path(self, from: Square, to: Square) -> Path {
+  var settled = List<Visit>(), is_settled = List.filled(@costs.size * 4, false)
+  var frontier = Heap<Visit>()
+  frontier.push(Visit { square: from, cost: 0 }, is_cheaper)
+
+  while frontier.pop(is_cheaper) is some(visit) {
+    if visit.square == to {
+      return Path { moves: retrace(settled, visit), cost: visit.cost }
+    }
+
+    if visit.heading is some(heading) {
+      slot = @position(visit.square) * 4 + Int(heading)
+      if is_settled[slot] { continue }
+      is_settled[slot] = true
+    }
+
+    for direction in Direction.all {
+      square = @plate.next_to(visit.square, direction) else continue
+      turning = if visit.heading == direction { 0 } else { turn_cost }
+      cost = visit.cost + @costs[@position(square)] + turning
+      frontier.push(Visit { square, cost, previous: settled.size, heading: direction }, is_cheaper)
+    }
+
+    settled.push(visit)
+  }
+
+  panic("every square of a plate can be reached")
+}
+
+fn is_cheaper(one: Visit, another: Visit) -> Bool { one.cost < another.cost }
+
+fn retrace(settled: [Visit], last: Visit) -> List<Direction> {
+  var moves = List<Direction>(), visit = copy last
+  while visit.previous is some(previous) and visit.heading is some(heading) {
+    moves.push(heading)
+    visit = settled[previous]
+  }
+
+  moves.reversed()
+}
