@@ -1,0 +1,61 @@
+import ./helpers { route_of, run_of, square }
+import ./script { steps_from }
+
+const half = Share { part: 1, whole: 2 }
+const walk = "Ada starts A3 blue 2\nAda goes RRR"
+const meeting = "{walk}\nBo starts F3 red 1\nAda absorbs Bo\nAda goes D"
+
+test "a dispense takes the first free name, and needs a free square" {
+  dose = Dose { square: square("H1"), reagent: :red, volume: 3 }
+  expect dispense(run_of(walk), dose).steps == steps_from("{walk}\nBo starts H1 red 3")
+  expect dispense(run_of(walk), Dose { ..dose, square: square("A3") }) fails Refusal.occupied(_)
+}
+
+test "moves at the end of a track are added to it" {
+  made = travel(run_of(walk), 0, 50, [:down, :left])
+  expect route_of(made.steps, 0) == "A3 B3 C3 D3 D4 C4" and made.focus == 5
+  expect travel(run_of(walk), 0, 0, [:left]) fails Refusal.no_room_to_move(0)
+}
+
+test "a detour goes on to the merge that it was heading for" {
+  made = travel(run_of(meeting), 0, 1, [:up, :right, :right])
+  expect route_of(made.steps, 0) == "A3 B3 B2 C2 D2 D3 E3 E4" and made.focus == 4
+}
+
+test "a detour that ends on the old route keeps the rest of it, waits and all" {
+  made = travel(run_of("{walk}.D"), 0, 0, [:up, :right, :right, :down])
+  expect route_of(made.steps, 0) == "A3 A2 B2 C2 C3 D3 D3 D4"
+}
+
+test "a droplet that's holding for its partner comes back to its place" {
+  expect route_of(travel(run_of(meeting), 1, 0, [:right]).steps, 1) == "F3 G3 F3"
+}
+
+test "a wait goes in at the playhead" {
+  expect route_of(wait(run_of(meeting), 0, 1).steps, 0) == "A3 B3 B3 C3 D3 E3 E4"
+  expect wait(run_of(meeting), 1, 4) fails Refusal.absent(1)
+}
+
+test "a split needs a square on each side, and can be made in the middle of a track" {
+  expect split(
+    run_of(walk),
+    0,
+    0,
+    each(Direction.left, :right),
+    half,
+  ) fails Refusal.no_room_to_split(0)
+  made = split(run_of(walk), 0, 2, :down, half)
+  expect route_of(made.steps, 1) == "C4"
+  expect route_of(made.steps, 0) is "A3 B3 C3 C2 D2 D3" | "A3 B3 C3 C2 C3 D3"
+}
+
+test "a merge brings the joiner to the nearest side of the keeper" {
+  made = merge(run_of("{walk}\nBo starts D8 red 1"), 0, 1)
+  expect route_of(made.steps, 1) == "D8 D7 D6 D5" and route_of(made.steps, 0) == "A3 B3 C3 D3 D4"
+  expect merge(run_of(meeting), 1, 0) fails Refusal.absent(1)
+}
+
+test "a droplet that starts somewhere else still gets to its merge" {
+  expect route_of(relocate(run_of(meeting), 0, square("D1")).steps, 0) == "D1 D2 D3 E3 E4"
+  expect relocate(run_of(meeting), 0, square("F3")) fails Refusal.occupied(_)
+}
