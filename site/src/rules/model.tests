@@ -1,0 +1,299 @@
+// Plays generated experiments on a slow, plain model, one tick at a time, and compares it with the
+// real rules. The model shares none of their code for times, mixtures or warnings.
+import random
+import ./compose
+import ./electrodes { energized }
+import ./grid { Direction, Plate, Square }
+import ./ledger { Share }
+import ./mixture { Reagent }
+import ./plan { Dose, Plan, Step }
+import ./revise
+import ./run { Run }
+import ./track { droplets, stay_at, stays_of }
+
+const plate = Plate { columns: 9, rows: 7 }
+
+// Builds a plan as a student might, by edits at any point in any track.
+fn random_plan(seed: u64) -> Plan {
+  var rng = random.new(seed)
+  var run = Run(Plan { plate, steps: [] })
+  for _ in 0..24 {
+    made = random_edit(run, edit rng) catch compose.Refusal(_) { continue }
+
+    // No edit that's accepted may leave a plan that can't be followed.
+    run = Run(Plan { plate, steps: made.steps })
+  }
+
+  run.plan
+}
+
+fn random_edit(run: Run, edit rng: random.Rng) -> compose.Edit {
+  square = plate.squares()[rng.below(plate.columns * plate.rows)]
+  names = droplets(run)
+  if names.size < 3 or rng.below(16) == 0 {
+    return compose.dispense(run, Dose {
+      square,
+      reagent: Reagent.all[rng.below(3)],
+      volume: 1 + rng.below(3),
+    })
+  }
+
+  (droplet, other) = (names[rng.below(names.size)], names[rng.below(names.size)])
+  tick = if rng.below(2) == 0 { run.end } else { rng.below(run.end + 1) }
+  direction = Direction.all[rng.below(4)]
+  match rng.below(14) {
+    0 | 1 => compose.travel_to(run, droplet, tick, square)
+    2 | 3 => compose.travel(run, droplet, tick, [direction, direction])
+    4 | 5 =>
+      compose.split(run, droplet, tick, direction, Share { part: 1, whole: 2 + rng.below(2) })
+    6 | 7 | 8 if other != droplet => compose.merge(run, droplet, other)
+    9 => compose.relocate(run, droplet, square)
+    10 => revise.remove_step(run, droplet, tick)
+    11 => revise.end_track(run, droplet, tick)
+    12 if rng.below(3) == 0 => revise.remove_droplet(run, droplet)
+    else => compose.wait(run, droplet, tick)
+  }
+}
+
+// The model counts in units so small that no split of a generated plan leaves a remainder.
+const units_per_microliter: i128 = 2_821_109_907_456
+
+data Drop { column: Int, row: Int, units: List<i128> }
+
+type Frame = Map<Int, Drop>
+
+fn Drop.moved(self, direction: Direction, sign: Int = 1) -> Drop {
+  Drop { ..self, column: @column + sign * direction.dx, row: @row + sign * direction.dy }
+}
+
+fn Drop.distance_to(self, other: Drop) -> Int {
+  max((@column - other.column).abs(), (@row - other.row).abs())
+}
+
+fn Drop.volume(self) -> i128 { @units.sum() }
+
+fn cast_of(step: Step) -> List<Int> {
+  match step.action {
+    :merge(joiner) => [step.droplet, joiner]
+    :split(split) => [step.droplet, split.child]
+    else => [step.droplet]
+  }
+}
+
+fn take_step(edit frame: Frame, step: Step) {
+  match step.action {
+    :dispense(dose) => frame[step.droplet] = Drop {
+      column: dose.square.column,
+      row: dose.square.row,
+      units: Reagent.all.map(it => if it == dose.reagent {
+        units_per_microliter * dose.volume
+      } else {
+        0
+      }),
+    }
+    :wait => {}
+    :move(direction) => frame[step.droplet] = frame[step.droplet].moved(direction)
+    :merge(joiner) => {
+      (one, another) = (copy frame[step.droplet], frame.swap_remove(joiner) else panic("no joiner"))
+      frame[step.droplet] = Drop {
+        column: (one.column + another.column) / 2,
+        row: (one.row + another.row) / 2,
+        units: List.filled_by(6, at => one.units[at] + another.units[at]),
+      }
+    }
+    :split(split) => {
+      parent = copy frame[step.droplet]
+      (part, whole) = (split.share.part, split.share.whole)
+      frame[split.child] = Drop {
+        ..parent.moved(split.toward),
+        units: parent.units.map(it => it / whole * part),
+      }
+
+      frame[step.droplet] = Drop {
+        ..parent.moved(split.toward, sign: -1),
+        units: parent.units.map(it => it / whole * (whole - part)),
+      }
+    }
+  }
+}
+
+// The plate at each tick, and the steps that led to it. At each tick, every step whose droplets
+// have nothing earlier to do either uses up one of its waits or is taken.
+fn play(steps: [Step], waits: [Size]) -> List<(Frame, List<Step>)> {
+  var frame = Frame(), pending = List<(Step, Int)>()
+  for at, step in steps {
+    if step.action is :dispense(_) {
+      take_step(edit frame, step)
+    } else {
+      pending.push((step, waits[at]))
+    }
+  }
+
+  var frames: List<(Frame, List<Step>)> = [(frame, [])]
+  while not pending.is_empty() {
+    var busy = List<Int>(), later = List<(Step, Int)>(), taken = List<Step>()
+    for (step, waits_left) in pending {
+      if cast_of(step).any(droplet => busy.has(droplet)) {
+        later.push((step, waits_left))
+      } else if waits_left > 0 {
+        later.push((step, waits_left - 1))
+      } else {
+        take_step(edit frame, step)
+        taken.push(step)
+      }
+
+      busy.append(cast_of(step))
+    }
+
+    pending = later
+    frames.push((frame, taken))
+  }
+
+  frames
+}
+
+test "positions, mixtures and electrodes agree with the model at every tick" (
+  seed: u64,
+  inserts_waits: Bool,
+) {
+  run = Run(Plan { ..random_plan(seed), inserts_waits })
+  frames = play(run.plan.steps, run.waits)
+  expect frames.size == run.end + 1
+
+  for tick, (frame, _) in frames {
+    expect run.stays.count(stay => stay.covers(tick)) == frame.size
+    lit = energized(run.stays, tick)
+    expect lit.size == Set.of(frame.values().map(drop => (drop.column, drop.row))).size
+    for droplet, drop in frame {
+      stop = (stay_at(run, droplet, tick) else panic("a droplet is missing")).stop
+      expect stop.square == Square { column: drop.column, row: drop.row } and lit.has(stop.square)
+      expect stop.mixture.volume.text() == ratio(drop.volume(), units_per_microliter)
+      for at, reagent in Reagent.all {
+        expect stop.mixture.concentration(reagent).text() == ratio(drop.units[at], drop.volume())
+      }
+    }
+  }
+}
+
+fn ratio(top: i128, bottom: i128) -> Text {
+  var factor = top, rest = bottom
+  while rest != 0 { (factor, rest) = (rest, factor % rest) }
+  if factor == bottom { "{top / factor}" } else { "{top / factor}/{bottom / factor}" }
+}
+
+// Whether the first droplet is next to where the second is, or to where it was a tick ago.
+fn is_too_close(frames: [(Frame, List<Step>)], tick: Int, one: Int, another: Int) -> Bool {
+  (frame, taken) = frames[tick]
+  drop = frame.get(one) else return false
+  if frame.get(another) is some(other) and drop.distance_to(other) <= 1 { return true }
+  if tick == 0 or taken.any(step => cast_of(step).has(one) and cast_of(step).has(another)) {
+    return false
+  }
+
+  has_stepped = taken.any(step => cast_of(step).has(one))
+  has_stepped and frames[tick - 1].0.get(another) is some(other) and drop.distance_to(other) <= 1
+}
+
+test "near misses are reported at just the ticks where the model has them" (
+  seed: u64,
+  inserts_waits: Bool,
+) {
+  run = Run(Plan { ..random_plan(seed), inserts_waits })
+  frames = play(run.plan.steps, run.waits)
+  names = droplets(run)
+  for tick in 0..frames.size {
+    for at, one in names {
+      for another in names[..at] {
+        is_warned = run.near_misses.any(it => it.is_between(one, another) and it.covers(tick))
+        expect is_warned
+          == (is_too_close(frames, tick, one, another) or is_too_close(frames, tick, another, one))
+      }
+    }
+  }
+}
+
+fn is_other_liquid(one: Drop, another: Drop) -> Bool {
+  List
+    .filled_by(6, at => one.units[at] * another.volume() - another.units[at] * one.volume())
+    .any(it => it != 0)
+}
+
+test "crossings are reported at just the ticks where the model has them" (
+  seed: u64,
+  inserts_waits: Bool,
+) {
+  run = Run(Plan { ..random_plan(seed), inserts_waits })
+  var residue = List<(Int, Drop)>(), before = Frame()
+  for tick, (frame, taken) in play(run.plan.steps, run.waits) {
+    stepping = taken.flat_map(cast_of)
+    for droplet, drop in before {
+      if stepping.has(droplet) { residue.push((droplet, drop)) }
+    }
+
+    for droplet, drop in frame {
+      soilers = residue.filter(
+        ((other, left)) => other != droplet
+          and stepping.has(droplet)
+          and drop.distance_to(left) == 0
+          and is_other_liquid(drop, left)
+      )
+      warned = run.crossings.filter(it => it.droplet == droplet and it.covers(tick))
+      expect Set.of(warned.map(it => Int(it.other))) == Set.of(soilers.map(it => it.0))
+    }
+
+    before = frame
+  }
+}
+
+fn route_in(frames: [(Frame, List<Step>)], droplet: Int) -> List<Drop> {
+  var route = List<Drop>()
+  for (frame, _) in frames {
+    if frame.get(droplet) is some(drop) and route.last() != drop { route.push(drop) }
+  }
+
+  route
+}
+
+test "inserted waits change no droplet's squares or contents in the model" (seed: u64) {
+  run = Run(Plan { ..random_plan(seed), inserts_waits: true })
+  (plain, waiting) = (play(run.plan.steps, run.waits.map(_ => 0)), play(run.plan.steps, run.waits))
+  for droplet in droplets(run) {
+    expect route_in(waiting, droplet) == route_in(plain, droplet)
+  }
+}
+
+// Tries every way of interleaving two routes. `reached[i][j]` says whether the first droplet can be
+// at its square i while the second is at its square j, with no near miss so far.
+fn can_keep_apart(one: [Square], another: [Square]) -> Bool {
+  var reached = List.filled(one.size, List.filled(another.size, false))
+  for i, here in one {
+    for j, there in another {
+      is_reachable =
+        (i == 0 and j == 0) or (i > 0 and reached[i - 1][j]) or (j > 0 and reached[i][j - 1])
+      reached[i][j] = is_reachable and not here.is_near(there)
+    }
+  }
+
+  reached[one.size - 1][another.size - 1]
+}
+
+test "two droplets are kept apart whenever any waits could do it" (seed: u64) {
+  var rng = random.new(seed)
+  var run = Run(Plan { plate, steps: [] })
+  for droplet in 0..2 {
+    start = Square { column: droplet * 8, row: rng.below(plate.rows) }
+    run = Run(Plan {
+      plate,
+      steps: compose.dispense(run, Dose { square: start, reagent: :blue, volume: 1 }).steps,
+    })
+
+    for _ in 0..3 {
+      goal = plate.squares()[rng.below(plate.columns * plate.rows)]
+      run = Run(Plan { plate, steps: compose.travel_to(run, droplet, run.end, goal).steps })
+    }
+  }
+
+  routes = [0, 1].map(droplet => stays_of(run, droplet).map(stay => stay.stop.square))
+  waiting = Run(Plan { ..run.plan, inserts_waits: true })
+  expect waiting.near_misses.is_empty() == can_keep_apart(routes[0], routes[1])
+}
