@@ -36,6 +36,8 @@ fn check_is_free(run: Run, square: Square) {
   }
 }
 
+// These moves replace the rest of the track, unless they end on it or a merge or split is still to
+// come.
 pub fn travel(run: Run, droplet: Droplet, tick: Int, moves: [Direction]) -> Edit {
   stop = present(run, droplet, tick).stop
   var square = stop.square
@@ -43,7 +45,8 @@ pub fn travel(run: Run, droplet: Droplet, tick: Int, moves: [Direction]) -> Edit
     square = run.plan.plate.next_to(square, direction) else fail Refusal.no_room_to_move(droplet)
   }
 
-  splice(run, stop, moves.map(direction => Action.move(direction)), square)
+  is_expected = stretch_from(run, stop).last()?.ended_by is not none
+  splice(run, stop, moves.map(direction => Action.move(direction)), square, goes_on: is_expected)
 }
 
 pub fn travel_to(run: Run, droplet: Droplet, tick: Int, goal: Square) -> Edit {
@@ -115,16 +118,17 @@ fn moves_of(droplet: Droplet, moves: [Direction]) -> List<Step> {
 }
 
 // Has a droplet take these actions after `stop`, which bring it to `square`. In the middle of a
-// track that's a detour: it rejoins the old route if it's on it, and otherwise goes on to where
-// that stretch was leading. So the merges and splits that come later still happen where they did.
-fn splice(run: Run, stop: Stop, actions: [Action], square: Square) -> Edit {
+// track that's a detour. It rejoins the old route if it's on it, and otherwise, with `goes_on`,
+// finds its own way to where that stretch was leading. So later merges and splits still happen
+// where they did.
+fn splice(run: Run, stop: Stop, actions: [Action], square: Square, goes_on: Bool = true) -> Edit {
   stretch = stretch_from(run, stop)
   rejoined = stretch.find_where(it => it.square == square)
   goal = stretch[stretch.size - 1]
   is_going_somewhere = goal.ended_by is not none or stretch.any(it => it.square != stop.square)
 
   var added = actions.map(action => Step { droplet: stop.droplet, action })
-  if rejoined is none and is_going_somewhere {
+  if rejoined is none and goes_on and is_going_somewhere {
     path = Terrain(run, stop.droplet, stop.mixture).cheapest_path(square, goal.square)
     added.append(moves_of(stop.droplet, path.moves))
   }

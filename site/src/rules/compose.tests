@@ -17,6 +17,10 @@ test "moves at the end of a track are added to it" {
   expect travel(run_of(walk), 0, 0, [:left]) fails Refusal.no_room_to_move(0)
 }
 
+test "new moves replace the rest of a track that has no merge or split to get to" {
+  expect route_of(travel(run_of(walk), 0, 1, [:down]).steps, 0) == "A3 B3 B4"
+}
+
 test "a detour goes on to the merge that it was heading for" {
   made = travel(run_of(meeting), 0, 1, [:up, :right, :right])
   expect route_of(made.steps, 0) == "A3 B3 B2 C2 D2 D3 E3 E4" and made.focus == 4
