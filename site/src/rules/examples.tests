@@ -1,0 +1,14 @@
+import ./helpers { summary }
+import ./run { Run }
+
+fn warnings_of(example: Example, inserts_waits: Bool) -> List<Text> {
+  Run(Plan { ..example.plan(), inserts_waits }).warnings().map(summary)
+}
+
+test "each example is as its notes say" {
+  expect warnings_of(:color_wheel, false).size == 3
+  expect warnings_of(:color_wheel, true) == ["residue Hal Cy 8-8 M7"]
+  expect warnings_of(:dilution, true) == []
+  expect warnings_of(:rush_hour, false).size == 7 and warnings_of(:rush_hour, true) == []
+  expect warnings_of(:head_on, true) == ["touch Ada Bo 5-6 H5"]
+}
