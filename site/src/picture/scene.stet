@@ -1,0 +1,75 @@
+// The droplets as they look at a moment, which may be partway between two ticks.
+import ../rules/droplet { Droplet }
+import ../rules/mixture { Mixture }
+import ../rules/run { Run }
+import ../rules/schedule { Stay }
+import ./color { Color, tint }
+import ./layout { Point, center, pitch }
+
+// A droplet is drawn as circles that melt together: its body, and a tail that lags behind it. In a
+// merge it has two bodies, which come from either side.
+pub data Blob { at: Point, radius: F64, color: Color }
+
+pub data Figure { key droplet: Droplet, bodies: List<Blob>, tails: List<Blob> }
+
+pub fn figures(run: Run, time: F64) -> List<Figure> {
+  tick = time.ceil().to_int_clamped(0, run.end)
+  progress = min(1.0 - (F64(tick) - time), 1.0)
+  run.stays
+    .filter(stay => stay.covers(tick))
+    .map(stay => {
+      if stay.arrives == tick and progress < 1.0 {
+        arriving(run, stay, progress)
+      } else {
+        still(stay)
+      }
+    })
+    .sorted_by(figure => figure.droplet)
+}
+
+fn still(stay: Stay) -> Figure {
+  Figure { droplet: stay.stop.droplet, bodies: [blob(stay)], tails: [] }
+}
+
+fn arriving(run: Run, stay: Stay, progress: F64) -> Figure {
+  goal = blob(stay)
+  sources = stay.stop.sources.map(source => blob(run.stays[source]))
+  Figure {
+    droplet: stay.stop.droplet,
+    bodies: sources.map(source => source.toward(goal, eased(progress))),
+    tails: sources.map(source => {
+      tail = source.toward(goal, eased(progress * progress))
+      Blob { ..tail, radius: tail.radius * 0.75 }
+    }),
+  }
+}
+
+fn blob(stay: Stay) -> Blob {
+  Blob {
+    at: center(stay.stop.square),
+    radius: radius_of(stay.stop.mixture),
+    color: tint(stay.stop.mixture),
+  }
+}
+
+// A larger volume is drawn larger, within what leaves room for a name and fits about one square.
+fn radius_of(mixture: Mixture) -> F64 {
+  pitch * (0.36 * mixture.volume.to_float().pow(0.25)).clamp(0.3, 0.6)
+}
+
+fn Blob.toward(self, other: Blob, amount: F64) -> Blob {
+  Blob {
+    at: @at.toward(other.at, amount),
+    radius: @radius + (other.radius - @radius) * amount,
+    color: @color.toward(other.color, amount * amount),
+  }
+}
+
+fn eased(progress: F64) -> F64 { progress * progress * (3.0 - 2.0 * progress) }
+
+// The residue that has been left by this tick, as a stay for each smear, oldest first.
+pub fn smears(run: Run, tick: Int) -> List<Stay> {
+  run.stays
+    .filter(stay => stay.leaves is some(left) and left <= tick)
+    .sorted_by(stay => stay.arrives)
+}

@@ -1,0 +1,27 @@
+import test_tabs { BrowserTab, css, wait }
+import ../picture/layout { center }
+import ../rules/grid { Plate, Square }
+
+// Moves the playhead, and waits for the droplets to glide there.
+pub fn scrub(tab: BrowserTab, tick: Int) {
+  tab.type("Step", "{tick}")
+  wait(1s)
+}
+
+pub fn clock(tab: BrowserTab) -> Text { tab.texts(css(".clock"))[0] }
+
+// The squares that are drawn as switched on, in reading order.
+pub fn lit_squares(tab: BrowserTab) -> Text { marked_squares(tab, ".electrode.on") }
+
+pub fn marked_squares(tab: BrowserTab, selector: Str) -> Text {
+  names = Plate {}.squares().map(square => square.name())
+  names.filter(name => tab.count(css("{selector}[data-square={name}]")) > 0).join(" ")
+}
+
+// The square at whose center a droplet is drawn.
+pub fn square_under(tab: BrowserTab, name: Str) -> Text? {
+  place = tab.attribute(css(".droplet[data-droplet={name}]"), "transform")
+  Plate {}.squares()
+    .first_where(it => place == "translate({center(it).x.to_fixed(0)} {center(it).y.to_fixed(0)})")
+    ?.name()
+}

@@ -1,0 +1,27 @@
+.plate {
+  display: block;
+  width: 100%;
+  height: 100%;
+  touch-action: none;
+  user-select: none;
+}
+
+.plate * { pointer-events: none }
+.plate .electrode { pointer-events: all }
+
+text { text-anchor: middle; dominant-baseline: central }
+
+.board { fill: #0a1a21; stroke: #1b3640 }
+.axis { fill: #7d9ca6; font-size: 10px; font-weight: 600 }
+
+.electrode {
+  fill: #142b34;
+  stroke: #1c3a45;
+  transition: fill 120ms, stroke 120ms;
+}
+
+.electrode.on { fill: #5b4a1e; stroke: var(--energized) }
+
+.residue { opacity: 0.3 }
+
+.droplet text { fill: #08141a; font-size: 10.5px; font-weight: 700 }

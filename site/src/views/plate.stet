@@ -1,0 +1,122 @@
+// The plate, drawn in layers from the electrodes up to the droplets.
+import ../picture/color { tint }
+import ../picture/layout { center, line_through, margin, middle_of, pitch }
+import ../picture/scene
+import ../rules/droplet { name_of }
+import ../rules/electrodes { energized }
+import ../rules/grid { Square, column_letter }
+import ../state/document
+import ../state/playhead
+
+pub view Plate() {
+  live plate = document.plan.plate
+
+  <svg
+    class="plate"
+    viewBox="0 0 {layout.width(@plate)} {layout.height(@plate)}"
+    role="img"
+    aria-label="The plate"
+  >
+    <Effects/>
+    <rect class="board" width={layout.width(@plate)} height={layout.height(@plate)} rx="14"/>
+    for column in 0..@plate.columns {
+      <text class="axis" x={middle_of(column)} y={margin / 2.0 + 1.0}>
+        "{column_letter(column)}"
+      </text>
+    }
+    for row in 0..@plate.rows {
+      <text class="axis" x={margin / 2.0 + 1.0} y={middle_of(row)}>"{row + 1}"</text>
+    }
+    <Electrodes/>
+    <Residue/>
+    <Droplets/>
+  </svg>
+}
+
+view Effects() {
+  <defs>
+    // A blur, and then a sharp cut in opacity, make circles that are close melt together.
+    <filter
+      id="liquid"
+      filterUnits="userSpaceOnUse"
+      x="0"
+      y="0"
+      width="100%"
+      height="100%"
+      color-interpolation-filters="sRGB"
+    >
+      <feGaussianBlur stdDeviation="4"/>
+      <feColorMatrix values="1 0 0 0 0  0 1 0 0 0  0 0 1 0 0  0 0 0 20 -8"/>
+    </filter>
+    <radialGradient id="gloss" cx="0.36" cy="0.28" r="0.62">
+      <stop offset="0" stop-color="white" stop-opacity="0.7"/>
+      <stop offset="0.4" stop-color="white" stop-opacity="0.14"/>
+      <stop offset="1" stop-color="white" stop-opacity="0"/>
+    </radialGradient>
+  </defs>
+}
+
+view Electrodes() {
+  live lit = energized(document.run.stays, playhead.tick)
+
+  for square in document.plan.plate.squares() key square {
+    <Tile square={square} class="electrode" class.on={@lit.has(square)}/>
+  }
+}
+
+view Tile(square: Square, ...rect) {
+  at = center(square)
+  <rect
+    x={at.x - pitch / 2.0 + 1.5}
+    y={at.y - pitch / 2.0 + 1.5}
+    width={pitch - 3.0}
+    height={pitch - 3.0}
+    rx="5"
+    data-square={square.name()}
+    ...
+  />
+}
+
+view Residue() {
+  // A square is only soiled once the droplet is seen to have left it.
+  live settled_tick = playhead.time.round().to_int_clamped(0, document.run.end)
+
+  <g class="residue">
+    for stay in scene.smears(document.run, @settled_tick)
+        key (stay.stop.began_by, stay.stop.droplet) {
+      (red, green, blue) = tint(stay.stop.mixture).rounded()
+      at = center(stay.stop.square)
+      <circle
+        cx={at.x}
+        cy={at.y}
+        r="9"
+        fill="rgb({red} {green} {blue})"
+        data-square={stay.stop.square.name()}
+      />
+    }
+  </g>
+}
+
+view Droplets() {
+  live figures = scene.figures(document.run, playhead.time)
+
+  <g filter="url(#liquid)">
+    for figure in @figures {
+      for at, blob in figure.tails + figure.bodies key at {
+        (red, green, blue) = blob.color.rounded()
+        <circle cx={blob.at.x} cy={blob.at.y} r={blob.radius} fill="rgb({red} {green} {blue})"/>
+      }
+    }
+  </g>
+  for figure in @figures {
+    body = figure.bodies[0]
+    <g
+      class="droplet"
+      data-droplet={name_of(figure.droplet)}
+      transform="translate({body.at.x} {body.at.y})"
+    >
+      <circle r={body.radius} fill="url(#gloss)"/>
+      <text>{name_of(figure.droplet)}</text>
+    </g>
+  }
+}
