@@ -1,13 +1,17 @@
 // Droplet Dance Editor. rules/ has the model, state/ what's open and selected, picture/ the
 // geometry and colors of the drawings, and views/ the markup.
+import widgets/toasts
 import widgets/tooltips
+import ./views/header { Header }
 import ./views/plate { Plate }
 import ./views/transport { Transport }
 
 view Page() {
   <div class="app dark">
+    <Header/>
     <main class="stage"><Plate/></main>
     <section class="tracks" aria-label="Timeline"><Transport/></section>
+    <toasts.ToastList/>
     <tooltips.Tooltips/>
   </div>
 }

@@ -20,8 +20,11 @@ pub fn go_to(tick: Int) {
 
 pub fn step(by: Int) { go_to(@tick + by) }
 
+// Goes straight to the start, with no glide.
+pub fn rewind() { (@wanted_tick, @time, @is_playing) = (0, 0.0, false) }
+
 pub fn toggle_playing() {
-  if not @is_playing and @tick == document.run.end { (@wanted_tick, @time) = (0, 0.0) }
+  if not @is_playing and @tick == document.run.end { rewind() }
   @is_playing = not @is_playing
 }
 

@@ -1,6 +1,17 @@
-import test_tabs { BrowserTab, css, wait }
+import json
+import test_tabs { BrowserTab, css, open_blank_tab, wait }
 import ../picture/layout { center }
 import ../rules/grid { Plate, Square }
+import ../rules/plan { Plan }
+import ../rules/script { steps_from }
+
+// Opens the page as someone who had left it with these steps.
+pub fn open_with(script: Str) -> BrowserTab {
+  tab = open_blank_tab()
+  tab.store(:local, "experiment", json.encode(Plan { steps: steps_from(script) }))
+  tab.visit("/")
+  tab
+}
 
 // Moves the playhead, and waits for the droplets to glide there.
 pub fn scrub(tab: BrowserTab, tick: Int) {

@@ -1,0 +1,83 @@
+import json
+import test_tabs { css, open_blank_tab, open_tab }
+import ../rules/plan { Plan }
+import ../rules/script { steps_from }
+import ./helpers { clock, lit_squares, open_with, scrub }
+
+with test_tabs
+
+const file_field = "input[type=file]"
+
+test "an example replaces the experiment, and Undo brings that back" {
+  tab = open_with("Ada starts B2 blue 1\nAda goes RR")
+  scrub(tab, 2)
+  tab.click("Examples")
+  tab.click("Head on")
+  expect tab.value("Title") == "Head on"
+    and clock(tab) == "Step 0 of 12"
+    and lit_squares(tab) == "C5 N5"
+
+  tab.click("Undo")
+  expect lit_squares(tab) == "B2" and tab.is_disabled("Undo")
+  tab.click("Redo")
+  expect lit_squares(tab) == "C5 N5" and tab.is_disabled("Redo")
+}
+
+test "the experiment is still there after a reload, and a blank title is turned down" {
+  tab = open_tab("/")
+  tab.click("New")
+  tab.type("Title", " Lab 4 ")
+  tab.press("enter")
+  tab.type("Title", " ")
+  tab.press("enter")
+  expect tab.value("Title") == "Lab 4"
+  tab.reload()
+  expect tab.value("Title") == "Lab 4" and clock(tab) == "Step 0 of 0" and tab.is_disabled("Play")
+}
+
+test "a download can be opened again" {
+  tab = open_tab("/")
+  tab.click("Download")
+  file = tab.downloads()[0]
+  expect file.name == "Color wheel.json"
+
+  tab.click("New")
+  tab.add_file(file.name, "application/json", file.body)
+  tab.type(css(file_field), file.name)
+  expect tab.value("Title") == "Color wheel" and lit_squares(tab) == "H1 B5 O5 H6 P8"
+}
+
+fn impossible_plan() -> Text {
+  json.encode(Plan { steps: steps_from("Ada starts A1 red 1\nAda goes U") })
+}
+
+test "a file that can't be run is refused" {
+  tab = open_tab("/")
+  tab.add_file("odd.json", "application/json", each("", "\{}", impossible_plan()).bytes)
+  tab.type(css(file_field), "odd.json")
+  expect tab.is_visible("That file isn't an experiment that this page can run.")
+  expect tab.value("Title") == "Color wheel"
+}
+
+test "a saved experiment that can't be run gives way to the first example" {
+  tab = open_blank_tab()
+  tab.store(:local, "experiment", impossible_plan())
+  tab.visit("/")
+  expect tab.value("Title") == "Color wheel"
+}
+
+test "a second tab follows the first, and can't undo its work" {
+  (first, second) = (open_tab("/"), open_tab("/"))
+  second.type("Title", "Mine")
+  second.press("enter")
+  scrub(second, 9)
+  first.click("New")
+  expect clock(second) == "Step 0 of 0" and second.is_disabled("Undo")
+}
+
+test "work goes on if the browser can't save it" {
+  tab = open_tab("/")
+  tab.set_storage_full(true)
+  tab.click("New")
+  expect clock(tab) == "Step 0 of 0"
+}

@@ -1,0 +1,56 @@
+// The bar along the top, with the experiment's title and what can be done to it as a whole.
+import icons { Icon }
+import uploads
+import widgets/menus
+import ../rules/examples { Example }
+import ../rules/plan { Plan }
+import ../state/document
+import ../state/files
+import ./parts { IconButton }
+
+pub view Header() {
+  fn rename(title: Str) {
+    if not title.is_blank() { document.change_details(plan => plan.title = title.trim()) }
+  }
+
+  <header class="header">
+    <h1><Icon name={icons.droplets}/>"Droplet Dance"</h1>
+    <input
+      class="title"
+      aria-label="Title"
+      maxlength="80"
+      value={document.plan.title}
+      on.change={rename(value)}
+    />
+    <div class="buttons">
+      <IconButton
+        label="Undo"
+        icon={icons.undo_2}
+        disabled={not document.can_undo}
+        on.click={document.undo_change()}
+      />
+      <IconButton
+        label="Redo"
+        icon={icons.redo_2}
+        disabled={not document.can_redo}
+        on.click={document.redo_change()}
+      />
+      <menus.Menu class="ghost">
+        view label() { "Examples"<Icon name={icons.chevron_down}/> }
+        for example in Example.all {
+          <menus.MenuItem on.click={files.open(example.plan())}>{example.title}</menus.MenuItem>
+        }
+      </menus.Menu>
+      <button class="ghost" on.click={files.open(Plan { steps: [] })}>"New"</button>
+      <uploads.FileButton
+        class="ghost"
+        accept=".json"
+        multiple={false}
+        on.files={for file in value { files.open_file(file) }}
+      >
+        "Open"
+      </uploads.FileButton>
+      <button class="ghost" on.click={files.download_plan()}>"Download"</button>
+    </div>
+  </header>
+}
