@@ -4,12 +4,14 @@ import widgets/toasts
 import widgets/tooltips
 import ./views/header { Header }
 import ./views/plate { Plate }
+import ./views/report { Report }
 import ./views/transport { Transport }
 
 view Page() {
   <div class="app dark">
     <Header/>
     <main class="stage"><Plate/></main>
+    <Report/>
     <section class="tracks" aria-label="Timeline"><Transport/></section>
     <toasts.ToastList/>
     <tooltips.Tooltips/>

@@ -74,3 +74,9 @@ fn safer_of(take plain: Run, take waiting: Run) -> Run {
 pub fn Run.warnings(self) -> List<Warning> {
   (@near_misses + @crossings).sorted_by(warning => warning.from)
 }
+
+// The waits that were inserted at the end of a stay.
+pub fn Run.waits_after(self, stay: Stay) -> Size { @waits[stay.stop.ended_by else return 0] }
+
+// A merge that's put off makes both of its droplets wait, and both waits count.
+pub fn Run.inserted_waits(self) -> Int { @stays.sum(stay => @waits_after(stay)) }

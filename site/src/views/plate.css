@@ -25,3 +25,13 @@ text { text-anchor: middle; dominant-baseline: central }
 .residue { opacity: 0.3 }
 
 .droplet text { fill: #08141a; font-size: 10.5px; font-weight: 700 }
+
+.alarm {
+  --tone: var(--near-miss);
+  fill: none;
+  stroke: var(--tone);
+  stroke-width: 2.5;
+  filter: drop-shadow(0 0 4px var(--tone));
+}
+
+.alarm.soiled { --tone: var(--soiled) }

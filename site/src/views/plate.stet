@@ -8,6 +8,8 @@ import ../rules/grid { Square, column_letter }
 import ../state/document
 import ../state/playhead
 
+live figures = scene.figures(document.run, playhead.time)
+
 pub view Plate() {
   live plate = document.plan.plate
 
@@ -30,6 +32,7 @@ pub view Plate() {
     <Electrodes/>
     <Residue/>
     <Droplets/>
+    <Alarms/>
   </svg>
 }
 
@@ -98,8 +101,6 @@ view Residue() {
 }
 
 view Droplets() {
-  live figures = scene.figures(document.run, playhead.time)
-
   <g filter="url(#liquid)">
     for figure in @figures {
       for at, blob in figure.tails + figure.bodies key at {
@@ -118,5 +119,26 @@ view Droplets() {
       <circle r={body.radius} fill="url(#gloss)"/>
       <text>{name_of(figure.droplet)}</text>
     </g>
+  }
+}
+
+// Rings around the droplets that a warning is about, for as long as it lasts.
+view Alarms() {
+  live warnings = document.run.warnings().filter(warning => warning.covers(playhead.tick))
+
+  for figure in @figures {
+    is_too_close = @warnings.any(it => it.is_near_miss() and it.involves(figure.droplet))
+    is_soiled = @warnings.any(it => not it.is_near_miss() and it.droplet == figure.droplet)
+    body = figure.bodies[0]
+    if is_too_close or is_soiled {
+      <circle
+        class="alarm"
+        class.soiled={not is_too_close}
+        data-droplet={name_of(figure.droplet)}
+        cx={body.at.x}
+        cy={body.at.y}
+        r={body.radius + 6.0}
+      />
+    }
   }
 }

@@ -1,0 +1,89 @@
+// The list of warnings, and the switch that inserts waits.
+import icons { Icon }
+import ../rules/droplet { name_of }
+import ../rules/warning { Warning }
+import ../state/document
+import ../state/playhead
+
+pub view Warnings() {
+  live warnings = document.run.warnings()
+
+  <WaitsSwitch/>
+  if @warnings.is_empty() {
+    <p class="all-clear">
+      <Icon name={icons.circle_check}/>
+      "No droplets come too close, and none crosses another's residue."
+    </p>
+  }
+  <ul class="warnings">
+    for at, warning in @warnings key at {
+      <li><WarningButton warning={warning}/></li>
+    }
+  </ul>
+}
+
+view WaitsSwitch() {
+  live is_on = document.plan.inserts_waits
+
+  <label class="waits" class.suggested={not @is_on and not document.run.near_misses.is_empty()}>
+    <input
+      type="checkbox"
+      role="switch"
+      aria-label="Insert waits"
+      checked={@is_on}
+      on.change={document.change_details(plan => plan.inserts_waits = checked)}
+    />
+    <strong>"Insert waits"</strong>
+    <small role="status">{waits_summary()}</small>
+  </label>
+}
+
+fn waits_summary() -> Text {
+  run = document.run
+  if not run.plan.inserts_waits {
+    return "Holds droplets back to avoid near misses. Routes and mixtures stay the same."
+  }
+
+  if run.resolved == 0 {
+    return if run.near_misses.is_empty() {
+      "None are needed."
+    } else {
+      "None were found that would help."
+    }
+  }
+
+  "{run.inserted_waits().with_noun("wait", "waits")} inserted, to resolve {run.resolved.with_noun("near miss", "near misses")}."
+}
+
+view WarningButton(warning: Warning) {
+  <button
+    class="plain warning-row"
+    class.soiled={not warning.is_near_miss()}
+    aria-current={warning.covers(playhead.tick)}
+    on.click={playhead.go_to(warning.from)}
+  >
+    <Icon name={if warning.is_near_miss() { icons.triangle_alert } else { icons.footprints }}/>
+    <strong>{headline(warning)}</strong>
+    <small class="when">"{steps_of(warning)}, at {warning.square.name()}"</small>
+    if not warning.is_near_miss() or document.plan.inserts_waits {
+      <small>"This needs another route."</small>
+    }
+  </button>
+}
+
+fn headline(warning: Warning) -> Text {
+  (droplet, other) = (name_of(warning.droplet), name_of(warning.other))
+  match warning.kind {
+    :touch => "{droplet} comes too close to {other}"
+    :brush => "{droplet} brushes {other}'s tail"
+    :residue => "{droplet} crosses {other}'s residue"
+  }
+}
+
+fn steps_of(warning: Warning) -> Text {
+  if warning.from == warning.to {
+    "Step {warning.from}"
+  } else {
+    "Steps {warning.from}–{warning.to}"
+  }
+}
