@@ -1,6 +1,7 @@
 // Plays generated experiments on a slow, plain model, one tick at a time, and compares it with the
 // real rules. The model shares none of their code for times, mixtures or warnings.
 import random
+import ./balance
 import ./compose
 import ./electrodes { energized }
 import ./grid { Direction, Plate, Square }
@@ -171,6 +172,15 @@ test "positions, mixtures and electrodes agree with the model at every tick" (
       for at, reagent in Reagent.all {
         expect stop.mixture.concentration(reagent).text() == ratio(drop.units[at], drop.volume())
       }
+    }
+  }
+}
+
+test "every reagent is all there at every tick" (seed: u64, inserts_waits: Bool) {
+  run = Run(Plan { ..random_plan(seed), inserts_waits })
+  for tick in 0..=run.end {
+    for reagent in Reagent.all {
+      expect balance.on_plate(run, tick, reagent).text() == "{balance.dispensed(run, reagent)}"
     }
   }
 }

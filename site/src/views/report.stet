@@ -1,6 +1,39 @@
 // The panel that says what the experiment comes to.
+import widgets/tabs
+import ../state/document
+import ./mixtures { Mixtures }
 import ./warnings { Warnings }
 
+table Part | label: Str {
+  warnings | "Warnings"
+  mixtures | "Mixtures"
+}
+
 pub view Report() {
-  <aside class="report" aria-label="Results"><Warnings/></aside>
+  var shown = Part.warnings
+  live warning_count = document.run.near_misses.size + document.run.crossings.size
+
+  <aside class="report" aria-label="Results">
+    <tabs.Tabs
+      id="report"
+      class="parts"
+      aria-label="Results"
+      items={Part.all}
+      selected={@shown}
+      on.select={@shown = value}
+    >
+      view label(part) {
+        {part.label}
+        if part == :warnings and @warning_count > 0 {
+          " "<span class="badge danger">"{@warning_count}"</span>
+        }
+      }
+    </tabs.Tabs>
+    <tabs.Panel id="report" class="part">
+      match @shown {
+        :warnings => <Warnings/>
+        :mixtures => <Mixtures/>
+      }
+    </tabs.Panel>
+  </aside>
 }

@@ -1,0 +1,52 @@
+import test_tabs { BrowserTab, css, open_tab }
+import ./helpers { open_with, scrub }
+
+with test_tabs
+
+fn mixture_of(tab: BrowserTab, name: Str) -> Text {
+  parts = tab.texts(css(".mixture[data-droplet={name}] :is(h3, li) > :not(.swatch)"))
+  parts.join(" | ")
+}
+
+test "the color wheel's mixtures are those that were worked out by hand" {
+  tab = open_tab("/")
+  tab.click("Mixtures")
+  scrub(tab, 3)
+  expect mixture_of(tab, "Fay") == "Fay | on M4 | 1 µL | Red dye | 1 | 1 µL"
+
+  scrub(tab, 12)
+  expect tab.count(css(".mixture")) == 3
+  expect mixture_of(tab, "Fay")
+    == "Fay | on O2 | 3 µL | Yellow dye | 2/3 | 2 µL | Red dye | 1/3 | 1 µL"
+  expect mixture_of(tab, "Dot")
+    == "Dot | on B3 | 5 µL | Water | 1/5 | 1 µL | Blue dye | 2/5 | 2 µL | Yellow dye | 2/5 | 2 µL"
+  expect mixture_of(tab, "Ada")
+    == "Ada | on H7 | 6 µL | Water | 1/3 | 2 µL | Blue dye | 1/3 | 2 µL | Red dye | 1/3 | 2 µL"
+}
+
+test "inserted waits leave the final mixtures and squares as they were" {
+  tab = open_tab("/")
+  tab.click("Go to the end")
+  tab.click("Mixtures")
+  before = tab.texts(css(".mixture"))
+  tab.click("Warnings 3")
+  tab.click("Insert waits")
+  tab.click("Go to the end")
+  tab.click("Mixtures")
+  expect before.size == 3 and tab.texts(css(".mixture")) == before
+}
+
+test "uneven splits show exact fractions, which add up to what was dispensed" {
+  tab = open_with("Ada starts B3 blue 2\nBo starts D3 clear 3\nAda absorbs Bo\nAda splits D 2/7 Cy")
+  tab.click("Mixtures")
+  scrub(tab, 2)
+  expect mixture_of(tab, "Cy")
+    == "Cy | on C4 | 10/7 µL | Water | 3/5 | 6/7 µL | Blue dye | 2/5 | 4/7 µL"
+  expect tab.texts(css(".totals td")) == ["Water", "3 µL", "3 µL", "Blue dye", "2 µL", "2 µL"]
+}
+
+test "an empty plate has no mixtures" {
+  tab = open_with("")
+  tab.click("Mixtures")
+  expect tab.is_visible("There are no droplets yet.")
+}

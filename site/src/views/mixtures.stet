@@ -1,0 +1,59 @@
+// Every droplet that's on the plate at the playhead, and the totals of each reagent.
+import fields
+import extra/data_table
+import ../picture/color { tint }
+import ../rules/balance
+import ../rules/droplet { name_of }
+import ../rules/mixture { Reagent }
+import ../state/document
+import ../state/playhead
+import ./parts { Swatch }
+import ./recipe { Recipe, microliters }
+
+data Total { id: Text, reagent: Text, dispensed: Text, on_plate: Text }
+pub Total is fields.Fields
+
+pub view Mixtures() {
+  live stops = document.run.stays
+    .filter(stay => stay.covers(playhead.tick))
+    .map(stay => stay.stop)
+    .sorted_by(stop => stop.droplet)
+
+  if @stops.is_empty() {
+    <p class="muted">"There are no droplets yet."</p>
+  } else {
+    for stop in @stops key stop.droplet {
+      <article class="mixture" data-droplet={name_of(stop.droplet)}>
+        <h3>
+          <Swatch color={tint(stop.mixture)}/>
+          <span>{name_of(stop.droplet)}</span>
+          <small>"on {stop.square.name()}"</small>
+          <b>{microliters(stop.mixture.volume)}</b>
+        </h3>
+        <Recipe mixture={stop.mixture}/>
+      </article>
+    }
+    <Totals/>
+  }
+}
+
+view Totals() {
+  live totals =
+    Reagent.all.filter(reagent => balance.dispensed(document.run, reagent) > 0).map(total_of)
+  live table = data_table.table(@totals, total => total.id, [
+    data_table.column("reagent", "Reagent", sortable: false, cell_class: "wrap"),
+    data_table.column("dispensed", "Dispensed", sortable: false, numeric: true),
+    data_table.column("on_plate", "On the plate", sortable: false, numeric: true),
+  ])
+
+  <data_table.Table table={@table} label="Totals" cards={false} class="totals"/>
+}
+
+fn total_of(reagent: Reagent) -> Total {
+  Total {
+    id: reagent.name,
+    reagent: document.plan.reagent_name(reagent),
+    dispensed: "{balance.dispensed(document.run, reagent)} µL",
+    on_plate: microliters(balance.on_plate(document.run, playhead.tick, reagent)),
+  }
+}

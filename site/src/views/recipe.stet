@@ -1,0 +1,36 @@
+// What one droplet is made of, as a bar and as exact fractions.
+import ../picture/color { color_of }
+import ../rules/fraction { Fraction }
+import ../rules/mixture { Mixture }
+import ../state/document
+import ./parts { Swatch }
+
+pub view Recipe(mixture: Mixture) {
+  <div class="bar" aria-hidden="true">
+    for reagent in mixture.ingredients() {
+      (red, green, blue) = color_of(reagent).rounded()
+      <span
+        style.flex-grow={mixture.concentration(reagent).to_float()}
+        style.background-color="rgb({red} {green} {blue})"
+      ></span>
+    }
+  </div>
+  <ul class="recipe">
+    for reagent in mixture.ingredients() {
+      <li>
+        <Swatch color={color_of(reagent)}/>
+        <span class="reagent">{document.plan.reagent_name(reagent)}</span>
+        <b data-tip={percentage(mixture.concentration(reagent))}>
+          {mixture.concentration(reagent).text()}
+        </b>
+        <small>{microliters(mixture.amount(reagent))}</small>
+      </li>
+    }
+  </ul>
+}
+
+pub fn microliters(volume: Fraction) -> Text { "{volume.text()} µL" }
+
+fn percentage(share: Fraction) -> Text {
+  "About {(share.to_float() * 100.0).to_fixed(2)}% of the droplet"
+}
