@@ -2,11 +2,13 @@
 import widgets/tabs
 import ../state/document
 import ./mixtures { Mixtures }
+import ./sequence { Sequence }
 import ./warnings { Warnings }
 
-table Part | label: Str {
-  warnings | "Warnings"
-  mixtures | "Mixtures"
+table Part   | label: Str {
+  warnings   | "Warnings"
+  mixtures   | "Mixtures"
+  electrodes | "Electrodes"
 }
 
 pub view Report() {
@@ -33,6 +35,7 @@ pub view Report() {
       match @shown {
         :warnings => <Warnings/>
         :mixtures => <Mixtures/>
+        :electrodes => <Sequence/>
       }
     </tabs.Panel>
   </aside>
