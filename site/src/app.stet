@@ -5,6 +5,7 @@ import widgets/tooltips
 import ./views/header { Header }
 import ./views/plate { Plate }
 import ./views/report { Report }
+import ./views/timeline { Timeline }
 import ./views/transport { Transport }
 
 view Page() {
@@ -12,7 +13,7 @@ view Page() {
     <Header/>
     <main class="stage"><Plate/></main>
     <Report/>
-    <section class="tracks" aria-label="Timeline"><Transport/></section>
+    <section class="tracks" aria-label="Timeline"><Transport/><Timeline/></section>
     <toasts.ToastList/>
     <tooltips.Tooltips/>
   </div>

@@ -15,7 +15,7 @@ pub fn Example.plan(self) -> Plan {
 
 fn Example.notes(self) -> Str {
   match self {
-    :color_wheel => "Three dyes split and pair off to make green, orange and purple. The timing is off, and Hal cuts across a red trail."
+    :color_wheel => "Three dyes split and pair off to make green, orange and purple. The timing is off, so try inserting waits. Then find Hal a better place to start."
     :dilution => "Ada takes on water four times and leaves half of herself behind each time, at 1/2, 1/4, 1/8 and 1/16 strength."
     :rush_hour => "Eight droplets of one liquid set off at once. Let the page insert waits, and watch them take turns."
     :head_on => "No wait can get these two past each other. Go to step 0, and drag one of them along a detour."

@@ -22,7 +22,10 @@ pub fn Warning.is_near_miss(self) -> Bool { @kind != :residue }
 
 pub fn Warning.covers(self, tick: Int) -> Bool { @from <= tick <= @to }
 
-pub fn Warning.involves(self, droplet: Droplet) -> Bool { @droplet == droplet or @other == droplet }
+// A near miss harms both droplets, and residue only the one that crosses it.
+pub fn Warning.concerns(self, droplet: Droplet) -> Bool {
+  @droplet == droplet or (@is_near_miss() and @other == droplet)
+}
 
 pub fn Warning.is_between(self, one: Droplet, another: Droplet) -> Bool {
   (@droplet == one and @other == another) or (@droplet == another and @other == one)

@@ -10,6 +10,7 @@ pub live tick = min(@wanted_tick, document.run.end)
 
 // The moment that's drawn, which glides after `tick`.
 pub var time = 0.0
+pub live nearest_tick = @time.round().to_int_clamped(0, document.run.end)
 
 pub var is_playing = false
 

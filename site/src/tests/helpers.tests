@@ -36,3 +36,20 @@ pub fn square_under(tab: BrowserTab, name: Str) -> Text? {
     .first_where(it => place == "translate({center(it).x.to_fixed(0)} {center(it).y.to_fixed(0)})")
     ?.name()
 }
+
+// A droplet's lane from tick 0 to its last cell, with "-" for each tick before it exists.
+pub fn track(tab: BrowserTab, name: Str) -> Text {
+  lane = ".lane[data-droplet={name}]"
+  var marks = List<Text>(), unread = tab.count(css("{lane} .cell"))
+  while unread > 0 {
+    cell = css("{lane} .cell[data-tick='{marks.size}']")
+    if tab.count(cell) == 0 {
+      marks.push("-")
+    } else {
+      marks.push(tab.attribute(cell, "data-mark") else "?")
+      unread -= 1
+    }
+  }
+
+  marks.join(" ")
+}

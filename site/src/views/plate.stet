@@ -81,11 +81,8 @@ view Tile(square: Square, ...rect) {
 }
 
 view Residue() {
-  // A square is only soiled once the droplet is seen to have left it.
-  live settled_tick = playhead.time.round().to_int_clamped(0, document.run.end)
-
   <g class="residue">
-    for stay in scene.smears(document.run, @settled_tick)
+    for stay in scene.smears(document.run, playhead.nearest_tick)
         key (stay.stop.began_by, stay.stop.droplet) {
       (red, green, blue) = tint(stay.stop.mixture).rounded()
       at = center(stay.stop.square)
@@ -127,13 +124,12 @@ view Alarms() {
   live warnings = document.run.warnings().filter(warning => warning.covers(playhead.tick))
 
   for figure in @figures {
-    is_too_close = @warnings.any(it => it.is_near_miss() and it.involves(figure.droplet))
-    is_soiled = @warnings.any(it => not it.is_near_miss() and it.droplet == figure.droplet)
+    own = @warnings.filter(warning => warning.concerns(figure.droplet))
     body = figure.bodies[0]
-    if is_too_close or is_soiled {
+    if not own.is_empty() {
       <circle
         class="alarm"
-        class.soiled={not is_too_close}
+        class.soiled={not own.any(warning => warning.is_near_miss())}
         data-droplet={name_of(figure.droplet)}
         cx={body.at.x}
         cy={body.at.y}

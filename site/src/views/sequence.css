@@ -16,6 +16,8 @@
 .sequence :global(tr) { position: relative }
 .sequence :global(tr:has([aria-current="true"])) { --row-background: var(--selected) }
 
+.sequence :global(:is(td, th)) { padding-inline: 0.5rem }
+
 /* The whole row takes the step's click. */
 .plain::after { content: ""; position: absolute; inset: 0 }
 

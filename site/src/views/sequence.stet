@@ -18,7 +18,7 @@ pub view Sequence() {
     @lines,
     line => "{line.tick}",
     [
-      data_table.column("tick", "Step", sortable: false),
+      data_table.column("tick", "Step", sortable: false, width: 48),
       data_table.column("squares", "Squares to energize", sortable: false, cell_class: "wrap"),
     ],
     is_paged: false,

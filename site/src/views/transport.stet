@@ -3,6 +3,7 @@ import icons { Icon }
 import ../state/document
 import ../state/playhead
 import ./parts { IconButton }
+import ./tracks { Legend }
 
 pub view Transport() {
   live is_at_start = playhead.tick == 0
@@ -55,5 +56,6 @@ pub view Transport() {
       value={playhead.tick}
       on.input={playhead.go_to(value)}
     />
+    <Legend/>
   </div>
 }

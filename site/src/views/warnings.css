@@ -8,7 +8,9 @@
   cursor: pointer;
 }
 
-.waits small { grid-column: 2 }
+.waits input { grid-area: 1 / 1 }
+.waits strong { grid-area: 1 / 2 }
+.waits small { grid-area: 2 / 2; padding: 0 }
 .waits.suggested { border-color: var(--primary); background: var(--selected) }
 
 .all-clear { display: flex; gap: 0.65rem; padding: 0.75rem; color: var(--success) }
