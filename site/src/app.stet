@@ -3,6 +3,8 @@
 import widgets/toasts
 import widgets/tooltips
 import ./views/header { Header }
+import ./views/hint { Hint }
+import ./views/shelf { Shelf }
 import ./views/plate { Plate }
 import ./views/report { Report }
 import ./views/timeline { Timeline }
@@ -11,7 +13,8 @@ import ./views/transport { Transport }
 view Page() {
   <div class="app dark">
     <Header/>
-    <main class="stage"><Plate/></main>
+    <aside class="tools" aria-label="Tools"><Shelf/></aside>
+    <main class="stage"><Plate/><Hint/></main>
     <Report/>
     <section class="tracks" aria-label="Timeline"><Transport/><Timeline/></section>
     <toasts.ToastList/>

@@ -26,3 +26,13 @@ pub fn height(plate: Plate) -> F64 { 2.0 * margin + F64(plate.rows) * pitch }
 pub fn line_through(squares: [Square]) -> Text {
   squares.map(center).map(point => "{point.x.to_fixed(0)},{point.y.to_fixed(0)}").join(" ")
 }
+
+// The square under a pointer. The drawing is centered in its element, and scaled to fit.
+pub fn square_at(plate: Plate, pointer: Point, element_size: Point) -> Square? {
+  scale = min(element_size.x / width(plate), element_size.y / height(plate))
+  x = (pointer.x - element_size.x / 2.0) / scale + width(plate) / 2.0
+  y = (pointer.y - element_size.y / 2.0) / scale + height(plate) / 2.0
+  plate.square(try line_at(x), try line_at(y))
+}
+
+fn line_at(position: F64) -> Int? { ((position - margin) / pitch).floor().to_int() }

@@ -4,7 +4,9 @@ import json
 import widgets/toasts
 import ../rules/plan { Plan }
 import ./document
+import ./editor
 import ./playhead
+import ./selection
 
 // The largest plan is a small fraction of this.
 const max_file_size = 1_000_000
@@ -13,6 +15,8 @@ pub fn open(plan: Plan) {
   is_replacing = plan != document.plan
   document.replace_plan(plan) catch _ { panic("a plan is checked before it's opened") }
   playhead.rewind()
+  selection.select(none)
+  editor.put_down_tool()
   if is_replacing {
     toasts.show("Opened “{plan.title}”. Undo brings back what you had.", duration: 3s)
   }

@@ -53,3 +53,22 @@ pub fn track(tab: BrowserTab, name: Str) -> Text {
 
   marks.join(" ")
 }
+
+pub fn point_at(tab: BrowserTab, name: Str) {
+  at = center(Square.parse(name) else panic("no square has this name"))
+  tab.point_at(css(".plate"), at.x, at.y)
+}
+
+// Presses on the first square, passes over the others, and lets go on the last.
+pub fn drag_over(tab: BrowserTab, names: Str) {
+  for at, name in names.words().list() {
+    point_at(tab, name)
+    if at == 0 { tab.pointer_down() }
+  }
+
+  tab.pointer_up()
+}
+
+pub fn click_square(tab: BrowserTab, name: Str) { drag_over(tab, name) }
+
+pub fn hint(tab: BrowserTab) -> Text { tab.texts(css(".hint"))[0] }

@@ -2,12 +2,13 @@
   display: block;
   width: 100%;
   height: 100%;
+  min-height: 0;
   touch-action: none;
   user-select: none;
 }
 
-.plate * { pointer-events: none }
-.plate .electrode { pointer-events: all }
+.plate :global(*) { pointer-events: none }
+.grabbable { cursor: grab }
 
 text { text-anchor: middle; dominant-baseline: central }
 
@@ -24,6 +25,7 @@ text { text-anchor: middle; dominant-baseline: central }
 
 .residue { opacity: 0.3 }
 
+.halo { fill: none; stroke: white; stroke-width: 2 }
 .droplet text { fill: #08141a; font-size: 10.5px; font-weight: 700 }
 
 .alarm {

@@ -1,12 +1,15 @@
 // The plate, drawn in layers from the electrodes up to the droplets.
 import ../picture/color { tint }
-import ../picture/layout { center, line_through, margin, middle_of, pitch }
+import ../picture/layout { Point, center, margin, middle_of, pitch }
 import ../picture/scene
 import ../rules/droplet { name_of }
 import ../rules/electrodes { energized }
 import ../rules/grid { Square, column_letter }
 import ../state/document
 import ../state/playhead
+import ../state/pointer
+import ../state/selection
+import ./routes { Preview, Routes }
 
 live figures = scene.figures(document.run, playhead.time)
 
@@ -18,6 +21,12 @@ pub view Plate() {
     viewBox="0 0 {layout.width(@plate)} {layout.height(@plate)}"
     role="img"
     aria-label="The plate"
+    class.grabbable={pointer.hovered_droplet is not none or pointer.is_dragging}
+    on.pointerdown={if event.button == 0 { pointer.begin(event.id, square_under(event)) }}
+    on.pointermove={pointer.move(event.id, square_under(event))}
+    on.pointerup={pointer.release(event.id)}
+    on.pointercancel={pointer.abandon()}
+    on.pointerleave={pointer.hover(none)}
   >
     <Effects/>
     <rect class="board" width={layout.width(@plate)} height={layout.height(@plate)} rx="14"/>
@@ -31,9 +40,19 @@ pub view Plate() {
     }
     <Electrodes/>
     <Residue/>
+    <Routes/>
+    <Preview/>
     <Droplets/>
     <Alarms/>
   </svg>
+}
+
+fn square_under(event: PointerEvent) -> Square? {
+  layout.square_at(
+    document.plan.plate,
+    Point { x: event.x, y: event.y },
+    Point { x: event.width, y: event.height },
+  )
 }
 
 view Effects() {
@@ -114,6 +133,7 @@ view Droplets() {
       transform="translate({body.at.x} {body.at.y})"
     >
       <circle r={body.radius} fill="url(#gloss)"/>
+      if selection.droplet == figure.droplet { <circle class="halo" r={body.radius + 3.0}/> }
       <text>{name_of(figure.droplet)}</text>
     </g>
   }
@@ -133,7 +153,7 @@ view Alarms() {
         data-droplet={name_of(figure.droplet)}
         cx={body.at.x}
         cy={body.at.y}
-        r={body.radius + 6.0}
+        r={body.radius + 7.0}
       />
     }
   }

@@ -1,0 +1,62 @@
+// Carries out the student's edits, and says why when one can't be made.
+import widgets/toasts
+import ../rules/compose { Edit, Refusal }
+import ../rules/droplet { Droplet, max_droplets, name_of }
+import ../rules/ledger { Volume }
+import ../rules/mixture { Reagent }
+import ../rules/plan { Plan, max_steps }
+import ../rules/route { Fault }
+import ./document
+import ./playhead
+
+// What a click on the plate does.
+pub type Tool = route | dispense(Reagent) | relocate(Droplet)
+
+pub var tool = Tool.route
+pub var volume: Volume = 2
+
+// Droplets are placed on the plate as it is at the start, so that's what has to be shown.
+pub fn pick_up(tool: Tool) {
+  @tool = tool
+  playhead.go_to(0)
+}
+
+pub fn put_down_tool() { @tool = :route }
+
+pub fn set_volume(volume: Volume) { @volume = volume }
+
+// Makes an edit as one step of Undo, and moves the playhead to it. Returns false if it's refused.
+pub fn apply(make_edit: fn() -> Edit fails Refusal) -> ignorable Bool {
+  made = make_edit() catch refusal { return refuse(explain(refusal)) }
+  document.replace_plan(Plan { ..document.plan, steps: made.steps }) catch fault {
+    return refuse(explain_fault(fault))
+  }
+
+  playhead.go_to(if made.focus is some(step) { document.run.ticks[step] } else { playhead.tick })
+  true
+}
+
+fn refuse(reason: Str) -> Bool {
+  toasts.show(reason, kind: :warning, duration: 4s)
+  false
+}
+
+pub fn explain(refusal: Refusal) -> Text {
+  match refusal {
+    :absent(droplet) => "{name_of(droplet)} isn't on the plate at this step."
+    :occupied(square) => "Another droplet already starts on {square.name()}."
+    :no_names_left => "An experiment can have at most {max_droplets} droplets."
+    :no_room_to_move(droplet) => "{name_of(droplet)} would fall off the plate."
+    :no_room_to_split(droplet) =>
+      "{name_of(droplet)} needs a square on each side to split that way."
+    :depended_on => "Later steps depend on this one. Draw a detour, or end the track here."
+  }
+}
+
+pub fn explain_fault(fault: Fault) -> Text {
+  match fault {
+    :too_many_steps => "An experiment can have at most {max_steps} moves and other actions."
+    :off_plate(droplet) => "{name_of(droplet)} would fall off the plate."
+    else => panic("an edit never breaks a later step")
+  }
+}

@@ -1,0 +1,8 @@
+polyline { fill: none; stroke-linecap: round; stroke-linejoin: round }
+
+.route { stroke-width: 2; stroke-dasharray: 0.1 6.56; opacity: 0.75 }
+.route.selected { stroke-width: 3; stroke-dasharray: none; opacity: 1 }
+
+.preview { stroke: white; stroke-width: 2; stroke-dasharray: 5 5 }
+.target { fill: none; stroke: white; stroke-width: 2 }
+.ghost-drop { opacity: 0.65 }

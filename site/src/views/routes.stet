@@ -1,0 +1,70 @@
+// The routes that are still to be traveled, and the one that the pointer would make.
+import ../picture/color { color_of, tint }
+import ../picture/layout { center, line_through }
+import ../rules/grid { Square }
+import ../rules/intent { Intent }
+import ../rules/route { follow }
+import ../rules/track { resting_place, stay_at }
+import ../state/document
+import ../state/playhead
+import ../state/pointer
+import ../state/selection
+
+pub view Routes() {
+  for at, stay in document.run.stays key at {
+    if stay.arrives <= playhead.nearest_tick { continue }
+    for position in stay.stop.sources {
+      source = document.run.stays[position].stop
+      (red, green, blue) = tint(source.mixture).rounded()
+      <polyline
+        class="route"
+        class.selected={selection.droplet == source.droplet}
+        points={line_through([source.square, stay.stop.square])}
+        stroke="rgb({red} {green} {blue})"
+      />
+    }
+  }
+}
+
+pub view Preview() {
+  live squares = if pointer.intent is some(intent) {
+    previewed(intent) else []
+  } else {
+    List<Square>()
+  }
+
+  if @squares.size > 1 {
+    <polyline class="preview" points={line_through(@squares)}/>
+  }
+  if pointer.intent is some(intent) and pointer.hovered is some(square) {
+    at = center(square)
+    if intent is :dispense(dose) {
+      (red, green, blue) = color_of(dose.reagent).rounded()
+      <circle class="ghost-drop" cx={at.x} cy={at.y} r="16" fill="rgb({red} {green} {blue})"/>
+    } else if not @squares.is_empty() {
+      <circle
+        class="target"
+        cx={at.x}
+        cy={at.y}
+        r={if intent is :merge(..) { 27.0 } else { 13.0 }}
+      />
+    }
+  }
+}
+
+// The squares that the moving droplet would visit from here on.
+fn previewed(intent: Intent) -> List<Square>? {
+  run = document.run
+  from = match intent {
+    :dispense(_) => return none
+    :relocate(droplet, _) => try stay_at(run, droplet, 0)
+    :go_to(droplet, _) | :follow(droplet, _) => try stay_at(run, droplet, playhead.tick)
+    :merge(_, joiner) => try resting_place(run, joiner)
+  }
+
+  stops = follow(run.plan.plate, intent.to_edit(run, playhead.tick).steps) catch _ { return none }
+  ahead =
+    stops.filter(stop => stop.droplet == from.stop.droplet and stop.began_by >= from.stop.began_by)
+  meeting = stops.filter(stop => stop.sources.size == 2 and stop.began_by == ahead.last()?.ended_by)
+  (ahead + meeting).map(stop => stop.square)
+}
