@@ -14,23 +14,11 @@
   grid-template:
     "header header header" auto
     "tools stage report" minmax(0, 1fr)
-    "tracks tracks tracks" auto
+    "tools tracks tracks" auto
     / 16.5rem minmax(0, 1fr) 21rem;
   height: 100dvh;
   background: var(--sidebar);
 }
-
-.tools {
-  grid-area: tools;
-  min-height: 0;
-  overflow: auto;
-  border-inline-end: 1px solid var(--border);
-  background: var(--background);
-}
-
-.tools > section { display: grid; grid-template-columns: minmax(0, 1fr); gap: 0.5rem; padding: 0.75rem }
-.tools > section + section { border-top: 1px solid var(--border) }
-.tools h2 { margin: 0; font-size: 1rem }
 
 .stage {
   grid-area: stage;

@@ -4,16 +4,16 @@ import widgets/toasts
 import widgets/tooltips
 import ./views/header { Header }
 import ./views/hint { Hint }
-import ./views/shelf { Shelf }
 import ./views/plate { Plate }
 import ./views/report { Report }
 import ./views/timeline { Timeline }
+import ./views/tools { Tools }
 import ./views/transport { Transport }
 
 view Page() {
   <div class="app dark">
     <Header/>
-    <aside class="tools" aria-label="Tools"><Shelf/></aside>
+    <Tools/>
     <main class="stage"><Plate/><Hint/></main>
     <Report/>
     <section class="tracks" aria-label="Timeline"><Transport/><Timeline/></section>

@@ -1,6 +1,6 @@
 polyline { fill: none; stroke-linecap: round; stroke-linejoin: round }
 
-.route { stroke-width: 2; stroke-dasharray: 0.1 6.56; opacity: 0.75 }
+.route { stroke-width: 3; stroke-dasharray: 0.1 7.9; opacity: 0.8 }
 .route.selected { stroke-width: 3; stroke-dasharray: none; opacity: 1 }
 
 .preview { stroke: white; stroke-width: 2; stroke-dasharray: 5 5 }

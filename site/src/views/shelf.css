@@ -1,5 +1,5 @@
 header { display: flex; align-items: center; justify-content: space-between }
-.input { width: 4.75rem }
+.input { width: 5.25rem }
 
 .bottles { display: grid; grid-template-columns: 1fr 1fr; gap: 0.3rem }
 .bottles button { justify-content: start; min-width: 0; padding-inline: 0.55rem }

@@ -16,7 +16,7 @@ pub view Shelf() {
           value={editor.volume}
           on.change={editor.set_volume(value)}
         />
-        "µL"
+        <span>"µL"</span>
       </span>
     </header>
     <div class="bottles">

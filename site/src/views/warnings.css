@@ -16,7 +16,7 @@
 .all-clear { display: flex; gap: 0.65rem; padding: 0.75rem; color: var(--success) }
 .all-clear :global(svg) { flex: none; margin-top: 0.15rem }
 
-.warnings { margin: 0; padding: 0; list-style: none }
+.warnings { display: grid; gap: 0.25rem; margin: 0; padding: 0; list-style: none }
 .warnings li { margin: 0 }
 
 .warning-row {

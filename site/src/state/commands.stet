@@ -1,0 +1,51 @@
+// What the buttons and the keys do to the selected droplet, at the playhead.
+import ../rules/compose { Edit, Refusal }
+import ../rules/droplet { Droplet }
+import ../rules/grid { Direction }
+import ../rules/ledger { Share }
+import ../rules/revise
+import ./document
+import ./editor
+import ./playhead
+import ./selection
+
+// What the next split gives to the new droplet.
+pub var share = Share { part: 1, whole: 2 }
+
+pub fn set_share(share: Share) { @share = share }
+
+fn edit_selected(make_edit: fn(Droplet) -> Edit fails Refusal) -> ignorable Bool {
+  droplet = selection.droplet else return false
+  editor.put_down_tool()
+  editor.apply(() => make_edit(droplet))
+}
+
+pub fn move(direction: Direction) {
+  edit_selected(droplet => compose.travel(document.run, droplet, playhead.tick, [direction]))
+}
+
+pub fn wait() {
+  edit_selected(droplet => compose.wait(document.run, droplet, playhead.tick))
+}
+
+pub fn split(toward: Direction) {
+  edit_selected(droplet => compose.split(document.run, droplet, playhead.tick, toward, @share))
+}
+
+pub fn merge_into(keeper: Droplet) {
+  if edit_selected(joiner => compose.merge(document.run, keeper, joiner)) {
+    selection.select(keeper)
+  }
+}
+
+pub fn remove_step() {
+  edit_selected(droplet => revise.remove_step(document.run, droplet, playhead.tick))
+}
+
+pub fn end_track() {
+  edit_selected(droplet => revise.end_track(document.run, droplet, playhead.tick))
+}
+
+pub fn remove_droplet() {
+  edit_selected(droplet => revise.remove_droplet(document.run, droplet))
+}

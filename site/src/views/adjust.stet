@@ -1,0 +1,82 @@
+// Fields that change a droplet's dose, and the share of the split that the playhead has just
+// passed.
+import widgets/toasts
+import ../rules/droplet { Droplet, name_of }
+import ../rules/ledger { Share, Volume, max_denominator }
+import ../rules/mixture { Reagent }
+import ../rules/plan { Dose, Split }
+import ../rules/revise
+import ../rules/track { step_by }
+import ../state/document
+import ../state/editor
+import ../state/playhead
+
+pub const share_advice: Text =
+  "Write a fraction below 1, such as 1/3, with at most {max_denominator} underneath."
+
+pub view Adjustments(droplet: Droplet) {
+  steps = document.plan.steps
+
+  if step_by(document.run, droplet, playhead.tick) is some(at)
+      and steps[at].action is :split(split) {
+    <ShareField key={at} at={at} split={split}/>
+  }
+  if step_by(document.run, droplet, 0) is some(at) and steps[at].action is :dispense(dose) {
+    <DoseFields key={at} droplet={droplet} at={at} dose={dose}/>
+  }
+}
+
+view ShareField(at: Size, split: Split) {
+  fn change_share(typed: Str) {
+    share = Share.parse(typed) else return toasts.show(share_advice, kind: :warning)
+    editor.apply(() => revise.set_share(document.run, at, share))
+  }
+
+  <section>
+    <label class="line">
+      "{name_of(split.child)}'s share of this split"
+      <input value={split.share.text()} on.change={change_share(value)}/>
+    </label>
+  </section>
+}
+
+view DoseFields(droplet: Droplet, at: Size, dose: Dose) {
+  live is_relocating = editor.tool == :relocate(droplet)
+
+  fn change_dose(reagent: Reagent, volume: Volume) {
+    editor.apply(() => revise.set_dose(document.run, at, reagent, volume))
+  }
+
+  <section aria-label="Dose">
+    <div class="line">
+      "Starts on {dose.square.name()} with"
+      <button
+        class="link"
+        aria-pressed={@is_relocating}
+        on.click={
+          if @is_relocating { editor.put_down_tool() } else { editor.pick_up(:relocate(droplet)) }
+        }
+      >
+        "Move start"
+      </button>
+    </div>
+    <div class="line">
+      <input
+        inputmode="numeric"
+        aria-label="Starting volume"
+        value={dose.volume}
+        on.change={change_dose(dose.reagent, value)}
+      />
+      "µL of"
+      <select
+        aria-label="Starting reagent"
+        value={dose.reagent}
+        on.change={change_dose(value, dose.volume)}
+      >
+        for reagent in Reagent.all {
+          <option value={reagent.name}>{document.plan.reagent_name(reagent)}</option>
+        }
+      </select>
+    </div>
+  </section>
+}

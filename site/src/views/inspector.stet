@@ -1,0 +1,116 @@
+// The selected droplet, and the steps that can be added to its track or taken from it.
+import icons { Icon }
+import widgets/menus
+import ../picture/color { tint }
+import ../rules/droplet { Droplet, name_of }
+import ../rules/grid { Direction }
+import ../rules/ledger { Share }
+import ../rules/track { resting_place, resting_places, stay_at }
+import ../state/commands
+import ../state/document
+import ../state/playhead
+import ./adjust { Adjustments, share_advice }
+import ./parts { IconButton, Swatch }
+import ./recipe { Recipe, microliters }
+
+pub view Inspector(droplet: Droplet) {
+  live stay = stay_at(document.run, droplet, playhead.tick)
+  live is_absent = @stay is none
+
+  <section class="inspector" aria-label="Selected droplet">
+    <header>
+      if @stay is some(here) { <Swatch color={tint(here.stop.mixture)}/> }
+      <h2>{name_of(droplet)}</h2>
+      <span class="muted whereabouts">
+        if @stay is some(here) {
+          "{microliters(here.stop.mixture.volume)} on {here.stop.square.name()}"
+        } else {
+          "isn't on the plate now"
+        }
+      </span>
+      <IconButton
+        label="Remove {name_of(droplet)}"
+        icon={icons.trash_2}
+        on.click={commands.remove_droplet()}
+      />
+    </header>
+    <div class="pair">
+      <button class="small" disabled={@is_absent} on.click={commands.wait()}>
+        <Icon name={icons.pause}/>"Wait"
+      </button>
+      <MergeMenu joiner={droplet}/>
+    </div>
+    <SplitButtons is_absent={@is_absent}/>
+    <div class="pair">
+      <button
+        class="small"
+        disabled={track.step_by(document.run, droplet, playhead.tick) is none}
+        on.click={commands.remove_step()}
+      >
+        "Delete step"
+      </button>
+      <button class="small" disabled={@stay?.leaves is none} on.click={commands.end_track()}>
+        "End track here"
+      </button>
+    </div>
+  </section>
+  <Adjustments droplet={droplet}/>
+  if @stay is some(here) {
+    <section aria-label="Contents"><Recipe mixture={here.stop.mixture}/></section>
+  }
+}
+
+view MergeMenu(joiner: Droplet) {
+  live keepers = resting_places(document.run)
+    .map(stay => stay.stop)
+    .filter(stop => stop.droplet != joiner)
+    .sorted_by(stop => stop.droplet)
+
+  <menus.Menu
+    class="small"
+    disabled={@keepers.is_empty() or resting_place(document.run, joiner) is none}
+  >
+    view label() { <Icon name={icons.merge}/>"Merge into" }
+    for keeper in @keepers key keeper.droplet {
+      <menus.MenuItem on.click={commands.merge_into(keeper.droplet)}>
+        <Swatch color={tint(keeper.mixture)}/>
+        {name_of(keeper.droplet)}
+      </menus.MenuItem>
+    }
+  </menus.Menu>
+}
+
+view SplitButtons(is_absent: Bool) {
+  var typed = commands.share.text()
+  live is_valid = Share.parse(@typed) is not none
+
+  <div class="split-off">
+    <label>
+      "Split off"
+      <input
+        aria-invalid={not @is_valid}
+        value={edit @typed}
+        on.input={if Share.parse(@typed) is some(share) { commands.set_share(share) }}
+      />
+    </label>
+    for direction in [Direction.left, :up, :down, :right] {
+      <button
+        class="small icon"
+        aria-label="Split {direction.name}"
+        data-tip="Split, sending the new droplet {direction.name}"
+        disabled={is_absent or not @is_valid}
+        on.click={commands.split(direction)}
+      >
+        <Icon name={arrow(direction)}/>
+      </button>
+    }
+  </div>
+  if not @is_valid { <small class="danger" role="alert">{share_advice}</small> }
+}
+
+table arrow(direction: Direction) -> icons.Drawing {
+  :up    => icons.arrow_up
+  :right => icons.arrow_right
+  :down  => icons.arrow_down
+  :left  => icons.arrow_left
+}
