@@ -2,7 +2,9 @@
 // geometry and colors of the drawings, and views/ the markup.
 import widgets/toasts
 import widgets/tooltips
+import ./state/keys
 import ./views/header { Header }
+import ./views/help { Help }
 import ./views/hint { Hint }
 import ./views/plate { Plate }
 import ./views/report { Report }
@@ -11,12 +13,13 @@ import ./views/tools { Tools }
 import ./views/transport { Transport }
 
 view Page() {
-  <div class="app dark">
+  <div class="app dark" on.keydown={keys.hear(event)}>
     <Header/>
     <Tools/>
     <main class="stage"><Plate/><Hint/></main>
     <Report/>
     <section class="tracks" aria-label="Timeline"><Transport/><Timeline/></section>
+    if keys.shows_help { <Help on.close={keys.set_shows_help(false)}/> }
     <toasts.ToastList/>
     <tooltips.Tooltips/>
   </div>

@@ -6,6 +6,7 @@ import ../rules/examples { Example }
 import ../rules/plan { Plan }
 import ../state/document
 import ../state/files
+import ../state/keys
 import ./parts { IconButton }
 
 pub view Header() {
@@ -51,6 +52,11 @@ pub view Header() {
         "Open"
       </uploads.FileButton>
       <button class="ghost" on.click={files.download_plan()}>"Download"</button>
+      <IconButton
+        label="Help"
+        icon={icons.circle_question_mark}
+        on.click={keys.set_shows_help(true)}
+      />
     </div>
   </header>
 }

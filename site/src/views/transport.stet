@@ -55,6 +55,7 @@ pub view Transport() {
       max={document.run.end}
       value={playhead.tick}
       on.input={playhead.go_to(value)}
+      on.keydown={if event.key.starts_with("Arrow") { event.stop_propagation() }}
     />
     <Legend/>
   </div>

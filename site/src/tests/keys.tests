@@ -1,0 +1,85 @@
+import test_tabs { css, open_tab, wait }
+import ./helpers { click_square, clock, lit_squares, open_with, point_at, track }
+
+with test_tabs
+
+test "an experiment can be built with the keyboard" {
+  tab = open_with("")
+  tab.press_in("Blue dye", "enter")
+  for key in ["down", "down", "right", "enter"] { tab.press(key) }
+  expect lit_squares(tab) == "B2"
+
+  for key in ["right", "w", "down", "down", "backspace", "shift+right", "n", "up"] {
+    tab.press(key)
+  }
+
+  expect track(tab, "Ada") == "dispense right wait down split"
+  expect track(tab, "Bo") == "- - - - split up" and lit_squares(tab) == "D2 B3"
+
+  tab.press("ctrl+z")
+  expect lit_squares(tab) == "B3 D3"
+  tab.press("ctrl+shift+z")
+  expect track(tab, "Bo") == "- - - - split up"
+}
+
+test "keys move the playhead, and Space plays after a click on the plate" {
+  tab = open_tab("/")
+  for key in ["end", ",", ",", "."] { tab.press(key) }
+  expect clock(tab) == "Step 11 of 12"
+  tab.press("home")
+  tab.click("Mixtures")
+  click_square(tab, "A9")
+  tab.press("space")
+  wait(200ms)
+  expect tab.is_visible("Pause")
+  tab.press("p")
+  expect clock(tab) == "Step 1 of 12" and tab.is_visible("Play")
+}
+
+test "a field, the slider and the tabs keep their own keys" {
+  tab = open_with("Ada starts B2 blue 1\nAda goes RR")
+  tab.click("Select Ada")
+  for key in ["w", "left", "backspace"] { tab.press_in("Title", key) }
+  tab.press_in("Step", "left")
+  tab.press_in("Warnings", "right")
+  expect track(tab, "Ada") == "dispense right right" and clock(tab) == "Step 1 of 2"
+}
+
+test "Escape abandons a drag, then the reagent in hand, and then the selection" {
+  tab = open_with("Ada starts B2 blue 1")
+  point_at(tab, "B2")
+  tab.pointer_down()
+  point_at(tab, "E2")
+  tab.press("escape")
+  point_at(tab, "F2")
+  tab.pointer_up()
+  expect track(tab, "Ada") == "dispense"
+
+  tab.click("Water")
+  tab.press("escape")
+  expect tab.attribute("Water", "aria-pressed") == "false" and tab.count(css(".inspector")) == 1
+  tab.press("escape")
+  expect tab.count(css(".inspector")) == 0
+}
+
+test "an Undo in the middle of a drag doesn't draw from the wrong square" {
+  tab = open_with("Ada starts B2 blue 1")
+  click_square(tab, "B2")
+  click_square(tab, "D2")
+  point_at(tab, "D2")
+  tab.pointer_down()
+  point_at(tab, "D5")
+  tab.press("ctrl+z")
+  tab.pointer_up()
+  expect track(tab, "Ada") == "dispense"
+}
+
+test "the help opens by its key, and keeps the keys from the plate" {
+  tab = open_with("Ada starts B2 blue 1")
+  tab.click("Select Ada")
+  tab.press("?")
+  expect tab.is_visible("Near misses")
+  tab.press("w")
+  tab.click("Close")
+  expect not tab.is_visible("Near misses") and track(tab, "Ada") == "dispense"
+}
