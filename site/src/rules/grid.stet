@@ -52,6 +52,11 @@ pub fn Square.direction_to(self, other: Square, distance: Int = 1) -> Direction?
   )
 }
 
+pub fn Plate.sized(columns: Int, rows: Int) -> Plate? {
+  if not (min_side <= columns <= max_columns and min_side <= rows <= max_rows) { return none }
+  Plate { columns, rows }
+}
+
 pub fn Plate.has(self, square: Square) -> Bool { square.column < @columns and square.row < @rows }
 
 // Returns none for a position that's off the plate.

@@ -8,8 +8,11 @@ import ../state/document
 import ../state/files
 import ../state/keys
 import ./parts { IconButton }
+import ./setup { Setup }
 
 pub view Header() {
+  var shows_setup = false
+
   fn rename(title: Str) {
     if not title.is_blank() { document.change_details(plan => plan.title = title.trim()) }
   }
@@ -53,10 +56,16 @@ pub view Header() {
       </uploads.FileButton>
       <button class="ghost" on.click={files.download_plan()}>"Download"</button>
       <IconButton
+        label="Plate and reagents"
+        icon={icons.settings_2}
+        on.click={@shows_setup = true}
+      />
+      <IconButton
         label="Help"
         icon={icons.circle_question_mark}
         on.click={keys.set_shows_help(true)}
       />
     </div>
   </header>
+  if @shows_setup { <Setup on.close={@shows_setup = false}/> }
 }

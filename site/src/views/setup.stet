@@ -1,0 +1,56 @@
+// The dialog that sets the size of the plate and the names of the reagents.
+import widgets/dialog
+import ../picture/color { color_of }
+import ../rules/grid { Plate, max_columns, max_rows, min_side }
+import ../rules/mixture { Reagent }
+import ../rules/plan { Plan }
+import ../state/document
+import ../state/editor
+import ./parts { Swatch }
+
+pub view Setup(on.close) {
+  var columns: Int? = document.plan.plate.columns
+  var rows: Int? = document.plan.plate.rows
+  var names: List<Text> = document.plan.reagent_names
+  var problem: Text? = none
+
+  fn save() {
+    plate = Plate.sized(@columns else 0, @rows else 0) else {
+      @problem =
+        "A plate has {min_side} to {max_columns} columns and {min_side} to {max_rows} rows."
+      return
+    }
+
+    document.replace_plan(Plan { ..document.plan, plate, reagent_names: @names }) catch fault {
+      @problem = editor.explain_fault(fault)
+      return
+    }
+
+    on.close()
+  }
+
+  <dialog.Dialog aria-label="Plate and reagents" on.close={on.close()}>
+    <h2>"Plate and reagents"</h2>
+    <form on.submit={save()}>
+      <div class="fields">
+        <label>"Columns" <input inputmode="numeric" value={edit @columns}/></label>
+        <label>"Rows" <input inputmode="numeric" value={edit @rows}/></label>
+        for at, reagent in Reagent.all key at {
+          <span class="input">
+            <Swatch color={color_of(reagent)}/>
+            <input
+              aria-label="Name of the {reagent.name} reagent"
+              maxlength="24"
+              value={edit @names[at]}
+            />
+          </span>
+        }
+      </div>
+      if @problem is some(message) { <p class="danger" role="alert">{message}</p> }
+      <footer>
+        <button type="button" on.click={on.close()}>"Cancel"</button>
+        <button class="primary">"Save"</button>
+      </footer>
+    </form>
+  </dialog.Dialog>
+}
