@@ -29,3 +29,24 @@
 }
 
 .tracks { grid-area: tracks; min-width: 0; border-top: 1px solid var(--border); background: var(--background) }
+
+/* On a narrow or a short screen the page scrolls, with the plate and the timeline first. */
+@media (width < 66rem), (height < 32rem) {
+  .app {
+    grid-template:
+      "header header" auto
+      "stage stage" auto
+      "tracks tracks" auto
+      "tools report" 1fr
+      / minmax(0, 1fr) minmax(0, 1fr);
+    height: auto;
+    min-height: 100dvh;
+  }
+
+  .stage { max-height: 75dvh; padding: 0.5rem 0.25rem 0.25rem }
+  .tracks { border-bottom: 1px solid var(--border) }
+}
+
+@media (width < 40rem) {
+  .app { grid-template: "header" auto "stage" auto "tracks" auto "tools" auto "report" 1fr / minmax(0, 1fr) }
+}

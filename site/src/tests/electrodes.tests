@@ -9,11 +9,11 @@ test "the list has the squares of each step, and leads to that step" {
   )
   tab.click("Electrodes")
   expect tab.texts(css(".squares")) == ["A2 D2", "B2 D2", "C2", "C1 C3"]
-  expect tab.texts(css(".switching dd")) == ["A2 D2", "nothing"]
+  expect tab.texts(css(".switching dd")) == ["A2 D2", "A2 D2", "nothing"]
 
   tab.click("Go to step 1")
   expect clock(tab) == "Step 1 of 3" and lit_squares(tab) == "B2 D2"
-  expect tab.texts(css(".switching dd")) == ["B2", "A2"]
+  expect tab.texts(css(".switching dd")) == ["B2 D2", "B2", "A2"]
 }
 
 test "the download has the inserted waits" {

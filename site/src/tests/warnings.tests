@@ -1,5 +1,5 @@
 import test_tabs { BrowserTab, css, open_tab, wait }
-import ./helpers { clock, open_with, scrub, square_under }
+import ./helpers { clock, marked_squares, open_with, scrub, square_under }
 
 with test_tabs
 
@@ -14,7 +14,7 @@ test "each near miss is listed, and leads to the step where its droplets are rin
   expect headlines(tab)
     == ["Bo comes too close to Gus", "Eli comes too close to Gus", "Cy comes too close to Hal"]
   expect tab.texts(css(".when")) == ["Steps 2–3, at H3", "Steps 3–4, at G3", "Steps 3–6, at M6"]
-  expect tab.count(css(".alarm")) == 0
+  expect tab.count(css(".alarm")) == 0 and marked_squares(tab, ".hazard") == "G3 H3 M6"
 
   tab.click(css(".warning-row", showing: "Bo comes too close to Gus"))
   wait(1s)

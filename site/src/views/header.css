@@ -33,3 +33,8 @@ h1 :global(svg) { color: var(--primary-text) }
 .title:hover, .title:focus { border-color: var(--input) }
 
 .buttons { display: flex; flex-wrap: wrap; align-items: center; margin-inline-start: auto }
+
+@media (width < 40rem) {
+  .buttons { flex: 1 0 100%; justify-content: space-between }
+  .buttons :global(button) { width: auto; min-width: 0; padding-inline: 0.25rem }
+}

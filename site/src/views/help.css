@@ -7,4 +7,5 @@ p { margin: 0 0 1rem; color: var(--muted-foreground) }
 
 .halves { display: flex; flex-wrap: wrap; gap: 0 2.5rem }
 .halves > div { flex: 2 1 20rem }
-.halves > :global(dl) { flex: 1 1 15rem; row-gap: 0.2rem; margin: 0; font-size: 0.9rem }
+.halves > :global(dl) { flex: 1 1 15rem; margin: 0 }
+.halves > :global(dl > div) { padding-block: 0.15rem; border: 0 }

@@ -9,7 +9,7 @@ import ../state/document
 import ../state/playhead
 import ../state/pointer
 import ../state/selection
-import ./routes { Preview, Routes }
+import ./routes { Hazards, Preview, Routes }
 
 live figures = scene.figures(document.run, playhead.time)
 
@@ -41,6 +41,7 @@ pub view Plate() {
     <Electrodes/>
     <Residue/>
     <Routes/>
+    <Hazards/>
     <Preview/>
     <Droplets/>
     <Alarms/>

@@ -1,4 +1,5 @@
-// The routes that are still to be traveled, and the one that the pointer would make.
+// What lies ahead on the plate: the routes, their hazards, and the route that the pointer would
+// make.
 import ../picture/color { color_of, tint }
 import ../picture/layout { center, line_through }
 import ../rules/grid { Square }
@@ -23,6 +24,25 @@ pub view Routes() {
         stroke="rgb({red} {green} {blue})"
       />
     }
+  }
+}
+
+// A sign on each square where a warning is still to come.
+pub view Hazards() {
+  live warnings = document.run.warnings()
+
+  for position, warning in @warnings key position {
+    if warning.from <= playhead.nearest_tick { continue }
+    at = center(warning.square)
+    <g
+      class="hazard"
+      class.soiled={not warning.is_near_miss()}
+      data-square={warning.square.name()}
+      transform="translate({at.x} {at.y})"
+    >
+      <path class="sign" d="M0 -8 L8.5 7 H-8.5 Z"/>
+      <path class="bang" d="M0 -3 V1.5 M0 4.8 v0.1"/>
+    </g>
   }
 }
 

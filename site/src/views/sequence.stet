@@ -26,8 +26,10 @@ pub view Sequence() {
 
   if @patterns.get(playhead.tick) is some(now) {
     <dl class="switching">
+      <dt>"Step {now.tick}"</dt>
+      <dd class="lit">{or_nothing(electrodes.names(now.all))}</dd>
       <dt>"Switch on"</dt>
-      <dd class="lit">{or_nothing(electrodes.names(now.switched_on))}</dd>
+      <dd>{or_nothing(electrodes.names(now.switched_on))}</dd>
       <dt>"Switch off"</dt>
       <dd>{or_nothing(electrodes.names(now.switched_off))}</dd>
     </dl>

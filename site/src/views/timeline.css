@@ -36,3 +36,7 @@ svg :global(*) { pointer-events: none }
 
 .names button:hover { background: var(--muted) }
 .names button[aria-pressed="true"] { background: var(--selected); font-weight: 700 }
+
+@media (width < 40rem) {
+  .timeline { height: 11.5rem }
+}

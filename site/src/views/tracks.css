@@ -24,3 +24,7 @@
 
 .flag { fill: none; stroke: var(--near-miss); stroke-width: 1.75 }
 .flag.soiled { stroke: var(--soiled) }
+
+@media (width < 48rem) {
+  .legend { display: none }
+}

@@ -46,7 +46,7 @@ pub view Tracks(all_lanes: [Lane]) {
 
 // The three ways in which a droplet can be standing still.
 pub view Legend() {
-  <ul class="legend wide-only">
+  <ul class="legend">
     for (mark, meaning) in [
       (Mark.wait, "Your wait"),
       (:inserted_wait, "Inserted wait"),
