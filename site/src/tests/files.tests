@@ -1,8 +1,8 @@
 import json
-import test_tabs { css, open_blank_tab, open_tab }
+import test_tabs { css, open_blank_tab }
 import ../rules/plan { Plan }
 import ../rules/script { steps_from }
-import ./helpers { clock, lit_squares, open_with, scrub }
+import ./helpers { clock, first_visit, lit_squares, open_with, scrub }
 
 with test_tabs
 
@@ -24,7 +24,7 @@ test "an example replaces the experiment, and Undo brings that back" {
 }
 
 test "the experiment is still there after a reload, and a blank title is turned down" {
-  tab = open_tab("/")
+  tab = first_visit()
   tab.click("New")
   tab.type("Title", " Lab 4 ")
   tab.press("enter")
@@ -36,7 +36,7 @@ test "the experiment is still there after a reload, and a blank title is turned 
 }
 
 test "a download can be opened again" {
-  tab = open_tab("/")
+  tab = first_visit()
   tab.click("Download")
   file = tab.downloads()[0]
   expect file.name == "Color wheel.json"
@@ -52,7 +52,7 @@ fn impossible_plan() -> Text {
 }
 
 test "a file that can't be run is refused" {
-  tab = open_tab("/")
+  tab = first_visit()
   tab.add_file("odd.json", "application/json", each("", "\{}", impossible_plan()).bytes)
   tab.type(css(file_field), "odd.json")
   expect tab.is_visible("That file isn't an experiment that this page can run.")
@@ -67,7 +67,7 @@ test "a saved experiment that can't be run gives way to the first example" {
 }
 
 test "a second tab follows the first, and can't undo its work" {
-  (first, second) = (open_tab("/"), open_tab("/"))
+  (first, second) = (first_visit(), first_visit())
   second.type("Title", "Mine")
   second.press("enter")
   scrub(second, 9)
@@ -76,7 +76,7 @@ test "a second tab follows the first, and can't undo its work" {
 }
 
 test "work goes on if the browser can't save it" {
-  tab = open_tab("/")
+  tab = first_visit()
   tab.set_storage_full(true)
   tab.click("New")
   expect clock(tab) == "Step 0 of 0"

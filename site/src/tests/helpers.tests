@@ -5,10 +5,21 @@ import ../rules/grid { Plate, Square }
 import ../rules/plan { Plan }
 import ../rules/script { steps_from }
 
-// Opens the page as someone who had left it with these steps.
-pub fn open_with(script: Str) -> BrowserTab {
+// Every frame is really drawn, so a low rate keeps the tests quick.
+const frame_rate = 10
+
+pub fn first_visit() -> BrowserTab {
   tab = open_blank_tab()
-  tab.store(:local, "experiment", json.encode(Plan { steps: steps_from(script) }))
+  tab.set_frame_rate(frame_rate)
+  tab.visit("/")
+  tab
+}
+
+// Opens the page as someone who had left it with these steps.
+pub fn open_with(script: Str, plate: Plate = Plate {}) -> BrowserTab {
+  tab = open_blank_tab()
+  tab.set_frame_rate(frame_rate)
+  tab.store(:local, "experiment", json.encode(Plan { plate, steps: steps_from(script) }))
   tab.visit("/")
   tab
 }

@@ -1,5 +1,5 @@
-import test_tabs { BrowserTab, css, open_tab, role }
-import ./helpers { click_square, clock, lit_squares, open_with, scrub, track }
+import test_tabs { BrowserTab, css, role }
+import ./helpers { click_square, clock, first_visit, lit_squares, open_with, scrub, track }
 
 with test_tabs
 
@@ -79,7 +79,7 @@ test "a dose can be changed, and a droplet removed" {
 }
 
 test "the first example is cleared of warnings as its notes suggest" {
-  tab = open_tab("/")
+  tab = first_visit()
   tab.click("Insert waits")
   tab.click("Select Hal")
   tab.click("Move start")

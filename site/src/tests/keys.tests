@@ -1,5 +1,5 @@
-import test_tabs { css, open_tab, wait }
-import ./helpers { click_square, clock, lit_squares, open_with, point_at, track }
+import test_tabs { css, wait }
+import ./helpers { click_square, clock, first_visit, lit_squares, open_with, point_at, track }
 
 with test_tabs
 
@@ -23,7 +23,7 @@ test "an experiment can be built with the keyboard" {
 }
 
 test "keys move the playhead, and Space plays after a click on the plate" {
-  tab = open_tab("/")
+  tab = first_visit()
   for key in ["end", ",", ",", "."] { tab.press(key) }
   expect clock(tab) == "Step 11 of 12"
   tab.press("home")

@@ -1,9 +1,10 @@
-import test_tabs { css, open_tab }
+import test_tabs { css }
+import ./helpers { first_visit }
 
 with test_tabs
 
 test "the page fits a phone, a tablet and a laptop, with most of the room for the plate" {
-  tab = open_tab("/")
+  tab = first_visit()
   (width, height, least_plate_width) =
     each((360, 740, 340.0), (820, 1000, 780.0), (1280, 720, 600.0))
   tab.resize(width, height)

@@ -1,5 +1,5 @@
-import test_tabs { BrowserTab, css, open_tab }
-import ./helpers { open_with, scrub }
+import test_tabs { BrowserTab, css }
+import ./helpers { first_visit, open_with, scrub }
 
 with test_tabs
 
@@ -9,7 +9,7 @@ fn mixture_of(tab: BrowserTab, name: Str) -> Text {
 }
 
 test "the color wheel's mixtures are those that were worked out by hand" {
-  tab = open_tab("/")
+  tab = first_visit()
   tab.click("Mixtures")
   scrub(tab, 3)
   expect mixture_of(tab, "Fay") == "Fay | on M4 | 1 µL | Red dye | 1 | 1 µL"
@@ -25,7 +25,7 @@ test "the color wheel's mixtures are those that were worked out by hand" {
 }
 
 test "inserted waits leave the final mixtures and squares as they were" {
-  tab = open_tab("/")
+  tab = first_visit()
   tab.click("Go to the end")
   tab.click("Mixtures")
   before = tab.texts(css(".mixture"))

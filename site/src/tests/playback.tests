@@ -1,10 +1,10 @@
-import test_tabs { css, open_tab, wait }
-import ./helpers { clock, lit_squares, marked_squares, scrub, square_under }
+import test_tabs { css, wait }
+import ./helpers { clock, first_visit, lit_squares, marked_squares, scrub, square_under }
 
 with test_tabs
 
 test "the plate shows the droplets, electrodes and residue of the step that's chosen" {
-  tab = open_tab("/")
+  tab = first_visit()
   expect clock(tab) == "Step 0 of 12"
   expect lit_squares(tab) == "H1 B5 O5 H6 P8"
   expect marked_squares(tab, ".residue *") == ""
@@ -17,7 +17,7 @@ test "the plate shows the droplets, electrodes and residue of the step that's ch
 }
 
 test "playing runs to the end, and starts over from there" {
-  tab = open_tab("/")
+  tab = first_visit()
   tab.click("Play")
   wait(1s)
   expect clock(tab) == "Step 3 of 12"
@@ -31,7 +31,7 @@ test "playing runs to the end, and starts over from there" {
 }
 
 test "a pause lets the droplets finish their step, and stepping stops the playback" {
-  tab = open_tab("/")
+  tab = first_visit()
   tab.click("Play")
   wait(600ms)
   tab.click("Pause")

@@ -1,5 +1,5 @@
-import test_tabs { css, open_tab }
-import ./helpers { clock, open_with, track }
+import test_tabs { css }
+import ./helpers { clock, first_visit, open_with, track }
 
 with test_tabs
 
@@ -16,7 +16,7 @@ test "each lane shows what its droplet does at each step, with a child below its
 }
 
 test "inserted waits are marked as such, and a warning is flagged in the lanes that it concerns" {
-  tab = open_tab("/")
+  tab = first_visit()
   expect tab.count(css(".lane[data-droplet=Gus] .flag")) == 2 and tab.count(css(".flag")) == 6
   tab.click("Insert waits")
   expect track(tab, "Gus") == "dispense up inserted inserted inserted up left left"

@@ -1,5 +1,5 @@
-import test_tabs { BrowserTab, css, open_tab, wait }
-import ./helpers { clock, marked_squares, open_with, scrub, square_under }
+import test_tabs { BrowserTab, css, wait }
+import ./helpers { clock, first_visit, marked_squares, open_with, scrub, square_under }
 
 with test_tabs
 
@@ -10,7 +10,7 @@ fn is_ringed(tab: BrowserTab, name: Str) -> Bool {
 }
 
 test "each near miss is listed, and leads to the step where its droplets are ringed" {
-  tab = open_tab("/")
+  tab = first_visit()
   expect headlines(tab)
     == ["Bo comes too close to Gus", "Eli comes too close to Gus", "Cy comes too close to Hal"]
   expect tab.texts(css(".when")) == ["Steps 2–3, at H3", "Steps 3–4, at G3", "Steps 3–6, at M6"]
@@ -23,7 +23,7 @@ test "each near miss is listed, and leads to the step where its droplets are rin
 }
 
 test "inserted waits resolve the near misses, and go again when they're switched off" {
-  tab = open_tab("/")
+  tab = first_visit()
   tab.click("Insert waits")
   expect tab.is_visible("7 waits inserted, to resolve 3 near misses.")
   expect headlines(tab) == ["Hal crosses Cy's residue"] and clock(tab) == "Step 0 of 15"

@@ -1,0 +1,61 @@
+import test_tabs { css, wait }
+import ../rules/droplet { name_of }
+import ../rules/grid { Plate, column_letter }
+import ./helpers { click_square, clock, first_visit, open_with, point_at }
+
+with test_tabs
+
+const largest_plate = Plate { columns: 26, rows: 16 }
+
+// Six droplets cross the plate and come back, while eleven cross their paths. That's 600 steps.
+fn gridlock() -> Text {
+  var lines = List<Text>()
+  for at in 0..6 {
+    lines.push("{name_of(at)} starts A{3 + 2 * at} blue 1")
+    lines.push("{name_of(at)} goes {"R".repeat(25)}{"L".repeat(25)}")
+  }
+
+  for at in 0..11 {
+    name = name_of(6 + at)
+    lines.push("{name} starts {column_letter(2 + 2 * at)}1 blue 2")
+    lines.push("{name} goes {"D".repeat(15)}{"U".repeat(if at < 7 { 15 } else { 0 })}")
+  }
+
+  lines.push("Ada goes {".".repeat(13)}")
+  lines.join("\n")
+}
+
+test "the largest experiment is untangled, and takes no more steps" {
+  set_time_limit(120s)
+  tab = open_with(gridlock(), plate: largest_plate)
+  expect tab.count(css(".warning-row")) == 17
+  tab.click("Insert waits")
+  expect tab.count(css(".warning-row")) == 0
+
+  tab.click("Select Bo")
+  wait(1s)
+  point_at(tab, "Z16")
+  before = clock(tab)
+  tab.click("Wait")
+  expect tab.has_text(css(".toast"), "An experiment can have at most 600 moves and other actions.")
+  expect clock(tab) == before
+
+  tab.click("Delete step")
+  tab.click("Play")
+  wait(1s)
+}
+
+test "there's no twenty-seventh droplet" {
+  lines = List.filled_by(26, at => "{name_of(at)} starts {column_letter(at)}{1 + at % 2 * 2} red 1")
+  tab = open_with(lines.join("\n"), plate: largest_plate)
+  tab.click("Water")
+  click_square(tab, "C9")
+  expect tab.has_text(css(".toast"), "An experiment can have at most 26 droplets.")
+}
+
+test "clicking and typing at random never breaks the page" {
+  set_time_limit(120s)
+  tab = first_visit()
+  tab.click("Select Ada")
+  tab.run_random_steps(120)
+}
