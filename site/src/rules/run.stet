@@ -4,7 +4,7 @@ import ./contact { near_misses }
 import ./plan { Plan }
 import ./residue { crossings }
 import ./route { Fault, Stop, follow }
-import ./schedule { Stay, last_tick, schedule, step_ticks }
+import ./schedule { Stay, is_faithful, last_tick, schedule, step_ticks }
 import ./waits { propose_waits }
 import ./warning { Warning }
 
@@ -20,6 +20,7 @@ pub type Run {
   pub readonly crossings: List<Warning>,
   pub readonly resolved: Size = 0,
 }
+  claim is_faithful(@stays)
   // The warnings are those of the very stays that are drawn, with any inserted waits.
   claim @end == last_tick(@stays)
   claim @near_misses == near_misses(@stays) and @crossings == crossings(@stays)

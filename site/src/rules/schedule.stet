@@ -18,17 +18,7 @@ pub fn schedule(stops: [Stop], waits: [Size]) -> List<Stay> {
   // Whatever the waits, the stops are the same, with their squares and their mixtures.
   claim result.size == stops.size
   claim every at, stay in result { identical(stay.stop, stops[at]) }
-
-  // Each one is really visited, and a droplet stays for good at just those that no step ends.
-  claim every stay in result { stay.covers(stay.arrives) }
-  claim every stay in result { (stay.leaves is none) == (stay.stop.ended_by is none) }
-
-  // They're visited in the plan's order, with no gap or overlap between one and the next.
-  claim every stay in result {
-    every next in result {
-      if stay.stop.ended_by == next.stop.began_by { stay.leaves == next.arrives }
-    }
-  }
+  claim is_faithful(result)
 
   ticks = step_ticks(stops, waits)
   stops.map(stop => Stay {
@@ -36,6 +26,18 @@ pub fn schedule(stops: [Stop], waits: [Size]) -> List<Stay> {
     arrives: ticks[stop.began_by],
     leaves: stop.ended_by.map(step => ticks[step]),
   })
+}
+
+// Each stop is really visited, in the plan's order, with no gap or overlap before the next one. A
+// droplet stays for good at just those that no step ends.
+pub spec fn is_faithful(stays: [Stay]) -> Bool {
+  every stay in stays {
+    stay.covers(stay.arrives)
+      and (stay.leaves is none) == (stay.stop.ended_by is none)
+      and every next in stays {
+        if stay.stop.ended_by == next.stop.began_by { stay.leaves == next.arrives }
+      }
+  }
 }
 
 // The tick at which each step is taken.

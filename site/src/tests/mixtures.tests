@@ -50,3 +50,17 @@ test "an empty plate has no mixtures" {
   tab.click("Mixtures")
   expect tab.is_visible("There are no droplets yet.")
 }
+
+test "a droplet, its cell in the timeline and its bar are drawn from its mixture" {
+  tab = open_with("Ada starts B3 blue 1\nBo starts D3 yellow 3\nAda absorbs Bo")
+  tab.click("Mixtures")
+  scrub(tab, 1)
+
+  // Each channel is blue's to the power 1/4, times yellow's to the power 3/4.
+  expect tab.attribute(css(".liquid circle"), "fill") == "rgb(164 205 68)"
+  expect tab.attribute(css(".cell[data-mark=merge]"), "style")?.contains("164, 205, 68") == true
+  expect tab.attribute(css(".residue [data-square=D3]"), "fill") == "rgb(255 222 44)"
+
+  widths = tab.bounding_boxes(css(".bar span")).map(box => box.width)
+  expect (widths[1] / widths[0]).round() == 3.0
+}

@@ -39,7 +39,7 @@ test "a near miss that waits can't resolve keeps its warning" {
   tab = open_with("Ada starts A1 blue 1\nAda goes RRRRR\nBo starts F1 blue 1\nBo goes LLLLL")
   tab.click("Insert waits")
   expect tab.is_visible("None were found that would help.")
-    and tab.is_visible("This needs another route.")
+    and tab.is_visible("Try another route or start.")
   expect headlines(tab) == ["Ada comes too close to Bo"]
 }
 

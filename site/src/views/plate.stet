@@ -118,7 +118,7 @@ view Residue() {
 }
 
 view Droplets() {
-  <g filter="url(#liquid)">
+  <g class="liquid" filter="url(#liquid)">
     for figure in @figures {
       for at, blob in figure.tails + figure.bodies key at {
         (red, green, blue) = blob.color.rounded()

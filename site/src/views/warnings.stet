@@ -66,7 +66,7 @@ view WarningButton(warning: Warning) {
     <strong>{headline(warning)}</strong>
     <small class="when">"{steps_of(warning)}, at {warning.square.name()}"</small>
     if not warning.is_near_miss() or document.plan.inserts_waits {
-      <small>"This needs another route."</small>
+      <small>"Try another route or start."</small>
     }
   </button>
 }

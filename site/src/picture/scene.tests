@@ -1,0 +1,19 @@
+import ../rules/helpers { run_of }
+
+const merging = "Ada starts A1 blue 1\nBo starts C1 yellow 1\nAda absorbs Bo"
+
+test "halfway through a merge, a body is on its way from each side" {
+  [figure] = figures(run_of(merging), 0.5) else panic("there should be one figure")
+  expect figure.bodies.map(body => body.at.x) == [66.0, 106.0]
+}
+
+test "a merged droplet is larger, and has the color of its mixture" {
+  (before, after) =
+    (figures(run_of(merging), 0.0)[0].bodies[0], figures(run_of(merging), 1.0)[0].bodies[0])
+  expect after.radius > before.radius
+  expect before.color.rounded() == (44, 160, 255) and after.color.rounded() == (106, 188, 106)
+}
+
+test "a drawing that lags behind a shortened experiment shows its end" {
+  expect figures(run_of(merging), 7.5) == figures(run_of(merging), 1.0)
+}
