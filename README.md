@@ -20,7 +20,7 @@ It's written in Stet, whose pages are experimental. It has only been tried in Ch
 - **Wait and split:** use the panel beside the plate. A split can be any fraction, such as 2/7.
 - **Change something:** edits happen at the playhead, so scrub back and draw again. That replaces the
   rest of the track, unless the new route ends on the old one. If a merge or a split comes later,
-  the droplet finds its way back to it. Everything can be undone.
+  the droplet finds its way back to it. Edits can be undone.
 - **Read the results:** the tabs have the warnings, the switch that inserts waits, the mixtures, and
   the electrodes, which can be downloaded as CSV. Press `?` for help and the keys.
 

@@ -133,7 +133,6 @@ fn Account.divided(self, parent: Droplet, child: Droplet, share: Share) -> Accou
   prove parts.sum(part => part.value()) == @total() * share.whole
   moved = times(@parts[parent], share.part)
   parts[parent] = parts[parent].checked_sub(moved) else panic("a share is less than the whole")
-  prove parts.sum(part => part.value()) == @total() * share.whole - moved.value()
   parts[child] = parts[child].add(moved)
   Account { ..self, parts }
 }

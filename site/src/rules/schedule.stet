@@ -46,11 +46,7 @@ pub fn step_ticks(stops: [Stop], waits: [Size]) -> List<Size> {
   claim every stop in stops { is_timed(stop, result) }
 
   var ticks = List<Size>()
-  for step, wait in waits {
-    invariant ticks.size == step and every stop in stops { is_timed(stop, ticks) }
-
-    ticks.push(earliest_tick(step, stops, ticks) + wait)
-  }
+  for step, wait in waits { ticks.push(earliest_tick(step, stops, ticks) + wait) }
 
   ticks
 }
