@@ -15,6 +15,7 @@ pub data Edit { steps: List<Step>, focus: Size? }
 
 pub type Refusal =
   | absent(Droplet)
+  | already_merges(Droplet)
   | occupied(Square)
   | no_names_left
   | no_room_to_move(Droplet)
@@ -83,8 +84,8 @@ pub fn split(run: Run, droplet: Droplet, tick: Int, toward: Direction, share: Sh
 pub fn merge(run: Run, keeper: Droplet, joiner: Droplet) -> Edit {
   require keeper != joiner
 
-  target = (resting_place(run, keeper) else fail Refusal.absent(keeper)).stop.square
-  start = (resting_place(run, joiner) else fail Refusal.absent(joiner)).stop
+  target = (resting_place(run, keeper) else fail Refusal.already_merges(keeper)).stop.square
+  start = (resting_place(run, joiner) else fail Refusal.already_merges(joiner)).stop
   terrain = Terrain(run, joiner, start.mixture)
   paths = Direction.all
     .filter_map(

@@ -56,7 +56,7 @@ test "a split needs a square on each side, and can be made in the middle of a tr
 test "a merge brings the joiner to the nearest side of the keeper" {
   made = merge(run_of("{walk}\nBo starts D8 red 1"), 0, 1)
   expect route_of(made.steps, 1) == "D8 D7 D6 D5" and route_of(made.steps, 0) == "A3 B3 C3 D3 D4"
-  expect merge(run_of(meeting), 1, 0) fails Refusal.absent(1)
+  expect merge(run_of(meeting), 1, 0) fails Refusal.already_merges(1)
 }
 
 test "a droplet that starts somewhere else still gets to its merge" {

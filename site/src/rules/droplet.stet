@@ -4,9 +4,12 @@ pub const max_droplets = 26
 
 pub type Droplet = Int where 0 <= it < max_droplets
 
-const names: List<Text> = "Ada Bo Cy Dot Eli Fay Gus Hal Ivy Jo Kit Lu Max Ned Oz Pip Quin Ro Sam Tia Uma Val Wes Xia Yui Zed".words()
-  .list()
-  .map(name => Text(name))
+const roll_call = """
+  Ada Bo Cy Dot Eli Fay Gus Hal Ivy Jo Kit Lu Max
+  Ned Oz Pip Quin Ro Sam Tia Uma Val Wes Xia Yui Zed
+  """
+
+const names: List<Text> = roll_call.words().list().map(name => Text(name))
 
 pub fn name_of(droplet: Droplet) -> Text { names[droplet] }
 

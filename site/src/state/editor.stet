@@ -44,6 +44,8 @@ fn refuse(reason: Str) -> Bool {
 pub fn explain(refusal: Refusal) -> Text {
   match refusal {
     :absent(droplet) => "{name_of(droplet)} isn't on the plate at this step."
+    :already_merges(droplet) =>
+      "{name_of(droplet)}'s track already ends in a merge. Delete that step first."
     :occupied(square) => "Another droplet already starts on {square.name()}."
     :no_names_left => "An experiment can have at most {max_droplets} droplets."
     :no_room_to_move(droplet) => "{name_of(droplet)} would fall off the plate."

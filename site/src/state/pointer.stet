@@ -3,7 +3,7 @@ import ../rules/droplet { Droplet }
 import ../rules/grid { Square }
 import ../rules/intent { Intent, Stroke }
 import ../rules/plan { Dose }
-import ../rules/track { resting_place, stay_at }
+import ../rules/track { stay_at }
 import ./document
 import ./editor
 import ./playhead
@@ -49,29 +49,23 @@ fn dragging(droplet: Droplet, stroke: Stroke) -> Intent? {
   is_in_place = stay_at(document.run, droplet, playhead.tick)?.stop.square == stroke.start
   if not is_in_place or stroke.moves.is_empty() { return none }
 
-  if droplet_on(stroke.end) is some(keeper)
-      and keeper != droplet
-      and can_merge(keeper)
-      and can_merge(droplet) {
-    return :merge(keeper, droplet)
-  }
-
-  :follow(droplet, stroke.moves)
+  keeper = droplet_on(stroke.end) else droplet
+  if keeper == droplet { :follow(droplet, stroke.moves) } else { :merge(keeper, droplet) }
 }
-
-fn can_merge(droplet: Droplet) -> Bool { resting_place(document.run, droplet) is not none }
 
 pub fn begin(pointer: Int, square: Square?) {
   if @press is not none { return }
 
+  was_playing = playhead.is_playing
   playhead.go_to(playhead.tick)
-  @last_hovered = square
-  @press = Press { pointer, stroke: none }
-  if editor.tool == :route and square is some(start) and droplet_on(start) is some(droplet) {
+  start = square else return cancel()
+  @last_hovered = start
+  if editor.tool == :route and droplet_on(start) is some(droplet) {
     selection.select(droplet)
     @press = Press { pointer, stroke: Stroke(start) }
-  } else if square is none {
-    cancel()
+  } else if not was_playing {
+    // Nothing is previewed during playback, so a press then only pauses it.
+    @press = Press { pointer, stroke: none }
   }
 }
 
@@ -109,7 +103,7 @@ pub fn abandon() { (@press, @last_hovered) = (none, none) }
 
 // Backs out of one thing: a press, or else a tool, or else the selection.
 pub fn cancel() {
-  if @is_dragging or (@press is not none and @hovered is not none) {
+  if @press is not none {
     abandon()
   } else if editor.tool != :route {
     editor.put_down_tool()

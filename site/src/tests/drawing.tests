@@ -1,4 +1,4 @@
-import test_tabs { css, open_blank_tab }
+import test_tabs { css, wait }
 import ./helpers {
   click_square, clock, drag_over, hint, lit_squares, open_with, point_at, scrub, track,
 }
@@ -83,4 +83,30 @@ test "a touch that's interrupted changes nothing, and the next one works" {
   tab.finger_down(css(".plate"), 46.0, 86.0)
   tab.finger_up()
   expect track(tab, "Ada") == "dispense down"
+}
+
+test "dropping a droplet on one that's already due to merge is refused" {
+  tab = open_with("Ada starts B2 blue 1\nBo starts D2 red 1\nAda absorbs Bo\nCy starts H2 red 1")
+  drag_over(tab, each("H2 D2", "D2 H2"))
+  expect tab.has_text(css(".toast"), "Bo's track already ends in a merge.")
+    and tab.is_disabled("Undo")
+}
+
+test "a click during playback pauses it, and edits nothing" {
+  tab = open_with("Ada starts B2 blue 1\nAda goes RRRRRR")
+  tab.click("Select Ada")
+  tab.click("Play")
+  wait(600ms)
+  click_square(tab, "H8")
+  expect tab.is_visible("Play") and tab.is_disabled("Undo")
+}
+
+test "a click beside the squares deselects" {
+  tab = open_with("Ada starts B2 blue 1")
+  click_square(tab, "B2")
+  expect tab.count(css(".inspector")) == 1
+  tab.point_at(css(".plate"), 10.0, 100.0)
+  tab.pointer_down()
+  tab.pointer_up()
+  expect tab.count(css(".inspector")) == 0 and tab.is_disabled("Undo")
 }

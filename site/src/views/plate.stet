@@ -26,6 +26,7 @@ pub view Plate() {
     on.pointermove={pointer.move(event.id, square_under(event))}
     on.pointerup={pointer.release(event.id)}
     on.pointercancel={pointer.abandon()}
+    on.contextmenu={pointer.abandon()}
     on.pointerleave={pointer.hover(none)}
   >
     <Effects/>
