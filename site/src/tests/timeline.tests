@@ -47,3 +47,13 @@ test "a long timeline scrolls to keep the playhead in sight" {
     (tab.bounding_box(css("#timeline")), tab.bounding_box(css(".cell[data-tick='80']")))
   expect last.x > frame.x and last.x + last.width < frame.x + frame.width
 }
+
+// A step is 52 pixels wide, and a lane is 26 high.
+test "a merge's curve and a warning's flag are drawn at their steps" {
+  tab = open_with("Ada starts B2 blue 1\nBo starts D2 red 1\nBo goes L.R\nAda absorbs Bo")
+  expect tab.attribute(css(".transfer"), "d") == "M 182 39 C 234 39 182 13 234 13"
+
+  flag = css(".lane[data-droplet=Bo] .flag")
+  expect tab.texts(css(".when")) == ["Steps 1–2, at C2", "Step 4, at C2"]
+  expect tab.attribute(flag, "x") == "55" and tab.attribute(flag, "width") == "98"
+}
