@@ -15,7 +15,14 @@ pub fn Fraction.new(top: Nat, bottom: Nat) -> Fraction {
   require not bottom.is_zero()
   claim result.equals(top.value(), bottom.value())
 
-  factor = top.gcd(bottom)
+  cancel(top, bottom, top.gcd(bottom))
+}
+
+// This is apart from `new` so that its proof doesn't have to look inside `gcd`, which is slow.
+fn cancel(top: Nat, bottom: Nat, factor: Nat) -> Fraction {
+  require not bottom.is_zero()
+  claim result.equals(top.value(), bottom.value())
+
   Fraction { numerator: divide_exactly(top, factor), denominator: divide_exactly(bottom, factor) }
 }
 

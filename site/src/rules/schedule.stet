@@ -71,6 +71,7 @@ fn earliest_tick(step: Size, stops: [Stop], ticks: [Size]) -> Size {
 
 pub fn last_tick(stays: [Stay]) -> Size {
   claim every stay in stays { stay.arrives <= result }
+  claim result == 0 or any stay in stays { stay.arrives == result }
 
   stays.map(stay => stay.arrives).max() else 0
 }
