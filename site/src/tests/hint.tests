@@ -1,0 +1,104 @@
+// The step that the line under the plate names, against what the edit then does.
+import test_tabs { BrowserTab, css }
+import ./helpers { click_square, hint, open_with, point_at, scrub, square_under, track }
+
+with test_tabs
+
+const crossing = "Ada starts E1 blue 2\nBo starts A5 blue 2\nBo goes RRRRRRRRRR"
+
+// Selects the droplet that's on `from` at this tick, and points at `to`.
+fn aim(tab: BrowserTab, tick: Int, from: Str, to: Str) {
+  scrub(tab, tick)
+  click_square(tab, from)
+  point_at(tab, to)
+}
+
+fn square_at(tab: BrowserTab, name: Str, tick: Int) -> Text? {
+  scrub(tab, tick)
+  square_under(tab, name)
+}
+
+test "an idle droplet sets off from where it became idle" {
+  tab = open_with(crossing)
+  aim(tab, 8, "E1", "E9")
+  expect hint(tab) == "Send Ada to E9, from step 0."
+
+  click_square(tab, "E9")
+  expect square_at(tab, "Ada", 1) == "E2" and square_at(tab, "Ada", 8) == "E9"
+  expect tab.texts(css(".warning-row strong")) == ["Bo comes too close to Ada"]
+  expect tab.has_text(css(".when"), "Steps 3–5,")
+}
+
+test "a droplet that's on the move sets off from the playhead" {
+  tab = open_with(crossing)
+  aim(tab, 3, "D5", "D8")
+  expect hint(tab) == "Send Bo to D8, from step 3."
+
+  click_square(tab, "D8")
+  expect square_at(tab, "Bo", 3) == "D5" and square_at(tab, "Bo", 4) == "D6"
+}
+
+test "a drag names the step too, and changes nothing until it's let go" {
+  tab = open_with("Ada starts E1 blue 2\nAda goes DD\nBo starts A7 blue 2\nBo goes RRRRRRRRRR")
+  saved = tab.stored(:local, "experiment")
+  scrub(tab, 8)
+  point_at(tab, "E3")
+  tab.pointer_down()
+  for square in ["F3", "G3"] { point_at(tab, square) }
+  expect hint(tab) == "Let go to give Ada 2 moves, from step 2."
+  expect track(tab, "Ada") == "dispense down down" and tab.is_disabled("Undo")
+  expect tab.stored(:local, "experiment") == saved
+
+  tab.pointer_up()
+  expect square_at(tab, "Ada", 3) == "F3"
+}
+
+test "a droplet that's holding for a merge sets off from where it began to hold" {
+  tab = open_with(
+    "Ada starts C5 blue 2\nAda goes RR\nBo starts P5 blue 2\nBo goes LLLLLLLLL\nAda absorbs Bo"
+  )
+  aim(tab, 6, "E5", "E7")
+  expect hint(tab) == "Send Ada to E7, from step 2."
+
+  click_square(tab, "E7")
+  expect square_at(tab, "Ada", 4) == "E7"
+  expect track(tab, "Ada") == "dispense right right down down up up hold hold hold merge"
+}
+
+test "the step counts the waits that an edit brings, and not those that it removes" {
+  tab = open_with("Ada starts E3 blue 2\nBo starts C5 blue 2\nBo goes RRRRRRRR")
+  tab.click("Insert waits")
+  saved = tab.stored(:local, "experiment")
+  aim(tab, 8, "E3", "E9")
+  expect hint(tab) == "Send Ada to E9, from step 4."
+  expect track(tab, "Ada") == "dispense" and tab.stored(:local, "experiment") == saved
+
+  click_square(tab, "E9")
+  expect track(tab, "Ada") == "dispense{" inserted".repeat(4)}{" down".repeat(6)}"
+  expect square_at(tab, "Ada", 5) == "E4" and square_at(tab, "Ada", 10) == "E9"
+  expect tab.count(css(".warning-row")) == 0
+
+  aim(tab, 3, "E3", "E1")
+  expect hint(tab) == "Send Ada to E1, from step 0."
+  click_square(tab, "E1")
+  expect track(tab, "Ada") == "dispense up up"
+}
+
+test "an idle droplet leaves a step later for each wait that it's given" {
+  tab = open_with(crossing)
+  aim(tab, 8, "E1", "E3")
+  for _ in 0..2 { tab.press("w") }
+  expect hint(tab) == "Send Ada to E3, from step 2."
+
+  click_square(tab, "E3")
+  expect track(tab, "Ada") == "dispense wait wait down down"
+}
+
+test "no step is named for moves that the experiment has no room for" {
+  tab = open_with("Ada starts A1 blue 2\nBo starts A9 blue 2\nBo goes {".".repeat(597)}")
+  click_square(tab, "A1")
+  point_at(tab, "B1")
+  expect hint(tab) == "Send Ada to B1, from step 0."
+  point_at(tab, "C1")
+  expect hint(tab) == "An experiment can have at most 600 moves and other actions."
+}
