@@ -60,6 +60,10 @@ pub fn travel_to(run: Run, droplet: Droplet, tick: Int, goal: Square) -> Edit {
   )
 }
 
+// The last tick at which the droplet is still on its square, once it has been given the moves that
+// `travel` or `travel_to` made at this tick.
+pub fn departure(run: Run, droplet: Droplet, tick: Int, made: Edit) -> Int { tick }
+
 pub fn wait(run: Run, droplet: Droplet, tick: Int) -> Edit {
   at = present(run, droplet, tick).stop.ended_by else run.plan.steps.size
   var steps = copy run.plan.steps

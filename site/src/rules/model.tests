@@ -272,6 +272,43 @@ test "inserted waits change no droplet's squares or contents in the model" (seed
   }
 }
 
+// The ticks at which a droplet has a part in a step, leaving out its dispense.
+fn busy_ticks(run: Run, droplet: Int) -> List<Int> {
+  var ticks = List<Int>()
+  for tick, (_, taken) in play(run.plan.steps, run.waits) {
+    if taken.flat_map(cast_of).has(droplet) { ticks.push(tick) }
+  }
+
+  ticks
+}
+
+test "a droplet sets off from the tick that's foretold, wherever the playhead is" (
+  seed: u64,
+  inserts_waits: Bool,
+) {
+  run = Run(Plan { ..random_plan(seed), inserts_waits })
+  var rng = random.new(seed)
+  for droplet in droplets(run) {
+    tick = rng.below(run.end + 1)
+    start = (stay_at(run, droplet, tick) else continue).stop.square
+    goal = plate.squares()[rng.below(plate.columns * plate.rows)]
+    if goal == start { continue }
+
+    made = compose.travel_to(run, droplet, tick, goal)
+    edited = Run(Plan { ..run.plan, steps: made.steps })
+
+    // The new moves come after whatever the droplet had done by the playhead.
+    done = busy_ticks(run, droplet).count(busy => busy <= tick)
+    departure = compose.departure(run, droplet, tick, made)
+    expect departure == busy_ticks(edited, droplet)[done] - 1
+
+    frames = play(made.steps, edited.waits)
+    (before, after) = (frames[departure].0[droplet], frames[departure + 1].0[droplet])
+    expect (before.column, before.row) == (start.column, start.row)
+    expect before.distance_to(after) == 1
+  }
+}
+
 // Tries every way of interleaving two routes. `reached[i][j]` says whether the first droplet can be
 // at its square i while the second is at its square j, with no near miss so far.
 fn can_keep_apart(one: [Square], another: [Square]) -> Bool {

@@ -1,6 +1,10 @@
 // The step that the line under the plate names, against what the edit then does.
+import random
 import test_tabs { BrowserTab, css }
-import ./helpers { click_square, hint, open_with, point_at, scrub, square_under, track }
+import ../rules/grid { Plate }
+import ./helpers {
+  click_square, first_visit, hint, open_with, point_at, scrub, square_under, track,
+}
 
 with test_tabs
 
@@ -101,4 +105,50 @@ test "no step is named for moves that the experiment has no room for" {
   expect hint(tab) == "Send Ada to B1, from step 0."
   point_at(tab, "C1")
   expect hint(tab) == "An experiment can have at most 600 moves and other actions."
+}
+
+// The ticks at which the timeline shows a droplet doing something that's in the plan.
+fn action_ticks(tab: BrowserTab, name: Str) -> List<Int> {
+  var ticks = List<Int>()
+  for tick, mark in track(tab, name).words().list() {
+    if mark is not "-" | "hold" | "inserted" { ticks.push(tick) }
+  }
+
+  ticks
+}
+
+test "whatever is clicked or dragged, the timeline then agrees with the step that was named" {
+  set_time_limit(120s)
+  (inserts_waits, drags) = (each(false, true), each(false, true))
+  tab = first_visit()
+  tab.set_reduced_motion(true)
+  if inserts_waits { tab.click("Insert waits") }
+
+  var rng = random.new(1), checked = 0
+  squares = Plate {}.squares()
+  for name in ["Ada", "Bo", "Cy", "Dot", "Eli", "Fay", "Gus", "Hal"] {
+    before = action_ticks(tab, name)
+    tick = before[rng.below(before.size)] + rng.below(4)
+    scrub(tab, tick)
+    if tab.count(css(".droplet[data-droplet={name}]")) == 0 { continue }
+
+    saved = tab.stored(:local, "experiment")
+    point_at(tab, square_under(tab, name) else panic("the droplet is between squares"))
+    tab.pointer_down()
+    if not drags { tab.pointer_up() }
+    point_at(tab, squares[rng.below(squares.size)].name())
+    line = hint(tab)
+    expect tab.stored(:local, "experiment") == saved
+
+    if not drags { tab.pointer_down() }
+    tab.pointer_up()
+    if line.contains(name) and line.cut_text("from step ") is (_, some(step)) {
+      // The new moves come after whatever the droplet had done by the playhead.
+      first_move = action_ticks(tab, name)[before.count(done => done <= tick)]
+      expect step == "{first_move - 1}."
+      checked += 1
+    }
+  }
+
+  expect checked >= 4
 }

@@ -1,4 +1,5 @@
 // The line under the plate that says what a click or a drag will do.
+import ../rules/compose { departure }
 import ../rules/droplet { name_of }
 import ../rules/intent { Intent }
 import ../rules/track { stay_at }
@@ -23,13 +24,14 @@ fn hint() -> Text {
 }
 
 fn promise(intent: Intent) -> Text {
-  _ = intent.to_edit(document.run, playhead.tick) catch refusal { return editor.explain(refusal) }
+  (run, tick) = (document.run, playhead.tick)
+  made = intent.to_edit(run, tick) catch refusal { return editor.explain(refusal) }
   match intent {
     :dispense(dose) => "Dispense {dose.volume} µL of {document.plan.reagent_name(dose.reagent)} on {dose.square.name()}."
     :relocate(droplet, square) => "Start {name_of(droplet)} on {square.name()}."
     :go_to(droplet, square) =>
-      "Send {name_of(droplet)} to {square.name()}, from step {playhead.tick}."
-    :follow(droplet, moves) => "Let go to give {name_of(droplet)} {moves.size.with_noun("move", "moves")}, from step {playhead.tick}."
+      "Send {name_of(droplet)} to {square.name()}, from step {departure(run, droplet, tick, made)}."
+    :follow(droplet, moves) => "Let go to give {name_of(droplet)} {moves.size.with_noun("move", "moves")}, from step {departure(run, droplet, tick, made)}."
     :merge(keeper, joiner) =>
       "Let go to merge {name_of(joiner)} into {name_of(keeper)}, where their tracks end."
   }
