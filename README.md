@@ -18,9 +18,15 @@ It's written in Stet, whose pages are experimental. It has only been tried in Ch
 - **Move:** select a droplet and click where it should go, drag it along a route, or use the arrows.
 - **Merge:** drop one droplet on another. They meet where their tracks end.
 - **Wait and split:** use the panel beside the plate. A split can be any fraction, such as 2/7.
-- **Change something:** edits happen at the playhead, so scrub back and draw again. That replaces the
-  rest of the track, unless the new route ends on the old one. If a merge or a split comes later,
-  the droplet finds its way back to it. Edits can be undone.
+- **When it sets off:** a move, wait or split given to an idle droplet follows straight on from its
+  last action, even if the playhead is later. So routes drawn one after another run at the same
+  time. A droplet that's holding for a merge is idle too. Before you click or let go, the line under
+  the plate names the step that it will set off from, counting any inserted waits.
+- **Leave later:** press Wait once for each step, and then send the droplet. If it already has its
+  route, scrub back to the step that it sets off from, and press Wait there.
+- **Change something:** scrub back and draw again. That replaces the rest of the track, unless the
+  new route ends on the old one. If a merge or a split comes later, the droplet finds its way back
+  to it. Edits can be undone.
 - **Read the results:** the tabs have the warnings, the switch that inserts waits, the mixtures, and
   the electrodes, which can be downloaded as CSV. Press `?` for help and the keys.
 
@@ -69,6 +75,10 @@ It's written in Stet, whose pages are experimental. It has only been tried in Ch
 - Proved: each time a droplet steps onto a trail that counts, there's a warning for that step. The
   squares listed for a step are just those that have a droplet on them.
 - Only tested: which trails count, the lists of squares to switch on and off, and the CSV.
+
+**The line under the plate.**
+- Only tested: that whenever it names a step, the edit sets the droplet off from exactly that step,
+  and that pointing, or dragging without letting go, changes nothing in the experiment.
 
 The proofs are about calls that return, and none covers editing or what's drawn. For those,
 rules/model.tests builds random experiments out of edits and compares them with a separate

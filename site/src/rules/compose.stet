@@ -1,10 +1,10 @@
-// The edits that add to a plan. Each is made at the playhead's tick, and returns new steps without
-// changing anything, so the page can preview one before it's made.
+// The edits that add to a plan. Each goes on from a droplet's last action by the playhead's tick,
+// and returns new steps without changing anything, so the page can preview one before it's made.
 import ./droplet { Droplet }
 import ./grid { Direction, Square }
 import ./ledger { Share }
 import ./pathfinder { Terrain }
-import ./plan { Action, Dose, Split, Step }
+import ./plan { Action, Dose, Plan, Split, Step }
 import ./route { Stop }
 import ./run { Run }
 import ./schedule { Stay }
@@ -61,11 +61,15 @@ pub fn travel_to(run: Run, droplet: Droplet, tick: Int, goal: Square) -> Edit {
 }
 
 // The last tick at which the droplet is still on its square, once it has been given the moves that
-// `travel` or `travel_to` made at this tick.
-pub fn departure(run: Run, droplet: Droplet, tick: Int, made: Edit) -> Int { tick }
+// `travel` or `travel_to` made at this tick. The edit can change which waits are inserted, so this
+// is read from the run that it would lead to.
+pub fn departure(run: Run, droplet: Droplet, tick: Int, made: Edit) -> Int {
+  first_move = position_after(run, present(run, droplet, tick).stop)
+  Run(Plan { ..run.plan, steps: made.steps }).ticks[first_move] - 1
+}
 
 pub fn wait(run: Run, droplet: Droplet, tick: Int) -> Edit {
-  at = present(run, droplet, tick).stop.ended_by else run.plan.steps.size
+  at = position_after(run, present(run, droplet, tick).stop)
   var steps = copy run.plan.steps
   steps.insert(at, Step { droplet, action: :wait })
   Edit { steps, focus: at }
@@ -118,6 +122,9 @@ fn present(run: Run, droplet: Droplet, tick: Int) -> Stay {
   stay_at(run, droplet, tick) else fail Refusal.absent(droplet)
 }
 
+// Where in the plan a step goes, if it's to follow straight on from this stop.
+fn position_after(run: Run, stop: Stop) -> Size { stop.ended_by else run.plan.steps.size }
+
 fn moves_of(droplet: Droplet, moves: [Direction]) -> List<Step> {
   moves.map(direction => Step { droplet, action: :move(direction) })
 }
@@ -139,7 +146,7 @@ fn splice(run: Run, stop: Stop, actions: [Action], square: Square, goes_on: Bool
   }
 
   skipped = stretch[1..(rejoined else stretch.size - 1) + 1].map(it => it.began_by)
-  at = stop.ended_by else run.plan.steps.size
+  at = position_after(run, stop)
   var steps = run.plan.steps[..at] + added
   for later in at..run.plan.steps.size {
     if not skipped.has(later) { steps.push(run.plan.steps[later]) }

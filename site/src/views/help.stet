@@ -12,7 +12,10 @@ pub view Help(on.close) {
     <div class="halves">
       <div>
         <Topic title="Moving">
-          "A droplet follows the energized square, one square each step. Select one and click where it should go, or drag it along a route of your own. Edits happen at the playhead, so scrub back to change a route. If a merge or a split comes later, the droplet finds its way back to it."
+          "A droplet follows the energized square, one square each step. Select one and click where it should go, or drag it along a route of your own. To change a route, scrub back and draw again. If a merge or a split comes later, the droplet finds its way back to it."
+        </Topic>
+        <Topic title="When it sets off">
+          "A move, wait or split given to an idle droplet follows straight on from its last action, even if the playhead is later. The line under the plate names the step that it will set off from. To make it leave later, press Wait once for each step, and then send it."
         </Topic>
         <Topic title="Merging and splitting">
           "Drop one droplet on another, and it lines up with a square between them. Both then step onto that square, and whichever is early holds for the other. A split is the reverse, in any fraction that you like."

@@ -1,7 +1,8 @@
 // The line under the plate that says what a click or a drag will do.
-import ../rules/compose { departure }
+import ../rules/compose { Refusal, departure }
 import ../rules/droplet { name_of }
 import ../rules/intent { Intent }
+import ../rules/route { Fault }
 import ../rules/track { stay_at }
 import ../state/document
 import ../state/editor
@@ -14,7 +15,15 @@ pub view Hint() {
 }
 
 fn hint() -> Text {
-  if pointer.intent is some(intent) { return promise(intent) }
+  if pointer.intent is some(intent) {
+    return promise(intent) catch problem {
+      match problem {
+        Refusal(refusal) => editor.explain(refusal)
+        Fault(fault) => editor.explain_fault(fault)
+      }
+    }
+  }
+
   match editor.tool {
     :dispense(reagent) =>
       "Click a square to dispense {editor.volume} µL of {document.plan.reagent_name(reagent)}."
@@ -25,7 +34,7 @@ fn hint() -> Text {
 
 fn promise(intent: Intent) -> Text {
   (run, tick) = (document.run, playhead.tick)
-  made = intent.to_edit(run, tick) catch refusal { return editor.explain(refusal) }
+  made = intent.to_edit(run, tick)
   match intent {
     :dispense(dose) => "Dispense {dose.volume} µL of {document.plan.reagent_name(dose.reagent)} on {dose.square.name()}."
     :relocate(droplet, square) => "Start {name_of(droplet)} on {square.name()}."
