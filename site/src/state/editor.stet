@@ -2,10 +2,11 @@
 import widgets/toasts
 import ../rules/compose { Edit, Refusal }
 import ../rules/droplet { Droplet, max_droplets, name_of }
-import ../rules/ledger { Volume }
+import ../rules/ledger { Volume, max_volume }
 import ../rules/mixture { Reagent }
 import ../rules/plan { Plan, max_steps }
 import ../rules/route { Fault }
+import ../rules/typed { whole_number }
 import ./document
 import ./playhead
 
@@ -24,6 +25,13 @@ pub fn pick_up(tool: Tool) {
 pub fn put_down_tool() { @tool = :route }
 
 pub fn set_volume(volume: Volume) { @volume = volume }
+
+// If the text isn't a volume, this says what's allowed and returns none.
+pub fn read_volume(typed: Str) -> Volume? {
+  if whole_number(typed) is some(number) and Volume.of(number) is some(volume) { return volume }
+  _ = refuse("Use a whole number from 1 to {max_volume}.")
+  none
+}
 
 // Makes an edit as one step of Undo, and moves the playhead to it. Returns false if it's refused.
 pub fn apply(make_edit: fn() -> Edit fails Refusal) -> ignorable Bool {

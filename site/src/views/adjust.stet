@@ -64,8 +64,8 @@ view DoseFields(droplet: Droplet, at: Size, dose: Dose) {
       <input
         inputmode="numeric"
         aria-label="Starting volume"
-        value={dose.volume}
-        on.change={change_dose(dose.reagent, value)}
+        value="{dose.volume}"
+        on.change={if editor.read_volume(value) is some(volume) { change_dose(dose.reagent, volume) }}
       />
       "µL of"
       <select

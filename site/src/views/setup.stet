@@ -4,18 +4,19 @@ import ../picture/color { color_of }
 import ../rules/grid { Plate, max_columns, max_rows, min_side }
 import ../rules/mixture { Reagent }
 import ../rules/plan { Plan }
+import ../rules/typed { whole_number }
 import ../state/document
 import ../state/editor
 import ./parts { Swatch }
 
 pub view Setup(on.close) {
-  var columns: Int? = document.plan.plate.columns
-  var rows: Int? = document.plan.plate.rows
+  var columns = "{document.plan.plate.columns}"
+  var rows = "{document.plan.plate.rows}"
   var names: List<Text> = document.plan.reagent_names
   var problem: Text? = none
 
   fn save() {
-    plate = Plate.sized(@columns else 0, @rows else 0) else {
+    plate = Plate.sized(whole_number(@columns) else 0, whole_number(@rows) else 0) else {
       @problem =
         "A plate has {min_side} to {max_columns} columns and {min_side} to {max_rows} rows."
       return

@@ -13,8 +13,8 @@ pub view Shelf() {
         <input
           inputmode="numeric"
           aria-label="Volume to dispense"
-          value={editor.volume}
-          on.change={editor.set_volume(value)}
+          value="{editor.volume}"
+          on.change={if editor.read_volume(value) is some(volume) { editor.set_volume(volume) }}
         />
         <span>"µL"</span>
       </span>
