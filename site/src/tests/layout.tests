@@ -1,5 +1,6 @@
-import test_tabs { css }
-import ./helpers { first_visit }
+import test_tabs { BoundingBox, BrowserTab, css }
+import ../rules/grid { Plate }
+import ./helpers { click_square, first_visit, open_with }
 
 with test_tabs
 
@@ -15,4 +16,52 @@ test "the page fits a phone, a tablet and a laptop, with most of the room for th
   }
 
   expect tab.bounding_box(css(".plate")).width > least_plate_width
+}
+
+const laptop = BoundingBox { x: 0.0, y: 0.0, width: 1280.0, height: 720.0 }
+
+// The box around a line of type is up to this many times as high as the type's size.
+const line_height = 1.2
+
+fn contains(outer: BoundingBox, inner: BoundingBox) -> Bool {
+  outer.x <= inner.x
+    and inner.x + inner.width <= outer.x + outer.width
+    and outer.y <= inner.y
+    and inner.y + inner.height <= outer.y + outer.height
+}
+
+fn are_apart(one: BoundingBox, another: BoundingBox) -> Bool {
+  one.x + one.width <= another.x
+    or another.x + another.width <= one.x
+    or one.y + one.height <= another.y
+    or another.y + another.height <= one.y
+}
+
+fn expect_readable_on_laptop(tab: BrowserTab, label_count: Int) {
+  tab.resize(1280, 720)
+  board = tab.bounding_box(css(".board"))
+  expect contains(laptop, board)
+
+  labels = tab.bounding_boxes(css(".plate text"))
+  expect labels.size == label_count
+  for at, label in labels {
+    expect label.height / line_height >= 9.0
+    expect contains(board, label) and labels[..at].all(other => are_apart(label, other))
+  }
+
+  timeline = tab.bounding_box(css("#timeline"))
+  expect contains(timeline, tab.bounding_box("Select Ada")) and contains(laptop, timeline)
+  expect are_apart(board, timeline)
+}
+
+test "the largest plate can be read on a laptop, and a click lands on its square" {
+  tab = open_with("Ada starts A1 blue 2\nBo starts Z16 blue 2", plate: Plate {
+    columns: 26,
+    rows: 16,
+  })
+
+  expect_readable_on_laptop(tab, 26 + 16 + 2)
+
+  for square in ["A1", "M8"] { click_square(tab, square) }
+  expect tab.texts(css(".whereabouts")) == ["2 µL on M8"]
 }
