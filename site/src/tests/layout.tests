@@ -1,5 +1,5 @@
 import test_tabs { BoundingBox, BrowserTab, css }
-import ../rules/grid { Plate }
+import ../rules/grid { Plate, Square }
 import ./helpers { click_square, first_visit, open_with }
 
 with test_tabs
@@ -64,4 +64,18 @@ test "the largest plate can be read on a laptop, and a click lands on its square
 
   for square in ["A1", "M8"] { click_square(tab, square) }
   expect tab.texts(css(".whereabouts")) == ["2 µL on M8"]
+}
+
+const widest_names: List<Text> = ["Ada", "Quin", "Uma", "Sam", "Wes", "Max"]
+
+// The names are side by side in the last row, next to the widest number.
+test "a plate of any shape can be read on a laptop, even with its droplets touching" {
+  set_time_limit(120s)
+  plate = Plate { columns: each(6, 16, 21, 26), rows: each(4, 9, 12, 14, 16) }
+  lines = List.filled_by(widest_names.size, column => {
+    "{widest_names[column]} starts {Square { column, row: plate.rows - 1 }.name()} blue 1"
+  })
+
+  tab = open_with(lines.join("\n"), plate: plate)
+  expect_readable_on_laptop(tab, plate.columns + plate.rows + widest_names.size)
 }
