@@ -43,7 +43,10 @@ It's written in Stet, whose pages are experimental. It has only been tried in Ch
 - Mixtures are those of the plan. They leave out what a near miss or residue would really do.
 - Inserted waits aren't part of the plan. While the switch is on, they're found again after each edit.
 - An experiment has at most 26 droplets, 6 reagents and 600 actions, on up to 26 by 16 squares. A
-  dose is 1 to 100 whole µL, and a split's denominator is at most 1000.
+  dose is 1 to 100 whole µL, and a split's denominator is at most 1000. A field that refuses a number
+  says what's allowed.
+- In a window of 1280 by 720, a plate's letters, numbers and names are in type of at least 9 pixels.
+  A large plate has larger type for its squares, and a tall one takes some of the timeline's height.
 
 ## The rules, and how each is checked
 

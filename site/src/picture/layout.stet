@@ -22,6 +22,29 @@ pub fn width(plate: Plate) -> F64 { 2.0 * margin + F64(plate.columns) * pitch }
 
 pub fn height(plate: Plate) -> F64 { 2.0 * margin + F64(plate.rows) * pitch }
 
+// The pixels that the drawing has in a window of 1280 by 720, with the timeline at its full height.
+const laptop_room = Point { x: 656.0, y: 353.0 }
+
+// The widest plate just fits that room at this scale. Any smaller, and names that can be read would
+// be wider than their squares.
+const least_scale = 0.6
+
+const readable_pixels = 9.5
+const least_type_size = 10.5
+
+// The timeline gives up some of its height to leave the drawing this many pixels.
+pub fn wanted_height(plate: Plate) -> F64 { height(plate) * least_scale }
+
+// A large plate is scaled down, so its letters, numbers and names are drawn larger to make up.
+pub fn type_size(plate: Plate) -> F64 {
+  scale = max(scale_to_fit(plate, laptop_room), least_scale)
+  max(readable_pixels / scale, least_type_size)
+}
+
+fn scale_to_fit(plate: Plate, room: Point) -> F64 {
+  min(room.x / width(plate), room.y / height(plate))
+}
+
 // The `points` of a line through these squares.
 pub fn line_through(squares: [Square]) -> Text {
   squares.map(center).map(point => "{point.x.to_fixed(0)},{point.y.to_fixed(0)}").join(" ")
@@ -29,7 +52,7 @@ pub fn line_through(squares: [Square]) -> Text {
 
 // The square under a pointer. The drawing is centered in its element, and scaled to fit.
 pub fn square_at(plate: Plate, pointer: Point, element_size: Point) -> Square? {
-  scale = min(element_size.x / width(plate), element_size.y / height(plate))
+  scale = scale_to_fit(plate, element_size)
   x = (pointer.x - element_size.x / 2.0) / scale + width(plate) / 2.0
   y = (pointer.y - element_size.y / 2.0) / scale + height(plate) / 2.0
   plate.square(try line_at(x), try line_at(y))

@@ -13,7 +13,7 @@
 text { text-anchor: middle; dominant-baseline: central }
 
 .board { fill: #0a1a21; stroke: #1b3640 }
-.axis { fill: #7d9ca6; font-size: 10px; font-weight: 600 }
+.axis { fill: #7d9ca6; font-weight: 600 }
 
 .electrode {
   fill: #142b34;
@@ -26,7 +26,9 @@ text { text-anchor: middle; dominant-baseline: central }
 .residue { opacity: 0.3 }
 
 .halo { fill: none; stroke: white; stroke-width: 2 }
-.droplet text { fill: #08141a; font-size: 10.5px; font-weight: 700 }
+
+/* A name can be wider than its droplet, so it's outlined in the droplet's color. */
+.droplet text { fill: #08141a; font-weight: 700; stroke-width: 0.3em; stroke-linejoin: round; paint-order: stroke }
 
 .alarm {
   --tone: var(--near-miss);

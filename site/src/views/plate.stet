@@ -19,6 +19,7 @@ pub view Plate() {
   <svg
     class="plate"
     viewBox="0 0 {layout.width(@plate)} {layout.height(@plate)}"
+    font-size={layout.type_size(@plate)}
     role="img"
     aria-label="The plate"
     class.grabbable={pointer.hovered_droplet is not none or pointer.is_dragging}
@@ -44,8 +45,8 @@ pub view Plate() {
     <Routes/>
     <Hazards/>
     <Preview/>
-    <Droplets/>
     <Alarms/>
+    <Droplets/>
   </svg>
 }
 
@@ -129,6 +130,7 @@ view Droplets() {
   </g>
   for figure in @figures {
     body = figure.bodies[0]
+    (red, green, blue) = body.color.rounded()
     <g
       class="droplet"
       data-droplet={name_of(figure.droplet)}
@@ -136,7 +138,7 @@ view Droplets() {
     >
       <circle r={body.radius} fill="url(#gloss)"/>
       if selection.droplet == figure.droplet { <circle class="halo" r={body.radius + 3.0}/> }
-      <text>{name_of(figure.droplet)}</text>
+      <text stroke="rgb({red} {green} {blue})">{name_of(figure.droplet)}</text>
     </g>
   }
 }

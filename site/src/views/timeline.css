@@ -1,7 +1,8 @@
 .timeline {
   display: grid;
   grid-template: auto 1fr / auto 1fr;
-  height: clamp(9rem, 29vh, 19rem);
+  /* It makes way for a tall plate. The header, the hint and the transport take about 10rem. */
+  height: clamp(9rem, min(29vh, 100dvh - 10rem - var(--plate-height)), 19rem);
   overflow: auto;
   border-top: 1px solid var(--border);
   user-select: none;

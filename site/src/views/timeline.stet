@@ -1,6 +1,7 @@
 // The tracks, with a ruler above them and their names beside them. Dragging anywhere scrubs.
 import page
 import ../picture/lanes { Lane }
+import ../picture/layout { wanted_height }
 import ../rules/droplet { name_of }
 import ../state/document
 import ../state/playhead
@@ -23,7 +24,7 @@ pub view Timeline() {
     reveal_playhead()
   }
 
-  <div id="timeline" class="timeline">
+  <div id="timeline" class="timeline" style.--plate-height="{wanted_height(document.plan.plate)}px">
     if @all_lanes.is_empty() {
       <p class="muted">"Each droplet that you dispense gets a track here."</p>
     } else {
