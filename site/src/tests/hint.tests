@@ -88,8 +88,13 @@ test "the step counts the waits that an edit brings, and not those that it remov
   expect track(tab, "Ada") == "dispense up up"
 }
 
-test "an idle droplet leaves a step later for each wait that it's given" {
+test "an idle droplet leaves a step later for each wait that it's given, as the help says" {
   tab = open_with(crossing)
+  tab.click("Help")
+  expect tab.has_text(css(".help"), "from its last action, even if the playhead is later.")
+  expect tab.has_text(css(".help"), "To make it leave later, press Wait once for each step")
+  tab.click("Close")
+
   aim(tab, 8, "E1", "E3")
   for _ in 0..2 { tab.press("w") }
   expect hint(tab) == "Send Ada to E3, from step 2."
