@@ -65,7 +65,9 @@ view DoseFields(droplet: Droplet, at: Size, dose: Dose) {
         inputmode="numeric"
         aria-label="Starting volume"
         value="{dose.volume}"
-        on.change={if editor.read_volume(value) is some(volume) { change_dose(dose.reagent, volume) }}
+        on.change={
+          if editor.read_volume(value) is some(volume) { change_dose(dose.reagent, volume) }
+        }
       />
       "µL of"
       <select
