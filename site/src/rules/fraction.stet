@@ -50,6 +50,14 @@ pub fn Fraction.plus(self, other: Fraction) -> Fraction {
   Fraction(top, @denominator.mul(other.denominator))
 }
 
+// Fractions in their lowest terms would only need `==`. The products are compared too, since that
+// makes the answer right without trusting `gcd`, which isn't proved.
+pub fn Fraction.is_worth(self, other: Fraction) -> Bool {
+  claim result == @equals(other.numerator.value(), other.denominator.value())
+
+  self == other or @numerator.mul(other.denominator).compare(other.numerator.mul(@denominator)) == 0
+}
+
 pub fn Fraction.is_zero(self) -> Bool { @numerator.is_zero() }
 
 // Gives "3/8", or just "3" for a whole number.

@@ -49,5 +49,10 @@ pub fn Mixture.ingredients(self) -> List<Reagent> {
 
 // Whether the two have the same concentrations, whatever their volumes.
 pub fn Mixture.is_same_liquid(self, other: Mixture) -> Bool {
-  @concentrations == other.concentrations
+  claim result == every reagent: Reagent {
+    theirs = other.concentration(reagent)
+    @concentration(reagent).equals(theirs.numerator.value(), theirs.denominator.value())
+  }
+
+  Reagent.all.all(reagent => @concentration(reagent).is_worth(other.concentration(reagent)))
 }

@@ -1,14 +1,17 @@
 // Finds the droplets that cross each other's residue. Every droplet leaves some on every square
 // that it has been on, and the plate isn't washed during an experiment.
+import ./mixture { Reagent }
 import ./schedule { Stay }
 import ./warning { Warning, combine }
 
 pub fn crossings(stays: [Stay]) -> List<Warning> {
   claim every stay in stays { is_reported(result, stay, stays) }
+  claim every warning in result { is_true_of(warning, stays) }
 
   var parts = List<Warning>()
   for at, stay in stays {
     invariant every done in stays[..at] { is_reported(parts, done, stays) }
+    invariant every part in parts { is_one_crossing(part, stays) }
 
     parts.append(crossings_of(stay, stays))
   }
@@ -16,23 +19,67 @@ pub fn crossings(stays: [Stay]) -> List<Warning> {
   combine(parts)
 }
 
+// The rule, written apart from `soils` so that a mistake there is caught. A stay begins on a square
+// that another droplet has left by then, with a different concentration of some reagent.
+spec fn is_on_trail(stay: Stay, trail: Stay) -> Bool {
+  trail.leaves is some(left)
+    and left <= stay.arrives
+    and stay.stop.square == trail.stop.square
+    and stay.stop.droplet != trail.stop.droplet
+    and any reagent: Reagent {
+      ours = stay.stop.mixture.concentration(reagent)
+      theirs = trail.stop.mixture.concentration(reagent)
+      ours.numerator.value() * theirs.denominator.value()
+        != theirs.numerator.value() * ours.denominator.value()
+    }
+}
+
 // Whether there's a warning, for the tick at which this stay begins, about each droplet that has
 // soiled its square.
 spec fn is_reported(warnings: [Warning], stay: Stay, stays: [Stay]) -> Bool {
-  every earlier in stays {
-    if soils(earlier, stay) {
+  every trail in stays {
+    if is_on_trail(stay, trail) {
       any warning in warnings {
-        warning.kind == :residue
-          and warning.droplet == stay.stop.droplet
-          and warning.other == earlier.stop.droplet
-          and warning.covers(stay.arrives)
+        warning.kind == :residue and names(warning, stay, trail) and warning.covers(stay.arrives)
       }
     }
   }
 }
 
+spec fn names(warning: Warning, stay: Stay, trail: Stay) -> Bool {
+  warning.droplet == stay.stop.droplet and warning.other == trail.stop.droplet
+}
+
+// It's no false alarm. The one droplet steps on the other's trail at every tick that it covers, and
+// first does so on the square that it names.
+spec fn is_true_of(warning: Warning, stays: [Stay]) -> Bool {
+  warning.kind == :residue
+    and warning.from <= warning.to
+    and warning.other_square == warning.square
+    and (any stay in stays {
+      crosses(warning, stay, warning.from, stays) and stay.stop.square == warning.square
+    })
+    and every tick in warning.from..=warning.to {
+      any stay in stays { crosses(warning, stay, tick, stays) }
+    }
+}
+
+spec fn crosses(warning: Warning, stay: Stay, tick: Int, stays: [Stay]) -> Bool {
+  stay.arrives == tick
+    and any trail in stays { is_on_trail(stay, trail) and names(warning, stay, trail) }
+}
+
+spec fn is_one_crossing(part: Warning, stays: [Stay]) -> Bool {
+  any stay in stays {
+    any trail in stays { is_on_trail(stay, trail) and part == crossing(trail, stay) }
+  }
+}
+
 fn crossings_of(stay: Stay, stays: [Stay]) -> List<Warning> {
   claim is_reported(result, stay, stays)
+  claim every part in result {
+    any trail in stays { is_on_trail(stay, trail) and part == crossing(trail, stay) }
+  }
 
   var parts = List<Warning>()
   for earlier in stays {
@@ -44,6 +91,8 @@ fn crossings_of(stay: Stay, stays: [Stay]) -> List<Warning> {
 
 // A droplet's own trail doesn't count, and nor does one of exactly the same liquid.
 pub fn soils(earlier: Stay, stay: Stay) -> Bool {
+  claim result == is_on_trail(stay, earlier)
+
   earlier.stop.square == stay.stop.square
     and earlier.stop.droplet != stay.stop.droplet
     and (earlier.leaves else return false) <= stay.arrives

@@ -41,7 +41,10 @@ pub fn Warning.has_subject_of(self, warning: Warning) -> Bool {
 }
 
 pub spec fn Warning.includes(self, part: Warning) -> Bool {
-  @has_subject_of(part) and @from <= part.from and part.to <= @to
+  @has_subject_of(part)
+    and @from <= part.from
+    and part.to <= @to
+    and if part.kind == :touch { @kind == :touch }
 }
 
 // Joins the warnings that follow on from each other, so that two droplets which travel side by side
@@ -51,13 +54,26 @@ pub fn combine(parts: [Warning]) -> List<Warning> {
     any warning in result { warning.includes(part) }
   }
 
-  claim every warning in result {
-    any part in parts { warning.has_subject_of(part) and warning.from == part.from }
-  }
+  claim every warning in result { warning.is_made_of(parts) }
 
   var warnings = List<Warning>()
   for part in parts.sorted_by(part => part.from) { add(edit warnings, part) }
   warnings
+}
+
+// It begins as one of the parts does, and says nothing that none of them says.
+pub spec fn Warning.is_made_of(self, parts: [Warning]) -> Bool {
+  (any part in parts { @begins_as(part) })
+    and (any part in parts { @includes(part) and part.kind == @kind })
+    and every tick in @from..=@to {
+      any part in parts { @has_subject_of(part) and part.covers(tick) }
+    }
+}
+
+pub spec fn Warning.begins_as(self, part: Warning) -> Bool {
+  @includes(part)
+    and (@droplet, @other, @from) == (part.droplet, part.other, part.from)
+    and (@square, @other_square) == (part.square, part.other_square)
 }
 
 fn add(edit warnings: List<Warning>, part: Warning) {
