@@ -1,6 +1,6 @@
 // Finds the droplets that come too close to each other.
 import ./route { Stop }
-import ./schedule { Stay, last_tick }
+import ./schedule { Stay, is_faithful, last_tick }
 import ./warning { Warning, combine }
 
 pub fn near_misses(stays: [Stay]) -> List<Warning> {
@@ -9,15 +9,38 @@ pub fn near_misses(stays: [Stay]) -> List<Warning> {
   claim every at, one in stays {
     every another in stays[..at] {
       every tick in 0..=last_tick(stays) {
-        if are_touching(one, another, tick) { is_warned(result, one, another, tick) }
+        if are_touching(one, another, tick) { is_warned_of_touch(result, one, another, tick) }
       }
     }
+  }
+
+  // Nor does one step close behind another without a warning.
+  claim if is_faithful(stays) {
+    every comer in stays {
+      every leaver in stays {
+        if is_close_behind(comer, leaver, comer.arrives) {
+          is_warned(result, comer, leaver, comer.arrives)
+        }
+      }
+    }
+  }
+
+  // And there are no other warnings.
+  claim if is_faithful(stays) {
+    every warning in result { is_true_of(warning, stays) }
   }
 
   end = last_tick(stays)
   var parts = List<Warning>()
   for at, one in stays {
     invariant every i in 0..at { is_reported(parts, stays[i], stays[..i], end) }
+    invariant if is_faithful(stays) {
+      every part in parts {
+        any i, one in stays {
+          any j, another in stays { i != j and is_about(part, one, another) }
+        }
+      }
+    }
 
     parts.append(near_misses_of(one, stays[..at], end))
   }
@@ -29,24 +52,115 @@ spec fn are_touching(one: Stay, another: Stay, tick: Int) -> Bool {
   one.covers(tick) and another.covers(tick) and one.stop.square.is_near(another.stop.square)
 }
 
+// One arrives next to a square at the very tick at which the other leaves it, and not by the same
+// step, as it would in a move, a merge or a split.
+spec fn is_close_behind(comer: Stay, leaver: Stay, tick: Int) -> Bool {
+  comer.arrives == tick
+    and leaver.leaves == tick
+    and comer.stop.square.is_near(leaver.stop.square)
+    and leaver.stop.ended_by != comer.stop.began_by
+}
+
+spec fn are_too_close(one: Stay, another: Stay, tick: Int) -> Bool {
+  are_touching(one, another, tick)
+    or is_close_behind(one, another, tick)
+    or is_close_behind(another, one, tick)
+}
+
+spec fn names(warning: Warning, one: Stay, another: Stay) -> Bool {
+  named = (warning.droplet, warning.other)
+  warning.kind != :residue
+    and (named == (one.stop.droplet, another.stop.droplet)
+      or named == (another.stop.droplet, one.stop.droplet))
+}
+
 spec fn is_warned(warnings: [Warning], one: Stay, another: Stay, tick: Int) -> Bool {
+  any warning in warnings { names(warning, one, another) and warning.covers(tick) }
+}
+
+spec fn is_warned_of_touch(warnings: [Warning], one: Stay, another: Stay, tick: Int) -> Bool {
   any warning in warnings {
-    warning.is_near_miss()
-      and warning.is_between(one.stop.droplet, another.stop.droplet)
-      and warning.covers(tick)
+    warning.kind == :touch and names(warning, one, another) and warning.covers(tick)
   }
+}
+
+// It's no false alarm. Its two droplets are too close at every tick that it covers, and begin to be
+// so on the squares that it names. It's only called a touch if they do touch.
+spec fn is_true_of(warning: Warning, stays: [Stay]) -> Bool {
+  warning.from <= warning.to
+    and (every tick in warning.from..=warning.to {
+      any i, one in stays {
+        any j, another in stays {
+          i != j and names(warning, one, another) and are_too_close(one, another, tick)
+        }
+      }
+    })
+    and (any i, one in stays {
+      any j, another in stays { i != j and begins_with(warning, one, another) }
+    })
+    and if warning.kind == :touch {
+      any i, one in stays {
+        any j, another in stays {
+          i != j
+            and names(warning, one, another)
+            and warning.covers(one.arrives)
+            and are_touching(one, another, one.arrives)
+        }
+      }
+    }
+}
+
+spec fn begins_with(warning: Warning, comer: Stay, host: Stay) -> Bool {
+  (warning.droplet, warning.square) == (comer.stop.droplet, comer.stop.square)
+    and (warning.other, warning.other_square) == (host.stop.droplet, host.stop.square)
+    and warning.from == comer.arrives
+    and are_too_close(comer, host, warning.from)
+}
+
+// The same, of a warning about just two stays.
+spec fn is_about(part: Warning, comer: Stay, host: Stay) -> Bool {
+  part.is_near_miss()
+    and part.from <= part.to
+    and begins_with(part, comer, host)
+    and (if part.kind == :touch { are_touching(comer, host, comer.arrives) })
+    and every tick in part.from..=part.to { are_too_close(comer, host, tick) }
+}
+
+// What `is_faithful` says of two stays, in an experiment that ends at `end`.
+spec fn are_in_order(one: Stay, another: Stay, end: Int) -> Bool {
+  one.covers(one.arrives)
+    and another.covers(another.arrives)
+    and one.arrives <= end
+    and another.arrives <= end
+    and (if one.stop.ended_by == another.stop.began_by { one.leaves == another.arrives })
+    and (if another.stop.ended_by == one.stop.began_by { another.leaves == one.arrives })
 }
 
 spec fn is_reported(warnings: [Warning], one: Stay, others: [Stay], end: Int) -> Bool {
   every another in others {
-    every tick in 0..=end {
-      if are_touching(one, another, tick) { is_warned(warnings, one, another, tick) }
-    }
+    (every tick in 0..=end {
+      if are_touching(one, another, tick) { is_warned_of_touch(warnings, one, another, tick) }
+    })
+      and if are_in_order(one, another, end) {
+        (if is_close_behind(one, another, one.arrives) {
+          is_warned(warnings, one, another, one.arrives)
+        })
+          and (if is_close_behind(another, one, another.arrives) {
+            is_warned(warnings, one, another, another.arrives)
+          })
+      }
   }
 }
 
 fn near_misses_of(one: Stay, others: [Stay], end: Size) -> List<Warning> {
   claim is_reported(result, one, others, end)
+  claim every part in result {
+    any another in others {
+      if are_in_order(one, another, end) {
+        is_about(part, one, another) or is_about(part, another, one)
+      }
+    }
+  }
 
   others.filter_map(another => near_miss(one, another, end))
 }
