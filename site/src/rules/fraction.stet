@@ -10,6 +10,11 @@ pub spec fn Fraction.equals(self, top: Int, bottom: Int) -> Bool {
   bottom > 0 and @numerator.value() * bottom == top * @denominator.value()
 }
 
+pub proof fn scales(fraction: Fraction, top: Int, bottom: Int, factor: Int) {
+  require fraction.equals(top, bottom) and factor > 0
+  claim fraction.equals(top * factor, bottom * factor)
+}
+
 // The result is in its lowest terms, so `==` compares two fractions by their worth.
 pub fn Fraction.new(top: Nat, bottom: Nat) -> Fraction {
   require not bottom.is_zero()

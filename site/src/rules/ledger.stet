@@ -45,6 +45,7 @@ pub spec fn Ledger.held(self, droplet: Droplet, reagent: Reagent) -> Int {
 pub spec fn Ledger.unit(self) -> Int { @scale.value() }
 
 pub fn Ledger.new() -> Ledger {
+  claim result.unit() == 1
   claim every droplet: Droplet {
     every reagent: Reagent { result.held(droplet, reagent) == 0 }
   }
@@ -139,10 +140,18 @@ fn Account.divided(self, parent: Droplet, child: Droplet, share: Share) -> Accou
 
 fn times(number: Nat, factor: Size) -> Nat { number.mul(Nat.from_u64(u64(factor))) }
 
-pub fn Ledger.mixture(self, droplet: Droplet) -> Mixture {
-  claim every reagent: Reagent {
-    result.amount(reagent).equals(@held(droplet, reagent), @unit())
+pub spec fn Ledger.gives(self, droplet: Droplet, mixture: Mixture) -> Bool {
+  volume = Reagent.all.sum(reagent => @held(droplet, reagent))
+  mixture.volume.equals(volume, @unit()) and every reagent: Reagent {
+    mixture.amount(reagent).equals(@held(droplet, reagent), @unit())
+      and mixture.concentration(reagent).equals(@held(droplet, reagent), volume)
   }
+}
 
+pub fn Ledger.mixture(self, droplet: Droplet) -> Mixture {
+  claim @gives(droplet, result)
+
+  prove @accounts.map(account => account.parts[droplet]).sum(part => part.value())
+    == Reagent.all.sum(reagent => @held(droplet, reagent))
   Mixture(@accounts.map(account => account.parts[droplet]), @scale)
 }

@@ -3,8 +3,14 @@
 import ./droplet { Droplet, max_droplets }
 import ./grid { Direction, Plate, Square }
 import ./ledger { Ledger }
-import ./mixture { Mixture }
+import ./meaning {
+  begins_possibly, can_take, drips_after, drips_per_microliter, has_part_in, is_mixture_after,
+  is_possible, is_unused, spot_after, spot_of,
+}
+import ./mixture { Mixture, Reagent }
 import ./plan { Dose, Split, Step, max_steps }
+
+part proofs/route
 
 // A droplet on a square, from one of its steps until the next. Steps are named by their positions
 // in the plan. `sources` has the positions of the stops that the liquid has just come from: two
@@ -17,6 +23,56 @@ pub data Stop {
   began_by: Size,
   ended_by: Size? = none,
 } where if ended_by is some(step) { began_by < step } else { true }
+
+// Whether these are the stops that the steps call for: one for each droplet that each step leaves
+// on the plate, in the plan's order, with the right square, mixture and sources.
+pub spec fn are_stops_of(steps: [Step], stops: [Stop]) -> Bool {
+  (every stop in stops { stop.is_in_place(steps) and stop.has_its_mixture(steps) })
+    and are_in_order(stops)
+    and none_is_missing(steps, stops)
+    and have_their_sources(stops)
+}
+
+// It's on the square where its step leaves its droplet, and lasts until that droplet's next step.
+pub spec fn Stop.is_in_place(self, steps: [Step]) -> Bool {
+  end = @ended_by else steps.size
+  @began_by < end <= steps.size
+    and has_part_in(@droplet, steps[@began_by])
+    and spot_after(steps[..@began_by + 1], @droplet) == spot_of(@square)
+    and (every at in @began_by + 1..end { not has_part_in(@droplet, steps[at]) })
+    and if @ended_by is some(at) { at < steps.size and has_part_in(@droplet, steps[at]) }
+}
+
+pub spec fn Stop.has_its_mixture(self, steps: [Step]) -> Bool {
+  @began_by < steps.size and is_mixture_after(steps[..@began_by + 1], @droplet, @mixture)
+}
+
+pub spec fn are_in_order(stops: [Stop]) -> Bool {
+  every j in 0..stops.size {
+    every i in 0..j {
+      stops[i].began_by < stops[j].began_by
+        or (stops[i].began_by == stops[j].began_by and stops[i].droplet != stops[j].droplet)
+    }
+  }
+}
+
+pub spec fn none_is_missing(steps: [Step], stops: [Stop]) -> Bool {
+  every at, step in steps {
+    has_stop(stops, step.droplet, at)
+      and if step.action is :split(split) { has_stop(stops, split.child, at) }
+  }
+}
+
+pub spec fn has_stop(stops: [Stop], droplet: Droplet, step: Int) -> Bool {
+  any stop in stops { stop.droplet == droplet and stop.began_by == step }
+}
+
+pub spec fn have_their_sources(stops: [Stop]) -> Bool {
+  every stop in stops {
+    (every source in stop.sources { source < stops.size })
+      and every at, source in stops { stop.sources.has(at) == (source.ended_by == stop.began_by) }
+  }
+}
 
 // Why a plan can't be carried out.
 pub type Fault =
@@ -36,22 +92,54 @@ type Follower {
 }
 
 pub fn follow(plate: Plate, steps: [Step]) -> List<Stop> fails Fault {
+  // It refuses just the plans that are too long or can't be carried out.
+  claim succeeds == (steps.size <= max_steps and is_possible(plate, steps))
+  claim (fails :too_many_steps) == (steps.size > max_steps)
+  claim if succeeds { are_stops_of(steps, result) }
+  claim if succeeds {
+    every stop in result { plate.has(stop.square) }
+  }
+
   if steps.size > max_steps { fail Fault.too_many_steps }
 
   var follower = Follower { plate, ledger: Ledger(), latest: List.filled(max_droplets, none) }
-  for step in steps {
-    match step.action {
-      :dispense(dose) => follower.dispense(step.droplet, dose)
-      :move(direction) => follower.move(step.droplet, direction)
-      :wait => follower.move(step.droplet, none)
-      :merge(joiner) => follower.merge(step.droplet, joiner)
-      :split(split) => follower.split(step.droplet, split)
-    }
+  for at, step in steps {
+    invariant follower.plate == plate and follower.has_followed(steps[..at])
+    invariant follower.has_weighed(steps[..at])
 
-    follower.step += 1
+    proof begins_possibly(plate, steps, at + 1)
+    follower.take_step(step, proof_only(steps[..at]))
   }
 
   follower.stops
+}
+
+fn Follower.take_step(edit self, step: Step, earlier: ProofOnly<List<Step>>) {
+  proved require @has_followed(earlier) and @has_weighed(earlier)
+  claim @plate == old @plate
+  claim succeeds == can_take(@plate, earlier, step)
+  claim never fails :too_many_steps
+  claim if succeeds { @has_followed(earlier + [step]) }
+  claim if succeeds { @has_weighed(earlier + [step]) }
+
+  proof prepare_to_weigh(self, earlier, step)
+  match step.action {
+    :dispense(dose) => @dispense(step.droplet, dose)
+    :move(direction) => @move(step.droplet, direction)
+    :wait => @move(step.droplet, none)
+    :merge(joiner) => @merge(step.droplet, joiner)
+    :split(split) => @split(step.droplet, split)
+  }
+
+  spec steps = earlier + [step]
+  prove is_ledger_of(steps, @ledger)
+  prove every at in old @stops.size..@stops.size {
+    is_mixture_after(steps, @stops[at].droplet, @stops[at].mixture)
+  } by {
+    weighs_right(steps, @ledger, @stops[at].droplet, @stops[at].mixture)
+  }
+
+  @step += 1
 }
 
 fn Follower.dispense(edit self, droplet: Droplet, dose: Dose) {

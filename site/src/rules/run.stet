@@ -1,10 +1,11 @@
 // A plan as it would be carried out, with its times and its warnings. The page draws only from
 // this.
 import ./contact { near_misses }
-import ./plan { Plan }
+import ./meaning { is_possible }
+import ./plan { Plan, max_steps }
 import ./residue { crossings }
-import ./route { Fault, Stop, follow }
-import ./schedule { Stay, is_faithful, last_tick, schedule, step_ticks }
+import ./route { Fault, Stop, are_stops_of, follow }
+import ./schedule { Stay, is_faithful, last_tick, schedule, step_ticks, stops_in }
 import ./waits { propose_waits }
 import ./warning { Warning }
 
@@ -20,12 +21,17 @@ pub type Run {
   pub readonly crossings: List<Warning>,
   pub readonly resolved: Size = 0,
 }
+  // Each droplet has the squares and the mixtures that the plan means it to have.
+  claim is_possible(@plan.plate, @plan.steps) and are_stops_of(@plan.steps, stops_in(@stays))
+  claim every stay in @stays { @plan.plate.has(stay.stop.square) }
   claim is_faithful(@stays)
   // The warnings are those of the very stays that are drawn, with any inserted waits.
   claim @end == last_tick(@stays)
   claim @near_misses == near_misses(@stays) and @crossings == crossings(@stays)
 
 pub fn Run.new(plan: Plan) -> Run fails Fault {
+  claim succeeds == (plan.steps.size <= max_steps and is_possible(plan.plate, plan.steps))
+
   // With or without inserted waits, the routes and the mixtures are those of the student's steps.
   claim if succeeds {
     result.has_stops(follow(plan.plate, plan.steps)) and result.plan == plan
@@ -42,9 +48,12 @@ spec fn Run.has_stops(self, stops: [Stop]) -> Bool {
 }
 
 fn timed(plan: Plan, stops: [Stop], waits: [Size]) -> Run {
+  proved require is_possible(plan.plate, plan.steps) and are_stops_of(plan.steps, stops)
+  proved require every stop in stops { plan.plate.has(stop.square) }
   claim result.has_stops(stops) and result.plan == plan
 
   stays = schedule(stops, waits)
+  prove identical(stops_in(stays), stops)
   Run {
     plan,
     stays,

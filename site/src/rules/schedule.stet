@@ -13,6 +13,8 @@ pub fn Stay.covers(self, tick: Int) -> Bool {
   @arrives <= tick and tick < (@leaves else return true)
 }
 
+pub spec fn stops_in(stays: [Stay]) -> [Stop] { stays.map(stay => stay.stop) }
+
 // `waits` has the number of ticks by which to hold back each step of the plan.
 pub fn schedule(stops: [Stop], waits: [Size]) -> List<Stay> {
   // Whatever the waits, the stops are the same, with their squares and their mixtures.

@@ -1,0 +1,171 @@
+// What a plan's steps mean, for the claims. None of this runs, and it shares no code with ./route
+// or ./ledger, so that a mistake in those can't also be made here.
+import ./droplet { Droplet }
+import ./fraction { scales }
+import ./grid { Direction, Plate, Square }
+import ./mixture { Mixture, Reagent }
+import ./plan { Step }
+
+// A square that may be off the plate.
+pub spec data Spot { column: Int, row: Int }
+
+pub spec fn spot_of(square: Square) -> Spot { Spot { column: square.column, row: square.row } }
+
+pub spec fn Spot.is_on(self, plate: Plate) -> Bool {
+  0 <= @column < plate.columns and 0 <= @row < plate.rows
+}
+
+pub spec fn Spot.moved(self, direction: Direction, distance: Int) -> Spot {
+  match direction {
+    :up => Spot { column: @column, row: @row - distance }
+    :right => Spot { column: @column + distance, row: @row }
+    :down => Spot { column: @column, row: @row + distance }
+    :left => Spot { column: @column - distance, row: @row }
+  }
+}
+
+pub spec fn has_part_in(droplet: Droplet, step: Step) -> Bool {
+  droplet == step.droplet or match step.action {
+    :merge(joiner) => droplet == joiner
+    :split(split) => droplet == split.child
+    else => false
+  }
+}
+
+// Where a droplet is after these steps. It's none before it's made, and once it has been absorbed.
+pub spec fn spot_after(steps: [Step], droplet: Droplet) -> Spot? {
+  step = steps.last() else return none
+  earlier = steps[..steps.size - 1]
+  if not has_part_in(droplet, step) { return spot_after(earlier, droplet) }
+  if step.action is :dispense(dose) { return spot_of(dose.square) }
+
+  from = spot_after(earlier, step.droplet) else return none
+  match step.action {
+    :move(direction) => from.moved(direction, 1)
+    :split(split) => from.moved(split.toward, if droplet == split.child { 1 } else { -1 })
+    :merge(joiner) => {
+      if droplet == joiner { return none }
+      other = spot_after(earlier, joiner) else return none
+      Spot { column: (from.column + other.column) / 2, row: (from.row + other.row) / 2 }
+    }
+    else => from
+  }
+}
+
+pub spec fn is_unused(steps: [Step], droplet: Droplet) -> Bool {
+  every step in steps { not has_part_in(droplet, step) }
+}
+
+// Whether this step can come next.
+pub spec fn can_take(plate: Plate, earlier: [Step], step: Step) -> Bool {
+  if step.action is :dispense(dose) {
+    return is_unused(earlier, step.droplet) and spot_of(dose.square).is_on(plate)
+  }
+
+  from = spot_after(earlier, step.droplet) else return false
+  match step.action {
+    :move(direction) => from.moved(direction, 1).is_on(plate)
+    :split(split) => is_unused(earlier, split.child)
+      and from.moved(split.toward, 1).is_on(plate)
+      and from.moved(split.toward, -1).is_on(plate)
+    :merge(joiner) => any side: Direction { spot_after(earlier, joiner) == from.moved(side, 2) }
+    else => true
+  }
+}
+
+// Whether the steps can all be carried out. This leaves out the limit on how many there are.
+pub spec fn is_possible(plate: Plate, steps: [Step]) -> Bool {
+  step = steps.last() else return true
+  earlier = steps[..steps.size - 1]
+  is_possible(plate, earlier) and can_take(plate, earlier, step)
+}
+
+// Liquid is counted in drips, which are small enough that no split has to round. A step makes them
+// this many times smaller.
+pub spec fn fineness(step: Step) -> Int {
+  if step.action is :split(split) { split.share.whole } else { 1 }
+}
+
+pub spec fn drips_per_microliter(steps: [Step]) -> Int {
+  claim result > 0
+
+  step = steps.last() else return 1
+  drips_per_microliter(steps[..steps.size - 1]) * fineness(step)
+}
+
+// How much of a reagent a droplet holds after these steps.
+pub spec fn drips_after(steps: [Step], droplet: Droplet, reagent: Reagent) -> Int {
+  step = steps.last() else return 0
+  earlier = steps[..steps.size - 1]
+  if not has_part_in(droplet, step) {
+    return drips_after(earlier, droplet, reagent) * fineness(step)
+  }
+
+  had = drips_after(earlier, step.droplet, reagent)
+  match step.action {
+    :dispense(dose) => if dose.reagent == reagent {
+      dose.volume * drips_per_microliter(earlier)
+    } else {
+      0
+    }
+    :merge(joiner) => if droplet == joiner {
+      0
+    } else {
+      had + drips_after(earlier, joiner, reagent)
+    }
+    :split(split) => {
+      share = split.share
+      had * if droplet == split.child { share.part } else { share.whole - share.part }
+    }
+    else => had
+  }
+}
+
+// Whether this is the droplet's volume, amounts and concentrations after these steps.
+pub spec fn is_mixture_after(steps: [Step], droplet: Droplet, mixture: Mixture) -> Bool {
+  volume = Reagent.all.sum(reagent => drips_after(steps, droplet, reagent))
+  mixture.volume.equals(volume, drips_per_microliter(steps)) and every reagent: Reagent {
+    drips = drips_after(steps, droplet, reagent)
+    mixture.amount(reagent).equals(drips, drips_per_microliter(steps))
+      and mixture.concentration(reagent).equals(drips, volume)
+  }
+}
+
+pub proof fn begins_possibly(plate: Plate, steps: [Step], count: Int) {
+  require 0 <= count <= steps.size
+  claim if is_possible(plate, steps) { is_possible(plate, steps[..count]) }
+
+  if count < steps.size { begins_possibly(plate, steps[..steps.size - 1], count) }
+}
+
+pub proof fn unused_is_empty(steps: [Step], droplet: Droplet, reagent: Reagent) {
+  claim if is_unused(steps, droplet) { drips_after(steps, droplet, reagent) == 0 }
+
+  if steps.size > 0 { unused_is_empty(steps[..steps.size - 1], droplet, reagent) }
+}
+
+// Only a dispense, a merge or a split changes a mixture, and only those of its own droplets.
+pub proof fn keeps_mixture(earlier: [Step], step: Step, droplet: Droplet, mixture: Mixture) {
+  require is_mixture_after(earlier, droplet, mixture)
+  require not has_part_in(droplet, step) or step.action is :move(_) | :wait
+  claim is_mixture_after(earlier + [step], droplet, mixture)
+
+  (steps, factor) = (earlier + [step], fineness(step))
+  unit = drips_per_microliter(earlier)
+  volume = Reagent.all.sum(reagent => drips_after(earlier, droplet, reagent))
+  prove drips_per_microliter(steps) == unit * factor
+  prove every reagent: Reagent {
+    drips_after(steps, droplet, reagent) == drips_after(earlier, droplet, reagent) * factor
+  }
+
+  prove Reagent.all.sum(reagent => drips_after(steps, droplet, reagent)) == volume * factor
+  scales(mixture.volume, volume, unit, factor)
+  prove every reagent: Reagent {
+    drips = drips_after(earlier, droplet, reagent)
+    mixture.amount(reagent).equals(drips * factor, unit * factor)
+      and mixture.concentration(reagent).equals(drips * factor, volume * factor)
+  } by {
+    scales(mixture.amount(reagent), drips_after(earlier, droplet, reagent), unit, factor)
+    scales(mixture.concentration(reagent), drips_after(earlier, droplet, reagent), volume, factor)
+  }
+}
