@@ -5,7 +5,9 @@ import ./meaning { is_possible }
 import ./plan { Plan, max_steps }
 import ./residue { crossings }
 import ./route { Fault, Stop, are_stops_of, follow }
-import ./schedule { Stay, is_faithful, last_tick, schedule, step_ticks, stops_in }
+import ./schedule {
+  Stay, delays_no_dispense, is_faithful, last_tick, schedule, step_ticks, stops_in,
+}
 import ./waits { propose_waits }
 import ./warning { Warning }
 
@@ -25,9 +27,27 @@ pub type Run {
   claim is_possible(@plan.plate, @plan.steps) and are_stops_of(@plan.steps, stops_in(@stays))
   claim every stay in @stays { @plan.plate.has(stay.stop.square) }
   claim is_faithful(@stays)
+  // The ticks and the waits are those of the stays. Everything is dispensed at tick 0, and any
+  // other step comes as soon as its droplets are ready and its waits are over.
+  claim @ticks.size == @plan.steps.size and @waits.size == @plan.steps.size
+  claim every stay in @stays { stay.keeps_to(@ticks) }
+  claim every at, step in @plan.steps {
+    if step.action is :dispense(_) {
+      @ticks[at] == 0 and @waits[at] == 0
+    } else {
+      comes_when_ready(@stays, at, @ticks[at] - @waits[at])
+    }
+  }
   // The warnings are those of the very stays that are drawn, with any inserted waits.
   claim @end == last_tick(@stays)
   claim @near_misses == near_misses(@stays) and @crossings == crossings(@stays)
+
+// Whether this tick comes straight after the last of a step's droplets has got to its square.
+spec fn comes_when_ready(stays: [Stay], step: Int, tick: Int) -> Bool {
+  (every stay in stays {
+    if stay.stop.ended_by == step { stay.arrives < tick }
+  }) and any stay in stays { stay.stop.ended_by == step and stay.arrives + 1 == tick }
+}
 
 pub fn Run.new(plan: Plan) -> Run fails Fault {
   claim succeeds == (plan.steps.size <= max_steps and is_possible(plan.plate, plan.steps))
@@ -35,6 +55,20 @@ pub fn Run.new(plan: Plan) -> Run fails Fault {
   // With or without inserted waits, the routes and the mixtures are those of the student's steps.
   claim if succeeds {
     result.has_stops(follow(plan.plate, plan.steps)) and result.plan == plan
+  }
+
+  // Waits are only inserted if the plan asks for them, and if they help. They leave `resolved`
+  // fewer near misses, and none between two droplets that had none without them.
+  claim if succeeds {
+    no_waits = List.filled(plan.steps.size, Size(0))
+    if near_misses(schedule(follow(plan.plate, plan.steps), no_waits)) returns unhelped {
+      result.near_misses.size + result.resolved == unhelped.size
+        and adds_no_pair(result.near_misses, unhelped)
+    }
+  }
+
+  claim if succeeds and (result.resolved == 0 or not plan.inserts_waits) {
+    every wait in result.waits { wait == 0 }
   }
 
   stops = follow(plan.plate, plan.steps)
@@ -50,10 +84,24 @@ spec fn Run.has_stops(self, stops: [Stop]) -> Bool {
 fn timed(plan: Plan, stops: [Stop], waits: [Size]) -> Run {
   proved require is_possible(plan.plate, plan.steps) and are_stops_of(plan.steps, stops)
   proved require every stop in stops { plan.plate.has(stop.square) }
+  require waits.size == plan.steps.size
+  proved require delays_no_dispense(waits, stops)
   claim result.has_stops(stops) and result.plan == plan
 
   stays = schedule(stops, waits)
   prove identical(stops_in(stays), stops)
+  prove every at, step in plan.steps {
+    (step.action is :dispense(_)) == every stop in stops { stop.ended_by != at }
+  } by {
+    route.only_a_dispense_ends_nothing(plan.plate, plan.steps, stops, at)
+  }
+
+  prove every at, step in plan.steps {
+    if step.action is :dispense(_) { waits[at] == 0 }
+  } by {
+    route.only_a_dispense_ends_nothing(plan.plate, plan.steps, stops, at)
+  }
+
   Run {
     plan,
     stays,
@@ -69,15 +117,19 @@ fn timed(plan: Plan, stops: [Stop], waits: [Size]) -> Run {
 // apart without them.
 fn safer_of(take plain: Run, take waiting: Run) -> Run {
   claim result.near_misses.size <= plain.near_misses.size
-  claim every warning in result.near_misses {
-    any before in plain.near_misses { before.is_between(warning.droplet, warning.other) }
-  }
+  claim adds_no_pair(result.near_misses, plain.near_misses)
 
   resolved = plain.near_misses.size - waiting.near_misses.size
-  adds_no_pair = waiting.near_misses.all(
+  has_no_new_pair = waiting.near_misses.all(
     warning => plain.near_misses.any(before => before.is_between(warning.droplet, warning.other))
   )
-  if resolved > 0 and adds_no_pair { Run { ..waiting, resolved } } else { plain }
+  if resolved > 0 and has_no_new_pair { Run { ..waiting, resolved } } else { plain }
+}
+
+spec fn adds_no_pair(warnings: [Warning], earlier: [Warning]) -> Bool {
+  every warning in warnings {
+    any before in earlier { before.is_between(warning.droplet, warning.other) }
+  }
 }
 
 // Every warning, in the order in which they begin.

@@ -13,6 +13,14 @@ pub fn Stay.covers(self, tick: Int) -> Bool {
   @arrives <= tick and tick < (@leaves else return true)
 }
 
+// It begins and ends at the ticks of the steps that begin and end its stop.
+pub spec fn Stay.keeps_to(self, ticks: [Size]) -> Bool {
+  ticks.get(@stop.began_by) == @arrives and match @stop.ended_by {
+    none => @leaves is none
+    some(step) => step < ticks.size and @leaves == ticks[step]
+  }
+}
+
 pub spec fn stops_in(stays: [Stay]) -> [Stop] { stays.map(stay => stay.stop) }
 
 // `waits` has the number of ticks by which to hold back each step of the plan.
@@ -21,6 +29,7 @@ pub fn schedule(stops: [Stop], waits: [Size]) -> List<Stay> {
   claim result.size == stops.size
   claim every at, stay in result { identical(stay.stop, stops[at]) }
   claim is_faithful(result)
+  claim every stay in result { stay.keeps_to(step_ticks(stops, waits)) }
 
   ticks = step_ticks(stops, waits)
   stops.map(stop => Stay {
@@ -42,13 +51,24 @@ pub spec fn is_faithful(stays: [Stay]) -> Bool {
   }
 }
 
+pub spec fn delays_no_dispense(waits: [Size], stops: [Stop]) -> Bool {
+  every stop in stops {
+    if stop.sources.is_empty() and stop.began_by < waits.size { waits[stop.began_by] == 0 }
+  }
+}
+
 // The tick at which each step is taken.
 pub fn step_ticks(stops: [Stop], waits: [Size]) -> List<Size> {
   claim result.size == waits.size
   claim every stop in stops { is_timed(stop, result) }
+  claim every step, tick in result { is_earliest(tick - waits[step], step, stops, result) }
 
   var ticks = List<Size>()
-  for step, wait in waits { ticks.push(earliest_tick(step, stops, ticks) + wait) }
+  for step, wait in waits {
+    invariant every done in 0..step { is_earliest(ticks[done] - waits[done], done, stops, ticks) }
+
+    ticks.push(earliest_tick(step, stops, ticks) + wait)
+  }
 
   ticks
 }
@@ -57,11 +77,19 @@ spec fn is_timed(stop: Stop, ticks: [Size]) -> Bool {
   if stop.ended_by is some(step) and step < ticks.size { ticks[stop.began_by] < ticks[step] }
 }
 
+// Whether this is the first tick after the step's droplets have all reached the stops that it ends.
+pub spec fn is_earliest(tick: Int, step: Int, stops: [Stop], ticks: [Size]) -> Bool {
+  step <= ticks.size
+    and (every stop in stops {
+      if stop.ended_by == step { ticks[stop.began_by] < tick }
+    })
+    and (tick == 0
+      or any stop in stops { stop.ended_by == step and ticks[stop.began_by] + 1 == tick })
+}
+
 fn earliest_tick(step: Size, stops: [Stop], ticks: [Size]) -> Size {
   require step == ticks.size
-  claim every stop in stops {
-    if stop.ended_by == step { ticks[stop.began_by] < result }
-  }
+  claim is_earliest(result, step, stops, ticks)
 
   var earliest: Size = 0
   for stop in stops {

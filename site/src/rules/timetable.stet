@@ -1,6 +1,6 @@
 // The earliest tick for each step, under a growing set of orders between steps.
 import ./route { Stop }
-import ./schedule { step_ticks }
+import ./schedule { delays_no_dispense, step_ticks }
 import ./zone { Order }
 
 pub type Timetable { pub readonly ticks: List<Size>, followers: List<List<Size>> }
@@ -49,9 +49,12 @@ pub fn Timetable.cost(self) -> (Int, Int) { (@ticks.max() else 0, @ticks.sum()) 
 // How many ticks later each step is than the steps of the plan that lead to it would allow.
 pub fn Timetable.waits(self, stops: [Stop]) -> List<Size> {
   claim result.size == @ticks.size
+  claim delays_no_dispense(result, stops)
 
   var waits = copy @ticks
   for stop in stops {
+    // No zone puts off a dispense, but this way no proof has to look inside the search.
+    if stop.sources.is_empty() { waits[stop.began_by] = 0 }
     step = stop.ended_by else continue
     waits[step] = min(waits[step], @ticks[step] - @ticks[stop.began_by] - 1)
   }

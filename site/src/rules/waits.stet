@@ -1,6 +1,7 @@
 // Searches for waits that keep the droplets apart. It only proposes them: ./run decides whether
 // they're an improvement.
 import ./route { Stop }
+import ./schedule { delays_no_dispense }
 import ./timetable { Timetable }
 import ./zone { Zone, find_zones }
 
@@ -13,6 +14,8 @@ const max_effort_per_zone = 300_000
 // Returns the number of waits to insert before each step. The zones are taken in order of time, and
 // each is cleared if that can be done while those that are already clear stay so.
 pub fn propose_waits(stops: [Stop], step_count: Size) -> List<Size> {
+  claim delays_no_dispense(result, stops)
+
   plain = Timetable(stops, step_count)
   zones = find_zones(stops).sorted_by(zone => zone.start(plain.ticks))
   var kept_clear = zones.filter(zone => zone.is_clear(plain.ticks))

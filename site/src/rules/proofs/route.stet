@@ -65,3 +65,45 @@ proof fn prepare_to_weigh(follower: Follower, earlier: [Step], step: Step) {
     meaning.keeps_mixture(earlier, step, stop.droplet, stop.mixture)
   }
 }
+
+// Whether the droplet is at this stop once so many steps have been taken.
+pub spec fn Stop.is_held_after(self, count: Int) -> Bool {
+  @began_by < count and if @ended_by is some(step) { count <= step }
+}
+
+pub proof fn stays_put(steps: [Step], stop: Stop, count: Int) {
+  require stop.is_in_place(steps) and stop.is_held_after(count) and count <= steps.size
+  claim spot_after(steps[..count], stop.droplet) == spot_of(stop.square)
+
+  if count > stop.began_by + 1 { stays_put(steps, stop, count - 1) }
+}
+
+pub proof fn is_at_a_stop(steps: [Step], stops: [Stop], droplet: Droplet, count: Int) {
+  require (every stop in stops { stop.is_in_place(steps) }) and none_is_missing(steps, stops)
+  require 0 <= count <= steps.size
+  claim if spot_after(steps[..count], droplet) is not none {
+    any stop in stops { stop.droplet == droplet and stop.is_held_after(count) }
+  }
+
+  if count > 0 { is_at_a_stop(steps, stops, droplet, count - 1) }
+}
+
+pub proof fn only_a_dispense_ends_nothing(plate: Plate, steps: [Step], stops: [Stop], at: Int) {
+  require is_possible(plate, steps) and are_stops_of(steps, stops) and 0 <= at < steps.size
+  claim (steps[at].action is :dispense(_)) == every stop in stops { stop.ended_by != at }
+
+  claim if steps[at].action is :dispense(_) {
+    any stop in stops { stop.began_by == at and stop.sources.is_empty() }
+  }
+
+  prove has_stop(stops, steps[at].droplet, at)
+  prove every stop in stops {
+    if not stop.sources.is_empty() {
+      stop.sources.has(stop.sources[0]) and stops[stop.sources[0]].ended_by == stop.began_by
+    }
+  }
+
+  begins_possibly(plate, steps, at + 1)
+  prove can_take(plate, steps[..at], steps[at])
+  is_at_a_stop(steps, stops, steps[at].droplet, at)
+}
