@@ -45,11 +45,26 @@ pub fn Fraction.whole(number: Size) -> Fraction {
   Fraction { numerator: Nat.from_u64(u64(number)), denominator: Nat.from_u64(1) }
 }
 
-pub fn Fraction.plus(self, other: Fraction) -> Fraction {
-  claim result.equals(
-    @numerator.value() * other.denominator.value() + other.numerator.value() * @denominator.value(),
-    @denominator.value() * other.denominator.value(),
+pub spec fn Fraction.is_sum_of(self, one: Fraction, another: Fraction) -> Bool {
+  (below_one, below_another) = (one.denominator.value(), another.denominator.value())
+  @equals(
+    one.numerator.value() * below_another + another.numerator.value() * below_one,
+    below_one * below_another,
   )
+}
+
+pub proof fn adds_up(sum: Fraction, one: Fraction, another: Fraction, a: Int, b: Int, bottom: Int) {
+  require sum.is_sum_of(one, another) and one.equals(a, bottom) and another.equals(b, bottom)
+  claim sum.equals(a + b, bottom)
+
+  (p, q) = (one.denominator.value(), another.denominator.value())
+  top = one.numerator.value() * q + another.numerator.value() * p
+  prove top * bottom == (a + b) * (p * q)
+  prove sum.numerator.value() * bottom * (p * q) == (a + b) * sum.denominator.value() * (p * q)
+}
+
+pub fn Fraction.plus(self, other: Fraction) -> Fraction {
+  claim result.is_sum_of(self, other)
 
   top = @numerator.mul(other.denominator).add(other.numerator.mul(@denominator))
   Fraction(top, @denominator.mul(other.denominator))

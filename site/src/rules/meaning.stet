@@ -138,6 +138,12 @@ pub proof fn begins_possibly(plate: Plate, steps: [Step], count: Int) {
   if count < steps.size { begins_possibly(plate, steps[..steps.size - 1], count) }
 }
 
+pub proof fn unused_is_nowhere(steps: [Step], droplet: Droplet) {
+  claim if is_unused(steps, droplet) { spot_after(steps, droplet) is none }
+
+  if steps.size > 0 { unused_is_nowhere(steps[..steps.size - 1], droplet) }
+}
+
 pub proof fn unused_is_empty(steps: [Step], droplet: Droplet, reagent: Reagent) {
   claim if is_unused(steps, droplet) { drips_after(steps, droplet, reagent) == 0 }
 

@@ -88,6 +88,19 @@ pub proof fn is_at_a_stop(steps: [Step], stops: [Stop], droplet: Droplet, count:
   if count > 0 { is_at_a_stop(steps, stops, droplet, count - 1) }
 }
 
+pub proof fn is_at_one_stop(steps: [Step], stops: [Stop], count: Int) {
+  require are_stops_of(steps, stops)
+  claim every i, one in stops {
+    every j, another in stops {
+      if one.droplet == another.droplet
+          and one.is_held_after(count)
+          and another.is_held_after(count) {
+        i == j
+      }
+    }
+  }
+}
+
 pub proof fn only_a_dispense_ends_nothing(plate: Plate, steps: [Step], stops: [Stop], at: Int) {
   require is_possible(plate, steps) and are_stops_of(steps, stops) and 0 <= at < steps.size
   claim (steps[at].action is :dispense(_)) == every stop in stops { stop.ended_by != at }
