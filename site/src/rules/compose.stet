@@ -3,6 +3,7 @@
 import ./droplet { Droplet }
 import ./grid { Direction, Square }
 import ./ledger { Share }
+import ./meaning { is_possible }
 import ./pathfinder { Terrain }
 import ./plan { Action, Dose, Plan, Split, Step }
 import ./route { Stop }
@@ -12,6 +13,12 @@ import ./track { resting_place, stay_at, stays_of, unused_name }
 
 // `focus` is the position of the step that the playhead should go to afterward.
 pub data Edit { steps: List<Step>, focus: Size? }
+
+// What an edit claims. Each step can still be carried out, so only the limit on their number can
+// stop the new plan from running.
+pub spec fn Edit.is_sound(self, run: Run) -> Bool {
+  is_possible(run.plan.plate, @steps) and if @focus is some(step) { step < @steps.size }
+}
 
 pub type Refusal =
   | absent(Droplet)

@@ -6,6 +6,8 @@ import ./grid { Direction, Plate, Square }
 import ./mixture { Mixture, Reagent }
 import ./plan { Step }
 
+part proofs/meaning
+
 // A square that may be off the plate.
 pub spec data Spot { column: Int, row: Int }
 
@@ -128,50 +130,5 @@ pub spec fn is_mixture_after(steps: [Step], droplet: Droplet, mixture: Mixture) 
     drips = drips_after(steps, droplet, reagent)
     mixture.amount(reagent).equals(drips, drips_per_microliter(steps))
       and mixture.concentration(reagent).equals(drips, volume)
-  }
-}
-
-pub proof fn begins_possibly(plate: Plate, steps: [Step], count: Int) {
-  require 0 <= count <= steps.size
-  claim if is_possible(plate, steps) { is_possible(plate, steps[..count]) }
-
-  if count < steps.size { begins_possibly(plate, steps[..steps.size - 1], count) }
-}
-
-pub proof fn unused_is_nowhere(steps: [Step], droplet: Droplet) {
-  claim if is_unused(steps, droplet) { spot_after(steps, droplet) is none }
-
-  if steps.size > 0 { unused_is_nowhere(steps[..steps.size - 1], droplet) }
-}
-
-pub proof fn unused_is_empty(steps: [Step], droplet: Droplet, reagent: Reagent) {
-  claim if is_unused(steps, droplet) { drips_after(steps, droplet, reagent) == 0 }
-
-  if steps.size > 0 { unused_is_empty(steps[..steps.size - 1], droplet, reagent) }
-}
-
-// Only a dispense, a merge or a split changes a mixture, and only those of its own droplets.
-pub proof fn keeps_mixture(earlier: [Step], step: Step, droplet: Droplet, mixture: Mixture) {
-  require is_mixture_after(earlier, droplet, mixture)
-  require not has_part_in(droplet, step) or step.action is :move(_) | :wait
-  claim is_mixture_after(earlier + [step], droplet, mixture)
-
-  (steps, factor) = (earlier + [step], fineness(step))
-  unit = drips_per_microliter(earlier)
-  volume = Reagent.all.sum(reagent => drips_after(earlier, droplet, reagent))
-  prove drips_per_microliter(steps) == unit * factor
-  prove every reagent: Reagent {
-    drips_after(steps, droplet, reagent) == drips_after(earlier, droplet, reagent) * factor
-  }
-
-  prove Reagent.all.sum(reagent => drips_after(steps, droplet, reagent)) == volume * factor
-  scales(mixture.volume, volume, unit, factor)
-  prove every reagent: Reagent {
-    drips = drips_after(earlier, droplet, reagent)
-    mixture.amount(reagent).equals(drips * factor, unit * factor)
-      and mixture.concentration(reagent).equals(drips * factor, volume * factor)
-  } by {
-    scales(mixture.amount(reagent), drips_after(earlier, droplet, reagent), unit, factor)
-    scales(mixture.concentration(reagent), drips_after(earlier, droplet, reagent), volume, factor)
   }
 }

@@ -30,7 +30,7 @@ pub spec fn are_stops_of(steps: [Step], stops: [Stop]) -> Bool {
   (every stop in stops { stop.is_in_place(steps) and stop.has_its_mixture(steps) })
     and are_in_order(stops)
     and none_is_missing(steps, stops)
-    and have_their_sources(stops)
+    and have_their_sources(steps, stops)
 }
 
 // It's on the square where its step leaves its droplet, and lasts until that droplet's next step.
@@ -67,9 +67,13 @@ pub spec fn has_stop(stops: [Stop], droplet: Droplet, step: Int) -> Bool {
   any stop in stops { stop.droplet == droplet and stop.began_by == step }
 }
 
-pub spec fn have_their_sources(stops: [Stop]) -> Bool {
+// A stop's sources are the stops that its step ends, starting with that of the step's own droplet.
+pub spec fn have_their_sources(steps: [Step], stops: [Stop]) -> Bool {
   every stop in stops {
     (every source in stop.sources { source < stops.size })
+      and (if stop.sources.first() is some(first) {
+        steps.get(stop.began_by)?.droplet == stops[first].droplet
+      })
       and every at, source in stops { stop.sources.has(at) == (source.ended_by == stop.began_by) }
   }
 }

@@ -7,7 +7,7 @@ spec fn Follower.has_followed(self, steps: [Step]) -> Bool {
     and (every stop in @stops { stop.is_in_place(steps) and @plate.has(stop.square) })
     and are_in_order(@stops)
     and none_is_missing(steps, @stops)
-    and have_their_sources(@stops)
+    and have_their_sources(steps, @stops)
     and @latest.size == max_droplets
     and (every at, stop in @stops {
       if stop.ended_by is none { @latest[stop.droplet] == at }

@@ -1,0 +1,160 @@
+// Facts about what steps mean, which the proofs of runs and of edits use.
+part of meaning
+
+pub proof fn begins_possibly(plate: Plate, steps: [Step], count: Int) {
+  require 0 <= count <= steps.size
+  claim if is_possible(plate, steps) { is_possible(plate, steps[..count]) }
+
+  if count < steps.size { begins_possibly(plate, steps[..steps.size - 1], count) }
+}
+
+pub proof fn unused_is_nowhere(steps: [Step], droplet: Droplet) {
+  claim if is_unused(steps, droplet) { spot_after(steps, droplet) is none }
+
+  if steps.size > 0 { unused_is_nowhere(steps[..steps.size - 1], droplet) }
+}
+
+pub proof fn unused_is_empty(steps: [Step], droplet: Droplet, reagent: Reagent) {
+  claim if is_unused(steps, droplet) { drips_after(steps, droplet, reagent) == 0 }
+
+  if steps.size > 0 { unused_is_empty(steps[..steps.size - 1], droplet, reagent) }
+}
+
+// Only a dispense, a merge or a split changes a mixture, and only those of its own droplets.
+pub proof fn keeps_mixture(earlier: [Step], step: Step, droplet: Droplet, mixture: Mixture) {
+  require is_mixture_after(earlier, droplet, mixture)
+  require not has_part_in(droplet, step) or step.action is :move(_) | :wait
+  claim is_mixture_after(earlier + [step], droplet, mixture)
+
+  (steps, factor) = (earlier + [step], fineness(step))
+  unit = drips_per_microliter(earlier)
+  volume = Reagent.all.sum(reagent => drips_after(earlier, droplet, reagent))
+  prove drips_per_microliter(steps) == unit * factor
+  prove every reagent: Reagent {
+    drips_after(steps, droplet, reagent) == drips_after(earlier, droplet, reagent) * factor
+  }
+
+  prove Reagent.all.sum(reagent => drips_after(steps, droplet, reagent)) == volume * factor
+  scales(mixture.volume, volume, unit, factor)
+  prove every reagent: Reagent {
+    drips = drips_after(earlier, droplet, reagent)
+    mixture.amount(reagent).equals(drips * factor, unit * factor)
+      and mixture.concentration(reagent).equals(drips * factor, volume * factor)
+  } by {
+    scales(mixture.amount(reagent), drips_after(earlier, droplet, reagent), unit, factor)
+    scales(mixture.concentration(reagent), drips_after(earlier, droplet, reagent), volume, factor)
+  }
+}
+
+// Whether a droplet can do after the `edited` steps whatever it could do after the `original` ones.
+pub spec fn is_unaffected(droplet: Droplet, edited: [Step], original: [Step]) -> Bool {
+  spot_after(edited, droplet) == spot_after(original, droplet)
+    and if is_unused(original, droplet) { is_unused(edited, droplet) }
+}
+
+pub proof fn adds_step(plate: Plate, steps: [Step], step: Step) {
+  claim is_possible(plate, steps + [step])
+    == (is_possible(plate, steps) and can_take(plate, steps, step))
+  claim every droplet: Droplet {
+    is_unused(steps + [step], droplet)
+      == (is_unused(steps, droplet) and not has_part_in(droplet, step))
+  }
+
+  claim every droplet: Droplet {
+    if not has_part_in(droplet, step) {
+      spot_after(steps + [step], droplet) == spot_after(steps, droplet)
+    }
+  }
+}
+
+pub proof fn takes_its_step(plate: Plate, steps: [Step], at: Int) {
+  require is_possible(plate, steps) and 0 <= at < steps.size
+  claim is_possible(plate, steps[..at]) and can_take(plate, steps[..at], steps[at])
+  claim identical(steps[..at + 1], steps[..at] + [steps[at]])
+
+  begins_possibly(plate, steps, at + 1)
+}
+
+// A step can be kept if the edit hasn't affected its droplets.
+pub proof fn keeps_step(plate: Plate, edited: [Step], original: [Step], step: Step) {
+  require is_possible(plate, edited) and can_take(plate, original, step)
+  require every droplet: Droplet {
+    if has_part_in(droplet, step) { is_unaffected(droplet, edited, original) }
+  }
+
+  claim is_possible(plate, edited + [step])
+  claim every droplet: Droplet {
+    if is_unaffected(droplet, edited, original) {
+      is_unaffected(droplet, edited + [step], original + [step])
+    }
+  }
+
+  adds_step(plate, edited, step)
+  adds_step(plate, original, step)
+  prove is_unaffected(step.droplet, edited, original)
+  if step.partner() is some(partner) { prove is_unaffected(partner, edited, original) }
+}
+
+pub spec fn is_idle(droplet: Droplet, steps: [Step], from: Int, to: Int) -> Bool {
+  every at, step in steps {
+    if from <= at < to { not has_part_in(droplet, step) }
+  }
+}
+
+// The same, of a run of steps.
+pub proof fn keeps_steps(plate: Plate, edited: [Step], steps: [Step], from: Int, to: Int) {
+  require is_possible(plate, edited) and is_possible(plate, steps) and 0 <= from <= to <= steps.size
+  require every droplet: Droplet {
+    is_unaffected(droplet, edited, steps[..from]) or is_idle(droplet, steps, from, to)
+  }
+
+  claim is_possible(plate, edited + steps[from..to])
+  claim every droplet: Droplet {
+    if is_unaffected(droplet, edited, steps[..from]) {
+      is_unaffected(droplet, edited + steps[from..to], steps[..to])
+    }
+  }
+
+  claim every droplet: Droplet {
+    if is_idle(droplet, steps, from, to) {
+      spot_after(edited + steps[from..to], droplet) == spot_after(edited, droplet)
+    }
+  }
+
+  if from == to { return }
+  keeps_steps(plate, edited, steps, from, to - 1)
+  takes_its_step(plate, steps, to - 1)
+  prove identical(edited + steps[from..to], edited + steps[from..to - 1] + [steps[to - 1]])
+  keeps_step(plate, edited + steps[from..to - 1], steps[..to - 1], steps[to - 1])
+  adds_step(plate, edited + steps[from..to - 1], steps[to - 1])
+}
+
+// A droplet that has been absorbed never comes back.
+pub proof fn stays_gone(plate: Plate, steps: [Step], at: Int, droplet: Droplet) {
+  require is_possible(plate, steps) and 0 <= at < steps.size and steps[at].action == :merge(droplet)
+  claim is_idle(droplet, steps, at + 1, steps.size) and spot_after(steps, droplet) is none
+
+  if at + 1 < steps.size {
+    earlier = steps[..steps.size - 1]
+    stays_gone(plate, earlier, at, droplet)
+    prove has_part_in(droplet, earlier[at])
+  }
+}
+
+// A dose's reagent and volume, and a split's share, make no difference to where droplets can go.
+pub proof fn swaps_step(plate: Plate, steps: [Step], at: Int, step: Step) {
+  require is_possible(plate, steps) and 0 <= at < steps.size and step.droplet == steps[at].droplet
+  require match (step.action, steps[at].action) {
+    (:dispense(one), :dispense(another)) => one.square == another.square
+    (:split(one), :split(another)) => one.child == another.child and one.toward == another.toward
+    else => step == steps[at]
+  }
+
+  claim is_possible(plate, steps.with_item_at(at, step))
+
+  takes_its_step(plate, steps, at)
+  adds_step(plate, steps[..at], step)
+  adds_step(plate, steps[..at], steps[at])
+  keeps_steps(plate, steps[..at] + [step], steps, at + 1, steps.size)
+  prove identical(steps.with_item_at(at, step), steps[..at] + [step] + steps[at + 1..steps.size])
+}
