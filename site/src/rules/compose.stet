@@ -3,12 +3,12 @@
 import ./droplet { Droplet }
 import ./grid { Direction, Square }
 import ./ledger { Share }
-import ./meaning { is_possible }
+import ./meaning { has_part_in, is_idle, is_possible, is_unaffected, is_walk, spot_after, spot_of }
 import ./pathfinder { Terrain }
 import ./plan { Action, Dose, Plan, Split, Step }
 import ./route { Stop }
 import ./run { Run }
-import ./schedule { Stay }
+import ./schedule { Stay, stops_in }
 import ./track { resting_place, stay_at, stays_of, unused_name }
 
 // `focus` is the position of the step that the playhead should go to afterward.
@@ -30,6 +30,8 @@ pub type Refusal =
   | depended_on
 
 pub fn dispense(run: Run, dose: Dose) -> Edit {
+  claim if succeeds and run.plan.plate.has(dose.square) { result.is_sound(run) }
+
   droplet = unused_name(run) else fail Refusal.no_names_left
   check_is_free(run, dose.square)
   Edit {
@@ -47,17 +49,37 @@ fn check_is_free(run: Run, square: Square) {
 // These moves replace the rest of the track, unless they end on it or a merge or split is still to
 // come.
 pub fn travel(run: Run, droplet: Droplet, tick: Int, moves: [Direction]) -> Edit {
+  claim if succeeds { result.is_sound(run) }
+
   stop = present(run, droplet, tick).stop
   var square = stop.square
-  for direction in moves {
+  for at, direction in moves {
+    invariant is_walk(run.plan.plate, spot_of(stop.square), moves[..at], spot_of(square))
+
+    spec before = square
     square = run.plan.plate.next_to(square, direction) else fail Refusal.no_room_to_move(droplet)
+    proof meaning.walks_on(
+      run.plan.plate,
+      spot_of(stop.square),
+      moves[..at],
+      spot_of(before),
+      direction,
+    )
+    prove identical(moves[..at + 1], moves[..at] + [direction])
   }
 
-  is_expected = stretch_from(run, stop).last()?.ended_by is not none
-  splice(run, stop, moves.map(direction => Action.move(direction)), square, goes_on: is_expected)
+  (earlier, added) = (steps_up_to(run, stop), moves_of(droplet, moves))
+  proof meaning.takes_walk(run.plan.plate, earlier, droplet, moves, added, spot_of(square))
+  head = earlier + added
+  Edit {
+    steps: splice(run, stop, head, square, keeps_goal: false),
+    focus: if moves.is_empty() { stop.began_by } else { head.size - 1 },
+  }
 }
 
 pub fn travel_to(run: Run, droplet: Droplet, tick: Int, goal: Square) -> Edit {
+  claim if succeeds { result.is_sound(run) }
+
   stop = present(run, droplet, tick).stop
   travel(
     run,
@@ -76,13 +98,21 @@ pub fn departure(run: Run, droplet: Droplet, tick: Int, made: Edit) -> Int {
 }
 
 pub fn wait(run: Run, droplet: Droplet, tick: Int) -> Edit {
+  claim if succeeds { result.is_sound(run) }
+
   at = position_after(run, present(run, droplet, tick).stop)
   var steps = copy run.plan.steps
   steps.insert(at, Step { droplet, action: :wait })
+  spec (plate, original) = (run.plan.plate, run.plan.steps)
+  proof meaning.adds_step(plate, original[..at], steps[at])
+  proof meaning.keeps_steps(plate, original[..at] + [steps[at]], original, at, original.size)
+  prove identical(steps, original[..at] + [steps[at]] + original[at..original.size])
   Edit { steps, focus: at }
 }
 
 pub fn split(run: Run, droplet: Droplet, tick: Int, toward: Direction, share: Share) -> Edit {
+  claim if succeeds { result.is_sound(run) }
+
   stop = present(run, droplet, tick).stop
   child = unused_name(run) else fail Refusal.no_names_left
   plate = run.plan.plate
@@ -91,16 +121,21 @@ pub fn split(run: Run, droplet: Droplet, tick: Int, toward: Direction, share: Sh
     plate.next_to(stop.square, toward),
   ) else fail Refusal.no_room_to_split(droplet)
 
-  splice(run, stop, [:split(Split { child, toward, share })], square)
+  (earlier, step) =
+    (steps_up_to(run, stop), Step { droplet, action: :split(Split { child, toward, share }) })
+  proof meaning.adds_step(plate, earlier, step)
+  Edit { steps: splice(run, stop, earlier + [step], square), focus: earlier.size }
 }
 
 // The joiner goes from the end of its track to line up with the end of the keeper's, and they
 // merge.
 pub fn merge(run: Run, keeper: Droplet, joiner: Droplet) -> Edit {
   require keeper != joiner
+  claim if succeeds { result.is_sound(run) }
 
-  target = (resting_place(run, keeper) else fail Refusal.already_merges(keeper)).stop.square
+  kept = (resting_place(run, keeper) else fail Refusal.already_merges(keeper)).stop
   start = (resting_place(run, joiner) else fail Refusal.already_merges(joiner)).stop
+  target = kept.square
   terrain = Terrain(run, joiner, start.mixture)
   paths = Direction.all
     .filter_map(
@@ -109,67 +144,200 @@ pub fn merge(run: Run, keeper: Droplet, joiner: Droplet) -> Edit {
     .map(square => terrain.cheapest_path(start.square, square))
   path = paths.min_by(it => it.cost) else panic("even the smallest plate has room for a merge")
 
-  steps = run.plan.steps
-    + moves_of(joiner, path.moves)
-    + [Step { droplet: keeper, action: :merge(joiner) }]
+  spec (plate, original) = (run.plan.plate, run.plan.steps)
+  proof route.stays_put(original, kept, original.size)
+  proof route.stays_put(original, start, original.size)
+  lined_up = run.plan.steps + moves_of(joiner, path.moves)
+  prove any side: Direction {
+    is_walk(plate, spot_of(start.square), path.moves, spot_of(target).moved(side, 2))
+  }
+
+  proof if Direction.all.first_where(
+    side => is_walk(plate, spot_of(start.square), path.moves, spot_of(target).moved(side, 2))
+  ) is some(side) {
+    meaning.takes_walk(
+      plate,
+      original,
+      joiner,
+      path.moves,
+      moves_of(joiner, path.moves),
+      spot_of(target).moved(side, 2),
+    )
+  }
+
+  steps = lined_up + [Step { droplet: keeper, action: :merge(joiner) }]
   Edit { steps, focus: steps.size - 1 }
 }
 
 // Dispenses a droplet somewhere else, from where it finds its way to where it was going.
 pub fn relocate(run: Run, droplet: Droplet, square: Square) -> Edit {
+  claim if succeeds and run.plan.plate.has(square) { result.is_sound(run) }
+
   stop = present(run, droplet, 0).stop
   if square != stop.square { check_is_free(run, square) }
 
-  var steps = splice(run, stop, [], square).steps
-  if edit steps[stop.began_by].action is :dispense(dose) { dose.square = square }
-  Edit { steps, focus: stop.began_by }
+  var head = steps_up_to(run, stop)
+  prove head[stop.began_by].action is :dispense(_)
+  if edit head[stop.began_by].action is :dispense(dose) { dose.square = square }
+  proof if run.plan.plate.has(square) {
+    meaning.starts_elsewhere(
+      run.plan.plate,
+      steps_up_to(run, stop),
+      stop.began_by,
+      head[stop.began_by],
+    )
+  }
+
+  Edit { steps: splice(run, stop, head, square), focus: stop.began_by }
 }
 
 fn present(run: Run, droplet: Droplet, tick: Int) -> Stay {
+  claim if succeeds {
+    run.stays.has(result) and result.stop.droplet == droplet and result.covers(tick)
+  }
+
   stay_at(run, droplet, tick) else fail Refusal.absent(droplet)
 }
 
 // Where in the plan a step goes, if it's to follow straight on from this stop.
-fn position_after(run: Run, stop: Stop) -> Size { stop.ended_by else run.plan.steps.size }
+fn position_after(run: Run, stop: Stop) -> Size {
+  proved require stop.is_in_place(run.plan.steps)
+  claim result == (stop.ended_by else run.plan.steps.size)
+  claim is_possible(run.plan.plate, run.plan.steps[..result])
+  claim spot_after(run.plan.steps[..result], stop.droplet) == spot_of(stop.square)
+
+  at = stop.ended_by else run.plan.steps.size
+  proof meaning.begins_possibly(run.plan.plate, run.plan.steps, at)
+  proof route.stays_put(run.plan.steps, stop, at)
+  at
+}
 
 fn moves_of(droplet: Droplet, moves: [Direction]) -> List<Step> {
   moves.map(direction => Step { droplet, action: :move(direction) })
 }
 
-// Has a droplet take these actions after `stop`, which bring it to `square`. In the middle of a
-// track that's a detour. It rejoins the old route if it's on it, and otherwise, with `goes_on`,
-// finds its own way to where that stretch was leading. So later merges and splits still happen
-// where they did.
-fn splice(run: Run, stop: Stop, actions: [Action], square: Square, goes_on: Bool = true) -> Edit {
+fn steps_up_to(run: Run, stop: Stop) -> List<Step> {
+  proved require stop.is_in_place(run.plan.steps)
+  claim identical(result, run.plan.steps[..(stop.ended_by else run.plan.steps.size)])
+  claim is_possible(run.plan.plate, result)
+    and spot_after(result, stop.droplet) == spot_of(stop.square)
+
+  run.plan.steps[..position_after(run, stop)]
+}
+
+// Puts the rest of the plan after `head`, which is the steps up to `stop` with an edit that brings
+// its droplet to `square`. In the middle of a track that's a detour. It rejoins the old route if
+// it's on it. Otherwise it finds its own way to where that stretch was leading, if a merge or a
+// split is due there, or with `keeps_goal`. So later merges and splits still happen where they did.
+fn splice(
+  run: Run,
+  stop: Stop,
+  take head: List<Step>,
+  square: Square,
+  keeps_goal: Bool = true,
+) -> List<Step> {
+  proved require stop.is_in_place(run.plan.steps)
+  claim if is_detour(run, stop, head, square) { is_possible(run.plan.plate, result) }
+  claim result.size >= head.size
+
   stretch = stretch_from(run, stop)
   rejoined = stretch.find_where(it => it.square == square)
-  goal = stretch[stretch.size - 1]
-  is_going_somewhere = goal.ended_by is not none or stretch.any(it => it.square != stop.square)
+  goal = stretch[rejoined else stretch.size - 1]
+  goes_on =
+    goal.ended_by is not none or (keeps_goal and stretch.any(it => it.square != stop.square))
 
-  var added = actions.map(action => Step { droplet: stop.droplet, action })
-  if rejoined is none and goes_on and is_going_somewhere {
+  spec (plate, original, is_fair) =
+    (run.plan.plate, run.plan.steps, is_detour(run, stop, head, square))
+  spec least = head.size
+  var steps = head
+  if rejoined is none and goes_on {
     path = Terrain(run, stop.droplet, stop.mixture).cheapest_path(square, goal.square)
-    added.append(moves_of(stop.droplet, path.moves))
+    added = moves_of(stop.droplet, path.moves)
+    proof if is_fair {
+      meaning.takes_walk(plate, steps, stop.droplet, path.moves, added, spot_of(goal.square))
+    }
+
+    steps.append(added)
   }
 
-  skipped = stretch[1..(rejoined else stretch.size - 1) + 1].map(it => it.began_by)
-  at = position_after(run, stop)
-  var steps = run.plan.steps[..at] + added
-  for later in at..run.plan.steps.size {
-    if not skipped.has(later) { steps.push(run.plan.steps[later]) }
+  // The detour takes the place of the droplet's old steps as far as the goal.
+  (from, to) = (position_after(run, stop), position_after(run, goal))
+  for at in from..to {
+    invariant steps.size >= least
+    invariant if is_fair {
+      is_possible(plate, steps)
+        and (goal.ended_by is none or spot_after(steps, stop.droplet) == spot_of(goal.square))
+        and spares_others(stop.droplet, steps, original, at)
+    }
+
+    step = run.plan.steps[at]
+    proof meaning.takes_its_step(plate, original, at)
+    proof meaning.adds_step(plate, original[..at], step)
+    if step.involves(stop.droplet) { continue }
+    proof if is_fair { meaning.keeps_step(plate, steps, original[..at], step) }
+    proof meaning.adds_step(plate, steps, step)
+    steps.push(step)
   }
 
-  Edit { steps, focus: if actions.is_empty() { stop.began_by } else { at + actions.size - 1 } }
+  proof if is_fair {
+    prove has_part_in(stop.droplet, original[..to][goal.began_by])
+    meaning.keeps_steps(plate, steps, original, to, original.size)
+  }
+
+  steps + run.plan.steps[to..]
+}
+
+// Whether `head` can be carried out, brings the stop's droplet to `square`, and affects no other.
+spec fn is_detour(run: Run, stop: Stop, head: [Step], square: Square) -> Bool {
+  is_possible(run.plan.plate, head)
+    and spot_after(head, stop.droplet) == spot_of(square)
+    and spares_others(stop.droplet, head, run.plan.steps, stop.ended_by else run.plan.steps.size)
+}
+
+// Whether the plan's other droplets are just as they were after its first steps.
+spec fn spares_others(droplet: Droplet, edited: [Step], original: [Step], count: Int) -> Bool {
+  0 <= count <= original.size and every other: Droplet {
+    other == droplet
+      or meaning.is_unused(original, other)
+      or is_unaffected(other, edited, original[..count])
+  }
 }
 
 // This stop and those after it, up to the droplet's next merge or split, or the end of its track.
 fn stretch_from(run: Run, stop: Stop) -> List<Stop> {
+  proved require stop.is_in_place(run.plan.steps)
+  claim result.size > 0 and every it in result { is_reached_alone(it, stop, run.plan.steps) }
+
   var stretch: List<Stop> = [stop]
-  for stay in stays_of(run, stop.droplet) {
-    if stay.stop.began_by <= stop.began_by { continue }
+  for at, stay in run.stays {
+    invariant stretch.size > 0
+      and every it in stretch { is_reached_alone(it, stop, run.plan.steps) }
+    invariant every it in run.stays[..at] {
+      if it.stop.droplet == stop.droplet and it.stop.began_by > stop.began_by {
+        run.plan.steps[it.stop.began_by].partner() is none
+      }
+    }
+
+    if stay.stop.droplet != stop.droplet or stay.stop.began_by <= stop.began_by { continue }
     if run.plan.steps[stay.stop.began_by].partner() is not none { break }
+    prove every step in stop.began_by + 1..stay.stop.began_by {
+      if has_part_in(stop.droplet, run.plan.steps[step]) { run.plan.steps[step].partner() is none }
+    } by {
+      route.has_an_earlier_stop(run.plan.plate, run.plan.steps, stops_in(run.stays), at, step)
+    }
+
     stretch.push(stay.stop)
   }
 
   stretch
+}
+
+// Whether a droplet gets to this stop from the start by steps in which no other has a part.
+spec fn is_reached_alone(stop: Stop, start: Stop, steps: [Step]) -> Bool {
+  stop.is_in_place(steps)
+    and stop.droplet == start.droplet
+    and start.began_by <= stop.began_by
+    and every at in start.began_by + 1..=stop.began_by {
+      if has_part_in(stop.droplet, steps[at]) { steps[at].partner() is none }
+    }
 }

@@ -2,7 +2,7 @@
 // itself all come from one of these, so they can't disagree.
 import ./compose { Edit, Refusal }
 import ./droplet { Droplet }
-import ./grid { Direction, Square }
+import ./grid { Direction, Plate, Square }
 import ./plan { Dose }
 import ./run { Run }
 
@@ -14,12 +14,22 @@ pub type Intent =
   | merge(keeper: Droplet, joiner: Droplet)
 
 pub fn Intent.to_edit(self, run: Run, tick: Int) -> Edit fails Refusal {
+  claim if succeeds and @is_aimed_at(run.plan.plate) { result.is_sound(run) }
+
   match self {
     :dispense(dose) => compose.dispense(run, dose)
     :relocate(droplet, square) => compose.relocate(run, droplet, square)
     :go_to(droplet, square) => compose.travel_to(run, droplet, tick, square)
     :follow(droplet, moves) => compose.travel(run, droplet, tick, moves)
     :merge(keeper, joiner) => compose.merge(run, keeper, joiner)
+  }
+}
+
+spec fn Intent.is_aimed_at(self, plate: Plate) -> Bool {
+  match self {
+    :dispense(dose) => plate.has(dose.square)
+    :relocate(_, square) => plate.has(square)
+    else => true
   }
 }
 

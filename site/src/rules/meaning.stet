@@ -82,6 +82,12 @@ pub spec fn is_possible(plate: Plate, steps: [Step]) -> Bool {
   is_possible(plate, earlier) and can_take(plate, earlier, step)
 }
 
+// Whether these moves lead from one spot to the other, without leaving the plate.
+pub spec fn is_walk(plate: Plate, from: Spot, moves: [Direction], to: Spot) -> Bool {
+  first = moves.first() else return from == to
+  from.moved(first, 1).is_on(plate) and is_walk(plate, from.moved(first, 1), moves[1..], to)
+}
+
 // Liquid is counted in drips, which are small enough that no split has to round. A step makes them
 // this many times smaller.
 pub spec fn fineness(step: Step) -> Int {

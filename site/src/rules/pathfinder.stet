@@ -2,6 +2,7 @@
 // trails, since no wait can help with those. Meetings on the way are left to the waits.
 import ./droplet { Droplet }
 import ./grid { Direction, Plate, Square }
+import ./meaning { is_walk, spot_of }
 import ./mixture { Mixture }
 import ./run { Run }
 
@@ -11,11 +12,13 @@ const trail_cost = 200
 const resting_droplet_cost = 2000
 
 // What it costs one droplet to step on each square, in reading order.
-pub type Terrain { plate: Plate, costs: List<Int> }
+pub type Terrain { pub readonly plate: Plate, costs: List<Int> }
 
 pub data Path { moves: List<Direction>, cost: Int }
 
 pub fn Terrain.new(run: Run, droplet: Droplet, mixture: Mixture) -> Terrain {
+  claim result.plate == run.plan.plate
+
   plate = run.plan.plate
   var terrain = Terrain { plate, costs: List.filled(plate.columns * plate.rows, move_cost) }
   for stay in run.stays {
@@ -40,15 +43,32 @@ fn Terrain.raise(edit self, square: Square, cost: Int) {
 // A way of reaching a square. `previous` is the position of the settled visit that it came from.
 data Visit { square: Square, cost: Int, previous: Size? = none, heading: Direction? = none }
 
+// It's where the search starts, or else one move on from the visit that it names.
+spec fn Visit.follows_on(self, plate: Plate, start: Square, settled: [Visit]) -> Bool {
+  previous = @previous else return @square == start
+  previous < settled.size
+    and @heading is some(heading)
+    and spot_of(settled[previous].square).moved(heading, 1) == spot_of(@square)
+    and spot_of(@square).is_on(plate)
+}
+
 // Dijkstra's search. A square is visited once for each heading, so that turns can have a cost.
 pub fn Terrain.cheapest_path(self, from: Square, to: Square) -> Path {
+  claim is_walk(@plate, spot_of(from), result.moves, spot_of(to))
+
   var settled = List<Visit>(), is_settled = List.filled(@costs.size * 4, false)
   var frontier = Heap<Visit>()
   frontier.push(Visit { square: from, cost: 0 }, is_cheaper)
 
   while frontier.pop(is_cheaper) is some(visit) {
+    invariant every it in settled { it.follows_on(@plate, from, settled) }
+    invariant every it in frontier.items() { it.follows_on(@plate, from, settled) }
+
     if visit.square == to {
-      return Path { moves: retrace(settled, visit), cost: visit.cost }
+      return Path {
+        moves: retrace(settled, visit, proof_only(@plate), proof_only(from)),
+        cost: visit.cost,
+      }
     }
 
     if visit.heading is some(heading) {
@@ -58,6 +78,8 @@ pub fn Terrain.cheapest_path(self, from: Square, to: Square) -> Path {
     }
 
     for direction in Direction.all {
+      invariant every it in frontier.items() { it.follows_on(@plate, from, settled + [visit]) }
+
       square = @plate.next_to(visit.square, direction) else continue
       turning = if visit.heading == direction { 0 } else { turn_cost }
       cost = visit.cost + @costs[@position(square)] + turning
@@ -72,9 +94,22 @@ pub fn Terrain.cheapest_path(self, from: Square, to: Square) -> Path {
 
 fn is_cheaper(one: Visit, another: Visit) -> Bool { one.cost < another.cost }
 
-fn retrace(settled: [Visit], last: Visit) -> List<Direction> {
+fn retrace(
+  settled: [Visit],
+  last: Visit,
+  plate: ProofOnly<Plate>,
+  start: ProofOnly<Square>,
+) -> List<Direction> {
+  proved require last.follows_on(plate, start, settled)
+  proved require every it in settled { it.follows_on(plate, start, settled) }
+  claim is_walk(plate, spot_of(start), result, spot_of(last.square))
+
   var moves = List<Direction>(), visit = copy last
   while visit.previous is some(previous) and visit.heading is some(heading) {
+    invariant visit.follows_on(plate, start, settled)
+    invariant is_walk(plate, spot_of(visit.square), moves.reversed(), spot_of(last.square))
+
+    prove identical((moves + [heading]).reversed()[1..], moves.reversed())
     moves.push(heading)
     visit = settled[previous]
   }

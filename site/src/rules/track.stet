@@ -1,10 +1,14 @@
 // Questions about one droplet's track in a run.
 import ./droplet { Droplet, max_droplets }
+import ./meaning { is_unused }
+import ./route
 import ./run { Run }
-import ./schedule { Stay }
+import ./schedule { Stay, stops_in }
 
 // The droplets in the order in which the plan introduces them.
 pub fn droplets(run: Run) -> List<Droplet> {
+  claim every stay in run.stays { result.has(stay.stop.droplet) }
+
   var found = List<Droplet>()
   for stay in run.stays {
     if not found.has(stay.stop.droplet) { found.push(stay.stop.droplet) }
@@ -14,7 +18,10 @@ pub fn droplets(run: Run) -> List<Droplet> {
 }
 
 pub fn unused_name(run: Run) -> Droplet? {
+  claim if result is some(droplet) { is_unused(run.plan.steps, droplet) }
+
   used = droplets(run)
+  proof route.all_have_stops(run.plan.plate, run.plan.steps, stops_in(run.stays))
   for droplet in 0..max_droplets {
     if not used.has(droplet) { return droplet }
   }

@@ -158,3 +158,58 @@ pub proof fn swaps_step(plate: Plate, steps: [Step], at: Int, step: Step) {
   keeps_steps(plate, steps[..at] + [step], steps, at + 1, steps.size)
   prove identical(steps.with_item_at(at, step), steps[..at] + [step] + steps[at + 1..steps.size])
 }
+
+pub proof fn walks_on(plate: Plate, from: Spot, moves: [Direction], to: Spot, next: Direction) {
+  require is_walk(plate, from, moves, to) and to.moved(next, 1).is_on(plate)
+  claim is_walk(plate, from, moves + [next], to.moved(next, 1))
+
+  if moves.size > 0 {
+    walks_on(plate, from.moved(moves[0], 1), moves[1..], to, next)
+    prove identical((moves + [next])[1..], moves[1..] + [next])
+  }
+}
+
+// A walk can be added to the steps, and affects no other droplet.
+pub proof fn takes_walk(
+  plate: Plate,
+  steps: [Step],
+  droplet: Droplet,
+  moves: [Direction],
+  added: [Step],
+  to: Spot,
+) {
+  require is_possible(plate, steps)
+  require spot_after(steps, droplet) is some(from) and is_walk(plate, from, moves, to)
+  require added.size == moves.size
+  require every at, step in added { step.droplet == droplet and step.action == :move(moves[at]) }
+  claim is_possible(plate, steps + added) and spot_after(steps + added, droplet) == to
+  claim every other: Droplet {
+    other == droplet or is_unaffected(other, steps + added, steps)
+  }
+
+  decreases moves.size
+
+  if moves.size > 0 {
+    adds_step(plate, steps, added[0])
+    takes_walk(plate, steps + [added[0]], droplet, moves[1..], added[1..], to)
+    prove identical(steps + added, steps + [added[0]] + added[1..])
+  }
+}
+
+// A droplet that has done nothing yet can be dispensed on any other square.
+pub proof fn starts_elsewhere(plate: Plate, steps: [Step], at: Int, step: Step) {
+  require is_possible(plate, steps) and 0 <= at < steps.size and steps[at].action is :dispense(_)
+  require step.droplet == steps[at].droplet and is_idle(step.droplet, steps, at + 1, steps.size)
+  require step.action is :dispense(dose) and plate.has(dose.square)
+
+  spec edited = steps.with_item_at(at, step)
+  claim is_possible(plate, edited)
+  claim step.action is :dispense(dose) and spot_after(edited, step.droplet) == spot_of(dose.square)
+  claim every other: Droplet { other == step.droplet or is_unaffected(other, edited, steps) }
+
+  takes_its_step(plate, steps, at)
+  adds_step(plate, steps[..at], step)
+  adds_step(plate, steps[..at], steps[at])
+  keeps_steps(plate, steps[..at] + [step], steps, at + 1, steps.size)
+  prove identical(edited, steps[..at] + [step] + steps[at + 1..steps.size])
+}

@@ -120,3 +120,32 @@ pub proof fn only_a_dispense_ends_nothing(plate: Plate, steps: [Step], stops: [S
   prove can_take(plate, steps[..at], steps[at])
   is_at_a_stop(steps, stops, steps[at].droplet, at)
 }
+
+pub proof fn all_have_stops(plate: Plate, steps: [Step], stops: [Stop]) {
+  require is_possible(plate, steps) and are_stops_of(steps, stops)
+  claim every droplet: Droplet {
+    is_unused(steps, droplet) or any stop in stops { stop.droplet == droplet }
+  }
+
+  prove every at, step in steps {
+    if step.action is :merge(joiner) {
+      any stop in stops { stop.droplet == joiner }
+    }
+  } by {
+    meaning.takes_its_step(plate, steps, at)
+    if step.action is :merge(joiner) { is_at_a_stop(steps, stops, joiner, at) }
+  }
+}
+
+// Each step that a droplet had a part in, before one of its stops, began an earlier one.
+pub proof fn has_an_earlier_stop(plate: Plate, steps: [Step], stops: [Stop], at: Int, step: Int) {
+  require is_possible(plate, steps) and are_stops_of(steps, stops)
+  require 0 <= at < stops.size and 0 <= step < stops[at].began_by
+  claim if has_part_in(stops[at].droplet, steps[step]) {
+    any i in 0..at {
+      stops[i].droplet == stops[at].droplet and stops[i].began_by == step
+    }
+  }
+
+  if steps[step].action is :merge(joiner) { meaning.stays_gone(plate, steps, step, joiner) }
+}
