@@ -50,6 +50,7 @@ fn check_is_free(run: Run, square: Square) {
 // come.
 pub fn travel(run: Run, droplet: Droplet, tick: Int, moves: [Direction]) -> Edit {
   claim if succeeds { result.is_sound(run) }
+  claim if succeeds and moves.size > 0 { result.sends_off(run, droplet, tick) }
 
   stop = present(run, droplet, tick).stop
   var square = stop.square
@@ -79,6 +80,9 @@ pub fn travel(run: Run, droplet: Droplet, tick: Int, moves: [Direction]) -> Edit
 
 pub fn travel_to(run: Run, droplet: Droplet, tick: Int, goal: Square) -> Edit {
   claim if succeeds { result.is_sound(run) }
+  claim if succeeds and stay_at(run, droplet, tick)?.stop.square != goal {
+    result.sends_off(run, droplet, tick)
+  }
 
   stop = present(run, droplet, tick).stop
   travel(
@@ -89,12 +93,39 @@ pub fn travel_to(run: Run, droplet: Droplet, tick: Int, goal: Square) -> Edit {
   )
 }
 
+// Whether the droplet's next step from where it is at this tick is a move, with no change before
+// it.
+spec fn Edit.sends_off(self, run: Run, droplet: Droplet, tick: Int) -> Bool {
+  stay = stay_at(run, droplet, tick) else return false
+  at = stay.stop.ended_by else run.plan.steps.size
+  at < @steps.size
+    and at <= run.plan.steps.size
+    and identical(@steps[..at], run.plan.steps[..at])
+    and @steps[at].droplet == droplet
+    and @steps[at].action is :move(_)
+}
+
 // The last tick at which the droplet is still on its square, once it has been given the moves that
 // `travel` or `travel_to` made at this tick. The edit can change which waits are inserted, so this
 // is read from the run that it would lead to.
 pub fn departure(run: Run, droplet: Droplet, tick: Int, made: Edit) -> Int {
-  first_move = position_after(run, present(run, droplet, tick).stop)
-  Run(Plan { ..run.plan, steps: made.steps }).ticks[first_move] - 1
+  claim if succeeds and made.sends_off(run, droplet, tick) {
+    stay_at(run, droplet, tick) is some(now)
+      and any stay in Run(Plan { ..run.plan, steps: made.steps }).stays {
+        (stay.stop.droplet, stay.stop.square) == (droplet, now.stop.square)
+          and stay.stop.began_by == now.stop.began_by
+          and stay.leaves == result + 1
+      }
+  }
+
+  stop = present(run, droplet, tick).stop
+  first_move = position_after(run, stop)
+  edited = Run(Plan { ..run.plan, steps: made.steps })
+  proof if made.sends_off(run, droplet, tick) {
+    route.keeps_stop(run.plan.steps, stop, made.steps, stops_in(edited.stays), first_move)
+  }
+
+  edited.ticks[first_move] - 1
 }
 
 pub fn wait(run: Run, droplet: Droplet, tick: Int) -> Edit {
@@ -192,6 +223,7 @@ pub fn relocate(run: Run, droplet: Droplet, square: Square) -> Edit {
 }
 
 fn present(run: Run, droplet: Droplet, tick: Int) -> Stay {
+  claim if succeeds { identical(stay_at(run, droplet, tick), some(result)) }
   claim if succeeds {
     run.stays.has(result) and result.stop.droplet == droplet and result.covers(tick)
   }
@@ -238,7 +270,7 @@ fn splice(
 ) -> List<Step> {
   proved require stop.is_in_place(run.plan.steps)
   claim if is_detour(run, stop, head, square) { is_possible(run.plan.plate, result) }
-  claim result.size >= head.size
+  claim head.is_prefix_of(result)
 
   stretch = stretch_from(run, stop)
   rejoined = stretch.find_where(it => it.square == square)
@@ -248,7 +280,7 @@ fn splice(
 
   spec (plate, original, is_fair) =
     (run.plan.plate, run.plan.steps, is_detour(run, stop, head, square))
-  spec least = head.size
+  spec start = head
   var steps = head
   if rejoined is none and goes_on {
     path = Terrain(run, stop.droplet, stop.mixture).cheapest_path(square, goal.square)
@@ -263,7 +295,7 @@ fn splice(
   // The detour takes the place of the droplet's old steps as far as the goal.
   (from, to) = (position_after(run, stop), position_after(run, goal))
   for at in from..to {
-    invariant steps.size >= least
+    invariant start.is_prefix_of(steps)
     invariant if is_fair {
       is_possible(plate, steps)
         and (goal.ended_by is none or spot_after(steps, stop.droplet) == spot_of(goal.square))

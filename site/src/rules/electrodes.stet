@@ -36,6 +36,15 @@ pub fn patterns(stays: [Stay]) -> List<Pattern> {
     pattern.tick == tick and pattern.all == energized(stays, tick)
   }
 
+  // The squares to switch on or off are just those that differ from the tick before.
+  claim every tick, pattern in result {
+    before = energized(stays, tick - 1)
+    every square: Square {
+      pattern.switched_on.has(square) == (pattern.all.has(square) and not before.has(square))
+        and pattern.switched_off.has(square) == (before.has(square) and not pattern.all.has(square))
+    }
+  }
+
   List.filled_by(last_tick(stays) + 1, tick => {
     (before, all) = (energized(stays, tick - 1), energized(stays, tick))
     Pattern {

@@ -134,6 +134,8 @@ spec fn adds_no_pair(warnings: [Warning], earlier: [Warning]) -> Bool {
 
 // Every warning, in the order in which they begin.
 pub fn Run.warnings(self) -> List<Warning> {
+  claim is_permutation(result, @near_misses + @crossings)
+
   (@near_misses + @crossings).sorted_by(warning => warning.from)
 }
 

@@ -35,6 +35,21 @@ pub fn stays_of(run: Run, droplet: Droplet) -> List<Stay> {
 
 // This is none before a split has made the droplet, and after a merge has absorbed it.
 pub fn stay_at(run: Run, droplet: Droplet, tick: Int) -> Stay? {
+  // A droplet is never in two places at once, so this is the only stay that it could be.
+  claim every stay in run.stays {
+    if stay.stop.droplet == droplet and stay.covers(tick) { identical(result, some(stay)) }
+  }
+
+  claim if result is some(stay) {
+    run.stays.has(stay) and stay.stop.droplet == droplet and stay.covers(tick)
+  }
+
+  prove every j in 0..run.stays.size {
+    every i in 0..j { is_over_before(run.stays[i], run.stays[j]) }
+  } by {
+    follow_each_other(run, i, j)
+  }
+
   run.stays.first_where(stay => stay.stop.droplet == droplet and stay.covers(tick))
 }
 
@@ -52,4 +67,27 @@ pub fn step_by(run: Run, droplet: Droplet, tick: Int) -> Size? {
   }
 
   none
+}
+
+spec fn is_over_before(stay: Stay, later: Stay) -> Bool {
+  if stay.stop.droplet == later.stop.droplet { stay.leaves is some(gone) and gone <= later.arrives }
+}
+
+proof fn follow_each_other(run: Run, i: Int, j: Int) {
+  require 0 <= i < j < run.stays.size
+  claim is_over_before(run.stays[i], run.stays[j])
+  decreases j
+
+  (steps, stops) = (run.plan.steps, stops_in(run.stays))
+  if stops[i].droplet != stops[j].droplet { return }
+
+  (droplet, step) = (stops[j].droplet, stops[j].began_by)
+  meaning.takes_its_step(run.plan.plate, steps, step)
+  prove meaning.has_part_in(droplet, steps[..step][stops[i].began_by])
+  route.is_at_a_stop(steps, stops, droplet, step)
+  if stops.find_where(stop => stop.droplet == droplet and stop.is_held_after(step))
+      is some(previous) {
+    prove i <= previous < j and stops[previous].ended_by == step
+    if i < previous { follow_each_other(run, i, previous) }
+  }
 }

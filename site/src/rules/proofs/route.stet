@@ -149,3 +149,23 @@ pub proof fn has_an_earlier_stop(plate: Plate, steps: [Step], stops: [Stop], at:
 
   if steps[step].action is :merge(joiner) { meaning.stays_gone(plate, steps, step, joiner) }
 }
+
+// An edit that changes nothing before a droplet's next step leaves it the same stop until then.
+pub proof fn keeps_stop(original: [Step], stop: Stop, edited: [Step], stops: [Stop], at: Int) {
+  require stop.is_in_place(original) and stop.is_held_after(at) and are_stops_of(edited, stops)
+  require at <= original.size and at < edited.size and identical(edited[..at], original[..at])
+  require edited[at].droplet == stop.droplet
+  claim any it in stops {
+    (it.droplet, it.square, it.began_by) == (stop.droplet, stop.square, stop.began_by)
+      and it.ended_by == at
+  }
+
+  stays_put(original, stop, at)
+  is_at_a_stop(edited, stops, stop.droplet, at)
+  if stops.first_where(it => it.droplet == stop.droplet and it.is_held_after(at)) is some(found) {
+    stays_put(edited, found, at)
+    prove edited[..at][found.began_by] == original[found.began_by]
+    prove original[..at][stop.began_by] == edited[stop.began_by]
+    prove found.began_by == stop.began_by and found.ended_by == at
+  }
+}
