@@ -67,6 +67,9 @@ pub fn explain_fault(fault: Fault) -> Text {
   match fault {
     :too_many_steps => "An experiment can have at most {max_steps} moves and other actions."
     :off_plate(droplet) => "{name_of(droplet)} would fall off the plate."
-    else => panic("an edit never breaks a later step")
+    // Today's edits are proved never to cause these. Pointing at a square works out an edit's run,
+    // so one that's added without that proof mustn't be able to break the page.
+    :absent(droplet) | :name_taken(droplet) | :not_lined_up(droplet, _) =>
+      "That would break one of {name_of(droplet)}'s later steps, so it can't be done."
   }
 }
