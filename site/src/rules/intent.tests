@@ -1,0 +1,101 @@
+// The claims on the edits are about calls that return. This looks for one that doesn't, by trying
+// everything that could be pointed at or pressed.
+import random
+import ./compose { departure }
+import ./ledger { Share }
+import ./plan { Action, Plan, Split, Step }
+import ./revise
+import ./route { follow }
+import ./track { droplets }
+
+// On the smallest plate, every droplet is near an edge and in another's way.
+const plate = Plate { columns: 4, rows: 4 }
+const third = Share { part: 1, whole: 3 }
+
+// A file can hold any steps that can be carried out, and not just those that the edits would make.
+fn any_plan(seed: u64) -> Plan {
+  var rng = random.new(seed)
+  var steps = List<Step>()
+  for _ in 0..120 {
+    longer = steps + [Step { droplet: rng.below(5), action: any_action(edit rng) }]
+    _ = follow(plate, longer) catch _ { continue }
+    steps = longer
+    if steps.size == 12 { break }
+  }
+
+  Plan { plate, steps, inserts_waits: rng.below(2) == 0 }
+}
+
+// Merges and splits are seldom possible, so they're tried the most.
+fn any_action(edit rng: random.Rng) -> Action {
+  direction = Direction.all[rng.below(4)]
+  match rng.below(24) {
+    0 => :wait
+    1 | 2 => :move(direction)
+    3 | 4 => :dispense(Dose {
+      square: plate.squares()[rng.below(16)],
+      reagent: if rng.below(2) == 0 { :blue } else { :red },
+      volume: 1,
+    })
+    5..=9 => :split(Split { child: rng.below(5), toward: direction, share: third })
+    else => :merge(rng.below(5))
+  }
+}
+
+fn expect_runs(run: Run, make_edit: fn() -> Edit fails Refusal) {
+  made = make_edit() catch _ { return }
+  expect Run(Plan { ..run.plan, steps: made.steps }) succeeds
+}
+
+test "pointing at any square, from any stop of any droplet, gives a step or a plan that runs" (
+  seed: u64,
+) {
+  run = Run(any_plan(seed))
+  for square in plate.squares() {
+    expect_runs(
+      run,
+      () => Intent.dispense(Dose { square, reagent: :red, volume: 1 }).to_edit(run, 0),
+    )
+    for droplet in droplets(run) {
+      expect_runs(run, () => Intent.relocate(droplet, square).to_edit(run, 0))
+    }
+
+    for stay in run.stays {
+      if square == stay.stop.square { continue }
+      (droplet, tick) = (stay.stop.droplet, stay.arrives)
+      made = Intent.go_to(droplet, square).to_edit(run, tick)
+      expect departure(run, droplet, tick, made) >= 0
+    }
+  }
+}
+
+test "any button or key, for any droplet at any tick, is refused or gives a plan that runs" (
+  seed: u64,
+) {
+  run = Run(any_plan(seed))
+  for droplet in droplets(run) {
+    expect_runs(run, () => revise.remove_droplet(run, droplet))
+    for keeper in droplets(run) {
+      if keeper != droplet {
+        expect_runs(run, () => Intent.merge(keeper, droplet).to_edit(run, 0))
+      }
+    }
+
+    for tick in 0..=run.end {
+      expect_runs(run, () => compose.wait(run, droplet, tick))
+      expect_runs(run, () => revise.remove_step(run, droplet, tick))
+      expect_runs(run, () => revise.end_track(run, droplet, tick))
+      for direction in Direction.all {
+        expect_runs(run, () => Intent.follow(droplet, [direction]).to_edit(run, tick))
+        expect_runs(run, () => compose.split(run, droplet, tick, direction, third))
+      }
+    }
+  }
+}
+
+test "those plans have merges, splits and inserted waits" {
+  runs = List.filled_by(40, seed => Run(any_plan(u64(seed))))
+  expect runs.count(run => run.plan.steps.any(step => step.action is :merge(_))) >= 20
+  expect runs.count(run => run.plan.steps.any(step => step.action is :split(_))) >= 20
+  expect runs.any(run => run.resolved > 0)
+}
