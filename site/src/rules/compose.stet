@@ -66,7 +66,6 @@ pub fn travel(run: Run, droplet: Droplet, tick: Int, moves: [Direction]) -> Edit
       spot_of(before),
       direction,
     )
-    prove identical(moves[..at + 1], moves[..at] + [direction])
   }
 
   (earlier, added) = (steps_up_to(run, stop), moves_of(droplet, moves))
@@ -135,9 +134,7 @@ pub fn wait(run: Run, droplet: Droplet, tick: Int) -> Edit {
   var steps = copy run.plan.steps
   steps.insert(at, Step { droplet, action: :wait })
   spec (plate, original) = (run.plan.plate, run.plan.steps)
-  proof meaning.adds_step(plate, original[..at], steps[at])
   proof meaning.keeps_steps(plate, original[..at] + [steps[at]], original, at, original.size)
-  prove identical(steps, original[..at] + [steps[at]] + original[at..original.size])
   Edit { steps, focus: at }
 }
 
@@ -208,7 +205,6 @@ pub fn relocate(run: Run, droplet: Droplet, square: Square) -> Edit {
   if square != stop.square { check_is_free(run, square) }
 
   var head = steps_up_to(run, stop)
-  prove head[stop.began_by].action is :dispense(_)
   if edit head[stop.began_by].action is :dispense(dose) { dose.square = square }
   proof if run.plan.plate.has(square) {
     meaning.starts_elsewhere(
@@ -239,7 +235,6 @@ fn position_after(run: Run, stop: Stop) -> Size {
   claim spot_after(run.plan.steps[..result], stop.droplet) == spot_of(stop.square)
 
   at = stop.ended_by else run.plan.steps.size
-  proof meaning.begins_possibly(run.plan.plate, run.plan.steps, at)
   proof route.stays_put(run.plan.steps, stop, at)
   at
 }
@@ -280,7 +275,6 @@ fn splice(
 
   spec (plate, original, is_fair) =
     (run.plan.plate, run.plan.steps, is_detour(run, stop, head, square))
-  spec start = head
   var steps = head
   if rejoined is none and goes_on {
     path = Terrain(run, stop.droplet, stop.mixture).cheapest_path(square, goal.square)
@@ -295,7 +289,6 @@ fn splice(
   // The detour takes the place of the droplet's old steps as far as the goal.
   (from, to) = (position_after(run, stop), position_after(run, goal))
   for at in from..to {
-    invariant start.is_prefix_of(steps)
     invariant if is_fair {
       is_possible(plate, steps)
         and (goal.ended_by is none or spot_after(steps, stop.droplet) == spot_of(goal.square))
@@ -307,7 +300,6 @@ fn splice(
     proof meaning.adds_step(plate, original[..at], step)
     if step.involves(stop.droplet) { continue }
     proof if is_fair { meaning.keeps_step(plate, steps, original[..at], step) }
-    proof meaning.adds_step(plate, steps, step)
     steps.push(step)
   }
 
@@ -342,14 +334,6 @@ fn stretch_from(run: Run, stop: Stop) -> List<Stop> {
 
   var stretch: List<Stop> = [stop]
   for at, stay in run.stays {
-    invariant stretch.size > 0
-      and every it in stretch { is_reached_alone(it, stop, run.plan.steps) }
-    invariant every it in run.stays[..at] {
-      if it.stop.droplet == stop.droplet and it.stop.began_by > stop.began_by {
-        run.plan.steps[it.stop.began_by].partner() is none
-      }
-    }
-
     if stay.stop.droplet != stop.droplet or stay.stop.began_by <= stop.began_by { continue }
     if run.plan.steps[stay.stop.began_by].partner() is not none { break }
     prove every step in stop.began_by + 1..stay.stop.began_by {

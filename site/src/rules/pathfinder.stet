@@ -61,6 +61,7 @@ pub fn Terrain.cheapest_path(self, from: Square, to: Square) -> Path {
   frontier.push(Visit { square: from, cost: 0 }, is_cheaper)
 
   while frontier.pop(is_cheaper) is some(visit) {
+    // Every visit can be traced back to the start.
     invariant every it in settled { it.follows_on(@plate, from, settled) }
     invariant every it in frontier.items() { it.follows_on(@plate, from, settled) }
 
@@ -109,7 +110,6 @@ fn retrace(
     invariant visit.follows_on(plate, start, settled)
     invariant is_walk(plate, spot_of(visit.square), moves.reversed(), spot_of(last.square))
 
-    prove identical((moves + [heading]).reversed()[1..], moves.reversed())
     moves.push(heading)
     visit = settled[previous]
   }

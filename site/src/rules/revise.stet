@@ -38,7 +38,6 @@ pub fn remove_step(run: Run, droplet: Droplet, tick: Int) -> Edit {
   var steps = copy run.plan.steps
   _ = steps.remove(at)
   proof meaning.takes_its_step(run.plan.plate, run.plan.steps, at)
-  proof meaning.adds_step(run.plan.plate, run.plan.steps[..at], step)
   proof meaning.keeps_steps(
     run.plan.plate,
     run.plan.steps[..at],
@@ -46,7 +45,6 @@ pub fn remove_step(run: Run, droplet: Droplet, tick: Int) -> Edit {
     at + 1,
     run.plan.steps.size,
   )
-  prove identical(steps, run.plan.steps[..at] + run.plan.steps[at + 1..run.plan.steps.size])
   Edit { steps, focus }
 }
 
@@ -123,7 +121,6 @@ fn as_plain_move(run: Run, at: Size) -> Step {
   direction = run.stays[stay.stop.sources[0]].stop.square.direction_to(stay.stop.square)
     else panic("a merge or a split moves its droplet by one square")
   prove identical(stops_in(run.stays)[stay.stop.sources[0]], run.stays[stay.stop.sources[0]].stop)
-  prove stay.stop.sources.has(stay.stop.sources[0])
   proof route.stays_put(run.plan.steps, run.stays[stay.stop.sources[0]].stop, at)
   Step { droplet, action: :move(direction) }
 }

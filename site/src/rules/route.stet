@@ -108,8 +108,8 @@ pub fn follow(plate: Plate, steps: [Step]) -> List<Stop> fails Fault {
 
   var follower = Follower { plate, ledger: Ledger(), latest: List.filled(max_droplets, none) }
   for at, step in steps {
-    invariant follower.plate == plate and follower.has_followed(steps[..at])
-    invariant follower.has_weighed(steps[..at])
+    // The stops and the ledger are always those of the steps so far.
+    invariant follower.has_followed(steps[..at]) and follower.has_weighed(steps[..at])
 
     proof begins_possibly(plate, steps, at + 1)
     follower.take_step(step, proof_only(steps[..at]))

@@ -98,8 +98,6 @@ fn timed(plan: Plan, stops: [Stop], waits: [Size]) -> Run {
 
   prove every at, step in plan.steps {
     if step.action is :dispense(_) { waits[at] == 0 }
-  } by {
-    route.only_a_dispense_ends_nothing(plan.plate, plan.steps, stops, at)
   }
 
   Run {

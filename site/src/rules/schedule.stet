@@ -64,11 +64,7 @@ pub fn step_ticks(stops: [Stop], waits: [Size]) -> List<Size> {
   claim every step, tick in result { is_earliest(tick - waits[step], step, stops, result) }
 
   var ticks = List<Size>()
-  for step, wait in waits {
-    invariant every done in 0..step { is_earliest(ticks[done] - waits[done], done, stops, ticks) }
-
-    ticks.push(earliest_tick(step, stops, ticks) + wait)
-  }
+  for step, wait in waits { ticks.push(earliest_tick(step, stops, ticks) + wait) }
 
   ticks
 }

@@ -87,7 +87,6 @@ proof fn follow_each_other(run: Run, i: Int, j: Int) {
   route.is_at_a_stop(steps, stops, droplet, step)
   if stops.find_where(stop => stop.droplet == droplet and stop.is_held_after(step))
       is some(previous) {
-    prove i <= previous < j and stops[previous].ended_by == step
     if i < previous { follow_each_other(run, i, previous) }
   }
 }

@@ -15,11 +15,7 @@ proof fn ends_as_fine(steps: [Step], at: Int) {
   claim drips_per_microliter(steps[..at]) * fineness_from(steps, at) == drips_per_microliter(steps)
   decreases steps.size - at
 
-  if at < steps.size {
-    ends_as_fine(steps, at + 1)
-    prove drips_per_microliter(steps[..at + 1])
-      == drips_per_microliter(steps[..at]) * fineness(steps[at])
-  }
+  if at < steps.size { ends_as_fine(steps, at + 1) }
 }
 
 // What a droplet holds after so many steps, in the drips of the whole plan.
@@ -53,13 +49,7 @@ proof fn keeps_its_load(steps: [Step], stop: Stop, count: Int, reagent: Reagent)
   require stop.is_in_place(steps) and stop.is_held_after(count) and count <= steps.size
   claim held(steps, count, stop.droplet, reagent) == load(steps, stop, reagent)
 
-  if count > stop.began_by + 1 {
-    keeps_its_load(steps, stop, count - 1, reagent)
-    prove drips_after(steps[..count], stop.droplet, reagent)
-      == drips_after(steps[..count - 1], stop.droplet, reagent) * fineness(steps[count - 1])
-    prove fineness_from(steps, count - 1)
-      == fineness(steps[count - 1]) * fineness_from(steps, count)
-  }
+  if count > stop.began_by + 1 { keeps_its_load(steps, stop, count - 1, reagent) }
 }
 
 // One step, as its droplets see it.
@@ -112,9 +102,6 @@ proof fn sum_of_begun(plate: Plate, steps: [Step], stops: [Stop], at: Int, reage
   step_conserves(plate, steps, at, reagent)
   other = if step.action is :split(split) { split.child } else { step.droplet }
   prove route.has_stop(stops, step.droplet, at) and route.has_stop(stops, other, at)
-  prove every stop in stops {
-    if stop.began_by == at { stop.droplet == step.droplet or stop.droplet == other }
-  }
 
   if stops.find_where(stop => stop.droplet == step.droplet and stop.began_by == at) is some(i)
       and stops.find_where(stop => stop.droplet == other and stop.began_by == at) is some(j) {
@@ -135,7 +122,6 @@ proof fn sum_of_ended(plate: Plate, steps: [Step], stops: [Stop], at: Int, reage
 
   if step.action is :dispense(_) {
     route.only_a_dispense_ends_nothing(plate, steps, stops, at)
-    sum_of_two(stops, -1, -1, stop => ended(steps, stop, at, reagent))
     return
   }
 
@@ -144,15 +130,10 @@ proof fn sum_of_ended(plate: Plate, steps: [Step], stops: [Stop], at: Int, reage
   route.is_at_a_stop(steps, stops, step.droplet, at)
   route.is_at_a_stop(steps, stops, other, at)
   route.is_at_one_stop(steps, stops, at)
-  prove every stop in stops {
-    if stop.ended_by == at {
-      stop.is_held_after(at) and (stop.droplet == step.droplet or stop.droplet == other)
-    }
-  }
 
   if stops.find_where(stop => stop.droplet == step.droplet and stop.is_held_after(at)) is some(i)
       and stops.find_where(stop => stop.droplet == other and stop.is_held_after(at)) is some(j) {
-    prove stops[i].ended_by == at and stops[j].ended_by == at
+    // Each of the two still holds what it came with.
     keeps_its_load(steps, stops[i], at, reagent)
     keeps_its_load(steps, stops[j], at, reagent)
     sum_of_two(stops, i, j, stop => ended(steps, stop, at, reagent))
@@ -208,8 +189,6 @@ proof fn balances(
   if count == 0 { return }
   at = count - 1
   balances(plate, steps, stops, is_done, at, reagent)
-  prove total_dose(steps[..count], reagent)
-    == total_dose(steps[..at], reagent) + dose_of(steps[at], reagent)
   if is_done[at] {
     meaning.begins_possibly(plate, steps, count)
     step_conserves(plate, steps, at, reagent)

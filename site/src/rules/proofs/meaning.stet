@@ -35,15 +35,6 @@ pub proof fn keeps_mixture(earlier: [Step], step: Step, droplet: Droplet, mixtur
   }
 
   prove Reagent.all.sum(reagent => drips_after(steps, droplet, reagent)) == volume * factor
-  scales(mixture.volume, volume, unit, factor)
-  prove every reagent: Reagent {
-    drips = drips_after(earlier, droplet, reagent)
-    mixture.amount(reagent).equals(drips * factor, unit * factor)
-      and mixture.concentration(reagent).equals(drips * factor, volume * factor)
-  } by {
-    scales(mixture.amount(reagent), drips_after(earlier, droplet, reagent), unit, factor)
-    scales(mixture.concentration(reagent), drips_after(earlier, droplet, reagent), volume, factor)
-  }
 }
 
 // Whether a droplet can do after the `edited` steps whatever it could do after the `original` ones.
@@ -71,8 +62,6 @@ pub proof fn takes_its_step(plate: Plate, steps: [Step], at: Int) {
   require is_possible(plate, steps) and 0 <= at < steps.size
   claim is_possible(plate, steps[..at]) and can_take(plate, steps[..at], steps[at])
   claim identical(steps[..at + 1], steps[..at] + [steps[at]])
-
-  begins_possibly(plate, steps, at + 1)
 }
 
 // A step can be kept if the edit hasn't affected its droplets.
@@ -89,10 +78,7 @@ pub proof fn keeps_step(plate: Plate, edited: [Step], original: [Step], step: St
     }
   }
 
-  adds_step(plate, edited, step)
   adds_step(plate, original, step)
-  prove is_unaffected(step.droplet, edited, original)
-  if step.partner() is some(partner) { prove is_unaffected(partner, edited, original) }
 }
 
 pub spec fn is_idle(droplet: Droplet, steps: [Step], from: Int, to: Int) -> Bool {
@@ -124,9 +110,7 @@ pub proof fn keeps_steps(plate: Plate, edited: [Step], steps: [Step], from: Int,
   if from == to { return }
   keeps_steps(plate, edited, steps, from, to - 1)
   takes_its_step(plate, steps, to - 1)
-  prove identical(edited + steps[from..to], edited + steps[from..to - 1] + [steps[to - 1]])
   keeps_step(plate, edited + steps[from..to - 1], steps[..to - 1], steps[to - 1])
-  adds_step(plate, edited + steps[from..to - 1], steps[to - 1])
 }
 
 // A droplet that has been absorbed never comes back.
@@ -137,7 +121,6 @@ pub proof fn stays_gone(plate: Plate, steps: [Step], at: Int, droplet: Droplet) 
   if at + 1 < steps.size {
     earlier = steps[..steps.size - 1]
     stays_gone(plate, earlier, at, droplet)
-    prove has_part_in(droplet, earlier[at])
   }
 }
 
@@ -152,11 +135,7 @@ pub proof fn swaps_step(plate: Plate, steps: [Step], at: Int, step: Step) {
 
   claim is_possible(plate, steps.with_item_at(at, step))
 
-  takes_its_step(plate, steps, at)
-  adds_step(plate, steps[..at], step)
-  adds_step(plate, steps[..at], steps[at])
   keeps_steps(plate, steps[..at] + [step], steps, at + 1, steps.size)
-  prove identical(steps.with_item_at(at, step), steps[..at] + [step] + steps[at + 1..steps.size])
 }
 
 pub proof fn walks_on(plate: Plate, from: Spot, moves: [Direction], to: Spot, next: Direction) {
@@ -165,7 +144,6 @@ pub proof fn walks_on(plate: Plate, from: Spot, moves: [Direction], to: Spot, ne
 
   if moves.size > 0 {
     walks_on(plate, from.moved(moves[0], 1), moves[1..], to, next)
-    prove identical((moves + [next])[1..], moves[1..] + [next])
   }
 }
 
@@ -190,9 +168,7 @@ pub proof fn takes_walk(
   decreases moves.size
 
   if moves.size > 0 {
-    adds_step(plate, steps, added[0])
     takes_walk(plate, steps + [added[0]], droplet, moves[1..], added[1..], to)
-    prove identical(steps + added, steps + [added[0]] + added[1..])
   }
 }
 
@@ -208,8 +184,6 @@ pub proof fn starts_elsewhere(plate: Plate, steps: [Step], at: Int, step: Step) 
   claim every other: Droplet { other == step.droplet or is_unaffected(other, edited, steps) }
 
   takes_its_step(plate, steps, at)
-  adds_step(plate, steps[..at], step)
   adds_step(plate, steps[..at], steps[at])
   keeps_steps(plate, steps[..at] + [step], steps, at + 1, steps.size)
-  prove identical(edited, steps[..at] + [step] + steps[at + 1..steps.size])
 }

@@ -109,15 +109,7 @@ pub proof fn only_a_dispense_ends_nothing(plate: Plate, steps: [Step], stops: [S
     any stop in stops { stop.began_by == at and stop.sources.is_empty() }
   }
 
-  prove has_stop(stops, steps[at].droplet, at)
-  prove every stop in stops {
-    if not stop.sources.is_empty() {
-      stop.sources.has(stop.sources[0]) and stops[stop.sources[0]].ended_by == stop.began_by
-    }
-  }
-
   begins_possibly(plate, steps, at + 1)
-  prove can_take(plate, steps[..at], steps[at])
   is_at_a_stop(steps, stops, steps[at].droplet, at)
 }
 
@@ -161,11 +153,4 @@ pub proof fn keeps_stop(original: [Step], stop: Stop, edited: [Step], stops: [St
   }
 
   stays_put(original, stop, at)
-  is_at_a_stop(edited, stops, stop.droplet, at)
-  if stops.first_where(it => it.droplet == stop.droplet and it.is_held_after(at)) is some(found) {
-    stays_put(edited, found, at)
-    prove edited[..at][found.began_by] == original[found.began_by]
-    prove original[..at][stop.began_by] == edited[stop.began_by]
-    prove found.began_by == stop.began_by and found.ended_by == at
-  }
 }
