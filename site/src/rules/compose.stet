@@ -5,11 +5,11 @@ import ./grid { Direction, Square }
 import ./ledger { Share }
 import ./meaning { has_part_in, is_idle, is_possible, is_unaffected, is_walk, spot_after, spot_of }
 import ./pathfinder { Terrain }
-import ./plan { Action, Dose, Plan, Split, Step }
+import ./plan { Dose, Plan, Split, Step }
 import ./route { Stop }
 import ./run { Run }
 import ./schedule { Stay, stops_in }
-import ./track { resting_place, stay_at, stays_of, unused_name }
+import ./track { resting_place, stay_at, unused_name }
 
 // `focus` is the position of the step that the playhead should go to afterward.
 pub data Edit { steps: List<Step>, focus: Size? }
@@ -172,28 +172,10 @@ pub fn merge(run: Run, keeper: Droplet, joiner: Droplet) -> Edit {
     .map(square => terrain.cheapest_path(start.square, square))
   path = paths.min_by(it => it.cost) else panic("even the smallest plate has room for a merge")
 
-  spec (plate, original) = (run.plan.plate, run.plan.steps)
-  proof route.stays_put(original, kept, original.size)
-  proof route.stays_put(original, start, original.size)
-  lined_up = run.plan.steps + moves_of(joiner, path.moves)
-  prove any side: Direction {
-    is_walk(plate, spot_of(start.square), path.moves, spot_of(target).moved(side, 2))
-  }
-
-  proof if Direction.all.first_where(
-    side => is_walk(plate, spot_of(start.square), path.moves, spot_of(target).moved(side, 2))
-  ) is some(side) {
-    meaning.takes_walk(
-      plate,
-      original,
-      joiner,
-      path.moves,
-      moves_of(joiner, path.moves),
-      spot_of(target).moved(side, 2),
-    )
-  }
-
-  steps = lined_up + [Step { droplet: keeper, action: :merge(joiner) }]
+  steps = run.plan.steps
+    + moves_of(joiner, path.moves)
+    + [Step { droplet: keeper, action: :merge(joiner) }]
+  proof lines_up(run, kept, start, path.moves)
   Edit { steps, focus: steps.size - 1 }
 }
 
@@ -273,13 +255,13 @@ fn splice(
   goes_on =
     goal.ended_by is not none or (keeps_goal and stretch.any(it => it.square != stop.square))
 
-  spec (plate, original, is_fair) =
+  spec (plate, original, is_sound) =
     (run.plan.plate, run.plan.steps, is_detour(run, stop, head, square))
   var steps = head
   if rejoined is none and goes_on {
     path = Terrain(run, stop.droplet, stop.mixture).cheapest_path(square, goal.square)
     added = moves_of(stop.droplet, path.moves)
-    proof if is_fair {
+    proof if is_sound {
       meaning.takes_walk(plate, steps, stop.droplet, path.moves, added, spot_of(goal.square))
     }
 
@@ -289,7 +271,7 @@ fn splice(
   // The detour takes the place of the droplet's old steps as far as the goal.
   (from, to) = (position_after(run, stop), position_after(run, goal))
   for at in from..to {
-    invariant if is_fair {
+    invariant if is_sound {
       is_possible(plate, steps)
         and (goal.ended_by is none or spot_after(steps, stop.droplet) == spot_of(goal.square))
         and spares_others(stop.droplet, steps, original, at)
@@ -299,11 +281,11 @@ fn splice(
     proof meaning.takes_its_step(plate, original, at)
     proof meaning.adds_step(plate, original[..at], step)
     if step.involves(stop.droplet) { continue }
-    proof if is_fair { meaning.keeps_step(plate, steps, original[..at], step) }
+    proof if is_sound { meaning.keeps_step(plate, steps, original[..at], step) }
     steps.push(step)
   }
 
-  proof if is_fair {
+  proof if is_sound {
     prove has_part_in(stop.droplet, original[..to][goal.began_by])
     meaning.keeps_steps(plate, steps, original, to, original.size)
   }
@@ -356,4 +338,27 @@ spec fn is_reached_alone(stop: Stop, start: Stop, steps: [Step]) -> Bool {
     and every at in start.began_by + 1..=stop.began_by {
       if has_part_in(stop.droplet, steps[at]) { steps[at].partner() is none }
     }
+}
+
+// A walk to two squares from the keeper lets the joiner merge with it.
+proof fn lines_up(run: Run, kept: Stop, start: Stop, moves: [Direction]) {
+  spec (plate, steps) = (run.plan.plate, run.plan.steps)
+  spec (from, target) = (spot_of(start.square), spot_of(kept.square))
+
+  require kept.is_in_place(steps) and start.is_in_place(steps)
+  require kept.ended_by is none and start.ended_by is none and kept.droplet != start.droplet
+  require any side: Direction { is_walk(plate, from, moves, target.moved(side, 2)) }
+
+  spec added = moves.map(direction => Step { droplet: start.droplet, action: :move(direction) })
+  claim is_possible(
+    plate,
+    steps + added + [Step { droplet: kept.droplet, action: :merge(start.droplet) }],
+  )
+
+  route.stays_put(steps, kept, steps.size)
+  route.stays_put(steps, start, steps.size)
+  if Direction.all.first_where(it => is_walk(plate, from, moves, target.moved(it, 2)))
+      is some(side) {
+    meaning.takes_walk(plate, steps, start.droplet, moves, added, target.moved(side, 2))
+  }
 }

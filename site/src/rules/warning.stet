@@ -28,6 +28,9 @@ pub fn Warning.concerns(self, droplet: Droplet) -> Bool {
 }
 
 pub fn Warning.is_between(self, one: Droplet, another: Droplet) -> Bool {
+  claim result
+    == (min(@droplet, @other) == min(one, another) and max(@droplet, @other) == max(one, another))
+
   (@droplet == one and @other == another) or (@droplet == another and @other == one)
 }
 

@@ -1,4 +1,5 @@
-// What a Follower keeps true from one step to the next.
+// What a Follower keeps true from one step to the next, and then facts about the stops that it
+// finds.
 part of route
 
 spec fn Follower.has_followed(self, steps: [Step]) -> Bool {
@@ -17,9 +18,9 @@ spec fn Follower.has_followed(self, steps: [Step]) -> Bool {
 
 spec fn Follower.knows_where(self, droplet: Droplet, steps: [Step]) -> Bool {
   spot = spot_after(steps, droplet)
-  at = @latest.get(droplet) else return false
-  if at is none { return is_unused(steps, droplet) and spot is none }
-  stop = @stops.get(at else 0) else return false
+  latest = @latest.get(droplet) else return false
+  at = latest else return is_unused(steps, droplet) and spot is none
+  stop = @stops.get(at) else return false
   stop.droplet == droplet
     and if stop.ended_by is none { spot == spot_of(stop.square) } else { spot is none }
 }
@@ -45,6 +46,7 @@ proof fn weighs_right(steps: [Step], ledger: Ledger, droplet: Droplet, mixture: 
   }
 }
 
+// A new droplet starts empty, and the mixtures that a step leaves alone are still right after it.
 proof fn prepare_to_weigh(follower: Follower, earlier: [Step], step: Step) {
   require follower.has_weighed(earlier)
   claim every droplet: Droplet {
