@@ -50,42 +50,70 @@ It's written in Stet, whose pages are experimental. It has only been tried in Ch
 
 ## The rules, and how each is checked
 
+A *run* is a plan with its squares, mixtures, times and warnings worked out, and the page draws from
+that. rules/meaning.stet says what a plan's steps mean. It's only for the claims, and shares no code
+with what they check.
+
 **Volumes and concentrations are exact, and merging or splitting conserves every ingredient.**
-- Proved: after any dispenses, merges and splits, the ledger's droplets hold exactly as much of each
-  reagent as was dispensed. A merge gives one droplet all that the two held, a split hands over
-  exactly its share of each reagent, and no other droplet changes. The volume, amounts and
-  concentrations that are read from the ledger are exactly those fractions.
+- Proved: at every step of a run, with or without inserted waits, the droplets on the plate hold
+  exactly as much of each reagent as was dispensed. Both totals under the mixtures are that amount.
+- Proved: each droplet's volume, amounts and concentrations are exactly those that the plan means. A
+  merge gives one droplet all that the two held, a split hands over exactly its share of each
+  reagent, and no other droplet changes.
 - Checked on every call: that reducing a fraction leaves no remainder.
-- Only tested: that following a plan makes the right entries in the ledger, that fractions are in
-  their lowest terms, and the totals under the mixtures.
+- Only tested: that fractions are in their lowest terms, and how they're written out.
 
 **Droplets never occupy neighboring squares without a planned merge or a warning.**
 - Proved: if two droplets are on the same or neighboring squares at any step, with or without
-  inserted waits, there's a warning that names both and covers that step.
-- Only tested: that there are no false alarms, the warning for stepping close behind a droplet, and
-  that each step puts its droplet on the right square.
+  inserted waits, there's a warning that names both, covers that step and says that they're too
+  close. There's also one whenever a droplet's action, even a wait, ends next to a square that
+  another is leaving by a different action at that step.
+- Proved: there are no false alarms. One of those two things happens at every step that a warning
+  covers, and begins on the squares that it names. The list of warnings leaves none out.
+- Only tested: that a near miss which lasts several steps is one warning and not several, and the
+  order of the list.
 
 **Inserted waits never change a route or a final mixture.**
-- Proved: whatever waits are inserted, each droplet has the same squares and the same mixtures as
-  without them, visits them all in the plan's order, and comes to rest at the same one.
-- Checked on every call, by a check that's proved: waits are dropped if they'd leave more near misses
-  than before, or bring together two droplets that were apart.
+- Proved: whatever waits are inserted, each droplet has the squares and the mixtures that the plan
+  means, visits them all in the plan's order, and comes to rest at the same one. It's never off the
+  plate, or in two places at once.
+- Proved: every droplet is dispensed at step 0. Any other action comes as soon as its droplets are
+  ready and its inserted waits are over, and that's the step at which they move.
+- Proved: no waits are inserted while the switch is off, and the number of near misses that they're
+  said to resolve is right.
+- Checked on every call, by a check that's proved: waits are dropped unless they leave fewer near
+  misses than before, and bring together no two droplets that were apart.
 - Only tested: that the search finds waits. For two droplets that just move, it's compared with
   trying every timing. With more, it's greedy and its effort is limited, so it can miss a solution or
   wait longer than it has to. A near miss that's left keeps its warning.
 
 **Residue and electrodes.**
-- Proved: each time a droplet steps onto a trail that counts, there's a warning for that step. The
-  squares listed for a step are just those that have a droplet on them.
-- Only tested: which trails count, the lists of squares to switch on and off, and the CSV.
+- Proved: a droplet is warned about another's residue at just those steps where its action ends on a
+  square that the other has left, with a different concentration of some reagent.
+- Proved: the squares listed for a step are just those that have a droplet on them. Those to switch
+  on and off are just those that differ from the step before.
+- Only tested: the order of those lists, and the CSV.
+
+**No edit breaks a later step.**
+- Proved: after any edit to the tracks, every action can still be carried out, so only the limit of
+  600 actions can stop the new plan from running. For a dispense or a new start, that takes a square
+  on the plate. A plan is accepted just if it's within that limit and can be carried out.
+- Checked on every call: a plan is followed before it's kept. That's what refuses a plate that's too
+  small or a bad file. If a new kind of edit broke a step, the page would refuse it and say so.
+- Only tested: that an edit does what was asked, that it's only refused when it should be, and that
+  a suggested route is a good one.
 
 **The line under the plate.**
-- Only tested: that whenever it names a step, the edit sets the droplet off from exactly that step,
-  and that pointing, or dragging without letting go, changes nothing in the experiment.
+- Proved: the step that's worked out for a route is the last at which the droplet is on its square
+  before the route's first move, in the run that the edit leads to.
+- Only tested: that the line shows that step and a click makes that same edit, and that pointing, or
+  dragging without letting go, changes nothing in the experiment.
 
-The proofs are about calls that return, and none covers editing or what's drawn. For those,
+**Where the proofs stop.** They're about calls that return, so it's only tested that no edit or run
+panics. rules/intent.tests tries each edit everywhere on small, crowded plans. No proof covers
+state/, picture/ or views/, and the page tests read back the plate, the timeline and the lists.
 rules/model.tests builds random experiments out of edits and compares them with a separate
-tick-by-tick model, and the page tests read back the plate, the timeline and the lists.
+tick-by-tick model, which would also catch a mistake that rules/meaning.stet shared with the code.
 
 ## The code
 
@@ -93,7 +121,7 @@ In site/src:
 
 | Folder | Has |
 |-|-|
-| rules/ | The model, with no vars or views. A `plan` is followed into stops (`route`, `ledger`), which get times (`schedule`, `waits`) and warnings (`contact`, `residue`) to make a `run`. `compose` and `revise` are the edits. |
+| rules/ | The model, with no vars or views. A `plan` is followed into stops (`route`, `ledger`), which get times (`schedule`, `waits`) and warnings (`contact`, `residue`) to make a `run`. `compose` and `revise` are the edits. `meaning` is for the claims, and rules/proofs/ has the longer lemmas. |
 | picture/ | The geometry and colors of the plate and the timeline |
 | state/ | The open experiment, the playhead, the selection, the pointer and the keys |
 | views/ | The markup and its styles |
