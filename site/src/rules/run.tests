@@ -41,3 +41,17 @@ test "a split is put off until its child has room" {
   )
   expect run.near_misses == [] and run.ticks[1] == 4
 }
+
+test "a near miss that waits would only cut in two doesn't stop one that they can resolve" {
+  run = waiting_run_of("""
+    Ada starts D2 blue 1
+    Ada goes LLLDDUDDDRRRRR
+    Bo starts A1 blue 1
+    Bo goes DDDDDU
+    Cy starts N1 blue 1
+    Cy goes R
+    Dot starts L1 blue 1
+    Dot goes R
+    """)
+  expect run.near_misses.map(summary) == ["touch Ada Bo 2-10 B2"] and run.inserted_waits() == 1
+}
