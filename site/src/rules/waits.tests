@@ -1,0 +1,38 @@
+// What inserted waits do on crowded plates. Few crowds are awkward, so each test tries many.
+import random
+import ./droplet { name_of }
+import ./grid { Direction, Plate }
+import ./helpers { run_of }
+
+// A script in which the droplets wander about the top left corner, mostly in straight lines.
+fn crowd(edit rng: random.Rng, droplets: Int, side: Int, moves: Int) -> Text {
+  corner = Plate { columns: side, rows: side }
+  var lines = List<Text>(), free = corner.squares()
+  for droplet in 0..droplets {
+    var square = free[rng.below(free.size)], heading = Direction.all[rng.below(4)], letters = ""
+    free.retain(other => not other.is_near(square))
+    lines.push("{name_of(droplet)} starts {square.name()} blue 1")
+
+    length = 1 + rng.below(moves)
+    while letters.size < length {
+      if rng.below(4) == 0 { heading = Direction.all[rng.below(4)] }
+      square = corner.next_to(square, heading) else continue
+      letters.add(heading.name[..1].upper_ascii())
+    }
+
+    lines.push("{name_of(droplet)} goes {letters}")
+  }
+
+  lines.join("\n")
+}
+
+const far_pair = "Yui starts N1 blue 1\nYui goes R\nZed starts L1 blue 1\nZed goes R"
+
+test "two droplets that one wait would part are parted, whatever goes on elsewhere" (seed: u64) {
+  var rng = random.new(seed)
+  for _ in 0..20 {
+    script = crowd(edit rng, 3, 5, 20)
+    run = run_of("{script}\n{far_pair}", inserts_waits: true)
+    expect not run.near_misses.any(warning => warning.is_between(24, 25))
+  }
+}
