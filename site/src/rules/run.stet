@@ -74,7 +74,24 @@ pub fn Run.new(plan: Plan) -> Run fails Fault {
   stops = follow(plan.plate, plan.steps)
   plain = timed(plan, stops, List.filled(plan.steps.size, 0))
   if not plan.inserts_waits or plain.near_misses.is_empty() { return plain }
-  safer_of(plain, timed(plan, stops, propose_waits(stops, plan.steps.size)))
+
+  waiting = safer_of(plain, timed(plan, stops, propose_waits(stops, plan.steps.size, _ => true)))
+  if waiting.resolved > 0 { return waiting }
+  safer_of(plain, timed(plan, stops, cautious_waits(stops, plan.steps.size, plain.near_misses)))
+}
+
+// Waits that clear one place can make another worse. This leaves those out, so that they don't cost
+// the other droplets theirs. It finds every near miss again for each place, so it's the second try.
+fn cautious_waits(stops: [Stop], step_count: Size, unhelped: [Warning]) -> List<Size> {
+  claim delays_no_dispense(result, stops)
+
+  var fewest = unhelped.size
+  propose_waits(stops, step_count, waits => {
+    left = near_misses(schedule(stops, waits))
+    is_no_worse = left.size <= fewest and has_no_new_pair(left, unhelped)
+    if is_no_worse { fewest = left.size }
+    is_no_worse
+  })
 }
 
 spec fn Run.has_stops(self, stops: [Stop]) -> Bool {
@@ -118,10 +135,12 @@ fn safer_of(take plain: Run, take waiting: Run) -> Run {
   claim adds_no_pair(result.near_misses, plain.near_misses)
 
   resolved = plain.near_misses.size - waiting.near_misses.size
-  has_no_new_pair = waiting.near_misses.all(
-    warning => plain.near_misses.any(before => before.is_between(warning.droplet, warning.other))
-  )
-  if resolved > 0 and has_no_new_pair { Run { ..waiting, resolved } } else { plain }
+  is_safer = resolved > 0 and has_no_new_pair(waiting.near_misses, plain.near_misses)
+  if is_safer { Run { ..waiting, resolved } } else { plain }
+}
+
+fn has_no_new_pair(warnings: [Warning], earlier: [Warning]) -> Bool {
+  warnings.all(warning => earlier.any(before => before.is_between(warning.droplet, warning.other)))
 }
 
 spec fn adds_no_pair(warnings: [Warning], earlier: [Warning]) -> Bool {

@@ -12,8 +12,9 @@ const max_effort = 3_000_000
 const max_effort_per_zone = 300_000
 
 // Returns the number of waits to insert before each step. The zones are taken in order of time, and
-// each is cleared if that can be done while those that are already clear stay so.
-pub fn propose_waits(stops: [Stop], step_count: Size) -> List<Size> {
+// each is cleared if that can be done while those that are already clear stay so, and if the caller
+// `accepts` the waits that this comes to.
+pub fn propose_waits(stops: [Stop], step_count: Size, accepts: fn([Size]) -> Bool) -> List<Size> {
   claim delays_no_dispense(result, stops)
 
   plain = Timetable(stops, step_count)
@@ -27,7 +28,8 @@ pub fn propose_waits(stops: [Stop], step_count: Size) -> List<Size> {
     allowed = min(effort_left, max_effort_per_zone)
     var effort = allowed
     kept_clear.push(zone)
-    if clear_last(kept_clear, best, plain, edit effort) is some(found) {
+    if clear_last(kept_clear, best, plain, edit effort) is some(found)
+        and accepts(found.waits(stops)) {
       best = found
     } else {
       _ = kept_clear.pop()
