@@ -55,3 +55,22 @@ test "a near miss that waits would only cut in two doesn't stop one that they ca
     """)
   expect run.near_misses.map(summary) == ["touch Ada Bo 2-10 B2"] and run.inserted_waits() == 1
 }
+
+test "waits don't turn a brush into a touch" {
+  script = """
+    Ada starts D2 blue 1
+    Ada goes DDRRRR
+    Bo starts G1 blue 1
+    Bo goes RDDDDDDD
+    Cy starts E6 blue 1
+    Cy goes DDUUUU
+    Dot starts H7 blue 1
+    Dot goes LLLLLLL
+    """
+  expect run_of(script).near_misses.map(summary)
+    == ["touch Dot Cy 2-4 F7", "touch Ada Bo 5-6 G4", "brush Cy Ada 5-5 E5"]
+
+  run = waiting_run_of(script)
+  expect not run.near_misses.any(warning => warning.kind == :touch and warning.is_between(0, 2))
+  expect run.resolved > 0
+}
