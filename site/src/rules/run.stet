@@ -58,7 +58,8 @@ pub fn Run.new(plan: Plan) -> Run fails Fault {
   }
 
   // Waits are only inserted if the plan asks for them, and if they help. They leave `resolved`
-  // fewer near misses, and none between two droplets that had none without them.
+  // fewer near misses, none between two droplets that had none without them, and no touch between
+  // two that never touched.
   claim if succeeds {
     no_waits = List.filled(plan.steps.size, Size(0))
     if near_misses(schedule(follow(plan.plate, plan.steps), no_waits)) returns unhelped {
@@ -145,7 +146,10 @@ fn has_no_new_pair(warnings: [Warning], earlier: [Warning]) -> Bool {
 
 spec fn adds_no_pair(warnings: [Warning], earlier: [Warning]) -> Bool {
   every warning in warnings {
-    any before in earlier { before.is_between(warning.droplet, warning.other) }
+    any before in earlier {
+      before.is_between(warning.droplet, warning.other)
+        and if warning.kind == :touch { before.kind == :touch }
+    }
   }
 }
 

@@ -3,6 +3,7 @@ import random
 import ./droplet { name_of }
 import ./grid { Direction, Plate }
 import ./helpers { run_of }
+import ./run { Run }
 
 // A script in which the droplets wander about the top left corner, mostly in straight lines.
 fn crowd(edit rng: random.Rng, droplets: Int, side: Int, moves: Int) -> Text {
@@ -34,5 +35,29 @@ test "two droplets that one wait would part are parted, whatever goes on elsewhe
     script = crowd(edit rng, 3, 5, 20)
     run = run_of("{script}\n{far_pair}", inserts_waits: true)
     expect not run.near_misses.any(warning => warning.is_between(24, 25))
+  }
+}
+
+// This goes by the squares, and not by the warnings.
+fn neighbors(run: Run) -> Set<(Int, Int)> {
+  var pairs = Set<(Int, Int)>()
+  for tick in 0..=run.end {
+    stops = run.stays.filter(stay => stay.covers(tick)).map(stay => stay.stop)
+    for one in stops {
+      for another in stops {
+        if one.square.is_near(another.square) { pairs.add((one.droplet, another.droplet)) }
+      }
+    }
+  }
+
+  pairs
+}
+
+test "droplets that are never neighbors without waits are never neighbors with them" (seed: u64) {
+  var rng = random.new(seed)
+  for _ in 0..5 {
+    script = crowd(edit rng, 9, 9, 12)
+    before = neighbors(run_of(script))
+    for pair in neighbors(run_of(script, inserts_waits: true)) { expect before.has(pair) }
   }
 }
