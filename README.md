@@ -82,7 +82,9 @@ with what they check.
 - Proved: no waits are inserted while the switch is off, and the number of near misses that they're
   said to resolve is right.
 - Checked on every call, by a check that's proved: waits are dropped unless they leave fewer near
-  misses than before, and bring together no two droplets that were apart.
+  misses than before, give none to two droplets that had none, and make no two touch that never did.
+  A near miss that's left can still last longer, come twice, or go from neighboring squares to the
+  same one.
 - Only tested: that the search finds waits. For two droplets that just move, it's compared with
   trying every timing. With more, it's greedy and its effort is limited, so it can miss a solution or
   wait longer than it has to. A near miss that's left keeps its warning.

@@ -140,8 +140,12 @@ fn safer_of(take plain: Run, take waiting: Run) -> Run {
   if is_safer { Run { ..waiting, resolved } } else { plain }
 }
 
+// Two droplets that only brushed each other were never neighbors, so they mustn't come to touch.
 fn has_no_new_pair(warnings: [Warning], earlier: [Warning]) -> Bool {
-  warnings.all(warning => earlier.any(before => before.is_between(warning.droplet, warning.other)))
+  warnings.all(warning => earlier.any(before => {
+    is_as_close = before.kind == :touch or warning.kind != :touch
+    is_as_close and before.is_between(warning.droplet, warning.other)
+  }))
 }
 
 spec fn adds_no_pair(warnings: [Warning], earlier: [Warning]) -> Bool {
