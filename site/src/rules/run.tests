@@ -74,3 +74,13 @@ test "waits don't turn a brush into a touch" {
   expect not run.near_misses.any(warning => warning.kind == :touch and warning.is_between(0, 2))
   expect run.resolved > 0
 }
+
+test "one droplet waits while another is mixed, even for a long time" {
+  run = waiting_run_of("""
+    Ada starts C7 blue 1
+    Ada goes UUUU{"RL".repeat(110)}DDDD
+    Bo starts H3 blue 1
+    Bo goes LLLL{"LR".repeat(110)}RRRR
+    """)
+  expect run.near_misses == []
+}
