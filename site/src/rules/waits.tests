@@ -61,3 +61,15 @@ test "droplets that are never neighbors without waits are never neighbors with t
     for pair in neighbors(run_of(script, inserts_waits: true)) { expect before.has(pair) }
   }
 }
+
+type Rounds = Int where 0 <= it <= 145
+
+// At 145 rounds each, the plan has 598 of its 600 actions.
+test "two droplets take turns at a spot, however long each is there" (
+  fewer_for_ada: Rounds,
+  fewer_for_bo: Rounds,
+) {
+  (ada, bo) = (each("RL", "..").repeat(145 - fewer_for_ada), "LR".repeat(145 - fewer_for_bo))
+  script = "Ada starts C7 blue 1\nAda goes UUUU{ada}DDDD\nBo starts H3 blue 1\nBo goes LLLL{bo}RRRR"
+  expect run_of(script, inserts_waits: true).near_misses == []
+}
