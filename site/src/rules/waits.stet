@@ -23,6 +23,7 @@ pub fn propose_waits(stops: [Stop], step_count: Size, accepts: fn([Size]) -> Boo
   var best = copy plain, effort_left = max_effort
 
   for zone in zones {
+    if effort_left <= 0 { break }
     if zone.is_clear(plain.ticks) { continue }
 
     allowed = min(effort_left, max_effort_per_zone)
@@ -48,9 +49,8 @@ fn clear_last(zones: [Zone], best: Timetable, plain: Timetable, edit effort: Int
   choose_way(zones[zones.size - 1], zones, plain, edit effort)
 }
 
+// A timetable that clears them all is kept, even if making it took the last of the effort.
 fn clear_all(zones: [Zone], timetable: Timetable, edit effort: Int) -> Timetable? {
-  if effort <= 0 { return none }
-
   effort -= zones.sum(zone => zone.ways[0].size)
   blocked = zones.first_where(zone => not zone.is_clear(timetable.ticks)) else return copy timetable
   choose_way(blocked, zones, timetable, edit effort)
