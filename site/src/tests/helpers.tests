@@ -82,4 +82,10 @@ pub fn drag_over(tab: BrowserTab, names: Str) {
 
 pub fn click_square(tab: BrowserTab, name: Str) { drag_over(tab, name) }
 
+pub fn tap_square(tab: BrowserTab, name: Str) {
+  at = center(Square.parse(name) else panic("no square has this name"))
+  tab.finger_down(css(".plate"), at.x, at.y)
+  tab.finger_up()
+}
+
 pub fn hint(tab: BrowserTab) -> Text { tab.texts(css(".hint"))[0] }
