@@ -1,5 +1,5 @@
 // Text that's been typed, in a field that still has the focus.
-import test_tabs { css }
+import test_tabs { BrowserTab, css }
 import ./helpers { open_with, tap_square }
 
 with test_tabs
@@ -18,4 +18,37 @@ test "notes that are still being typed are kept when a droplet is tapped" {
   tap_square(tab, "B2")
   tab.press("escape")
   expect tab.value(css("textarea")) == "Trial run"
+}
+
+// What's saved, and the volume on the shelf, after typing in a field and then pressing somewhere.
+fn kept_after(field: Str, typed: Str, press: fn(BrowserTab)) -> (Text?, Text) {
+  tab = open_with("Ada starts C2 blue 2\nAda splits R 1/2 Bo")
+  tab.click("Go to the end")
+  if field != css("textarea") { tab.click("Select Ada") }
+  tab.type(field, typed)
+  press(tab)
+  tab.click("Water")
+  kept = (tab.stored(:local, "experiment"), tab.value("Volume to dispense"))
+  tab.close()
+  kept
+}
+
+test "a finger on the plate or the tracks keeps any field's text, just as Tab does" {
+  set_time_limit(120s)
+  (field, typed) = each(
+    (css("textarea"), "Trial run"),
+    (Text("Title"), "Lab 4"),
+    (Text("Volume to dispense"), "9"),
+    (Text("Starting volume"), "9"),
+    (Text("Starting volume"), "150"),
+    (Text("Bo's share of this split"), "2/7"),
+  )
+  expected = kept_after(field, typed, tab => tab.press("tab"))
+  expect kept_after(field, typed, tab => tap_square(tab, "D2")) == expected
+  expect kept_after(field, typed, tap_second_lane) == expected
+}
+
+fn tap_second_lane(tab: BrowserTab) {
+  tab.finger_down(css(".lanes"), 78.0, 39.0)
+  tab.finger_up()
 }
