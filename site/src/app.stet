@@ -2,6 +2,7 @@
 // geometry and colors of the drawings, and views/ the markup.
 import widgets/toasts
 import widgets/tooltips
+import ./state/focus
 import ./state/keys
 import ./views/header { Header }
 import ./views/help { Help }
@@ -13,7 +14,7 @@ import ./views/tools { Tools }
 import ./views/transport { Transport }
 
 view Page() {
-  <div class="app dark" on.keydown={keys.hear(event)}>
+  <div id={focus.app_id} class="app dark" on.keydown={keys.hear(event)}>
     <Header/>
     <Tools/>
     <main class="stage"><Plate/><Hint/></main>

@@ -1,6 +1,6 @@
 // Text that's been typed, in a field that still has the focus.
 import test_tabs { BrowserTab, css }
-import ./helpers { open_with, tap_square }
+import ./helpers { open_with, point_at, tap_square }
 
 with test_tabs
 
@@ -51,4 +51,17 @@ test "a finger on the plate or the tracks keeps any field's text, just as Tab do
 fn tap_second_lane(tab: BrowserTab) {
   tab.finger_down(css(".lanes"), 78.0, 39.0)
   tab.finger_up()
+}
+
+test "leaving a field doesn't scroll a phone's page from under the finger" {
+  tab = open_with("Ada starts B8 blue 2")
+  tab.resize(390, 600)
+  tab.type("Volume to dispense", "9")
+
+  // The field is below the plate, and pointing scrolls back to that.
+  point_at(tab, "B8")
+  before = tab.bounding_box(css(".header")).y
+  tap_square(tab, "B8")
+  expect before < 0.0 and tab.bounding_box(css(".header")).y == before
+  expect tab.texts(css(".whereabouts")) == ["2 µL on B8"]
 }

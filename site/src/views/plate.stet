@@ -6,6 +6,7 @@ import ../rules/droplet { name_of }
 import ../rules/electrodes { energized }
 import ../rules/grid { Square, column_letter }
 import ../state/document
+import ../state/focus
 import ../state/playhead
 import ../state/pointer
 import ../state/selection
@@ -23,7 +24,10 @@ pub view Plate() {
     role="img"
     aria-label="The plate"
     class.grabbable={pointer.hovered_droplet is not none or pointer.is_dragging}
-    on.pointerdown={if event.button == 0 { pointer.begin(event.id, square_under(event)) }}
+    on.pointerdown={
+      await focus.leave_field()
+      if event.button == 0 { pointer.begin(event.id, square_under(event)) }
+    }
     on.pointermove={pointer.move(event.id, square_under(event))}
     on.pointerup={pointer.release(event.id)}
     on.pointercancel={pointer.abandon()}

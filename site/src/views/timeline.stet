@@ -4,6 +4,7 @@ import ../picture/lanes { Lane }
 import ../picture/layout { wanted_height }
 import ../rules/droplet { name_of }
 import ../state/document
+import ../state/focus
 import ../state/playhead
 import ../state/selection
 import ./parts { Swatch }
@@ -40,6 +41,7 @@ pub view Timeline() {
         role="img"
         aria-label="Tracks"
         on.pointerdown={
+          await focus.leave_field()
           select_lane(event)
           start_scrubbing(event)
         }
