@@ -65,3 +65,10 @@ test "leaving a field doesn't scroll a phone's page from under the finger" {
   expect before < 0.0 and tab.bounding_box(css(".header")).y == before
   expect tab.texts(css(".whereabouts")) == ["2 µL on B8"]
 }
+
+test "notes that are still being typed are there after a reload" {
+  tab = open_with("")
+  tab.type(css("textarea"), "Trial run")
+  tab.reload()
+  expect tab.value(css("textarea")) == "Trial run"
+}
