@@ -1,6 +1,6 @@
 // Text that's been typed, in a field that still has the focus.
 import test_tabs { BrowserTab, css }
-import ./helpers { open_with, point_at, tap_square }
+import ./helpers { first_visit, open_with, point_at, tap_square }
 
 with test_tabs
 
@@ -71,4 +71,25 @@ test "notes that are still being typed are there after a reload" {
   tab.type(css("textarea"), "Trial run")
   tab.reload()
   expect tab.value(css("textarea")) == "Trial run"
+}
+
+test "the title and the notes are saved at every key, and one Undo takes back a visit's typing" {
+  (tab, other_tab) = (first_visit(), first_visit())
+  field = each(css(".title"), css("textarea"))
+  original = tab.value(field)
+  for visit in ["First", "Second"] {
+    tab.type(field, visit)
+    for key in ["space", "x", "backspace", "g", "o"] {
+      tab.press(key)
+      expect other_tab.value(field).trim() == tab.value(field).trim()
+    }
+
+    tab.press("tab")
+    expect other_tab.value(field) == "{visit} go"
+  }
+
+  tab.click("Undo")
+  expect tab.value(field) == "First go"
+  tab.click("Undo")
+  expect tab.value(field) == original and tab.is_disabled("Undo")
 }
