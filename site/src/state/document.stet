@@ -10,18 +10,26 @@ import ../rules/run { Run }
 
 var history = undo.History<Plan>.new(max_steps: 200)
 
-// Undo would otherwise erase what another tab has just done.
+// The plan as it was before the typing that's going on, which isn't yet a step of Undo.
+var before_typing: Plan? = none
+
 live saved = storage.slot(
   "experiment",
   Example.color_wheel.plan(),
   from_text: read_plan,
-  on.outside_change: @history.clear(),
+  on.outside_change: forget_history(),
 )
 
 pub live plan = @saved.value
 pub live run = Run(@plan) catch _ { panic("a plan is checked before it's kept") }
 pub live can_undo = @history.can_undo()
 pub live can_redo = @history.can_redo()
+
+// Undo would otherwise erase what another tab has just done.
+fn forget_history() {
+  @history.clear()
+  @before_typing = none
+}
 
 // Returns none unless the text is a plan that can be carried out.
 pub fn read_plan(text: Str) -> Plan? {
@@ -35,23 +43,42 @@ pub fn replace_plan(next: Plan) {
   _ = follow(next.plate, next.steps)
   if next == @plan { return }
 
+  finish_typing()
   @history.record(@plan)
   @saved.set(next)
 }
 
-// For a change that leaves the steps and the plate alone, and so can't be refused.
-pub fn change_details(change: fn(edit Plan)) {
-  var next = copy @plan
-  change(edit next)
+pub fn set_inserts_waits(inserts_waits: Bool) {
+  next = Plan { ..@plan, inserts_waits }
   replace_plan(next) catch _ { panic("only a step or the plate can make a plan impossible") }
 }
 
+// While the field is blank, the experiment has the title that it had before.
+pub fn type_title(typed: Str) {
+  title: Text = if typed.is_blank() { (@before_typing else @plan).title } else { typed.trim() }
+  save_typing(Plan { ..@plan, title })
+}
+
+pub fn type_notes(notes: Str) { save_typing(Plan { ..@plan, notes }) }
+
+fn save_typing(next: Plan) {
+  if @before_typing is none { @before_typing = @plan }
+  @saved.set(next)
+}
+
+// Makes all of the typing one step of Undo.
+pub fn finish_typing() {
+  if @before_typing.take() is some(before) and before != @plan { @history.record(before) }
+}
+
 pub fn undo_change() {
+  finish_typing()
   var earlier = copy @plan
   if @history.undo(edit earlier) { @saved.set(earlier) }
 }
 
 pub fn redo_change() {
+  finish_typing()
   var later = copy @plan
   if @history.redo(edit later) { @saved.set(later) }
 }

@@ -1,5 +1,5 @@
 // Text that's been typed, in a field that still has the focus.
-import test_tabs { BrowserTab, css }
+import test_tabs { BrowserTab, css, role }
 import ./helpers { first_visit, open_with, point_at, tap_square }
 
 with test_tabs
@@ -88,8 +88,17 @@ test "the title and the notes are saved at every key, and one Undo takes back a 
     expect other_tab.value(field) == "{visit} go"
   }
 
-  tab.click("Undo")
+  tab.click(role(:button, "Undo"))
   expect tab.value(field) == "First go"
-  tab.click("Undo")
-  expect tab.value(field) == original and tab.is_disabled("Undo")
+  tab.click(role(:button, "Undo"))
+  expect tab.value(field) == original and tab.is_disabled(role(:button, "Undo"))
+}
+
+test "a title that's rubbed out a letter at a time comes back whole" {
+  tab = first_visit()
+  tab.type("Title", "Lab")
+  for _ in 0..3 { tab.press("backspace") }
+  expect tab.value("Title") == ""
+  tab.press("tab")
+  expect tab.value("Title") == "Color wheel" and tab.is_disabled(role(:button, "Undo"))
 }

@@ -13,19 +13,9 @@ import ./setup { Setup }
 pub view Header() {
   var shows_setup = false
 
-  fn rename(title: Str) {
-    if not title.is_blank() { document.change_details(plan => plan.title = title.trim()) }
-  }
-
   <header class="header">
     <h1><Icon name={icons.droplets}/>"Droplet Dance"</h1>
-    <input
-      class="title"
-      aria-label="Title"
-      maxlength="80"
-      value={document.plan.title}
-      on.change={rename(value)}
-    />
+    <TitleField/>
     <div class="buttons">
       <IconButton
         label="Undo"
@@ -68,4 +58,27 @@ pub view Header() {
     </div>
   </header>
   if @shows_setup { <Setup on.close={@shows_setup = false}/> }
+}
+
+view TitleField() {
+  // The saved title is trimmed and never blank, which would get in the way of typing one.
+  var typed: Text? = none
+
+  fn finish() {
+    @typed = none
+    document.finish_typing()
+  }
+
+  <input
+    class="title"
+    aria-label="Title"
+    maxlength="80"
+    value={@typed else document.plan.title}
+    on.input={
+      @typed = value
+      document.type_title(value)
+    }
+    on.change={finish()}
+    on.blur={finish()}
+  />
 }

@@ -22,7 +22,8 @@ view Notes() {
       aria-label="Notes"
       placeholder="What is this experiment for?"
       value={document.plan.notes}
-      on.change={document.change_details(plan => plan.notes = copy value)}
+      on.input={document.type_notes(value)}
+      on.blur={document.finish_typing()}
     ></textarea>
     <small class="muted">"Select a droplet to make it wait, merge or split."</small>
   </section>

@@ -31,7 +31,7 @@ view WaitsSwitch() {
       role="switch"
       aria-label="Insert waits"
       checked={@is_on}
-      on.change={document.change_details(plan => plan.inserts_waits = checked)}
+      on.change={document.set_inserts_waits(checked)}
     />
     <strong>"Insert waits"</strong>
     <small role="status">{waits_summary()}</small>
