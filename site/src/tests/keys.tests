@@ -83,3 +83,12 @@ test "the help opens by its key, and keeps the keys from the plate" {
   tab.click("Close")
   expect not tab.is_visible("Near misses") and track(tab, "Ada") == "dispense"
 }
+
+test "a key doesn't split by the start of a share that's refused" {
+  tab = open_with("Ada starts B2 blue 2")
+  tab.click("Select Ada")
+  tab.type("Split off", "1/2000")
+  tab.press("tab")
+  tab.press("shift+right")
+  expect track(tab, "Ada") == "dispense"
+}
