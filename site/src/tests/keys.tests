@@ -92,3 +92,19 @@ test "a key doesn't split by the start of a share that's refused" {
   tab.press("shift+right")
   expect track(tab, "Ada") == "dispense"
 }
+
+test "a key splits just as the button does, whatever is in the field" {
+  tab = open_with("Ada starts B2 blue 2")
+  tab.click("Select Ada")
+  for typed in ["1/3", "", "2/7x", "999/1000", "1/1001", "3/2", "1/", "0.5", " 2 / 5 "] {
+    tab.type("Split off", typed)
+    is_allowed = not tab.is_disabled("Split right")
+    if is_allowed { tab.click("Split right") }
+    by_button = tab.stored(:local, "experiment")
+    if is_allowed { tab.press("ctrl+z") }
+
+    tab.press_in("Wait", "shift+right")
+    expect tab.stored(:local, "experiment") == by_button
+    tab.press("ctrl+z")
+  }
+}
