@@ -9,10 +9,12 @@ import ./editor
 import ./playhead
 import ./selection
 
-// What the next split gives to the new droplet.
-pub var share = Share { part: 1, whole: 2 }
+pub var typed_share = "1/2"
 
-pub fn set_share(share: Share) { @share = share }
+// What the next split gives to the new droplet. There's no splitting while it's none.
+pub live share = Share.parse(@typed_share)
+
+pub fn type_share(typed: Str) { @typed_share = typed }
 
 fn edit_selected(make_edit: fn(Droplet) -> Edit fails Refusal) -> ignorable Bool {
   droplet = selection.droplet else return false
@@ -29,7 +31,8 @@ pub fn wait() {
 }
 
 pub fn split(toward: Direction) {
-  edit_selected(droplet => compose.split(document.run, droplet, playhead.tick, toward, @share))
+  given = @share else return
+  edit_selected(droplet => compose.split(document.run, droplet, playhead.tick, toward, given))
 }
 
 pub fn merge_into(keeper: Droplet) {

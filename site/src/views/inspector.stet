@@ -81,16 +81,15 @@ view MergeMenu(joiner: Droplet) {
 }
 
 view SplitButtons(is_absent: Bool) {
-  var typed = commands.share.text()
-  live is_valid = Share.parse(@typed) is not none
+  live is_valid = commands.share is not none
 
   <div class="split-off">
     <label>
       "Split off"
       <input
         aria-invalid={not @is_valid}
-        value={edit @typed}
-        on.input={if Share.parse(@typed) is some(share) { commands.set_share(share) }}
+        value={commands.typed_share}
+        on.input={commands.type_share(value)}
       />
     </label>
     for direction in [Direction.left, :up, :down, :right] {
