@@ -1,5 +1,5 @@
 import test_tabs { css, wait }
-import ./helpers { click_square, clock, first_visit, lit_squares, open_with, point_at, track }
+import ./helpers { click_square, clock, first_visit, hint, lit_squares, open_with, point_at, track }
 
 with test_tabs
 
@@ -107,4 +107,27 @@ test "a key splits just as the button does, whatever is in the field" {
     expect tab.stored(:local, "experiment") == by_button
     tab.press("ctrl+z")
   }
+}
+
+test "after aiming one reagent, Tab and Enter pick up the next" {
+  tab = open_with("")
+  tab.press_in("Blue dye", "enter")
+  for key in ["down", "tab", "enter"] { tab.press(key) }
+  expect lit_squares(tab) == "" and tab.attribute("Yellow dye", "aria-pressed") == "true"
+}
+
+test "Backspace in an open menu deletes no step" {
+  tab = open_with("Ada starts B2 blue 2\nAda goes D\nBo starts H2 red 1")
+  tab.click("Select Ada")
+  tab.press_in("Merge into", "enter")
+  tab.press("backspace")
+  expect track(tab, "Ada") == "dispense down"
+}
+
+test "a square that the arrows aimed at isn't offered as a route afterward" {
+  tab = open_with("Ada starts B2 blue 2")
+  tab.click("Select Ada")
+  tab.press_in("Blue dye", "enter")
+  for key in ["down", each("escape", "w")] { tab.press(key) }
+  expect hint(tab) == "Click a square to send Ada there, or drag to draw the route yourself."
 }
