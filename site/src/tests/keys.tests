@@ -1,4 +1,5 @@
 import test_tabs { css, wait }
+import ../state/keys
 import ./helpers { click_square, clock, first_visit, hint, lit_squares, open_with, point_at, track }
 
 with test_tabs
@@ -130,4 +131,25 @@ test "a square that the arrows aimed at isn't offered as a route afterward" {
   tab.press_in("Blue dye", "enter")
   for key in ["down", each("escape", "w")] { tab.press(key) }
   expect hint(tab) == "Click a square to send Ada there, or drag to draw the route yourself."
+}
+
+test "no shortcut edits the experiment or moves the playhead from inside a menu" {
+  tab = open_with("Ada starts B2 blue 2\nAda goes D\nBo starts H2 red 1")
+  tab.click("Select Ada")
+  before = (tab.stored(:local, "experiment"), clock(tab))
+  tab.press_in(each("Merge into", "Examples"), "enter")
+  for command in keys.all {
+    if command.keys is "enter" | "escape" { continue }
+    tab.press(command.keys.replace("mod", "ctrl"))
+    expect (tab.stored(:local, "experiment"), clock(tab)) == before
+  }
+}
+
+test "Enter places nothing once the focus has moved on, whatever is in hand and however it's aimed" {
+  tab = open_with("Ada starts B2 blue 2")
+  tab.click("Select Ada")
+  tab.press_in(each("Red dye", "Move start"), "enter")
+  if each(true, false) { tab.press("down") } else { point_at(tab, "F6") }
+  for key in ["tab", "shift+tab", "enter"] { tab.press(key) }
+  expect lit_squares(tab) == "B2" and tab.count(css(".tools [aria-pressed=true]")) == 0
 }
