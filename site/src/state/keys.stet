@@ -5,6 +5,7 @@ import ../rules/grid { Direction, Square }
 import ./commands
 import ./document
 import ./editor
+import ./focus
 import ./playhead
 import ./pointer
 import ./selection
@@ -58,7 +59,10 @@ live is_placing = editor.tool != :route
 pub fn set_shows_help(shows: Bool) { @shows_help = shows }
 
 pub fn hear(event: KeyEvent) {
-  if event.in_text_field { return }
+  if event.in_text_field or focus.is_in_menu() { return }
+
+  // Someone who tabs to a control means Enter for that, and not for the square that was aimed at.
+  if event.key == "Tab" { pointer.hover(none) }
 
   // Space presses whichever control has the focus, and otherwise plays.
   if event.key == " " and event.target_is_self {
@@ -66,7 +70,10 @@ pub fn hear(event: KeyEvent) {
     return run(:play)
   }
 
-  if @listener.press(event, all.filter(command => applies(command.id))) is some(key) { run(key) }
+  key = @listener.press(event, all.filter(command => applies(command.id))) else return
+  was_placing = @is_placing
+  run(key)
+  if was_placing and not @is_placing { pointer.hover(none) }
 }
 
 // A key that doesn't apply is left to the browser, so the arrows still scroll and Enter still
@@ -91,7 +98,7 @@ fn run(key: Key) {
     :split(direction) => commands.split(direction)
     :wait => commands.wait()
     :remove_step => commands.remove_step()
-    :place => place()
+    :place => pointer.carry_out()
     :cancel => pointer.cancel()
     :undo => document.undo_change()
     :redo => document.redo_change()
@@ -103,11 +110,6 @@ fn run(key: Key) {
 fn aim(direction: Direction) {
   square = pointer.hovered else return pointer.hover(Square { column: 0, row: 0 })
   pointer.hover(document.plan.plate.next_to(square, direction) else square)
-}
-
-fn place() {
-  pointer.carry_out()
-  if not @is_placing { pointer.hover(none) }
 }
 
 fn select_next() {
