@@ -1,5 +1,5 @@
 import test_tabs { css, role }
-import ./helpers { open_with }
+import ./helpers { first_visit, open_with }
 
 with test_tabs
 
@@ -36,4 +36,15 @@ test "reagents can be renamed, and a dialog that's canceled changes nothing" {
   tab.click("Save")
   tab.click("Mixtures")
   expect tab.texts(css(".reagent")) == ["Enzyme"] and tab.is_visible("The red reagent")
+}
+
+test "resizing the plate keeps a name that another tab gave while the dialog was open" {
+  (first, second) = (first_visit(), first_visit())
+  first.click(open_setup)
+  second.click(open_setup)
+  second.type("Name of the blue reagent", "Enzyme")
+  second.click("Save")
+  first.type("Columns", "20")
+  first.click("Save")
+  expect second.is_visible("Enzyme") and second.count(css(".electrode")) == 20 * 9
 }
