@@ -48,3 +48,21 @@ test "resizing the plate keeps a name that another tab gave while the dialog was
   first.click("Save")
   expect second.is_visible("Enzyme") and second.count(css(".electrode")) == 20 * 9
 }
+
+test "a dialog saves just the fields that were changed in it" {
+  fields = ["Columns", "Rows", "Name of the clear reagent", "Name of the violet reagent"]
+  (first, second) = (first_visit(), first_visit())
+  first.click("New")
+  at = each(0..4)
+  (ours, theirs) = (fields[at], fields[(at + 1) % 4])
+
+  first.click(open_setup)
+  first.type(ours, "11")
+  second.click(open_setup)
+  for field in [ours, theirs] { second.type(field, "12") }
+  second.click("Save")
+  first.click("Save")
+
+  second.click(open_setup)
+  expect second.value(ours) == "11" and second.value(theirs) == "12"
+}
