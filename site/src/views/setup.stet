@@ -10,19 +10,27 @@ import ../state/editor
 import ./parts { Swatch }
 
 pub view Setup(on.close) {
+  var opened = document.plan
   var columns = "{document.plan.plate.columns}"
   var rows = "{document.plan.plate.rows}"
   var names: List<Text> = document.plan.reagent_names
   var problem: Text? = none
 
   fn save() {
-    plate = Plate.sized(whole_number(@columns) else 0, whole_number(@rows) else 0) else {
+    now = document.plan
+    width = latest(whole_number(@columns) else 0, @opened.plate.columns, now.plate.columns)
+    height = latest(whole_number(@rows) else 0, @opened.plate.rows, now.plate.rows)
+    plate = Plate.sized(width, height) else {
       @problem =
         "A plate has {min_side} to {max_columns} columns and {min_side} to {max_rows} rows."
       return
     }
 
-    document.replace_plan(Plan { ..document.plan, plate, reagent_names: @names }) catch fault {
+    reagent_names = List.filled_by(
+      @names.size,
+      at => latest(@names[at], @opened.reagent_names[at], now.reagent_names[at]),
+    )
+    document.replace_plan(Plan { ..now, plate, reagent_names }) catch fault {
       @problem = editor.explain_fault(fault)
       return
     }
@@ -54,4 +62,9 @@ pub view Setup(on.close) {
       </footer>
     </form>
   </dialog.Dialog>
+}
+
+// A field that's been left alone gives way to what another tab has saved since the dialog opened.
+fn latest<T: Equal + Copy>(entered: T, at_first: T, saved: T) -> T {
+  if entered == at_first { saved } else { entered }
 }
