@@ -1,4 +1,4 @@
-import test_tabs { BrowserTab, css }
+import test_tabs { BrowserTab, css, wait }
 import ./helpers { first_visit, open_with, scrub }
 
 with test_tabs
@@ -63,4 +63,12 @@ test "a droplet, its cell in the timeline and its bar are drawn from its mixture
 
   widths = tab.bounding_boxes(css(".bar span")).map(box => box.width)
   expect (widths[1] / widths[0]).round() == 3.0
+}
+
+test "a concentration's percentage can be read with the keyboard" {
+  tab = open_with("Ada starts B3 blue 2\nBo starts D3 clear 1\nAda absorbs Bo")
+  tab.click("Select Ada")
+  tab.press_in("Starting reagent", "tab")
+  wait(1s)
+  expect tab.is_visible("About 33.33% of the droplet")
 }
