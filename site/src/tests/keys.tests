@@ -153,3 +153,13 @@ test "Enter places nothing once the focus has moved on, whatever is in hand and 
   for key in ["tab", "shift+tab", "enter"] { tab.press(key) }
   expect lit_squares(tab) == "B2" and tab.count(css(".tools [aria-pressed=true]")) == 0
 }
+
+test "whatever has a tip can take the focus" {
+  tab = first_visit()
+  tab.click("Select Ada")
+  for part in ["Warnings 3", "Mixtures", "Electrodes"] {
+    tab.click(part)
+    expect tab.count(css("[data-tip]")) > 0
+    expect tab.count(css("[data-tip]:not(button, [tabindex='0'])")) == 0
+  }
+}
