@@ -20,7 +20,7 @@ pub view Recipe(mixture: Mixture) {
       <li>
         <Swatch color={color_of(reagent)}/>
         <span class="reagent">{document.plan.reagent_name(reagent)}</span>
-        <b data-tip={percentage(mixture.concentration(reagent))}>
+        <b tabindex="0" data-tip={percentage(mixture.concentration(reagent))}>
           {mixture.concentration(reagent).text()}
         </b>
         <small>{microliters(mixture.amount(reagent))}</small>
