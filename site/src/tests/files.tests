@@ -81,3 +81,22 @@ test "work goes on if the browser can't save it" {
   tab.click("New")
   expect clock(tab) == "Step 0 of 0"
 }
+
+// Downloads the experiment, starts a new one and opens the download.
+fn comes_back(plan: Plan) -> Bool {
+  tab = open_blank_tab()
+  tab.store(:local, "experiment", json.encode(plan))
+  tab.visit("/")
+  tab.click("Download")
+  file = tab.downloads()[0]
+
+  tab.click("New")
+  tab.add_file(file.name, "application/json", file.body)
+  tab.type(css(file_field), file.name)
+  tab.stored(:local, "experiment") == json.encode(plan)
+}
+
+test "a download can be opened again with a long log in its notes" {
+  set_time_limit(120s)
+  expect comes_back(Plan { notes: "1234567,89 ".repeat(95_000), steps: [] })
+}
