@@ -1,5 +1,7 @@
 import json
 import test_tabs { css, open_blank_tab }
+import ../rules/examples { Example }
+import ../rules/grid { Plate }
 import ../rules/plan { Plan }
 import ../rules/script { steps_from }
 import ./helpers { clock, first_visit, lit_squares, open_with, scrub }
@@ -99,4 +101,17 @@ fn comes_back(plan: Plan) -> Bool {
 test "a download can be opened again with a long log in its notes" {
   set_time_limit(120s)
   expect comes_back(Plan { notes: "1234567,89 ".repeat(95_000), steps: [] })
+}
+
+test "a download brings back all of an experiment, whatever its text takes in a file" {
+  set_time_limit(120s)
+  text = each("測", "\"\\", "🧪")
+  expect comes_back(Plan {
+    title: text,
+    notes: "{text.repeat(20)} ".repeat(20_000),
+    plate: Plate { columns: 26, rows: 16 },
+    reagent_names: List.filled(6, Text(text)),
+    steps: Example.dilution.plan().steps,
+    inserts_waits: true,
+  })
 }
