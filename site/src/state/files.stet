@@ -8,8 +8,8 @@ import ./editor
 import ./playhead
 import ./selection
 
-// The largest plan is a small fraction of this.
-const max_file_size = 1_000_000
+// A browser keeps about 5 million characters of a plan and its notes, at up to three bytes each.
+const max_file_size = 20_000_000
 
 pub fn open(plan: Plan) {
   is_replacing = plan != document.plan
