@@ -1,5 +1,5 @@
-// The claims on the edits are about calls that return. This looks for one that doesn't, by trying
-// everything that could be pointed at or pressed.
+// The claims on the edits would allow one that panicked, always refused, or erased other tracks.
+// This looks for those, by trying everything that could be pointed at or pressed.
 import random
 import ./compose { departure }
 import ./ledger { Share }
@@ -89,6 +89,49 @@ test "any button or key, for any droplet at any tick, is refused or gives a plan
         expect_runs(run, () => Intent.follow(droplet, [direction]).to_edit(run, tick))
         expect_runs(run, () => compose.split(run, droplet, tick, direction, third))
       }
+    }
+  }
+}
+
+// Where the other droplets go, and where every merge and split happens. The edit's own droplet is
+// left out except at those, and so is a split that the edit adds.
+fn rest_of(run: Run, steps: [Step], edited: Droplet) -> List<(Droplet, Square)> {
+  names = droplets(run)
+  follow(plate, steps)
+    .filter(stop => match steps[stop.began_by].partner() {
+      some(partner) => names.has(partner)
+      none => stop.droplet != edited
+    })
+    .map(stop => (stop.droplet, stop.square))
+}
+
+// The edit brings the droplet to this square at the step that it points to, and spares the rest.
+fn expect_brings(run: Run, made: Edit, droplet: Droplet, square: Square) {
+  reached = follow(plate, made.steps).first_where(stop => stop.began_by == made.focus)
+  expect reached?.droplet == droplet and reached?.square == square
+  expect rest_of(run, made.steps, droplet) == rest_of(run, run.plan.steps, droplet)
+}
+
+test "a route, a wait, a split or a new start goes where it was asked to, and moves no other" (
+  seed: u64,
+) {
+  run = Run(any_plan(seed))
+  starts = run.stays.filter(stay => stay.arrives == 0).map(stay => stay.stop.square)
+  for stay in run.stays {
+    (droplet, tick, here) = (stay.stop.droplet, stay.arrives, stay.stop.square)
+    expect_brings(run, compose.wait(run, droplet, tick), droplet, here)
+    for square in plate.squares() {
+      if square == here { continue }
+      expect_brings(run, compose.travel_to(run, droplet, tick, square), droplet, square)
+      if tick == 0 and not starts.has(square) {
+        expect_brings(run, compose.relocate(run, droplet, square), droplet, square)
+      }
+    }
+
+    for toward in Direction.all {
+      behind = plate.next_to(here, toward.opposite()) else continue
+      if plate.next_to(here, toward) is none { continue }
+      expect_brings(run, compose.split(run, droplet, tick, toward, third), droplet, behind)
     }
   }
 }

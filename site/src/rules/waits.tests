@@ -1,9 +1,10 @@
 // What inserted waits do on crowded plates. Few crowds are awkward, so each test tries many.
 import random
 import ./droplet { name_of }
-import ./grid { Direction, Plate }
+import ./grid { Direction, Plate, Square }
 import ./helpers { run_of }
 import ./run { Run }
+import ./track { stays_of }
 
 // A script in which the droplets wander about the top left corner, mostly in straight lines.
 fn crowd(edit rng: random.Rng, droplets: Int, side: Int, moves: Int) -> Text {
@@ -72,4 +73,32 @@ test "two droplets take turns at a spot, however long each is there" (
   (ada, bo) = (each("RL", "..").repeat(145 - fewer_for_ada), "LR".repeat(145 - fewer_for_bo))
   script = "Ada starts C7 blue 1\nAda goes UUUU{ada}DDDD\nBo starts H3 blue 1\nBo goes LLLL{bo}RRRR"
   expect run_of(script, inserts_waits: true).near_misses == []
+}
+
+// Tries every order in which the droplets could make their moves, one at a time.
+fn can_keep_apart(routes: [List<Square>]) -> Bool {
+  var seen = Set<List<Int>>(), pending: List<List<Int>> = [routes.map(_ => 0)]
+  while pending.pop() is some(progress) {
+    if seen.has(progress) { continue }
+    seen.add(progress)
+    squares = List.filled_by(routes.size, at => routes[at][progress[at]])
+    for mover, route in routes {
+      next = route.get(progress[mover] + 1) else continue
+
+      // The mover's own square is always next to where it's going.
+      if squares.count(square => square.is_near(next)) > 1 { continue }
+      var further = copy progress
+      further[mover] += 1
+      pending.push(further)
+    }
+  }
+
+  seen.has(routes.map(route => route.size - 1))
+}
+
+test "four droplets on short routes are kept apart whenever any waits could do it" (seed: u64) {
+  var rng = random.new(seed)
+  run = run_of(crowd(edit rng, 4, 9, 8), inserts_waits: true)
+  routes = List.filled_by(4, droplet => stays_of(run, droplet).map(stay => stay.stop.square))
+  expect run.near_misses.is_empty() == can_keep_apart(routes)
 }
