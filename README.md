@@ -12,6 +12,29 @@ It's written in Stet, whose pages are experimental. It has only been tried in Ch
     stet test           # runs the tests, many of them in Chromium
     stet release        # writes the site to site/dist
 
+## Questions for the owner
+
+The brief doesn't settle these. Each says what the page does today, and what it could do instead.
+
+1. **Should a droplet be warned about its own earlier, different liquid?** Ada (1 µL of red, on A1)
+   absorbs Bo (99 µL of water, on C1) and steps onto the pure dye that she left on A1, with no
+   warning. If Bo absorbs Ada, the same electrodes give one. Going by the liquid alone would warn both.
+2. **Should New, Open and the examples ask first?** They replace the one saved experiment. Undo brings
+   it back, but not after a reload, an edit in another tab or 200 more edits.
+3. **Should Move start, or a split partway along a track, keep what follows?** Unless it lands on the
+   old route, the drawn route and its waits give way to a suggested route, as far as the next merge
+   or split. It could rejoin the old route at once, at the price of more moves.
+4. **Should that suggested route avoid a partner that's holding for the merge?** If Ada is to absorb Bo
+   on F5 from D5, and her start is moved to J5, she passes beside or through him. That's warned, and
+   no wait can help. Going round could cross residue instead.
+5. **May inserted waits worsen one near miss to resolve another?** One that's left can last longer,
+   come twice, or go from neighboring squares to the same one. Refusing that would resolve fewer.
+6. **Is a wait a step close behind?** A droplet that waits beside one that's leaving is warned for a
+   step longer than an idle one, though their electrodes are the same. Only moves could count.
+7. **Is the browser's plain storage enough?** A crash can lose the last minute of saves, and a saved
+   experiment that can't be read gives way to the first example without a word. Stet has storage
+   that outlasts a crash, to which saved experiments would have to be moved.
+
 ## Using it
 
 - **Dispense:** pick a reagent, and click a square.
@@ -23,7 +46,8 @@ It's written in Stet, whose pages are experimental. It has only been tried in Ch
   time. A droplet that's holding for a merge is idle too. Before you click or let go, the line under
   the plate names the step that it will set off from, counting any inserted waits.
 - **Leave later:** press Wait once for each step, and then send the droplet. If it already has its
-  route, scrub back to the step that it sets off from, and press Wait there.
+  route, scrub back to the step that it sets off from, and press Wait there. If it has inserted
+  waits there, yours take their place first.
 - **Change something:** scrub back and draw again. That replaces the rest of the track, unless the
   new route ends on the old one. If a merge or a split comes later, the droplet finds its way back
   to it. Edits can be undone.
@@ -41,6 +65,8 @@ It's written in Stet, whose pages are experimental. It has only been tried in Ch
 - Residue is never washed off. A droplet isn't warned about its own trail, or one of exactly the same
   concentrations. It is warned about the trail of a droplet that has since merged into it.
 - Mixtures are those of the plan. They leave out what a near miss or residue would really do.
+- The title and the notes are saved as they're typed. A volume, or the share of a split that's been
+  made, is taken on Enter or when its field is left.
 - Inserted waits aren't part of the plan. While the switch is on, they're found again after each edit.
 - An experiment has at most 26 droplets, 6 reagents and 600 actions, on up to 26 by 16 squares. A
   dose is 1 to 100 whole µL, and a split's denominator is at most 1000. A field that refuses a number
@@ -80,14 +106,12 @@ with what they check.
 - Proved: every droplet is dispensed at step 0. Any other action comes as soon as its droplets are
   ready and its inserted waits are over, and that's the step at which they move.
 - Proved: no waits are inserted while the switch is off, and the number of near misses that they're
-  said to resolve is right.
+  said to resolve is how many fewer are listed.
 - Checked on every call, by a check that's proved: waits are dropped unless they leave fewer near
   misses than before, give none to two droplets that had none, and make no two touch that never did.
-  A near miss that's left can still last longer, come twice, or go from neighboring squares to the
-  same one.
-- Only tested: that the search finds waits. For two droplets that just move, it's compared with
-  trying every timing. With more, it's greedy and its effort is limited, so it can miss a solution or
-  wait longer than it has to. A near miss that's left keeps its warning.
+- Only tested: that the search finds waits. For two or four droplets that just move, it's compared
+  with trying every timing. It's greedy and its effort is limited, so it can miss a solution or wait
+  longer than it has to. A near miss that's left keeps its warning.
 
 **Residue and electrodes.**
 - Proved: a droplet is warned about another's residue at just those steps where its action ends on a
@@ -102,8 +126,8 @@ with what they check.
   on the plate. A plan is accepted just if it's within that limit and can be carried out.
 - Checked on every call: a plan is followed before it's kept. That's what refuses a plate that's too
   small or a bad file. If a new kind of edit broke a step, the page would refuse it and say so.
-- Only tested: that an edit does what was asked, that it's only refused when it should be, and that
-  a suggested route is a good one.
+- Only tested: that an edit does what was asked and leaves the other tracks alone, that it's only
+  refused when it should be, and that a suggested route avoids trails and resting droplets.
 
 **The line under the plate.**
 - Proved: the step that's worked out for a route is the last at which the droplet is on its square
@@ -125,7 +149,7 @@ In site/src:
 |-|-|
 | rules/ | The model, with no vars or views. A `plan` is followed into stops (`route`, `ledger`), which get times (`schedule`, `waits`) and warnings (`contact`, `residue`) to make a `run`. `compose` and `revise` are the edits. `meaning` is for the claims, and rules/proofs/ has the longer lemmas. |
 | picture/ | The geometry and colors of the plate and the timeline |
-| state/ | The open experiment, the playhead, the selection, the pointer and the keys |
+| state/ | The open experiment, the playhead, the selection, the pointer, the focus and the keys |
 | views/ | The markup and its styles |
 | tests/ | The page tests |
 
