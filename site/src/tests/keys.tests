@@ -163,3 +163,12 @@ test "whatever has a tip can take the focus" {
     expect tab.count(css("[data-tip]:not(button, [tabindex='0'])")) == 0
   }
 }
+
+test "the shortcuts work again once a menu has closed" {
+  tab = open_with("Ada starts B2 blue 2\nBo starts D2 red 1")
+  tab.click("Select Ada")
+  tab.press_in("Merge into", "enter")
+  (closing, expected) = each(("escape", "Step 1 of 1"), ("enter", "Step 2 of 2"))
+  for key in [closing, "w"] { tab.press(key) }
+  expect clock(tab) == expected
+}
