@@ -12,29 +12,6 @@ It's written in Stet, whose pages are experimental. It has only been tried in Ch
     stet test           # runs the tests, many of them in Chromium
     stet release        # writes the site to site/dist
 
-## Questions for the owner
-
-The brief doesn't settle these. Each says what the page does today, and what it could do instead.
-
-1. **Should a droplet be warned about its own earlier, different liquid?** Ada (1 µL of red, on A1)
-   absorbs Bo (99 µL of water, on C1) and steps onto the pure dye that she left on A1, with no
-   warning. If Bo absorbs Ada, the same electrodes give one. Going by the liquid alone would warn both.
-2. **Should New, Open and the examples ask first?** They replace the one saved experiment. Undo brings
-   it back, but not after a reload, an edit in another tab or 200 more edits.
-3. **Should Move start, or a split partway along a track, keep what follows?** Unless it lands on the
-   old route, the drawn route and its waits give way to a suggested route, as far as the next merge
-   or split. It could rejoin the old route at once, at the price of more moves.
-4. **Should that suggested route avoid a partner that's holding for the merge?** If Ada is to absorb Bo
-   on F5 from D5, and her start is moved to J5, she passes beside or through him. That's warned, and
-   no wait can help. Going round could cross residue instead.
-5. **May inserted waits worsen one near miss to resolve another?** One that's left can last longer,
-   come twice, or go from neighboring squares to the same one. Refusing that would resolve fewer.
-6. **Is a wait a step close behind?** A droplet that waits beside one that's leaving is warned for a
-   step longer than an idle one, though their electrodes are the same. Only moves could count.
-7. **Is the browser's plain storage enough?** A crash can lose the last minute of saves, and a saved
-   experiment that can't be read gives way to the first example without a word. Stet has storage
-   that outlasts a crash, to which saved experiments would have to be moved.
-
 ## Using it
 
 - **Dispense:** pick a reagent, and click a square.
@@ -54,6 +31,44 @@ The brief doesn't settle these. Each says what the page does today, and what it 
 - **Read the results:** the tabs have the warnings, the switch that inserts waits, the mixtures, and
   the electrodes, which can be downloaded as CSV. Press `?` for help and the keys.
 
+## Rules that the owner has settled
+
+**Residue goes by the liquid's history, and not by names.**
+- A droplet's *own trail* is what it has left since it was dispensed or last came out of a split.
+- A merge makes both partners' own trails the merged droplet's own, whichever name survives. That
+  includes the step of the merge.
+- At the step of a split, both halves still count the parent's own trail as theirs. From the next
+  step, neither does.
+- A droplet that steps onto residue is warned, unless that residue is its own trail or has exactly
+  its concentrations. If it was left under the droplet's own name, the warning reads "Ada crosses its
+  own earlier residue". Suggested routes avoid trails by the same rule.
+
+**A Wait is just standing still,** and has the same warnings as being idle. It never counts as stepping
+close behind or onto residue, or as leaving a square. A waiting droplet that has a neighbor is still
+warned.
+
+**A suggested route keeps clear of a partner that's holding for the merge.** Wherever there's a way
+round, it stays off the squares on and beside the one where that partner holds, even if it has to
+cross residue. Where there's none, it's drawn as if the partner weren't holding, and warned. A route
+drawn by hand stays as drawn.
+
+**New, Open and the examples ask first.** The question names the experiment, and offers to download it
+and then replace it, to replace it, or to cancel. Escape cancels, and cancelling changes nothing. Undo
+brings back what was replaced. A bad file is refused without the question. Nor is it asked if the
+experiment:
+- has no droplets and no notes, or
+- is one of the examples, unchanged but for the Insert waits switch, or
+- is just as it was when last downloaded or opened from a file. A reload forgets that.
+
+**The experiment is kept in the browser's plain storage.** If it can't be read, the first example is
+shown with a notice. That stays until it's dismissed, and offers the saved text, unaltered, as a
+download.
+
+**These are as they should be.** Move start, or a split partway along a track, may replace the drawn
+route, since the student sees it and can undo it. Inserted waits may worsen a near miss that's left,
+since it keeps its warning and needs a new route anyway. The largest plate's type may be small on a
+phone.
+
 ## Choices that the brief left open
 
 - Every droplet is dispensed at step 0, and none leaves the plate.
@@ -62,8 +77,7 @@ The brief doesn't settle these. Each says what the page does today, and what it 
   and they're warned if they touch early.
 - Squares that meet at a corner are neighbors. Stepping next to a square that another droplet is
   just leaving is a near miss too.
-- Residue is never washed off. A droplet isn't warned about its own trail, or one of exactly the same
-  concentrations. It is warned about the trail of a droplet that has since merged into it.
+- Residue is never washed off.
 - Mixtures are those of the plan. They leave out what a near miss or residue would really do.
 - The title and the notes are saved as they're typed. A volume, or the share of a split that's been
   made, is taken on Enter or when its field is left.
