@@ -1,9 +1,11 @@
 // Finds the droplets that come too close to each other.
+import ./meaning { is_wait_at }
+import ./plan { Step }
 import ./route { Stop }
 import ./schedule { Stay, is_faithful, last_tick }
 import ./warning { Warning, combine }
 
-pub fn near_misses(stays: [Stay]) -> List<Warning> {
+pub fn near_misses(steps: [Step], stays: [Stay]) -> List<Warning> {
   // Two droplets are never on the same or neighboring squares without a warning for that tick.
   // Those that are meant to merge need no exception, since they go from two squares apart to one.
   claim every at, one in stays {
@@ -18,7 +20,7 @@ pub fn near_misses(stays: [Stay]) -> List<Warning> {
   claim if is_faithful(stays) {
     every comer in stays {
       every leaver in stays {
-        if is_close_behind(comer, leaver, comer.arrives) {
+        if is_close_behind(steps, comer, leaver, comer.arrives) {
           is_warned(result, comer, leaver, comer.arrives)
         }
       }
@@ -27,22 +29,22 @@ pub fn near_misses(stays: [Stay]) -> List<Warning> {
 
   // And there are no other warnings.
   claim if is_faithful(stays) {
-    every warning in result { is_true_of(warning, stays) }
+    every warning in result { is_true_of(steps, warning, stays) }
   }
 
   end = last_tick(stays)
   var parts = List<Warning>()
   for at, one in stays {
-    invariant every i in 0..at { is_reported(parts, stays[i], stays[..i], end) }
+    invariant every i in 0..at { is_reported(steps, parts, stays[i], stays[..i], end) }
     invariant if is_faithful(stays) {
       every part in parts {
         any i, one in stays {
-          any j, another in stays { i != j and is_about(part, one, another) }
+          any j, another in stays { i != j and is_about(steps, part, one, another) }
         }
       }
     }
 
-    parts.append(near_misses_of(one, stays[..at], end))
+    parts.append(near_misses_of(steps, one, stays[..at], end))
   }
 
   combine(parts)
@@ -53,18 +55,20 @@ spec fn are_touching(one: Stay, another: Stay, tick: Int) -> Bool {
 }
 
 // One arrives next to a square at the very tick at which the other leaves it, and not by the same
-// step, as it would in a move, a merge or a split.
-spec fn is_close_behind(comer: Stay, leaver: Stay, tick: Int) -> Bool {
+// step, as it would in a move, a merge or a split. A Wait is neither arriving nor leaving.
+spec fn is_close_behind(steps: [Step], comer: Stay, leaver: Stay, tick: Int) -> Bool {
   comer.arrives == tick
     and leaver.leaves == tick
     and comer.stop.square.is_near(leaver.stop.square)
     and leaver.stop.ended_by != comer.stop.began_by
+    and not is_wait_at(steps, comer.stop.began_by)
+    and not is_wait_at(steps, leaver.stop.ended_by)
 }
 
-spec fn are_too_close(one: Stay, another: Stay, tick: Int) -> Bool {
+spec fn are_too_close(steps: [Step], one: Stay, another: Stay, tick: Int) -> Bool {
   are_touching(one, another, tick)
-    or is_close_behind(one, another, tick)
-    or is_close_behind(another, one, tick)
+    or is_close_behind(steps, one, another, tick)
+    or is_close_behind(steps, another, one, tick)
 }
 
 spec fn names(warning: Warning, one: Stay, another: Stay) -> Bool {
@@ -86,17 +90,17 @@ spec fn is_warned_of_touch(warnings: [Warning], one: Stay, another: Stay, tick: 
 
 // It's no false alarm. Its two droplets are too close at every tick that it covers, and begin to be
 // so on the squares that it names. It's only called a touch if they do touch.
-spec fn is_true_of(warning: Warning, stays: [Stay]) -> Bool {
+spec fn is_true_of(steps: [Step], warning: Warning, stays: [Stay]) -> Bool {
   warning.from <= warning.to
     and (every tick in warning.from..=warning.to {
       any i, one in stays {
         any j, another in stays {
-          i != j and names(warning, one, another) and are_too_close(one, another, tick)
+          i != j and names(warning, one, another) and are_too_close(steps, one, another, tick)
         }
       }
     })
     and (any i, one in stays {
-      any j, another in stays { i != j and begins_with(warning, one, another) }
+      any j, another in stays { i != j and begins_with(steps, warning, one, another) }
     })
     and if warning.kind == :touch {
       any i, one in stays {
@@ -110,20 +114,20 @@ spec fn is_true_of(warning: Warning, stays: [Stay]) -> Bool {
     }
 }
 
-spec fn begins_with(warning: Warning, comer: Stay, host: Stay) -> Bool {
+spec fn begins_with(steps: [Step], warning: Warning, comer: Stay, host: Stay) -> Bool {
   (warning.droplet, warning.square) == (comer.stop.droplet, comer.stop.square)
     and (warning.other, warning.other_square) == (host.stop.droplet, host.stop.square)
     and warning.from == comer.arrives
-    and are_too_close(comer, host, warning.from)
+    and are_too_close(steps, comer, host, warning.from)
 }
 
 // The same, of a warning about just two stays.
-spec fn is_about(part: Warning, comer: Stay, host: Stay) -> Bool {
+spec fn is_about(steps: [Step], part: Warning, comer: Stay, host: Stay) -> Bool {
   part.is_near_miss()
     and part.from <= part.to
-    and begins_with(part, comer, host)
+    and begins_with(steps, part, comer, host)
     and (if part.kind == :touch { are_touching(comer, host, comer.arrives) })
-    and every tick in part.from..=part.to { are_too_close(comer, host, tick) }
+    and every tick in part.from..=part.to { are_too_close(steps, comer, host, tick) }
 }
 
 // What `is_faithful` says of two stays, in an experiment that ends at `end`.
@@ -136,53 +140,68 @@ spec fn are_in_order(one: Stay, another: Stay, end: Int) -> Bool {
     and (if another.stop.ended_by == one.stop.began_by { another.leaves == one.arrives })
 }
 
-spec fn is_reported(warnings: [Warning], one: Stay, others: [Stay], end: Int) -> Bool {
+spec fn is_reported(
+  steps: [Step],
+  warnings: [Warning],
+  one: Stay,
+  others: [Stay],
+  end: Int,
+) -> Bool {
   every another in others {
     (every tick in 0..=end {
       if are_touching(one, another, tick) { is_warned_of_touch(warnings, one, another, tick) }
     })
       and if are_in_order(one, another, end) {
-        (if is_close_behind(one, another, one.arrives) {
+        (if is_close_behind(steps, one, another, one.arrives) {
           is_warned(warnings, one, another, one.arrives)
         })
-          and (if is_close_behind(another, one, another.arrives) {
+          and (if is_close_behind(steps, another, one, another.arrives) {
             is_warned(warnings, one, another, another.arrives)
           })
       }
   }
 }
 
-fn near_misses_of(one: Stay, others: [Stay], end: Size) -> List<Warning> {
-  claim is_reported(result, one, others, end)
+fn near_misses_of(steps: [Step], one: Stay, others: [Stay], end: Size) -> List<Warning> {
+  claim is_reported(steps, result, one, others, end)
   claim every part in result {
     any another in others {
       if are_in_order(one, another, end) {
-        is_about(part, one, another) or is_about(part, another, one)
+        is_about(steps, part, one, another) or is_about(steps, part, another, one)
       }
     }
   }
 
-  others.filter_map(another => near_miss(one, another, end))
+  others.filter_map(another => near_miss(steps, one, another, end))
 }
 
-fn near_miss(one: Stay, another: Stay, end: Size) -> Warning? {
+fn near_miss(steps: [Step], one: Stay, another: Stay, end: Size) -> Warning? {
   if not one.stop.square.is_near(another.stop.square) { return none }
 
   from = max(one.arrives, another.arrives)
   parted = min(one.leaves else end + 1, another.leaves else end + 1)
   if from > parted or (from == parted and are_linked(one.stop, another.stop)) { return none }
 
-  if one.arrives > another.arrives {
-    approach(one, another, parted)
+  is_later = one.arrives > another.arrives
+    or (one.arrives == another.arrives and another.stop.begins_with_wait(steps))
+  if is_later {
+    approach(steps, one, another, parted)
   } else {
-    approach(another, one, parted)
+    approach(steps, another, one, parted)
   }
 }
 
 // The warning names the droplet that came second before the one that was already there.
-fn approach(comer: Stay, host: Stay, parted: Size) -> Warning {
+fn approach(steps: [Step], comer: Stay, host: Stay, parted: Size) -> Warning? {
+  is_touch = comer.arrives < parted
+
+  // It takes two moving droplets to brush.
+  if not is_touch and (comer.stop.begins_with_wait(steps) or host.stop.ends_with_wait(steps)) {
+    return none
+  }
+
   Warning {
-    kind: if comer.arrives < parted { :touch } else { :brush },
+    kind: if is_touch { :touch } else { :brush },
     droplet: comer.stop.droplet,
     other: host.stop.droplet,
     from: comer.arrives,

@@ -1,6 +1,9 @@
 import ./helpers { stays_of, summary }
+import ./script { steps_from }
 
-fn found(script: Str) -> List<Text> { near_misses(stays_of(script)).map(summary) }
+fn found(script: Str) -> List<Text> {
+  near_misses(steps_from(script), stays_of(script)).map(summary)
+}
 
 test "passing a droplet is one warning, from corner to corner" {
   expect found("Ada starts D2 blue 1\nBo starts A1 red 1\nBo goes RRRRRR")
@@ -42,4 +45,15 @@ test "droplets that are dispensed side by side are warned until they part" {
 test "meeting twice is two warnings" {
   script = "Ada starts A1 blue 1\nBo starts D1 red 1\nBo goes LLRRLL"
   expect found(script) == ["touch Bo Ada 2-2 B1", "touch Bo Ada 6-6 B1"]
+}
+
+test "a Wait isn't a step close behind" {
+  expect found("Ada starts C5 blue 2\nAda goes {each("..", ".")}\nBo starts D5 blue 2\nBo goes RR")
+    == ["touch Ada Bo 0-0 C5"]
+  expect found("Ada starts C5 blue 2\nBo starts D5 blue 2\nBo goes RR") == ["touch Ada Bo 0-0 C5"]
+}
+
+test "a waiting droplet that has a neighbor is warned, and isn't the one that's said to come" {
+  (ada, bo) = ("Ada starts D2 blue 1\nAda goes ......", "Bo starts A1 red 1\nBo goes RRRRRR")
+  expect found(each("{ada}\n{bo}", "{bo}\n{ada}")) == ["touch Bo Ada 2-4 C1"]
 }

@@ -34,6 +34,11 @@ pub spec fn has_part_in(droplet: Droplet, step: Step) -> Bool {
   }
 }
 
+// Whether there's a step at this position, and its droplet just stands still.
+pub spec fn is_wait_at(steps: [Step], position: Size?) -> Bool {
+  position is some(at) and at < steps.size and steps[at].action is :wait
+}
+
 // Where a droplet is after these steps. It's none before it's made, and once it has been absorbed.
 pub spec fn spot_after(steps: [Step], droplet: Droplet) -> Spot? {
   step = steps.last() else return none

@@ -10,7 +10,8 @@ import ./mixture { Reagent }
 import ./plan { Dose, Plan, Step }
 import ./revise
 import ./run { Run }
-import ./track { droplets, stay_at, stays_of }
+import ./schedule { Stay }
+import ./track { droplets, resting_places, stay_at, stays_of }
 
 const plate = Plate { columns: 9, rows: 7 }
 
@@ -79,6 +80,11 @@ fn cast_of(step: Step) -> List<Int> {
     :split(split) => [step.droplet, split.child]
     else => [step.droplet]
   }
+}
+
+// The droplets that step from one square to another, or onto the plate or off it.
+fn movers_in(taken: [Step]) -> List<Int> {
+  taken.filter(step => step.action is not :wait).flat_map(cast_of)
 }
 
 fn take_step(edit frame: Frame, step: Step) {
@@ -200,7 +206,7 @@ fn is_too_close(frames: [(Frame, List<Step>)], tick: Int, one: Int, another: Int
     return false
   }
 
-  has_stepped = taken.any(step => cast_of(step).has(one))
+  has_stepped = movers_in(taken).has(one)
   has_stepped and frames[tick - 1].0.get(another) is some(other) and drop.distance_to(other) <= 1
 }
 
@@ -235,7 +241,7 @@ test "crossings are reported at just the ticks where the model has them" (
   run = Run(Plan { ..random_plan(seed), inserts_waits })
   var residue = List<(Int, Drop)>(), before = Frame()
   for tick, (frame, taken) in play(run.plan.steps, run.waits) {
-    stepping = taken.flat_map(cast_of)
+    stepping = movers_in(taken)
     for droplet, drop in before {
       if stepping.has(droplet) { residue.push((droplet, drop)) }
     }
@@ -253,6 +259,34 @@ test "crossings are reported at just the ticks where the model has them" (
 
     before = frame
   }
+}
+
+// The same timing, with a Wait for each tick at which a droplet is idle or held back.
+fn with_every_wait(run: Run) -> List<Step> {
+  var steps = List<Step>()
+  for at, step in run.plan.steps {
+    for stay in run.stays {
+      if stay.stop.ended_by == at { steps.append(waits_during(stay, run.ticks[at])) }
+    }
+
+    steps.push(step)
+  }
+
+  steps + resting_places(run).flat_map(stay => waits_during(stay, run.end + 1))
+}
+
+fn waits_during(stay: Stay, end: Int) -> List<Step> {
+  List.filled(end - stay.arrives - 1, Step { droplet: stay.stop.droplet, action: :wait })
+}
+
+test "the warnings are the same whether a droplet waits or is idle" (
+  seed: u64,
+  inserts_waits: Bool,
+) {
+  idle = Run(Plan { ..random_plan(seed), inserts_waits })
+  waiting = Run(Plan { plate, steps: with_every_wait(idle) })
+  expect waiting.end == idle.end
+  expect Set.of(waiting.warnings()) == Set.of(idle.warnings())
 }
 
 fn route_in(frames: [(Frame, List<Step>)], droplet: Int) -> List<Drop> {

@@ -1,30 +1,35 @@
 // Finds the droplets that cross each other's residue. Every droplet leaves some on every square
 // that it has been on, and the plate isn't washed during an experiment.
+import ./meaning { is_wait_at }
 import ./mixture { Reagent }
+import ./plan { Step }
 import ./schedule { Stay }
 import ./warning { Warning, combine }
 
-pub fn crossings(stays: [Stay]) -> List<Warning> {
-  claim every stay in stays { is_reported(result, stay, stays) }
-  claim every warning in result { is_true_of(warning, stays) }
+pub fn crossings(steps: [Step], stays: [Stay]) -> List<Warning> {
+  claim every stay in stays { is_reported(steps, result, stay, stays) }
+  claim every warning in result { is_true_of(steps, warning, stays) }
 
   var parts = List<Warning>()
   for at, stay in stays {
-    invariant every done in stays[..at] { is_reported(parts, done, stays) }
-    invariant every part in parts { is_one_crossing(part, stays) }
+    invariant every done in stays[..at] { is_reported(steps, parts, done, stays) }
+    invariant every part in parts { is_one_crossing(steps, part, stays) }
 
-    parts.append(crossings_of(stay, stays))
+    parts.append(crossings_of(steps, stay, stays))
   }
 
   combine(parts)
 }
 
 // The rule, written apart from `soils` so that a mistake there is caught. A stay begins on a square
-// that another droplet has left by then, with a different concentration of some reagent.
-spec fn is_on_trail(stay: Stay, trail: Stay) -> Bool {
+// that another droplet has left by then, with a different concentration of some reagent. A Wait
+// neither steps onto a square nor leaves one.
+spec fn is_on_trail(steps: [Step], stay: Stay, trail: Stay) -> Bool {
   trail.leaves is some(left)
     and left <= stay.arrives
     and stay.stop.square == trail.stop.square
+    and not is_wait_at(steps, stay.stop.began_by)
+    and not is_wait_at(steps, trail.stop.ended_by)
     and stay.stop.droplet != trail.stop.droplet
     and any reagent: Reagent {
       ours = stay.stop.mixture.concentration(reagent)
@@ -36,9 +41,9 @@ spec fn is_on_trail(stay: Stay, trail: Stay) -> Bool {
 
 // Whether there's a warning, for the tick at which this stay begins, about each droplet that has
 // soiled its square.
-spec fn is_reported(warnings: [Warning], stay: Stay, stays: [Stay]) -> Bool {
+spec fn is_reported(steps: [Step], warnings: [Warning], stay: Stay, stays: [Stay]) -> Bool {
   every trail in stays {
-    if is_on_trail(stay, trail) {
+    if is_on_trail(steps, stay, trail) {
       any warning in warnings {
         warning.kind == :residue and names(warning, stay, trail) and warning.covers(stay.arrives)
       }
@@ -52,50 +57,56 @@ spec fn names(warning: Warning, stay: Stay, trail: Stay) -> Bool {
 
 // It's no false alarm. The one droplet steps on the other's trail at every tick that it covers, and
 // first does so on the square that it names.
-spec fn is_true_of(warning: Warning, stays: [Stay]) -> Bool {
+spec fn is_true_of(steps: [Step], warning: Warning, stays: [Stay]) -> Bool {
   warning.kind == :residue
     and warning.from <= warning.to
     and warning.other_square == warning.square
     and (any stay in stays {
-      crosses(warning, stay, warning.from, stays) and stay.stop.square == warning.square
+      crosses(steps, warning, stay, warning.from, stays) and stay.stop.square == warning.square
     })
     and every tick in warning.from..=warning.to {
-      any stay in stays { crosses(warning, stay, tick, stays) }
+      any stay in stays { crosses(steps, warning, stay, tick, stays) }
     }
 }
 
-spec fn crosses(warning: Warning, stay: Stay, tick: Int, stays: [Stay]) -> Bool {
-  stay.arrives == tick
-    and any trail in stays { is_on_trail(stay, trail) and names(warning, stay, trail) }
-}
-
-spec fn is_one_crossing(part: Warning, stays: [Stay]) -> Bool {
-  any stay in stays {
-    any trail in stays { is_on_trail(stay, trail) and part == crossing(trail, stay) }
+spec fn crosses(steps: [Step], warning: Warning, stay: Stay, tick: Int, stays: [Stay]) -> Bool {
+  stay.arrives == tick and any trail in stays {
+    is_on_trail(steps, stay, trail) and names(warning, stay, trail)
   }
 }
 
-fn crossings_of(stay: Stay, stays: [Stay]) -> List<Warning> {
-  claim is_reported(result, stay, stays)
+spec fn is_one_crossing(steps: [Step], part: Warning, stays: [Stay]) -> Bool {
+  any stay in stays {
+    any trail in stays {
+      is_on_trail(steps, stay, trail) and part == crossing(trail, stay)
+    }
+  }
+}
+
+fn crossings_of(steps: [Step], stay: Stay, stays: [Stay]) -> List<Warning> {
+  claim is_reported(steps, result, stay, stays)
   claim every part in result {
-    any trail in stays { is_on_trail(stay, trail) and part == crossing(trail, stay) }
+    any trail in stays {
+      is_on_trail(steps, stay, trail) and part == crossing(trail, stay)
+    }
   }
 
   var parts = List<Warning>()
   for earlier in stays {
-    if soils(earlier, stay) { parts.push(crossing(earlier, stay)) }
+    if soils(steps, earlier, stay) { parts.push(crossing(earlier, stay)) }
   }
 
   parts
 }
 
 // A droplet's own trail doesn't count, and nor does one of exactly the same liquid.
-pub fn soils(earlier: Stay, stay: Stay) -> Bool {
-  claim result == is_on_trail(stay, earlier)
+pub fn soils(steps: [Step], earlier: Stay, stay: Stay) -> Bool {
+  claim result == is_on_trail(steps, stay, earlier)
 
   earlier.stop.square == stay.stop.square
     and earlier.stop.droplet != stay.stop.droplet
     and (earlier.leaves else return false) <= stay.arrives
+    and not (stay.stop.begins_with_wait(steps) or earlier.stop.ends_with_wait(steps))
     and not earlier.stop.mixture.is_same_liquid(stay.stop.mixture)
 }
 

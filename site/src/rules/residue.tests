@@ -1,6 +1,7 @@
 import ./helpers { stays_of, summary }
+import ./script { steps_from }
 
-fn found(script: Str) -> List<Text> { crossings(stays_of(script)).map(summary) }
+fn found(script: Str) -> List<Text> { crossings(steps_from(script), stays_of(script)).map(summary) }
 
 const trail = "Ada starts C1 blue 1\nAda goes DDDD"
 
@@ -26,4 +27,15 @@ test "the same reagents in other proportions are not the same liquid" {
 test "a later droplet doesn't wipe a square clean" {
   script = "{trail}\nBo starts A2 red 1\nBo goes ..RRRR\nCy starts A1 red 1\nCy goes ....DRR"
   expect found(script) == ["residue Bo Ada 4-4 C2", "residue Cy Ada 7-7 C2"]
+}
+
+test "a Wait isn't a step onto residue" {
+  expect found("Ada starts C5 blue 2\nAda goes RRRR\nBo starts C1 red 2\nBo goes DDDD...")
+    == ["residue Bo Ada 4-4 C5"]
+}
+
+test "a waiting droplet hasn't left its square" {
+  bo = "Bo starts A1 red 1\nBo goes RR"
+  expect found("Ada starts C1 blue 1\nAda goes ..D\n{bo}") == []
+  expect found("Ada starts C1 blue 1\nAda goes .D\n{bo}") == ["residue Bo Ada 2-2 C1"]
 }

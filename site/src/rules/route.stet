@@ -24,6 +24,14 @@ pub data Stop {
   ended_by: Size? = none,
 } where if ended_by is some(step) { began_by < step } else { true }
 
+// A Wait begins a new stop, but the droplet was on that square already.
+pub fn Stop.begins_with_wait(self, steps: [Step]) -> Bool { steps[@began_by].action is :wait }
+
+// A Wait ends a stop, but the droplet doesn't leave that square.
+pub fn Stop.ends_with_wait(self, steps: [Step]) -> Bool {
+  steps[@ended_by else return false].action is :wait
+}
+
 // Whether these are the stops that the steps call for: one for each droplet that each step leaves
 // on the plate, in the plan's order, with the right square, mixture and sources.
 pub spec fn are_stops_of(steps: [Step], stops: [Stop]) -> Bool {

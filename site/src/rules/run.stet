@@ -2,7 +2,7 @@
 // this.
 import ./contact { near_misses }
 import ./meaning { is_possible }
-import ./plan { Plan, max_steps }
+import ./plan { Plan, Step, max_steps }
 import ./residue { crossings }
 import ./route { Fault, Stop, are_stops_of, follow }
 import ./schedule {
@@ -40,7 +40,8 @@ pub type Run {
   }
   // The warnings are those of the very stays that are drawn, with any inserted waits.
   claim @end == last_tick(@stays)
-  claim @near_misses == near_misses(@stays) and @crossings == crossings(@stays)
+  claim @near_misses == near_misses(@plan.steps, @stays)
+    and @crossings == crossings(@plan.steps, @stays)
 
 // Whether this tick comes straight after the last of a step's droplets has got to its square.
 spec fn comes_when_ready(stays: [Stay], step: Int, tick: Int) -> Bool {
@@ -62,7 +63,10 @@ pub fn Run.new(plan: Plan) -> Run fails Fault {
   // two that never touched.
   claim if succeeds {
     no_waits = List.filled(plan.steps.size, Size(0))
-    if near_misses(schedule(follow(plan.plate, plan.steps), no_waits)) returns unhelped {
+    if near_misses(
+      plan.steps,
+      schedule(follow(plan.plate, plan.steps), no_waits),
+    ) returns unhelped {
       result.near_misses.size + result.resolved == unhelped.size
         and adds_no_pair(result.near_misses, unhelped)
     }
@@ -78,17 +82,17 @@ pub fn Run.new(plan: Plan) -> Run fails Fault {
 
   waiting = safer_of(plain, timed(plan, stops, propose_waits(stops, plan.steps.size, _ => true)))
   if waiting.resolved > 0 { return waiting }
-  safer_of(plain, timed(plan, stops, cautious_waits(stops, plan.steps.size, plain.near_misses)))
+  safer_of(plain, timed(plan, stops, cautious_waits(plan.steps, stops, plain.near_misses)))
 }
 
 // Waits that clear one place can make another worse. This leaves those out, so that they don't cost
 // the other droplets theirs. It finds every near miss again for each place, so it's the second try.
-fn cautious_waits(stops: [Stop], step_count: Size, unhelped: [Warning]) -> List<Size> {
+fn cautious_waits(steps: [Step], stops: [Stop], unhelped: [Warning]) -> List<Size> {
   claim delays_no_dispense(result, stops)
 
   var fewest = unhelped.size
-  propose_waits(stops, step_count, waits => {
-    left = near_misses(schedule(stops, waits))
+  propose_waits(stops, steps.size, waits => {
+    left = near_misses(steps, schedule(stops, waits))
     is_no_worse = left.size <= fewest and has_no_new_pair(left, unhelped)
     if is_no_worse { fewest = left.size }
     is_no_worse
@@ -124,8 +128,8 @@ fn timed(plan: Plan, stops: [Stop], waits: [Size]) -> Run {
     ticks: step_ticks(stops, waits),
     waits,
     end: last_tick(stays),
-    near_misses: near_misses(stays),
-    crossings: crossings(stays),
+    near_misses: near_misses(plan.steps, stays),
+    crossings: crossings(plan.steps, stays),
   }
 }
 
