@@ -93,6 +93,33 @@ pub spec fn is_walk(plate: Plate, from: Spot, moves: [Direction], to: Spot) -> B
   from.moved(first, 1).is_on(plate) and is_walk(plate, from.moved(first, 1), moves[1..], to)
 }
 
+// Whether what the step at `left_by` left behind is a droplet's own trail after these steps. That's
+// what it has left since it was dispensed or came out of a split, and both partners' at a merge.
+pub spec fn is_own_after(steps: [Step], droplet: Droplet, left_by: Int) -> Bool {
+  claim if result { 0 <= left_by < steps.size }
+
+  step = steps.last() else return false
+  earlier = steps[..steps.size - 1]
+  if not has_part_in(droplet, step) { return is_own_after(earlier, droplet, left_by) }
+
+  match step.action {
+    :dispense(_) | :split(_) => false
+    :merge(joiner) => droplet == step.droplet
+      and (left_by == earlier.size
+        or is_own_after(earlier, droplet, left_by)
+        or is_own_after(earlier, joiner, left_by))
+    else => left_by == earlier.size or is_own_after(earlier, droplet, left_by)
+  }
+}
+
+// Whether it counts as their own for the droplets that take the step at `at`. In a merge either
+// partner's trail does, and in a split the parent's does for both halves.
+pub spec fn is_own_at(steps: [Step], at: Size, left_by: Int) -> Bool {
+  step = steps.get(at) else return false
+  is_own_after(steps[..at], step.droplet, left_by)
+    or (step.action is :merge(joiner) and is_own_after(steps[..at], joiner, left_by))
+}
+
 // Liquid is counted in drips, which are small enough that no split has to round. A step makes them
 // this many times smaller.
 pub spec fn fineness(step: Step) -> Int {

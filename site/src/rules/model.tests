@@ -3,6 +3,7 @@
 import random
 import ./balance
 import ./compose
+import ./droplet { Droplet }
 import ./electrodes { energized }
 import ./grid { Direction, Plate, Square }
 import ./ledger { Share }
@@ -12,6 +13,7 @@ import ./revise
 import ./run { Run }
 import ./schedule { Stay }
 import ./track { droplets, resting_places, stay_at, stays_of }
+import ./warning { Warning }
 
 const plate = Plate { columns: 9, rows: 7 }
 
@@ -234,31 +236,76 @@ fn is_other_liquid(one: Drop, another: Drop) -> Bool {
     .any(it => it != 0)
 }
 
+// What was left under a name, and whose own trail it is now.
+data Smear { name: Int, drop: Drop, owner: Int? }
+
 test "crossings are reported at just the ticks where the model has them" (
   seed: u64,
   inserts_waits: Bool,
 ) {
   run = Run(Plan { ..random_plan(seed), inserts_waits })
-  var residue = List<(Int, Drop)>(), before = Frame()
+  var smears = List<Smear>(), before = Frame()
   for tick, (frame, taken) in play(run.plan.steps, run.waits) {
     stepping = movers_in(taken)
     for droplet, drop in before {
-      if stepping.has(droplet) { residue.push((droplet, drop)) }
+      if stepping.has(droplet) { smears.push(Smear { name: droplet, drop, owner: droplet }) }
     }
 
     for droplet, drop in frame {
-      soilers = residue.filter(
-        ((other, left)) => other != droplet
-          and stepping.has(droplet)
-          and drop.distance_to(left) == 0
-          and is_other_liquid(drop, left)
+      step = taken.first_where(it => movers_in([it]).has(droplet))
+      soilers = smears.filter(
+        smear => step is some(it)
+          and not cast_of(it).any(member => smear.owner == member)
+          and drop.distance_to(smear.drop) == 0
+          and is_other_liquid(drop, smear.drop)
       )
       warned = run.crossings.filter(it => it.droplet == droplet and it.covers(tick))
-      expect Set.of(warned.map(it => Int(it.other))) == Set.of(soilers.map(it => it.0))
+      expect Set.of(warned.map(it => Int(it.other))) == Set.of(soilers.map(it => it.name))
+    }
+
+    for step in taken {
+      for edit smear in smears {
+        if step.action is :merge(joiner) and smear.owner == joiner { smear.owner = step.droplet }
+        if step.action is :split(_) and smear.owner == step.droplet { smear.owner = none }
+      }
     }
 
     before = frame
   }
+}
+
+// The same plan, but for the name that survives the merge at this position.
+fn with_other_name(steps: [Step], at: Size, keeper: Droplet, joiner: Droplet) -> List<Step> {
+  later = steps[at + 1..].map(step => Step {
+    droplet: if step.droplet == keeper { joiner } else { step.droplet },
+    action: if step.action == :merge(keeper) { :merge(joiner) } else { step.action },
+  })
+
+  steps[..at] + [Step { droplet: joiner, action: :merge(keeper) }] + later
+}
+
+fn ticks_of(warnings: [Warning]) -> Set<Int> {
+  var ticks = Set<Int>()
+  for warning in warnings {
+    for tick in warning.from..=warning.to { ticks.add(tick) }
+  }
+
+  ticks
+}
+
+test "the ticks that are warned are the same whichever name survives a merge" (seed: u64) {
+  run = Run(random_plan(seed))
+  for at, step in run.plan.steps {
+    :merge(joiner) = step.action else continue
+    renamed = Run(Plan { plate, steps: with_other_name(run.plan.steps, at, step.droplet, joiner) })
+    expect ticks_of(renamed.crossings) == ticks_of(run.crossings)
+    expect ticks_of(renamed.near_misses) == ticks_of(run.near_misses)
+  }
+}
+
+test "some of those plans have a droplet that crosses its own earlier residue" {
+  runs = List.filled_by(60, seed => Run(random_plan(u64(seed))))
+  expect runs.count(run => run.crossings.any(it => it.droplet == it.other)) >= 3
 }
 
 // The same timing, with a Wait for each tick at which a droplet is idle or held back.

@@ -1,9 +1,10 @@
-// Finds the droplets that cross each other's residue. Every droplet leaves some on every square
-// that it has been on, and the plate isn't washed during an experiment.
-import ./meaning { is_wait_at }
+// Finds the droplets that step onto residue. Every droplet leaves some on every square that it has
+// been on, and the plate isn't washed during an experiment.
+import ./meaning { is_own_at, is_wait_at }
 import ./mixture { Reagent }
 import ./plan { Step }
 import ./schedule { Stay }
+import ./lineage { is_part_of, own_trail_at }
 import ./warning { Warning, combine }
 
 pub fn crossings(steps: [Step], stays: [Stay]) -> List<Warning> {
@@ -22,15 +23,15 @@ pub fn crossings(steps: [Step], stays: [Stay]) -> List<Warning> {
 }
 
 // The rule, written apart from `soils` so that a mistake there is caught. A stay begins on a square
-// that another droplet has left by then, with a different concentration of some reagent. A Wait
-// neither steps onto a square nor leaves one.
+// that has been left by then, with a different concentration of some reagent, and that isn't its
+// own trail. A Wait neither steps onto a square nor leaves one.
 spec fn is_on_trail(steps: [Step], stay: Stay, trail: Stay) -> Bool {
   trail.leaves is some(left)
     and left <= stay.arrives
     and stay.stop.square == trail.stop.square
     and not is_wait_at(steps, stay.stop.began_by)
     and not is_wait_at(steps, trail.stop.ended_by)
-    and stay.stop.droplet != trail.stop.droplet
+    and not (trail.stop.ended_by is some(left_by) and is_own_at(steps, stay.stop.began_by, left_by))
     and any reagent: Reagent {
       ours = stay.stop.mixture.concentration(reagent)
       theirs = trail.stop.mixture.concentration(reagent)
@@ -91,20 +92,19 @@ fn crossings_of(steps: [Step], stay: Stay, stays: [Stay]) -> List<Warning> {
     }
   }
 
+  own = own_trail_at(steps, stay.stop.began_by)
   var parts = List<Warning>()
   for earlier in stays {
-    if soils(steps, earlier, stay) { parts.push(crossing(earlier, stay)) }
+    if soils(steps, earlier, stay, own) { parts.push(crossing(earlier, stay)) }
   }
 
   parts
 }
 
 // A droplet's own trail doesn't count, and nor does one of exactly the same liquid.
-pub fn soils(steps: [Step], earlier: Stay, stay: Stay) -> Bool {
-  claim result == is_on_trail(steps, stay, earlier)
-
+fn soils(steps: [Step], earlier: Stay, stay: Stay, own: [Bool]) -> Bool {
   earlier.stop.square == stay.stop.square
-    and earlier.stop.droplet != stay.stop.droplet
+    and not is_part_of(own, earlier.stop)
     and (earlier.leaves else return false) <= stay.arrives
     and not (stay.stop.begins_with_wait(steps) or earlier.stop.ends_with_wait(steps))
     and not earlier.stop.mixture.is_same_liquid(stay.stop.mixture)

@@ -39,3 +39,54 @@ test "a waiting droplet hasn't left its square" {
   expect found("Ada starts C1 blue 1\nAda goes ..D\n{bo}") == []
   expect found("Ada starts C1 blue 1\nAda goes .D\n{bo}") == ["residue Bo Ada 2-2 C1"]
 }
+
+// The keeper and the joiner, either way round.
+fn partners() -> (Str, Str) { each(("Ada", "Bo"), ("Bo", "Ada")) }
+
+test "a merged droplet has both partners' trails as its own, whichever name survives" {
+  (keeper, joiner) = partners()
+  doses = "Ada starts A1 red 1\nBo starts C1 clear 99"
+  expect found("{doses}\n{keeper} absorbs {joiner}\n{keeper} goes {each("L", "R")}") == []
+}
+
+test "that includes the step of the merge, but none before it" {
+  (keeper, joiner) = partners()
+  doses = "Ada starts B1 red 1\nAda goes L\nBo starts D1 clear 99"
+  expect found("{doses}\nBo goes L\n{keeper} absorbs {joiner}") == []
+  expect found(
+    "{doses}\nAda goes DD\nBo goes .LLRR\nAda goes UURR\nBo goes R\n{keeper} absorbs {joiner}"
+  ) == ["residue Bo Ada 3-3 B1", "residue Ada Bo 6-7 B1"]
+}
+
+test "a mixing loop isn't warned, and nor are halves that land on their parent's trail" {
+  doses = "Ada starts C5 blue 2\nBo starts E5 clear 2"
+  expect found("{doses}\nAda absorbs Bo\nAda goes RDLURDLU\nAda splits R 1/2 Cy") == []
+}
+
+test "from the step after a split, the parent's trail is neither half's own" {
+  doses = "Ada starts C5 red 1\nBo starts E5 clear 99"
+  expect found("{doses}\nAda absorbs Bo\nAda splits U 1/2 Cy\nCy goes UU\nAda goes LU")
+    == ["residue Ada Ada 4-4 C5"]
+  expect found("{doses}\nBo absorbs Ada\nBo splits U 1/2 Cy\nCy goes UU\nBo goes LU")
+    == ["residue Bo Ada 4-4 C5"]
+  expect found("{doses}\nAda absorbs Bo\nAda splits U 1/2 Cy\nAda goes DD\nCy goes LD")
+    == ["residue Cy Ada 4-4 C5"]
+}
+
+test "a half may wait where it landed on that trail, but not come back to it" {
+  halves = "Ada starts C5 red 1\nBo starts E5 clear 99\nAda absorbs Bo\nAda splits R 1/2 Cy"
+  expect found("{halves}\nAda goes ..") == []
+  expect found("{halves}\nAda goes LR") == ["residue Ada Ada 4-4 C5"]
+}
+
+test "a half's own trail begins where it lands, and not on the square of the split" {
+  diluted = """
+    Ada starts C5 red 2
+    Ada splits R 1/2 Cy
+    Cy goes RRR
+    Bo starts B3 clear 1
+    Ada absorbs Bo
+    """
+  expect found("{diluted}\nAda goes D") == []
+  expect found("{diluted}\nAda goes DR") == ["residue Ada Ada 4-4 C5"]
+}

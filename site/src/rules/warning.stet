@@ -4,7 +4,7 @@ import ./grid { Square }
 
 // In a `touch` they sit on neighboring squares. In a `brush` one steps next to a square that the
 // other is only just leaving, which can catch its tail. In `residue`, `droplet` is on a square that
-// `other` has soiled.
+// `other` has soiled, and the two may be the same.
 pub type Kind = touch | brush | residue
 
 // `from` and `to` are both included. The two squares are where the droplets are when it begins.

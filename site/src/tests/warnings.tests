@@ -51,3 +51,21 @@ test "following too closely is a warning, and one wait clears it" {
   expect tab.is_visible("1 wait inserted, to resolve 1 near miss.")
   expect tab.is_visible("No droplets come too close, and none crosses another's residue.")
 }
+
+test "residue that was left under a droplet's own name is called its own" {
+  (keeper, joiner, expected) = each(
+    ("Ada", "Bo", "Ada crosses its own earlier residue"),
+    ("Bo", "Ada", "Bo crosses Ada's residue"),
+  )
+  tab = open_with("""
+    Ada starts C5 red 1
+    Bo starts E5 clear 99
+    {keeper} absorbs {joiner}
+    {keeper} splits U 1/2 Cy
+    Cy goes UU
+    {keeper} goes LU
+    """)
+  expect headlines(tab) == [expected] and tab.texts(css(".when")) == ["Step 4, at C5"]
+  scrub(tab, 4)
+  expect is_ringed(tab, keeper) and tab.count(css(".alarm")) == 1
+}

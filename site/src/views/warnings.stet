@@ -76,6 +76,7 @@ fn headline(warning: Warning) -> Text {
   match warning.kind {
     :touch => "{droplet} comes too close to {other}"
     :brush => "{droplet} brushes {other}'s tail"
+    :residue if warning.droplet == warning.other => "{droplet} crosses its own earlier residue"
     :residue => "{droplet} crosses {other}'s residue"
   }
 }
