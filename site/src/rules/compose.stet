@@ -84,12 +84,8 @@ pub fn travel_to(run: Run, droplet: Droplet, tick: Int, goal: Square) -> Edit {
   }
 
   stop = present(run, droplet, tick).stop
-  travel(
-    run,
-    droplet,
-    tick,
-    Terrain(run, droplet, stop.mixture).cheapest_path(stop.square, goal).moves,
-  )
+  path = Terrain(run, stop, steps_up_to(run, stop)).cheapest_path(stop.square, goal)
+  travel(run, droplet, tick, path.moves)
 }
 
 // Whether the droplet's next step from where it is at this tick is a move, with no change before
@@ -164,7 +160,7 @@ pub fn merge(run: Run, keeper: Droplet, joiner: Droplet) -> Edit {
   kept = (resting_place(run, keeper) else fail Refusal.already_merges(keeper)).stop
   start = (resting_place(run, joiner) else fail Refusal.already_merges(joiner)).stop
   target = kept.square
-  terrain = Terrain(run, joiner, start.mixture)
+  terrain = Terrain(run, start, run.plan.steps)
   paths = Direction.all
     .filter_map(
       side => run.plan.plate.square(target.column + 2 * side.dx, target.row + 2 * side.dy)
@@ -259,7 +255,7 @@ fn splice(
     (run.plan.plate, run.plan.steps, is_detour(run, stop, head, square))
   var steps = head
   if rejoined is none and goes_on {
-    path = Terrain(run, stop.droplet, stop.mixture).cheapest_path(square, goal.square)
+    path = Terrain(run, stop, steps).cheapest_path(square, goal.square)
     added = moves_of(stop.droplet, path.moves)
     proof if is_sound {
       meaning.takes_walk(plate, steps, stop.droplet, path.moves, added, spot_of(goal.square))

@@ -1,4 +1,4 @@
-import ./helpers { route_of, run_of, square }
+import ./helpers { route_of, run_of, square, summary }
 import ./script { steps_from }
 
 const half = Share { part: 1, whole: 2 }
@@ -62,4 +62,70 @@ test "a merge brings the joiner to the nearest side of the keeper" {
 test "a droplet that starts somewhere else still gets to its merge" {
   expect route_of(relocate(run_of(meeting), 0, square("D1")).steps, 0) == "D1 D2 D3 E3 E4"
   expect relocate(run_of(meeting), 0, square("F3")) fails Refusal.occupied(_)
+}
+
+fn warnings_after(made: Edit) -> List<Text> {
+  Run(Plan { steps: made.steps }).warnings().map(summary)
+}
+
+const dye_and_water = "Ada starts C5 red 1\nBo starts E5 clear 99"
+
+// The keeper and the joiner, either way round.
+fn partners() -> (Str, Str) { each(("Ada", "Bo"), ("Bo", "Ada")) }
+
+fn named(name: Str) -> Droplet {
+  droplet.droplet_named(name) else panic("no droplet has this name")
+}
+
+test "a suggested route goes over either partner's trail after their merge" {
+  (keeper, joiner) = partners()
+  run = run_of("{dye_and_water}\n{keeper} absorbs {joiner}")
+  expect route_of(travel_to(run, named(keeper), 1, square("A5")).steps, named(keeper))[3..]
+    == "D5 C5 B5 A5"
+}
+
+test "a suggested route goes round what its droplet left before a split" {
+  (keeper, joiner) = partners()
+  run = run_of("""
+    {dye_and_water}
+    {keeper} absorbs {joiner}
+    {keeper} splits U 1/2 Cy
+    Cy goes UU
+    {keeper} goes L
+    """)
+  made = travel_to(run, named(keeper), 3, square("C4"))
+  expect not route_of(made.steps, named(keeper))[3..].contains("C5") and warnings_after(made) == []
+}
+
+test "so does the way back from a split that's made partway along a track" {
+  made = split(run_of("{dye_and_water}\nAda absorbs Bo\nAda goes DDLLUUUR"), 0, 4, :down, half)
+  expect route_of(made.steps, 0) is "C5 D5 D6 D7 C7 C6 B6 B5 B4 C4"
+    | "C5 D5 D6 D7 C7 C6 D6 D5 D4 C4"
+  expect warnings_after(made) == []
+}
+
+test "a route to a merge may go where the merged droplet will, whichever name survives" {
+  (keeper, joiner) = partners()
+  run = run_of(
+    "Ada starts D5 red 1\nBo starts F5 clear 9\n{keeper} absorbs {joiner}\n{keeper} goes LLL"
+  )
+  made = relocate(run, 0, square("A5"))
+  expect route_of(made.steps, 0).starts_with("A5 B5 C5 D5") and warnings_after(made) == []
+}
+
+test "but not where it will go after a split, except to land and wait" {
+  (keeper, joiner) = partners()
+  halved = """
+    Ada starts D5 red 1
+    Bo starts F5 clear 9
+    {keeper} absorbs {joiner}
+    {keeper} goes LL
+    {keeper} splits R 1/2 Cy
+    Cy goes UUUU
+    """
+  waiting = relocate(run_of("{halved}\n{keeper} goes ."), 0, square("A5"))
+  expect route_of(waiting.steps, 0).starts_with("A5 B5 C5 D5") and warnings_after(waiting) == []
+
+  returning = relocate(run_of("{halved}\n{keeper} goes UD"), 0, square("A5"))
+  expect route_of(returning.steps, 0).starts_with("A5 A6") and warnings_after(returning) == []
 }

@@ -47,3 +47,13 @@ pub fn own_trail_at(steps: [Step], at: Size) -> List<Bool> {
 pub fn is_part_of(trail: [Bool], stop: Stop) -> Bool {
   stop.ended_by is some(left_by) and left_by < trail.size and trail[left_by]
 }
+
+// The name that a droplet goes by after all of its merges.
+pub fn last_name(steps: [Step], droplet: Droplet) -> Droplet {
+  var name = droplet
+  for step in steps {
+    if step.action == :merge(name) { name = step.droplet }
+  }
+
+  name
+}

@@ -1,9 +1,10 @@
 // Suggests routes. It steers around the places where other droplets come to rest and around their
 // trails, since no wait can help with those. Meetings on the way are left to the waits.
-import ./droplet { Droplet }
 import ./grid { Direction, Plate, Square }
+import ./lineage { is_part_of, last_name, own_trail, own_trail_at }
 import ./meaning { is_walk, spot_of }
-import ./mixture { Mixture }
+import ./plan { Step }
+import ./route { Stop }
 import ./run { Run }
 
 const move_cost = 4
@@ -16,21 +17,38 @@ pub type Terrain { pub readonly plate: Plate, costs: List<Int> }
 
 pub data Path { moves: List<Direction>, cost: Int }
 
-pub fn Terrain.new(run: Run, droplet: Droplet, mixture: Mixture) -> Terrain {
+// The route follows `head`, which is the plan's steps up to the end of `stop`, and any that an edit
+// has added there.
+pub fn Terrain.new(run: Run, stop: Stop, head: [Step]) -> Terrain {
   claim result.plate == run.plan.plate
 
-  plate = run.plan.plate
+  (plate, steps) = (run.plan.plate, run.plan.steps)
+  own = own_trail(head, [stop.droplet])
+  itself = last_name(steps, stop.droplet)
   var terrain = Terrain { plate, costs: List.filled(plate.columns * plate.rows, move_cost) }
   for stay in run.stays {
-    if stay.stop.droplet == droplet { continue }
-    if not stay.stop.mixture.is_same_liquid(mixture) { terrain.raise(stay.stop.square, trail_cost) }
-    if stay.leaves is not none { continue }
+    if clashes(steps, stop, own, stay.stop) { terrain.raise(stay.stop.square, trail_cost) }
+    if stay.leaves is not none or stay.stop.droplet == itself { continue }
     for square in plate.squares() {
       if square.is_near(stay.stop.square) { terrain.raise(square, resting_droplet_cost) }
     }
   }
 
   terrain
+}
+
+// Whether a route from `stop` over the other's square would bring a warning of residue, to
+// whichever of the two got there second. `own` is the trail that the route sets off with.
+fn clashes(steps: [Step], stop: Stop, own: [Bool], other: Stop) -> Bool {
+  is_own = is_part_of(own[..stop.ended_by else steps.size], other)
+  if is_own or other.begins_with_wait(steps) or other.mixture.is_same_liquid(stop.mixture) {
+    return false
+  }
+
+  // The route will in turn be the own trail of what the droplet goes on to merge into.
+  next = stop.ended_by else return true
+  other.began_by < next
+    or (other.began_by > next and not is_part_of(own_trail_at(steps, other.began_by), stop))
 }
 
 fn Terrain.position(self, square: Square) -> Size { square.row * @plate.columns + square.column }

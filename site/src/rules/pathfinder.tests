@@ -4,7 +4,7 @@ import ./helpers { run_of }
 fn way_to(goal: Str, others: Str = "") -> Text {
   run = run_of("Ada starts A1 blue 1\n{others}")
   ada = run.stays[0].stop
-  path = Terrain(run, 0, ada.mixture)
+  path = Terrain(run, ada, run.plan.steps)
     .cheapest_path(ada.square, Square.parse(goal) else panic("no square"))
   path.moves.map(move => move.name[..1].upper_ascii()).join("")
 }
