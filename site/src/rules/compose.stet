@@ -9,7 +9,7 @@ import ./plan { Dose, Plan, Split, Step }
 import ./route { Stop }
 import ./run { Run }
 import ./schedule { Stay, stops_in }
-import ./track { resting_place, stay_at, unused_name }
+import ./track { holding_squares, resting_place, stay_at, unused_name }
 
 // `focus` is the position of the step that the playhead should go to afterward.
 pub data Edit { steps: List<Step>, focus: Size? }
@@ -84,8 +84,8 @@ pub fn travel_to(run: Run, droplet: Droplet, tick: Int, goal: Square) -> Edit {
   }
 
   stop = present(run, droplet, tick).stop
-  path = Terrain(run, stop, steps_up_to(run, stop)).cheapest_path(stop.square, goal)
-  travel(run, droplet, tick, path.moves)
+  terrain = Terrain(run, stop, steps_up_to(run, stop))
+  travel(run, droplet, tick, terrain.suggest(stop.square, [goal], holding_squares(run, stop)))
 }
 
 // Whether the droplet's next step from where it is at this tick is a move, with no change before
@@ -160,18 +160,14 @@ pub fn merge(run: Run, keeper: Droplet, joiner: Droplet) -> Edit {
   kept = (resting_place(run, keeper) else fail Refusal.already_merges(keeper)).stop
   start = (resting_place(run, joiner) else fail Refusal.already_merges(joiner)).stop
   target = kept.square
-  terrain = Terrain(run, start, run.plan.steps)
-  paths = Direction.all
-    .filter_map(
-      side => run.plan.plate.square(target.column + 2 * side.dx, target.row + 2 * side.dy)
-    )
-    .map(square => terrain.cheapest_path(start.square, square))
-  path = paths.min_by(it => it.cost) else panic("even the smallest plate has room for a merge")
+  goals = Direction.all.filter_map(
+    side => run.plan.plate.square(target.column + 2 * side.dx, target.row + 2 * side.dy)
+  )
+  moves = Terrain(run, start, run.plan.steps).suggest(start.square, goals, [target])
 
-  steps = run.plan.steps
-    + moves_of(joiner, path.moves)
-    + [Step { droplet: keeper, action: :merge(joiner) }]
-  proof lines_up(run, kept, start, path.moves)
+  steps =
+    run.plan.steps + moves_of(joiner, moves) + [Step { droplet: keeper, action: :merge(joiner) }]
+  proof lines_up(run, kept, start, moves)
   Edit { steps, focus: steps.size - 1 }
 }
 
@@ -255,10 +251,10 @@ fn splice(
     (run.plan.plate, run.plan.steps, is_detour(run, stop, head, square))
   var steps = head
   if rejoined is none and goes_on {
-    path = Terrain(run, stop, steps).cheapest_path(square, goal.square)
-    added = moves_of(stop.droplet, path.moves)
+    moves = Terrain(run, stop, steps).suggest(square, [goal.square], holding_squares(run, stop))
+    added = moves_of(stop.droplet, moves)
     proof if is_sound {
-      meaning.takes_walk(plate, steps, stop.droplet, path.moves, added, spot_of(goal.square))
+      meaning.takes_walk(plate, steps, stop.droplet, moves, added, spot_of(goal.square))
     }
 
     steps.append(added)

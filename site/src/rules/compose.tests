@@ -129,3 +129,48 @@ test "but not where it will go after a split, except to land and wait" {
   returning = relocate(run_of("{halved}\n{keeper} goes UD"), 0, square("A5"))
   expect route_of(returning.steps, 0).starts_with("A5 A6") and warnings_after(returning) == []
 }
+
+const blue_and_yellow = "Ada starts D5 blue 2\nBo starts F5 yellow 2"
+
+test "the way back to a merge goes round the partner that's holding for it" {
+  (keeper, joiner) = partners()
+  made = relocate(run_of("{blue_and_yellow}\n{keeper} absorbs {joiner}"), 0, square("J5"))
+  expect route_of(made.steps, 0).starts_with("J5 J4 J3 I3 H3 G3 F3 E3 D3 D4 D5")
+  expect route_of(made.steps, named(keeper)).ends_with("E5") and warnings_after(made) == []
+}
+
+test "so does the way to a square that's clicked, but a route that's drawn stays as drawn" {
+  run = run_of("{blue_and_yellow}\nAda absorbs Bo")
+  expect warnings_after(travel_to(run, 0, 0, square("H5"))) == []
+
+  drawn = travel(run, 0, 0, [:up, :right, :right, :right, :right])
+  expect route_of(drawn.steps, 0) == "D5 D4 E4 F4 G4 H4 H3 G3 F3 E3 D3 D4 D5 E5"
+  expect warnings_after(drawn) == ["touch Ada Bo 2-4 E4"]
+}
+
+test "it goes round the partner of a later merge too" {
+  run = run_of(
+    "{blue_and_yellow}\nCy starts M5 blue 1\nAda absorbs Bo\nAda goes RRRRRR\nAda absorbs Cy"
+  )
+  expect warnings_after(relocate(run, 0, square("P5"))) == []
+}
+
+test "it crosses residue if that's the only way round" {
+  trails = "Cy starts F1 red 1\nCy goes DDUURRRRRRRRRR\nDot starts F7 red 1\nDot goes DDRRRRRRRRRR"
+  run = run_of("{blue_and_yellow}\n{trails}\nAda absorbs Bo")
+  edited = Run(Plan { steps: relocate(run, 0, square("J5")).steps })
+  expect not edited.near_misses.any(it => it.is_between(0, 1)) and edited.crossings.size == 1
+}
+
+test "with no way round the partner, the route is drawn and warned" {
+  run = run_of("{blue_and_yellow}\nAda absorbs Bo")
+  made = travel_to(run, 0, 0, square("G5"))
+  expect route_of(made.steps, 0).starts_with("D5 D6 E6 F6 G6 G5")
+  expect warnings_after(made)[0] == "touch Ada Bo 2-5 E6"
+}
+
+test "a way that runs into a droplet at rest is no way round" {
+  wall = "Cy starts F2 blue 1\nDot starts F8 blue 1"
+  made = relocate(run_of("{blue_and_yellow}\n{wall}\nAda absorbs Bo"), 0, square("J5"))
+  expect warnings_after(made) is ["touch Ada Bo 4-6 G4"] | ["touch Ada Bo 4-6 G6"]
+}

@@ -1,5 +1,6 @@
-// Suggests routes. It steers around the places where other droplets come to rest and around their
-// trails, since no wait can help with those. Meetings on the way are left to the waits.
+// Suggests routes. It steers around trails, and the places where other droplets come to rest or
+// hold for a merge with this one, since no wait can help with those. Meetings on the way are left
+// to the waits.
 import ./grid { Direction, Plate, Square }
 import ./lineage { is_part_of, last_name, own_trail, own_trail_at }
 import ./meaning { is_walk, spot_of }
@@ -12,10 +13,15 @@ const turn_cost = 1
 const trail_cost = 200
 const resting_droplet_cost = 2000
 
-// What it costs one droplet to step on each square, in reading order.
-pub type Terrain { pub readonly plate: Plate, costs: List<Int> }
+// On the way round a partner, each of these is more than a whole route of the lesser costs.
+const partner_cost = 1_000_000
+const bystander_cost = 1_000_000_000
 
-pub data Path { moves: List<Direction>, cost: Int }
+// `costs` has what it costs one droplet to step on each square, in reading order. `bystanders` are
+// the squares of those that have come to rest before it sets off.
+pub type Terrain { pub readonly plate: Plate, costs: List<Int>, bystanders: List<Square> }
+
+data Path { moves: List<Direction>, cost: Int }
 
 // The route follows `head`, which is the plan's steps up to the end of `stop`, and any that an edit
 // has added there.
@@ -25,13 +31,13 @@ pub fn Terrain.new(run: Run, stop: Stop, head: [Step]) -> Terrain {
   (plate, steps) = (run.plan.plate, run.plan.steps)
   own = own_trail(head, [stop.droplet])
   itself = last_name(steps, stop.droplet)
-  var terrain = Terrain { plate, costs: List.filled(plate.columns * plate.rows, move_cost) }
+  costs = List.filled(plate.columns * plate.rows, move_cost)
+  var terrain = Terrain { plate, costs, bystanders: [] }
   for stay in run.stays {
     if clashes(steps, stop, own, stay.stop) { terrain.raise(stay.stop.square, trail_cost) }
     if stay.leaves is not none or stay.stop.droplet == itself { continue }
-    for square in plate.squares() {
-      if square.is_near(stay.stop.square) { terrain.raise(square, resting_droplet_cost) }
-    }
+    terrain.raise_around(stay.stop.square, resting_droplet_cost)
+    if stay.arrives <= run.ticks[stop.began_by] { terrain.bystanders.push(stay.stop.square) }
   }
 
   terrain
@@ -58,6 +64,57 @@ fn Terrain.raise(edit self, square: Square, cost: Int) {
   @costs[at] = max(@costs[at], cost)
 }
 
+fn Terrain.raise_around(edit self, center: Square, cost: Int) {
+  for square in @plate.squares() {
+    if square.is_near(center) { @raise(square, cost) }
+  }
+}
+
+// The moves to one of the goals. They stay off the squares on and beside each of those where
+// `partners` hold, if there's a way round it. A way that runs into a bystander is no way round.
+pub fn Terrain.suggest(self, from: Square, goals: [Square], partners: [Square]) -> List<Direction> {
+  claim any goal in goals { is_walk(@plate, spot_of(from), result, spot_of(goal)) }
+
+  usual = @cheapest_moves(from, goals)
+  var avoided: List<Square> = partners
+  while avoided.any(partner => passes(from, usual, partner)) {
+    round = @barring(avoided).cheapest_moves(from, goals)
+    cleared = avoided.filter(partner => not passes(from, round, partner))
+    if cleared.size == avoided.size { return round }
+    avoided = cleared
+  }
+
+  usual
+}
+
+fn Terrain.barring(self, partners: [Square]) -> Terrain {
+  var terrain = copy self
+  for square in partners { terrain.raise_around(square, partner_cost) }
+  for square in @bystanders {
+    if not partners.has(square) { terrain.raise_around(square, bystander_cost) }
+  }
+
+  terrain
+}
+
+// Whether any of these moves ends on or beside the place.
+fn passes(from: Square, moves: [Direction], place: Square) -> Bool {
+  var square = from
+  for move in moves {
+    square = Square { column: square.column + move.dx, row: square.row + move.dy }
+    if square.is_near(place) { return true }
+  }
+
+  false
+}
+
+fn Terrain.cheapest_moves(self, from: Square, goals: [Square]) -> List<Direction> {
+  claim any goal in goals { is_walk(@plate, spot_of(from), result, spot_of(goal)) }
+
+  paths = goals.map(goal => @cheapest_path(from, goal))
+  (paths.min_by(path => path.cost) else panic("even the smallest plate has room for a merge")).moves
+}
+
 // A way of reaching a square. `previous` is the position of the settled visit that it came from.
 data Visit { square: Square, cost: Int, previous: Size? = none, heading: Direction? = none }
 
@@ -71,7 +128,7 @@ spec fn Visit.follows_on(self, plate: Plate, start: Square, settled: [Visit]) ->
 }
 
 // Dijkstra's search. A square is visited once for each heading, so that turns can have a cost.
-pub fn Terrain.cheapest_path(self, from: Square, to: Square) -> Path {
+fn Terrain.cheapest_path(self, from: Square, to: Square) -> Path {
   claim is_walk(@plate, spot_of(from), result.moves, spot_of(to))
 
   var settled = List<Visit>(), is_settled = List.filled(@costs.size * 4, false)

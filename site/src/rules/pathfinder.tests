@@ -1,12 +1,16 @@
-import ./helpers { run_of }
+import random
+import ./compose
+import ./helpers { run_of, square }
+import ./plan { Plan }
+import ./route { follow }
+import ./script { steps_from }
 
 // The way that Ada, who starts on A1, would take to a square.
 fn way_to(goal: Str, others: Str = "") -> Text {
   run = run_of("Ada starts A1 blue 1\n{others}")
   ada = run.stays[0].stop
-  path = Terrain(run, ada, run.plan.steps)
-    .cheapest_path(ada.square, Square.parse(goal) else panic("no square"))
-  path.moves.map(move => move.name[..1].upper_ascii()).join("")
+  moves = Terrain(run, ada, run.plan.steps).suggest(ada.square, [square(goal)], [])
+  moves.map(move => move.name[..1].upper_ascii()).join("")
 }
 
 test "an open plate is crossed with one turn at most" {
@@ -25,4 +29,78 @@ test "a trail is avoided, unless it's of the same liquid" {
 
 test "a trail is crossed if there's no way around" {
   expect way_to("E1", others: "Bo starts C1 red 1\nBo goes DDDDDDDD") == "RRRR"
+}
+
+// Whether the goal can be reached with no step on or beside any of these places.
+fn has_way(plate: Plate, from: Square, goals: [Square], places: [Square]) -> Bool {
+  var reached = Set.of([from]), pending: List<Square> = [from]
+  while pending.pop() is some(here) {
+    for next in Direction.all.filter_map(direction => plate.next_to(here, direction)) {
+      if reached.has(next) or places.any(place => place.is_near(next)) { continue }
+      reached.add(next)
+      pending.push(next)
+    }
+  }
+
+  goals.any(goal => reached.has(goal))
+}
+
+// Bo and Ada stand two squares apart. Cy soils much of the plate, and Dot may block some of it.
+fn soiled_plate(edit rng: random.Rng, plate: Plate) -> (Run, Square) {
+  squares = plate.squares()
+  pairs = squares.flat_map(
+    it => squares
+      .filter(other => it.direction_to(other, distance: 2) is not none)
+      .map(other => (it, other))
+  )
+  (ada, bo) = pairs[rng.below(pairs.size)]
+  var cy = squares[rng.below(squares.size)], letters = ""
+  script = """
+    Ada starts {ada.name()} blue 1
+    Bo starts {bo.name()} blue 1
+    Cy starts {cy.name()} red 1
+    Dot starts {squares[rng.below(squares.size)].name()} blue 1
+    """
+  for _ in 0..150 {
+    direction = Direction.all[rng.below(4)]
+    cy = plate.next_to(cy, direction) else continue
+    letters.add(direction.name[..1].upper_ascii())
+  }
+
+  (Run(Plan { plate, steps: steps_from("{script}\nCy goes {letters}") }), bo)
+}
+
+test "wherever there's a way round a partner, a suggested route stays clear of it" (seed: u64) {
+  var rng = random.new(seed)
+  plate = Plate { columns: 4 + rng.below(9), rows: 4 + rng.below(4) }
+  (apart, bo) = soiled_plate(edit rng, plate)
+  (ada, dot) = (apart.stays[0].stop.square, apart.stays[3].stop.square)
+  merging = Run(Plan {
+    plate,
+    steps: apart.plan.steps + steps_from(each("Ada absorbs Bo", "Bo absorbs Ada")),
+  })
+
+  start = plate.squares()[rng.below(plate.columns * plate.rows)]
+  if start != ada and apart.stays[..4].any(stay => stay.stop.square == start) { return }
+
+  if has_way(plate, start, [ada], [bo, dot]) {
+    expect not meets(plate, compose.relocate(merging, 0, start).steps, bo)
+  }
+
+  if has_way(plate, ada, [start], [bo, dot]) and has_way(plate, start, [ada], [bo, dot]) {
+    expect not meets(plate, compose.travel_to(merging, 0, 0, start).steps, bo)
+  }
+
+  var steps = copy apart.plan.steps
+  if edit steps[0].action is :dispense(dose) { dose.square = start }
+  line_ups = plate.squares().filter(it => it.direction_to(bo, distance: 2) is not none)
+  if has_way(plate, start, line_ups, [bo, dot]) {
+    expect not meets(plate, compose.merge(Run(Plan { plate, steps }), 1, 0).steps, bo)
+  }
+}
+
+// Whether Ada moves onto this square or next to it, other than by her merge.
+fn meets(plate: Plate, steps: [Step], place: Square) -> Bool {
+  follow(plate, steps)
+    .any(stop => stop.droplet == 0 and stop.sources.size == 1 and stop.square.is_near(place))
 }

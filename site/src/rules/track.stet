@@ -1,7 +1,8 @@
 // Questions about one droplet's track in a run.
 import ./droplet { Droplet, max_droplets }
+import ./grid { Square }
 import ./meaning { is_unused }
-import ./route
+import ./route { Stop }
 import ./run { Run }
 import ./schedule { Stay, stops_in }
 
@@ -58,6 +59,23 @@ pub fn resting_places(run: Run) -> List<Stay> { run.stays.filter(stay => stay.le
 
 pub fn resting_place(run: Run, droplet: Droplet) -> Stay? {
   run.stays.first_where(stay => stay.stop.droplet == droplet and stay.leaves is none)
+}
+
+// Where other droplets hold for the merges that can't happen until this stop has been left.
+pub fn holding_squares(run: Run, stop: Stop) -> List<Square> {
+  var squares = List<Square>(), is_later = List<Bool>()
+  for stay in run.stays {
+    sources = stay.stop.sources
+    is_later.push(stay.stop.began_by == stop.ended_by or sources.any(source => is_later[source]))
+    if is_later.last() == false { continue }
+
+    for source in sources {
+      held = run.stays[source].stop
+      if not is_later[source] and held.droplet != stop.droplet { squares.push(held.square) }
+    }
+  }
+
+  squares
 }
 
 // The position in the plan of the last step that the droplet has had a part in by this tick.

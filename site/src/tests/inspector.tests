@@ -95,3 +95,13 @@ test "notes that are still being typed are kept when a droplet is pressed" {
   tab.reload()
   expect tab.value(css("textarea")) == "Trial run"
 }
+
+test "a droplet whose start is moved beyond its partner goes round it to their merge" {
+  tab = open_with("Ada starts D5 blue 2\nBo starts F5 yellow 2\nAda absorbs Bo")
+  tab.click("Select Ada")
+  tab.click("Move start")
+  click_square(tab, "J5")
+  expect track(tab, "Ada") == "dispense up up left left left left left left down down merge"
+  scrub(tab, 11)
+  expect lit_squares(tab) == "E5" and tab.count(css(".warning-row")) == 0
+}

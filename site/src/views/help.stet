@@ -12,7 +12,7 @@ pub view Help(on.close) {
     <div class="halves">
       <div>
         <Topic title="Moving">
-          "A droplet follows the energized square, one square each step. Select one and click where it should go, or drag it along a route of your own. To change a route, scrub back and draw again. If a merge or a split comes later, the droplet finds its way back to it."
+          "A droplet follows the energized square, one square each step. Select one and click where it should go, or drag it along a route of your own. To change a route, scrub back and draw again. If a merge or a split comes later, the droplet finds its way back to it, round any partner that's holding for it."
         </Topic>
         <Topic title="When it sets off">
           "A move, wait or split given to an idle droplet follows straight on from its last action, even if the playhead is later. The line under the plate names the step that it will set off from. To make it leave later, press Wait once for each step, and then send it."
