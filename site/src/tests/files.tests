@@ -15,6 +15,7 @@ test "an example replaces the experiment, and Undo brings that back" {
   scrub(tab, 2)
   tab.click("Examples")
   tab.click("Head on")
+  tab.click("Replace")
   expect tab.value("Title") == "Head on"
     and clock(tab) == "Step 0 of 12"
     and lit_squares(tab) == "C5 N5"
@@ -74,6 +75,7 @@ test "a second tab follows the first, and can't undo its work" {
   second.press("enter")
   scrub(second, 9)
   first.click("New")
+  first.click("Replace")
   expect clock(second) == "Step 0 of 0" and second.is_disabled("Undo")
 }
 

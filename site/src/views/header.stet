@@ -8,6 +8,7 @@ import ../state/document
 import ../state/files
 import ../state/keys
 import ./parts { IconButton }
+import ./replace { ReplaceQuestion }
 import ./setup { Setup }
 
 pub view Header() {
@@ -58,6 +59,7 @@ pub view Header() {
     </div>
   </header>
   if @shows_setup { <Setup on.close={@shows_setup = false}/> }
+  if files.is_asking { <ReplaceQuestion/> }
 }
 
 view TitleField() {

@@ -1,0 +1,2 @@
+h2 { overflow-wrap: anywhere }
+.confirm-buttons { flex-wrap: wrap }
