@@ -4,6 +4,7 @@ import widgets/toasts
 import widgets/tooltips
 import ./state/focus
 import ./state/keys
+import ./state/salvage
 import ./views/header { Header }
 import ./views/help { Help }
 import ./views/hint { Hint }

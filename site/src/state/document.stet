@@ -8,19 +8,22 @@ import ../rules/plan { Plan }
 import ../rules/route { follow }
 import ../rules/run { Run }
 
+pub const storage_key = "experiment"
+
 var history = undo.History<Plan>.new(max_steps: 200)
 
 // The plan as it was before the typing that's going on, which isn't yet a step of Undo.
 var before_typing: Plan? = none
 
 live saved = storage.slot(
-  "experiment",
+  storage_key,
   Example.color_wheel.plan(),
   from_text: read_plan,
   on.outside_change: forget_history(),
 )
 
 pub live plan = @saved.value
+pub live is_unreadable = @saved.is_unreadable
 pub live run = Run(@plan) catch _ { panic("a plan is checked before it's kept") }
 pub live can_undo = @history.can_undo()
 pub live can_redo = @history.can_redo()

@@ -67,6 +67,7 @@ test "a saved experiment that can't be run gives way to the first example" {
   tab.store(:local, "experiment", impossible_plan())
   tab.visit("/")
   expect tab.value("Title") == "Color wheel"
+    and tab.is_visible("The saved experiment couldn't be read.")
 }
 
 test "a second tab follows the first, and can't undo its work" {
