@@ -17,6 +17,12 @@ pub fn own_trail(steps: [Step], droplets: [Droplet]) -> List<Bool> {
   var hands_on = List.filled_by(max_droplets, droplet => droplets.has(droplet))
   var is_own = List.filled(steps.size, false)
   for at, step in reverse steps {
+    invariant hands_on.size == max_droplets and is_own.size == steps.size
+    invariant every left_by in 0..steps.size {
+      (any droplet in droplets { is_own_after(steps, droplet, left_by) })
+        == if left_by < at { is_handed_on(steps[..at], hands_on, left_by) } else { is_own[left_by] }
+    }
+
     match step.action {
       :dispense(_) => hands_on[step.droplet] = false
       :split(split) => (hands_on[step.droplet], hands_on[split.child]) = (false, false)
@@ -28,6 +34,12 @@ pub fn own_trail(steps: [Step], droplets: [Droplet]) -> List<Bool> {
   }
 
   is_own
+}
+
+spec fn is_handed_on(steps: [Step], hands_on: [Bool], left_by: Int) -> Bool {
+  any droplet: Droplet {
+    hands_on.get(droplet) == true and is_own_after(steps, droplet, left_by)
+  }
 }
 
 // The same, for whichever droplets the step at this position puts down. They have the trails of all

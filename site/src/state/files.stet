@@ -32,8 +32,9 @@ pub fn open(plan: Plan, is_from_file: Bool = false) {
 }
 
 fn has_nothing_to_lose(plan: Plan) -> Bool {
+  unswitched = Plan { ..plan, inserts_waits: false }
   (plan.steps.is_empty() and plan.notes.is_blank())
-    or Example.all.any(example => example.plan() == Plan { ..plan, inserts_waits: false })
+    or Example.all.any(example => example.plan() == unswitched)
     or @last_downloaded == plan
     or @last_opened == plan
 }

@@ -11,7 +11,9 @@ pub view ReplaceQuestion() {
     on.close={files.answer(:cancel)}
   >
     <h2 id="replace-title">"Replace “{document.plan.title}”?"</h2>
-    <p id="replace-detail">"Undo can bring it back, but not after a reload. Download it to keep a copy."</p>
+    <p id="replace-detail">
+      "Undo can bring it back, but not after a reload. Download it to keep a copy."
+    </p>
     <div class="confirm-buttons">
       <button on.click={files.answer(:cancel)}>"Cancel"</button>
       <button on.click={files.answer(:replace)}>"Replace"</button>
