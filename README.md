@@ -77,7 +77,17 @@ phone.
   and they're warned if they touch early.
 - Squares that meet at a corner are neighbors. Stepping next to a square that another droplet is
   just leaving is a near miss too.
-- Residue is never washed off.
+- Residue is never washed off. What's left on the square of a split is the parent's, so it isn't
+  part of either half's own trail afterward.
+- A suggested route avoids squares where a warning of residue would come, whichever droplet gets
+  there first. So it may go where its droplet will after a merge, but not after a further split.
+- It keeps clear of the partner of every merge that has to wait for it, and not just the next, even
+  one that hasn't got to its square yet. A way that runs into a droplet that's already at rest doesn't
+  count as a way round.
+- Notes that are only spaces count as no notes. The page remembers one download and one opened file,
+  the latest of each.
+- The notice about an unreadable experiment outlasts a reload. Once dismissed, it comes back on a
+  reload only if nothing has been saved since.
 - Mixtures are those of the plan. They leave out what a near miss or residue would really do.
 - The title and the notes are saved as they're typed. A volume, or the share of a split that's been
   made, is taken on Enter or when its field is left.
@@ -106,8 +116,8 @@ with what they check.
 **Droplets never occupy neighboring squares without a planned merge or a warning.**
 - Proved: if two droplets are on the same or neighboring squares at any step, with or without
   inserted waits, there's a warning that names both, covers that step and says that they're too
-  close. There's also one whenever a droplet's action, even a wait, ends next to a square that
-  another is leaving by a different action at that step.
+  close. There's also one whenever a droplet steps next to a square that another is leaving by a
+  different action at that step. A Wait counts as neither stepping nor leaving.
 - Proved: there are no false alarms. One of those two things happens at every step that a warning
   covers, and begins on the squares that it names. The list of warnings leaves none out.
 - Only tested: that a near miss which lasts several steps is one warning and not several, and the
@@ -128,8 +138,11 @@ with what they check.
   longer than it has to. A near miss that's left keeps its warning.
 
 **Residue and electrodes.**
-- Proved: a droplet is warned about another's residue at just those steps where its action ends on a
-  square that the other has left, with a different concentration of some reagent.
+- Proved: a droplet is warned about residue at just those steps where it steps onto a square that has
+  been left with a different concentration of some reagent, unless that's its own trail as the rule
+  above has it. The warning names the droplet that left it. A Wait never brings such a warning.
+- Only tested: that two plans with the same timing are warned at the same steps whichever name
+  survives a merge, and have the same warnings whether a droplet waits or is idle.
 - Proved: the squares listed for a step are just those that have a droplet on them. Those to switch
   on and off are just those that differ from the step before.
 - Only tested: the order of those lists, and the CSV.
@@ -141,7 +154,11 @@ with what they check.
 - Checked on every call: a plan is followed before it's kept. That's what refuses a plate that's too
   small or a bad file. If a new kind of edit broke a step, the page would refuse it and say so.
 - Only tested: that an edit does what was asked and leaves the other tracks alone, that it's only
-  refused when it should be, and that a suggested route avoids trails and resting droplets.
+  refused when it should be, and that a suggested route avoids trails, resting droplets and partners
+  that are holding. On generated plates, that last is compared with a search for any way round.
+
+**New, Open and the examples never discard work without asking.**
+- Only tested: the question, when it's left out, and the notice about an unreadable experiment.
 
 **The line under the plate.**
 - Proved: the step that's worked out for a route is the last at which the droplet is on its square
@@ -161,9 +178,9 @@ In site/src:
 
 | Folder | Has |
 |-|-|
-| rules/ | The model, with no vars or views. A `plan` is followed into stops (`route`, `ledger`), which get times (`schedule`, `waits`) and warnings (`contact`, `residue`) to make a `run`. `compose` and `revise` are the edits. `meaning` is for the claims, and rules/proofs/ has the longer lemmas. |
+| rules/ | The model, with no vars or views. A `plan` is followed into stops (`route`, `ledger`), which get times (`schedule`, `waits`) and warnings (`contact`, `residue`) to make a `run`. `lineage` says whose own trail is whose. `compose` and `revise` are the edits. `meaning` is for the claims, and rules/proofs/ has the longer lemmas. |
 | picture/ | The geometry and colors of the plate and the timeline |
-| state/ | The open experiment, the playhead, the selection, the pointer, the focus and the keys |
+| state/ | The open experiment, its files, the playhead, the selection, the pointer, the focus and the keys |
 | views/ | The markup and its styles |
 | tests/ | The page tests |
 

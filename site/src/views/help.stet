@@ -24,7 +24,7 @@ pub view Help(on.close) {
           "Droplets that are on neighboring squares, even at a corner, would run together. So could one that steps next to a square which another is just leaving. Inserted waits keep them apart where timing alone can do it."
         </Topic>
         <Topic title="Residue">
-          "A droplet soils each square that it has been on. A droplet that steps there later is warned, unless that's exactly the same liquid, or its own trail: what it has left since it was dispensed or last split. A merged droplet has both partners' trails as its own. Mixtures are shown as planned, and leave out what any accident would do."
+          "A droplet soils each square that it has been on. A droplet that steps there later is warned, unless it's exactly the same liquid, or its own trail: what it has left since it was dispensed or last split. A merged droplet has both partners' trails as its own. Mixtures are shown as planned, and leave out what any accident would do."
         </Topic>
       </div>
       <shortcuts.Sheet commands={keys.all}/>
