@@ -17,7 +17,6 @@ pub fn own_trail(steps: [Step], droplets: [Droplet]) -> List<Bool> {
   var hands_on = List.filled_by(max_droplets, droplet => droplets.has(droplet))
   var is_own = List.filled(steps.size, false)
   for at, step in reverse steps {
-    invariant hands_on.size == max_droplets and is_own.size == steps.size
     invariant every left_by in 0..steps.size {
       (any droplet in droplets { is_own_after(steps, droplet, left_by) })
         == if left_by < at { is_handed_on(steps[..at], hands_on, left_by) } else { is_own[left_by] }

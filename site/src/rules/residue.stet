@@ -1,10 +1,10 @@
 // Finds the droplets that step onto residue. Every droplet leaves some on every square that it has
 // been on, and the plate isn't washed during an experiment.
+import ./lineage { is_part_of, own_trail_at }
 import ./meaning { is_own_at, is_wait_at }
 import ./mixture { Reagent }
 import ./plan { Step }
 import ./schedule { Stay }
-import ./lineage { is_part_of, own_trail_at }
 import ./warning { Warning, combine }
 
 pub fn crossings(steps: [Step], stays: [Stay]) -> List<Warning> {
@@ -103,6 +103,10 @@ fn crossings_of(steps: [Step], stay: Stay, stays: [Stay]) -> List<Warning> {
 
 // A droplet's own trail doesn't count, and nor does one of exactly the same liquid.
 fn soils(steps: [Step], earlier: Stay, stay: Stay, own: [Bool]) -> Bool {
+  proved require own.size == stay.stop.began_by
+  proved require every left_by, is_own in own { is_own == is_own_at(steps, own.size, left_by) }
+  claim result == is_on_trail(steps, stay, earlier)
+
   earlier.stop.square == stay.stop.square
     and not is_part_of(own, earlier.stop)
     and (earlier.leaves else return false) <= stay.arrives
