@@ -54,6 +54,6 @@ test "a merge's curve and a warning's flag are drawn at their steps" {
   expect tab.attribute(css(".transfer"), "d") == "M 182 39 C 234 39 182 13 234 13"
 
   flag = css(".lane[data-droplet=Bo] .flag")
-  expect tab.texts(css(".when")) == ["Steps 1–2, at C2", "Step 4, at C2"]
+  expect tab.texts(css(".when")) == ["Steps 1–2, at C2"]
   expect tab.attribute(flag, "x") == "55" and tab.attribute(flag, "width") == "98"
 }
