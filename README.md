@@ -14,10 +14,14 @@ It's written in Stet, whose pages are experimental. It has only been tried in Ch
 
 ## Using it
 
-- **Dispense:** pick a reagent, and click a square.
+- **Dispense:** pick a reagent, and click a square. To bring the droplet on later, set the step beside
+  the volume, and click a square on the edge. The droplet's panel can change the step afterward.
 - **Move:** select a droplet and click where it should go, drag it along a route, or use the arrows.
 - **Merge:** drop one droplet on another. They meet where their tracks end.
 - **Wait and split:** use the panel beside the plate. A split can be any fraction, such as 2/7.
+- **Drain:** press Drain in the droplet's panel. It goes from the end of its track to the edge, and
+  at the next step it's gone.
+- **Wash:** dispense from the Wash bottle, and send that droplet over the residue.
 - **When it sets off:** a move, wait or split given to an idle droplet follows straight on from its
   last action, even if the playhead is later. So routes drawn one after another run at the same
   time. A droplet that's holding for a merge is idle too. Before you click or let go, the line under
@@ -26,12 +30,37 @@ It's written in Stet, whose pages are experimental. It has only been tried in Ch
   route, scrub back to the step that it sets off from, and press Wait there. If it has inserted
   waits there, yours take their place first.
 - **Change something:** scrub back and draw again. That replaces the rest of the track, unless the
-  new route ends on the old one. If a merge or a split comes later, the droplet finds its way back
-  to it. Edits can be undone.
+  new route ends on the old one. If a merge, a split or a drain comes later, the droplet finds its
+  way back to it. Edits can be undone.
 - **Read the results:** the tabs have the warnings, the switch that inserts waits, the mixtures, and
   the electrodes, which can be downloaded as CSV. Press `?` for help and the keys.
 
 ## Rules that the owner has settled
+
+**A droplet can come on at any step from 0 to 600.** After step 0, that has to be at an edge square,
+which may have been used earlier. Until then it isn't on the plate. Coming on counts as stepping onto
+its square, for near misses, residue and electrodes.
+
+**A droplet drains from an edge square,** and is gone at the next step. That counts as leaving its
+square. Mixtures lists the droplets that have drained by the playhead's step. At every step, what's
+been dispensed of each reagent is exactly what's on the plate plus what's been drained.
+
+**A wash clears all residue from the square that it's on, at each step.**
+- Residue that's left there afterward counts as usual.
+- It moves, waits, drains and has near misses like any other droplet, but never merges or splits.
+- It leaves no residue, and is never warned of any. Its suggested routes ignore trails.
+- Other suggested routes don't avoid residue that's been washed off, or droplets that have drained,
+  by the time they set off.
+
+**Inserted waits may hold back a late start or a drain, and never undo a wash.** They never bring a
+droplet on early, and one that's due at step 0 stays so. Where a wash saves a droplet from a residue
+warning with the switch off, the droplet that left the residue, a wash and the saved droplet still
+pass in that order with it on.
+
+**An edit that breaks those rules is refused,** with a reason that names the droplet. That's one that
+would put a late start or a drain off the edge, as a change of the plate's size can, or make a wash
+merge or split. A file that breaks them is a bad file. The limits of 26 droplets and 600 actions count
+the whole experiment, so a drain frees no name.
 
 **Residue goes by the liquid's history, and not by names.**
 - A droplet's *own trail* is what it has left since it was dispensed or last came out of a split.
@@ -39,9 +68,9 @@ It's written in Stet, whose pages are experimental. It has only been tried in Ch
   includes the step of the merge.
 - At the step of a split, both halves still count the parent's own trail as theirs. From the next
   step, neither does.
-- A droplet that steps onto residue is warned, unless that residue is its own trail or has exactly
-  its concentrations. If it was left under the droplet's own name, the warning reads "Ada crosses its
-  own earlier residue". Suggested routes avoid trails by the same rule.
+- A droplet that steps onto residue is warned, unless that residue is its own trail, has exactly its
+  concentrations, or has been washed off. If it was left under the droplet's own name, the warning
+  reads "Ada crosses its own earlier residue". Suggested routes avoid trails by the same rule.
 
 **A Wait is just standing still,** and has the same warnings as being idle. It never counts as stepping
 close behind or onto residue, or as leaving a square. A waiting droplet that has a neighbor is still
@@ -50,7 +79,8 @@ warned.
 **A suggested route keeps clear of a partner that's holding for the merge.** Wherever there's a way
 round, it stays off the squares on and beside the one where that partner holds, even if it has to
 cross residue. Where there's none, it's drawn as if the partner weren't holding, and warned. A route
-drawn by hand stays as drawn.
+drawn by hand stays as drawn. After a split partway along a track, the way back keeps clear of the new
+half in the same way.
 
 **New, Open and the examples ask first.** The question names the experiment, and offers to download it
 and then replace it, to replace it, or to cancel. Escape cancels, and cancelling changes nothing. Undo
@@ -71,14 +101,13 @@ phone.
 
 ## Choices that the brief left open
 
-- Every droplet is dispensed at step 0, and none leaves the plate.
 - To merge, two droplets line up with one square between them and both step onto it. Whichever is
   early holds for the other. A split is the reverse. So even partners have no reason to be neighbors,
   and they're warned if they touch early.
 - Squares that meet at a corner are neighbors. Stepping next to a square that another droplet is
   just leaving is a near miss too.
-- Residue is never washed off. What's left on the square of a split is the parent's, so it isn't
-  part of either half's own trail afterward.
+- What's left on the square of a split is the parent's, so it isn't part of either half's own trail
+  afterward.
 - A suggested route avoids squares where a warning of residue would come, whichever droplet gets
   there first. So it may go where its droplet will after a merge, but not after a further split.
 - It keeps clear of the partner of every merge that has to wait for it, and not just the next, even
