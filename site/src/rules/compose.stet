@@ -140,7 +140,7 @@ pub fn split(run: Run, droplet: Droplet, tick: Int, toward: Direction, share: Sh
   stop = present(run, droplet, tick).stop
   child = unused_name(run) else fail Refusal.no_names_left
   plate = run.plan.plate
-  (some(square), some(_)) = (
+  (some(square), some(half)) = (
     plate.next_to(stop.square, toward.opposite()),
     plate.next_to(stop.square, toward),
   ) else fail Refusal.no_room_to_split(droplet)
@@ -148,7 +148,10 @@ pub fn split(run: Run, droplet: Droplet, tick: Int, toward: Direction, share: Sh
   (earlier, step) =
     (steps_up_to(run, stop), Step { droplet, action: :split(Split { child, toward, share }) })
   proof meaning.adds_step(plate, earlier, step)
-  Edit { steps: splice(run, stop, earlier + [step], square), focus: earlier.size }
+  Edit {
+    steps: splice(run, stop, earlier + [step], square, new_halves: [half]),
+    focus: earlier.size,
+  }
 }
 
 // The joiner goes from the end of its track to line up with the end of the keeper's, and they
@@ -230,12 +233,14 @@ fn steps_up_to(run: Run, stop: Stop) -> List<Step> {
 // its droplet to `square`. In the middle of a track that's a detour. It rejoins the old route if
 // it's on it. Otherwise it finds its own way to where that stretch was leading, if a merge or a
 // split is due there, or with `keeps_goal`. So later merges and splits still happen where they did.
+// That way keeps clear of `new_halves`, which the edit has split off and the run doesn't have yet.
 fn splice(
   run: Run,
   stop: Stop,
   take head: List<Step>,
   square: Square,
   keeps_goal: Bool = true,
+  new_halves: [Square] = [],
 ) -> List<Step> {
   proved require stop.is_in_place(run.plan.steps)
   claim if is_detour(run, stop, head, square) { is_possible(run.plan.plate, result) }
@@ -251,7 +256,8 @@ fn splice(
     (run.plan.plate, run.plan.steps, is_detour(run, stop, head, square))
   var steps = head
   if rejoined is none and goes_on {
-    moves = Terrain(run, stop, steps).suggest(square, [goal.square], holding_squares(run, stop))
+    partners = holding_squares(run, stop) + new_halves
+    moves = Terrain(run, stop, steps).suggest(square, [goal.square], partners)
     added = moves_of(stop.droplet, moves)
     proof if is_sound {
       meaning.takes_walk(plate, steps, stop.droplet, moves, added, spot_of(goal.square))

@@ -174,3 +174,17 @@ test "a way that runs into a droplet at rest is no way round" {
   made = relocate(run_of("{blue_and_yellow}\n{wall}\nAda absorbs Bo"), 0, square("J5"))
   expect warnings_after(made) is ["touch Ada Bo 4-6 G4"] | ["touch Ada Bo 4-6 G6"]
 }
+
+test "the way back from a split that's made partway along a track goes round the new half" {
+  made = split(run_of("Ada starts C5 blue 2\nAda goes RRRRRR"), 0, 2, :right, half)
+  expect route_of(made.steps, 1) == "F5"
+  expect route_of(made.steps, 0) is "C5 D5 E5 D5 D4 D3 E3 F3 G3 H3 I3 I4 I5"
+    | "C5 D5 E5 D5 D6 D7 E7 F7 G7 H7 I7 I6 I5"
+  expect warnings_after(made) == []
+}
+
+test "if the track ends beside the new half, the way back is drawn and warned" {
+  made = split(run_of("Ada starts C5 blue 2\nAda goes RRRR"), 0, 2, :right, half)
+  expect route_of(made.steps, 0) == "C5 D5 E5 D5 E5 F5 G5"
+  expect warnings_after(made) == ["touch Ada Bo 4-6 E5"]
+}

@@ -1,6 +1,7 @@
 import random
 import ./compose
 import ./helpers { run_of, square }
+import ./ledger { Share }
 import ./plan { Plan }
 import ./route { follow }
 import ./script { steps_from }
@@ -103,4 +104,26 @@ test "wherever there's a way round a partner, a suggested route stays clear of i
 fn meets(plate: Plate, steps: [Step], place: Square) -> Bool {
   follow(plate, steps)
     .any(stop => stop.droplet == 0 and stop.sources.size == 1 and stop.square.is_near(place))
+}
+
+test "wherever there's a way round the new half, the way back from a split takes it" (seed: u64) {
+  var rng = random.new(seed)
+  plate = Plate { columns: 4 + rng.below(9), rows: 4 + rng.below(4) }
+  (soiled, bo) = soiled_plate(edit rng, plate)
+
+  // It's Cy who splits, since she has a long track to get back to.
+  (ada, dot) = (soiled.stays[0].stop.square, soiled.stays[3].stop.square)
+  track = soiled.stays.filter(stay => stay.stop.droplet == 2).map(stay => stay.stop.square)
+  (tick, goal) = (rng.below(track.size - 1), track[track.size - 1])
+  for toward in Direction.all {
+    half = plate.next_to(track[tick], toward) else continue
+    start = plate.next_to(track[tick], toward.opposite()) else continue
+    if track[tick..].has(start) or not has_way(plate, start, [goal], [half, ada, bo, dot]) {
+      continue
+    }
+
+    made = compose.split(soiled, 2, tick, toward, Share { part: 1, whole: 2 })
+    way_back = follow(plate, made.steps).filter(stop => stop.droplet == 2)[tick + 1..]
+    expect not way_back.any(stop => stop.square.is_near(half))
+  }
 }
