@@ -33,7 +33,10 @@ fn still(stay: Stay) -> Figure {
 
 fn arriving(run: Run, stay: Stay, progress: F64) -> Figure {
   goal = blob(stay)
-  sources = stay.stop.sources.map(source => blob(run.stays[source]))
+  var sources = stay.stop.sources.map(source => blob(run.stays[source]))
+
+  // One that's coming on swells from nothing.
+  if sources.is_empty() { sources.push(Blob { ..goal, radius: 0.0 }) }
   Figure {
     droplet: stay.stop.droplet,
     bodies: sources.map(source => source.toward(goal, eased(progress))),

@@ -17,3 +17,9 @@ test "a merged droplet is larger, and has the color of its mixture" {
 test "a drawing that lags behind a shortened experiment shows its end" {
   expect figures(run_of(merging), 7.5) == figures(run_of(merging), 1.0)
 }
+
+test "a droplet that comes on later isn't drawn until it swells on its square" {
+  run = run_of("Ada starts A1 blue 1 at 2")
+  (halfway, there) = (figures(run, 1.5)[0].bodies[0], figures(run, 2.0)[0].bodies[0])
+  expect figures(run, 1.0) == [] and halfway.at == there.at and halfway.radius == there.radius / 2.0
+}

@@ -6,10 +6,10 @@ import ./ledger { Share }
 import ./meaning { has_part_in, is_idle, is_possible, is_unaffected, is_walk, spot_after, spot_of }
 import ./pathfinder { Terrain }
 import ./plan { Dose, Plan, Split, Step }
-import ./route { Stop }
+import ./route { Fault, Stop }
 import ./run { Run }
 import ./schedule { Stay, stops_in }
-import ./track { holding_squares, resting_place, stay_at, unused_name }
+import ./track { holding_squares, resting_place, start_of, stay_at, unused_name }
 
 // `focus` is the position of the step that the playhead should go to afterward.
 pub data Edit { steps: List<Step>, focus: Size? }
@@ -28,21 +28,27 @@ pub type Refusal =
   | no_room_to_move(Droplet)
   | no_room_to_split(Droplet)
   | depended_on
+  | would_cause(Fault)
 
 pub fn dispense(run: Run, dose: Dose) -> Edit {
   claim if succeeds and run.plan.plate.has(dose.square) { result.is_sound(run) }
 
   droplet = unused_name(run) else fail Refusal.no_names_left
-  check_is_free(run, dose.square)
+  check_start(run, droplet, dose)
   Edit {
     steps: run.plan.steps + [Step { droplet, action: :dispense(dose) }],
     focus: run.plan.steps.size,
   }
 }
 
-fn check_is_free(run: Run, square: Square) {
-  if run.stays.any(stay => stay.covers(0) and stay.stop.square == square) {
-    fail Refusal.occupied(square)
+// Refuses a new place or tick for a droplet to come on. One that's only passing is left to the
+// warnings, since an edit or an inserted wait can change where it is by then.
+pub fn check_start(run: Run, droplet: Droplet, dose: Dose) {
+  if dose.is_late_off_edge(run.plan.plate) { fail Refusal.would_cause(:starts_off_edge(droplet)) }
+  for step in run.plan.steps {
+    if step.action is :dispense(other) and (other.square, other.due) == (dose.square, dose.due) {
+      fail Refusal.occupied(dose.square)
+    }
   }
 }
 
@@ -178,11 +184,13 @@ pub fn merge(run: Run, keeper: Droplet, joiner: Droplet) -> Edit {
 pub fn relocate(run: Run, droplet: Droplet, square: Square) -> Edit {
   claim if succeeds and run.plan.plate.has(square) { result.is_sound(run) }
 
-  stop = present(run, droplet, 0).stop
-  if square != stop.square { check_is_free(run, square) }
-
+  stop = (start_of(run, droplet) else fail Refusal.absent(droplet)).stop
   var head = steps_up_to(run, stop)
-  if edit head[stop.began_by].action is :dispense(dose) { dose.square = square }
+  if edit head[stop.began_by].action is :dispense(dose) and dose.square != square {
+    dose.square = square
+    check_start(run, droplet, dose)
+  }
+
   proof if run.plan.plate.has(square) {
     meaning.starts_elsewhere(
       run.plan.plate,

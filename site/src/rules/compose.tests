@@ -188,3 +188,20 @@ test "if the track ends beside the new half, the way back is drawn and warned" {
   expect route_of(made.steps, 0) == "C5 D5 E5 D5 E5 F5 G5"
   expect warnings_after(made) == ["touch Ada Bo 4-6 E5"]
 }
+
+test "a late start has to be on the edge, at a square that no other takes at that step" {
+  dose = Dose { square: square("A3"), reagent: :red, volume: 3, due: 3 }
+  late = "{walk}\nBo starts A3 red 3 at 3"
+  expect dispense(run_of(walk), dose).steps == steps_from(late)
+  expect dispense(run_of(late), dose) fails Refusal.occupied(_)
+  expect dispense(run_of(walk), Dose { ..dose, square: square("C5") }) fails Refusal.would_cause(
+    :starts_off_edge(1)
+  )
+}
+
+test "a late start can be moved, but only along the edge" {
+  run = run_of("Ada starts A3 blue 2 at 5\nAda goes RR")
+  expect relocate(run, 0, square("C1")).steps
+    == steps_from("Ada starts C1 blue 2 at 5\nAda goes DD")
+  expect relocate(run, 0, square("B5")) fails Refusal.would_cause(:starts_off_edge(0))
+}

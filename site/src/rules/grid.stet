@@ -59,6 +59,14 @@ pub fn Plate.sized(columns: Int, rows: Int) -> Plate? {
 
 pub fn Plate.has(self, square: Square) -> Bool { square.column < @columns and square.row < @rows }
 
+pub fn Plate.has_on_edge(self, square: Square) -> Bool {
+  @has(square)
+    and (square.column == 0
+      or square.column == @columns - 1
+      or square.row == 0
+      or square.row == @rows - 1)
+}
+
 // Returns none for a position that's off the plate.
 pub fn Plate.square(self, column: Int, row: Int) -> Square? {
   if not (0 <= column < @columns and 0 <= row < @rows) { return none }

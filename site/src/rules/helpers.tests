@@ -10,7 +10,7 @@ import ./warning { Warning }
 pub fn stops_of(script: Str) -> List<Stop> { follow(Plate {}, steps_from(script)) }
 
 pub fn stays_of(script: Str) -> List<Stay> {
-  schedule(stops_of(script), List.filled(steps_from(script).size, 0))
+  schedule(steps_from(script), stops_of(script), List.filled(steps_from(script).size, 0))
 }
 
 pub fn summary(warning: Warning) -> Text {

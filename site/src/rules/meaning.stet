@@ -4,7 +4,7 @@ import ./droplet { Droplet }
 import ./fraction { scales }
 import ./grid { Direction, Plate, Square }
 import ./mixture { Mixture, Reagent }
-import ./plan { Step }
+import ./plan { Dose, Step }
 
 part proofs/meaning
 
@@ -15,6 +15,11 @@ pub spec fn spot_of(square: Square) -> Spot { Spot { column: square.column, row:
 
 pub spec fn Spot.is_on(self, plate: Plate) -> Bool {
   0 <= @column < plate.columns and 0 <= @row < plate.rows
+}
+
+// An edge square has a side with no square beyond it.
+pub spec fn Spot.is_on_edge(self, plate: Plate) -> Bool {
+  @is_on(plate) and any side: Direction { not @moved(side, 1).is_on(plate) }
 }
 
 pub spec fn Spot.moved(self, direction: Direction, distance: Int) -> Spot {
@@ -63,10 +68,15 @@ pub spec fn is_unused(steps: [Step], droplet: Droplet) -> Bool {
   every step in steps { not has_part_in(droplet, step) }
 }
 
+pub spec fn can_come_on(plate: Plate, dose: Dose) -> Bool {
+  spot = spot_of(dose.square)
+  if dose.due == 0 { spot.is_on(plate) } else { spot.is_on_edge(plate) }
+}
+
 // Whether this step can come next.
 pub spec fn can_take(plate: Plate, earlier: [Step], step: Step) -> Bool {
   if step.action is :dispense(dose) {
-    return is_unused(earlier, step.droplet) and spot_of(dose.square).is_on(plate)
+    return is_unused(earlier, step.droplet) and can_come_on(plate, dose)
   }
 
   from = spot_after(earlier, step.droplet) else return false

@@ -8,7 +8,17 @@ import ./mixture { Reagent, reagent_count }
 // Everything is worked out again after each edit, and this keeps that quick.
 pub const max_steps = 600
 
-pub data Dose { square: Square, reagent: Reagent, volume: Volume }
+pub const max_due = 600
+
+// The tick at which a droplet is to come on. Inserted waits may hold it back, unless that's 0.
+pub type Due = Int where 0 <= it <= max_due
+
+pub data Dose { square: Square, reagent: Reagent, volume: Volume, due: Due = 0 }
+
+// Once the experiment is under way, a droplet can only be fed in at the edge.
+pub fn Dose.is_late_off_edge(self, plate: Plate) -> Bool {
+  @due > 0 and not plate.has_on_edge(@square)
+}
 
 // The child goes one square `toward` that side, and the parent goes one square the other way.
 pub data Split { child: Droplet, toward: Direction, share: Share }
@@ -43,6 +53,11 @@ pub fn Step.partner(self) -> Droplet? {
     :split(split) => split.child
     else => none
   }
+}
+
+// The tick before which this step can't be taken, even if it has nothing to wait for.
+pub fn Step.due(self) -> Due {
+  if @action is :dispense(dose) { dose.due } else { 0 }
 }
 
 pub fn Step.involves(self, droplet: Droplet) -> Bool {

@@ -1,10 +1,10 @@
 // The edits that remove or adjust steps that are already in a plan.
-import ./compose { Edit, Refusal }
+import ./compose { Edit, Refusal, check_start }
 import ./droplet { Droplet }
 import ./ledger { Share, Volume }
 import ./meaning { has_part_in, is_idle, is_possible, is_unaffected, spot_after }
 import ./mixture { Reagent }
-import ./plan { Step }
+import ./plan { Due, Step }
 import ./route
 import ./run { Run }
 import ./schedule { stops_in }
@@ -55,6 +55,19 @@ pub fn set_dose(run: Run, at: Size, reagent: Reagent, volume: Volume) -> Edit {
   if edit steps[at].action is :dispense(dose) { (dose.reagent, dose.volume) = (reagent, volume) }
   proof meaning.swaps_step(run.plan.plate, run.plan.steps, at, steps[at])
   Edit { steps, focus: none }
+}
+
+pub fn set_due(run: Run, at: Size, due: Due) -> Edit {
+  claim if succeeds { result.is_sound(run) }
+
+  var steps = copy run.plan.steps
+  if edit steps[at].action is :dispense(dose) and dose.due != due {
+    dose.due = due
+    check_start(run, run.plan.steps[at].droplet, dose)
+  }
+
+  proof meaning.swaps_step(run.plan.plate, run.plan.steps, at, steps[at])
+  Edit { steps, focus: at }
 }
 
 pub fn set_share(run: Run, at: Size, share: Share) -> Edit {

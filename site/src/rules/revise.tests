@@ -36,3 +36,12 @@ test "a dose and a share can be changed afterward" {
   expect set_share(run, 4, Share { part: 2, whole: 5 }).steps
     == steps_from(parting.replace("1/2", "2/5"))
 }
+
+test "the step that a droplet comes on at can be changed, to one that its square allows" {
+  script = "Ada starts A3 blue 2\nBo starts A3 red 1 at 4\nCy starts C3 red 1"
+  run = run_of(script)
+  expect set_due(run, 1, each(4, 600)).focus == 1
+  expect set_due(run, 1, 9).steps == steps_from(script.replace("at 4", "at 9"))
+  expect set_due(run, 1, 0) fails Refusal.occupied(_)
+  expect set_due(run, 2, 1) fails Refusal.would_cause(:starts_off_edge(2))
+}

@@ -89,6 +89,7 @@ pub spec fn have_their_sources(steps: [Step], stops: [Stop]) -> Bool {
 // Why a plan can't be carried out.
 pub type Fault =
   | off_plate(Droplet)
+  | starts_off_edge(Droplet)
   | absent(Droplet)
   | name_taken(Droplet)
   | not_lined_up(keeper: Droplet, joiner: Droplet)
@@ -157,6 +158,7 @@ fn Follower.take_step(edit self, step: Step, earlier: ProofOnly<List<Step>>) {
 fn Follower.dispense(edit self, droplet: Droplet, dose: Dose) {
   @check_is_new(droplet)
   if not @plate.has(dose.square) { fail Fault.off_plate(droplet) }
+  if dose.is_late_off_edge(@plate) { fail Fault.starts_off_edge(droplet) }
   @ledger.dispense(droplet, dose.reagent, dose.volume)
   @arrive(droplet, dose.square, @weigh(droplet), [])
 }

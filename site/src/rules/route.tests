@@ -49,3 +49,10 @@ test "a plan has a limit on its steps" {
   expect stops_of("Ada starts B2 blue 1\nAda goes {".".repeat(599)}").size == 600
   expect stops_of("Ada starts B2 blue 1\nAda goes {".".repeat(600)}") fails Fault.too_many_steps
 }
+
+test "after step 0, a droplet can only come on at an edge" {
+  expect stops_of("Ada starts {each("A5", "P5", "H1", "H9", "P9")} blue 1 at 3").size == 1
+  expect stops_of(
+    "Ada starts {each("B5", "O5", "H2", "H8")} blue 1 at 1"
+  ) fails Fault.starts_off_edge(0)
+}

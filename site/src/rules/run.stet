@@ -6,7 +6,7 @@ import ./plan { Plan, Step, max_steps }
 import ./residue { crossings }
 import ./route { Fault, Stop, are_stops_of, follow }
 import ./schedule {
-  Stay, delays_no_dispense, is_faithful, last_tick, schedule, step_ticks, stops_in,
+  Stay, delays_no_first_dose, is_faithful, last_tick, schedule, step_ticks, stops_in,
 }
 import ./waits { propose_waits }
 import ./warning { Warning }
@@ -27,13 +27,14 @@ pub type Run {
   claim is_possible(@plan.plate, @plan.steps) and are_stops_of(@plan.steps, stops_in(@stays))
   claim every stay in @stays { @plan.plate.has(stay.stop.square) }
   claim is_faithful(@stays)
-  // The ticks and the waits are those of the stays. Everything is dispensed at tick 0, and any
-  // other step comes as soon as its droplets are ready and its waits are over.
+  // The ticks and the waits are those of the stays. A droplet never comes on before it's due,
+  // and one that's due at tick 0 is never held back. Any other step comes as soon as its droplets
+  // are ready and its waits are over.
   claim @ticks.size == @plan.steps.size and @waits.size == @plan.steps.size
   claim every stay in @stays { stay.keeps_to(@ticks) }
   claim every at, step in @plan.steps {
-    if step.action is :dispense(_) {
-      @ticks[at] == 0 and @waits[at] == 0
+    if step.action is :dispense(dose) {
+      @ticks[at] == dose.due + @waits[at] and if dose.due == 0 { @waits[at] == 0 }
     } else {
       comes_when_ready(@stays, at, @ticks[at] - @waits[at])
     }
@@ -65,7 +66,7 @@ pub fn Run.new(plan: Plan) -> Run fails Fault {
     no_waits = List.filled(plan.steps.size, Size(0))
     if near_misses(
       plan.steps,
-      schedule(follow(plan.plate, plan.steps), no_waits),
+      schedule(plan.steps, follow(plan.plate, plan.steps), no_waits),
     ) returns unhelped {
       result.near_misses.size + result.resolved == unhelped.size
         and adds_no_pair(result.near_misses, unhelped)
@@ -80,7 +81,7 @@ pub fn Run.new(plan: Plan) -> Run fails Fault {
   plain = timed(plan, stops, List.filled(plan.steps.size, 0))
   if not plan.inserts_waits or plain.near_misses.is_empty() { return plain }
 
-  waiting = safer_of(plain, timed(plan, stops, propose_waits(stops, plan.steps.size, _ => true)))
+  waiting = safer_of(plain, timed(plan, stops, propose_waits(plan.steps, stops, _ => true)))
   if waiting.resolved > 0 { return waiting }
   safer_of(plain, timed(plan, stops, cautious_waits(plan.steps, stops, plain.near_misses)))
 }
@@ -88,11 +89,11 @@ pub fn Run.new(plan: Plan) -> Run fails Fault {
 // Waits that clear one place can make another worse. This leaves those out, so that they don't cost
 // the other droplets theirs. It finds every near miss again for each place, so it's the second try.
 fn cautious_waits(steps: [Step], stops: [Stop], unhelped: [Warning]) -> List<Size> {
-  claim delays_no_dispense(result, stops)
+  claim delays_no_first_dose(result, steps)
 
   var fewest = unhelped.size
-  propose_waits(stops, steps.size, waits => {
-    left = near_misses(steps, schedule(stops, waits))
+  propose_waits(steps, stops, waits => {
+    left = near_misses(steps, schedule(steps, stops, waits))
     is_no_worse = left.size <= fewest and has_no_new_pair(left, unhelped)
     if is_no_worse { fewest = left.size }
     is_no_worse
@@ -107,10 +108,10 @@ fn timed(plan: Plan, stops: [Stop], waits: [Size]) -> Run {
   proved require is_possible(plan.plate, plan.steps) and are_stops_of(plan.steps, stops)
   proved require every stop in stops { plan.plate.has(stop.square) }
   require waits.size == plan.steps.size
-  proved require delays_no_dispense(waits, stops)
+  proved require delays_no_first_dose(waits, plan.steps)
   claim result.has_stops(stops) and result.plan == plan
 
-  stays = schedule(stops, waits)
+  stays = schedule(plan.steps, stops, waits)
   prove identical(stops_in(stays), stops)
   prove every at, step in plan.steps {
     (step.action is :dispense(_)) == every stop in stops { stop.ended_by != at }
@@ -118,14 +119,10 @@ fn timed(plan: Plan, stops: [Stop], waits: [Size]) -> Run {
     route.only_a_dispense_ends_nothing(plan.plate, plan.steps, stops, at)
   }
 
-  prove every at, step in plan.steps {
-    if step.action is :dispense(_) { waits[at] == 0 }
-  }
-
   Run {
     plan,
     stays,
-    ticks: step_ticks(stops, waits),
+    ticks: step_ticks(plan.steps, stops, waits),
     waits,
     end: last_tick(stays),
     near_misses: near_misses(plan.steps, stays),
@@ -171,5 +168,12 @@ pub fn Run.warnings(self) -> List<Warning> {
 // The waits that were inserted at the end of a stay.
 pub fn Run.waits_after(self, stay: Stay) -> Size { @waits[stay.stop.ended_by else return 0] }
 
+// The waits that were inserted before a droplet came on, if that's how this stay begins.
+pub fn Run.waits_off_plate(self, stay: Stay) -> Size {
+  if stay.stop.sources.is_empty() { @waits[stay.stop.began_by] } else { 0 }
+}
+
 // A merge that's put off makes both of its droplets wait, and both waits count.
-pub fn Run.inserted_waits(self) -> Int { @stays.sum(stay => @waits_after(stay)) }
+pub fn Run.inserted_waits(self) -> Int {
+  @stays.sum(stay => @waits_off_plate(stay) + @waits_after(stay))
+}

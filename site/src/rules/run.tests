@@ -84,3 +84,24 @@ test "one droplet waits while another is mixed, even for a long time" {
     """)
   expect run.near_misses == []
 }
+
+const leader = "Ada starts A5 blue 2\nAda goes RRRR"
+
+test "coming on counts as stepping onto a square" {
+  (dose, expected) = each(
+    ("blue 2 at 3", ""),
+    ("blue 2 at 2", "brush Bo Ada 2-2 A5"),
+    ("red 2 at 3", "residue Bo Ada 3-3 A5"),
+  )
+  expect run_of("{leader}\nBo starts A5 {dose}").warnings().map(summary).join(", ") == expected
+}
+
+test "a late start is held back until its square is clear" {
+  run = waiting_run_of("{leader}\nBo starts A5 blue 2 at 1")
+  expect run.near_misses == [] and run.ticks[5] == 3 and run.inserted_waits() == 2
+}
+
+test "a droplet that's due at step 0 isn't held back" {
+  run = waiting_run_of("{leader}\nBo starts A4 blue 2")
+  expect run.near_misses.size == 1 and run.ticks[5] == 0
+}

@@ -1,6 +1,7 @@
-// Puts times on the stops. Time is counted in ticks, which the page calls steps. Everything is
-// dispensed at tick 0, and each step comes one tick after the steps that it depends on, so the
-// first droplet to reach a merge holds still for the other.
+// Puts times on the stops. Time is counted in ticks, which the page calls steps. A droplet is
+// dispensed when it's due, and each other step comes one tick after the steps that it depends on,
+// so the first droplet to reach a merge holds still for the other.
+import ./plan { Step }
 import ./route { Stop }
 
 // A droplet is at its stop from the tick at which it `arrives`, and is gone at the one at which it
@@ -24,14 +25,14 @@ pub spec fn Stay.keeps_to(self, ticks: [Size]) -> Bool {
 pub spec fn stops_in(stays: [Stay]) -> [Stop] { stays.map(stay => stay.stop) }
 
 // `waits` has the number of ticks by which to hold back each step of the plan.
-pub fn schedule(stops: [Stop], waits: [Size]) -> List<Stay> {
+pub fn schedule(steps: [Step], stops: [Stop], waits: [Size]) -> List<Stay> {
   // Whatever the waits, the stops are the same, with their squares and their mixtures.
   claim result.size == stops.size
   claim every at, stay in result { identical(stay.stop, stops[at]) }
   claim is_faithful(result)
-  claim every stay in result { stay.keeps_to(step_ticks(stops, waits)) }
+  claim every stay in result { stay.keeps_to(step_ticks(steps, stops, waits)) }
 
-  ticks = step_ticks(stops, waits)
+  ticks = step_ticks(steps, stops, waits)
   stops.map(stop => Stay {
     stop,
     arrives: ticks[stop.began_by],
@@ -51,20 +52,25 @@ pub spec fn is_faithful(stays: [Stay]) -> Bool {
   }
 }
 
-pub spec fn delays_no_dispense(waits: [Size], stops: [Stop]) -> Bool {
-  every stop in stops {
-    if stop.sources.is_empty() and stop.began_by < waits.size { waits[stop.began_by] == 0 }
+pub spec fn delays_no_first_dose(waits: [Size], steps: [Step]) -> Bool {
+  every at, step in steps {
+    if step.action is :dispense(dose) and dose.due == 0 and at < waits.size { waits[at] == 0 }
   }
 }
 
 // The tick at which each step is taken.
-pub fn step_ticks(stops: [Stop], waits: [Size]) -> List<Size> {
+pub fn step_ticks(steps: [Step], stops: [Stop], waits: [Size]) -> List<Size> {
+  require waits.size == steps.size
   claim result.size == waits.size
   claim every stop in stops { is_timed(stop, result) }
-  claim every step, tick in result { is_earliest(tick - waits[step], step, stops, result) }
+  claim every step, tick in result {
+    is_earliest(tick - waits[step], step, steps[step].due(), stops, result)
+  }
 
   var ticks = List<Size>()
-  for step, wait in waits { ticks.push(earliest_tick(step, stops, ticks) + wait) }
+  for step, wait in waits {
+    ticks.push(earliest_tick(step, steps[step].due(), stops, ticks) + wait)
+  }
 
   ticks
 }
@@ -73,21 +79,23 @@ spec fn is_timed(stop: Stop, ticks: [Size]) -> Bool {
   if stop.ended_by is some(step) and step < ticks.size { ticks[stop.began_by] < ticks[step] }
 }
 
-// Whether this is the first tick after the step's droplets have all reached the stops that it ends.
-pub spec fn is_earliest(tick: Int, step: Int, stops: [Stop], ticks: [Size]) -> Bool {
+// Whether this is the first tick at which the step is due, and its droplets have all reached the
+// stops that it ends.
+pub spec fn is_earliest(tick: Int, step: Int, due: Int, stops: [Stop], ticks: [Size]) -> Bool {
   step <= ticks.size
+    and due <= tick
     and (every stop in stops {
       if stop.ended_by == step { ticks[stop.began_by] < tick }
     })
-    and (tick == 0
+    and (tick == due
       or any stop in stops { stop.ended_by == step and ticks[stop.began_by] + 1 == tick })
 }
 
-fn earliest_tick(step: Size, stops: [Stop], ticks: [Size]) -> Size {
+fn earliest_tick(step: Size, due: Size, stops: [Stop], ticks: [Size]) -> Size {
   require step == ticks.size
-  claim is_earliest(result, step, stops, ticks)
+  claim is_earliest(result, step, due, stops, ticks)
 
-  var earliest: Size = 0
+  var earliest = due
   for stop in stops {
     if stop.ended_by == step { earliest = max(earliest, ticks[stop.began_by] + 1) }
   }

@@ -1,6 +1,7 @@
 // A shorthand in which the examples and the tests write their steps, a line at a time.
 //
 //     Ada starts B2 blue 2     is dispensed on B2, with 2 µL of the blue reagent
+//     Bo starts A5 red 1 at 3  comes on at step 3
 //     Ada goes RRD.            moves right twice, moves down, and waits
 //     Ada absorbs Bo           merges with Bo, and keeps her name
 //     Ada splits U 1/3 Cy      sends a third of herself upward, as Cy
@@ -26,11 +27,14 @@ pub fn steps_from(script: Str) -> List<Step> {
 
 fn actions_from(words: [Str]) -> List<Action>? {
   match words {
-    ["starts", square, reagent, volume] => [
+    ["starts", square, reagent, volume] =>
+      actions_from(["starts", square, reagent, volume, "at", "0"])
+    ["starts", square, reagent, volume, "at", due] => [
       :dispense(Dose {
         square: try Square.parse(square),
         reagent: try Reagent.from_name(reagent),
         volume: try volume.to_int(),
+        due: try due.to_int(),
       }),
     ]
     ["goes", letters] => letters.bytes.map(letter => if letter == '.' {

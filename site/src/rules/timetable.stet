@@ -1,18 +1,19 @@
 // The earliest tick for each step, under a growing set of orders between steps.
+import ./plan { Step }
 import ./route { Stop }
-import ./schedule { delays_no_dispense, step_ticks }
+import ./schedule { delays_no_first_dose, step_ticks }
 import ./zone { Order }
 
 pub type Timetable { pub readonly ticks: List<Size>, followers: List<List<Size>> }
 
 // Starts with just the orders that the plan itself imposes.
-pub fn Timetable.new(stops: [Stop], step_count: Size) -> Timetable {
-  var followers = List.filled(step_count, List<Size>())
+pub fn Timetable.new(steps: [Step], stops: [Stop]) -> Timetable {
+  var followers = List.filled(steps.size, List<Size>())
   for stop in stops {
     if stop.ended_by is some(step) { followers[stop.began_by].push(step) }
   }
 
-  Timetable { ticks: step_ticks(stops, List.filled(step_count, 0)), followers }
+  Timetable { ticks: step_ticks(steps, stops, List.filled(steps.size, 0)), followers }
 }
 
 // Returns none if the orders would leave some step waiting for itself. The work that it does is
@@ -46,17 +47,22 @@ fn Timetable.impose(edit self, order: Order, edit effort: Int) -> Bool {
 // A timetable is better if it ends sooner, and then if it delays less.
 pub fn Timetable.cost(self) -> (Int, Int) { (@ticks.max() else 0, @ticks.sum()) }
 
-// How many ticks later each step is than the steps of the plan that lead to it would allow.
-pub fn Timetable.waits(self, stops: [Stop]) -> List<Size> {
+// How many ticks later each step is than the plan would allow, given the steps that lead to it.
+pub fn Timetable.waits(self, steps: [Step], stops: [Stop]) -> List<Size> {
   claim result.size == @ticks.size
-  claim delays_no_dispense(result, stops)
+  claim delays_no_first_dose(result, steps)
 
   var waits = copy @ticks
   for stop in stops {
-    // No zone puts off a dispense, but this way no proof has to look inside the search.
-    if stop.sources.is_empty() { waits[stop.began_by] = 0 }
     step = stop.ended_by else continue
     waits[step] = min(waits[step], @ticks[step] - @ticks[stop.began_by] - 1)
+  }
+
+  for at, step in steps {
+    :dispense(dose) = step.action else continue
+
+    // No zone puts off one that's due at 0, but this way no proof has to look inside the search.
+    waits[at] = if dose.due == 0 { 0 } else { @ticks[at] - dose.due }
   }
 
   waits

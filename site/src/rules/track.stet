@@ -34,7 +34,7 @@ pub fn stays_of(run: Run, droplet: Droplet) -> List<Stay> {
   run.stays.filter(stay => stay.stop.droplet == droplet)
 }
 
-// This is none before a split has made the droplet, and after a merge has absorbed it.
+// This is none before the droplet has come on or been split off, and after a merge has absorbed it.
 pub fn stay_at(run: Run, droplet: Droplet, tick: Int) -> Stay? {
   // A droplet is never in two places at once, so this is the only stay that it could be.
   claim every stay in run.stays {
@@ -52,6 +52,14 @@ pub fn stay_at(run: Run, droplet: Droplet, tick: Int) -> Stay? {
   }
 
   run.stays.first_where(stay => stay.stop.droplet == droplet and stay.covers(tick))
+}
+
+// Where and when a droplet comes on. This is none for one that's split off.
+pub fn start_of(run: Run, droplet: Droplet) -> Stay? {
+  run.stays.first_where(
+    stay => stay.stop.droplet == droplet
+      and run.plan.steps[stay.stop.began_by].action is :dispense(_)
+  )
 }
 
 // Where each droplet that's left at the end comes to rest.

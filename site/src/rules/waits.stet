@@ -1,7 +1,8 @@
 // Searches for waits that keep the droplets apart. It only proposes them: ./run decides whether
 // they're an improvement.
+import ./plan { Step }
 import ./route { Stop }
-import ./schedule { delays_no_dispense }
+import ./schedule { delays_no_first_dose }
 import ./timetable { Timetable }
 import ./zone { Zone, find_zones }
 
@@ -14,11 +15,11 @@ const max_effort_per_zone = 300_000
 // Returns the number of waits to insert before each step. The zones are taken in order of time, and
 // each is cleared if that can be done while those that are already clear stay so, and if the caller
 // `accepts` the waits that this comes to.
-pub fn propose_waits(stops: [Stop], step_count: Size, accepts: fn([Size]) -> Bool) -> List<Size> {
-  claim delays_no_dispense(result, stops)
+pub fn propose_waits(steps: [Step], stops: [Stop], accepts: fn([Size]) -> Bool) -> List<Size> {
+  claim delays_no_first_dose(result, steps)
 
-  plain = Timetable(stops, step_count)
-  zones = find_zones(stops).sorted_by(zone => zone.start(plain.ticks))
+  plain = Timetable(steps, stops)
+  zones = find_zones(steps, stops).sorted_by(zone => zone.start(plain.ticks))
   var kept_clear = zones.filter(zone => zone.is_clear(plain.ticks))
   var best = copy plain, effort_left = max_effort
 
@@ -30,7 +31,7 @@ pub fn propose_waits(stops: [Stop], step_count: Size, accepts: fn([Size]) -> Boo
     var effort = allowed
     kept_clear.push(zone)
     if clear_last(kept_clear, best, plain, edit effort) is some(found)
-        and accepts(found.waits(stops)) {
+        and accepts(found.waits(steps, stops)) {
       best = found
     } else {
       _ = kept_clear.pop()
@@ -39,7 +40,7 @@ pub fn propose_waits(stops: [Stop], step_count: Size, accepts: fn([Size]) -> Boo
     effort_left -= allowed - effort
   }
 
-  best.waits(stops)
+  best.waits(steps, stops)
 }
 
 // Tries to add the last zone to the choices that have been made. If they stand in its way, it

@@ -2,13 +2,14 @@
 // The droplets can't swap places inside it, so there are only two ways to get through without a
 // near miss: one goes first, or the other does.
 import ./contact { are_linked }
+import ./plan { Step }
 import ./route { Stop }
 
 // Step `first` has to be taken at an earlier tick than step `then`.
 pub data Order { first: Size, then: Size }
 
 // Each way is a list of orders that all have to hold. A zone has fewer than two ways if a droplet
-// starts or ends in it.
+// is in it from tick 0, or comes to rest in it.
 pub data Zone { ways: List<List<Order>> }
 
 // The positions of two stops.
@@ -24,7 +25,7 @@ pub fn Zone.start(self, ticks: [Size]) -> Size {
 }
 
 // Leaves out the zones that have no way through, since no wait can help there.
-pub fn find_zones(stops: [Stop]) -> List<Zone> {
+pub fn find_zones(steps: [Step], stops: [Stop]) -> List<Zone> {
   links = links_between(stops)
   var zones = List<Zone>(), is_seen = List.filled(stops.size * stops.size, false)
   for one in 0..stops.size {
@@ -35,8 +36,8 @@ pub fn find_zones(stops: [Stop]) -> List<Zone> {
 
       pairs = flood(stops, links, (one, another), edit is_seen)
       ways = [
-        way_through(stops, pairs),
-        way_through(stops, pairs.map(((a, b)) => (b, a))),
+        way_through(steps, stops, pairs),
+        way_through(steps, stops, pairs.map(((a, b)) => (b, a))),
       ].filter_map(way => way)
       if not ways.is_empty() { zones.push(Zone { ways }) }
     }
@@ -78,11 +79,10 @@ fn flood(stops: [Stop], links: [List<Size>], start: Pair, edit is_seen: List<Boo
 }
 
 // The orders by which the first stop of each pair is left before the second is reached.
-fn way_through(stops: [Stop], pairs: [Pair]) -> List<Order>? {
+fn way_through(steps: [Step], stops: [Stop], pairs: [Pair]) -> List<Order>? {
   var orders = List<Order>()
   for (leader, follower) in pairs {
-    is_dispensed = stops[follower].sources.is_empty()
-    if is_dispensed { return none }
+    if steps[stops[follower].began_by].action is :dispense(dose) and dose.due == 0 { return none }
     orders.push(Order { first: try stops[leader].ended_by, then: stops[follower].began_by })
   }
 

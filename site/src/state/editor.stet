@@ -60,6 +60,7 @@ pub fn explain(refusal: Refusal) -> Text {
     :no_room_to_split(droplet) =>
       "{name_of(droplet)} needs a square on each side to split that way."
     :depended_on => "Later steps depend on this one. Draw a detour, or end the track here."
+    :would_cause(fault) => explain_fault(fault)
   }
 }
 
@@ -67,6 +68,8 @@ pub fn explain_fault(fault: Fault) -> Text {
   match fault {
     :too_many_steps => "An experiment can have at most {max_steps} moves and other actions."
     :off_plate(droplet) => "{name_of(droplet)} would fall off the plate."
+    :starts_off_edge(droplet) =>
+      "After step 0, {name_of(droplet)} can only come on at an edge square."
     // Today's edits are proved never to cause these. Pointing at a square works out an edit's run,
     // so one that's added without that proof mustn't be able to break the page.
     :absent(droplet) | :name_taken(droplet) | :not_lined_up(droplet, _) =>

@@ -124,11 +124,11 @@ pub proof fn stays_gone(plate: Plate, steps: [Step], at: Int, droplet: Droplet) 
   }
 }
 
-// A dose's reagent and volume, and a split's share, make no difference to where droplets can go.
+// A dose's reagent, volume and tick, and a split's share, make no difference to where droplets go.
 pub proof fn swaps_step(plate: Plate, steps: [Step], at: Int, step: Step) {
   require is_possible(plate, steps) and 0 <= at < steps.size and step.droplet == steps[at].droplet
   require match (step.action, steps[at].action) {
-    (:dispense(one), :dispense(another)) => one.square == another.square
+    (:dispense(one), :dispense(another)) => one.square == another.square and can_come_on(plate, one)
     (:split(one), :split(another)) => one.child == another.child and one.toward == another.toward
     else => step == steps[at]
   }
@@ -176,7 +176,7 @@ pub proof fn takes_walk(
 pub proof fn starts_elsewhere(plate: Plate, steps: [Step], at: Int, step: Step) {
   require is_possible(plate, steps) and 0 <= at < steps.size and steps[at].action is :dispense(_)
   require step.droplet == steps[at].droplet and is_idle(step.droplet, steps, at + 1, steps.size)
-  require step.action is :dispense(dose) and plate.has(dose.square)
+  require step.action is :dispense(dose) and can_come_on(plate, dose)
 
   spec edited = steps.with_item_at(at, step)
   claim is_possible(plate, edited)
