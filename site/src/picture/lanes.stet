@@ -56,7 +56,12 @@ fn cells_of(run: Run, stay: Stay) -> List<Cell> {
     :split(_) => :split
   }
 
-  var cells: List<Cell> = [Cell { tick: stay.arrives, mark, color }]
+  var cells = List<Cell>()
+  for tick in stay.arrives - run.waits_off_plate(stay)..stay.arrives {
+    cells.push(Cell { tick, mark: :inserted_wait, color })
+  }
+
+  cells.push(Cell { tick: stay.arrives, mark, color })
   leaves = stay.leaves else return cells
   for tick in stay.arrives + 1..leaves {
     cells.push(Cell {

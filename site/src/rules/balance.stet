@@ -12,16 +12,14 @@ import ./schedule { Stay, stops_in }
 part proofs/balance
 
 // At every tick, with or without inserted waits, the droplets on the plate hold exactly as much of
-// each reagent as was dispensed. The amounts are added up in drips, and no amount is rounded.
+// each reagent as has been dispensed. The amounts are added up in drips, and no amount is rounded.
 pub proof fn nothing_is_lost(run: Run, tick: Int, reagent: Reagent) {
-  require tick >= 0
-
   spec unit = drips_per_microliter(run.plan.steps)
   claim every stay in run.stays {
     stay.stop.mixture.amount(reagent).equals(drips_in(stay.stop, reagent, unit), unit)
   }
 
-  claim drips_on_plate(run.stays, tick, reagent, unit) == total_dose(run.plan.steps, reagent) * unit
+  claim drips_on_plate(run.stays, tick, reagent, unit) == dose_by(run, tick, reagent) * unit
 
   (steps, stops) = (run.plan.steps, stops_in(run.stays))
   prove every at, stay in run.stays {
@@ -31,7 +29,7 @@ pub proof fn nothing_is_lost(run: Run, tick: Int, reagent: Reagent) {
     is_exact(steps, stops[at], reagent)
   }
 
-  is_done = run.ticks.map(it => it <= tick)
+  is_done = done_by(run, tick)
   balances(run.plan.plate, steps, stops, is_done, steps.size, reagent)
   prove every stay in run.stays {
     share_of_plate(steps, stay.stop, is_done, steps.size, reagent)
@@ -52,25 +50,39 @@ spec fn dose_of(step: Step, reagent: Reagent) -> Int {
   if step.action is :dispense(dose) and dose.reagent == reagent { dose.volume } else { 0 }
 }
 
-spec fn total_dose(steps: [Step], reagent: Reagent) -> Int {
-  steps.sum(step => dose_of(step, reagent))
+// What's dispensed by those of the first steps that are done.
+spec fn total_dose(steps: [Step], is_done: [Bool], count: Int, reagent: Reagent) -> Int {
+  if not (0 < count <= steps.size) { return 0 }
+  total_dose(steps, is_done, count - 1, reagent)
+    + if is_done.get(count - 1) == true { dose_of(steps[count - 1], reagent) } else { 0 }
 }
 
-pub fn dispensed(run: Run, reagent: Reagent) -> Int {
-  claim result == total_dose(run.plan.steps, reagent)
+spec fn done_by(run: Run, tick: Int) -> [Bool] { run.ticks.map(it => it <= tick) }
 
-  run.plan.steps.sum(step => if step.action is :dispense(dose) and dose.reagent == reagent {
-    dose.volume
-  } else {
-    0
-  })
+spec fn dose_by(run: Run, tick: Int, reagent: Reagent) -> Int {
+  total_dose(run.plan.steps, done_by(run, tick), run.plan.steps.size, reagent)
+}
+
+pub fn dispensed(run: Run, tick: Int, reagent: Reagent) -> Int {
+  claim result == dose_by(run, tick, reagent)
+
+  var total = 0
+  for at, step in run.plan.steps {
+    invariant total == total_dose(run.plan.steps, done_by(run, tick), at, reagent)
+
+    if step.action is :dispense(dose) and dose.reagent == reagent and run.ticks[at] <= tick {
+      total += dose.volume
+    }
+  }
+
+  total
 }
 
 pub fn on_plate(run: Run, tick: Int, reagent: Reagent) -> Fraction {
-  claim if tick >= 0 { result.equals(total_dose(run.plan.steps, reagent), 1) }
+  claim result.equals(dose_by(run, tick, reagent), 1)
 
   spec unit = drips_per_microliter(run.plan.steps)
-  proof nothing_is_lost(run, max(tick, 0), reagent)
+  proof nothing_is_lost(run, tick, reagent)
   var total = Fraction.whole(0)
   for at, stay in run.stays {
     invariant total.equals(drips_on_plate(run.stays[..at], tick, reagent, unit), unit)

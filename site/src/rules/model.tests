@@ -188,7 +188,7 @@ test "every reagent is all there at every tick" (seed: u64, inserts_waits: Bool)
   run = Run(Plan { ..random_plan(seed), inserts_waits })
   for tick in 0..=run.end {
     for reagent in Reagent.all {
-      expect balance.on_plate(run, tick, reagent).text() == "{balance.dispensed(run, reagent)}"
+      expect balance.on_plate(run, tick, reagent).text() == "{balance.dispensed(run, tick, reagent)}"
     }
   }
 }

@@ -4,8 +4,9 @@ import ../rules/compose { Edit, Refusal }
 import ../rules/droplet { Droplet, max_droplets, name_of }
 import ../rules/ledger { Volume, max_volume }
 import ../rules/mixture { Reagent }
-import ../rules/plan { Plan, max_steps }
+import ../rules/plan { Due, Plan, max_due, max_steps }
 import ../rules/route { Fault }
+import ../rules/track { start_of }
 import ../rules/typed { whole_number }
 import ./document
 import ./playhead
@@ -15,21 +16,43 @@ pub type Tool = route | dispense(Reagent) | relocate(Droplet)
 
 pub var tool = Tool.route
 pub var volume: Volume = 2
+pub var due: Due = 0
 
-// Droplets are placed on the plate as it is at the start, so that's what has to be shown.
 pub fn pick_up(tool: Tool) {
   @tool = tool
-  playhead.go_to(0)
+  show_start()
+}
+
+// A droplet is placed on the plate as it is when the droplet comes on, so that has to be shown.
+fn show_start() {
+  match @tool {
+    :dispense(_) => playhead.go_to(@due)
+    :relocate(droplet) =>
+      if start_of(document.run, droplet) is some(start) { playhead.go_to(start.arrives) }
+    :route => {}
+  }
 }
 
 pub fn put_down_tool() { @tool = :route }
 
 pub fn set_volume(volume: Volume) { @volume = volume }
 
+pub fn set_due(due: Due) {
+  @due = due
+  show_start()
+}
+
 // If the text isn't a volume, this says what's allowed and returns none.
 pub fn read_volume(typed: Str) -> Volume? {
   if whole_number(typed) is some(number) and Volume.of(number) is some(volume) { return volume }
   _ = refuse("Use a whole number from 1 to {max_volume}.")
+  none
+}
+
+// The same, for the step at which a droplet comes on.
+pub fn read_due(typed: Str) -> Due? {
+  if whole_number(typed) is some(number) and Due.of(number) is some(due) { return due }
+  _ = refuse("Use a whole number from 0 to {max_due}.")
   none
 }
 

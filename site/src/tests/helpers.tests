@@ -89,3 +89,27 @@ pub fn tap_square(tab: BrowserTab, name: Str) {
 }
 
 pub fn hint(tab: BrowserTab) -> Text { tab.texts(css(".hint"))[0] }
+
+// Each warning in the list, with its steps and its square.
+pub fn warnings(tab: BrowserTab) -> List<Text> {
+  times = tab.texts(css(".warning-row .when"))
+  List.filled_by(times.size, at => "{tab.texts(css(".warning-row strong"))[at]}: {times[at]}")
+}
+
+pub fn csv_line(tab: BrowserTab, tick: Int) -> Text {
+  tab.click("Electrodes")
+  tab.click("Download as CSV")
+  tab.downloads()[0].text().lines()[tick + 1]
+}
+
+pub fn enter(tab: BrowserTab, field: Str, typed: Str) {
+  tab.type(field, typed)
+  tab.press("enter")
+}
+
+// The attempt has to give this reason, and change nothing.
+pub fn expect_refused(tab: BrowserTab, reason: Str, attempt: fn()) {
+  saved = tab.stored(:local, "experiment")
+  attempt()
+  expect tab.has_text(css("body"), reason) and tab.stored(:local, "experiment") == saved
+}

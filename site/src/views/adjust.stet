@@ -6,7 +6,7 @@ import ../rules/ledger { Share, Volume, max_denominator }
 import ../rules/mixture { Reagent }
 import ../rules/plan { Dose, Split }
 import ../rules/revise
-import ../rules/track { step_by }
+import ../rules/track { start_of, step_by }
 import ../state/document
 import ../state/editor
 import ../state/playhead
@@ -21,7 +21,7 @@ pub view Adjustments(droplet: Droplet) {
       and steps[at].action is :split(split) {
     <ShareField key={at} at={at} split={split}/>
   }
-  if step_by(document.run, droplet, 0) is some(at) and steps[at].action is :dispense(dose) {
+  if start_of(document.run, droplet)?.stop.began_by is some(at) and steps[at].action is :dispense(dose) {
     <DoseFields key={at} droplet={droplet} at={at} dose={dose}/>
   }
 }
@@ -48,6 +48,18 @@ view DoseFields(droplet: Droplet, at: Size, dose: Dose) {
   }
 
   <section aria-label="Dose">
+    <label class="line">
+      "Comes on at step"
+      <input
+        inputmode="numeric"
+        value="{dose.due}"
+        on.change={
+          if editor.read_due(value) is some(due) {
+            editor.apply(() => revise.set_due(document.run, at, due))
+          }
+        }
+      />
+    </label>
     <div class="line">
       "Starts on {dose.square.name()} with"
       <button

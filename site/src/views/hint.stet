@@ -1,8 +1,10 @@
 // The line under the plate that says what a click or a drag will do.
-import ../rules/compose { Refusal, departure }
+import ../rules/compose { Edit, Refusal, departure }
 import ../rules/droplet { name_of }
 import ../rules/intent { Intent }
+import ../rules/plan { Dose, Plan }
 import ../rules/route { Fault }
+import ../rules/run { Run }
 import ../rules/track { stay_at }
 import ../state/document
 import ../state/editor
@@ -25,6 +27,8 @@ fn hint() -> Text {
   }
 
   match editor.tool {
+    :dispense(reagent) if editor.due > 0 =>
+      "Click an edge square to dispense {editor.volume} µL of {document.plan.reagent_name(reagent)} at step {editor.due}."
     :dispense(reagent) =>
       "Click a square to dispense {editor.volume} µL of {document.plan.reagent_name(reagent)}."
     :relocate(droplet) => "Click the square where {name_of(droplet)} should start."
@@ -36,7 +40,7 @@ fn promise(intent: Intent) -> Text {
   (run, tick) = (document.run, playhead.tick)
   made = intent.to_edit(run, tick)
   match intent {
-    :dispense(dose) => "Dispense {dose.volume} µL of {document.plan.reagent_name(dose.reagent)} on {dose.square.name()}."
+    :dispense(dose) => "Dispense {dose.volume} µL of {document.plan.reagent_name(dose.reagent)} on {dose.square.name()}{timing(dose, made)}."
     :relocate(droplet, square) => "Start {name_of(droplet)} on {square.name()}."
     :go_to(droplet, square) =>
       "Send {name_of(droplet)} to {square.name()}, from step {departure(run, droplet, tick, made)}."
@@ -44,6 +48,14 @@ fn promise(intent: Intent) -> Text {
     :merge(keeper, joiner) =>
       "Let go to merge {name_of(joiner)} into {name_of(keeper)}, where their tracks end."
   }
+}
+
+// The edit can bring inserted waits, so the step is read from the run that it would lead to.
+fn timing(dose: Dose, made: Edit) -> Text {
+  if dose.due == 0 { return "" }
+
+  tick = Run(Plan { ..document.plan, steps: made.steps }).ticks[made.steps.size - 1]
+  if tick == dose.due { " at step {tick}" } else { " at step {tick}, held back from step {dose.due}" }
 }
 
 fn invitation() -> Text {

@@ -19,9 +19,10 @@ pub view Mixtures() {
     .map(stay => stay.stop)
     .sorted_by(stop => stop.droplet)
 
-  if @stops.is_empty() {
+  if document.plan.steps.is_empty() {
     <p class="muted">"There are no droplets yet."</p>
   } else {
+    if @stops.is_empty() { <p class="muted">"No droplets are on the plate at this step."</p> }
     for stop in @stops key stop.droplet {
       <article class="mixture" data-droplet={name_of(stop.droplet)}>
         <h3>
@@ -39,7 +40,7 @@ pub view Mixtures() {
 
 view Totals() {
   live totals =
-    Reagent.all.filter(reagent => balance.dispensed(document.run, reagent) > 0).map(total_of)
+    Reagent.all.filter(reagent => balance.dispensed(document.run, document.run.end, reagent) > 0).map(total_of)
   live table = data_table.table(@totals, total => total.id, [
     data_table.column("reagent", "Reagent", sortable: false, cell_class: "wrap"),
     data_table.column("dispensed", "Dispensed", sortable: false, numeric: true),
@@ -53,7 +54,7 @@ fn total_of(reagent: Reagent) -> Total {
   Total {
     id: reagent.name,
     reagent: document.plan.reagent_name(reagent),
-    dispensed: "{balance.dispensed(document.run, reagent)} µL",
+    dispensed: "{balance.dispensed(document.run, playhead.tick, reagent)} µL",
     on_plate: microliters(balance.on_plate(document.run, playhead.tick, reagent)),
   }
 }

@@ -5,7 +5,7 @@ import ../picture/layout { center, line_through }
 import ../rules/grid { Square }
 import ../rules/intent { Intent }
 import ../rules/route { follow }
-import ../rules/track { resting_place, stay_at }
+import ../rules/track { resting_place, start_of, stay_at }
 import ../state/document
 import ../state/playhead
 import ../state/pointer
@@ -77,7 +77,7 @@ fn previewed(intent: Intent) -> List<Square>? {
   run = document.run
   from = match intent {
     :dispense(_) => return none
-    :relocate(droplet, _) => try stay_at(run, droplet, 0)
+    :relocate(droplet, _) => try start_of(run, droplet)
     :go_to(droplet, _) | :follow(droplet, _) => try stay_at(run, droplet, playhead.tick)
     :merge(_, joiner) => try resting_place(run, joiner)
   }

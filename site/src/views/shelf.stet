@@ -18,6 +18,15 @@ pub view Shelf() {
         />
         <span>"µL"</span>
       </span>
+      <span class="input due">
+        <span>"step"</span>
+        <input
+          inputmode="numeric"
+          aria-label="Step to dispense at"
+          value="{editor.due}"
+          on.change={if editor.read_due(value) is some(due) { editor.set_due(due) }}
+        />
+      </span>
     </header>
     <div class="bottles">
       for reagent in Reagent.all {

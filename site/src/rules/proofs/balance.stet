@@ -1,5 +1,5 @@
 // Why nothing is lost. The stops that a step begins hold as much as those that it ends, plus any
-// dose. So it doesn't matter which steps have been taken, as long as every dispense has been.
+// dose. So it doesn't matter which steps have been taken.
 part of balance
 
 // How many times smaller the drips get, from this step to the end of the plan.
@@ -179,12 +179,8 @@ proof fn balances(
 ) {
   require is_possible(plate, steps) and are_stops_of(steps, stops)
   require 0 <= count <= steps.size and is_done.size == steps.size
-  require every at, step in steps {
-    if step.action is :dispense(_) { is_done[at] }
-  }
-
   claim stops.sum(stop => share_of_plate(steps, stop, is_done, count, reagent))
-    == total_dose(steps[..count], reagent) * drips_per_microliter(steps)
+    == total_dose(steps, is_done, count, reagent) * drips_per_microliter(steps)
 
   if count == 0 { return }
   at = count - 1
