@@ -7,11 +7,11 @@ import ../rules/track { stays_of }
 import ./color { Color, tint }
 
 // A `wait` is the student's own. A droplet `holds` until its partner is ready to merge.
-pub type Mark = dispense | move(Direction) | wait | inserted_wait | hold | merge | split
+pub type Mark = dispense | move(Direction) | wait | inserted_wait | hold | merge | split | drain
 
 pub data Cell { key tick: Int, mark: Mark, color: Color }
 
-// `is_resting` is false if the lane ends by merging into another.
+// `is_resting` is false if the lane ends by merging into another, or by draining.
 pub data Lane { key droplet: Droplet, cells: List<Cell>, is_resting: Bool }
 
 // Liquid that passes from one lane to another, and gets there at `tick`.
@@ -54,6 +54,7 @@ fn cells_of(run: Run, stay: Stay) -> List<Cell> {
     :wait => :wait
     :merge(_) => :merge
     :split(_) => :split
+    :drain => panic("a drain begins no stay")
   }
 
   var cells = List<Cell>()
@@ -69,6 +70,10 @@ fn cells_of(run: Run, stay: Stay) -> List<Cell> {
       mark: if tick < leaves - run.waits_after(stay) { :hold } else { :inserted_wait },
       color,
     })
+  }
+
+  if stay.stop.ends_with_drain(run.plan.steps) {
+    cells.push(Cell { tick: leaves, mark: :drain, color })
   }
 
   cells

@@ -15,16 +15,32 @@ pub data Figure { key droplet: Droplet, bodies: List<Blob>, tails: List<Blob> }
 pub fn figures(run: Run, time: F64) -> List<Figure> {
   tick = time.ceil().to_int_clamped(0, run.end)
   progress = min(1.0 - (F64(tick) - time), 1.0)
-  run.stays
-    .filter(stay => stay.covers(tick))
-    .map(stay => {
-      if stay.arrives == tick and progress < 1.0 {
-        arriving(run, stay, progress)
-      } else {
-        still(stay)
-      }
-    })
-    .sorted_by(figure => figure.droplet)
+  is_between = progress < 1.0
+  var found = List<Figure>()
+  for stay in run.stays {
+    if stay.covers(tick) {
+      found.push(
+        if is_between and stay.arrives == tick {
+          arriving(run, stay, progress)
+        } else {
+          still(stay)
+        }
+      )
+    } else if is_between and stay.leaves == tick and stay.stop.ends_with_drain(run.plan.steps) {
+      found.push(draining(stay, progress))
+    }
+  }
+
+  found.sorted_by(figure => figure.droplet)
+}
+
+fn draining(stay: Stay, progress: F64) -> Figure {
+  full = blob(stay)
+  Figure {
+    droplet: stay.stop.droplet,
+    bodies: [full.toward(Blob { ..full, radius: 0.0 }, eased(progress))],
+    tails: [],
+  }
 }
 
 fn still(stay: Stay) -> Figure {

@@ -23,3 +23,9 @@ test "a droplet that comes on later isn't drawn until it swells on its square" {
   (halfway, there) = (figures(run, 1.5)[0].bodies[0], figures(run, 2.0)[0].bodies[0])
   expect figures(run, 1.0) == [] and halfway.at == there.at and halfway.radius == there.radius / 2.0
 }
+
+test "a droplet that drains shrinks on its square, and then isn't drawn" {
+  run = run_of("Ada starts A1 blue 1\nAda drains")
+  (there, halfway) = (figures(run, 0.0)[0].bodies[0], figures(run, 0.5)[0].bodies[0])
+  expect figures(run, 1.0) == [] and halfway.at == there.at and halfway.radius == there.radius / 2.0
+}

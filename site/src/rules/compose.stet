@@ -23,6 +23,7 @@ pub spec fn Edit.is_sound(self, run: Run) -> Bool {
 pub type Refusal =
   | absent(Droplet)
   | already_merges(Droplet)
+  | already_drains(Droplet)
   | occupied(Square)
   | no_names_left
   | no_room_to_move(Droplet)
@@ -52,8 +53,8 @@ pub fn check_start(run: Run, droplet: Droplet, dose: Dose) {
   }
 }
 
-// These moves replace the rest of the track, unless they end on it or a merge or split is still to
-// come.
+// These moves replace the rest of the track, unless they end on it or a merge, a split or a drain
+// is still to come.
 pub fn travel(run: Run, droplet: Droplet, tick: Int, moves: [Direction]) -> Edit {
   claim if succeeds { result.is_sound(run) }
   claim if succeeds and moves.size > 0 { result.sends_off(run, droplet, tick) }
@@ -166,8 +167,7 @@ pub fn merge(run: Run, keeper: Droplet, joiner: Droplet) -> Edit {
   require keeper != joiner
   claim if succeeds { result.is_sound(run) }
 
-  kept = (resting_place(run, keeper) else fail Refusal.already_merges(keeper)).stop
-  start = (resting_place(run, joiner) else fail Refusal.already_merges(joiner)).stop
+  (kept, start) = (open_end(run, keeper), open_end(run, joiner))
   target = kept.square
   goals = Direction.all.filter_map(
     side => run.plan.plate.square(target.column + 2 * side.dx, target.row + 2 * side.dy)
@@ -178,6 +178,25 @@ pub fn merge(run: Run, keeper: Droplet, joiner: Droplet) -> Edit {
     run.plan.steps + moves_of(joiner, moves) + [Step { droplet: keeper, action: :merge(joiner) }]
   proof lines_up(run, kept, start, moves)
   Edit { steps, focus: steps.size - 1 }
+}
+
+// The droplet goes from the end of its track to the edge, unless it's there already, and drains.
+pub fn drain(run: Run, droplet: Droplet) -> Edit {
+  claim if succeeds { result.is_sound(run) }
+
+  (plate, start) = (run.plan.plate, open_end(run, droplet))
+  edges = plate.squares().filter(square => plate.has_on_edge(square))
+  moves = Terrain(run, start, run.plan.steps).suggest(start.square, edges, [])
+
+  steps = run.plan.steps + moves_of(droplet, moves) + [Step { droplet, action: :drain }]
+  Edit { steps, focus: steps.size - 1 }
+}
+
+// The stop at the end of a droplet's track, if more can be added there.
+fn open_end(run: Run, droplet: Droplet) -> Stop {
+  if resting_place(run, droplet) is some(stay) { return stay.stop }
+  if run.plan.steps.has(Step { droplet, action: :drain }) { fail Refusal.already_drains(droplet) }
+  fail Refusal.already_merges(droplet)
 }
 
 // Dispenses a droplet somewhere else, from where it finds its way to where it was going.
@@ -239,8 +258,8 @@ fn steps_up_to(run: Run, stop: Stop) -> List<Step> {
 
 // Puts the rest of the plan after `head`, which is the steps up to `stop` with an edit that brings
 // its droplet to `square`. In the middle of a track that's a detour. It rejoins the old route if
-// it's on it. Otherwise it finds its own way to where that stretch was leading, if a merge or a
-// split is due there, or with `keeps_goal`. So later merges and splits still happen where they did.
+// it's on it. Otherwise it finds its own way to where that stretch was leading, if a merge, a
+// split or a drain is due there, or with `keeps_goal`. So those still happen where they did.
 // That way keeps clear of `new_halves`, which the edit has split off and the run doesn't have yet.
 fn splice(
   run: Run,

@@ -205,3 +205,38 @@ test "a late start can be moved, but only along the edge" {
     == steps_from("Ada starts C1 blue 2 at 5\nAda goes DD")
   expect relocate(run, 0, square("B5")) fails Refusal.would_cause(:starts_off_edge(0))
 }
+
+test "a drain goes at the end of the track, by the best route to an edge" {
+  (start, moves) = each(("N5", "\nAda goes RR"), ("H2", "\nAda goes U"), ("A5", ""))
+  made = drain(run_of("Ada starts {start} blue 2"), 0)
+  expect made.steps == steps_from("Ada starts {start} blue 2{moves}\nAda drains")
+  expect made.focus == made.steps.size - 1
+}
+
+test "that isn't the nearest edge if a trail is in the way" {
+  run = run_of("Ada starts H3 blue 2\nBo starts A2 red 1\nBo goes {"R".repeat(15)}")
+  expect route_of(drain(run, 0).steps, 0) == "H3 H4 H5 H6 H7 H8 H9"
+}
+
+const spent = "Ada starts M5 blue 2\nAda goes RRR\nAda drains"
+
+test "nothing follows a drain, and a droplet that's absorbed can't have one" {
+  run = run_of("{spent}\nBo starts A1 red 1")
+  expect drain(run, 0) fails Refusal.already_drains(0)
+  expect merge(run, 0, 1) fails Refusal.already_drains(0)
+  expect merge(run, 1, 0) fails Refusal.already_drains(0)
+  expect wait(run, 0, 4) fails Refusal.absent(0)
+  expect drain(run_of(meeting), 1) fails Refusal.already_merges(1)
+}
+
+test "after an edit earlier on its track, a droplet finds its way back to its drain" {
+  run = run_of(spent)
+  made = each(
+    travel(run, 0, 1, [:up]),
+    travel(run, 0, 3, [:left]),
+    split(run, 0, 0, :right, half),
+    relocate(run, 0, square("C2")),
+  )
+  expect route_of(made.steps, 0).ends_with(" P5") and made.steps.last()?.action == :drain
+  expect warnings_after(made) == []
+}

@@ -6,7 +6,7 @@ import ./ledger { Share }
 import ./plan { Action, Plan, Split, Step }
 import ./revise
 import ./route { follow }
-import ./track { droplets }
+import ./track { droplets, start_of }
 
 // On the smallest plate, every droplet is near an edge and in another's way.
 const plate = Plate { columns: 4, rows: 4 }
@@ -36,7 +36,9 @@ fn any_action(edit rng: random.Rng) -> Action {
       square: plate.squares()[rng.below(16)],
       reagent: if rng.below(2) == 0 { :blue } else { :red },
       volume: 1,
+      due: if rng.below(3) == 0 { 2 } else { 0 },
     })
+    10 if rng.below(2) == 0 => :drain
     5..=9 => :split(Split { child: rng.below(5), toward: direction, share: third })
     else => :merge(rng.below(5))
   }
@@ -75,6 +77,13 @@ test "any button or key, for any droplet at any tick, is refused or gives a plan
   run = Run(any_plan(seed))
   for droplet in droplets(run) {
     expect_runs(run, () => revise.remove_droplet(run, droplet))
+    expect_runs(run, () => compose.drain(run, droplet))
+    if start_of(run, droplet) is some(start) {
+      for due in 0..4 {
+        expect_runs(run, () => revise.set_due(run, start.stop.began_by, due))
+      }
+    }
+
     for keeper in droplets(run) {
       if keeper != droplet {
         expect_runs(run, () => Intent.merge(keeper, droplet).to_edit(run, 0))
@@ -93,16 +102,18 @@ test "any button or key, for any droplet at any tick, is refused or gives a plan
   }
 }
 
-// Where the other droplets go, and where every merge and split happens. The edit's own droplet is
-// left out except at those, and so is a split that the edit adds.
+// Where the other droplets go, and where every merge, split and drain happens. The edit's own
+// droplet is left out except at those, and so is a split that the edit adds.
 fn rest_of(run: Run, steps: [Step], edited: Droplet) -> List<(Droplet, Square)> {
   names = droplets(run)
-  follow(plate, steps)
-    .filter(stop => match steps[stop.began_by].partner() {
-      some(partner) => names.has(partner)
-      none => stop.droplet != edited
-    })
-    .map(stop => (stop.droplet, stop.square))
+  stops = follow(plate, steps)
+  kept = stops.filter(stop => match steps[stop.began_by].partner() {
+    some(partner) => names.has(partner)
+    none => stop.droplet != edited
+  })
+
+  drained = stops.filter(stop => stop.ends_with_drain(steps)).sorted_by(stop => stop.droplet)
+  (kept + drained).map(stop => (stop.droplet, stop.square))
 }
 
 // The edit brings the droplet to this square at the step that it points to, and spares the rest.
@@ -126,6 +137,10 @@ test "a route, a wait, a split or a new start goes where it was asked to, and mo
       if tick == 0 and not starts.has(square) {
         expect_brings(run, compose.relocate(run, droplet, square), droplet, square)
       }
+
+      if tick > 0 and stay.stop.sources.is_empty() and can_start_late(run, square) {
+        expect_brings(run, compose.relocate(run, droplet, square), droplet, square)
+      }
     }
 
     for toward in Direction.all {
@@ -136,9 +151,19 @@ test "a route, a wait, a split or a new start goes where it was asked to, and mo
   }
 }
 
-test "those plans have merges, splits and inserted waits" {
+// The late starts of these plans are all due at the same tick.
+fn can_start_late(run: Run, square: Square) -> Bool {
+  plate.has_on_edge(square)
+    and not run.plan.steps.any(
+      step => step.action is :dispense(dose) and dose.due > 0 and dose.square == square
+    )
+}
+
+test "those plans have merges, splits, drains, late starts and inserted waits" {
   runs = List.filled_by(40, seed => Run(any_plan(u64(seed))))
   expect runs.count(run => run.plan.steps.any(step => step.action is :merge(_))) >= 20
   expect runs.count(run => run.plan.steps.any(step => step.action is :split(_))) >= 20
+  expect runs.count(run => run.plan.steps.any(step => step.action is :drain)) >= 10
+  expect runs.count(run => run.plan.steps.any(step => step.due() > 0)) >= 10
   expect runs.any(run => run.resolved > 0)
 }

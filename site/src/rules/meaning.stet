@@ -44,7 +44,12 @@ pub spec fn is_wait_at(steps: [Step], position: Size?) -> Bool {
   position is some(at) and at < steps.size and steps[at].action is :wait
 }
 
-// Where a droplet is after these steps. It's none before it's made, and once it has been absorbed.
+pub spec fn is_drain_at(steps: [Step], position: Size?) -> Bool {
+  position is some(at) and at < steps.size and steps[at].action is :drain
+}
+
+// Where a droplet is after these steps. It's none before it's made, and once it has been absorbed
+// or drained.
 pub spec fn spot_after(steps: [Step], droplet: Droplet) -> Spot? {
   step = steps.last() else return none
   earlier = steps[..steps.size - 1]
@@ -60,6 +65,7 @@ pub spec fn spot_after(steps: [Step], droplet: Droplet) -> Spot? {
       other = spot_after(earlier, joiner) else return none
       Spot { column: (from.column + other.column) / 2, row: (from.row + other.row) / 2 }
     }
+    :drain => none
     else => from
   }
 }
@@ -86,6 +92,7 @@ pub spec fn can_take(plate: Plate, earlier: [Step], step: Step) -> Bool {
       and from.moved(split.toward, 1).is_on(plate)
       and from.moved(split.toward, -1).is_on(plate)
     :merge(joiner) => any side: Direction { spot_after(earlier, joiner) == from.moved(side, 2) }
+    :drain => from.is_on_edge(plate)
     else => true
   }
 }

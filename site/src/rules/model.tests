@@ -12,7 +12,7 @@ import ./plan { Dose, Plan, Step }
 import ./revise
 import ./run { Run }
 import ./schedule { Stay }
-import ./track { droplets, resting_places, stay_at, stays_of }
+import ./track { drained_by, droplets, resting_places, stay_at, stays_of }
 import ./warning { Warning }
 
 const plate = Plate { columns: 9, rows: 7 }
@@ -21,14 +21,37 @@ const plate = Plate { columns: 9, rows: 7 }
 fn random_plan(seed: u64) -> Plan {
   var rng = random.new(seed)
   var run = Run(Plan { plate, steps: [] })
-  for _ in 0..24 {
-    made = random_edit(run, edit rng) catch compose.Refusal(_) { continue }
+  for round in 0..24 + Int(seed % 25) {
+    // Drains come late, or too few droplets would be left to merge and split.
+    is_at_edge = round >= 24 and rng.below(2) == 0
+    made = (if is_at_edge {
+      edge_edit(run, edit rng)
+    } else {
+      random_edit(run, edit rng)
+    }) catch compose.Refusal(_) {
+      continue
+    }
 
     // No edit that's accepted may leave a plan that can't be followed.
     run = Run(Plan { plate, steps: made.steps })
   }
 
   run.plan
+}
+
+fn edge_edit(run: Run, edit rng: random.Rng) -> compose.Edit {
+  names = droplets(run)
+  if not names.is_empty() and rng.below(2) == 0 {
+    return compose.drain(run, names[rng.below(names.size)])
+  }
+
+  edges = plate.squares().filter(square => plate.has_on_edge(square))
+  compose.dispense(run, Dose {
+    square: edges[rng.below(edges.size)],
+    reagent: Reagent.all[rng.below(3)],
+    volume: 1,
+    due: rng.below(12),
+  })
 }
 
 fn random_edit(run: Run, edit rng: random.Rng) -> compose.Edit {
@@ -101,6 +124,7 @@ fn take_step(edit frame: Frame, step: Step) {
       }),
     }
     :wait => {}
+    :drain => _ = frame.swap_remove(step.droplet)
     :move(direction) => frame[step.droplet] = frame[step.droplet].moved(direction)
     :merge(joiner) => {
       (one, another) = (copy frame[step.droplet], frame.swap_remove(joiner) else panic("no joiner"))
@@ -127,14 +151,15 @@ fn take_step(edit frame: Frame, step: Step) {
 }
 
 // The plate at each tick, and the steps that led to it. At each tick, every step whose droplets
-// have nothing earlier to do either uses up one of its waits or is taken.
+// have nothing earlier to do either uses up one of its waits or is taken. A late start has a wait
+// for each tick before it's due.
 fn play(steps: [Step], waits: [Size]) -> List<(Frame, List<Step>)> {
   var frame = Frame(), pending = List<(Step, Int)>()
   for at, step in steps {
-    if step.action is :dispense(_) {
-      take_step(edit frame, step)
-    } else {
-      pending.push((step, waits[at]))
+    match step.action {
+      :dispense(dose) if dose.due == 0 => take_step(edit frame, step)
+      :dispense(dose) => pending.push((step, dose.due - 1 + waits[at]))
+      else => pending.push((step, waits[at]))
     }
   }
 
@@ -186,11 +211,35 @@ test "positions, mixtures and electrodes agree with the model at every tick" (
 
 test "every reagent is all there at every tick" (seed: u64, inserts_waits: Bool) {
   run = Run(Plan { ..random_plan(seed), inserts_waits })
-  for tick in 0..=run.end {
-    for reagent in Reagent.all {
-      expect balance.on_plate(run, tick, reagent).text() == "{balance.dispensed(run, tick, reagent)}"
+  var dispensed = List<Drop>(), drained = List<Drop>(), before = Frame()
+  for tick, (frame, taken) in play(run.plan.steps, run.waits) {
+    if tick == 0 { dispensed = frame.values() }
+    for step in taken.sorted_by(it => it.droplet) {
+      if step.action is :dispense(_) { dispensed.push(frame[step.droplet]) }
+      if step.action is :drain { drained.push(before[step.droplet]) }
     }
+
+    for reagent in Reagent.all {
+      (on_plate, gone) = (balance.on_plate(run, tick, reagent), balance.drained(run, tick, reagent))
+      total = "{balance.dispensed(run, tick, reagent)}"
+      expect on_plate.plus(gone).text() == total and total == amount_in(dispensed, reagent)
+      expect gone.text() == amount_in(drained, reagent)
+    }
+
+    expect drained_by(run, tick).map(stay => stay.stop.mixture.volume.text())
+      == drained.map(drop => ratio(drop.volume(), units_per_microliter))
+    before = frame
   }
+}
+
+fn amount_in(drops: [Drop], reagent: Reagent) -> Text {
+  ratio(drops.sum(drop => drop.units[Int(reagent)]), units_per_microliter)
+}
+
+test "some of those plans have drains, and late starts that are held back" {
+  runs = List.filled_by(60, seed => Run(Plan { ..random_plan(u64(seed)), inserts_waits: true }))
+  expect runs.count(run => run.plan.steps.any(step => step.action is :drain)) >= 20
+  expect runs.count(run => run.stays.any(stay => run.waits_off_plate(stay) > 0)) >= 3
 }
 
 fn ratio(top: i128, bottom: i128) -> Text {
@@ -317,6 +366,7 @@ fn with_every_wait(run: Run) -> List<Step> {
     }
 
     steps.push(step)
+    if edit steps[steps.size - 1].action is :dispense(dose) { dose.due = run.ticks[at] }
   }
 
   steps + resting_places(run).flat_map(stay => waits_during(stay, run.end + 1))
@@ -353,7 +403,7 @@ test "inserted waits change no droplet's squares or contents in the model" (seed
   }
 }
 
-// The ticks at which a droplet has a part in a step, leaving out its dispense.
+// The ticks at which a droplet has a part in a step, leaving out a dispense at tick 0.
 fn busy_ticks(run: Run, droplet: Int) -> List<Int> {
   var ticks = List<Int>()
   for tick, (_, taken) in play(run.plan.steps, run.waits) {

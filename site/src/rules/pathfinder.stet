@@ -1,6 +1,6 @@
 // Suggests routes. It steers around trails, and the places where other droplets come to rest or
-// hold for a merge with this one, since no wait can help with those. Meetings on the way are left
-// to the waits.
+// hold for a merge with this one, since no wait can help with those. It also gives room to those
+// that have yet to drain. Meetings on the way are left to the waits.
 import ./grid { Direction, Plate, Square }
 import ./lineage { is_part_of, last_name, own_trail, own_trail_at }
 import ./meaning { is_walk, spot_of }
@@ -10,6 +10,9 @@ import ./run { Run }
 
 const move_cost = 4
 const turn_cost = 1
+
+// A wait can let a droplet drain first, so its place is worth a detour but not a step on a trail.
+const draining_droplet_cost = 40
 const trail_cost = 200
 const resting_droplet_cost = 2000
 
@@ -31,11 +34,17 @@ pub fn Terrain.new(run: Run, stop: Stop, head: [Step]) -> Terrain {
   (plate, steps) = (run.plan.plate, run.plan.steps)
   own = own_trail(head, [stop.droplet])
   itself = last_name(steps, stop.droplet)
+  sets_off = run.ticks[stop.began_by] + head.size - (stop.ended_by else steps.size)
   costs = List.filled(plate.columns * plate.rows, move_cost)
   var terrain = Terrain { plate, costs, bystanders: [] }
   for stay in run.stays {
     if clashes(steps, stop, own, stay.stop) { terrain.raise(stay.stop.square, trail_cost) }
-    if stay.leaves is not none or stay.stop.droplet == itself { continue }
+    if stay.stop.droplet == itself { continue }
+    if stay.stop.ends_with_drain(steps) and not stay.has_drained(steps, sets_off) {
+      terrain.raise_around(stay.stop.square, draining_droplet_cost)
+    }
+
+    if stay.leaves is not none { continue }
     terrain.raise_around(stay.stop.square, resting_droplet_cost)
     if stay.arrives <= run.ticks[stop.began_by] { terrain.bystanders.push(stay.stop.square) }
   }

@@ -5,11 +5,12 @@ import ./ledger { Share }
 import ./plan { Plan }
 import ./route { follow }
 import ./script { steps_from }
+import ./track { resting_place }
 
-// The way that Ada, who starts on A1, would take to a square.
+// The way that Ada, who starts on A1, would take to a square from the end of her track.
 fn way_to(goal: Str, others: Str = "") -> Text {
   run = run_of("Ada starts A1 blue 1\n{others}")
-  ada = run.stays[0].stop
+  ada = (resting_place(run, 0) else panic("Ada has gone")).stop
   moves = Terrain(run, ada, run.plan.steps).suggest(ada.square, [square(goal)], [])
   moves.map(move => move.name[..1].upper_ascii()).join("")
 }
@@ -126,4 +127,10 @@ test "wherever there's a way round the new half, the way back from a split takes
     way_back = follow(plate, made.steps).filter(stop => stop.droplet == 2)[tick + 1..]
     expect not way_back.any(stop => stop.square.is_near(half))
   }
+}
+
+test "a droplet gets room until it has drained, and none after that" {
+  bo = "Bo starts D1 blue 1\nBo goes ..\nBo drains"
+  expect way_to("G1", others: "Ada goes ..\n{bo}") == "DDRRRRRRUU"
+  expect way_to("G1", others: "Ada goes ...\n{bo}") == "RRRRRR"
 }

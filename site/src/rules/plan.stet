@@ -24,8 +24,15 @@ pub fn Dose.is_late_off_edge(self, plate: Plate) -> Bool {
 pub data Split { child: Droplet, toward: Direction, share: Share }
 
 // A merge is a split played backward. The two droplets start in line with one square between them,
-// and both step onto it. The joiner's track ends there.
-pub type Action = dispense(Dose) | move(Direction) | wait | merge(joiner: Droplet) | split(Split)
+// and both step onto it. The joiner's track ends there. A drain takes its droplet off the plate,
+// from an edge square.
+pub type Action =
+  | dispense(Dose)
+  | move(Direction)
+  | wait
+  | merge(joiner: Droplet)
+  | split(Split)
+  | drain
 
 pub data Step { droplet: Droplet, action: Action }
 

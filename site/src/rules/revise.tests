@@ -45,3 +45,10 @@ test "the step that a droplet comes on at can be changed, to one that its square
   expect set_due(run, 1, 0) fails Refusal.occupied(_)
   expect set_due(run, 2, 1) fails Refusal.would_cause(:starts_off_edge(2))
 }
+
+test "a drain is removed like any last step" {
+  run = run_of("Ada starts B3 blue 2\nAda goes L\nAda drains")
+  expect remove_step(run, 0, 2).steps == run.plan.steps[..2]
+  expect end_track(run, 0, 1).steps == run.plan.steps[..2]
+  expect remove_step(run, 0, 1) fails Refusal.depended_on
+}

@@ -32,6 +32,11 @@ pub fn Stop.ends_with_wait(self, steps: [Step]) -> Bool {
   steps[@ended_by else return false].action is :wait
 }
 
+// A drain ends a stop, and begins none.
+pub fn Stop.ends_with_drain(self, steps: [Step]) -> Bool {
+  steps[@ended_by else return false].action is :drain
+}
+
 // Whether these are the stops that the steps call for: one for each droplet that each step leaves
 // on the plate, in the plan's order, with the right square, mixture and sources.
 pub spec fn are_stops_of(steps: [Step], stops: [Stop]) -> Bool {
@@ -66,7 +71,7 @@ pub spec fn are_in_order(stops: [Stop]) -> Bool {
 
 pub spec fn none_is_missing(steps: [Step], stops: [Stop]) -> Bool {
   every at, step in steps {
-    has_stop(stops, step.droplet, at)
+    (step.action is :drain or has_stop(stops, step.droplet, at))
       and if step.action is :split(split) { has_stop(stops, split.child, at) }
   }
 }
@@ -90,6 +95,7 @@ pub spec fn have_their_sources(steps: [Step], stops: [Stop]) -> Bool {
 pub type Fault =
   | off_plate(Droplet)
   | starts_off_edge(Droplet)
+  | drains_off_edge(Droplet)
   | absent(Droplet)
   | name_taken(Droplet)
   | not_lined_up(keeper: Droplet, joiner: Droplet)
@@ -142,6 +148,7 @@ fn Follower.take_step(edit self, step: Step, earlier: ProofOnly<List<Step>>) {
     :wait => @move(step.droplet, none)
     :merge(joiner) => @merge(step.droplet, joiner)
     :split(split) => @split(step.droplet, split)
+    :drain => @drain(step.droplet)
   }
 
   spec steps = earlier + [step]
@@ -184,6 +191,12 @@ fn Follower.split(edit self, parent: Droplet, split: Split) {
   @ledger.split(parent, split.child, split.share)
   @arrive(parent, @beside(source, split.toward.opposite()), @weigh(parent), [source])
   @arrive(split.child, @beside(source, split.toward), @weigh(split.child), [source])
+}
+
+// The ledger goes on counting what the droplet took with it.
+fn Follower.drain(edit self, droplet: Droplet) {
+  source = @leave(droplet)
+  if not @plate.has_on_edge(@stops[source].square) { fail Fault.drains_off_edge(droplet) }
 }
 
 fn Follower.check_is_new(self, droplet: Droplet) {

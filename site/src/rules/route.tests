@@ -56,3 +56,11 @@ test "after step 0, a droplet can only come on at an edge" {
     "Ada starts {each("B5", "O5", "H2", "H8")} blue 1 at 1"
   ) fails Fault.starts_off_edge(0)
 }
+
+test "a droplet drains from an edge, and after that its name is neither present nor free" {
+  drained = "Ada starts B5 blue 1\nAda goes L\nAda drains"
+  expect stops_of(drained).map(stop => stop.ended_by) == [some(1), some(2)]
+  expect stops_of("Ada starts B5 blue 1\nAda drains") fails Fault.drains_off_edge(0)
+  expect stops_of("{drained}\nAda {each("goes R", "goes .", "drains")}") fails Fault.absent(0)
+  expect stops_of("{drained}\nAda starts A1 red 1") fails Fault.name_taken(0)
+}

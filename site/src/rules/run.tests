@@ -105,3 +105,20 @@ test "a droplet that's due at step 0 isn't held back" {
   run = waiting_run_of("{leader}\nBo starts A4 blue 2")
   expect run.near_misses.size == 1 and run.ticks[5] == 0
 }
+
+const spent = "Ada starts N5 blue 2\nAda goes RR\nAda drains"
+
+test "draining counts as leaving a square" {
+  expect run_of(spent).end == 3
+  (start, expected) = each(
+    ("P4 red 2 at 3", "brush Bo Ada 3-3 P4"),
+    ("P4 red 2 at 4", ""),
+    ("P5 red 2 at 4", "residue Bo Ada 4-4 P5"),
+  )
+  expect run_of("{spent}\nBo starts {start}").warnings().map(summary).join(", ") == expected
+}
+
+test "a late start is held back for a drain" {
+  run = waiting_run_of("{spent}\nBo starts P4 red 2 at 3")
+  expect run.warnings() == [] and run.ticks[4] == 4
+}

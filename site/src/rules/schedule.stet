@@ -5,13 +5,17 @@ import ./plan { Step }
 import ./route { Stop }
 
 // A droplet is at its stop from the tick at which it `arrives`, and is gone at the one at which it
-// `leaves`. It never leaves its last stop.
+// `leaves`. It only leaves its last stop to merge or to drain.
 pub data Stay { stop: Stop, arrives: Size, leaves: Size? }
 
 pub fn Stay.covers(self, tick: Int) -> Bool {
   claim result == (@arrives <= tick and if @leaves is some(gone) { tick < gone })
 
   @arrives <= tick and tick < (@leaves else return true)
+}
+
+pub fn Stay.has_drained(self, steps: [Step], tick: Int) -> Bool {
+  @stop.ends_with_drain(steps) and @leaves is some(gone) and gone <= tick
 }
 
 // It begins and ends at the ticks of the steps that begin and end its stop.
@@ -103,9 +107,10 @@ fn earliest_tick(step: Size, due: Size, stops: [Stop], ticks: [Size]) -> Size {
   earliest
 }
 
+// The last tick at which anything happens. That may be a drain, by which no droplet arrives.
 pub fn last_tick(stays: [Stay]) -> Size {
-  claim every stay in stays { stay.arrives <= result }
-  claim result == 0 or any stay in stays { stay.arrives == result }
+  claim every stay in stays { stay.arrives <= result and (stay.leaves else 0) <= result }
+  claim result == 0 or any stay in stays { stay.arrives == result or stay.leaves == result }
 
-  stays.map(stay => stay.arrives).max() else 0
+  stays.map(stay => max(stay.arrives, stay.leaves else 0)).max() else 0
 }

@@ -5,6 +5,7 @@
 //     Ada goes RRD.            moves right twice, moves down, and waits
 //     Ada absorbs Bo           merges with Bo, and keeps her name
 //     Ada splits U 1/3 Cy      sends a third of herself upward, as Cy
+//     Cy drains                leaves the plate
 //
 // It never reads what a user wrote, so a mistake in it is a bug, and panics.
 import ./droplet { Droplet, droplet_named }
@@ -42,6 +43,7 @@ fn actions_from(words: [Str]) -> List<Action>? {
     } else {
       :move(direction_for(letter))
     })
+    ["drains"] => [:drain]
     ["absorbs", joiner] => [:merge(try droplet_named(joiner))]
     ["splits", letter, share, child] => [
       :split(Split {

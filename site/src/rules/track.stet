@@ -34,7 +34,7 @@ pub fn stays_of(run: Run, droplet: Droplet) -> List<Stay> {
   run.stays.filter(stay => stay.stop.droplet == droplet)
 }
 
-// This is none before the droplet has come on or been split off, and after a merge has absorbed it.
+// This is none before the droplet has come on or been split off, and once it's absorbed or drained.
 pub fn stay_at(run: Run, droplet: Droplet, tick: Int) -> Stay? {
   // A droplet is never in two places at once, so this is the only stay that it could be.
   claim every stay in run.stays {
@@ -67,6 +67,13 @@ pub fn resting_places(run: Run) -> List<Stay> { run.stays.filter(stay => stay.le
 
 pub fn resting_place(run: Run, droplet: Droplet) -> Stay? {
   run.stays.first_where(stay => stay.stop.droplet == droplet and stay.leaves is none)
+}
+
+// The last stays of the droplets that have drained by this tick, by time and then by name.
+pub fn drained_by(run: Run, tick: Int) -> List<Stay> {
+  run.stays
+    .filter(stay => stay.has_drained(run.plan.steps, tick))
+    .sorted_by(stay => (stay.leaves else 0, stay.stop.droplet))
 }
 
 // Where other droplets hold for the merges that can't happen until this stop has been left.

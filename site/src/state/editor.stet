@@ -27,8 +27,9 @@ pub fn pick_up(tool: Tool) {
 fn show_start() {
   match @tool {
     :dispense(_) => playhead.go_to(@due)
-    :relocate(droplet) =>
-      if start_of(document.run, droplet) is some(start) { playhead.go_to(start.arrives) }
+    :relocate(droplet) => if start_of(document.run, droplet) is some(start) {
+      playhead.go_to(start.arrives)
+    }
     :route => {}
   }
 }
@@ -77,6 +78,8 @@ pub fn explain(refusal: Refusal) -> Text {
     :absent(droplet) => "{name_of(droplet)} isn't on the plate at this step."
     :already_merges(droplet) =>
       "{name_of(droplet)}'s track already ends in a merge. Delete that step first."
+    :already_drains(droplet) =>
+      "{name_of(droplet)}'s track already ends in a drain. Delete that step first."
     :occupied(square) => "Another droplet already starts on {square.name()}."
     :no_names_left => "An experiment can have at most {max_droplets} droplets."
     :no_room_to_move(droplet) => "{name_of(droplet)} would fall off the plate."
@@ -93,6 +96,7 @@ pub fn explain_fault(fault: Fault) -> Text {
     :off_plate(droplet) => "{name_of(droplet)} would fall off the plate."
     :starts_off_edge(droplet) =>
       "After step 0, {name_of(droplet)} can only come on at an edge square."
+    :drains_off_edge(droplet) => "{name_of(droplet)} can only drain from an edge square."
     // Today's edits are proved never to cause these. Pointing at a square works out an edit's run,
     // so one that's added without that proof mustn't be able to break the page.
     :absent(droplet) | :name_taken(droplet) | :not_lined_up(droplet, _) =>

@@ -38,7 +38,8 @@ fn current_intent() -> Intent? {
 
   square = try @hovered
   match editor.tool {
-    :dispense(reagent) => :dispense(Dose { square, reagent, volume: editor.volume, due: editor.due })
+    :dispense(reagent) =>
+      :dispense(Dose { square, reagent, volume: editor.volume, due: editor.due })
     :relocate(droplet) => :relocate(droplet, square)
     :route => if @hovered_droplet is none { :go_to(try selection.droplet, square) } else { none }
   }

@@ -96,6 +96,11 @@ pub fn warnings(tab: BrowserTab) -> List<Text> {
   List.filled_by(times.size, at => "{tab.texts(css(".warning-row strong"))[at]}: {times[at]}")
 }
 
+pub fn mixture_of(tab: BrowserTab, name: Str) -> Text {
+  parts = tab.texts(css(".mixture[data-droplet={name}] :is(h3, li) > :not(.swatch)"))
+  parts.join(" | ")
+}
+
 pub fn csv_line(tab: BrowserTab, tick: Int) -> Text {
   tab.click("Electrodes")
   tab.click("Download as CSV")

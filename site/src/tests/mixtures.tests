@@ -1,12 +1,7 @@
-import test_tabs { BrowserTab, css, wait }
-import ./helpers { first_visit, open_with, scrub }
+import test_tabs { css, wait }
+import ./helpers { first_visit, mixture_of, open_with, scrub }
 
 with test_tabs
-
-fn mixture_of(tab: BrowserTab, name: Str) -> Text {
-  parts = tab.texts(css(".mixture[data-droplet={name}] :is(h3, li) > :not(.swatch)"))
-  parts.join(" | ")
-}
 
 test "the color wheel's mixtures are those that were worked out by hand" {
   tab = first_visit()
@@ -42,7 +37,8 @@ test "uneven splits show exact fractions, which add up to what was dispensed" {
   scrub(tab, 2)
   expect mixture_of(tab, "Cy")
     == "Cy | on C4 | 10/7 µL | Water | 3/5 | 6/7 µL | Blue dye | 2/5 | 4/7 µL"
-  expect tab.texts(css(".totals td")) == ["Water", "3 µL", "3 µL", "Blue dye", "2 µL", "2 µL"]
+  expect tab.texts(css(".totals td"))
+    == ["Water", "3 µL", "3 µL", "0 µL", "Blue dye", "2 µL", "2 µL", "0 µL"]
 }
 
 test "an empty plate has no mixtures" {

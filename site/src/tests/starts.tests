@@ -94,7 +94,7 @@ test "the totals leave out what hasn't come on yet" {
   tab = open_with("Ada starts A1 blue 2 at 600")
   tab.click("Mixtures")
   expect tab.is_visible("No droplets are on the plate at this step.")
-  expect tab.texts(css(".totals td")) == ["Blue dye", "0 µL", "0 µL"]
+  expect tab.texts(css(".totals td")) == ["Blue dye", "0 µL", "0 µL", "0 µL"]
   tab.click("Go to the end")
-  expect tab.texts(css(".totals td")) == ["Blue dye", "2 µL", "2 µL"]
+  expect tab.texts(css(".totals td")) == ["Blue dye", "2 µL", "2 µL", "0 µL"]
 }

@@ -21,7 +21,8 @@ pub view Adjustments(droplet: Droplet) {
       and steps[at].action is :split(split) {
     <ShareField key={at} at={at} split={split}/>
   }
-  if start_of(document.run, droplet)?.stop.began_by is some(at) and steps[at].action is :dispense(dose) {
+  if start_of(document.run, droplet)?.stop.began_by is some(at)
+      and steps[at].action is :dispense(dose) {
     <DoseFields key={at} droplet={droplet} at={at} dose={dose}/>
   }
 }

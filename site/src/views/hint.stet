@@ -27,8 +27,7 @@ fn hint() -> Text {
   }
 
   match editor.tool {
-    :dispense(reagent) if editor.due > 0 =>
-      "Click an edge square to dispense {editor.volume} µL of {document.plan.reagent_name(reagent)} at step {editor.due}."
+    :dispense(reagent) if editor.due > 0 => "Click an edge square to dispense {editor.volume} µL of {document.plan.reagent_name(reagent)} at step {editor.due}."
     :dispense(reagent) =>
       "Click a square to dispense {editor.volume} µL of {document.plan.reagent_name(reagent)}."
     :relocate(droplet) => "Click the square where {name_of(droplet)} should start."
@@ -55,7 +54,11 @@ fn timing(dose: Dose, made: Edit) -> Text {
   if dose.due == 0 { return "" }
 
   tick = Run(Plan { ..document.plan, steps: made.steps }).ticks[made.steps.size - 1]
-  if tick == dose.due { " at step {tick}" } else { " at step {tick}, held back from step {dose.due}" }
+  if tick == dose.due {
+    " at step {tick}"
+  } else {
+    " at step {tick}, held back from step {dose.due}"
+  }
 }
 
 fn invitation() -> Text {

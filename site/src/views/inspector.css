@@ -2,7 +2,9 @@ header { display: flex; align-items: center; gap: 0.45rem; margin-block: -0.35re
 .whereabouts { flex: 1; overflow-wrap: anywhere }
 
 .pair { display: grid; grid-template-columns: 1fr 1fr; gap: 0.3rem }
-.pair :global(button) { padding-inline: 0.25rem }
+.trio { display: grid; grid-template-columns: auto auto auto; gap: 0.3rem }
+.pair :global(button), .trio :global(button) { padding-inline: 0.25rem }
+.trio :global(button) { gap: 0.2rem }
 
 .split-off { display: flex; align-items: center; gap: 0.2rem }
 .split-off button { flex: none }

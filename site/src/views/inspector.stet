@@ -34,11 +34,14 @@ pub view Inspector(droplet: Droplet) {
         on.click={commands.remove_droplet()}
       />
     </header>
-    <div class="pair">
+    <div class="trio">
       <button class="small" disabled={@is_absent} on.click={commands.wait()}>
         <Icon name={icons.pause}/>"Wait"
       </button>
       <MergeMenu joiner={droplet}/>
+      <button class="small" disabled={resting_place(document.run, droplet) is none} on.click={commands.drain()}>
+        <Icon name={icons.arrow_down_to_line}/>"Drain"
+      </button>
     </div>
     <SplitButtons is_absent={@is_absent}/>
     <div class="pair">

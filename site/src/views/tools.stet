@@ -25,6 +25,6 @@ view Notes() {
       on.input={document.type_notes(value)}
       on.blur={document.finish_typing()}
     ></textarea>
-    <small class="muted">"Select a droplet to make it wait, merge or split."</small>
+    <small class="muted">"Select a droplet to make it wait, merge, split or drain."</small>
   </section>
 }

@@ -125,6 +125,7 @@ table mark_name(mark: Mark) -> Str {
   :hold            => "hold"
   :merge           => "merge"
   :split           => "split"
+  :drain           => "drain"
 }
 
 table glyph(mark: Mark) -> Str {
@@ -137,4 +138,5 @@ table glyph(mark: Mark) -> Str {
   :hold                   => "M-5 0 h0.1 M0 0 h0.1 M5 0 h0.1"
   :merge                  => "M-7 -4 L0 0 L-7 4 M0 0 H7"
   :split                  => "M7 -4 L0 0 L7 4 M0 0 H-7"
+  :drain                  => "M0 -5 V1 M-3 -2 L0 1 L3 -2 M-6 1.5 V5 H6 V1.5"
 }
