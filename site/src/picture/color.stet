@@ -11,6 +11,7 @@ pub table color_of(reagent: Reagent) -> Color {
   :red    => Color { red: 255.0, green: 72.0, blue: 128.0 }
   :green  => Color { red: 40.0, green: 220.0, blue: 150.0 }
   :violet => Color { red: 160.0, green: 100.0, blue: 255.0 }
+  :wash   => Color { red: 150.0, green: 166.0, blue: 172.0 }
 }
 
 // Water counts for less than its share, so that a weak dilution can still be told from water.

@@ -3,6 +3,7 @@ import ../rules/droplet { Droplet }
 import ../rules/mixture { Mixture }
 import ../rules/run { Run }
 import ../rules/schedule { Stay }
+import ../rules/wash { is_by, washing_ticks }
 import ./color { Color, tint }
 import ./layout { Point, center, pitch }
 
@@ -86,9 +87,14 @@ fn Blob.toward(self, other: Blob, amount: F64) -> Blob {
 
 fn eased(progress: F64) -> F64 { progress * progress * (3.0 - 2.0 * progress) }
 
-// The residue that has been left by this tick, as a stay for each smear, oldest first.
+// The residue that is on the plate at this tick, as a stay for each smear, oldest first.
 pub fn smears(run: Run, tick: Int) -> List<Stay> {
-  run.stays
-    .filter(stay => stay.leaves is some(left) and left <= tick)
-    .sorted_by(stay => stay.arrives)
+  washed = washing_ticks(run.stays)
+  var found = List<Stay>()
+  for at, stay in run.stays {
+    is_left = stay.leaves is some(left) and left <= tick and not stay.stop.is_wash
+    if is_left and not is_by(washed[at], tick) { found.push(stay) }
+  }
+
+  found.sorted_by(stay => stay.arrives)
 }

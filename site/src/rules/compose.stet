@@ -144,6 +144,7 @@ pub fn wait(run: Run, droplet: Droplet, tick: Int) -> Edit {
 pub fn split(run: Run, droplet: Droplet, tick: Int, toward: Direction, share: Share) -> Edit {
   claim if succeeds { result.is_sound(run) }
 
+  check_can_mix(run, droplet)
   stop = present(run, droplet, tick).stop
   child = unused_name(run) else fail Refusal.no_names_left
   plate = run.plan.plate
@@ -161,12 +162,20 @@ pub fn split(run: Run, droplet: Droplet, tick: Int, toward: Direction, share: Sh
   }
 }
 
+fn check_can_mix(run: Run, droplet: Droplet) {
+  if run.stays.any(stay => stay.stop.droplet == droplet and stay.stop.is_wash) {
+    fail Refusal.would_cause(:mixes_wash(droplet))
+  }
+}
+
 // The joiner goes from the end of its track to line up with the end of the keeper's, and they
 // merge.
 pub fn merge(run: Run, keeper: Droplet, joiner: Droplet) -> Edit {
   require keeper != joiner
   claim if succeeds { result.is_sound(run) }
 
+  check_can_mix(run, keeper)
+  check_can_mix(run, joiner)
   (kept, start) = (open_end(run, keeper), open_end(run, joiner))
   target = kept.square
   goals = Direction.all.filter_map(

@@ -240,3 +240,10 @@ test "after an edit earlier on its track, a droplet finds its way back to its dr
   expect route_of(made.steps, 0).ends_with(" P5") and made.steps.last()?.action == :drain
   expect warnings_after(made) == []
 }
+
+test "an edit can't make a wash merge or split, whatever else is in its way" {
+  run = run_of("Ada starts A1 blue 2\nBo starts K1 wash 2\nBo goes D{each("", "U\nBo drains")}")
+  expect split(run, 1, each(0, 1), :up, half) fails Refusal.would_cause(:mixes_wash(1))
+  expect merge(run, 0, 1) fails Refusal.would_cause(:mixes_wash(1))
+  expect merge(run, 1, 0) fails Refusal.would_cause(:mixes_wash(1))
+}

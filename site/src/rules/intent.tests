@@ -3,6 +3,7 @@
 import random
 import ./compose { departure }
 import ./ledger { Share }
+import ./mixture { Reagent }
 import ./plan { Action, Plan, Split, Step }
 import ./revise
 import ./route { follow }
@@ -34,7 +35,7 @@ fn any_action(edit rng: random.Rng) -> Action {
     1 | 2 => :move(direction)
     3 | 4 => :dispense(Dose {
       square: plate.squares()[rng.below(16)],
-      reagent: if rng.below(2) == 0 { :blue } else { :red },
+      reagent: [Reagent.blue, :red, :blue, :red, :wash][rng.below(5)],
       volume: 1,
       due: if rng.below(3) == 0 { 2 } else { 0 },
     })
@@ -79,6 +80,10 @@ test "any button or key, for any droplet at any tick, is refused or gives a plan
     expect_runs(run, () => revise.remove_droplet(run, droplet))
     expect_runs(run, () => compose.drain(run, droplet))
     if start_of(run, droplet) is some(start) {
+      for reagent in Reagent.all {
+        expect_runs(run, () => revise.set_dose(run, start.stop.began_by, reagent, 1))
+      }
+
       for due in 0..4 {
         expect_runs(run, () => revise.set_due(run, start.stop.began_by, due))
       }
@@ -145,7 +150,7 @@ test "a route, a wait, a split or a new start goes where it was asked to, and mo
 
     for toward in Direction.all {
       behind = plate.next_to(here, toward.opposite()) else continue
-      if plate.next_to(here, toward) is none { continue }
+      if plate.next_to(here, toward) is none or stay.stop.is_wash { continue }
       expect_brings(run, compose.split(run, droplet, tick, toward, third), droplet, behind)
     }
   }

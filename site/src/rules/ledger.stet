@@ -3,7 +3,7 @@
 import big { Nat }
 import json { Json }
 import ./droplet { Droplet, max_droplets }
-import ./mixture { Mixture, Reagent, reagent_count }
+import ./mixture { Mixture, Reagent, bottle_count }
 
 pub const max_volume = 100
 pub const max_denominator = 1000
@@ -33,7 +33,7 @@ type Account { parts: List<Nat>, dispensed: Int = 0 }
 spec fn Account.total(self) -> Int { @parts.sum(part => part.value()) }
 
 pub type Ledger { accounts: List<Account>, scale: Nat }
-  claim @accounts.size == reagent_count and @scale.value() > 0
+  claim @accounts.size == bottle_count and @scale.value() > 0
   // The droplets hold exactly as much of each reagent as was dispensed.
   claim every account in @accounts { account.total() == account.dispensed * @scale.value() }
 
@@ -51,7 +51,7 @@ pub fn Ledger.new() -> Ledger {
   }
 
   empty = Account { parts: List.filled(max_droplets, Nat.zero()) }
-  Ledger { accounts: List.filled(reagent_count, empty), scale: Nat.from_u64(1) }
+  Ledger { accounts: List.filled(bottle_count, empty), scale: Nat.from_u64(1) }
 }
 
 pub fn Ledger.dispensed(self, reagent: Reagent) -> Int { @accounts[Int(reagent)].dispensed }

@@ -70,6 +70,16 @@ pub spec fn spot_after(steps: [Step], droplet: Droplet) -> Spot? {
   }
 }
 
+// Whether the droplet is on the plate after these steps, and came from the bottle of wash.
+pub spec fn is_wash_after(steps: [Step], droplet: Droplet) -> Bool {
+  step = steps.last() else return false
+  if not has_part_in(droplet, step) or step.action is :move(_) | :wait {
+    return is_wash_after(steps[..steps.size - 1], droplet)
+  }
+
+  step.action is :dispense(dose) and dose.reagent == :wash
+}
+
 pub spec fn is_unused(steps: [Step], droplet: Droplet) -> Bool {
   every step in steps { not has_part_in(droplet, step) }
 }
@@ -89,9 +99,12 @@ pub spec fn can_take(plate: Plate, earlier: [Step], step: Step) -> Bool {
   match step.action {
     :move(direction) => from.moved(direction, 1).is_on(plate)
     :split(split) => is_unused(earlier, split.child)
+      and not is_wash_after(earlier, step.droplet)
       and from.moved(split.toward, 1).is_on(plate)
       and from.moved(split.toward, -1).is_on(plate)
-    :merge(joiner) => any side: Direction { spot_after(earlier, joiner) == from.moved(side, 2) }
+    :merge(joiner) => not is_wash_after(earlier, step.droplet)
+      and not is_wash_after(earlier, joiner)
+      and any side: Direction { spot_after(earlier, joiner) == from.moved(side, 2) }
     :drain => from.is_on_edge(plate)
     else => true
   }

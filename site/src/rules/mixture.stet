@@ -3,10 +3,13 @@ import big { Nat }
 import json { Json }
 import ./fraction { Fraction }
 
-// The six bottles on the shelf. Each is known by its color, and a plan can give it any name.
-pub type Reagent = clear | blue | yellow | red | green | violet
+// The bottles on the shelf. Six are known by their colors, and a plan can give those any names.
+pub type Reagent = clear | blue | yellow | red | green | violet | wash
 pub Reagent is Json
 
+pub const bottle_count = 7
+
+// This leaves out the wash.
 pub const reagent_count = 6
 
 // Volumes are in microliters. Both lists have an entry for each reagent, in the shelf's order.
@@ -15,11 +18,11 @@ pub type Mixture {
   amounts: List<Fraction>,
   concentrations: List<Fraction>,
 }
-  claim @amounts.size == reagent_count and @concentrations.size == reagent_count
+  claim @amounts.size == bottle_count and @concentrations.size == bottle_count
 
 // Builds the mixture that has `parts[i] / scale` microliters of each reagent.
 pub fn Mixture.new(parts: [Nat], scale: Nat) -> Mixture {
-  require parts.size == reagent_count and not scale.is_zero()
+  require parts.size == bottle_count and not scale.is_zero()
   spec all_parts = parts.sum(part => part.value())
   claim result.volume.equals(all_parts, scale.value())
   claim every reagent: Reagent {

@@ -48,7 +48,7 @@ fn edge_edit(run: Run, edit rng: random.Rng) -> compose.Edit {
   edges = plate.squares().filter(square => plate.has_on_edge(square))
   compose.dispense(run, Dose {
     square: edges[rng.below(edges.size)],
-    reagent: Reagent.all[rng.below(3)],
+    reagent: if rng.below(2) == 0 { :wash } else { Reagent.all[rng.below(3)] },
     volume: 1,
     due: rng.below(12),
   })
@@ -99,6 +99,8 @@ fn Drop.distance_to(self, other: Drop) -> Int {
 
 fn Drop.volume(self) -> i128 { @units.sum() }
 
+fn Drop.is_wash(self) -> Bool { @units[Int(Reagent.wash)] > 0 }
+
 fn cast_of(step: Step) -> List<Int> {
   match step.action {
     :merge(joiner) => [step.droplet, joiner]
@@ -131,7 +133,7 @@ fn take_step(edit frame: Frame, step: Step) {
       frame[step.droplet] = Drop {
         column: (one.column + another.column) / 2,
         row: (one.row + another.row) / 2,
-        units: List.filled_by(6, at => one.units[at] + another.units[at]),
+        units: List.filled_by(7, at => one.units[at] + another.units[at]),
       }
     }
     :split(split) => {
@@ -281,7 +283,7 @@ test "near misses are reported at just the ticks where the model has them" (
 
 fn is_other_liquid(one: Drop, another: Drop) -> Bool {
   List
-    .filled_by(6, at => one.units[at] * another.volume() - another.units[at] * one.volume())
+    .filled_by(7, at => one.units[at] * another.volume() - another.units[at] * one.volume())
     .any(it => it != 0)
 }
 
@@ -297,7 +299,13 @@ test "crossings are reported at just the ticks where the model has them" (
   for tick, (frame, taken) in play(run.plan.steps, run.waits) {
     stepping = movers_in(taken)
     for droplet, drop in before {
-      if stepping.has(droplet) { smears.push(Smear { name: droplet, drop, owner: droplet }) }
+      if stepping.has(droplet) and not drop.is_wash() {
+        smears.push(Smear { name: droplet, drop, owner: droplet })
+      }
+    }
+
+    for _, drop in frame {
+      if drop.is_wash() { smears.retain(smear => drop.distance_to(smear.drop) > 0) }
     }
 
     for droplet, drop in frame {

@@ -7,6 +7,7 @@ import ./meaning { is_walk, spot_of }
 import ./plan { Step }
 import ./route { Stop }
 import ./run { Run }
+import ./wash { is_by, washing_ticks }
 
 const move_cost = 4
 const turn_cost = 1
@@ -37,8 +38,12 @@ pub fn Terrain.new(run: Run, stop: Stop, head: [Step]) -> Terrain {
   sets_off = run.ticks[stop.began_by] + head.size - (stop.ended_by else steps.size)
   costs = List.filled(plate.columns * plate.rows, move_cost)
   var terrain = Terrain { plate, costs, bystanders: [] }
-  for stay in run.stays {
-    if clashes(steps, stop, own, stay.stop) { terrain.raise(stay.stop.square, trail_cost) }
+  washed = washing_ticks(run.stays)
+  for at, stay in run.stays {
+    if not is_by(washed[at], sets_off) and clashes(steps, stop, own, stay.stop) {
+      terrain.raise(stay.stop.square, trail_cost)
+    }
+
     if stay.stop.droplet == itself { continue }
     if stay.stop.ends_with_drain(steps) and not stay.has_drained(steps, sets_off) {
       terrain.raise_around(stay.stop.square, draining_droplet_cost)
@@ -55,6 +60,8 @@ pub fn Terrain.new(run: Run, stop: Stop, head: [Step]) -> Terrain {
 // Whether a route from `stop` over the other's square would bring a warning of residue, to
 // whichever of the two got there second. `own` is the trail that the route sets off with.
 fn clashes(steps: [Step], stop: Stop, own: [Bool], other: Stop) -> Bool {
+  if stop.is_wash or other.is_wash { return false }
+
   is_own = is_part_of(own[..stop.ended_by else steps.size], other)
   if is_own or other.begins_with_wait(steps) or other.mixture.is_same_liquid(stop.mixture) {
     return false

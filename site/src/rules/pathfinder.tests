@@ -1,6 +1,6 @@
 import random
 import ./compose
-import ./helpers { run_of, square }
+import ./helpers { route_of, run_of, square }
 import ./ledger { Share }
 import ./plan { Plan }
 import ./route { follow }
@@ -133,4 +133,19 @@ test "a droplet gets room until it has drained, and none after that" {
   bo = "Bo starts D1 blue 1\nBo goes ..\nBo drains"
   expect way_to("G1", others: "Ada goes ..\n{bo}") == "DDRRRRRRUU"
   expect way_to("G1", others: "Ada goes ...\n{bo}") == "RRRRRR"
+}
+
+test "a wash's route ignores trails, and others ignore a wash's" {
+  trail = "Bo starts C2 red 1\nBo goes UDDDDDD"
+  expect way_to("E1", others: trail.replace("red", "wash")) == "RRRR"
+
+  made = compose.travel_to(run_of("Ada starts A1 wash 1\n{trail}"), 0, 0, square("E1"))
+  expect route_of(made.steps, 0) == "A1 B1 C1 D1 E1"
+}
+
+// Cy is on C3 at step 8.
+test "a trail is crossed where it has been washed by the time that the route sets off" {
+  others = "Bo starts C1 red 1\nBo goes DDDDDDDD\nCy starts A3 wash 1 at 6\nCy goes RRRRRRRR"
+  expect way_to("E1", others: "Ada goes .......\n{others}") == "RRRR"
+  expect way_to("E1", others: "Ada goes ........\n{others}") == "DDRRRRUU"
 }

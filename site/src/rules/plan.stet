@@ -73,6 +73,8 @@ pub fn Step.involves(self, droplet: Droplet) -> Bool {
 
 // A name that has been left blank falls back on the bottle's color.
 pub fn Plan.reagent_name(self, reagent: Reagent) -> Text {
+  if reagent == :wash { return "Wash" }
+
   name = @reagent_names[Int(reagent)].trim()
   if name.is_empty() { "The {reagent.name} reagent" } else { name }
 }

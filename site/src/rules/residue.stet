@@ -1,22 +1,24 @@
-// Finds the droplets that step onto residue. Every droplet leaves some on every square that it has
-// been on, and the plate isn't washed during an experiment.
+// Finds the droplets that step onto residue. Every droplet but a wash leaves some on every square
+// that it has been on, and it stays until a wash has been there.
 import ./lineage { is_part_of, own_trail_at }
 import ./meaning { is_own_at, is_wait_at }
 import ./mixture { Reagent }
 import ./plan { Step }
 import ./schedule { Stay }
 import ./warning { Warning, combine }
+import ./wash { are_washing_ticks, is_by, is_washed_by, washing_ticks }
 
 pub fn crossings(steps: [Step], stays: [Stay]) -> List<Warning> {
   claim every stay in stays { is_reported(steps, result, stay, stays) }
   claim every warning in result { is_true_of(steps, warning, stays) }
 
+  washed = washing_ticks(stays)
   var parts = List<Warning>()
   for at, stay in stays {
     invariant every done in stays[..at] { is_reported(steps, parts, done, stays) }
     invariant every part in parts { is_one_crossing(steps, part, stays) }
 
-    parts.append(crossings_of(steps, stay, stays))
+    parts.append(crossings_of(steps, stay, stays, washed))
   }
 
   combine(parts)
@@ -24,9 +26,12 @@ pub fn crossings(steps: [Step], stays: [Stay]) -> List<Warning> {
 
 // The rule, written apart from `soils` so that a mistake there is caught. A stay begins on a square
 // that has been left by then, with a different concentration of some reagent, and that isn't its
-// own trail. A Wait neither steps onto a square nor leaves one.
+// own trail. A Wait neither steps onto a square nor leaves one, and a wash neither leaves residue
+// nor minds it.
 spec fn is_on_trail(steps: [Step], stay: Stay, trail: Stay) -> Bool {
   trail.leaves is some(left)
+    and not stay.stop.is_wash
+    and not trail.stop.is_wash
     and left <= stay.arrives
     and stay.stop.square == trail.stop.square
     and not is_wait_at(steps, stay.stop.began_by)
@@ -40,11 +45,15 @@ spec fn is_on_trail(steps: [Step], stay: Stay, trail: Stay) -> Bool {
     }
 }
 
+spec fn is_soiled(steps: [Step], stay: Stay, trail: Stay, stays: [Stay]) -> Bool {
+  is_on_trail(steps, stay, trail) and not is_washed_by(stays, trail, stay.arrives)
+}
+
 // Whether there's a warning, for the tick at which this stay begins, about each droplet that has
 // soiled its square.
 spec fn is_reported(steps: [Step], warnings: [Warning], stay: Stay, stays: [Stay]) -> Bool {
   every trail in stays {
-    if is_on_trail(steps, stay, trail) {
+    if is_soiled(steps, stay, trail, stays) {
       any warning in warnings {
         warning.kind == :residue and names(warning, stay, trail) and warning.covers(stay.arrives)
       }
@@ -72,30 +81,33 @@ spec fn is_true_of(steps: [Step], warning: Warning, stays: [Stay]) -> Bool {
 
 spec fn crosses(steps: [Step], warning: Warning, stay: Stay, tick: Int, stays: [Stay]) -> Bool {
   stay.arrives == tick and any trail in stays {
-    is_on_trail(steps, stay, trail) and names(warning, stay, trail)
+    is_soiled(steps, stay, trail, stays) and names(warning, stay, trail)
   }
 }
 
 spec fn is_one_crossing(steps: [Step], part: Warning, stays: [Stay]) -> Bool {
   any stay in stays {
     any trail in stays {
-      is_on_trail(steps, stay, trail) and part == crossing(trail, stay)
+      is_soiled(steps, stay, trail, stays) and part == crossing(trail, stay)
     }
   }
 }
 
-fn crossings_of(steps: [Step], stay: Stay, stays: [Stay]) -> List<Warning> {
+fn crossings_of(steps: [Step], stay: Stay, stays: [Stay], washed: [Size?]) -> List<Warning> {
+  proved require are_washing_ticks(washed, stays)
   claim is_reported(steps, result, stay, stays)
   claim every part in result {
     any trail in stays {
-      is_on_trail(steps, stay, trail) and part == crossing(trail, stay)
+      is_soiled(steps, stay, trail, stays) and part == crossing(trail, stay)
     }
   }
 
   own = own_trail_at(steps, stay.stop.began_by)
   var parts = List<Warning>()
-  for earlier in stays {
-    if soils(steps, earlier, stay, own) { parts.push(crossing(earlier, stay)) }
+  for at, earlier in stays {
+    if soils(steps, earlier, stay, own) and not is_by(washed[at], stay.arrives) {
+      parts.push(crossing(earlier, stay))
+    }
   }
 
   parts
@@ -108,6 +120,7 @@ fn soils(steps: [Step], earlier: Stay, stay: Stay, own: [Bool]) -> Bool {
   claim result == is_on_trail(steps, stay, earlier)
 
   earlier.stop.square == stay.stop.square
+    and not (stay.stop.is_wash or earlier.stop.is_wash)
     and not is_part_of(own, earlier.stop)
     and (earlier.leaves else return false) <= stay.arrives
     and not (stay.stop.begins_with_wait(steps) or earlier.stop.ends_with_wait(steps))

@@ -90,3 +90,38 @@ test "a half's own trail begins where it lands, and not on the square of the spl
   expect found("{diluted}\nAda goes D") == []
   expect found("{diluted}\nAda goes DR") == ["residue Ada Ada 4-4 C5"]
 }
+
+// Ada leaves K5 at step 11, and Cy steps onto it at step 24.
+fn crossroads(wash: Str) -> Text {
+  """
+    Ada starts A5 blue 2
+    Ada goes {"R".repeat(15)}
+    Ada drains
+    Cy starts K1 red 2 at 20
+    Cy goes DDDDDDDD
+    {wash}
+    """
+}
+
+test "a wash clears residue that has been left by the time that it's there, and no other" {
+  warned = "residue Cy Ada 24-24 K5"
+  (due, expected) = each((0, warned), (6, warned), (7, ""), (10, ""), (20, ""), (21, warned))
+  wash = "Bo starts K1 wash 2 at {due}\nBo goes DDDDDDDD\nBo drains"
+  expect found(crossroads(wash)).join(", ") == expected
+}
+
+test "a wash that's standing still goes on clearing its square" {
+  expect found(crossroads("Bo starts K5 wash 2{each("", "\nBo goes ...")}")) == []
+}
+
+test "a wash clears only its own square" {
+  expect found(crossroads("Bo starts J1 wash 2 at 10\nBo goes DDDDDDDD"))
+    == ["residue Cy Ada 24-24 K5"]
+}
+
+test "residue that's left after a wash counts as usual" {
+  wash = "Bo starts K1 wash 2 at 10\nBo goes DDDDDDDD\nBo drains"
+  dot = "Dot starts K1 green 2 at 15\nDot goes DDDD\nDot goes LLLL"
+  expect found(crossroads("{wash}\n{dot}"))
+    == ["residue Cy Dot 20-24 K1", "residue Dot Ada 20-23 J5"]
+}

@@ -49,7 +49,11 @@ pub fn remove_step(run: Run, droplet: Droplet, tick: Int) -> Edit {
 }
 
 pub fn set_dose(run: Run, at: Size, reagent: Reagent, volume: Volume) -> Edit {
-  claim result.is_sound(run)
+  claim if succeeds { result.is_sound(run) }
+
+  droplet = run.plan.steps[at].droplet
+  mixes = run.plan.steps.any(step => step.involves(droplet) and step.partner() is not none)
+  if reagent == :wash and mixes { fail Refusal.would_cause(:mixes_wash(droplet)) }
 
   var steps = copy run.plan.steps
   if edit steps[at].action is :dispense(dose) { (dose.reagent, dose.volume) = (reagent, volume) }

@@ -52,3 +52,11 @@ test "a drain is removed like any last step" {
   expect end_track(run, 0, 1).steps == run.plan.steps[..2]
   expect remove_step(run, 0, 1) fails Refusal.depended_on
 }
+
+test "a droplet can become a wash only if it never merges or splits" {
+  expect set_dose(run_of(meeting), 0, :wash, 2) fails Refusal.would_cause(:mixes_wash(0))
+  expect set_dose(run_of(meeting), 1, :wash, 2) fails Refusal.would_cause(:mixes_wash(1))
+
+  walk = "Ada starts B3 blue 2\nAda goes L\nAda drains"
+  expect set_dose(run_of(walk), 0, :wash, 2).steps == steps_from(walk.replace("blue", "wash"))
+}

@@ -5,7 +5,7 @@ import ./grid { Direction, Plate, Square }
 import ./ledger { Ledger }
 import ./meaning {
   begins_possibly, can_take, drips_after, drips_per_microliter, has_part_in, is_mixture_after,
-  is_possible, is_unused, spot_after, spot_of,
+  is_possible, is_unused, is_wash_after, spot_after, spot_of,
 }
 import ./mixture { Mixture, Reagent }
 import ./plan { Dose, Split, Step, max_steps }
@@ -19,6 +19,7 @@ pub data Stop {
   droplet: Droplet,
   square: Square,
   mixture: Frozen<Mixture>,
+  is_wash: Bool,
   sources: List<Size>,
   began_by: Size,
   ended_by: Size? = none,
@@ -52,6 +53,7 @@ pub spec fn Stop.is_in_place(self, steps: [Step]) -> Bool {
   @began_by < end <= steps.size
     and has_part_in(@droplet, steps[@began_by])
     and spot_after(steps[..@began_by + 1], @droplet) == spot_of(@square)
+    and is_wash_after(steps[..@began_by + 1], @droplet) == @is_wash
     and (every at in @began_by + 1..end { not has_part_in(@droplet, steps[at]) })
     and if @ended_by is some(at) { at < steps.size and has_part_in(@droplet, steps[at]) }
 }
@@ -96,6 +98,7 @@ pub type Fault =
   | off_plate(Droplet)
   | starts_off_edge(Droplet)
   | drains_off_edge(Droplet)
+  | mixes_wash(Droplet)
   | absent(Droplet)
   | name_taken(Droplet)
   | not_lined_up(keeper: Droplet, joiner: Droplet)
@@ -167,17 +170,19 @@ fn Follower.dispense(edit self, droplet: Droplet, dose: Dose) {
   if not @plate.has(dose.square) { fail Fault.off_plate(droplet) }
   if dose.is_late_off_edge(@plate) { fail Fault.starts_off_edge(droplet) }
   @ledger.dispense(droplet, dose.reagent, dose.volume)
-  @arrive(droplet, dose.square, @weigh(droplet), [])
+  @arrive(droplet, dose.square, @weigh(droplet), [], is_wash: dose.reagent == :wash)
 }
 
 fn Follower.move(edit self, droplet: Droplet, direction: Direction?) {
   source = @leave(droplet)
   square = if direction is some(way) { @beside(source, way) } else { @stops[source].square }
-  @arrive(droplet, square, @stops[source].mixture, [source])
+  @arrive(droplet, square, @stops[source].mixture, [source], is_wash: @stops[source].is_wash)
 }
 
 fn Follower.merge(edit self, keeper: Droplet, joiner: Droplet) {
   (kept, joined) = (@leave(keeper), @leave(joiner))
+  @check_can_mix(kept)
+  @check_can_mix(joined)
   direction = @stops[kept].square.direction_to(@stops[joined].square, distance: 2)
     else fail Fault.not_lined_up(keeper, joiner)
 
@@ -187,6 +192,7 @@ fn Follower.merge(edit self, keeper: Droplet, joiner: Droplet) {
 
 fn Follower.split(edit self, parent: Droplet, split: Split) {
   source = @leave(parent)
+  @check_can_mix(source)
   @check_is_new(split.child)
   @ledger.split(parent, split.child, split.share)
   @arrive(parent, @beside(source, split.toward.opposite()), @weigh(parent), [source])
@@ -201,6 +207,10 @@ fn Follower.drain(edit self, droplet: Droplet) {
 
 fn Follower.check_is_new(self, droplet: Droplet) {
   if @latest[droplet] is not none { fail Fault.name_taken(droplet) }
+}
+
+fn Follower.check_can_mix(self, stop: Size) {
+  if @stops[stop].is_wash { fail Fault.mixes_wash(@stops[stop].droplet) }
 }
 
 fn Follower.weigh(self, droplet: Droplet) -> Frozen<Mixture> { Frozen.of(@ledger.mixture(droplet)) }
@@ -223,7 +233,8 @@ fn Follower.arrive(
   square: Square,
   take mixture: Frozen<Mixture>,
   take sources: List<Size>,
+  is_wash: Bool = false,
 ) {
   @latest[droplet] = @stops.size
-  @stops.push(Stop { droplet, square, mixture, sources, began_by: @step })
+  @stops.push(Stop { droplet, square, mixture, is_wash, sources, began_by: @step })
 }

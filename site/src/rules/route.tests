@@ -64,3 +64,10 @@ test "a droplet drains from an edge, and after that its name is neither present 
   expect stops_of("{drained}\nAda {each("goes R", "goes .", "drains")}") fails Fault.absent(0)
   expect stops_of("{drained}\nAda starts A1 red 1") fails Fault.name_taken(0)
 }
+
+test "a wash never merges or splits" {
+  mixing = each("Ada absorbs Bo", "Bo absorbs Ada", "Bo splits U 1/2 Cy")
+  expect stops_of(
+    "Ada starts B2 blue 1\nBo starts E2 wash 1\nBo goes L.\n{mixing}"
+  ) fails Fault.mixes_wash(1)
+}

@@ -41,7 +41,9 @@ pub fn merge_into(keeper: Droplet) {
   }
 }
 
-pub fn drain() { edit_selected(droplet => compose.drain(document.run, droplet)) }
+pub fn drain() {
+  edit_selected(droplet => compose.drain(document.run, droplet))
+}
 
 pub fn remove_step() {
   edit_selected(droplet => revise.remove_step(document.run, droplet, playhead.tick))

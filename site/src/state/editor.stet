@@ -97,6 +97,7 @@ pub fn explain_fault(fault: Fault) -> Text {
     :starts_off_edge(droplet) =>
       "After step 0, {name_of(droplet)} can only come on at an edge square."
     :drains_off_edge(droplet) => "{name_of(droplet)} can only drain from an edge square."
+    :mixes_wash(droplet) => "{name_of(droplet)} can't both be a wash and merge or split."
     // Today's edits are proved never to cause these. Pointing at a square works out an edit's run,
     // so one that's added without that proof mustn't be able to break the page.
     :absent(droplet) | :name_taken(droplet) | :not_lined_up(droplet, _) =>

@@ -39,7 +39,11 @@ pub view Inspector(droplet: Droplet) {
         <Icon name={icons.pause}/>"Wait"
       </button>
       <MergeMenu joiner={droplet}/>
-      <button class="small" disabled={resting_place(document.run, droplet) is none} on.click={commands.drain()}>
+      <button
+        class="small"
+        disabled={resting_place(document.run, droplet) is none}
+        on.click={commands.drain()}
+      >
         <Icon name={icons.arrow_down_to_line}/>"Drain"
       </button>
     </div>

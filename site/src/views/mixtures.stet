@@ -1,4 +1,5 @@
-// Every droplet that's on the plate at the playhead or has drained by then, and the totals of each reagent.
+// Every droplet that's on the plate at the playhead or has drained by then, and the totals of each
+// reagent.
 import fields
 import extra/data_table
 import ../picture/color { tint }

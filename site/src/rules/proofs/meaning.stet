@@ -40,6 +40,7 @@ pub proof fn keeps_mixture(earlier: [Step], step: Step, droplet: Droplet, mixtur
 // Whether a droplet can do after the `edited` steps whatever it could do after the `original` ones.
 pub spec fn is_unaffected(droplet: Droplet, edited: [Step], original: [Step]) -> Bool {
   spot_after(edited, droplet) == spot_after(original, droplet)
+    and is_wash_after(edited, droplet) == is_wash_after(original, droplet)
     and if is_unused(original, droplet) { is_unused(edited, droplet) }
 }
 
@@ -54,6 +55,7 @@ pub proof fn adds_step(plate: Plate, steps: [Step], step: Step) {
   claim every droplet: Droplet {
     if not has_part_in(droplet, step) {
       spot_after(steps + [step], droplet) == spot_after(steps, droplet)
+        and is_wash_after(steps + [step], droplet) == is_wash_after(steps, droplet)
     }
   }
 }

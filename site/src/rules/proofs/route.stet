@@ -22,7 +22,11 @@ spec fn Follower.knows_where(self, droplet: Droplet, steps: [Step]) -> Bool {
   at = latest else return is_unused(steps, droplet) and spot is none
   stop = @stops.get(at) else return false
   stop.droplet == droplet
-    and if stop.ended_by is none { spot == spot_of(stop.square) } else { spot is none }
+    and if stop.ended_by is none {
+      spot == spot_of(stop.square) and is_wash_after(steps, droplet) == stop.is_wash
+    } else {
+      spot is none
+    }
 }
 
 spec fn Follower.has_weighed(self, steps: [Step]) -> Bool {
@@ -76,6 +80,7 @@ pub spec fn Stop.is_held_after(self, count: Int) -> Bool {
 pub proof fn stays_put(steps: [Step], stop: Stop, count: Int) {
   require stop.is_in_place(steps) and stop.is_held_after(count) and count <= steps.size
   claim spot_after(steps[..count], stop.droplet) == spot_of(stop.square)
+  claim is_wash_after(steps[..count], stop.droplet) == stop.is_wash
 
   if count > stop.began_by + 1 { stays_put(steps, stop, count - 1) }
 }

@@ -1,0 +1,41 @@
+// When residue is washed off. A wash clears its square at each tick that it's there.
+import ./schedule { Stay }
+
+// The rule. A wash has been on the trail's square since it was left, and by this tick.
+pub spec fn is_washed_by(stays: [Stay], trail: Stay, tick: Int) -> Bool {
+  trail.leaves is some(left) and any wash in stays {
+    wash.stop.is_wash
+      and wash.stop.square == trail.stop.square
+      and any moment in left..=tick { wash.covers(moment) }
+  }
+}
+
+// For each stay, the first tick at which what it left has been washed off, if there is one.
+pub fn washing_ticks(stays: [Stay]) -> List<Size?> {
+  claim are_washing_ticks(result, stays)
+
+  washes = stays.filter(stay => stay.stop.is_wash)
+  stays.map(trail => washing_tick(washes, trail))
+}
+
+pub spec fn are_washing_ticks(ticks: [Size?], stays: [Stay]) -> Bool {
+  ticks.size == stays.size and every at, trail in stays {
+    every tick: Int { is_washed_by(stays, trail, tick) == is_by(ticks[at], tick) }
+  }
+}
+
+// Whether a washing tick has come.
+pub fn is_by(washed: Size?, tick: Int) -> Bool { washed is some(when) and when <= tick }
+
+fn washing_tick(washes: [Stay], trail: Stay) -> Size? {
+  left = try trail.leaves
+  var first: Size? = none
+  for wash in washes {
+    tick = max(wash.arrives, left)
+    if wash.stop.square == trail.stop.square and wash.covers(tick) and not is_by(first, tick) {
+      first = tick
+    }
+  }
+
+  first
+}
