@@ -6,7 +6,7 @@ import ./mixture { Reagent }
 import ./plan { Step }
 import ./schedule { Stay }
 import ./warning { Warning, combine }
-import ./wash { are_washing_ticks, is_by, is_washed_by, washing_ticks }
+import ./wash { Rescue, are_washing_ticks, is_by, is_washed_by, washing_ticks }
 
 pub fn crossings(steps: [Step], stays: [Stay]) -> List<Warning> {
   claim every stay in stays { is_reported(steps, result, stay, stays) }
@@ -111,6 +111,49 @@ fn crossings_of(steps: [Step], stay: Stay, stays: [Stay], washed: [Size?]) -> Li
   }
 
   parts
+}
+
+// Every warning that a wash has spared a droplet.
+pub fn rescues(steps: [Step], stays: [Stay]) -> List<Rescue> {
+  claim every comer in 0..stays.size { has_rescues_of(steps, result, comer, stays) }
+
+  washed = washing_ticks(stays)
+  var found = List<Rescue>()
+  if washed.all(tick => tick is none) { return found }
+
+  for comer, stay in stays {
+    invariant every done in 0..comer { has_rescues_of(steps, found, done, stays) }
+
+    own = own_trail_at(steps, stay.stop.began_by)
+    for trail, earlier in stays {
+      if is_by(washed[trail], stay.arrives) and soils(steps, earlier, stay, own) {
+        found.push(Rescue { trail, comer })
+      }
+    }
+  }
+
+  found
+}
+
+spec fn has_rescues_of(steps: [Step], found: [Rescue], comer: Size, stays: [Stay]) -> Bool {
+  comer < stays.size and every trail, earlier in stays {
+    if is_on_trail(steps, stays[comer], earlier)
+        and is_washed_by(stays, earlier, stays[comer].arrives) {
+      found.has(Rescue { trail, comer })
+    }
+  }
+}
+
+// Wherever a wash saves a droplet from a trail in the `plain` timing, the trail is left, a wash
+// passes and the droplet comes, in that order, in the other timing too.
+pub spec fn undoes_no_wash(steps: [Step], plain: [Stay], other: [Stay]) -> Bool {
+  other.size == plain.size and every comer, stay in plain {
+    every trail, earlier in plain {
+      if is_on_trail(steps, stay, earlier) and is_washed_by(plain, earlier, stay.arrives) {
+        is_washed_by(other, other[trail], other[comer].arrives)
+      }
+    }
+  }
 }
 
 // A droplet's own trail doesn't count, and nor does one of exactly the same liquid.

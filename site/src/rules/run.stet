@@ -3,13 +3,14 @@
 import ./contact { near_misses }
 import ./meaning { is_possible }
 import ./plan { Plan, Step, max_steps }
-import ./residue { crossings }
+import ./residue { crossings, rescues, undoes_no_wash }
 import ./route { Fault, Stop, are_stops_of, follow }
 import ./schedule {
   Stay, delays_no_first_dose, is_faithful, last_tick, schedule, step_ticks, stops_in,
 }
 import ./waits { propose_waits }
 import ./warning { Warning }
+import ./wash { Rescue, keeps_rescues }
 
 // `ticks` and `waits` have an entry for each step of the plan: when it's taken, and how many waits
 // were inserted just before it. `resolved` is how many fewer near misses those waits leave.
@@ -73,6 +74,14 @@ pub fn Run.new(plan: Plan) -> Run fails Fault {
     }
   }
 
+  // They never undo a wash.
+  claim if succeeds {
+    no_waits = List.filled(plan.steps.size, Size(0))
+    if schedule(plan.steps, follow(plan.plate, plan.steps), no_waits) returns unhelped {
+      undoes_no_wash(plan.steps, unhelped, result.stays)
+    }
+  }
+
   claim if succeeds and (result.resolved == 0 or not plan.inserts_waits) {
     every wait in result.waits { wait == 0 }
   }
@@ -81,18 +90,29 @@ pub fn Run.new(plan: Plan) -> Run fails Fault {
   plain = timed(plan, stops, List.filled(plan.steps.size, 0))
   if not plan.inserts_waits or plain.near_misses.is_empty() { return plain }
 
-  waiting = safer_of(plain, timed(plan, stops, propose_waits(plan.steps, stops, _ => true)))
+  saved = rescues(plan.steps, plain.stays)
+  waiting =
+    safer_of(plain, timed(plan, stops, propose_waits(plan.steps, stops, saved, _ => true)), saved)
   if waiting.resolved > 0 { return waiting }
-  safer_of(plain, timed(plan, stops, cautious_waits(plan.steps, stops, plain.near_misses)))
+  safer_of(
+    plain,
+    timed(plan, stops, cautious_waits(plan.steps, stops, saved, plain.near_misses)),
+    saved,
+  )
 }
 
 // Waits that clear one place can make another worse. This leaves those out, so that they don't cost
 // the other droplets theirs. It finds every near miss again for each place, so it's the second try.
-fn cautious_waits(steps: [Step], stops: [Stop], unhelped: [Warning]) -> List<Size> {
+fn cautious_waits(
+  steps: [Step],
+  stops: [Stop],
+  saved: [Rescue],
+  unhelped: [Warning],
+) -> List<Size> {
   claim delays_no_first_dose(result, steps)
 
   var fewest = unhelped.size
-  propose_waits(steps, stops, waits => {
+  propose_waits(steps, stops, saved, waits => {
     left = near_misses(steps, schedule(steps, stops, waits))
     is_no_worse = left.size <= fewest and has_no_new_pair(left, unhelped)
     if is_no_worse { fewest = left.size }
@@ -130,14 +150,16 @@ fn timed(plan: Plan, stops: [Stop], waits: [Size]) -> Run {
   }
 }
 
-// Waits are only kept if they leave fewer near misses, and bring no two droplets together that were
-// apart without them.
-fn safer_of(take plain: Run, take waiting: Run) -> Run {
+// Waits are only kept if they leave fewer near misses, bring no two droplets together that were
+// apart without them, and undo no wash.
+fn safer_of(take plain: Run, take waiting: Run, saved: [Rescue]) -> Run {
   claim result.near_misses.size <= plain.near_misses.size
   claim adds_no_pair(result.near_misses, plain.near_misses)
 
   resolved = plain.near_misses.size - waiting.near_misses.size
-  is_safer = resolved > 0 and has_no_new_pair(waiting.near_misses, plain.near_misses)
+  is_safer = resolved > 0
+    and has_no_new_pair(waiting.near_misses, plain.near_misses)
+    and keeps_rescues(waiting.stays, saved)
   if is_safer { Run { ..waiting, resolved } } else { plain }
 }
 

@@ -122,3 +122,69 @@ test "a late start is held back for a drain" {
   run = waiting_run_of("{spent}\nBo starts P4 red 2 at 3")
   expect run.warnings() == [] and run.ticks[4] == 4
 }
+
+// Dot is in the wash's way, and Cy needs the wash to have cleared Ada's trail from K5.
+const held_wash = """
+  Ada starts H5 blue 2
+  Ada goes RRRRRRRR
+  Ada drains
+  Bo starts A5 wash 2
+  Bo goes RRRRRRRRRRRRRRR
+  Bo drains
+  Cy starts K1 red 2 at 10
+  Cy goes DDDDDDDD
+  Dot starts D6 clear 2
+  Dot goes ................DD
+  """
+
+test "a droplet is held back for a wash that's held back" {
+  expect run_of(held_wash).warnings().map(summary) == ["touch Bo Dot 2-4 C5"]
+
+  run = waiting_run_of(held_wash)
+  on_k5 = run.stays.filter(stay => stay.stop.square.name() == "K5")
+  expect run.warnings() == [] and on_k5.map(stay => stay.arrives) == [3, 26, 30]
+}
+
+test "it needn't be if another wash passes in time" {
+  run = waiting_run_of(
+    "{held_wash}\nEli starts K9 wash 2 at 3\nEli goes UUUULUUUU\nEli drains".replace(
+      "at 10",
+      "at 14",
+    )
+  )
+  expect run.warnings() == []
+    and run.stays.all(stay => stay.stop.droplet != 2 or run.waits_after(stay) == 0)
+}
+
+test "a wash is held back for the trail that it's to clear" {
+  script = """
+    Ada starts A5 blue 2
+    Ada goes RRRRRRRRRRRRRRR
+    Ada drains
+    Bo starts K1 wash 2 at 10
+    Bo goes DDDDDDDD
+    Bo drains
+    Cy starts K1 red 2 at 20
+    Cy goes DDDDDDDD
+    Dot starts D6 clear 2
+    Dot goes {".".repeat(30)}DD
+    """
+  run = waiting_run_of(script)
+  on_k5 = run.stays.filter(stay => stay.stop.square.name() == "K5")
+  expect run.warnings() == [] and on_k5.map(stay => stay.arrives) == [40, 44, 47]
+}
+
+// Bo comes to rest beside Cy's route, so only letting Cy go first could part them.
+test "a near miss keeps its warning if the only waits for it would undo a wash" {
+  (ada, expected) = each(("blue", "touch Cy Bo 17-19 K4"), ("red", ""))
+  run = waiting_run_of("""
+    Ada starts H5 {ada} 2
+    Ada goes RRRRRRRR
+    Ada drains
+    Bo starts A5 wash 2
+    Bo goes RRRRRRRRRRR
+    Cy starts K1 red 2 at 14
+    Cy goes DDDDDDDD
+    """)
+  expect run.warnings().map(summary).join(", ") == expected
+}

@@ -4,13 +4,15 @@ import ./route { Stop }
 import ./schedule { delays_no_first_dose, step_ticks }
 import ./zone { Order }
 
-pub type Timetable { pub readonly ticks: List<Size>, followers: List<List<Size>> }
+pub type Timetable { pub readonly ticks: List<Size>, followers: List<List<Order>> }
 
 // Starts with just the orders that the plan itself imposes.
 pub fn Timetable.new(steps: [Step], stops: [Stop]) -> Timetable {
-  var followers = List.filled(steps.size, List<Size>())
+  var followers = List.filled(steps.size, List<Order>())
   for stop in stops {
-    if stop.ended_by is some(step) { followers[stop.began_by].push(step) }
+    if stop.ended_by is some(then) {
+      followers[stop.began_by].push(Order { first: stop.began_by, then })
+    }
   }
 
   Timetable { ticks: step_ticks(steps, stops, List.filled(steps.size, 0)), followers }
@@ -30,15 +32,15 @@ pub fn Timetable.with_orders(self, orders: [Order], edit effort: Int) -> Timetab
 
 // Puts off the later step, and whatever follows it, for as long as is needed.
 fn Timetable.impose(edit self, order: Order, edit effort: Int) -> Bool {
-  @followers[order.first].push(order.then)
+  @followers[order.first].push(order)
   var pending: List<Order> = [order]
   while pending.pop() is some(next) {
     effort -= 1
-    if @ticks[next.first] < @ticks[next.then] { continue }
+    if next.holds(@ticks) { continue }
     if next.then == order.first { return false }
 
-    @ticks[next.then] = @ticks[next.first] + 1
-    for then in @followers[next.then] { pending.push(Order { first: next.then, then }) }
+    @ticks[next.then] = @ticks[next.first] + next.gap
+    pending.extend(@followers[next.then])
   }
 
   true

@@ -4,7 +4,8 @@ import ./plan { Step }
 import ./route { Stop }
 import ./schedule { delays_no_first_dose }
 import ./timetable { Timetable }
-import ./zone { Zone, find_zones }
+import ./wash { Rescue }
+import ./zone { Zone, find_zones, wash_zones }
 
 // The search runs after every edit, so it gives up after about this many small operations.
 const max_effort = 3_000_000
@@ -14,13 +15,18 @@ const max_effort_per_zone = 300_000
 
 // Returns the number of waits to insert before each step. The zones are taken in order of time, and
 // each is cleared if that can be done while those that are already clear stay so, and if the caller
-// `accepts` the waits that this comes to.
-pub fn propose_waits(steps: [Step], stops: [Stop], accepts: fn([Size]) -> Bool) -> List<Size> {
+// `accepts` the waits that this comes to. The zones of the `rescues` are clear from the start.
+pub fn propose_waits(
+  steps: [Step],
+  stops: [Stop],
+  rescues: [Rescue],
+  accepts: fn([Size]) -> Bool,
+) -> List<Size> {
   claim delays_no_first_dose(result, steps)
 
   plain = Timetable(steps, stops)
   zones = find_zones(steps, stops).sorted_by(zone => zone.start(plain.ticks))
-  var kept_clear = zones.filter(zone => zone.is_clear(plain.ticks))
+  var kept_clear = zones.filter(zone => zone.is_clear(plain.ticks)) + wash_zones(stops, rescues)
   var best = copy plain, effort_left = max_effort
 
   for zone in zones {

@@ -1,10 +1,17 @@
 // What inserted waits do on crowded plates. Few crowds are awkward, so each test tries many.
 import random
+import ./compose
 import ./droplet { name_of }
 import ./grid { Direction, Plate, Square }
 import ./helpers { run_of }
+import ./mixture { Reagent }
+import ./plan { Plan }
+import ./residue { rescues }
 import ./run { Run }
+import ./schedule { schedule }
+import ./script { steps_from }
 import ./track { stays_of }
+import ./wash { keeps_rescues }
 
 // A script in which the droplets wander about the top left corner, mostly in straight lines.
 fn crowd(edit rng: random.Rng, droplets: Int, side: Int, moves: Int) -> Text {
@@ -101,4 +108,75 @@ test "four droplets on short routes are kept apart whenever any waits could do i
   run = run_of(crowd(edit rng, 4, 9, 8), inserts_waits: true)
   routes = List.filled_by(4, droplet => stays_of(run, droplet).map(stay => stay.stop.square))
   expect run.near_misses.is_empty() == can_keep_apart(routes)
+}
+
+// The same crowd in several liquids. Some droplets come on late or drain, where they can.
+fn lab(edit rng: random.Rng) -> Plan {
+  plate = Plate { columns: 7, rows: 7 }
+  var steps = steps_from(crowd(edit rng, 5, 7, 14))
+  for edit step in steps {
+    if edit step.action is :dispense(dose) {
+      dose.reagent = [Reagent.red, :wash, :blue, :wash, :red][step.droplet]
+      if plate.has_on_edge(dose.square) { dose.due = rng.below(20) }
+    }
+  }
+
+  for droplet in 0..5 {
+    if rng.below(4) > 0 {
+      steps = compose.drain(Run(Plan { plate, steps }), droplet).steps
+    }
+  }
+
+  Plan { plate, steps }
+}
+
+// Each trail and later visit of another liquid that a wash comes between, by the positions of their
+// stays. This goes tick by tick, and not by the rules' own account of washes.
+fn washed_between(run: Run) -> Set<(Int, Int)> {
+  var found = Set<(Int, Int)>()
+  for i, trail in run.stays {
+    left = trail.leaves else continue
+    for j, comer in run.stays {
+      liquids = [trail, comer].map(stay => stay.stop.mixture.ingredients())
+      if comer.stop.square != trail.stop.square
+          or liquids.has([:wash])
+          or liquids[0] == liquids[1] {
+        continue
+      }
+
+      for tick in left..=comer.arrives {
+        there =
+          run.stays.filter(stay => stay.covers(tick) and stay.stop.square == trail.stop.square)
+        if there.any(stay => stay.stop.mixture.ingredients() == [:wash]) { found.add((i, j)) }
+      }
+    }
+  }
+
+  found
+}
+
+test "waits undo no wash, and the search never proposes any that would" (seed: u64) {
+  var rng = random.new(seed)
+  for _ in 0..5 {
+    plain = Run(lab(edit rng))
+    after = washed_between(Run(Plan { ..plain.plan, inserts_waits: true }))
+    for pair in washed_between(plain) { expect after.has(pair) }
+
+    (steps, stops) = (plain.plan.steps, plain.stays.map(stay => stay.stop))
+    saved = rescues(steps, plain.stays)
+    expect keeps_rescues(
+      schedule(steps, stops, propose_waits(steps, stops, saved, _ => true)),
+      saved,
+    )
+  }
+}
+
+test "in some of those plans, waits that paid no heed to washes would undo one" {
+  var rng = random.new(1)
+  plans = List.filled_by(100, _ => Run(lab(edit rng)))
+  expect plans.count(plain => {
+    (steps, stops) = (plain.plan.steps, plain.stays.map(stay => stay.stop))
+    heedless = schedule(steps, stops, propose_waits(steps, stops, [], _ => true))
+    not keeps_rescues(heedless, rescues(steps, plain.stays))
+  }) >= 5
 }

@@ -39,3 +39,19 @@ fn washing_tick(washes: [Stay], trail: Stay) -> Size? {
 
   first
 }
+
+// A wash that comes between a trail and a droplet that it would have soiled. These are the
+// positions of their stays.
+pub data Rescue { trail: Size, comer: Size }
+
+// Whether each of the trails is still washed off by the time that its droplet comes.
+pub fn keeps_rescues(stays: [Stay], rescues: [Rescue]) -> Bool {
+  claim result == every it in rescues {
+    it.trail < stays.size
+      and it.comer < stays.size
+      and is_washed_by(stays, stays[it.trail], stays[it.comer].arrives)
+  }
+
+  washed = washing_ticks(stays)
+  rescues.all(it => is_by(washed[it.trail], stays[it.comer].arrives))
+}

@@ -1,12 +1,19 @@
 // A zone is a stretch where two routes run close together, such as a crossing or a shared corridor.
 // The droplets can't swap places inside it, so there are only two ways to get through without a
-// near miss: one goes first, or the other does.
+// near miss: one goes first, or the other does. A square where a wash saves a droplet from residue
+// is a zone too, with a way for each wash that could do it.
 import ./contact { are_linked }
+import ./droplet { Droplet }
+import ./grid { Square }
 import ./plan { Step }
 import ./route { Stop }
+import ./wash { Rescue }
 
-// Step `first` has to be taken at an earlier tick than step `then`.
-pub data Order { first: Size, then: Size }
+// Step `first` has to be taken at an earlier tick than step `then`, or with no `gap`, at the same
+// one.
+pub data Order { first: Size, then: Size, gap: Size = 1 }
+
+pub fn Order.holds(self, ticks: [Size]) -> Bool { ticks[@first] + @gap <= ticks[@then] }
 
 // Each way is a list of orders that all have to hold. A zone has fewer than two ways if a droplet
 // is in it from tick 0, or comes to rest in it.
@@ -16,7 +23,7 @@ pub data Zone { ways: List<List<Order>> }
 type Pair = (Size, Size)
 
 pub fn Zone.is_clear(self, ticks: [Size]) -> Bool {
-  @ways.any(way => way.all(order => ticks[order.first] < ticks[order.then]))
+  @ways.any(way => way.all(order => order.holds(ticks)))
 }
 
 // Roughly when the droplets reach the zone.
@@ -44,6 +51,36 @@ pub fn find_zones(steps: [Step], stops: [Stop]) -> List<Zone> {
   }
 
   zones
+}
+
+// A droplet's visits to a square keep their order. So if its first is saved from another's last
+// trail, the rest follow, and need no zones.
+pub fn wash_zones(stops: [Stop], rescues: [Rescue]) -> List<Zone> {
+  var zones = List<Zone>(), last_trails = Map<(Square, Droplet, Droplet), Size>()
+  for rescue in rescues.sorted_by(it => (it.comer, -it.trail)) {
+    (trail, comer) = (stops[rescue.trail], stops[rescue.comer])
+    meeting = (trail.square, trail.droplet, comer.droplet)
+    if last_trails.get(meeting) is some(last) and last >= rescue.trail { continue }
+
+    last_trails[meeting] = rescue.trail
+    washes = stops.filter(stop => stop.is_wash and stop.square == trail.square)
+    zones.push(Zone { ways: washes.map(wash => way_past(trail, wash, comer)) })
+  }
+
+  zones
+}
+
+// The orders by which the wash is on the square after the trail is left, and before the droplet
+// comes or as it does.
+fn way_past(trail: Stop, wash: Stop, comer: Stop) -> List<Order> {
+  left_by = trail.ended_by else panic("a trail has been left")
+  var orders: List<Order> = [
+    Order { first: wash.began_by, then: comer.began_by, gap: 0 },
+    Order { first: left_by, then: comer.began_by, gap: 0 },
+  ]
+
+  if wash.ended_by is some(then) { orders.push(Order { first: left_by, then }) }
+  orders
 }
 
 fn are_close(one: Stop, another: Stop) -> Bool {
