@@ -12,7 +12,7 @@ pub type Mark = dispense | move(Direction) | wait | inserted_wait | hold | merge
 pub data Cell { key tick: Int, mark: Mark, color: Color }
 
 // `is_resting` is false if the lane ends by merging into another, or by draining.
-pub data Lane { key droplet: Droplet, cells: List<Cell>, is_resting: Bool }
+pub data Lane { key droplet: Droplet, cells: List<Cell>, is_resting: Bool, is_wash: Bool }
 
 // Liquid that passes from one lane to another, and gets there at `tick`.
 pub data Link { from_lane: Int, to_lane: Int, tick: Int, color: Color }
@@ -42,6 +42,7 @@ pub fn lanes(run: Run) -> List<Lane> {
       droplet,
       cells: stays.flat_map(stay => cells_of(run, stay)),
       is_resting: stays.any(stay => stay.leaves is none),
+      is_wash: stays.any(stay => stay.stop.is_wash),
     }
   })
 }

@@ -7,6 +7,7 @@ pub table Example | title: Str {
   dilution        | "Serial dilution"
   rush_hour       | "Rush hour"
   head_on         | "Head on"
+  wash_and_drain  | "Wash and drain"
 }
 
 pub fn Example.plan(self) -> Plan {
@@ -19,6 +20,7 @@ fn Example.notes(self) -> Str {
     :dilution => "Ada takes on water four times and leaves half of herself behind each time, at 1/2, 1/4, 1/8 and 1/16 strength."
     :rush_hour => "Eight droplets of one liquid set off at once. Let the page insert waits, and watch them take turns."
     :head_on => "No wait can get these two past each other. Go to step 0, and drag one of them along a detour."
+    :wash_and_drain => "Ada is diluted, and leaves a trail across the plate on her way to the drain. Cy washes a gap in it, so Dot can come on later and cross. Remove Cy to see what that saves."
   }
 }
 
@@ -28,6 +30,7 @@ fn Example.script(self) -> Str {
     :dilution => dilution
     :rush_hour => rush_hour
     :head_on => head_on
+    :wash_and_drain => wash_and_drain
   }
 }
 
@@ -113,4 +116,19 @@ const head_on = """
   Ada goes RRRRRRRRRRRU
   Bo starts N5 blue 3
   Bo goes LLLLLLLLLLLD
+  """
+
+const wash_and_drain = """
+  Ada starts A5 blue 2
+  Ada goes RRR
+  Bo starts D1 clear 2 at 2
+  Bo goes DD
+  Ada absorbs Bo
+  Ada goes RRRRRRRRRRRR
+  Ada drains
+  Cy starts J1 wash 2 at 12
+  Cy goes DDDDDDDD
+  Cy drains
+  Dot starts J1 red 2 at 16
+  Dot goes DDDDDD
   """

@@ -1,6 +1,6 @@
 import test_tabs { BoundingBox, BrowserTab, css }
 import ../rules/grid { Plate, Square }
-import ./helpers { click_square, first_visit, open_with }
+import ./helpers { click_square, enter, first_visit, open_with }
 
 with test_tabs
 
@@ -16,6 +16,21 @@ test "the page fits a phone, a tablet and a laptop, with most of the room for th
   }
 
   expect tab.bounding_box(css(".plate")).width > least_plate_width
+}
+
+test "the largest volume and step can be read, and so can every column of the totals" {
+  tab = open_with("Ada starts A5 blue 100\nAda splits U 999/1000 Bo\nBo drains")
+  tab.resize(each(360, 1280), 720)
+  for (field, largest) in [("Volume to dispense", "100"), ("Step to dispense at", "600")] {
+    enter(tab, field, largest)
+    expect not tab.overflows_horizontally(field)
+  }
+
+  tab.click("Go to the end")
+  tab.click("Mixtures")
+  panel = tab.bounding_box(css(".report"))
+  cells = tab.bounding_boxes(css(".totals td"))
+  expect cells.size == 4 and cells.all(cell => cell.x + cell.width <= panel.x + panel.width)
 }
 
 const laptop = BoundingBox { x: 0.0, y: 0.0, width: 1280.0, height: 720.0 }

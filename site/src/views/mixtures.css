@@ -6,3 +6,7 @@ h3 small { flex: 1 0 auto; color: var(--muted-foreground); font-weight: 400 }
 h3 b { overflow-wrap: anywhere }
 
 .totals { flex: none }
+
+/* Four columns have to fit the panel, and a long fraction wraps. */
+.totals :global(table) { width: 100%; table-layout: fixed }
+.totals :global(:is(th, td)) { min-width: 0; padding-inline: 0.2rem; white-space: normal; overflow-wrap: anywhere }

@@ -1,7 +1,7 @@
 header { display: flex; align-items: center; gap: 0.3rem }
 h2 { flex: 1 }
 .input { flex: none; gap: 0.25rem; width: 4.4rem; padding-inline: 0.5rem }
-.input input { padding-inline: 0 }
+.input > input, .input > span { margin: 0; padding-inline: 0 }
 .input.due { width: 5.25rem }
 
 .bottles { display: grid; grid-template-columns: 1fr 1fr; gap: 0.3rem }

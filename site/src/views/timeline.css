@@ -35,6 +35,7 @@ svg :global(*) { pointer-events: none }
   border-radius: 0;
 }
 
+.names .wash { min-width: 0; width: 0.9rem; margin-inline-start: -0.25rem; cursor: inherit }
 .names button:hover { background: var(--muted) }
 .names button[aria-pressed="true"] { background: var(--selected); font-weight: 700 }
 

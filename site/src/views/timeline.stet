@@ -1,4 +1,5 @@
 // The tracks, with a ruler above them and their names beside them. Dragging anywhere scrubs.
+import icons { Icon }
 import page
 import ../picture/lanes { Lane }
 import ../picture/layout { wanted_height }
@@ -87,6 +88,7 @@ view LaneName(lane: Lane) {
   >
     <Swatch color={lane.cells[0].color}/>
     {name_of(lane.droplet)}
+    if lane.is_wash { <Icon class="wash" name={icons.sparkles}/> }
   </button>
 }
 

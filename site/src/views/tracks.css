@@ -16,7 +16,7 @@
 .cell[data-mark="inserted"] rect { stroke-dasharray: 3 2.5 }
 .cell[data-mark="hold"] rect { fill: none }
 .cell[data-mark="hold"] path { stroke-width: 3.2 }
-.cell:is([data-mark="merge"], [data-mark="split"]) rect { stroke: white; stroke-width: 1.5 }
+.cell:is([data-mark="merge"], [data-mark="split"], [data-mark="drain"]) rect { stroke: white; stroke-width: 1.5 }
 
 .legend { display: flex; gap: 1rem; margin: 0; padding: 0; color: var(--muted-foreground); font-size: 0.85rem }
 .legend li { display: flex; align-items: center; gap: 0.35rem; margin: 0 }
