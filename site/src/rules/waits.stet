@@ -26,7 +26,8 @@ pub fn propose_waits(
 
   plain = Timetable(steps, stops)
   zones = find_zones(steps, stops).sorted_by(zone => zone.start(plain.ticks))
-  var kept_clear = zones.filter(zone => zone.is_clear(plain.ticks)) + wash_zones(stops, rescues)
+  var kept_clear =
+    zones.filter(zone => zone.is_clear(plain.ticks)) + wash_zones(stops, rescues, plain.ticks)
   var best = copy plain, effort_left = max_effort
 
   for zone in zones {

@@ -180,3 +180,12 @@ test "in some of those plans, waits that paid no heed to washes would undo one" 
     not keeps_rescues(heedless, rescues(steps, plain.stays))
   }) >= 5
 }
+
+test "a long queue of dyes and washes that come on too close together is spaced out" {
+  lines = List.filled_by(20, at => {
+    (name, reagent) = (name_of(at), ["red", "wash", "blue", "wash"][at % 4])
+    "{name} starts A1 {reagent} 1 at {2 * at}\n{name} goes {"R".repeat(15)}\n{name} drains"
+  })
+
+  expect run_of(lines.join("\n"), inserts_waits: true).warnings() == []
+}

@@ -54,8 +54,9 @@ pub fn find_zones(steps: [Step], stops: [Stop]) -> List<Zone> {
 }
 
 // A droplet's visits to a square keep their order. So if its first is saved from another's last
-// trail, the rest follow, and need no zones.
-pub fn wash_zones(stops: [Stop], rescues: [Rescue]) -> List<Zone> {
+// trail, the rest follow, and need no zones. They're all clear at these `ticks`, which have no
+// waits.
+pub fn wash_zones(stops: [Stop], rescues: [Rescue], ticks: [Size]) -> List<Zone> {
   var zones = List<Zone>(), last_trails = Map<(Square, Droplet, Droplet), Size>()
   for rescue in rescues.sorted_by(it => (it.comer, -it.trail)) {
     (trail, comer) = (stops[rescue.trail], stops[rescue.comer])
@@ -64,20 +65,22 @@ pub fn wash_zones(stops: [Stop], rescues: [Rescue]) -> List<Zone> {
 
     last_trails[meeting] = rescue.trail
     washes = stops.filter(stop => stop.is_wash and stop.square == trail.square)
-    zones.push(Zone { ways: washes.map(wash => way_past(trail, wash, comer)) })
+    zones.push(Zone { ways: washes.map(wash => way_past(trail, wash, comer, ticks)) })
   }
 
   zones
 }
 
 // The orders by which the wash is on the square after the trail is left, and before the droplet
-// comes or as it does.
-fn way_past(trail: Stop, wash: Stop, comer: Stop) -> List<Order> {
+// comes. Coming at the very same tick would do, but it's a near miss that the search would then
+// have to back out of. So that's only allowed where it's so already.
+fn way_past(trail: Stop, wash: Stop, comer: Stop, ticks: [Size]) -> List<Order> {
   left_by = trail.ended_by else panic("a trail has been left")
-  var orders: List<Order> = [
-    Order { first: wash.began_by, then: comer.began_by, gap: 0 },
-    Order { first: left_by, then: comer.began_by, gap: 0 },
-  ]
+  var orders: List<Order> = [wash.began_by, left_by].map(first => Order {
+    first,
+    then: comer.began_by,
+    gap: if ticks[first] == ticks[comer.began_by] { 0 } else { 1 },
+  })
 
   if wash.ended_by is some(then) { orders.push(Order { first: left_by, then }) }
   orders
