@@ -3,7 +3,9 @@
 import ./droplet { Droplet }
 import ./grid { Direction, Square }
 import ./ledger { Share }
-import ./meaning { has_part_in, is_idle, is_possible, is_unaffected, is_walk, spot_after, spot_of }
+import ./meaning {
+  has_part_in, is_idle, is_possible, is_unaffected, is_walk, is_wash_after, spot_after, spot_of,
+}
 import ./pathfinder { Terrain }
 import ./plan { Dose, Plan, Split, Step }
 import ./route { Fault, Stop }
@@ -198,6 +200,7 @@ pub fn drain(run: Run, droplet: Droplet) -> Edit {
   moves = Terrain(run, start, run.plan.steps).suggest(start.square, edges, [])
 
   steps = run.plan.steps + moves_of(droplet, moves) + [Step { droplet, action: :drain }]
+  proof reaches_drain(run, start, moves, edges)
   Edit { steps, focus: steps.size - 1 }
 }
 
@@ -220,6 +223,7 @@ pub fn relocate(run: Run, droplet: Droplet, square: Square) -> Edit {
   }
 
   proof if run.plan.plate.has(square) {
+    meaning.takes_its_step(run.plan.plate, run.plan.steps, stop.began_by)
     meaning.starts_elsewhere(
       run.plan.plate,
       steps_up_to(run, stop),
@@ -246,6 +250,7 @@ fn position_after(run: Run, stop: Stop) -> Size {
   claim result == (stop.ended_by else run.plan.steps.size)
   claim is_possible(run.plan.plate, run.plan.steps[..result])
   claim spot_after(run.plan.steps[..result], stop.droplet) == spot_of(stop.square)
+  claim is_wash_after(run.plan.steps[..result], stop.droplet) == stop.is_wash
 
   at = stop.ended_by else run.plan.steps.size
   proof route.stays_put(run.plan.steps, stop, at)
@@ -261,6 +266,7 @@ fn steps_up_to(run: Run, stop: Stop) -> List<Step> {
   claim identical(result, run.plan.steps[..(stop.ended_by else run.plan.steps.size)])
   claim is_possible(run.plan.plate, result)
     and spot_after(result, stop.droplet) == spot_of(stop.square)
+    and is_wash_after(result, stop.droplet) == stop.is_wash
 
   run.plan.steps[..position_after(run, stop)]
 }
@@ -308,6 +314,7 @@ fn splice(
     invariant if is_sound {
       is_possible(plate, steps)
         and (goal.ended_by is none or spot_after(steps, stop.droplet) == spot_of(goal.square))
+        and is_wash_after(steps, stop.droplet) == stop.is_wash
         and spares_others(stop.droplet, steps, original, at)
     }
 
@@ -331,6 +338,7 @@ fn splice(
 spec fn is_detour(run: Run, stop: Stop, head: [Step], square: Square) -> Bool {
   is_possible(run.plan.plate, head)
     and spot_after(head, stop.droplet) == spot_of(square)
+    and is_wash_after(head, stop.droplet) == stop.is_wash
     and spares_others(stop.droplet, head, run.plan.steps, stop.ended_by else run.plan.steps.size)
 }
 
@@ -358,6 +366,7 @@ fn stretch_from(run: Run, stop: Stop) -> List<Stop> {
       route.has_an_earlier_stop(run.plan.plate, run.plan.steps, stops_in(run.stays), at, step)
     }
 
+    proof route.keeps_its_bottle(run.plan.plate, run.plan.steps, stop, stay.stop.began_by + 1)
     stretch.push(stay.stop)
   }
 
@@ -368,6 +377,7 @@ fn stretch_from(run: Run, stop: Stop) -> List<Stop> {
 spec fn is_reached_alone(stop: Stop, start: Stop, steps: [Step]) -> Bool {
   stop.is_in_place(steps)
     and stop.droplet == start.droplet
+    and stop.is_wash == start.is_wash
     and start.began_by <= stop.began_by
     and every at in start.began_by + 1..=stop.began_by {
       if has_part_in(stop.droplet, steps[at]) { steps[at].partner() is none }
@@ -381,6 +391,7 @@ proof fn lines_up(run: Run, kept: Stop, start: Stop, moves: [Direction]) {
 
   require kept.is_in_place(steps) and start.is_in_place(steps)
   require kept.ended_by is none and start.ended_by is none and kept.droplet != start.droplet
+  require not kept.is_wash and not start.is_wash
   require any side: Direction { is_walk(plate, from, moves, target.moved(side, 2)) }
 
   spec added = moves.map(direction => Step { droplet: start.droplet, action: :move(direction) })
@@ -394,5 +405,22 @@ proof fn lines_up(run: Run, kept: Stop, start: Stop, moves: [Direction]) {
   if Direction.all.first_where(it => is_walk(plate, from, moves, target.moved(it, 2)))
       is some(side) {
     meaning.takes_walk(plate, steps, start.droplet, moves, added, target.moved(side, 2))
+  }
+}
+
+// A walk to an edge lets the droplet drain.
+proof fn reaches_drain(run: Run, start: Stop, moves: [Direction], edges: [Square]) {
+  spec (plate, steps, from) = (run.plan.plate, run.plan.steps, spot_of(start.square))
+
+  require start.is_in_place(steps) and start.ended_by is none
+  require every edge in edges { plate.has_on_edge(edge) }
+  require any edge in edges { is_walk(plate, from, moves, spot_of(edge)) }
+
+  spec added = moves.map(direction => Step { droplet: start.droplet, action: :move(direction) })
+  claim is_possible(plate, steps + added + [Step { droplet: start.droplet, action: :drain }])
+
+  route.stays_put(steps, start, steps.size)
+  if edges.first_where(edge => is_walk(plate, from, moves, spot_of(edge))) is some(edge) {
+    meaning.takes_walk(plate, steps, start.droplet, moves, added, spot_of(edge))
   }
 }

@@ -17,9 +17,8 @@ pub spec fn Spot.is_on(self, plate: Plate) -> Bool {
   0 <= @column < plate.columns and 0 <= @row < plate.rows
 }
 
-// An edge square has a side with no square beyond it.
 pub spec fn Spot.is_on_edge(self, plate: Plate) -> Bool {
-  @is_on(plate) and any side: Direction { not @moved(side, 1).is_on(plate) }
+  @is_on(plate) and not (0 < @column < plate.columns - 1 and 0 < @row < plate.rows - 1)
 }
 
 pub spec fn Spot.moved(self, direction: Direction, distance: Int) -> Spot {

@@ -115,7 +115,7 @@ fn crossings_of(steps: [Step], stay: Stay, stays: [Stay], washed: [Size?]) -> Li
 
 // Every warning that a wash has spared a droplet.
 pub fn rescues(steps: [Step], stays: [Stay]) -> List<Rescue> {
-  claim every comer in 0..stays.size { has_rescues_of(steps, result, comer, stays) }
+  claim are_rescues(steps, stays, result)
 
   washed = washing_ticks(stays)
   var found = List<Rescue>()
@@ -133,6 +133,10 @@ pub fn rescues(steps: [Step], stays: [Stay]) -> List<Rescue> {
   }
 
   found
+}
+
+pub spec fn are_rescues(steps: [Step], stays: [Stay], found: [Rescue]) -> Bool {
+  every comer in 0..stays.size { has_rescues_of(steps, found, comer, stays) }
 }
 
 spec fn has_rescues_of(steps: [Step], found: [Rescue], comer: Size, stays: [Stay]) -> Bool {

@@ -3,7 +3,7 @@
 import ./contact { near_misses }
 import ./meaning { is_possible }
 import ./plan { Plan, Step, max_steps }
-import ./residue { crossings, rescues, undoes_no_wash }
+import ./residue { are_rescues, crossings, rescues, undoes_no_wash }
 import ./route { Fault, Stop, are_stops_of, follow }
 import ./schedule {
   Stay, delays_no_first_dose, is_faithful, last_tick, schedule, step_ticks, stops_in,
@@ -155,6 +155,10 @@ fn timed(plan: Plan, stops: [Stop], waits: [Size]) -> Run {
 fn safer_of(take plain: Run, take waiting: Run, saved: [Rescue]) -> Run {
   claim result.near_misses.size <= plain.near_misses.size
   claim adds_no_pair(result.near_misses, plain.near_misses)
+  claim if are_rescues(plain.plan.steps, plain.stays, saved)
+      and waiting.stays.size == plain.stays.size {
+    undoes_no_wash(plain.plan.steps, plain.stays, result.stays)
+  }
 
   resolved = plain.near_misses.size - waiting.near_misses.size
   is_safer = resolved > 0

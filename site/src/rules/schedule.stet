@@ -1,6 +1,7 @@
 // Puts times on the stops. Time is counted in ticks, which the page calls steps. A droplet is
 // dispensed when it's due, and each other step comes one tick after the steps that it depends on,
 // so the first droplet to reach a merge holds still for the other.
+import ./meaning { is_drain_at }
 import ./plan { Step }
 import ./route { Stop }
 
@@ -15,6 +16,8 @@ pub fn Stay.covers(self, tick: Int) -> Bool {
 }
 
 pub fn Stay.has_drained(self, steps: [Step], tick: Int) -> Bool {
+  claim result == (is_drain_at(steps, @stop.ended_by) and @leaves is some(gone) and gone <= tick)
+
   @stop.ends_with_drain(steps) and @leaves is some(gone) and gone <= tick
 }
 

@@ -71,6 +71,8 @@ pub fn resting_place(run: Run, droplet: Droplet) -> Stay? {
 
 // The last stays of the droplets that have drained by this tick, by time and then by name.
 pub fn drained_by(run: Run, tick: Int) -> List<Stay> {
+  claim is_permutation(result, run.stays.filter(stay => stay.has_drained(run.plan.steps, tick)))
+
   run.stays
     .filter(stay => stay.has_drained(run.plan.steps, tick))
     .sorted_by(stay => (stay.leaves else 0, stay.stop.droplet))

@@ -15,6 +15,12 @@ pub fn washing_ticks(stays: [Stay]) -> List<Size?> {
   claim are_washing_ticks(result, stays)
 
   washes = stays.filter(stay => stay.stop.is_wash)
+  prove every trail in stays {
+    every tick: Int {
+      is_washed_by(stays, trail, tick) == any wash in washes { passes(wash, trail, tick) }
+    }
+  }
+
   stays.map(trail => washing_tick(washes, trail))
 }
 
@@ -27,10 +33,26 @@ pub spec fn are_washing_ticks(ticks: [Size?], stays: [Stay]) -> Bool {
 // Whether a washing tick has come.
 pub fn is_by(washed: Size?, tick: Int) -> Bool { washed is some(when) and when <= tick }
 
+// Whether the wash's first tick on the trail's square, once that has been left, has come.
+spec fn passes(wash: Stay, trail: Stay, tick: Int) -> Bool {
+  trail.leaves is some(left)
+    and wash.stop.square == trail.stop.square
+    and wash.covers(max(wash.arrives, left))
+    and max(wash.arrives, left) <= tick
+}
+
 fn washing_tick(washes: [Stay], trail: Stay) -> Size? {
+  claim every tick: Int {
+    is_by(result, tick) == any wash in washes { passes(wash, trail, tick) }
+  }
+
   left = try trail.leaves
   var first: Size? = none
-  for wash in washes {
+  for at, wash in washes {
+    invariant every tick: Int {
+      is_by(first, tick) == any done in washes[..at] { passes(done, trail, tick) }
+    }
+
     tick = max(wash.arrives, left)
     if wash.stop.square == trail.stop.square and wash.covers(tick) and not is_by(first, tick) {
       first = tick

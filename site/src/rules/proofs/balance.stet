@@ -1,5 +1,5 @@
 // Why nothing is lost. The stops that a step begins hold as much as those that it ends, plus any
-// dose. So it doesn't matter which steps have been taken.
+// dose, unless it's a drain, which begins none. So it doesn't matter which steps have been taken.
 part of balance
 
 // How many times smaller the drips get, from this step to the end of the plan.
@@ -92,7 +92,7 @@ proof fn sum_of_two(stops: [Stop], i: Int, j: Int, term: fn(Stop) -> Int) {
 
 proof fn sum_of_begun(plate: Plate, steps: [Step], stops: [Stop], at: Int, reagent: Reagent) {
   require are_stops_of(steps, stops) and 0 <= at < steps.size
-  require can_take(plate, steps[..at], steps[at])
+  require can_take(plate, steps[..at], steps[at]) and steps[at].action is not :drain
 
   spec step = steps[at]
   claim stops.sum(stop => begun(steps, stop, at, reagent))
@@ -140,7 +140,8 @@ proof fn sum_of_ended(plate: Plate, steps: [Step], stops: [Stop], at: Int, reage
   }
 }
 
-// What a stop adds to the plate, counting only those of the first steps that are done.
+// What a stop adds to the plate and the drain together, counting only those of the first steps that
+// are done.
 spec fn share_of_plate(
   steps: [Step],
   stop: Stop,
@@ -149,7 +150,10 @@ spec fn share_of_plate(
   reagent: Reagent,
 ) -> Int {
   has_begun = stop.began_by < count and is_done.get(stop.began_by) == true
-  has_ended = stop.ended_by is some(at) and at < count and is_done.get(at) == true
+  has_ended = stop.ended_by is some(at)
+    and at < count
+    and is_done.get(at) == true
+    and not is_drain_at(steps, stop.ended_by)
   (if has_begun { load(steps, stop, reagent) } else { 0 })
     - if has_ended { load(steps, stop, reagent) } else { 0 }
 }
@@ -185,7 +189,7 @@ proof fn balances(
   if count == 0 { return }
   at = count - 1
   balances(plate, steps, stops, is_done, at, reagent)
-  if is_done[at] {
+  if is_done[at] and steps[at].action is not :drain {
     meaning.begins_possibly(plate, steps, count)
     step_conserves(plate, steps, at, reagent)
     sum_of_begun(plate, steps, stops, at, reagent)

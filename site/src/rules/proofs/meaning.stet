@@ -106,6 +106,7 @@ pub proof fn keeps_steps(plate: Plate, edited: [Step], steps: [Step], from: Int,
   claim every droplet: Droplet {
     if is_idle(droplet, steps, from, to) {
       spot_after(edited + steps[from..to], droplet) == spot_after(edited, droplet)
+        and is_wash_after(edited + steps[from..to], droplet) == is_wash_after(edited, droplet)
     }
   }
 
@@ -115,9 +116,9 @@ pub proof fn keeps_steps(plate: Plate, edited: [Step], steps: [Step], from: Int,
   keeps_step(plate, edited + steps[from..to - 1], steps[..to - 1], steps[to - 1])
 }
 
-// A droplet that has been absorbed never comes back.
+// A droplet that has been absorbed or drained never comes back.
 pub proof fn stays_gone(plate: Plate, steps: [Step], at: Int, droplet: Droplet) {
-  require is_possible(plate, steps) and 0 <= at < steps.size and steps[at].action == :merge(droplet)
+  require is_possible(plate, steps) and 0 <= at < steps.size and takes_off(steps[at], droplet)
   claim is_idle(droplet, steps, at + 1, steps.size) and spot_after(steps, droplet) is none
 
   if at + 1 < steps.size {
@@ -126,18 +127,59 @@ pub proof fn stays_gone(plate: Plate, steps: [Step], at: Int, droplet: Droplet) 
   }
 }
 
-// A dose's reagent, volume and tick, and a split's share, make no difference to where droplets go.
-pub proof fn swaps_step(plate: Plate, steps: [Step], at: Int, step: Step) {
-  require is_possible(plate, steps) and 0 <= at < steps.size and step.droplet == steps[at].droplet
-  require match (step.action, steps[at].action) {
-    (:dispense(one), :dispense(another)) => one.square == another.square and can_come_on(plate, one)
-    (:split(one), :split(another)) => one.child == another.child and one.toward == another.toward
-    else => step == steps[at]
-  }
+pub spec fn takes_off(step: Step, droplet: Droplet) -> Bool {
+  step.action == :merge(droplet) or (step.action is :drain and step.droplet == droplet)
+}
 
+// A dose's reagent, volume and tick, and a split's share, make no difference to where droplets go.
+// But only one that never merges or splits can become a wash.
+pub proof fn swaps_step(plate: Plate, steps: [Step], at: Int, step: Step) {
+  require is_possible(plate, steps)
+    and 0 <= at < steps.size
+    and is_swap(plate, steps, steps[at], step)
   claim is_possible(plate, steps.with_item_at(at, step))
 
-  keeps_steps(plate, steps[..at] + [step], steps, at + 1, steps.size)
+  swaps_within(plate, steps, at, step, steps.size)
+}
+
+pub spec fn is_swap(plate: Plate, steps: [Step], before: Step, after: Step) -> Bool {
+  after.droplet == before.droplet and match (after.action, before.action) {
+    (:dispense(one), :dispense(another)) => one.square == another.square
+      and (one.due == another.due or can_come_on(plate, one))
+      and (one.reagent != :wash or another.reagent == :wash or never_mixes(steps, after.droplet))
+    (:split(one), :split(another)) => one.child == another.child and one.toward == another.toward
+    else => after == before
+  }
+}
+
+pub spec fn never_mixes(steps: [Step], droplet: Droplet) -> Bool {
+  every step in steps {
+    not (has_part_in(droplet, step) and step.action is :merge(_) | :split(_))
+  }
+}
+
+proof fn swaps_within(plate: Plate, steps: [Step], at: Int, step: Step, count: Int) {
+  require is_possible(plate, steps)
+    and 0 <= at < steps.size
+    and is_swap(plate, steps, steps[at], step)
+  require 0 <= count <= steps.size
+
+  spec edited = steps.with_item_at(at, step)
+  claim is_possible(plate, edited[..count])
+  claim every droplet: Droplet {
+    spot_after(edited[..count], droplet) == spot_after(steps[..count], droplet)
+      and is_unused(edited[..count], droplet) == is_unused(steps[..count], droplet)
+      and if is_wash_after(edited[..count], droplet) {
+        is_wash_after(steps[..count], droplet) or never_mixes(steps, droplet)
+      }
+  }
+
+  if count == 0 { return }
+  swaps_within(plate, steps, at, step, count - 1)
+  takes_its_step(plate, steps, count - 1)
+  prove identical(edited[..count], edited[..count - 1] + [edited[count - 1]])
+  adds_step(plate, steps[..count - 1], steps[count - 1])
+  adds_step(plate, edited[..count - 1], edited[count - 1])
 }
 
 pub proof fn walks_on(plate: Plate, from: Spot, moves: [Direction], to: Spot, next: Direction) {
@@ -163,6 +205,7 @@ pub proof fn takes_walk(
   require added.size == moves.size
   require every at, step in added { step.droplet == droplet and step.action == :move(moves[at]) }
   claim is_possible(plate, steps + added) and spot_after(steps + added, droplet) == to
+  claim is_wash_after(steps + added, droplet) == is_wash_after(steps, droplet)
   claim every other: Droplet {
     other == droplet or is_unaffected(other, steps + added, steps)
   }
@@ -182,7 +225,9 @@ pub proof fn starts_elsewhere(plate: Plate, steps: [Step], at: Int, step: Step) 
 
   spec edited = steps.with_item_at(at, step)
   claim is_possible(plate, edited)
-  claim step.action is :dispense(dose) and spot_after(edited, step.droplet) == spot_of(dose.square)
+  claim step.action is :dispense(dose)
+    and spot_after(edited, step.droplet) == spot_of(dose.square)
+    and is_wash_after(edited, step.droplet) == (dose.reagent == :wash)
   claim every other: Droplet { other == step.droplet or is_unaffected(other, edited, steps) }
 
   takes_its_step(plate, steps, at)

@@ -85,6 +85,21 @@ pub proof fn stays_put(steps: [Step], stop: Stop, count: Int) {
   if count > stop.began_by + 1 { stays_put(steps, stop, count - 1) }
 }
 
+// A wash stays a wash, and no other becomes one, for as long as the droplet is on the plate.
+pub proof fn keeps_its_bottle(plate: Plate, steps: [Step], stop: Stop, count: Int) {
+  require is_possible(plate, steps) and stop.is_in_place(steps)
+  require stop.began_by < count <= steps.size
+  claim if spot_after(steps[..count], stop.droplet) is not none {
+    is_wash_after(steps[..count], stop.droplet) == stop.is_wash
+  }
+
+  if count > stop.began_by + 1 {
+    keeps_its_bottle(plate, steps, stop, count - 1)
+    meaning.takes_its_step(plate, steps, count - 1)
+    prove has_part_in(stop.droplet, steps[..count - 1][stop.began_by])
+  }
+}
+
 pub proof fn is_at_a_stop(steps: [Step], stops: [Stop], droplet: Droplet, count: Int) {
   require (every stop in stops { stop.is_in_place(steps) }) and none_is_missing(steps, stops)
   require 0 <= count <= steps.size
@@ -127,11 +142,12 @@ pub proof fn all_have_stops(plate: Plate, steps: [Step], stops: [Stop]) {
   }
 
   prove every at, step in steps {
-    if step.action is :merge(joiner) {
+    (if step.action is :merge(joiner) {
       any stop in stops { stop.droplet == joiner }
-    }
+    }) and any stop in stops { stop.droplet == step.droplet }
   } by {
     meaning.takes_its_step(plate, steps, at)
+    is_at_a_stop(steps, stops, step.droplet, at)
     if step.action is :merge(joiner) { is_at_a_stop(steps, stops, joiner, at) }
   }
 }
@@ -147,6 +163,7 @@ pub proof fn has_an_earlier_stop(plate: Plate, steps: [Step], stops: [Stop], at:
   }
 
   if steps[step].action is :merge(joiner) { meaning.stays_gone(plate, steps, step, joiner) }
+  if steps[step].action is :drain { meaning.stays_gone(plate, steps, step, steps[step].droplet) }
 }
 
 // An edit that changes nothing before a droplet's next step leaves it the same stop until then.
