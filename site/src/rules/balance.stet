@@ -84,8 +84,6 @@ pub fn dispensed(run: Run, tick: Int, reagent: Reagent) -> Int {
 
   var total = 0
   for at, step in run.plan.steps {
-    invariant total == total_dose(run.plan.steps, done_by(run, tick), at, reagent)
-
     if step.action is :dispense(dose) and dose.reagent == reagent and run.ticks[at] <= tick {
       total += dose.volume
     }

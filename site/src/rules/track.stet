@@ -118,7 +118,6 @@ proof fn follow_each_other(run: Run, i: Int, j: Int) {
 
   (droplet, step) = (stops[j].droplet, stops[j].began_by)
   meaning.takes_its_step(run.plan.plate, steps, step)
-  prove meaning.has_part_in(droplet, steps[..step][stops[i].began_by])
   route.is_at_a_stop(steps, stops, droplet, step)
   if stops.find_where(stop => stop.droplet == droplet and stop.is_held_after(step))
       is some(previous) {

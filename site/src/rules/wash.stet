@@ -15,12 +15,6 @@ pub fn washing_ticks(stays: [Stay]) -> List<Size?> {
   claim are_washing_ticks(result, stays)
 
   washes = stays.filter(stay => stay.stop.is_wash)
-  prove every trail in stays {
-    every tick: Int {
-      is_washed_by(stays, trail, tick) == any wash in washes { passes(wash, trail, tick) }
-    }
-  }
-
   stays.map(trail => washing_tick(washes, trail))
 }
 
@@ -48,11 +42,7 @@ fn washing_tick(washes: [Stay], trail: Stay) -> Size? {
 
   left = try trail.leaves
   var first: Size? = none
-  for at, wash in washes {
-    invariant every tick: Int {
-      is_by(first, tick) == any done in washes[..at] { passes(done, trail, tick) }
-    }
-
+  for wash in washes {
     tick = max(wash.arrives, left)
     if wash.stop.square == trail.stop.square and wash.covers(tick) and not is_by(first, tick) {
       first = tick

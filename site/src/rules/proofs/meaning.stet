@@ -27,9 +27,7 @@ pub proof fn keeps_mixture(earlier: [Step], step: Step, droplet: Droplet, mixtur
   claim is_mixture_after(earlier + [step], droplet, mixture)
 
   (steps, factor) = (earlier + [step], fineness(step))
-  unit = drips_per_microliter(earlier)
   volume = Reagent.all.sum(reagent => drips_after(earlier, droplet, reagent))
-  prove drips_per_microliter(steps) == unit * factor
   prove every reagent: Reagent {
     drips_after(steps, droplet, reagent) == drips_after(earlier, droplet, reagent) * factor
   }

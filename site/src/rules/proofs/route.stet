@@ -96,7 +96,6 @@ pub proof fn keeps_its_bottle(plate: Plate, steps: [Step], stop: Stop, count: In
   if count > stop.began_by + 1 {
     keeps_its_bottle(plate, steps, stop, count - 1)
     meaning.takes_its_step(plate, steps, count - 1)
-    prove has_part_in(stop.droplet, steps[..count - 1][stop.began_by])
   }
 }
 
@@ -146,7 +145,6 @@ pub proof fn all_have_stops(plate: Plate, steps: [Step], stops: [Stop]) {
       any stop in stops { stop.droplet == joiner }
     }) and any stop in stops { stop.droplet == step.droplet }
   } by {
-    meaning.takes_its_step(plate, steps, at)
     is_at_a_stop(steps, stops, step.droplet, at)
     if step.action is :merge(joiner) { is_at_a_stop(steps, stops, joiner, at) }
   }
