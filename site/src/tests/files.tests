@@ -4,7 +4,7 @@ import ../rules/examples { Example }
 import ../rules/grid { Plate }
 import ../rules/plan { Plan }
 import ../rules/script { steps_from }
-import ./helpers { clock, first_visit, lit_squares, open_with, scrub }
+import ./helpers { clock, first_visit, lit_squares, open_with, scrub, track, warnings }
 
 with test_tabs
 
@@ -48,6 +48,17 @@ test "a download can be opened again" {
   tab.add_file(file.name, "application/json", file.body)
   tab.type(css(file_field), file.name)
   expect tab.value("Title") == "Color wheel" and lit_squares(tab) == "H1 B5 O5 H6 P8"
+}
+
+// As the page wrote it before there were late starts, drains and washes.
+const earlier_plan = `{"title":"Lab 2","notes":"","plate":{"columns":16,"rows":9},"reagent_names":["Water","Wash","Yellow dye","Red dye","Green dye","Violet dye"],"steps":[{"droplet":0,"action":{"dispense":{"square":{"column":2,"row":0},"reagent":"blue","volume":1}}},{"droplet":0,"action":{"move":"right"}},{"droplet":0,"action":{"move":"right"}},{"droplet":1,"action":{"dispense":{"square":{"column":0,"row":0},"reagent":"red","volume":1}}},{"droplet":1,"action":{"move":"right"}},{"droplet":1,"action":{"move":"right"}}],"inserts_waits":true}`
+
+test "an experiment from before washes opens as it did, even with a dye that's named Wash" {
+  tab = open_blank_tab()
+  tab.store(:local, "experiment", earlier_plan)
+  tab.visit("/")
+  expect track(tab, "Bo") == "dispense inserted right right"
+  expect warnings(tab) == ["Bo crosses Ada's residue: Step 3, at C1"]
 }
 
 fn impossible_plan() -> Text {

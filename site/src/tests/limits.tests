@@ -53,6 +53,35 @@ test "there's no twenty-seventh droplet" {
   expect tab.has_text(css(".toast"), "An experiment can have at most 26 droplets.")
 }
 
+// Dyes and washes come on too close together, and the last is due at step 600. That's 598 actions.
+fn long_queue() -> Text {
+  lines = List.filled_by(26, at => {
+    (name, reagent) = (name_of(at), ["red", "wash", "blue", "wash"][at % 4])
+    due = if at < 13 { 2 * at } else { 550 + 2 * at }
+    "{name} starts A1 {reagent} 1 at {due}\n{name} goes {"R".repeat(21)}\n{name} drains"
+  })
+
+  lines.join("\n")
+}
+
+test "the longest queue is spaced out, and its drained droplets still count toward the limit" {
+  set_time_limit(120s)
+  tab = open_with(long_queue(), plate: largest_plate)
+  tab.set_reduced_motion(true)
+  expect tab.count(css(".warning-row")) == 24
+  tab.click("Insert waits")
+  expect tab.count(css(".warning-row")) == 0
+
+  tab.click("Go to the end")
+  tab.click("Mixtures")
+  expect clock(tab) == "Step 634 of 634" and tab.count(css(".mixture")) == 26
+  expect tab.texts(css(".totals td"))[8..] == ["Wash", "13 µL", "0 µL", "13 µL"]
+
+  tab.click("Water")
+  click_square(tab, "C9")
+  expect tab.has_text(css(".toast"), "An experiment can have at most 26 droplets.")
+}
+
 test "clicking and typing at random never breaks the page" {
   set_time_limit(120s)
   tab = first_visit()
