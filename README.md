@@ -1,9 +1,10 @@
 # Droplet Dance Editor
 
 A web page for planning how droplets move over a plate of electrodes. Give each droplet a track of
-moves, waits, merges and splits, and scrub to watch. The page works out every mixture as exact
-fractions, warns of near misses and residue, inserts waits where they help, and lists the squares to
-energize at each step. It has no server, and keeps your experiment in the browser.
+moves, waits, merges and splits, and scrub to watch. Droplets can come on later, wash the plate and
+drain off it. The page works out every mixture as exact fractions, warns of near misses and residue,
+inserts waits where they help, and lists the squares to energize at each step. It has no server, and
+keeps your experiment in the browser.
 
 It's written in Stet, whose pages are experimental. It has only been tried in Chromium.
 
@@ -113,6 +114,18 @@ phone.
 - It keeps clear of the partner of every merge that has to wait for it, and not just the next, even
   one that hasn't got to its square yet. A way that runs into a droplet that's already at rest doesn't
   count as a way round.
+- Two droplets can't be given the same square and the same step to come on at. One that comes on where
+  another just happens to be is accepted and warned, since inserted waits may cure that.
+- If inserted waits hold back a late start, the line under the plate names both steps, and the playhead
+  goes to the one at which it really comes on. Like the volume, the step stays for the next dispense.
+- A wash clears residue that's left on the very step that it arrives, and saves a droplet that arrives
+  with it. Both are near misses. The Wash bottle can't be renamed, and no name makes a dye wash.
+- A suggested route takes the plate as it is when the route would set off, before any waits are
+  inserted there. It gives room to the last square of a droplet that has yet to drain, but won't cross
+  residue to do so, since a wait can let that droplet go first.
+- If a split puts its parent on the old route, the rest of that route stays as drawn, even if it passes
+  the new half.
+- The totals have a row for each reagent in the experiment, with 0 µL until it's dispensed.
 - Notes that are only spaces count as no notes. The page remembers one download and one opened file,
   the latest of each.
 - The notice about an unreadable experiment outlasts a reload. Once dismissed, it comes back on a
@@ -121,9 +134,9 @@ phone.
 - The title and the notes are saved as they're typed. A volume, or the share of a split that's been
   made, is taken on Enter or when its field is left.
 - Inserted waits aren't part of the plan. While the switch is on, they're found again after each edit.
-- An experiment has at most 26 droplets, 6 reagents and 600 actions, on up to 26 by 16 squares. A
-  dose is 1 to 100 whole µL, and a split's denominator is at most 1000. A field that refuses a number
-  says what's allowed.
+- An experiment has at most 26 droplets, 6 reagents besides the wash and 600 actions, on up to 26 by
+  16 squares. A drain is an action, and the steps before a late start aren't. A dose is 1 to 100 whole
+  µL, and a split's denominator is at most 1000. A field that refuses a number says what's allowed.
 - In a window of 1280 by 720, a plate's letters, numbers and names are in type of at least 9 pixels.
   A large plate has larger type for its squares, and a tall one takes some of the timeline's height.
 
@@ -134,8 +147,9 @@ that. rules/meaning.stet says what a plan's steps mean. It's only for the claims
 with what they check.
 
 **Volumes and concentrations are exact, and merging or splitting conserves every ingredient.**
-- Proved: at every step of a run, with or without inserted waits, the droplets on the plate hold
-  exactly as much of each reagent as was dispensed. Both totals under the mixtures are that amount.
+- Proved: at every step of a run, with or without inserted waits, what's been dispensed of each
+  reagent is exactly what's on the plate plus what's been drained. The three totals under the mixtures
+  are those amounts, and the droplets listed as drained are just those that have drained by then.
 - Proved: each droplet's volume, amounts and concentrations are exactly those that the plan means. A
   merge gives one droplet all that the two held, a split hands over exactly its share of each
   reagent, and no other droplet changes.
@@ -152,24 +166,29 @@ with what they check.
 - Only tested: that a near miss which lasts several steps is one warning and not several, and the
   order of the list.
 
-**Inserted waits never change a route or a final mixture.**
+**Inserted waits never change a route or a final or drained mixture, and never undo a wash.**
 - Proved: whatever waits are inserted, each droplet has the squares and the mixtures that the plan
-  means, visits them all in the plan's order, and comes to rest at the same one. It's never off the
-  plate, or in two places at once.
-- Proved: every droplet is dispensed at step 0. Any other action comes as soon as its droplets are
-  ready and its inserted waits are over, and that's the step at which they move.
+  means, visits them all in the plan's order, and comes to rest or drains at the same one. Its squares
+  are all on the plate, and it's never in two places at once.
+- Proved: a droplet comes on at the step that it's due, plus any inserted waits, and one that's due at
+  step 0 gets none. Any other action comes as soon as its droplets are ready and its inserted waits are
+  over, and that's the step at which they move.
 - Proved: no waits are inserted while the switch is off, and the number of near misses that they're
   said to resolve is how many fewer are listed.
 - Checked on every call, by a check that's proved: waits are dropped unless they leave fewer near
   misses than before, give none to two droplets that had none, and make no two touch that never did.
-- Only tested: that the search finds waits. For two or four droplets that just move, it's compared
-  with trying every timing. It's greedy and its effort is limited, so it can miss a solution or wait
-  longer than it has to. A near miss that's left keeps its warning.
+  They're also dropped unless, wherever a wash saved a droplet from a trail without them, that trail is
+  still left, and then washed, by the time that the droplet comes.
+- Only tested: that the search finds waits, and ones that keep the washes. For two or four droplets
+  that just move, it's compared with trying every timing. It's greedy and its effort is limited, so it
+  can miss a solution or wait longer than it has to. A near miss that's left keeps its warning.
 
 **Residue and electrodes.**
 - Proved: a droplet is warned about residue at just those steps where it steps onto a square that has
   been left with a different concentration of some reagent, unless that's its own trail as the rule
-  above has it. The warning names the droplet that left it. A Wait never brings such a warning.
+  above has it, or a wash has been on the square since. The warning names the droplet that left it. A
+  Wait never brings such a warning, and a wash neither gets one nor causes one.
+- Only tested: the residue that the plate shows.
 - Only tested: that two plans with the same timing are warned at the same steps whichever name
   survives a merge, and have the same warnings whether a droplet waits or is idle.
 - Proved: the squares listed for a step are just those that have a droplet on them. Those to switch
@@ -179,12 +198,15 @@ with what they check.
 **No edit breaks a later step.**
 - Proved: after any edit to the tracks, every action can still be carried out, so only the limit of
   600 actions can stop the new plan from running. For a dispense or a new start, that takes a square
-  on the plate. A plan is accepted just if it's within that limit and can be carried out.
-- Checked on every call: a plan is followed before it's kept. That's what refuses a plate that's too
-  small or a bad file. If a new kind of edit broke a step, the page would refuse it and say so.
+  on the plate. A plan is accepted just if it's within that limit and can be carried out, which
+  includes that its late starts and drains are on the edge, and that no wash merges or splits.
+- Checked on every call: a plan is followed before it's kept. That's what refuses a bad file, or a
+  plate that's too small or moves the edge. If a new kind of edit broke a step, the page would refuse
+  it and say so.
 - Only tested: that an edit does what was asked and leaves the other tracks alone, that it's only
-  refused when it should be, and that a suggested route avoids trails, resting droplets and partners
-  that are holding. On generated plates, that last is compared with a search for any way round.
+  refused when it should be, and that a suggested route avoids trails that haven't been washed,
+  resting droplets, partners that are holding and a new half. On generated plates, the last two are
+  compared with a search for any way round.
 
 **New, Open and the examples never discard work without asking.**
 - Only tested: the question, when it's left out, and the notice about an unreadable experiment.
@@ -192,8 +214,8 @@ with what they check.
 **The line under the plate.**
 - Proved: the step that's worked out for a route is the last at which the droplet is on its square
   before the route's first move, in the run that the edit leads to.
-- Only tested: that the line shows that step and a click makes that same edit, and that pointing, or
-  dragging without letting go, changes nothing in the experiment.
+- Only tested: the step that's named for a late start, that the line shows the step and a click makes
+  that same edit, and that pointing, or dragging without letting go, changes nothing in the experiment.
 
 **Where the proofs stop.** They're about calls that return, so it's only tested that no edit or run
 panics. rules/intent.tests tries each edit everywhere on small, crowded plans. No proof covers
@@ -207,7 +229,7 @@ In site/src:
 
 | Folder | Has |
 |-|-|
-| rules/ | The model, with no vars or views. A `plan` is followed into stops (`route`, `ledger`), which get times (`schedule`, `waits`) and warnings (`contact`, `residue`) to make a `run`. `lineage` says whose own trail is whose. `compose` and `revise` are the edits. `meaning` is for the claims, and rules/proofs/ has the longer lemmas. |
+| rules/ | The model, with no vars or views. A `plan` is followed into stops (`route`, `ledger`), which get times (`schedule`, `waits`) and warnings (`contact`, `residue`) to make a `run`. `lineage` says whose own trail is whose, and `wash` when it's washed off. `compose` and `revise` are the edits. `meaning` is for the claims, and rules/proofs/ has the longer lemmas. |
 | picture/ | The geometry and colors of the plate and the timeline |
 | state/ | The open experiment, its files, the playhead, the selection, the pointer, the focus and the keys |
 | views/ | The markup and its styles |
