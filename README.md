@@ -35,6 +35,7 @@ It's written in Stet, whose pages are experimental. It has only been tried in Ch
   way back to it. Edits can be undone.
 - **Read the results:** the tabs have the warnings, the switch that inserts waits, the mixtures, and
   the electrodes, which can be downloaded as CSV. Press `?` for help and the keys.
+- **Put a warning aside:** press its Dismiss button. Restore, in the Dismissed section, puts it back.
 
 ## Rules that the owner has settled
 
@@ -83,6 +84,18 @@ cross residue. Where there's none, it's drawn as if the partner weren't holding,
 drawn by hand stays as drawn. After a split partway along a track, the way back keeps clear of the new
 half in the same way.
 
+**A warning can be dismissed.** It leaves the list and the tab's count for the Dismissed section, which
+is closed at first and absent when empty. Its marks are drawn faintly.
+- It stays dismissed if an edit or inserted waits move it to another step. Once it's cured, it leaves
+  the section too.
+- Dismissals are part of the experiment, so they're saved, downloaded, opened and undone with it. An
+  older save or file has none.
+- Dismissing or restoring changes no route, timing, inserted wait, mixture or electrode. Restoring a
+  warning that's just been dismissed leaves the experiment as it was.
+
+**A fraction only breaks after its slash,** in Mixtures and the droplet's panel, unless a single number
+is too wide for its place.
+
 **New, Open and the examples ask first.** The question names the experiment, and offers to download it
 and then replace it, to replace it, or to cancel. Escape cancels, and cancelling changes nothing. Undo
 brings back what was replaced. A bad file is refused without the question. Nor is it asked if the
@@ -126,6 +139,16 @@ phone.
 - If a split puts its parent on the old route, the rest of that route stays as drawn, even if it passes
   the new half.
 - The totals have a row for each reagent in the experiment, with 0 µL until it's dispensed.
+- The ticket on dismissing speaks of a warning's marks on the slider. The slider has never had any, and
+  none were added. Those on the plate and the timeline are faint.
+- A dismissal is for one warning, and not for all that its two droplets do. One at another place, or on
+  another pass over the same square, is listed.
+  - It stays dismissed if it gets longer or shorter, or a wait cuts it in two. So does a near miss that
+    a change of timing slides along a stretch where the two routes run together.
+  - It's listed again if it runs together with one that's listed, or if a brush becomes a touch.
+  - One that's cured is forgotten, so it's listed if a later edit brings it back. But one that only the
+    Insert waits switch takes away is still dismissed if that's switched back before a track is edited.
+- The line that says that all is clear only shows when there are no warnings, dismissed or not.
 - Notes that are only spaces count as no notes. The page remembers one download and one opened file,
   the latest of each.
 - The notice about an unreadable experiment outlasts a reload. Once dismissed, it comes back on a
