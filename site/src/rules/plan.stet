@@ -4,6 +4,7 @@ import ./droplet { Droplet }
 import ./grid { Direction, Plate, Square }
 import ./ledger { Share, Volume }
 import ./mixture { Reagent, reagent_count }
+import ./warning { Warning }
 
 // Everything is worked out again after each edit, and this keeps that quick.
 pub const max_steps = 600
@@ -39,7 +40,8 @@ pub data Step { droplet: Droplet, action: Action }
 pub type ReagentNames = List<Text> where it.size == reagent_count
 
 // The tracks are interleaved in one list, in an order in which they could be carried out. So two
-// droplets can never be left waiting for each other.
+// droplets can never be left waiting for each other. `dismissed` has the warnings that the student
+// has put aside.
 pub data Plan {
   title: Text = "Untitled experiment",
   notes: Text = "",
@@ -49,6 +51,7 @@ pub data Plan {
   ],
   steps: List<Step>,
   inserts_waits: Bool = false,
+  dismissed: Set<Warning> = Set(),
 }
 
 pub Plan is Json

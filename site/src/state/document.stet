@@ -3,10 +3,12 @@
 import json
 import storage
 import extra/undo
+import ../rules/dismissal
 import ../rules/examples { Example }
 import ../rules/plan { Plan }
 import ../rules/route { follow }
 import ../rules/run { Run }
+import ../rules/warning { Warning }
 
 pub const storage_key = "experiment"
 
@@ -25,6 +27,8 @@ live saved = storage.slot(
 pub live plan = @saved.value
 pub live is_unreadable = @saved.is_unreadable
 pub live run = Run(@plan) catch _ { panic("a plan is checked before it's kept") }
+pub live listed_warnings = dismissal.listed(@run)
+pub live dismissed_warnings = dismissal.dismissed(@run)
 pub live can_undo = @history.can_undo()
 pub live can_redo = @history.can_redo()
 
@@ -51,8 +55,14 @@ pub fn replace_plan(next: Plan) {
   @saved.set(next)
 }
 
-pub fn set_inserts_waits(inserts_waits: Bool) {
-  next = Plan { ..@plan, inserts_waits }
+pub fn set_inserts_waits(inserts_waits: Bool) { keep_tracks(Plan { ..@plan, inserts_waits }) }
+
+pub fn dismiss(warning: Warning) { keep_tracks(dismissal.dismiss(@plan, warning)) }
+
+pub fn restore(warning: Warning) { keep_tracks(dismissal.restore(@plan, warning)) }
+
+// Replaces the plan with one that has the same steps and plate.
+fn keep_tracks(next: Plan) {
   replace_plan(next) catch _ { panic("only a step or the plate can make a plan impossible") }
 }
 

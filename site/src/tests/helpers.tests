@@ -91,9 +91,11 @@ pub fn tap_square(tab: BrowserTab, name: Str) {
 pub fn hint(tab: BrowserTab) -> Text { tab.texts(css(".hint"))[0] }
 
 // Each warning in the list, with its steps and its square.
-pub fn warnings(tab: BrowserTab) -> List<Text> {
-  times = tab.texts(css(".warning-row .when"))
-  List.filled_by(times.size, at => "{tab.texts(css(".warning-row strong"))[at]}: {times[at]}")
+pub fn warnings(tab: BrowserTab) -> List<Text> { warnings_in(tab, ".part > .warnings") }
+
+pub fn warnings_in(tab: BrowserTab, list: Str) -> List<Text> {
+  (headlines, times) = (tab.texts(css("{list} strong")), tab.texts(css("{list} .when")))
+  List.filled_by(times.size, at => "{headlines[at]}: {times[at]}")
 }
 
 pub fn mixture_of(tab: BrowserTab, name: Str) -> Text {

@@ -13,7 +13,7 @@ table Part   | label: Str {
 
 pub view Report() {
   var shown = Part.warnings
-  live warning_count = document.run.near_misses.size + document.run.crossings.size
+  live warning_count = document.listed_warnings.size
 
   <aside class="report" aria-label="Results">
     <tabs.Tabs

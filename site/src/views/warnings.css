@@ -17,7 +17,11 @@
 .all-clear :global(svg) { flex: none; margin-top: 0.15rem }
 
 .warnings { display: grid; gap: 0.25rem; margin: 0; padding: 0; list-style: none }
-.warnings li { margin: 0 }
+.warnings:empty { outline: none }
+.warnings li { display: grid; grid-template-columns: minmax(0, 1fr) auto; align-items: center; margin: 0 }
+
+.put-aside { margin: 0 }
+.put-aside summary { padding-inline: 0.75rem }
 
 .warning-row {
   --tone: var(--near-miss);

@@ -1,4 +1,4 @@
-// The list of warnings, and the switch that inserts waits.
+// The list of warnings, those that have been dismissed, and the switch that inserts waits.
 import icons { Icon }
 import ../rules/droplet { name_of }
 import ../rules/warning { Warning }
@@ -6,18 +6,45 @@ import ../state/document
 import ../state/playhead
 
 pub view Warnings() {
-  live warnings = document.run.warnings()
-
   <WaitsSwitch/>
-  if @warnings.is_empty() {
+  if document.listed_warnings.is_empty() and document.dismissed_warnings.is_empty() {
     <p class="all-clear">
       <Icon name={icons.circle_check}/>
       "No droplets come too close, and none crosses another's residue."
     </p>
   }
-  <ul class="warnings">
-    for at, warning in @warnings key at {
-      <li><WarningButton warning={warning}/></li>
+  <WarningList
+    warnings={document.listed_warnings}
+    verb="Dismiss"
+    on.press={document.dismiss(value)}
+  />
+  if not document.dismissed_warnings.is_empty() {
+    <details class="put-aside">
+      <summary>"Dismissed "<span class="badge">"{document.dismissed_warnings.size}"</span></summary>
+      <WarningList
+        warnings={document.dismissed_warnings}
+        verb="Restore"
+        on.press={document.restore(value)}
+      />
+    </details>
+  }
+}
+
+// The rows go by position, so when one leaves, the focus is on the button of the next. If there's
+// no next, it's on the list.
+view WarningList(warnings: [Warning], verb: Str, on.press: Warning) {
+  <ul class="warnings" tabindex="-1">
+    for at, warning in warnings key at {
+      <li>
+        <WarningButton warning={warning}/>
+        <button
+          class="ghost small"
+          aria-label="{verb} {headline(warning)}: {time_and_place(warning)}"
+          on.click={on.press(warning)}
+        >
+          {verb}
+        </button>
+      </li>
     }
   </ul>
 }
@@ -64,7 +91,7 @@ view WarningButton(warning: Warning) {
   >
     <Icon name={if warning.is_near_miss() { icons.triangle_alert } else { icons.footprints }}/>
     <strong>{headline(warning)}</strong>
-    <small class="when">"{steps_of(warning)}, at {warning.square.name()}"</small>
+    <small class="when">{time_and_place(warning)}</small>
     if not warning.is_near_miss() or document.plan.inserts_waits {
       <small>"Try another route or start."</small>
     }
@@ -80,6 +107,8 @@ fn headline(warning: Warning) -> Text {
     :residue => "{droplet} crosses {other}'s residue"
   }
 }
+
+fn time_and_place(warning: Warning) -> Text { "{steps_of(warning)}, at {warning.square.name()}" }
 
 fn steps_of(warning: Warning) -> Text {
   if warning.from == warning.to {

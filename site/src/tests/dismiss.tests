@@ -1,0 +1,139 @@
+// Dismissing and restoring warnings.
+import test_tabs { BrowserTab, css }
+import ./helpers { clock, first_visit, open_with, scrub, warnings, warnings_in }
+
+with test_tabs
+
+const two_crossings = """
+  Ada starts A5 blue 2
+  Ada goes RRRRRRRRRRRRRRR
+  Ada drains
+  Bo starts D1 red 2 at 10
+  Bo goes DDDDDDDD
+  Cy starts K1 yellow 2 at 20
+  Cy goes DDDDDDDD
+  """
+
+const bo = "Bo crosses Ada's residue: Step 14, at D5"
+const cy = "Cy crosses Ada's residue: Step 24, at K5"
+
+const all_clear = "No droplets come too close, and none crosses another's residue."
+
+fn with_bo_dismissed() -> BrowserTab {
+  tab = open_with(two_crossings)
+  tab.click("Dismiss {bo}")
+  tab
+}
+
+// The Warnings tab's label, and the heading of the section if there is one.
+fn counts(tab: BrowserTab) -> Text {
+  ([tab.texts(css("[role=tab]"))[0]] + tab.texts(css("summary"))).join(", ")
+}
+
+// Opens the section if it's closed, and reads it.
+fn dismissed(tab: BrowserTab) -> List<Text> {
+  if tab.count(css("details[open]")) == 0 { tab.click(css("summary")) }
+  warnings_in(tab, "details")
+}
+
+fn saved(tab: BrowserTab) -> Text? { tab.stored(:local, "experiment") }
+
+fn csv(tab: BrowserTab) -> Text {
+  tab.click("Electrodes")
+  tab.click("Download as CSV")
+  tab.click(css("[role=tab]", showing: "Warnings"))
+  tab.downloads()[tab.downloads().size - 1].text()
+}
+
+test "a dismissed warning moves to a closed section, and still leads to its step" {
+  tab = open_with(two_crossings)
+  scrub(tab, 3)
+  before = csv(tab)
+  expect warnings(tab) == [bo, cy] and counts(tab) == "Warnings 2"
+
+  tab.click("Dismiss {bo}")
+  expect warnings(tab) == [cy] and counts(tab) == "Warnings 1, Dismissed 1"
+  expect not tab.is_visible("Bo crosses Ada's residue")
+  expect clock(tab) == "Step 3 of 28" and csv(tab) == before
+
+  expect dismissed(tab) == [bo] and tab.is_visible("Bo crosses Ada's residue")
+  tab.click(css(".warning-row", showing: "Bo crosses"))
+  expect clock(tab) == "Step 14 of 28"
+}
+
+test "restoring leaves the experiment as it was, and can be undone and redone" {
+  tab = open_with(two_crossings)
+  before = saved(tab)
+  tab.click("Dismiss {bo}")
+  expect dismissed(tab) == [bo] and saved(tab) != before
+  tab.click("Restore {bo}")
+  expect warnings(tab) == [bo, cy] and counts(tab) == "Warnings 2" and saved(tab) == before
+
+  tab.click("Undo")
+  expect warnings(tab) == [cy] and dismissed(tab) == [bo]
+  tab.click("Redo")
+  expect warnings(tab) == [bo, cy] and counts(tab) == "Warnings 2"
+}
+
+test "a dismissal outlasts a reload, and comes back with its file" {
+  tab = with_bo_dismissed()
+  tab.reload()
+  expect warnings(tab) == [cy] and dismissed(tab) == [bo]
+
+  tab.click("Download")
+  file = tab.downloads()[0]
+  tab.click("New")
+  expect counts(tab) == "Warnings"
+  tab.add_file(file.name, "application/json", file.body)
+  tab.type(css("input[type=file]"), file.name)
+  expect warnings(tab) == [cy] and dismissed(tab) == [bo]
+}
+
+test "dismissed warnings keep their order, and the page doesn't say that all is clear" {
+  tab = open_with(two_crossings)
+  tab.click("Dismiss {cy}")
+  tab.click("Dismiss {bo}")
+  expect counts(tab) == "Warnings, Dismissed 2" and dismissed(tab) == [bo, cy]
+  expect not tab.is_visible(all_clear)
+
+  tab.click("Select Ada")
+  tab.click("Remove Ada")
+  expect counts(tab) == "Warnings" and tab.is_visible(all_clear)
+}
+
+test "the keyboard dismisses and restores, and keeps its place" {
+  tab = open_with(two_crossings)
+  key = each("enter", "space")
+  tab.press_in(css(".warning-row", showing: "Bo crosses"), "tab")
+  tab.press(key)
+  expect warnings(tab) == [cy] and tab.is_focused("Dismiss {cy}")
+  tab.press(key)
+  expect counts(tab) == "Warnings, Dismissed 2"
+
+  for next in ["tab", key, "tab", "tab", key] { tab.press(next) }
+  expect warnings(tab) == [bo] and tab.is_focused("Restore {cy}") and clock(tab) == "Step 0 of 28"
+}
+
+test "a finger dismisses and restores on a phone" {
+  tab = open_with(two_crossings)
+  tab.resize(390, 844)
+  tab.tap("Dismiss {bo}")
+  tab.tap(css("summary"))
+  expect warnings(tab) == [cy] and not tab.overflows_horizontally(css("html"))
+  tab.tap("Restore {bo}")
+  expect warnings(tab) == [bo, cy]
+}
+
+test "an example with a dismissal is work that New asks about" {
+  tab = first_visit()
+  tab.click("Dismiss Bo comes too close to Gus: Steps 2–3, at H3")
+  tab.click("New")
+  expect tab.is_visible("Replace “Color wheel”?")
+}
+
+test "two tabs keep each other's dismissals" {
+  (first, second) = (open_with(two_crossings), first_visit())
+  first.click("Dismiss {bo}")
+  second.click("Dismiss {cy}")
+  expect dismissed(first) == [bo, cy] and dismissed(second) == [bo, cy]
+}
