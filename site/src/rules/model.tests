@@ -3,6 +3,7 @@
 import random
 import ./balance
 import ./compose
+import ./dismissal
 import ./droplet { Droplet }
 import ./electrodes { energized }
 import ./grid { Direction, Plate, Square }
@@ -482,4 +483,82 @@ test "two droplets are kept apart whenever any waits could do it" (seed: u64) {
   routes = [0, 1].map(droplet => stays_of(run, droplet).map(stay => stay.stop.square))
   waiting = Run(Plan { ..run.plan, inserts_waits: true })
   expect waiting.near_misses.is_empty() == can_keep_apart(routes[0], routes[1])
+}
+
+// A generated run, with about half of its warnings dismissed.
+fn with_dismissals(seed: u64, inserts_waits: Bool) -> Run {
+  var rng = random.new(seed)
+  run = Run(Plan { ..random_plan(seed), inserts_waits })
+  Run(Plan { ..run.plan, dismissed: Set.of(run.warnings().filter(_ => rng.below(2) == 0)) })
+}
+
+test "dismissing moves just that warning and changes no run, and restoring undoes it" (
+  seed: u64,
+  inserts_waits: Bool,
+) {
+  run = with_dismissals(seed, inserts_waits)
+  listed = dismissal.listed(run)
+  warning = listed.first() else return
+  after = Run(dismissal.dismiss(run.plan, warning))
+  expect dismissal.listed(after) == listed[1..] and after.warnings() == run.warnings()
+  expect (after.stays, after.ticks, after.waits) == (run.stays, run.ticks, run.waits)
+  expect dismissal.restore(after.plan, warning) == run.plan
+}
+
+test "turning the switch and back leaves the dismissals as they were" (
+  seed: u64,
+  inserts_waits: Bool,
+) {
+  run = with_dismissals(seed, inserts_waits)
+  switched = Run(dismissal.with_waits(run, not inserts_waits))
+  expect dismissal.with_waits(switched, inserts_waits) == run.plan
+}
+
+test "dismissals follow their warnings when every droplet is given a wait at its start" (
+  seed: u64,
+) {
+  run = with_dismissals(seed, false)
+  var steps = List<Step>()
+  for step in run.plan.steps {
+    steps.push(step)
+    if edit steps[steps.size - 1].action is :dispense(dose) {
+      if dose.due > 0 { dose.due += 1 } else { steps.push(Step { ..step, action: :wait }) }
+    }
+  }
+
+  later = Run(dismissal.with_steps(run, steps))
+  expect later.warnings().map(it => later.plan.dismissed.has(it))
+    == run.warnings().map(it => run.plan.dismissed.has(it))
+}
+
+fn squares_crossed(run: Run, crossing: Warning) -> Set<Square> {
+  stays = stays_of(run, crossing.droplet).filter(stay => crossing.covers(stay.arrives))
+  Set.of(stays.map(stay => stay.stop.square))
+}
+
+test "no edit hides a crossing at a new place, or changes a warning that it leaves alone" (
+  seed: u64,
+  inserts_waits: Bool,
+) {
+  run = with_dismissals(seed, inserts_waits)
+  var rng = random.new(seed)
+  for _ in 0..5 {
+    made = random_edit(run, edit rng) catch compose.Refusal(_) { continue }
+    after = Run(dismissal.with_steps(run, made.steps))
+    expect after.plan.dismissed == Set.of(dismissal.dismissed(after))
+    for warning in after.warnings() {
+      is_dismissed = after.plan.dismissed.has(warning)
+      cast = [warning.droplet, warning.other]
+      if run.warnings().has(warning) and cast.all(it => stays_of(after, it) == stays_of(run, it)) {
+        expect is_dismissed == run.plan.dismissed.has(warning)
+      }
+
+      if is_dismissed and not warning.is_near_miss() {
+        expect run.plan.dismissed.any(
+          it => it.has_subject_of(warning)
+            and squares_crossed(run, it).has_any(squares_crossed(after, warning))
+        )
+      }
+    }
+  }
 }

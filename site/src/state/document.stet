@@ -5,7 +5,7 @@ import storage
 import extra/undo
 import ../rules/dismissal
 import ../rules/examples { Example }
-import ../rules/plan { Plan }
+import ../rules/plan { Plan, Step }
 import ../rules/route { follow }
 import ../rules/run { Run }
 import ../rules/warning { Warning }
@@ -55,7 +55,10 @@ pub fn replace_plan(next: Plan) {
   @saved.set(next)
 }
 
-pub fn set_inserts_waits(inserts_waits: Bool) { keep_tracks(Plan { ..@plan, inserts_waits }) }
+// The same, for an edit to the tracks.
+pub fn replace_steps(steps: [Step]) { replace_plan(dismissal.with_steps(@run, steps)) }
+
+pub fn set_inserts_waits(inserts_waits: Bool) { keep_tracks(dismissal.with_waits(@run, inserts_waits)) }
 
 pub fn dismiss(warning: Warning) { keep_tracks(dismissal.dismiss(@plan, warning)) }
 

@@ -4,7 +4,7 @@ import ../rules/compose { Edit, Refusal }
 import ../rules/droplet { Droplet, max_droplets, name_of }
 import ../rules/ledger { Volume, max_volume }
 import ../rules/mixture { Reagent }
-import ../rules/plan { Due, Plan, max_due, max_steps }
+import ../rules/plan { Due, max_due, max_steps }
 import ../rules/route { Fault }
 import ../rules/track { start_of }
 import ../rules/typed { whole_number }
@@ -60,7 +60,7 @@ pub fn read_due(typed: Str) -> Due? {
 // Makes an edit as one step of Undo, and moves the playhead to it. Returns false if it's refused.
 pub fn apply(make_edit: fn() -> Edit fails Refusal) -> ignorable Bool {
   made = make_edit() catch refusal { return refuse(explain(refusal)) }
-  document.replace_plan(Plan { ..document.plan, steps: made.steps }) catch fault {
+  document.replace_steps(made.steps) catch fault {
     return refuse(explain_fault(fault))
   }
 

@@ -1,6 +1,8 @@
 // Dismissing and restoring warnings.
 import test_tabs { BrowserTab, css }
-import ./helpers { clock, first_visit, open_with, scrub, warnings, warnings_in }
+import ./helpers {
+  click_square, clock, drag_over, enter, first_visit, open_with, scrub, warnings, warnings_in,
+}
 
 with test_tabs
 
@@ -87,6 +89,57 @@ test "a dismissal outlasts a reload, and comes back with its file" {
   tab.add_file(file.name, "application/json", file.body)
   tab.type(css("input[type=file]"), file.name)
   expect warnings(tab) == [cy] and dismissed(tab) == [bo]
+}
+
+test "a warning stays dismissed when an edit moves it to another step" {
+  tab = with_bo_dismissed()
+  tab.click("Select Bo")
+  enter(tab, "Comes on at step", "12")
+  expect dismissed(tab) == ["Bo crosses Ada's residue: Step 16, at D5"]
+  expect warnings(tab) == [cy] and counts(tab) == "Warnings 1, Dismissed 1"
+}
+
+test "a new droplet's warning is listed" {
+  tab = with_bo_dismissed()
+  enter(tab, "Step to dispense at", "30")
+  tab.click("Green dye")
+  click_square(tab, "G1")
+  drag_over(tab, "G1 G9")
+  expect warnings(tab) == [cy, "Dot crosses Ada's residue: Step 34, at G5"]
+  expect counts(tab) == "Warnings 2, Dismissed 1"
+}
+
+test "a cured warning leaves the section, and only Undo brings it back there" {
+  tab = with_bo_dismissed()
+  tab.click("Select Bo")
+  tab.type("Starting reagent", "Blue dye")
+  expect warnings(tab) == [cy] and counts(tab) == "Warnings 1"
+  tab.click("Undo")
+  expect warnings(tab) == [cy] and dismissed(tab) == [bo]
+
+  tab.click("Redo")
+  tab.type("Starting reagent", "Red dye")
+  expect warnings(tab) == [bo, cy] and counts(tab) == "Warnings 2"
+}
+
+test "a warning stays dismissed when inserted waits move it to another step" {
+  tab = open_with("{two_crossings}\nDot starts D2 red 2\nDot goes ..........RRR")
+  tab.click("Dismiss {bo}")
+  tab.click("Insert waits")
+  expect dismissed(tab) == ["Bo crosses Ada's residue: Step 17, at D5"] and warnings(tab) == [cy]
+  tab.click("Insert waits")
+  expect dismissed(tab) == [bo]
+}
+
+test "a file opens with its own dismissals, and not those of what it replaces" {
+  tab = open_with(two_crossings)
+  tab.click("Download")
+  file = tab.downloads()[0]
+  tab.click("Dismiss {bo}")
+  tab.add_file(file.name, "application/json", file.body)
+  tab.type(css("input[type=file]"), file.name)
+  tab.click("Replace")
+  expect warnings(tab) == [bo, cy]
 }
 
 test "dismissed warnings keep their order, and the page doesn't say that all is clear" {
