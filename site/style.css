@@ -30,6 +30,9 @@
 
 .tracks { grid-area: tracks; min-width: 0; border-top: 1px solid var(--border); background: var(--background) }
 
+/* The marks of a dismissed warning. */
+.faint { opacity: 0.3 }
+
 /* On a narrow or a short screen the page scrolls, with the plate and the timeline first. */
 @media (width < 66rem), (height < 32rem) {
   .app {

@@ -1,7 +1,8 @@
 // Dismissing and restoring warnings.
 import test_tabs { BrowserTab, css }
 import ./helpers {
-  click_square, clock, drag_over, enter, first_visit, open_with, scrub, warnings, warnings_in,
+  click_square, clock, drag_over, enter, first_visit, marked_squares, open_with, scrub, warnings,
+  warnings_in,
 }
 
 with test_tabs
@@ -61,6 +62,36 @@ test "a dismissed warning moves to a closed section, and still leads to its step
   expect dismissed(tab) == [bo] and tab.is_visible("Bo crosses Ada's residue")
   tab.click(css(".warning-row", showing: "Bo crosses"))
   expect clock(tab) == "Step 14 of 28"
+}
+
+// The lanes that have a flag of this sort.
+fn flagged(tab: BrowserTab, flag: Str) -> List<Str> {
+  ["Ada", "Bo", "Cy"].filter(name => tab.count(css(".lane[data-droplet={name}] > {flag}")) > 0)
+}
+
+test "a dismissed warning's marks are faint, and the others' aren't" {
+  tab = with_bo_dismissed()
+  expect marked_squares(tab, ".hazard") == "D5 K5" and marked_squares(tab, ".faint .hazard") == "D5"
+  expect flagged(tab, ".faint .flag") == ["Bo"] and flagged(tab, ".flag") == ["Cy"]
+
+  scrub(tab, 14)
+  expect tab.count(css(".alarm.faint[data-droplet=Bo]")) == 1
+  scrub(tab, 24)
+  expect tab.count(css(".alarm:not(.faint)[data-droplet=Cy]")) == 1
+}
+
+test "a droplet that also has a listed warning keeps that one's ring" {
+  tab = open_with("{two_crossings}\nDot starts C6 red 2")
+  tab.click("Dismiss Bo comes too close to Dot: Steps 14–16, at D5")
+  scrub(tab, 14)
+  expect tab.count(css(".alarm.soiled:not(.faint)[data-droplet=Bo]")) == 1
+  expect tab.count(css(".alarm.faint:not(.soiled)[data-droplet=Dot]")) == 1
+}
+
+test "the help explains dismissing" {
+  tab = first_visit()
+  tab.click("Help")
+  expect tab.is_visible("Dismissing a warning")
 }
 
 test "restoring leaves the experiment as it was, and can be undone and redone" {

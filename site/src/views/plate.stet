@@ -147,16 +147,20 @@ view Droplets() {
   }
 }
 
-// Rings around the droplets that a warning is about, for as long as it lasts.
+// Rings around the droplets that a warning is about, for as long as it lasts. A dismissed warning
+// only shows on a droplet that has no other.
 view Alarms() {
-  live warnings = document.run.warnings().filter(warning => warning.covers(playhead.tick))
+  live listed = document.listed_warnings.filter(warning => warning.covers(playhead.tick))
+  live dismissed = document.dismissed_warnings.filter(warning => warning.covers(playhead.tick))
 
   for figure in @figures {
-    own = @warnings.filter(warning => warning.concerns(figure.droplet))
+    is_faint = not @listed.any(warning => warning.concerns(figure.droplet))
+    own = (if is_faint { @dismissed } else { @listed }).filter(it => it.concerns(figure.droplet))
     body = figure.bodies[0]
     if not own.is_empty() {
       <circle
         class="alarm"
+        class.faint={is_faint}
         class.soiled={not own.any(warning => warning.is_near_miss())}
         data-droplet={name_of(figure.droplet)}
         cx={body.at.x}

@@ -6,6 +6,7 @@ import ../rules/grid { Square }
 import ../rules/intent { Intent }
 import ../rules/route { follow }
 import ../rules/track { resting_place, start_of, stay_at }
+import ../rules/warning { Warning }
 import ../state/document
 import ../state/playhead
 import ../state/pointer
@@ -27,11 +28,15 @@ pub view Routes() {
   }
 }
 
-// A sign on each square where a warning is still to come.
+// The dismissed ones fade as a group, so that several on one square don't add up.
 pub view Hazards() {
-  live warnings = document.run.warnings()
+  <g class="faint"><Signs warnings={document.dismissed_warnings}/></g>
+  <Signs warnings={document.listed_warnings}/>
+}
 
-  for position, warning in @warnings key position {
+// A sign on each square where a warning is still to come.
+view Signs(warnings: [Warning]) {
+  for position, warning in warnings key position {
     if warning.from <= playhead.nearest_tick { continue }
     at = center(warning.square)
     <g

@@ -1,6 +1,6 @@
 // What's drawn inside the timeline.
 import ../picture/lanes { Cell, Lane, Link, Mark }
-import ../rules/droplet { name_of }
+import ../rules/droplet { Droplet, name_of }
 import ../rules/warning { Warning }
 import ../state/document
 import ../state/playhead
@@ -15,7 +15,6 @@ fn lane_middle(row: Int) -> F64 { (F64(row) + 0.5) * lane_height }
 
 pub view Tracks(all_lanes: [Lane]) {
   live links = lanes.links(document.run)
-  live warnings = document.run.warnings()
 
   for row, lane in all_lanes {
     <rect
@@ -37,9 +36,8 @@ pub view Tracks(all_lanes: [Lane]) {
     >
       <Thread lane={lane}/>
       for cell in lane.cells { <CellMark cell={cell}/> }
-      for at, warning in @warnings.filter(it => it.concerns(lane.droplet)) key at {
-        <Flag warning={warning}/>
-      }
+      <g class="faint"><Flags droplet={lane.droplet} warnings={document.dismissed_warnings}/></g>
+      <Flags droplet={lane.droplet} warnings={document.listed_warnings}/>
     </g>
   }
 }
@@ -103,6 +101,12 @@ view Pill(mark: Mark, ...g) {
     <rect x="-17" y="-9" width="34" height="18" rx="9"/>
     <path d={glyph(mark)}/>
   </g>
+}
+
+view Flags(droplet: Droplet, warnings: [Warning]) {
+  for at, warning in warnings.filter(it => it.concerns(droplet)) key at {
+    <Flag warning={warning}/>
+  }
 }
 
 view Flag(warning: Warning) {
