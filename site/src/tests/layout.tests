@@ -1,6 +1,7 @@
 import test_tabs { BoundingBox, BrowserTab, css }
-import ../rules/grid { Plate, Square }
-import ./helpers { click_square, enter, first_visit, open_with }
+import ../rules/droplet { name_of }
+import ../rules/grid { Plate, Square, column_letter }
+import ./helpers { click_square, enter, first_visit, mixture_of, open_with }
 
 with test_tabs
 
@@ -31,6 +32,57 @@ test "the largest volume and step can be read, and so can every column of the to
   panel = tab.bounding_box(css(".report"))
   cells = tab.bounding_boxes(css(".totals td"))
   expect cells.size == 4 and cells.all(cell => cell.x + cell.width <= panel.x + panel.width)
+}
+
+// Ada is diluted with 99 µL of water this many times. All but 1/`whole` is drained in between.
+fn diluted(times: Int, whole: Int, width: Int, height: Int) -> BrowserTab {
+  var lines: List<Text> = ["Ada starts A3 red 1"]
+  for round in 0..times {
+    (water, waste) = (name_of(2 * round + 1), name_of(2 * round + 2))
+    lines.push("{water} starts {column_letter(round + 2)}3 clear 99\nAda absorbs {water}")
+    if round == times - 1 { break }
+    lines.push("Ada goes U\nAda splits U {whole - 1}/{whole} {waste}\n{waste} drains")
+  }
+
+  tab = open_with(lines.join("\n"))
+  tab.resize(width, height)
+  tab.click("Select Ada")
+  tab.click("Mixtures")
+  tab
+}
+
+// In pixels, this is more than any one line of figures takes, and less than any two.
+const two_lines = 24.0
+
+// No number sticks out of its place, and each of up to `longest` characters is on one line.
+fn expect_whole_numbers(tab: BrowserTab, place: Str, longest: Int) {
+  (frames, numbers) = (tab.bounding_boxes(css(place)), tab.texts(css("{place} .digits")))
+  boxes = tab.bounding_boxes(css("{place} .digits"))
+  expect not numbers.is_empty() and boxes.size == numbers.size
+  for at, box in boxes {
+    expect frames.any(frame => contains(frame, box))
+    expect numbers[at].size > longest or box.height < two_lines
+  }
+}
+
+test "a long fraction is only broken after its slash" {
+  (width, height) = each((1280, 720), (390, 844))
+  tab = diluted(3, 100, width, height)
+  expect mixture_of(tab, "Ada").contains("Water | 999999/1000000 | 999999/10000 µL")
+  expect tab.texts(css(".totals td")).join(" | ")
+    == "Water | 297 µL | 999999/10000 µL | 1970001/10000 µL | Red dye | 1 µL | 1/10000 µL | 9999/10000 µL"
+  for place in [".mixture", ".totals td", ".tools section"] { expect_whole_numbers(tab, place, 8) }
+}
+
+test "a number that's too wide for its place is broken, and isn't cut off" {
+  (width, height) = each((1280, 720), (390, 844))
+  tab = diluted(12, 997, width, height)
+  expect tab.bounding_boxes(css(".totals .digits")).any(box => box.height >= two_lines)
+  for (place, longest) in [(".mixture", 24), (".totals td", 8), (".tools section", 12)] {
+    expect_whole_numbers(tab, place, longest)
+  }
+
+  for panel in [".part", ".tools", "html"] { expect not tab.overflows_horizontally(css(panel)) }
 }
 
 const laptop = BoundingBox { x: 0.0, y: 0.0, width: 1280.0, height: 720.0 }

@@ -11,7 +11,7 @@ import ../state/document
 import ../state/playhead
 import ./adjust { Adjustments, share_advice }
 import ./parts { IconButton, Swatch }
-import ./recipe { Recipe, microliters }
+import ./recipe { Microliters, Recipe }
 
 pub view Inspector(droplet: Droplet) {
   live stay = stay_at(document.run, droplet, playhead.tick)
@@ -23,7 +23,7 @@ pub view Inspector(droplet: Droplet) {
       <h2>{name_of(droplet)}</h2>
       <span class="muted whereabouts">
         if @stay is some(here) {
-          "{microliters(here.stop.mixture.volume)} on {here.stop.square.name()}"
+          <Microliters text={here.stop.mixture.volume.text()}/>" on {here.stop.square.name()}"
         } else {
           "isn't on the plate now"
         }

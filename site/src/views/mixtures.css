@@ -1,9 +1,9 @@
 .mixture { display: grid; gap: 0.35rem; padding: 0.25rem 0.25rem 0.5rem }
 
-h3 { display: flex; align-items: center; gap: 0.45rem; margin: 0; font-size: 1rem }
+h3 { display: flex; flex-wrap: wrap; align-items: center; gap: 0 0.45rem; margin: 0; font-size: 1rem }
 h3 span { flex: none }
 h3 small { flex: 1 0 auto; color: var(--muted-foreground); font-weight: 400 }
-h3 b { overflow-wrap: anywhere }
+h3 b { margin-inline-start: auto; overflow-wrap: anywhere; text-align: end }
 
 .totals { flex: none }
 

@@ -11,7 +11,7 @@ import ../rules/track { drained_by }
 import ../state/document
 import ../state/playhead
 import ./parts { Swatch }
-import ./recipe { Recipe, microliters }
+import ./recipe { Microliters, Recipe }
 
 data Total { id: Text, reagent: Text, dispensed: Text, on_plate: Text, drained: Text }
 pub Total is fields.Fields
@@ -45,7 +45,7 @@ view Contents(stop: Stop, whereabouts: Str) {
       <Swatch color={tint(stop.mixture)}/>
       <span>{name_of(stop.droplet)}</span>
       <small>{whereabouts}</small>
-      <b>{microliters(stop.mixture.volume)}</b>
+      <b><Microliters text={stop.mixture.volume.text()}/></b>
     </h3>
     <Recipe mixture={stop.mixture}/>
   </article>
@@ -62,15 +62,20 @@ view Totals() {
     data_table.column("drained", "Drained", sortable: false, numeric: true),
   ])
 
-  <data_table.Table table={@table} label="Totals" cards={false} class="totals"/>
+  <data_table.Table table={@table} label="Totals" cards={false} class="totals">
+    view cell(total, field) {
+      text = @table.cell_text(total, field)
+      if field == "reagent" { {text} } else { <Microliters text={text}/> }
+    }
+  </data_table.Table>
 }
 
 fn total_of(reagent: Reagent) -> Total {
   Total {
     id: reagent.name,
     reagent: document.plan.reagent_name(reagent),
-    dispensed: "{balance.dispensed(document.run, playhead.tick, reagent)} µL",
-    on_plate: microliters(balance.on_plate(document.run, playhead.tick, reagent)),
-    drained: microliters(balance.drained(document.run, playhead.tick, reagent)),
+    dispensed: "{balance.dispensed(document.run, playhead.tick, reagent)}",
+    on_plate: balance.on_plate(document.run, playhead.tick, reagent).text(),
+    drained: balance.drained(document.run, playhead.tick, reagent).text(),
   }
 }

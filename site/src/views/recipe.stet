@@ -21,15 +21,26 @@ pub view Recipe(mixture: Mixture) {
         <Swatch color={color_of(reagent)}/>
         <span class="reagent">{document.plan.reagent_name(reagent)}</span>
         <b tabindex="0" data-tip={percentage(mixture.concentration(reagent))}>
-          {mixture.concentration(reagent).text()}
+          <Figure text={mixture.concentration(reagent).text()}/>
         </b>
-        <small>{microliters(mixture.amount(reagent))}</small>
+        <small><Microliters text={mixture.amount(reagent).text()}/></small>
       </li>
     }
   </ul>
 }
 
-pub fn microliters(volume: Fraction) -> Text { "{volume.text()} µL" }
+pub view Microliters(text: Str) { <Figure text={text}/>" µL" }
+
+// A whole number, or a fraction that can go on to another line after its slash.
+view Figure(text: Str) {
+  (top, rest) = text.cut('/')
+
+  if rest is some(bottom) {
+    <span class="digits">"{top}/"</span><wbr/><span class="digits">{bottom}</span>
+  } else {
+    <span class="digits">{top}</span>
+  }
+}
 
 fn percentage(share: Fraction) -> Text {
   "About {(share.to_float() * 100.0).to_fixed(2)}% of the droplet"
