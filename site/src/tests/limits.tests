@@ -1,7 +1,11 @@
-import test_tabs { css, wait }
+import json
+import test_tabs { css, open_blank_tab, wait }
 import ../rules/droplet { name_of }
 import ../rules/grid { Plate, column_letter }
-import ./helpers { click_square, clock, first_visit, open_with, point_at }
+import ../rules/plan { Plan }
+import ../rules/run { Run }
+import ../rules/script { steps_from }
+import ./helpers { click_square, clock, enter, first_visit, open_with, point_at }
 
 with test_tabs
 
@@ -80,6 +84,32 @@ test "the longest queue is spaced out, and its drained droplets still count towa
   tab.click("Water")
   click_square(tab, "C9")
   expect tab.has_text(css(".toast"), "An experiment can have at most 26 droplets.")
+}
+
+// Each droplet zigzags along the same route, and the dyes' trails are stepped on at every other
+// tick. That's 598 actions, and about as many warnings as there can be.
+fn procession() -> Text {
+  lines = List.filled_by(26, at => {
+    (name, reagent) = (name_of(at), ["red", "blue", "green", "yellow", "violet", "clear"][at % 6])
+    "{name} starts A1 {reagent} 1 at {20 * at}\n{name} goes {"R.".repeat(10)}R\n{name} drains"
+  })
+
+  lines.join("\n")
+}
+
+test "thousands of dismissals are carried through an edit and the switch" {
+  set_time_limit(120s)
+  run = Run(Plan { plate: largest_plate, steps: steps_from(procession()) })
+  plan = Plan { ..run.plan, dismissed: Set.of(run.warnings()[1..]) }
+  tab = open_blank_tab()
+  tab.store(:local, "experiment", json.encode(plan))
+  tab.visit("/")
+  tab.set_reduced_motion(true)
+  tab.click("Select Ada")
+  enter(tab, "Comes on at step", "1")
+  tab.click("Insert waits")
+  expect run.warnings().size > 3000
+  expect tab.texts(css("summary")) == ["Dismissed {run.warnings().size - 1}"]
 }
 
 test "clicking and typing at random never breaks the page" {
