@@ -58,7 +58,9 @@ pub fn replace_plan(next: Plan) {
 // The same, for an edit to the tracks.
 pub fn replace_steps(steps: [Step]) { replace_plan(dismissal.with_steps(@run, steps)) }
 
-pub fn set_inserts_waits(inserts_waits: Bool) { keep_tracks(dismissal.with_waits(@run, inserts_waits)) }
+pub fn set_inserts_waits(inserts_waits: Bool) {
+  keep_tracks(dismissal.with_waits(@run, inserts_waits))
+}
 
 pub fn dismiss(warning: Warning) { keep_tracks(dismissal.dismiss(@plan, warning)) }
 

@@ -60,9 +60,7 @@ pub fn read_due(typed: Str) -> Due? {
 // Makes an edit as one step of Undo, and moves the playhead to it. Returns false if it's refused.
 pub fn apply(make_edit: fn() -> Edit fails Refusal) -> ignorable Bool {
   made = make_edit() catch refusal { return refuse(explain(refusal)) }
-  document.replace_steps(made.steps) catch fault {
-    return refuse(explain_fault(fault))
-  }
+  document.replace_steps(made.steps) catch fault { return refuse(explain_fault(fault)) }
 
   playhead.go_to(if made.focus is some(step) { document.run.ticks[step] } else { playhead.tick })
   true
