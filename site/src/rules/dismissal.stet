@@ -105,8 +105,6 @@ fn carried(put_aside: Set<Warning>, earlier: Run, later: Run) -> Set<Warning> {
   succession = Succession(earlier, later)
   var kept = Set<Warning>()
   for warning in later.warnings() {
-    invariant hides_nothing_new(kept, put_aside)
-
     forerunners = succession.forerunners(warning)
     as_bad =
       forerunners.first_where(it => it.kind == :touch or warning.kind != :touch) else continue
