@@ -185,7 +185,7 @@ with what they check.
   close. There's also one whenever a droplet steps next to a square that another is leaving by a
   different action at that step. A Wait counts as neither stepping nor leaving.
 - Proved: there are no false alarms. One of those two things happens at every step that a warning
-  covers, and begins on the squares that it names. The list of warnings leaves none out.
+  covers, and begins on the squares that it names. Every warning is either listed or dismissed.
 - Only tested: that a near miss which lasts several steps is one warning and not several, and the
   order of the list.
 
@@ -197,7 +197,7 @@ with what they check.
   step 0 gets none. Any other action comes as soon as its droplets are ready and its inserted waits are
   over, and that's the step at which they move.
 - Proved: no waits are inserted while the switch is off, and the number of near misses that they're
-  said to resolve is how many fewer are listed.
+  said to resolve is how many fewer there are, dismissed or not.
 - Checked on every call, by a check that's proved: waits are dropped unless they leave fewer near
   misses than before, give none to two droplets that had none, and make no two touch that never did.
   They're also dropped unless, wherever a wash saved a droplet from a trail without them, that trail is
@@ -217,6 +217,17 @@ with what they check.
 - Proved: the squares listed for a step are just those that have a droplet on them. Those to switch
   on and off are just those that differ from the step before.
 - Only tested: the order of those lists, and the CSV.
+
+**Dismissing or restoring changes nothing else.**
+- Proved: whichever warnings are dismissed, a plan has the same routes, times, inserted waits and
+  mixtures, and so the same electrodes. Dismissing or restoring changes only whether that warning is
+  dismissed, and restoring one that's just been dismissed gives the plan that there was.
+- Proved: after an edit or a turn of the switch, a crossing is only dismissed if one of the same
+  droplet over the same one's residue was. A near miss is only dismissed if one between the same two
+  droplets was, and a touch only if that was a touch.
+- Only tested: that a dismissal stays with its warning, doesn't pass to another of the same two
+  droplets, and goes once that's cured. So are the order of the two lists, saving and Undo, the faint
+  marks, and where a fraction breaks.
 
 **No edit breaks a later step.**
 - Proved: after any edit to the tracks, every action can still be carried out, so only the limit of
@@ -252,7 +263,7 @@ In site/src:
 
 | Folder | Has |
 |-|-|
-| rules/ | The model, with no vars or views. A `plan` is followed into stops (`route`, `ledger`), which get times (`schedule`, `waits`) and warnings (`contact`, `residue`) to make a `run`. `lineage` says whose own trail is whose, and `wash` when it's washed off. `compose` and `revise` are the edits. `meaning` is for the claims, and rules/proofs/ has the longer lemmas. |
+| rules/ | The model, with no vars or views. A `plan` is followed into stops (`route`, `ledger`), which get times (`schedule`, `waits`) and warnings (`contact`, `residue`) to make a `run`. `lineage` says whose own trail is whose, and `wash` when it's washed off. `compose` and `revise` are the edits. `dismissal` puts warnings aside, and `succession` follows them through an edit. `meaning` is for the claims, and rules/proofs/ has the longer lemmas. |
 | picture/ | The geometry and colors of the plate and the timeline |
 | state/ | The open experiment, its files, the playhead, the selection, the pointer, the focus and the keys |
 | views/ | The markup and its styles |
