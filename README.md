@@ -165,52 +165,55 @@ phone.
 
 ## The rules, and how each is checked
 
-A *run* is a plan with its squares, mixtures, times and warnings worked out, and the page draws from
-that. rules/meaning.stet says what a plan's steps mean. It's only for the claims, and shares no code
-with what they check.
+There are three kinds of warning. In a *touch*, two droplets are on the same or neighboring squares. In
+a *brush*, one steps next to a square that another is just leaving. Both are *near misses*. In a
+*crossing*, a droplet steps onto residue.
 
 **Volumes and concentrations are exact, and merging or splitting conserves every ingredient.**
-- Proved: at every step of a run, with or without inserted waits, what's been dispensed of each
-  reagent is exactly what's on the plate plus what's been drained. The three totals under the mixtures
-  are those amounts, and the droplets listed as drained are just those that have drained by then.
-- Proved: each droplet's volume, amounts and concentrations are exactly those that the plan means. A
-  merge gives one droplet all that the two held, a split hands over exactly its share of each
-  reagent, and no other droplet changes.
+- Proved: at every step, with or without inserted waits, what's been dispensed of each reagent is
+  exactly what's on the plate plus what's been drained. The three totals under the mixtures are those
+  amounts, and the droplets listed as drained are just those that have drained by then.
+- Proved: each droplet's volume, amounts and concentrations follow exactly from the plan. A merge gives
+  one droplet all that the two held, a split hands over exactly its share of each reagent, and no other
+  droplet changes.
 - Checked on every call: that reducing a fraction leaves no remainder.
 - Only tested: that fractions are in their lowest terms, and how they're written out.
 
 **Droplets never occupy neighboring squares without a planned merge or a warning.**
-- Proved: if two droplets are on the same or neighboring squares at any step, with or without
-  inserted waits, there's a warning that names both, covers that step and says that they're too
-  close. There's also one whenever a droplet steps next to a square that another is leaving by a
-  different action at that step. A Wait counts as neither stepping nor leaving.
-- Proved: there are no false alarms. One of those two things happens at every step that a warning
-  covers, and begins on the squares that it names. Every warning is either listed or dismissed.
+- Proved: every touch and brush has a warning that names both droplets and covers that step, with or
+  without inserted waits. A touch is never passed off as a brush. Waiting counts as neither stepping
+  nor leaving, and the two droplets of a merge or a split don't brush by making it.
+- Proved: there are no false alarms. The two droplets touch or brush at every step that a warning
+  covers, starting at the square that it names.
+- Proved: every warning is either listed or dismissed. A dismissed one can get worse and stay
+  dismissed, even as far as a collision, so an empty list doesn't mean that all is clear.
 - Only tested: that a near miss which lasts several steps is one warning and not several, and the
   order of the list.
 
 **Inserted waits never change a route or a final or drained mixture, and never undo a wash.**
-- Proved: whatever waits are inserted, each droplet has the squares and the mixtures that the plan
-  means, visits them all in the plan's order, and comes to rest or drains at the same one. Its squares
-  are all on the plate, and it's never in two places at once.
+- Proved: whatever waits are inserted, each droplet visits the plan's squares in the plan's order, has
+  the same mixtures, and comes to rest or drains at the same square. It never steps off the plate, and
+  it's never in two places at once.
 - Proved: a droplet comes on at the step that it's due, plus any inserted waits, and one that's due at
   step 0 gets none. Any other action comes as soon as its droplets are ready and its inserted waits are
-  over, and that's the step at which they move.
-- Proved: no waits are inserted while the switch is off, and the number of near misses that they're
-  said to resolve is how many fewer there are, dismissed or not.
-- Checked on every call, by a check that's proved: waits are dropped unless they leave fewer near
-  misses than before, give none to two droplets that had none, and make no two touch that never did.
-  They're also dropped unless, wherever a wash saved a droplet from a trail without them, that trail is
-  still left, and then washed, by the time that the droplet comes.
-- Only tested: that the search finds waits, and ones that keep the washes. For two or four droplets
-  that just move, it's compared with trying every timing. It's greedy and its effort is limited, so it
-  can miss a solution or wait longer than it has to. A near miss that's left keeps its warning.
+  over.
+- Proved: no waits are inserted while the switch is off. With it on, the number of near misses that
+  they're said to resolve is how many fewer there are, counting dismissed ones.
+- Checked on every call, by a check that's proved: waits are only kept if
+  - they leave fewer near misses,
+  - no two droplets have a near miss that had none, and no two touch that never did, and
+  - every trail that a wash saved a droplet from is still washed off before that droplet comes.
+- That check lets a near miss that's left get worse. It also lets a near miss turn into a crossing, as
+  when one droplet waits for another to pass and then steps on its trail. Both are warned.
+- Only tested: the number of waits that's shown, and that the search finds waits, and ones that keep
+  the washes. For two or four droplets that just move, it's compared with trying every timing. It can
+  miss a solution, or wait longer than it has to.
 
 **Residue and electrodes.**
-- Proved: a droplet is warned about residue at just those steps where it steps onto a square that has
-  been left with a different concentration of some reagent, unless that's its own trail as the rule
-  above has it, or a wash has been on the square since. The warning names the droplet that left it. A
-  Wait never brings such a warning, and a wash neither gets one nor causes one.
+- Proved: a droplet is warned at just those steps where it steps onto a square that a droplet with
+  different concentrations has left, unless that's its own trail or a wash has been there since. The
+  warning names the droplet that left it. Waiting counts as neither stepping nor leaving, and a wash
+  leaves no residue and is warned of none.
 - Only tested: the residue that the plate shows.
 - Only tested: that two plans with the same timing are warned at the same steps whichever name
   survives a merge, and have the same warnings whether a droplet waits or is idle.
@@ -220,42 +223,48 @@ with what they check.
 
 **Dismissing or restoring changes nothing else.**
 - Proved: whichever warnings are dismissed, a plan has the same routes, times, inserted waits and
-  mixtures, and so the same electrodes. Dismissing or restoring changes only whether that warning is
+  mixtures, and so the same electrodes. Dismissing or restoring a warning changes only whether it's
   dismissed, and restoring one that's just been dismissed gives the plan that there was.
-- Proved: after an edit or a turn of the switch, a crossing is only dismissed if one of the same
-  droplet over the same one's residue was. A near miss is only dismissed if one between the same two
-  droplets was, and a touch only if that was a touch.
-- Only tested: that a dismissal stays with its warning, doesn't pass to another of the same two
-  droplets, and goes once that's cured. So are the order of the two lists, saving and Undo, the faint
-  marks, and where a fraction breaks.
+- Proved: an edit or the Insert waits switch never passes a dismissal to another pair of droplets,
+  between a crossing and a near miss, or from a brush to a touch. Nor does it pass from one droplet
+  crossing another's trail to the reverse.
+- Only tested: that a dismissal stays with its warning, doesn't pass to another warning about the same
+  two droplets, and goes once that's cured. REVIEWS.md has cases where it doesn't stay.
+- Only tested: that a button dismisses its own warning. REVIEWS.md has cases where it doesn't.
+- Only tested: the order of the two lists, saving and Undo, and the faint marks.
 
 **No edit breaks a later step.**
-- Proved: after any edit to the tracks, every action can still be carried out, so only the limit of
-  600 actions can stop the new plan from running. For a dispense or a new start, that takes a square
-  on the plate. A plan is accepted just if it's within that limit and can be carried out, which
-  includes that its late starts and drains are on the edge, and that no wash merges or splits.
-- Checked on every call: a plan is followed before it's kept. That's what refuses a bad file, or a
-  plate that's too small or moves the edge. If a new kind of edit broke a step, the page would refuse
-  it and say so.
-- Only tested: that an edit does what was asked and leaves the other tracks alone, that it's only
-  refused when it should be, and that a suggested route avoids trails that haven't been washed,
-  resting droplets, partners that are holding and a new half. On generated plates, the last two are
-  compared with a search for any way round.
+- Proved: after any edit to the tracks, the actions that are left can all be carried out. An edit may
+  remove later actions, and that it keeps the right ones is only tested.
+- Proved: a plan is accepted just if it has at most 600 actions and they can all be carried out. So its
+  droplets stay on the plate, its late starts and drains are on the edge, and no wash merges or splits.
+- Checked on every call: that a plan is accepted before it's kept. That's what refuses a bad file, or a
+  new size of plate that the tracks don't fit.
+- Only tested: that an edit does what was asked and leaves the other tracks alone, and that it's only
+  refused when it should be.
+- Only tested: that a suggested route avoids trails that haven't been washed, resting droplets,
+  partners that are holding and a new half. On generated plates, the last two are compared with a
+  search for any way round.
 
 **New, Open and the examples never discard work without asking.**
 - Only tested: the question, when it's left out, and the notice about an unreadable experiment.
 
-**The line under the plate.**
-- Proved: the step that's worked out for a route is the last at which the droplet is on its square
-  before the route's first move, in the run that the edit leads to.
-- Only tested: the step that's named for a late start, that the line shows the step and a click makes
-  that same edit, and that pointing, or dragging without letting go, changes nothing in the experiment.
+**The line under the plate names the step that a droplet will set off from.**
+- Proved: that's the last step at which the droplet is still on its square once it has been given the
+  route, counting any inserted waits.
+- Only tested: the step that's named for a late start, that a click makes the edit that the line
+  describes, and that pointing, or dragging without letting go, changes nothing in the experiment.
 
-**Where the proofs stop.** They're about calls that return, so it's only tested that no edit or run
-panics. rules/intent.tests tries each edit everywhere on small, crowded plans. No proof covers
-state/, picture/ or views/, and the page tests read back the plate, the timeline and the lists.
-rules/model.tests builds random experiments out of edits and compares them with a separate
-tick-by-tick model, which would also catch a mistake that rules/meaning.stet shared with the code.
+**Where the proofs stop.** They cover what's worked out from a plan. They don't cover what the page
+draws, where a fraction breaks, or which droplet, step or warning a click or a key acts on. For those,
+the page tests read back the plate, the timeline and the lists.
+
+It's also only tested that no edit panics. rules/intent.tests tries each edit everywhere on small,
+crowded plans.
+
+The proofs go by rules/meaning.stet, which says what a plan's actions mean, apart from the code that
+carries them out. To catch a mistake that the two might share, rules/model.tests compares random
+experiments with a separate model, one step at a time.
 
 ## The code
 
@@ -263,7 +272,7 @@ In site/src:
 
 | Folder | Has |
 |-|-|
-| rules/ | The model, with no vars or views. A `plan` is followed into stops (`route`, `ledger`), which get times (`schedule`, `waits`) and warnings (`contact`, `residue`) to make a `run`. `lineage` says whose own trail is whose, and `wash` when it's washed off. `compose` and `revise` are the edits. `dismissal` puts warnings aside, and `succession` follows them through an edit. `meaning` is for the claims, and rules/proofs/ has the longer lemmas. |
+| rules/ | The model, with no vars or views. A `plan` is followed into stops (`route`, `ledger`), which get times (`schedule`, `waits`) and warnings (`contact`, `residue`) to make a `run`, which the page draws from. `lineage` says whose own trail is whose, and `wash` when it's washed off. `compose` and `revise` are the edits. `dismissal` puts warnings aside, and `succession` follows them through an edit. `meaning` is for the claims, and rules/proofs/ has the longer lemmas. |
 | picture/ | The geometry and colors of the plate and the timeline |
 | state/ | The open experiment, its files, the playhead, the selection, the pointer, the focus and the keys |
 | views/ | The markup and its styles |
