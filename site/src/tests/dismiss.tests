@@ -221,3 +221,47 @@ test "two tabs keep each other's dismissals" {
   second.click("Dismiss {cy}")
   expect dismissed(first) == [bo, cy] and dismissed(second) == [bo, cy]
 }
+
+const corner = "Ada starts H4 blue 2\nBo starts A5 red 2\nBo goes RRRRRR"
+const at_corner = "Bo comes too close to Ada: Step 6, at G5"
+
+test "a dismissed near miss is listed again, whole, when it goes on to a collision" {
+  tab = open_with(corner)
+  tab.click("Dismiss {at_corner}")
+  tab.click("Select Bo")
+  for key in ["up", "right"] { tab.press(key) }
+  expect warnings(tab) == ["Bo comes too close to Ada: Steps 6–8, at G5"]
+  expect counts(tab) == "Warnings 1"
+
+  for _ in 0..2 { tab.click("Undo") }
+  expect warnings(tab) == [] and dismissed(tab) == [at_corner]
+}
+
+test "a near miss that comes later and lasts longer in the same place stays dismissed" {
+  tab = open_with(corner)
+  tab.click("Dismiss {at_corner}")
+  tab.click("Select Bo")
+  for _ in 0..2 { tab.click("Wait") }
+  enter(tab, "Comes on at step", "3")
+  expect warnings(tab) == [] and dismissed(tab) == ["Bo comes too close to Ada: Steps 9–11, at G5"]
+}
+
+const along_row_5 = "Ada starts A5 blue 2\nAda goes RRRRRRRRRRRRRRR"
+
+test "a dismissed crossing is listed again when it spreads along the trail" {
+  tab = open_with("{along_row_5}\nAda drains\nBo starts D1 red 2 at 20\nBo goes DDDD")
+  tab.click("Dismiss Bo crosses Ada's residue: Step 24, at D5")
+  scrub(tab, 24)
+  drag_over(tab, "D5 M5")
+  expect warnings(tab) == ["Bo crosses Ada's residue: Steps 24–33, at D5"]
+  expect counts(tab) == "Warnings 1"
+}
+
+test "a dismissed near miss is listed again when it slides along two routes" {
+  tab = open_with("{along_row_5}\nBo starts P6 red 2\nBo goes LLLLLLLLLLLLLLL")
+  tab.click("Dismiss Ada comes too close to Bo: Steps 7–8, at H5")
+  tab.click("Select Ada")
+  enter(tab, "Comes on at step", "10")
+  expect warnings(tab) == ["Ada comes too close to Bo: Steps 12–13, at C5"]
+  expect counts(tab) == "Warnings 1"
+}
