@@ -65,7 +65,7 @@ spec fn is_close_behind(steps: [Step], comer: Stay, leaver: Stay, tick: Int) -> 
     and not is_wait_at(steps, leaver.stop.ended_by)
 }
 
-spec fn are_too_close(steps: [Step], one: Stay, another: Stay, tick: Int) -> Bool {
+pub spec fn are_too_close(steps: [Step], one: Stay, another: Stay, tick: Int) -> Bool {
   are_touching(one, another, tick)
     or is_close_behind(steps, one, another, tick)
     or is_close_behind(steps, another, one, tick)

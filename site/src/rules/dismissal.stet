@@ -1,5 +1,6 @@
 // Warnings that the student has looked at and put aside. A plan has each just as it is in its run,
 // so a change to the run has to carry them over.
+import ./place { Place, happens_at }
 import ./plan { Plan, Step }
 import ./route { Fault }
 import ./run { Run }
@@ -66,6 +67,11 @@ pub fn with_steps(run: Run, steps: [Step]) -> Plan fails Fault {
   }
 
   claim if succeeds { hides_nothing_new(result.dismissed, run.plan.dismissed) }
+  claim if succeeds and Run(result) returns later {
+    every warning in result.dismissed {
+      if is_in(later, warning) { is_at_no_new_place(later, warning, run, run.plan.dismissed) }
+    }
+  }
 
   plan = Plan { ..run.plan, steps }
   if plan.dismissed.is_empty() or steps == run.plan.steps { return plan }
@@ -78,6 +84,14 @@ pub fn with_steps(run: Run, steps: [Step]) -> Plan fails Fault {
 pub fn with_waits(run: Run, inserts_waits: Bool) -> Plan {
   claim result == Plan { ..run.plan, inserts_waits, dismissed: result.dismissed }
   claim hides_nothing_new(result.dismissed, run.plan.dismissed)
+  claim if Run(result) returns later {
+    every warning in result.dismissed {
+      was_kept_for_it = run.plan.dismissed.has(warning) and not is_in(run, warning)
+      if is_in(later, warning) and not was_kept_for_it {
+        is_at_no_new_place(later, warning, run, run.plan.dismissed)
+      }
+    }
+  }
 
   plan = Plan { ..run.plan, inserts_waits }
   if plan.dismissed.is_empty() or inserts_waits == run.plan.inserts_waits { return plan }
@@ -115,6 +129,22 @@ fn carried(put_aside: Set<Warning>, earlier: Run, later: Run) -> Set<Warning> {
   }
 
   kept
+}
+
+// Wherever it happens, a warning about the same thing had been put aside in the earlier run.
+spec fn is_at_no_new_place(
+  later: Run,
+  warning: Warning,
+  earlier: Run,
+  put_aside: Set<Warning>,
+) -> Bool {
+  every place: Place {
+    if happens_at(later, warning, place) {
+      any seen in put_aside {
+        is_in(earlier, seen) and seen.has_subject_of(warning) and happens_at(earlier, seen, place)
+      }
+    }
+  }
 }
 
 spec fn hides_nothing_new(now: Set<Warning>, before: Set<Warning>) -> Bool {

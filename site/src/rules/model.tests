@@ -531,12 +531,72 @@ test "dismissals follow their warnings when every droplet is given a wait at its
     == run.warnings().map(it => run.plan.dismissed.has(it))
 }
 
-fn squares_crossed(run: Run, crossing: Warning) -> Set<Square> {
-  stays = stays_of(run, crossing.droplet).filter(stay => crossing.covers(stay.arrives))
-  Set.of(stays.map(stay => stay.stop.square))
+// Where a droplet is, in a warning's place.
+type Spot = (Int, Int, Int)
+
+fn spot_in(frame: Frame, droplet: Int) -> Spot {
+  (droplet, frame[droplet].column, frame[droplet].row)
 }
 
-test "no edit hides a crossing at a new place, or changes a warning that it leaves alone" (
+// Whether it's a near miss, and a spot for each of the two droplets.
+type Place = (Bool, Spot, Spot)
+
+fn places_of(frames: [(Frame, List<Step>)], warning: Warning) -> Set<Place> {
+  var places = Set<Place>()
+  for tick in warning.from..=warning.to {
+    (frame, taken) = frames[tick]
+    if not warning.is_near_miss() {
+      spot = spot_in(frame, warning.droplet)
+      places.add((false, spot, (warning.other, spot.1, spot.2)))
+      continue
+    }
+
+    for (one, another) in [(warning.droplet, warning.other), (warning.other, warning.droplet)] {
+      drop = frame.get(one) else continue
+      is_behind = movers_in(taken).has(one)
+        and not taken.any(step => cast_of(step).has(one) and cast_of(step).has(another))
+      for moment in (if is_behind { tick - 1 } else { tick })..=tick {
+        if frames[moment].0.get(another) is some(other) and drop.distance_to(other) <= 1 {
+          spots = [spot_in(frame, one), spot_in(frames[moment].0, another)].sorted()
+          places.add((true, spots[0], spots[1]))
+        }
+      }
+    }
+  }
+
+  places
+}
+
+fn hidden_places(run: Run) -> Set<Place> {
+  frames = play(run.plan.steps, run.waits)
+  var places = Set<Place>()
+  for warning in dismissal.dismissed(run) { places = places.union(places_of(frames, warning)) }
+  places
+}
+
+test "no run of edits and turns of the switch hides a place that hasn't been dismissed" (
+  seed: u64,
+  inserts_waits: Bool,
+) {
+  var run = with_dismissals(seed, inserts_waits), rng = random.new(seed)
+  var seen = hidden_places(run)
+  for _ in 0..8 {
+    if rng.below(3) == 0 {
+      run = Run(dismissal.with_waits(run, not run.plan.inserts_waits))
+    } else {
+      made = random_edit(run, edit rng) catch compose.Refusal(_) { continue }
+      run = Run(dismissal.with_steps(run, made.steps))
+    }
+
+    expect hidden_places(run).difference(seen) == Set()
+    if dismissal.listed(run).first() is some(warning) {
+      run = Run(dismissal.dismiss(run.plan, warning))
+      seen = seen.union(places_of(play(run.plan.steps, run.waits), warning))
+    }
+  }
+}
+
+test "no edit hides a new place, or changes a warning that it leaves alone" (
   seed: u64,
   inserts_waits: Bool,
 ) {
@@ -546,18 +606,12 @@ test "no edit hides a crossing at a new place, or changes a warning that it leav
     made = random_edit(run, edit rng) catch compose.Refusal(_) { continue }
     after = Run(dismissal.with_steps(run, made.steps))
     expect after.plan.dismissed == Set.of(dismissal.dismissed(after))
+    expect hidden_places(after).difference(hidden_places(run)) == Set()
     for warning in after.warnings() {
       is_dismissed = after.plan.dismissed.has(warning)
       cast = [warning.droplet, warning.other]
       if run.warnings().has(warning) and cast.all(it => stays_of(after, it) == stays_of(run, it)) {
         expect is_dismissed == run.plan.dismissed.has(warning)
-      }
-
-      if is_dismissed and not warning.is_near_miss() {
-        expect run.plan.dismissed.any(
-          it => it.has_subject_of(warning)
-            and squares_crossed(run, it).has_any(squares_crossed(after, warning))
-        )
       }
     }
   }
