@@ -86,8 +86,12 @@ half in the same way.
 
 **A warning can be dismissed.** It leaves the list and the tab's count for the Dismissed section, which
 is closed at first and absent when empty. Its marks are drawn faintly.
-- It stays dismissed if an edit or inserted waits move it to another step. Once it's cured, it leaves
-  the section too.
+- A dismissal covers only the *places* that the warning had. A crossing's places are the squares
+  crossed. A near miss's are the pairs of squares, one for each droplet, where the two come close.
+- If an edit or inserted waits bring it to any other place, it's listed again, whole. That includes a
+  near miss that slides along two routes.
+- One that only moves to other steps, lasts longer in the same places, or shrinks, stays dismissed.
+  Once it's cured, it leaves the section too.
 - Dismissals are part of the experiment, so they're saved, downloaded, opened and undone with it. An
   older save or file has none.
 - Dismissing or restoring changes no route, timing, inserted wait, mixture or electrode. Restoring a
@@ -143,11 +147,13 @@ phone.
   none were added. Those on the plate and the timeline are faint.
 - A dismissal is for one warning, and not for all that its two droplets do. One at another place, or on
   another pass over the same square, is listed.
-  - It stays dismissed if it gets longer or shorter, or a wait cuts it in two. So does a near miss that
-    a change of timing slides along a stretch where the two routes run together.
+  - It stays dismissed if a wait cuts it in two.
+  - A brush's place is the square that one droplet steps onto, and the one that the other is leaving.
   - It's listed again if it runs together with one that's listed, or if a brush becomes a touch.
-  - One that's cured is forgotten, so it's listed if a later edit brings it back. But one that only the
-    Insert waits switch takes away is still dismissed if that's switched back before a track is edited.
+  - One that's cured is forgotten, and so is a place that it shrinks from. It's listed if a later edit
+    brings either back.
+  - But one that only the Insert waits switch takes away, shrinks or moves is still dismissed if that's
+    switched back before a track is edited, unless what was left of it has been restored.
 - The line that says that all is clear only shows when there are no warnings, dismissed or not.
 - Notes that are only spaces count as no notes. The page remembers one download and one opened file,
   the latest of each.
@@ -185,8 +191,7 @@ a *brush*, one steps next to a square that another is just leaving. Both are *ne
   nor leaving, and the two droplets of a merge or a split don't brush by making it.
 - Proved: there are no false alarms. The two droplets touch or brush at every step that a warning
   covers, starting at the square that it names.
-- Proved: every warning is either listed or dismissed. A dismissed one can get worse and stay
-  dismissed, even as far as a collision, so an empty list doesn't mean that all is clear.
+- Proved: every warning is either listed or dismissed.
 - Only tested: that a near miss which lasts several steps is one warning and not several, and the
   order of the list.
 
@@ -221,15 +226,20 @@ a *brush*, one steps next to a square that another is just leaving. Both are *ne
   on and off are just those that differ from the step before.
 - Only tested: the order of those lists, and the CSV.
 
+**No edit, and no inserted wait, hides a near miss or a crossing at a place that hasn't been dismissed.**
+- Proved: after an edit to the tracks, a warning is only dismissed if, at each of its places, a warning
+  about the same droplets was dismissed before. It never passes between a crossing and a near miss,
+  from a brush to a touch, or from one droplet crossing another's trail to the reverse.
+- Proved: the same goes for the Insert waits switch, apart from the dismissals that were kept for when
+  it's switched back. Only dismissed warnings are kept, and an edit to the tracks forgets them.
+- Only tested: that those come back to the places that they had.
+- Only tested: that a dismissal stays with its warning, doesn't pass to another pass over the same
+  place, and goes once that's cured. REVIEWS.md's bug 3 has cases where it doesn't stay.
+
 **Dismissing or restoring changes nothing else.**
 - Proved: whichever warnings are dismissed, a plan has the same routes, times, inserted waits and
   mixtures, and so the same electrodes. Dismissing or restoring a warning changes only whether it's
   dismissed, and restoring one that's just been dismissed gives the plan that there was.
-- Proved: an edit or the Insert waits switch never passes a dismissal to another pair of droplets,
-  between a crossing and a near miss, or from a brush to a touch. Nor does it pass from one droplet
-  crossing another's trail to the reverse.
-- Only tested: that a dismissal stays with its warning, doesn't pass to another warning about the same
-  two droplets, and goes once that's cured. REVIEWS.md has cases where it doesn't stay.
 - Only tested: that a button dismisses its own warning. REVIEWS.md has cases where it doesn't.
 - Only tested: the order of the two lists, saving and Undo, and the faint marks.
 
@@ -272,7 +282,7 @@ In site/src:
 
 | Folder | Has |
 |-|-|
-| rules/ | The model, with no vars or views. A `plan` is followed into stops (`route`, `ledger`), which get times (`schedule`, `waits`) and warnings (`contact`, `residue`) to make a `run`, which the page draws from. `lineage` says whose own trail is whose, and `wash` when it's washed off. `compose` and `revise` are the edits. `dismissal` puts warnings aside, and `succession` follows them through an edit. `meaning` is for the claims, and rules/proofs/ has the longer lemmas. |
+| rules/ | The model, with no vars or views. A `plan` is followed into stops (`route`, `ledger`), which get times (`schedule`, `waits`) and warnings (`contact`, `residue`) to make a `run`, which the page draws from. `lineage` says whose own trail is whose, and `wash` when it's washed off. `compose` and `revise` are the edits. `dismissal` puts warnings aside, `succession` follows them through an edit, and `place` says where they happen. `meaning` is for the claims, and rules/proofs/ has the longer lemmas. |
 | picture/ | The geometry and colors of the plate and the timeline |
 | state/ | The open experiment, its files, the playhead, the selection, the pointer, the focus and the keys |
 | views/ | The markup and its styles |

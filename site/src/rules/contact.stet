@@ -175,6 +175,15 @@ fn near_misses_of(steps: [Step], one: Stay, others: [Stay], end: Size) -> List<W
   others.filter_map(another => near_miss(steps, one, another, end))
 }
 
+// Whether two stays touch or brush at one of these ticks.
+pub fn come_close(steps: [Step], one: Stay, another: Stay, from: Size, to: Size) -> Bool {
+  claim if are_in_order(one, another, max(one.arrives, another.arrives)) {
+    result == any tick in from..=to { are_too_close(steps, one, another, tick) }
+  }
+
+  near_miss(steps, one, another, to) is some(part) and max(part.from, from) <= min(part.to, to)
+}
+
 fn near_miss(steps: [Step], one: Stay, another: Stay, end: Size) -> Warning? {
   if not one.stop.square.is_near(another.stop.square) { return none }
 

@@ -1,6 +1,6 @@
 // Warnings that the student has looked at and put aside. A plan has each just as it is in its run,
 // so a change to the run has to carry them over.
-import ./place { Place, happens_at }
+import ./place { Place, happens_at, is_within }
 import ./plan { Plan, Step }
 import ./route { Fault }
 import ./run { Run }
@@ -54,81 +54,144 @@ pub proof fn restoring_undoes_dismissing(plan: Plan, warning: Warning) {
   claim restore(dismiss(plan, warning), warning) == plan
 }
 
-pub proof fn dismissals_change_no_run(plan: Plan, others: Set<Warning>) {
-  claim if Run(plan) returns run and Run(Plan { ..plan, dismissed: others }) returns other {
-    (other.stays, other.ticks, other.waits) == (run.stays, run.ticks, run.waits)
+pub proof fn dismissals_change_no_run(plan: Plan, now: Set<Warning>, if_switched: Set<Warning>) {
+  claim if Run(plan) returns run
+      and Run(Plan { ..plan, dismissed: now, dismissed_if_switched: if_switched }) returns other {
+    identical((other.stays, other.ticks, other.waits), (run.stays, run.ticks, run.waits))
   }
 }
 
 // The plan after an edit. What's cured is forgotten, so that it can't hide a later warning.
 pub fn with_steps(run: Run, steps: [Step]) -> Plan fails Fault {
   claim if succeeds {
-    result == Plan { ..run.plan, steps, dismissed: result.dismissed }
+    is_the_same_but_for_dismissals(result, Plan { ..run.plan, steps })
+  }
+
+  claim if succeeds {
+    if steps == run.plan.steps {
+      result == run.plan
+    } else {
+      result.dismissed_if_switched.is_empty()
+    }
   }
 
   claim if succeeds { hides_nothing_new(result.dismissed, run.plan.dismissed) }
-  claim if succeeds and Run(result) returns later {
+  claim if succeeds and steps != run.plan.steps and Run(result) returns later {
     every warning in result.dismissed {
-      if is_in(later, warning) { is_at_no_new_place(later, warning, run, run.plan.dismissed) }
+      is_at_no_new_place(later, warning, run, run.plan.dismissed)
     }
   }
 
-  plan = Plan { ..run.plan, steps }
-  if plan.dismissed.is_empty() or steps == run.plan.steps { return plan }
+  if steps == run.plan.steps { return copy run.plan }
 
-  Plan { ..plan, dismissed: carried(run.plan.dismissed, run, Run(plan)) }
+  plan = Plan { ..run.plan, steps, dismissed_if_switched: Set() }
+  if plan.dismissed.is_empty() { return plan }
+
+  kept = carried(run.plan.dismissed, run, Run(plan))
+  proof dismissals_change_no_run(plan, kept, plan.dismissed_if_switched)
+  Plan { ..plan, dismissed: kept }
 }
 
-// The plan after a turn of the switch. It keeps the dismissals that have no warning on this side,
-// for when the switch is turned back.
+// The plan after a turn of the switch. It keeps the dismissals that couldn't be carried back, for
+// when the switch is turned again.
 pub fn with_waits(run: Run, inserts_waits: Bool) -> Plan {
-  claim result == Plan { ..run.plan, inserts_waits, dismissed: result.dismissed }
-  claim hides_nothing_new(result.dismissed, run.plan.dismissed)
-  claim if Run(result) returns later {
+  claim is_the_same_but_for_dismissals(result, Plan { ..run.plan, inserts_waits })
+  claim if inserts_waits == run.plan.inserts_waits {
+    result == run.plan
+  } else {
+    every warning in result.dismissed_if_switched { run.plan.dismissed.has(warning) }
+  }
+
+  claim if inserts_waits != run.plan.inserts_waits and Run(result) returns later {
     every warning in result.dismissed {
-      was_kept_for_it = run.plan.dismissed.has(warning) and not is_in(run, warning)
-      if is_in(later, warning) and not was_kept_for_it {
-        is_at_no_new_place(later, warning, run, run.plan.dismissed)
-      }
+      kept_for_switch(run).has(warning)
+        or ((any earlier in run.plan.dismissed { is_like(warning, earlier) })
+          and is_at_no_new_place(later, warning, run, run.plan.dismissed))
     }
   }
 
+  if inserts_waits == run.plan.inserts_waits { return copy run.plan }
+
   plan = Plan { ..run.plan, inserts_waits }
-  if plan.dismissed.is_empty() or inserts_waits == run.plan.inserts_waits { return plan }
+  if plan.dismissed.is_empty() and plan.dismissed_if_switched.is_empty() { return plan }
 
   switched = Run(plan) catch _ { panic("the switch can't make a plan impossible") }
   shown = Set.of(dismissed(run))
-  returning = Set.of(dismissed(switched)).difference(shown)
-  kept = carried(shown, run, switched).union(returning)
-  prove every warning in returning {
-    run.plan.dismissed.has(warning) and is_like(warning, warning)
+  moved = carried(shown, run, switched)
+  prove every warning in shown { run.plan.dismissed.has(warning) }
+  prove hides_nothing_new(moved, run.plan.dismissed)
+  prove every warning in moved {
+    is_at_no_new_place(switched, warning, run, run.plan.dismissed)
   }
 
-  prove every warning in shown {
-    run.plan.dismissed.has(warning) and is_like(warning, warning)
+  kept = returning(run, switched, moved).union(moved)
+  left = shown.difference(carried(kept, switched, run))
+  proof dismissals_change_no_run(plan, kept, left)
+  prove if Run(Plan { ..plan, dismissed: kept, dismissed_if_switched: left }) returns later {
+    identical(later.stays, switched.stays)
+      and identical(later.plan.steps, switched.plan.steps)
+      and every warning in moved { is_at_no_new_place(later, warning, run, run.plan.dismissed) }
   }
 
-  prove hides_nothing_new(kept, run.plan.dismissed)
-  Plan { ..plan, dismissed: shown.difference(carried(kept, switched, run)).union(kept) }
+  Plan { ..plan, dismissed: kept, dismissed_if_switched: left }
 }
 
-// The later warnings that come only from dismissed ones, and are no worse than those were.
+// An older save has these among its other dismissals.
+fn kept_for_switch(run: Run) -> Set<Warning> {
+  claim every warning: Warning {
+    result.has(warning)
+      == (run.plan.dismissed_if_switched.has(warning)
+        or (run.plan.dismissed.has(warning) and not is_in(run, warning)))
+  }
+
+  run.plan.dismissed.difference(Set.of(dismissed(run))).union(run.plan.dismissed_if_switched)
+}
+
+// The dismissals that come back with the switch, beside those that have `moved`. One whose warning
+// had only shrunk doesn't, if the student has restored what was left of it.
+fn returning(run: Run, switched: Run, moved: Set<Warning>) -> Set<Warning> {
+  claim every warning in result { kept_for_switch(run).has(warning) }
+
+  kept = kept_for_switch(run)
+  if kept.is_empty() { return kept }
+
+  (succession, expected) = (Succession(switched, run), carried(kept.union(moved), switched, run))
+  restored = listed(run).filter(warning => expected.has(warning))
+  kept.difference(Set.of(restored.flat_map(warning => succession.forerunners(warning))))
+}
+
+// The later warnings that come only from dismissed ones, are no worse than those were, and happen
+// nowhere that those didn't.
 fn carried(put_aside: Set<Warning>, earlier: Run, later: Run) -> Set<Warning> {
   claim hides_nothing_new(result, put_aside)
+  claim every warning in result { is_at_no_new_place(later, warning, earlier, put_aside) }
 
   succession = Succession(earlier, later)
   var kept = Set<Warning>()
   for warning in later.warnings() {
+    invariant every it in kept { is_at_no_new_place(later, it, earlier, put_aside) }
+
     forerunners = succession.forerunners(warning)
     as_bad =
       forerunners.first_where(it => it.kind == :touch or warning.kind != :touch) else continue
-    if forerunners.all(it => put_aside.has(it)) {
+    if forerunners.all(it => put_aside.has(it))
+        and is_within(later, warning, earlier, forerunners) {
       prove put_aside.has(as_bad) and is_like(warning, as_bad)
+      prove every it in forerunners { put_aside.has(it) and is_in(earlier, it) }
+      prove is_at_no_new_place(later, warning, earlier, put_aside)
       kept.add(warning)
     }
   }
 
   kept
+}
+
+spec fn is_the_same_but_for_dismissals(plan: Plan, other: Plan) -> Bool {
+  plan == Plan {
+    ..other,
+    dismissed: plan.dismissed,
+    dismissed_if_switched: plan.dismissed_if_switched,
+  }
 }
 
 // Wherever it happens, a warning about the same thing had been put aside in the earlier run.

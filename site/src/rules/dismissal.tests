@@ -46,15 +46,21 @@ test "curing one pass doesn't hand its dismissal to the next" {
     == ["residue Ada Bo 28-28 D5", "residue Bo Ada 34-34 D5"]
 }
 
-test "a warning stays dismissed through a detour, and as it grows, shrinks or is cut in two" {
+test "a warning stays dismissed through a detour, and as it shrinks or is cut in two" {
   run = dismissing(run_of(bo_goes("DDDDRRD")), 0)
   (script, expected) = each(
     (bo_goes("LDDRDDRRD"), "-residue Bo Ada 26-28 D5"),
-    (bo_goes("DDDDRRRRD"), "-residue Bo Ada 24-28 D5"),
     (bo_goes("DDDRDRD"), "-residue Bo Ada 25-26 E5"),
     (bo_goes("DDDD.RRD"), "-residue Bo Ada 24-24 D5, -residue Bo Ada 26-27 E5"),
   )
   expect shown(edited(run, script)).join(", ") == expected
+}
+
+test "a crossing that grows is listed, even onto a square that it once had" {
+  run = dismissing(run_of(bo_goes("DDDDRRD")), 0)
+  expect shown(edited(run, bo_goes("DDDDRRRRD"))) == ["residue Bo Ada 24-28 D5"]
+  expect shown(edited(edited(run, bo_goes("DDDDRD")), bo_goes("DDDDRRD")))
+    == ["residue Bo Ada 24-26 D5"]
 }
 
 test "two warnings that run together are listed, unless both were dismissed" {
@@ -82,10 +88,27 @@ fn head_on(due: Int) -> Text {
   "Ada starts A5 blue 1 at {due}\nBo starts P5 blue 1\n{moves}"
 }
 
-test "a near miss stays dismissed when a delay slides it along the routes" {
+test "a near miss is listed when a delay slides it along the routes" {
   run = dismissing(run_of(head_on(0)), 0)
   expect shown(run) == ["-touch Ada Bo 7-8 H5"]
-  expect shown(edited(run, head_on(10))) == ["-touch Ada Bo 12-13 C5"]
+  expect shown(edited(run, head_on(10))) == ["touch Ada Bo 12-13 C5"]
+}
+
+// Bo goes to and fro below the square where Ada comes on and drains.
+fn to_and_fro(due: Int) -> Text {
+  "Ada starts C1 blue 1 at {due}\nAda drains\nBo starts C2 blue 1\nBo goes {"RL".repeat(6)}"
+}
+
+test "a near miss stays dismissed when a delay slides it round to the same places" {
+  run = dismissing(run_of(to_and_fro(2)), 0)
+  expect shown(edited(run, to_and_fro(8))) == ["-touch Ada Bo 8-9 C1"]
+}
+
+test "a near miss is listed if the same squares are paired in another way" {
+  passing = "Ada starts C4 blue 1\nAda goes R\nBo starts C5 blue 1\nBo goes R"
+  run = dismissing(run_of(passing), 0)
+  swapped = "Ada starts C5 blue 1\nAda goes R\nBo starts C4 blue 1\nBo goes R"
+  expect shown(edited(run, swapped)) == ["touch Ada Bo 0-1 C5"]
 }
 
 // Bo's route crosses Ada's at C5 and again at M5.
@@ -105,5 +128,29 @@ test "a near miss that only the switch cures is still dismissed when that's turn
   waiting = switched(run)
   expect shown(waiting).is_empty() and switched(waiting).plan == run.plan
   expect edited(waiting, crossing_twice(2)).plan == waiting.plan
-  expect edited(waiting, crossing_twice(3)).plan.dismissed.is_empty()
+  expect edited(waiting, crossing_twice(3)).plan == run_of(crossing_twice(3), true).plan
+}
+
+test "an older save has that dismissal among the others, and it still comes back" {
+  run = dismissing(run_of(crossing_twice(2)), 0)
+  expect switched(Run(Plan { ..run.plan, inserts_waits: true })).plan == run.plan
+}
+
+test "a near miss that the switch brings to a new place is listed, though it reads the same" {
+  starts = "Ada starts A2 blue 1\nBo starts D4 blue 1\nCy starts B3 blue 1"
+  run = dismissing(run_of("{starts}\nAda goes RRLR\nBo goes DD\nCy goes R"), 0)
+  expect shown(run) == ["-touch Ada Cy 0-4 A2", "brush Cy Bo 1-1 C3"]
+  expect shown(switched(run)) == ["touch Ada Cy 0-4 A2"]
+  expect switched(switched(run)).plan == run.plan
+}
+
+test "a near miss that the switch shrinks is dismissed on both sides, until it's restored" {
+  starts = "Ada starts B3 blue 1\nBo starts C3 blue 1\nCy starts E2 blue 1"
+  run = dismissing(run_of("{starts}\nAda goes ULU\nBo goes DUL\nCy goes LR"), 0)
+  waiting = switched(run)
+  expect shown(waiting) == ["-touch Ada Bo 0-1 B3"]
+  expect shown(switched(waiting)) == ["-touch Ada Bo 0-3 B3", "brush Cy Bo 1-2 D2"]
+
+  restored = Run(restore(waiting.plan, waiting.warnings()[0]))
+  expect shown(switched(restored)) == ["touch Ada Bo 0-3 B3", "brush Cy Bo 1-2 D2"]
 }

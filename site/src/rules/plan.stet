@@ -41,7 +41,7 @@ pub type ReagentNames = List<Text> where it.size == reagent_count
 
 // The tracks are interleaved in one list, in an order in which they could be carried out. So two
 // droplets can never be left waiting for each other. `dismissed` has the warnings that the student
-// has put aside.
+// has put aside, and `dismissed_if_switched` those that a turn of `inserts_waits` would bring back.
 pub data Plan {
   title: Text = "Untitled experiment",
   notes: Text = "",
@@ -52,6 +52,7 @@ pub data Plan {
   steps: List<Step>,
   inserts_waits: Bool = false,
   dismissed: Set<Warning> = Set(),
+  dismissed_if_switched: Set<Warning> = Set(),
 }
 
 pub Plan is Json

@@ -27,7 +27,9 @@ pub fn Succession.new(earlier: Run, later: Run) -> Succession {
 // The earlier warnings that have become this later one. It has none if it's new, and several if
 // they've run together.
 pub fn Succession.forerunners(self, warning: Warning) -> List<Warning> {
-  claim every earlier in result { earlier.has_subject_of(warning) }
+  claim every earlier in result {
+    earlier.has_subject_of(warning) and @before.warnings.has(earlier)
+  }
 
   alike = @before.warnings.filter(earlier => earlier.has_subject_of(warning))
   in_place = alike.filter(earlier => @overlaps(earlier, warning))

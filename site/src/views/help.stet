@@ -33,7 +33,7 @@ pub view Help(on.close) {
           "A droplet soils each square that it has been on. A droplet that steps there later is warned, unless it's exactly the same liquid, or its own trail: what it has left since it was dispensed or last split. A merged droplet has both partners' trails as its own. Mixtures are shown as planned, and leave out what any accident would do."
         </Topic>
         <Topic title="Dismissing a warning">
-          "Dismiss moves a harmless warning to the Dismissed section under the list, and draws its marks faintly. It stays there, even if it moves to another step, until it's cured or you press Restore."
+          "Dismiss moves a harmless warning to the Dismissed section under the list, and draws its marks faintly. It stays there, even if it moves to another step, until it's cured or you press Restore. If it spreads or moves to a place that it didn't have, it's listed again."
         </Topic>
         <Topic title="Washing">
           "A droplet of Wash clears all residue from the square that it's on, and leaves none. It moves, waits, drains and has near misses like any other, but never merges or splits. Where it saves a droplet from residue, inserted waits keep it that way. Its track has a sparkle by its name."
