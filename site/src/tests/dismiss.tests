@@ -1,21 +1,11 @@
 // Dismissing and restoring warnings.
 import test_tabs { BrowserTab, css }
 import ./helpers {
-  click_square, clock, drag_over, enter, first_visit, marked_squares, open_with, scrub, warnings,
-  warnings_in,
+  click_square, clock, counts, dismissed, drag_over, enter, first_visit, marked_squares, open_with,
+  scrub, two_crossings, warnings,
 }
 
 with test_tabs
-
-const two_crossings = """
-  Ada starts A5 blue 2
-  Ada goes RRRRRRRRRRRRRRR
-  Ada drains
-  Bo starts D1 red 2 at 10
-  Bo goes DDDDDDDD
-  Cy starts K1 yellow 2 at 20
-  Cy goes DDDDDDDD
-  """
 
 const bo = "Bo crosses Ada's residue: Step 14, at D5"
 const cy = "Cy crosses Ada's residue: Step 24, at K5"
@@ -26,17 +16,6 @@ fn with_bo_dismissed() -> BrowserTab {
   tab = open_with(two_crossings)
   tab.click("Dismiss {bo}")
   tab
-}
-
-// The Warnings tab's label, and the heading of the section if there is one.
-fn counts(tab: BrowserTab) -> Text {
-  ([tab.texts(css("[role=tab]"))[0]] + tab.texts(css("summary"))).join(", ")
-}
-
-// Opens the section if it's closed, and reads it.
-fn dismissed(tab: BrowserTab) -> List<Text> {
-  if tab.count(css("details[open]")) == 0 { tab.click(css("summary")) }
-  warnings_in(tab, "details")
 }
 
 fn saved(tab: BrowserTab) -> Text? { tab.stored(:local, "experiment") }

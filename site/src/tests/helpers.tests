@@ -8,6 +8,16 @@ import ../rules/script { steps_from }
 // Every frame is really drawn, so a low rate keeps the tests quick.
 const frame_rate = 10
 
+pub const two_crossings = """
+  Ada starts A5 blue 2
+  Ada goes RRRRRRRRRRRRRRR
+  Ada drains
+  Bo starts D1 red 2 at 10
+  Bo goes DDDDDDDD
+  Cy starts K1 yellow 2 at 20
+  Cy goes DDDDDDDD
+  """
+
 pub fn first_visit() -> BrowserTab {
   tab = open_blank_tab()
   tab.set_frame_rate(frame_rate)
@@ -93,9 +103,20 @@ pub fn hint(tab: BrowserTab) -> Text { tab.texts(css(".hint"))[0] }
 // Each warning in the list, with its steps and its square.
 pub fn warnings(tab: BrowserTab) -> List<Text> { warnings_in(tab, ".part > .warnings") }
 
-pub fn warnings_in(tab: BrowserTab, list: Str) -> List<Text> {
+fn warnings_in(tab: BrowserTab, list: Str) -> List<Text> {
   (headlines, times) = (tab.texts(css("{list} strong")), tab.texts(css("{list} .when")))
   List.filled_by(times.size, at => "{headlines[at]}: {times[at]}")
+}
+
+// The Warnings tab's label, and the heading of the section if there is one.
+pub fn counts(tab: BrowserTab) -> Text {
+  ([tab.texts(css("[role=tab]"))[0]] + tab.texts(css("summary"))).join(", ")
+}
+
+// Opens the section if it's closed, and reads it.
+pub fn dismissed(tab: BrowserTab) -> List<Text> {
+  if tab.count(css("details[open]")) == 0 { tab.click(css("summary")) }
+  warnings_in(tab, "details")
 }
 
 pub fn mixture_of(tab: BrowserTab, name: Str) -> Text {
