@@ -1,5 +1,6 @@
 // What a button acts on, when the press itself changes the page.
-import test_tabs { BrowserTab, css }
+import random
+import test_tabs { BrowserTab, css, wait }
 import ./helpers { clock, counts, dismissed, open_with, two_crossings, warnings }
 
 with test_tabs
@@ -51,4 +52,45 @@ test "nothing is dismissed if the typed step brings the warning to another place
   tab.type("Comes on at step", "10")
   press(tab, each(Pointer.mouse, :finger), "Dismiss Ada comes too close to Bo: Steps 7–8, at H5")
   expect warnings(tab) == ["Ada comes too close to Bo: Steps 12–13, at C5"]
+}
+
+// A droplet that goes down a column, over Ada's trail.
+data Crosser { name: Str, column: Str, due: Int, is_dismissed: Bool = false }
+
+fn Crosser.warning(self) -> Text {
+  "{@name} crosses Ada's residue: Step {@due + 4}, at {@column}5"
+}
+
+test "whatever step is being typed, each button in the lists acts on its own warning" {
+  set_time_limit(120s)
+  pointer = each(Pointer.mouse, :finger)
+  var rng = random.new(1)
+  var crossers: List<Crosser> = [
+    Crosser { name: "Bo", column: "D", due: 10 },
+    Crosser { name: "Cy", column: "K", due: 20 },
+    Crosser { name: "Dot", column: "G", due: 30 },
+  ]
+  tab = open_with("{two_crossings}\nDot starts G1 green 2 at 30\nDot goes DDDDDDDD")
+  tab.set_reduced_motion(true)
+  for round in 0..24 {
+    (typed_for, pressed, due) = (rng.below(3), rng.below(3), 20 + rng.below(40))
+    target = copy crossers[pressed]
+    tab.click("Select {crossers[typed_for].name}")
+    tab.type("Comes on at step", "{due}")
+    crossers[typed_for].due = due
+    if round % 3 == 2 {
+      press(tab, pointer, css(".warning-row", showing: "{target.name} crosses"))
+      expect clock(tab).starts_with("Step {crossers[pressed].due + 4} of")
+    } else {
+      verb = if target.is_dismissed { "Restore" } else { "Dismiss" }
+      press(tab, pointer, "{verb} {target.warning()}")
+      crossers[pressed].is_dismissed = not target.is_dismissed
+    }
+
+    wait(1s)
+    listed = crossers.filter(it => not it.is_dismissed).map(it => it.warning())
+    aside = crossers.filter(it => it.is_dismissed).map(it => it.warning())
+    expect warnings(tab).sorted() == listed.sorted()
+    expect aside.is_empty() or dismissed(tab).sorted() == aside.sorted()
+  }
 }
