@@ -97,6 +97,10 @@ is closed at first and absent when empty. Its marks are drawn faintly.
 - Dismissing or restoring changes no route, timing, inserted wait, mixture or electrode. Restoring a
   warning that's just been dismissed leaves the experiment as it was.
 
+**A button acts only on the warning that it was beside when it was pressed.** A value that's still
+being typed is taken first. If that cures the warning, or brings it to another place, nothing is
+dismissed.
+
 **A fraction only breaks after its slash,** in Mixtures and the droplet's panel, unless a single number
 is too wide for its place.
 
@@ -240,8 +244,11 @@ a *brush*, one steps next to a square that another is just leaving. Both are *ne
 - Proved: whichever warnings are dismissed, a plan has the same routes, times, inserted waits and
   mixtures, and so the same electrodes. Dismissing or restoring a warning changes only whether it's
   dismissed, and restoring one that's just been dismissed gives the plan that there was.
-- Only tested: that a button dismisses its own warning. REVIEWS.md has cases where it doesn't.
 - Only tested: the order of the two lists, saving and Undo, and the faint marks.
+
+**A button acts on what was shown when it was pressed.**
+- Only tested: that Dismiss, Restore and a warning's row act on their own warning, whatever step is
+  being typed.
 
 **No edit breaks a later step.**
 - Proved: after any edit to the tracks, the actions that are left can all be carried out. An edit may
@@ -284,7 +291,7 @@ In site/src:
 |-|-|
 | rules/ | The model, with no vars or views. A `plan` is followed into stops (`route`, `ledger`), which get times (`schedule`, `waits`) and warnings (`contact`, `residue`) to make a `run`, which the page draws from. `lineage` says whose own trail is whose, and `wash` when it's washed off. `compose` and `revise` are the edits. `dismissal` puts warnings aside, `succession` follows them through an edit, and `place` says where they happen. `meaning` is for the claims, and rules/proofs/ has the longer lemmas. |
 | picture/ | The geometry and colors of the plate and the timeline |
-| state/ | The open experiment, its files, the playhead, the selection, the pointer, the focus and the keys |
+| state/ | The open experiment, its files, the playhead, the selection, the pointer, the focus, the keys and what the buttons do |
 | views/ | The markup and its styles |
 | tests/ | The page tests |
 

@@ -41,6 +41,14 @@ pub fn Succession.forerunners(self, warning: Warning) -> List<Warning> {
   )
 }
 
+// The first warning that this one has become in the later run, unless it's cured.
+pub fn successor(earlier: Run, warning: Warning, later: Run) -> Warning? {
+  if earlier.plan == later.plan { return warning }
+
+  succession = Succession(earlier, later)
+  later.warnings().first_where(it => succession.forerunners(it).has(warning))
+}
+
 // Whether each droplet that they harm is on some of the same part of its route in both.
 fn Succession.overlaps(self, earlier: Warning, later: Warning) -> Bool {
   earlier.has_subject_of(later)

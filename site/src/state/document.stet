@@ -8,7 +8,6 @@ import ../rules/examples { Example }
 import ../rules/plan { Plan, Step }
 import ../rules/route { follow }
 import ../rules/run { Run }
-import ../rules/warning { Warning }
 
 pub const storage_key = "experiment"
 
@@ -62,9 +61,17 @@ pub fn set_inserts_waits(inserts_waits: Bool) {
   keep_tracks(dismissal.with_waits(@run, inserts_waits))
 }
 
-pub fn dismiss(warning: Warning) { keep_tracks(dismissal.dismiss(@plan, warning)) }
+// Keeps a plan whose dismissals have been changed, and carries those through any edit to the tracks
+// that has been made since.
+pub fn take_dismissals(changed: Plan) {
+  if changed.steps == @plan.steps { return keep_tracks(changed) }
 
-pub fn restore(warning: Warning) { keep_tracks(dismissal.restore(@plan, warning)) }
+  next = dismissal.with_steps(Run(changed), @plan.steps) catch _ {
+    panic("a plan is checked before it's kept")
+  }
+
+  keep_tracks(next)
+}
 
 // Replaces the plan with one that has the same steps and plate.
 fn keep_tracks(next: Plan) {

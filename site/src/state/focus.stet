@@ -10,5 +10,21 @@ pub fn is_in_menu() -> Bool { not Window.find("[role=menu]:focus-within", "").is
 // first. No other input is heard while it waits.
 pub fn leave_field() {
   Window.focus(app_id)
+
+  // The focus moves at the first draw, and the field's text has been taken by the second.
+  await next_draw()
   await next_draw()
 }
+
+// The same, for a button that should otherwise keep the focus.
+pub fn leave_any_field() {
+  if is_in_field() { await leave_field() }
+}
+
+// Going down on a button would take the field's text, and that could move the button before it's
+// clicked. This leaves the focus where it is until then.
+pub fn stay_in_field(event: PointerEvent) {
+  if is_in_field() { event.prevent_default() }
+}
+
+fn is_in_field() -> Bool { not Window.find("input:not([type]):focus", "").is_empty() }

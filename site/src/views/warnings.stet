@@ -3,7 +3,9 @@ import icons { Icon }
 import ../rules/droplet { name_of }
 import ../rules/warning { Warning }
 import ../state/document
+import ../state/focus
 import ../state/playhead
+import ../state/review
 
 pub view Warnings() {
   <WaitsSwitch/>
@@ -16,7 +18,7 @@ pub view Warnings() {
   <WarningList
     warnings={document.listed_warnings}
     verb="Dismiss"
-    on.press={document.dismiss(value)}
+    on.press={await review.dismiss(value)}
   />
   if not document.dismissed_warnings.is_empty() {
     <details class="put-aside">
@@ -24,7 +26,7 @@ pub view Warnings() {
       <WarningList
         warnings={document.dismissed_warnings}
         verb="Restore"
-        on.press={document.restore(value)}
+        on.press={await review.restore(value)}
       />
     </details>
   }
@@ -33,7 +35,7 @@ pub view Warnings() {
 // The rows go by position, so when one leaves, the focus is on the button of the next. If there's
 // no next, it's on the list.
 view WarningList(warnings: [Warning], verb: Str, on.press: Warning) {
-  <ul class="warnings" tabindex="-1">
+  <ul class="warnings" tabindex="-1" on.mousedown={focus.stay_in_field(event)}>
     for at, warning in warnings key at {
       <li>
         <WarningButton warning={warning}/>
@@ -87,7 +89,7 @@ view WarningButton(warning: Warning) {
     class="plain warning-row"
     class.soiled={not warning.is_near_miss()}
     aria-current={warning.covers(playhead.tick)}
-    on.click={playhead.go_to(warning.from)}
+    on.click={await review.go_to(warning)}
   >
     <Icon name={if warning.is_near_miss() { icons.triangle_alert } else { icons.footprints }}/>
     <strong>{headline(warning)}</strong>
