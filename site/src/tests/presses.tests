@@ -1,7 +1,9 @@
 // What a button acts on, when the press itself changes the page.
 import random
 import test_tabs { BrowserTab, css, wait }
-import ./helpers { clock, counts, dismissed, open_with, two_crossings, warnings }
+import ./helpers {
+  clock, counts, dismissed, open_with, scrub, square_under, track, two_crossings, warnings,
+}
 
 with test_tabs
 
@@ -93,4 +95,37 @@ test "whatever step is being typed, each button in the lists acts on its own war
     expect warnings(tab).sorted() == listed.sorted()
     expect aside.is_empty() or dismissed(tab).sorted() == aside.sorted()
   }
+}
+
+// Bo is on D7 at step 16, and a new step has been typed for him.
+fn typing_at_step_16(due: Str) -> BrowserTab {
+  tab = open_with(two_crossings)
+  tab.click("Select Bo")
+  scrub(tab, 16)
+  tab.type("Comes on at step", due)
+  tab
+}
+
+fn bo_at(tab: BrowserTab, tick: Int) -> Text? {
+  scrub(tab, tick)
+  square_under(tab, "Bo")
+}
+
+test "End track here takes the step that's been typed, and ends the track where the clock was" {
+  tab = typing_at_step_16("11")
+  press(tab, each(Pointer.mouse, :finger), "End track here")
+  expect track(tab, "Bo") == "{"- ".repeat(11)}dispense{" down".repeat(5)}"
+  expect bo_at(tab, 16) == "D6"
+}
+
+test "Wait takes the step that's been typed, and goes in where the clock was" {
+  tab = typing_at_step_16("11")
+  press(tab, each(Pointer.mouse, :finger), "Wait")
+  expect [16, 17, 19, 20].map(tick => bo_at(tab, tick)) == ["D6", "D6", "D8", "D9"]
+}
+
+test "neither does any more, if the typed step takes the droplet off the plate at the clock's" {
+  tab = typing_at_step_16("30")
+  press(tab, each(Pointer.mouse, :finger), each("End track here", "Wait"))
+  expect track(tab, "Bo") == "{"- ".repeat(30)}dispense{" down".repeat(8)}"
 }
