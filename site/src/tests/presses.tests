@@ -2,7 +2,8 @@
 import random
 import test_tabs { BrowserTab, css, wait }
 import ./helpers {
-  clock, counts, dismissed, open_with, scrub, square_under, track, two_crossings, warnings,
+  clock, counts, dismissed, click_square, enter, tap_square, open_with, scrub, square_under, track,
+  two_crossings, warnings,
 }
 
 with test_tabs
@@ -128,4 +129,78 @@ test "neither does any more, if the typed step takes the droplet off the plate a
   tab = typing_at_step_16("30")
   press(tab, each(Pointer.mouse, :finger), each("End track here", "Wait"))
   expect track(tab, "Bo") == "{"- ".repeat(30)}dispense{" down".repeat(8)}"
+}
+
+const at_the_playhead: List<Str> = [
+  "Wait", "Split left", "Delete step", "End track here", "Step back", "Step forward",
+]
+
+// Starts again at step 16 with Bo selected, and gives what's saved and the clock after these steps.
+fn outcome(tab: BrowserTab, plan: Text?, steps: fn()) -> (Text?, Text) {
+  tab.store(:local, "experiment", plan)
+  tab.click("Select Bo")
+  tab.type("Step", "16")
+  steps()
+  (tab.stored(:local, "experiment"), clock(tab))
+}
+
+test "whatever is pressed while a step is typed does just what it would at the step that's shown" {
+  set_time_limit(120s)
+  (pointer, field) = (each(Pointer.mouse, :finger), each("Comes on at step", "Step to dispense at"))
+  tab = open_with(two_crossings)
+  tab.set_reduced_motion(true)
+  plan = tab.stored(:local, "experiment")
+  for control in at_the_playhead + ["A9"] {
+    results = [false, true].map(is_entered => outcome(tab, plan, () => {
+      // With a bottle in hand, the playhead follows the step that it's dispensed at.
+      if field == "Step to dispense at" {
+        enter(tab, field, "16")
+        if tab.attribute("Water", "aria-pressed") != "true" { tab.click("Water") }
+      }
+
+      tab.type(field, "11")
+      if is_entered {
+        tab.press("enter")
+        tab.type("Step", "16")
+      }
+
+      match (control, pointer) {
+        ("A9", :mouse) => click_square(tab, control)
+        ("A9", :finger) => tap_square(tab, control)
+        else => press(tab, pointer, control)
+      }
+    }))
+
+    expect (control, results[0]) == (control, results[1])
+  }
+}
+
+test "a button that's held down during playback acts at the step that it was pressed at" {
+  set_time_limit(120s)
+  tab = open_with(two_crossings)
+  tab.set_reduced_motion(true)
+  plan = tab.stored(:local, "experiment")
+  for control in at_the_playhead {
+    var pressed_at = ""
+    held = outcome(tab, plan, () => {
+      tab.type("Step", "11")
+      tab.click("Play")
+      tab.hover(control)
+      tab.pointer_down()
+      pressed_at = tab.value("Step")
+      wait(1s)
+      tab.pointer_up()
+    })
+
+    expect held == outcome(tab, plan, () => {
+      tab.type("Step", pressed_at)
+      tab.click(control)
+    })
+  }
+}
+
+test "Enter and Tab still take the playhead to the step that's been typed" {
+  tab = typing_at_step_16("11")
+  tab.press(each("enter", "tab"))
+  expect clock(tab) == "Step 11 of 28"
 }
