@@ -97,9 +97,10 @@ is closed at first and absent when empty. Its marks are drawn faintly.
 - Dismissing or restoring changes no route, timing, inserted wait, mixture or electrode. Restoring a
   warning that's just been dismissed leaves the experiment as it was.
 
-**A button acts only on the warning that it was beside when it was pressed.** A value that's still
-being typed is taken first. If that cures the warning, or brings it to another place, nothing is
-dismissed.
+**A button acts only on the warning that it was beside, or the step that the clock showed, when it was
+pressed.** A value that's still being typed is taken first.
+- If that cures the warning, or brings it to another place, nothing is dismissed.
+- If the droplet then isn't on the plate at that step, Wait and End track here do nothing more.
 
 **A fraction only breaks after its slash,** in Mixtures and the droplet's panel, unless a single number
 is too wide for its place.
@@ -139,6 +140,9 @@ phone.
   another just happens to be is accepted and warned, since inserted waits may cure that.
 - If inserted waits hold back a late start, the line under the plate names both steps, and the playhead
   goes to the one at which it really comes on. Like the volume, the step stays for the next dispense.
+- The playhead goes to a typed step on Enter or Tab. It stays where it is if a mouse or a finger leaves
+  the field, so a click on the plate acts at the step that's shown too. A button that acts at the
+  playhead pauses playback as it goes down.
 - A wash clears residue that's left on the very step that it arrives, and saves a droplet that arrives
   with it. Both are near misses. The Wash bottle can't be renamed, and no name makes a dye wash.
 - A suggested route takes the plate as it is when the route would set off, before any waits are
@@ -249,6 +253,7 @@ a *brush*, one steps next to a square that another is just leaving. Both are *ne
 **A button acts on what was shown when it was pressed.**
 - Only tested: that Dismiss, Restore and a warning's row act on their own warning, whatever step is
   being typed.
+- Only tested: that the plate and the buttons that act at the playhead do so at the step that was shown.
 
 **No edit breaks a later step.**
 - Proved: after any edit to the tracks, the actions that are left can all be carried out. An edit may

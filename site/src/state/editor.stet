@@ -5,10 +5,12 @@ import ../rules/droplet { Droplet, max_droplets, name_of }
 import ../rules/ledger { Volume, max_volume }
 import ../rules/mixture { Reagent }
 import ../rules/plan { Due, max_due, max_steps }
+import ../rules/revise
 import ../rules/route { Fault }
 import ../rules/track { start_of }
 import ../rules/typed { whole_number }
 import ./document
+import ./focus
 import ./playhead
 
 // What a click on the plate does.
@@ -38,9 +40,19 @@ pub fn put_down_tool() { @tool = :route }
 
 pub fn set_volume(volume: Volume) { @volume = volume }
 
+// The playhead only follows a step that's entered by a key. A press that takes one goes on to act at
+// the step that the clock showed.
 pub fn set_due(due: Due) {
   @due = due
-  show_start()
+  if focus.is_entered_by_key { show_start() }
+}
+
+// The same, for the droplet that the step at this position dispenses.
+pub fn change_due(at: Size, due: Due) {
+  apply(() => {
+    made = revise.set_due(document.run, at, due)
+    if focus.is_entered_by_key { made } else { Edit { ..made, focus: none } }
+  })
 }
 
 // If the text isn't a volume, this says what's allowed and returns none.

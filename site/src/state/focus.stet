@@ -3,6 +3,13 @@
 // The outermost element, which has the focus when no control does.
 pub const app_id = "app"
 
+// Whether what was last typed has been entered by a key. If not, it's a press that takes it.
+pub var is_entered_by_key = false
+
+pub fn hear_typing() { @is_entered_by_key = false }
+
+pub fn hear_key(key: Str) { @is_entered_by_key = key is "Enter" | "Tab" }
+
 pub fn is_in_menu() -> Bool { not Window.find("[role=menu]:focus-within", "").is_empty() }
 
 // A field hands over its text when it loses the focus. A finger only takes that once it's lifted,

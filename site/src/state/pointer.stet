@@ -58,7 +58,7 @@ pub fn begin(pointer: Int, square: Square?) {
   if @press is not none { return }
 
   was_playing = playhead.is_playing
-  playhead.go_to(playhead.tick)
+  playhead.pause()
   start = square else return cancel()
   @last_hovered = start
   if editor.tool == :route and droplet_on(start) is some(droplet) {

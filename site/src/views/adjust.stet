@@ -54,11 +54,7 @@ view DoseFields(droplet: Droplet, at: Size, dose: Dose) {
       <input
         inputmode="numeric"
         value="{dose.due}"
-        on.change={
-          if editor.read_due(value) is some(due) {
-            editor.apply(() => revise.set_due(document.run, at, due))
-          }
-        }
+        on.change={if editor.read_due(value) is some(due) { editor.change_due(at, due) }}
       />
     </label>
     <div class="line">

@@ -32,12 +32,14 @@ pub view Transport() {
         label="Step back"
         icon={icons.chevron_left}
         disabled={@is_at_start}
+        on.pointerdown={playhead.pause()}
         on.click={playhead.step(-1)}
       />
       <IconButton
         label="Step forward"
         icon={icons.chevron_right}
         disabled={@is_at_end}
+        on.pointerdown={playhead.pause()}
         on.click={playhead.step(1)}
       />
       <IconButton
