@@ -1,6 +1,6 @@
 // Text that's been typed, in a field that still has the focus.
 import test_tabs { BrowserTab, css, role }
-import ./helpers { first_visit, open_with, point_at, tap_square }
+import ./helpers { clock, first_visit, open_with, point_at, scrub, tap_square }
 
 with test_tabs
 
@@ -51,6 +51,22 @@ test "a finger on the plate or the tracks keeps any field's text, just as Tab do
 fn tap_second_lane(tab: BrowserTab) {
   tab.finger_down(css(".lanes"), 78.0, 39.0)
   tab.finger_up()
+}
+
+const split_and_go = "Ada starts C2 blue 2\nAda splits R 1/2 Bo\nAda goes DDD"
+
+test "a finger on the ruler or the slider takes the share that's been typed" {
+  tab = open_with(split_and_go)
+  tab.click("Select Ada")
+  scrub(tab, 1)
+  tab.type("Bo's share of this split", "2/7")
+  (scrubber, x) =
+    each((role(:img, "Ruler"), 182.0), (Text("Step"), 0.75 * tab.bounding_box("Step").width))
+  tab.finger_down(scrubber, x, 8.0)
+  tab.finger_up()
+  expect clock(tab) == "Step 3 of 4" and tab.texts(css(".whereabouts")) == ["10/7 µL on B4"]
+  tab.click("Select Bo")
+  expect tab.texts(css(".whereabouts")) == ["4/7 µL on D2"]
 }
 
 test "leaving a field doesn't scroll a phone's page from under the finger" {
