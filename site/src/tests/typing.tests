@@ -1,5 +1,5 @@
 // Text that's been typed, in a field that still has the focus.
-import test_tabs { BrowserTab, css, role }
+import test_tabs { BoundingBox, BrowserTab, becomes_true, css, role, wait }
 import ./helpers { clock, first_visit, open_with, point_at, scrub, tap_square }
 
 with test_tabs
@@ -67,6 +67,50 @@ test "a finger on the ruler or the slider takes the share that's been typed" {
   expect clock(tab) == "Step 3 of 4" and tab.texts(css(".whereabouts")) == ["10/7 µL on B4"]
   tab.click("Select Bo")
   expect tab.texts(css(".whereabouts")) == ["4/7 µL on D2"]
+}
+
+// The share's field goes as soon as the playhead or the selection changes. A share that's refused
+// shows that it was heard, whatever the control goes on to do.
+test "a finger on any control of the page never loses what's been typed" {
+  set_time_limit(240s)
+  field = "Bo's share of this split"
+  tab = open_with(split_and_go)
+  tab.set_reduced_motion(true)
+  plan = tab.stored(:local, "experiment")
+  begin_typing(tab, field)
+  var losers = List<BoundingBox>()
+  for box in tab.bounding_boxes(css(":is(button, input, select, svg[role=img]):not([type=file])")) {
+    tab.finger_down(css(".app"), box.x + box.width * 0.6, box.y + box.height / 2.0)
+    tab.finger_up()
+    is_still_typing = tab.count(field) == 1 and tab.is_focused(field) and tab.value(field) == "9/7"
+    if not is_still_typing and not tab.has_text(css("body"), "Write a fraction") {
+      losers.push(box)
+    }
+
+    tab.store(:local, "experiment", plan)
+    tab.reload()
+    begin_typing(tab, field)
+  }
+
+  expect losers == []
+}
+
+fn begin_typing(tab: BrowserTab, field: Str) {
+  tab.click("Select Ada")
+  tab.type("Step", "1")
+  tab.type(field, "9/7")
+}
+
+test "playback doesn't take a share's field from under the typing" {
+  tab = open_with(split_and_go)
+  tab.click("Select Ada")
+  scrub(tab, 0)
+  tab.click("Play")
+  expect becomes_true(1s, () => clock(tab) == "Step 1 of 4")
+  tab.type("Bo's share of this split", "2/7")
+  wait(2s)
+  tab.press("enter")
+  expect tab.texts(css(".whereabouts")) == ["10/7 µL on B2"]
 }
 
 test "leaving a field doesn't scroll a phone's page from under the finger" {
