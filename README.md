@@ -102,6 +102,9 @@ pressed.** A value that's still being typed is taken first.
 - If that cures the warning, or brings it to another place, nothing is dismissed.
 - If the droplet then isn't on the plate at that step, Wait and End track here do nothing more.
 
+**A value that's been typed is taken, or refused with a reason,** whether its field is left by key,
+mouse or finger.
+
 **A fraction only breaks after its slash,** in Mixtures and the droplet's panel, unless a single number
 is too wide for its place.
 
@@ -169,7 +172,7 @@ phone.
   reload only if nothing has been saved since.
 - Mixtures are those of the plan. They leave out what a near miss or residue would really do.
 - The title and the notes are saved as they're typed. A volume, or the share of a split that's been
-  made, is taken on Enter or when its field is left.
+  made, is taken on Enter or when its field is left. Typing that share pauses playback.
 - Inserted waits aren't part of the plan. While the switch is on, they're found again after each edit.
 - An experiment has at most 26 droplets, 6 reagents besides the wash and 600 actions, on up to 26 by
   16 squares. A drain is an action, and the steps before a late start aren't. A dose is 1 to 100 whole
@@ -254,6 +257,10 @@ a *brush*, one steps next to a square that another is just leaving. Both are *ne
 - Only tested: that Dismiss, Restore and a warning's row act on their own warning, whatever step is
   being typed.
 - Only tested: that the plate and the buttons that act at the playhead do so at the step that was shown.
+
+**A value that's been typed is taken, or refused with a reason.**
+- Only tested: with a finger on every control beside a split's share, and with each field for the
+  plate and the tracks.
 
 **No edit breaks a later step.**
 - Proved: after any edit to the tracks, the actions that are left can all be carried out. An edit may

@@ -23,7 +23,7 @@ pub fn leave_field() {
   await next_draw()
 }
 
-// The same, for a button that should otherwise keep the focus.
+// The same, for a control that should otherwise leave the focus alone.
 pub fn leave_any_field() {
   if is_in_field() { await leave_field() }
 }

@@ -69,6 +69,18 @@ test "a finger on the ruler or the slider takes the share that's been typed" {
   expect tab.texts(css(".whereabouts")) == ["4/7 µL on D2"]
 }
 
+test "a finger that has taken a share goes on scrubbing" {
+  tab = open_with(split_and_go)
+  tab.click("Select Ada")
+  scrub(tab, 1)
+  tab.type("Bo's share of this split", "2/7")
+  scrubber = each(role(:img, "Ruler"), Text("Step"))
+  tab.finger_down(scrubber, 78.0, 8.0)
+  for x in [120.0, 170.0, 225.0] { tab.finger_move(scrubber, x, 8.0) }
+  tab.finger_up()
+  expect clock(tab) == "Step 4 of 4" and tab.texts(css(".whereabouts")) == ["10/7 µL on B5"]
+}
+
 // The share's field goes as soon as the playhead or the selection changes. A share that's refused
 // shows that it was heard, whatever the control goes on to do.
 test "a finger on any control of the page never loses what's been typed" {

@@ -33,7 +33,8 @@ view ShareField(at: Size, split: Split) {
     editor.apply(() => revise.set_share(document.run, at, share))
   }
 
-  <section>
+  // Playback would take the field away from under the typing.
+  <section on.input={playhead.pause()}>
     <label class="line">
       "{name_of(split.child)}'s share of this split"
       <input value={split.share.text()} on.change={change_share(value)}/>

@@ -63,7 +63,10 @@ view Ruler() {
       height={ruler_height}
       role="img"
       aria-label="Ruler"
-      on.pointerdown={start_scrubbing(event)}
+      on.pointerdown={
+        await focus.leave_any_field()
+        start_scrubbing(event)
+      }
       on.pointermove={scrub(event)}
       on.pointerup={@is_scrubbing = false}
       on.pointercancel={@is_scrubbing = false}

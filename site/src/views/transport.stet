@@ -1,6 +1,7 @@
 // The buttons that play the experiment and step through it.
 import icons { Icon }
 import ../state/document
+import ../state/focus
 import ../state/playhead
 import ./parts { IconButton }
 import ./tracks { Legend }
@@ -56,6 +57,7 @@ pub view Transport() {
       min="0"
       max={document.run.end}
       value={playhead.tick}
+      on.pointerdown={await focus.leave_any_field()}
       on.input={playhead.go_to(value)}
       on.keydown={if event.key.starts_with("Arrow") { event.stop_propagation() }}
     />
