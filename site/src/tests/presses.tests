@@ -204,3 +204,15 @@ test "Enter and Tab still take the playhead to the step that's been typed" {
   tab.press(each("enter", "tab"))
   expect clock(tab) == "Step 11 of 28"
 }
+
+test "a double click on Dismiss counts once, and a click a second later counts again" {
+  tab = open_with(two_crossings)
+  tab.hover("Dismiss {bo}")
+  tab.double_click("Dismiss {bo}")
+  expect warnings(tab) == [cy] and counts(tab) == "Warnings 1, Dismissed 1"
+
+  wait(1s)
+  tab.pointer_down()
+  tab.pointer_up()
+  expect counts(tab) == "Warnings, Dismissed 2"
+}
