@@ -216,3 +216,32 @@ test "a double click on Dismiss counts once, and a click a second later counts a
   tab.pointer_up()
   expect counts(tab) == "Warnings, Dismissed 2"
 }
+
+fn press_twice(tab: BrowserTab, pointer: Pointer, control: Str) {
+  if pointer == :mouse { return tab.double_click(control) }
+  box = tab.bounding_box(control)
+  for _ in 0..2 {
+    tab.finger_down(css(".app"), box.x + box.width / 2.0, box.y + box.height / 2.0)
+    tab.finger_up()
+  }
+}
+
+// Between them, these orders put each kind of control under the second press.
+test "a double click or tap on any Dismiss or Restore moves just its own warning" {
+  set_time_limit(120s)
+  (pointer, order) = (each(Pointer.mouse, :finger), each([0, 1, 2], [2, 1, 0], [1, 0, 2]))
+  tab = open_with("{two_crossings}\nDot starts G1 green 2 at 30\nDot goes DDDDDDDD")
+  all = warnings(tab)
+  var aside = Set<Text>()
+  for verb in ["Dismiss", "Restore"] {
+    for at in order {
+      press_twice(tab, pointer, "{verb} {all[at]}")
+      if verb == "Dismiss" { aside.add(all[at]) } else { aside.swap_remove(all[at]) }
+      wait(1s)
+      expect warnings(tab) == all.filter(it => not aside.has(it)) and clock(tab) == "Step 0 of 38"
+      expect tab.count(css("details[open]")) == Int(verb == "Restore" and not aside.is_empty())
+    }
+
+    if verb == "Dismiss" { expect dismissed(tab) == all }
+  }
+}
