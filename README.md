@@ -92,6 +92,8 @@ is closed at first and absent when empty. Its marks are drawn faintly.
   near miss that slides along two routes.
 - One that only moves to other steps, lasts longer in the same places, or shrinks, stays dismissed.
   Once it's cured, it leaves the section too.
+- A double click or double tap on Dismiss or Restore counts as one press. Presses a second apart count
+  as two.
 - Dismissals are part of the experiment, so they're saved, downloaded, opened and undone with it. An
   older save or file has none.
 - Dismissing or restoring changes no route, timing, inserted wait, mixture or electrode. Restoring a
@@ -255,7 +257,7 @@ a *brush*, one steps next to a square that another is just leaving. Both are *ne
 
 **A button acts on what was shown when it was pressed.**
 - Only tested: that Dismiss, Restore and a warning's row act on their own warning, whatever step is
-  being typed.
+  being typed, and that a double press counts once.
 - Only tested: that the plate and the buttons that act at the playhead do so at the step that was shown.
 
 **A value that's been typed is taken, or refused with a reason.**

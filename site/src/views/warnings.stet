@@ -32,17 +32,24 @@ pub view Warnings() {
   }
 }
 
-// The rows go by position, so when one leaves, the focus is on the button of the next. If there's
-// no next, it's on the list.
+// Each warning has its own row. So the second half of a double click lands on another control, and
+// Stet drops it. When a row leaves, the focus goes to the next one's button, or else to the list.
 view WarningList(warnings: [Warning], verb: Str, on.press: Warning) {
-  <ul class="warnings" tabindex="-1" on.mousedown={focus.stay_in_field(event)}>
-    for at, warning in warnings key at {
+  action press(at: Size, warning: Warning) {
+    skip if running
+
+    await on.press(warning)
+    Window.focus_match("[data-verb={verb}] > li > :last-child", at)
+  }
+
+  <ul class="warnings" data-verb={verb} tabindex="-1" on.mousedown={focus.stay_in_field(event)}>
+    for at, warning in warnings key warning {
       <li>
         <WarningButton warning={warning}/>
         <button
           class="ghost small"
           aria-label="{verb} {headline(warning)}: {time_and_place(warning)}"
-          on.click={on.press(warning)}
+          on.click={press(at, warning)}
         >
           {verb}
         </button>
