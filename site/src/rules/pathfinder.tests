@@ -1,5 +1,6 @@
 import random
 import ./compose
+import ./droplet { Droplet }
 import ./helpers { route_of, run_of, square }
 import ./ledger { Share }
 import ./plan { Plan }
@@ -148,4 +149,33 @@ test "a trail is crossed where it has been washed by the time that the route set
   others = "Bo starts C1 red 1\nBo goes DDDDDDDD\nCy starts A3 wash 1 at 6\nCy goes RRRRRRRR"
   expect way_to("E1", others: "Ada goes .......\n{others}") == "RRRR"
   expect way_to("E1", others: "Ada goes ........\n{others}") == "DDRRRRUU"
+}
+
+fn merged(run: Run, keeper: Droplet, joiner: Droplet) -> Run {
+  Run(Plan { ..run.plan, steps: compose.merge(run, keeper, joiner).steps })
+}
+
+test "a half that's been diluted is merged back from a side that's clean" {
+  run = run_of("""
+    Ada starts H5 blue 2
+    Ada splits R 1/2 Bo
+    Cy starts I1 clear 2
+    Cy goes DD
+    Bo absorbs Cy
+    """)
+  expect run.warnings() == [] and merged(run, 0, 1).warnings() == []
+}
+
+const stain_on_g5 = """
+  Ada starts G5 red 2
+  Ada goes DDDD
+  Ada drains
+  Bo starts P5 blue 2
+  Bo goes LLLLLLLL
+  Cy starts A5 yellow 2 at 10
+  """
+
+test "a merge doesn't meet on another droplet's residue when a side is clean" {
+  run = run_of(stain_on_g5)
+  expect run.warnings() == [] and merged(run, 1, 2).warnings() == []
 }
