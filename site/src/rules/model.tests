@@ -616,3 +616,56 @@ test "no edit hides a new place, or changes a warning that it leaves alone" (
     }
   }
 }
+
+// The shortest way to each square that keeps off every other liquid's squares, and clear of every
+// droplet that rests.
+fn plain_ways(run: Run, start: Stay) -> Map<Square, List<Direction>> {
+  var ways = Map<Square, List<Direction>>(), pending = Deque<Square>()
+  ways[start.stop.square] = []
+  pending.push_back(start.stop.square)
+  while pending.pop_front() is some(here) {
+    for direction in Direction.all {
+      next = plate.next_to(here, direction) else continue
+      is_soiled = run.stays.any(
+        it => it.stop.square == next and not it.stop.mixture.is_same_liquid(start.stop.mixture)
+      )
+      if ways.has(next) or is_soiled or is_beside_a_rest(run, start, next) { continue }
+      ways[next] = ways[here] + [direction]
+      pending.push_back(next)
+    }
+  }
+
+  ways
+}
+
+fn is_beside_a_rest(run: Run, mover: Stay, square: Square) -> Bool {
+  resting_places(run).any(it => it != mover and it.stop.square.is_near(square))
+}
+
+fn adds_a_crossing(run: Run, steps: [Step]) -> Bool {
+  Run(Plan { ..run.plan, steps }).crossings.any(it => not run.crossings.has(it))
+}
+
+test "wherever a side is clean and clear, a suggested merge is too" (seed: u64) {
+  run = Run(random_plan(seed))
+  resting = resting_places(run).filter(it => not it.stop.is_wash)
+  for joiner in resting {
+    ways = plain_ways(run, joiner)
+    for keeper in resting.filter(it => it != joiner) {
+      merge = Step { droplet: keeper.stop.droplet, action: :merge(joiner.stop.droplet) }
+      has_clean_side = ways.any((side, way) => {
+        moves = way.map(it => Step { droplet: joiner.stop.droplet, action: :move(it) })
+        side.direction_to(keeper.stop.square, distance: 2) is not none
+          and not adds_a_crossing(run, run.plan.steps + moves + [merge])
+      })
+
+      if not has_clean_side { continue }
+      steps = compose.merge(run, keeper.stop.droplet, joiner.stop.droplet).steps
+      expect not adds_a_crossing(run, steps)
+      for stay in Run(Plan { plate, steps }).stays {
+        is_on_the_way = run.plan.steps.size <= stay.stop.began_by < steps.size - 1
+        if is_on_the_way { expect not is_beside_a_rest(run, joiner, stay.stop.square) }
+      }
+    }
+  }
+}
