@@ -84,6 +84,10 @@ cross residue. Where there's none, it's drawn as if the partner weren't holding,
 drawn by hand stays as drawn. After a split partway along a track, the way back keeps clear of the new
 half in the same way.
 
+**A suggested merge uses a clean side.** That's one that can be reached and met with no warning of
+residue. Keeping clear of other droplets comes first. Where no side is clean, the merge is still made,
+and warned.
+
 **A warning can be dismissed.** It leaves the list and the tab's count for the Dismissed section, which
 is closed at first and absent when empty. Its marks are drawn faintly.
 - A dismissal covers only the *places* that the warning had. A crossing's places are the squares
@@ -141,6 +145,9 @@ phone.
 - It keeps clear of the partner of every merge that has to wait for it, and not just the next, even
   one that hasn't got to its square yet. A way that runs into a droplet that's already at rest doesn't
   count as a way round.
+- A merge only changes sides if the new way keeps as clear of every droplet that comes to rest, and fits
+  in the 600 actions. Meetings with moving droplets are left to the waits, as on any route. Of the clean
+  sides, it takes the one with the fewest near misses, and then the nearest.
 - Two droplets can't be given the same square and the same step to come on at. One that comes on where
   another just happens to be is accepted and warned, since inserted waits may cure that.
 - If inserted waits hold back a late start, the line under the plate names both steps, and the playhead
@@ -276,6 +283,8 @@ a *brush*, one steps next to a square that another is just leaving. Both are *ne
 - Only tested: that a suggested route avoids trails that haven't been washed, resting droplets,
   partners that are holding and a new half. On generated plates, the last two are compared with a
   search for any way round.
+- Only tested: that a suggested merge uses a clean side. On generated plans, that's compared with a
+  plain search for one.
 
 **New, Open and the examples never discard work without asking.**
 - Only tested: the question, when it's left out, and the notice about an unreadable experiment.

@@ -12,6 +12,7 @@ import ./route { Fault, Stop }
 import ./run { Run }
 import ./schedule { Stay, stops_in }
 import ./track { holding_squares, resting_place, start_of, stay_at, unused_name }
+import ./warning { Warning }
 
 // `focus` is the position of the step that the playhead should go to afterward.
 pub data Edit { steps: List<Step>, focus: Size? }
@@ -179,16 +180,58 @@ pub fn merge(run: Run, keeper: Droplet, joiner: Droplet) -> Edit {
   check_can_mix(run, keeper)
   check_can_mix(run, joiner)
   (kept, start) = (open_end(run, keeper), open_end(run, joiner))
-  target = kept.square
-  goals = Direction.all.filter_map(
-    side => run.plan.plate.square(target.column + 2 * side.dx, target.row + 2 * side.dy)
-  )
-  moves = Terrain(run, start, run.plan.steps).suggest(start.square, goals, [target])
-
-  steps =
-    run.plan.steps + moves_of(joiner, moves) + [Step { droplet: keeper, action: :merge(joiner) }]
+  moves = way_to_merge(run, kept, start)
+  steps = with_merge(run, kept, start, moves)
   proof lines_up(run, kept, start, moves)
   Edit { steps, focus: steps.size - 1 }
+}
+
+// The cheapest way to a side of the keeper, unless that brings a warning of residue and another
+// doesn't. The terrain can't judge the square where they meet, since that takes a new mixture.
+fn way_to_merge(run: Run, kept: Stop, start: Stop) -> List<Direction> {
+  claim any side: Direction {
+    is_walk(run.plan.plate, spot_of(start.square), result, spot_of(kept.square).moved(side, 2))
+  }
+
+  (plate, target) = (run.plan.plate, kept.square)
+  goals = Direction.all.filter_map(
+    side => plate.square(target.column + 2 * side.dx, target.row + 2 * side.dy)
+  )
+  terrain = Terrain(run, start, run.plan.steps)
+  usual = terrain.suggest(start.square, goals, [target])
+  known = Set.of(plain_crossings(run))
+  if clean_run(run, with_merge(run, kept, start, usual), known) is not none { return usual }
+
+  ways = terrain.cleanest_ways(start.square, goals, [target], usual)
+  clean = ways.filter_map(way => {
+    tried = try clean_run(run, with_merge(run, kept, start, way), known)
+    (tried.near_misses.size, way)
+  })
+
+  (_, best) = clean.min_by(((near_misses, way)) => (near_misses, way.size)) else return usual
+  best
+}
+
+fn with_merge(run: Run, kept: Stop, start: Stop, moves: [Direction]) -> List<Step> {
+  (keeper, joiner) = (kept.droplet, start.droplet)
+  run.plan.steps + moves_of(joiner, moves) + [Step { droplet: keeper, action: :merge(joiner) }]
+}
+
+// Like any suggested route, this goes by the plate as it is before waits are inserted.
+fn plain_crossings(run: Run) -> List<Warning> {
+  if run.resolved == 0 { return copy run.crossings }
+
+  plain = Run(Plan { ..run.plan, inserts_waits: false }) catch _ {
+    panic("the switch can't make a plan impossible")
+  }
+
+  plain.crossings
+}
+
+// This is none if the steps bring a crossing that isn't known, or if there are too many of them.
+fn clean_run(run: Run, steps: [Step], known: Set<Warning>) -> Run? {
+  tried = Run(Plan { plate: run.plan.plate, steps }) catch _ { return none }
+  if tried.crossings.all(crossing => known.has(crossing)) { tried } else { none }
 }
 
 // The droplet goes from the end of its track to the edge, unless it's there already, and drains.

@@ -17,13 +17,22 @@ const draining_droplet_cost = 40
 const trail_cost = 200
 const resting_droplet_cost = 2000
 
+// In the search for a clean way, a trail costs more than any detour.
+const shunned_trail_cost = 100_000
+
 // On the way round a partner, each of these is more than a whole route of the lesser costs.
 const partner_cost = 1_000_000
 const bystander_cost = 1_000_000_000
 
-// `costs` has what it costs one droplet to step on each square, in reading order. `bystanders` are
-// the squares of those that have come to rest before it sets off.
-pub type Terrain { pub readonly plate: Plate, costs: List<Int>, bystanders: List<Square> }
+// `costs` has what it costs one droplet to step on each square, in reading order. `rests` are the
+// squares where the others come to rest, and `bystanders` those where they have before it sets off.
+pub type Terrain {
+  pub readonly plate: Plate,
+  costs: List<Int>,
+  trails: List<Square> = [],
+  rests: List<Square> = [],
+  bystanders: List<Square> = [],
+}
 
 data Path { moves: List<Direction>, cost: Int }
 
@@ -37,11 +46,12 @@ pub fn Terrain.new(run: Run, stop: Stop, head: [Step]) -> Terrain {
   itself = last_name(steps, stop.droplet)
   sets_off = run.ticks[stop.began_by] + head.size - (stop.ended_by else steps.size)
   costs = List.filled(plate.columns * plate.rows, move_cost)
-  var terrain = Terrain { plate, costs, bystanders: [] }
+  var terrain = Terrain { plate, costs }
   washed = washing_ticks(run.stays)
   for at, stay in run.stays {
     if not is_by(washed[at], sets_off) and clashes(steps, stop, own, stay.stop) {
       terrain.raise(stay.stop.square, trail_cost)
+      terrain.trails.push(stay.stop.square)
     }
 
     if stay.stop.droplet == itself { continue }
@@ -51,6 +61,7 @@ pub fn Terrain.new(run: Run, stop: Stop, head: [Step]) -> Terrain {
 
     if stay.leaves is not none { continue }
     terrain.raise_around(stay.stop.square, resting_droplet_cost)
+    terrain.rests.push(stay.stop.square)
     if stay.arrives <= run.ticks[stop.began_by] { terrain.bystanders.push(stay.stop.square) }
   }
 
@@ -103,6 +114,26 @@ pub fn Terrain.suggest(self, from: Square, goals: [Square], partners: [Square]) 
   usual
 }
 
+// A way to each goal that goes round every trail that it can. This leaves out those that keep less
+// clear of some resting droplet than the `usual` way does.
+pub fn Terrain.cleanest_ways(
+  self,
+  from: Square,
+  goals: [Square],
+  partners: [Square],
+  usual: [Direction],
+) -> List<List<Direction>> {
+  claim every way in result {
+    any goal in goals { is_walk(@plate, spot_of(from), way, spot_of(goal)) }
+  }
+
+  var terrain = copy self
+  for square in @trails { terrain.raise(square, shunned_trail_cost) }
+  goals
+    .map(goal => terrain.suggest(from, [goal], partners))
+    .filter(way => @rests.all(rest => moves_near(from, way, rest) <= moves_near(from, usual, rest)))
+}
+
 fn Terrain.barring(self, partners: [Square]) -> Terrain {
   var terrain = copy self
   for square in partners { terrain.raise_around(square, partner_cost) }
@@ -113,15 +144,19 @@ fn Terrain.barring(self, partners: [Square]) -> Terrain {
   terrain
 }
 
-// Whether any of these moves ends on or beside the place.
 fn passes(from: Square, moves: [Direction], place: Square) -> Bool {
-  var square = from
+  moves_near(from, moves, place) > 0
+}
+
+// How many of these moves end on or beside the place.
+fn moves_near(from: Square, moves: [Direction], place: Square) -> Int {
+  var square = from, count = 0
   for move in moves {
     square = Square { column: square.column + move.dx, row: square.row + move.dy }
-    if square.is_near(place) { return true }
+    if square.is_near(place) { count += 1 }
   }
 
-  false
+  count
 }
 
 fn Terrain.cheapest_moves(self, from: Square, goals: [Square]) -> List<Direction> {
