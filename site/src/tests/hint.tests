@@ -112,6 +112,41 @@ test "no step is named for moves that the experiment has no room for" {
   expect hint(tab) == "An experiment can have at most 600 moves and other actions."
 }
 
+const too_many = "An experiment can have at most 600 moves and other actions."
+
+test "no dispense is offered that the experiment has no room for" {
+  tab = open_with("Ada starts A1 blue 2\nAda goes {".".repeat(599)}")
+  tab.click("Red dye")
+  point_at(tab, "K5")
+  expect hint(tab) == too_many
+}
+
+test "the last action can be a dispense, and then no merge is offered" {
+  tab = open_with("Ada starts A1 blue 2\nAda goes {".".repeat(598)}")
+  tab.click("Red dye")
+  point_at(tab, "K5")
+  expect hint(tab) == "Dispense 2 µL of Red dye on K5."
+  click_square(tab, "K5")
+  expect square_under(tab, "Bo") == "K5"
+
+  point_at(tab, "K5")
+  tab.pointer_down()
+  point_at(tab, "A1")
+  expect hint(tab) == too_many
+}
+
+test "a new start is only offered if there's room for the way from it" {
+  tab = open_with(
+    "Ada starts A1 blue 2\nAda goes RR\nBo starts A9 blue 2\nBo goes {".".repeat(596)}"
+  )
+  click_square(tab, "A1")
+  tab.click("Move start")
+  point_at(tab, "C3")
+  expect hint(tab) == "Start Ada on C3."
+  point_at(tab, "C4")
+  expect hint(tab) == too_many
+}
+
 // The ticks at which the timeline shows a droplet doing something that's in the plan.
 fn action_ticks(tab: BrowserTab, name: Str) -> List<Int> {
   var ticks = List<Int>()
