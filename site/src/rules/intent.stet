@@ -3,7 +3,7 @@
 import ./compose { Edit, Refusal }
 import ./droplet { Droplet }
 import ./grid { Direction, Plate, Square }
-import ./plan { Dose }
+import ./plan { Dose, Plan }
 import ./run { Run }
 
 pub type Intent =
@@ -15,6 +15,11 @@ pub type Intent =
 
 pub fn Intent.to_edit(self, run: Run, tick: Int) -> Edit fails Refusal {
   claim if succeeds and @is_aimed_at(run.plan.plate) { result.is_sound(run) }
+
+  // Whatever is promised can be kept.
+  claim if succeeds and @is_aimed_at(run.plan.plate) {
+    Run(Plan { ..run.plan, steps: result.steps }) succeeds
+  }
 
   match self {
     :dispense(dose) => compose.dispense(run, dose)
