@@ -289,9 +289,11 @@ a *brush*, one steps next to a square that another is just leaving. Both are *ne
 **New, Open and the examples never discard work without asking.**
 - Only tested: the question, when it's left out, and the notice about an unreadable experiment.
 
-**The line under the plate names the step that a droplet will set off from.**
-- Proved: that's the last step at which the droplet is still on its square once it has been given the
+**The line under the plate says what a click will do, and when the droplet will set off.**
+- Proved: the step that it names is the last at which the droplet is still on its square once it has been given the
   route, counting any inserted waits.
+- Proved: a dispense, a route, a merge or a new start is only offered if the plan that it gives is
+  accepted, within the 600 actions. That the line gives the reason otherwise is only tested.
 - Only tested: the step that's named for a late start, that a click makes the edit that the line
   describes, and that pointing, or dragging without letting go, changes nothing in the experiment.
 

@@ -3,7 +3,7 @@
 import ./compose { Edit, Refusal }
 import ./droplet { Droplet }
 import ./grid { Direction, Plate, Square }
-import ./plan { Dose, Plan }
+import ./plan { Dose, max_steps }
 import ./run { Run }
 
 pub type Intent =
@@ -16,18 +16,19 @@ pub type Intent =
 pub fn Intent.to_edit(self, run: Run, tick: Int) -> Edit fails Refusal {
   claim if succeeds and @is_aimed_at(run.plan.plate) { result.is_sound(run) }
 
-  // Whatever is promised can be kept.
-  claim if succeeds and @is_aimed_at(run.plan.plate) {
-    Run(Plan { ..run.plan, steps: result.steps }) succeeds
-  }
+  // With that, this is all that a run asks of a plan. So whatever is promised can be kept.
+  claim if succeeds { result.steps.size <= max_steps }
 
-  match self {
+  made = match self {
     :dispense(dose) => compose.dispense(run, dose)
     :relocate(droplet, square) => compose.relocate(run, droplet, square)
     :go_to(droplet, square) => compose.travel_to(run, droplet, tick, square)
     :follow(droplet, moves) => compose.travel(run, droplet, tick, moves)
     :merge(keeper, joiner) => compose.merge(run, keeper, joiner)
   }
+
+  if made.steps.size > max_steps { fail Refusal.would_cause(:too_many_steps) }
+  made
 }
 
 spec fn Intent.is_aimed_at(self, plate: Plate) -> Bool {
