@@ -15,7 +15,12 @@ import ./views/tools { Tools }
 import ./views/transport { Transport }
 
 view Page() {
-  <div id={focus.app_id} class="app dark" on.keydown={keys.hear(event)} on.input={focus.hear_typing()}>
+  <div
+    id={focus.app_id}
+    class="app dark"
+    on.keydown={keys.hear(event)}
+    on.input={focus.hear_typing()}
+  >
     <Header/>
     <Tools/>
     <main class="stage"><Plate/><Hint/></main>

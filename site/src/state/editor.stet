@@ -40,8 +40,8 @@ pub fn put_down_tool() { @tool = :route }
 
 pub fn set_volume(volume: Volume) { @volume = volume }
 
-// The playhead only follows a step that's entered by a key. A press that takes one goes on to act at
-// the step that the clock showed.
+// The playhead only follows a step that's entered by a key. A press that takes one goes on to act
+// at the step that the clock showed.
 pub fn set_due(due: Due) {
   @due = due
   if focus.is_entered_by_key { show_start() }

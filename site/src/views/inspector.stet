@@ -35,7 +35,12 @@ pub view Inspector(droplet: Droplet) {
       />
     </header>
     <div class="trio">
-      <button class="small" disabled={@is_absent} on.pointerdown={playhead.pause()} on.click={commands.wait()}>
+      <button
+        class="small"
+        disabled={@is_absent}
+        on.pointerdown={playhead.pause()}
+        on.click={commands.wait()}
+      >
         <Icon name={icons.pause}/>"Wait"
       </button>
       <MergeMenu joiner={droplet}/>
@@ -52,11 +57,17 @@ pub view Inspector(droplet: Droplet) {
       <button
         class="small"
         disabled={track.step_by(document.run, droplet, playhead.tick) is none}
-        on.pointerdown={playhead.pause()} on.click={commands.remove_step()}
+        on.pointerdown={playhead.pause()}
+        on.click={commands.remove_step()}
       >
         "Delete step"
       </button>
-      <button class="small" disabled={@stay?.leaves is none} on.pointerdown={playhead.pause()} on.click={commands.end_track()}>
+      <button
+        class="small"
+        disabled={@stay?.leaves is none}
+        on.pointerdown={playhead.pause()}
+        on.click={commands.end_track()}
+      >
         "End track here"
       </button>
     </div>
@@ -105,7 +116,8 @@ view SplitButtons(is_absent: Bool) {
         aria-label="Split {direction.name}"
         data-tip="Split, sending the new droplet {direction.name}"
         disabled={is_absent or not @is_valid}
-        on.pointerdown={playhead.pause()} on.click={commands.split(direction)}
+        on.pointerdown={playhead.pause()}
+        on.click={commands.split(direction)}
       >
         <Icon name={arrow(direction)}/>
       </button>

@@ -35,10 +35,8 @@ pub view Warnings() {
 // Each warning has its own row. So the second half of a double click lands on another control, and
 // Stet drops it. When a row leaves, the focus goes to the next one's button, or else to the list.
 view WarningList(warnings: [Warning], verb: Str, on.press: Warning) {
-  action press(at: Size, warning: Warning) {
-    skip if running
-
-    await on.press(warning)
+  fn press(at: Size, warning: Warning) {
+    on.press(warning)
     Window.focus_match("[data-verb={verb}] > li > :last-child", at)
   }
 
