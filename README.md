@@ -189,6 +189,32 @@ phone.
 - In a window of 1280 by 720, a plate's letters, numbers and names are in type of at least 9 pixels.
   A large plate has larger type for its squares, and a tall one takes some of the timeline's height.
 
+## Limits that stay for now
+
+The reviews found these, and the owner has left them. REVIEWS.md has the cases.
+
+- A dismissed warning can be listed again, at the same place, after its droplet is sent round a loop.
+- A share as long as 999/1000 is cut off in the droplet's panel.
+- A suggested route may cross residue to avoid a droplet that won't come on until long after it has
+  passed.
+- Play, pressed while the droplets are still gliding after a jump, starts from where they're drawn and
+  not from the clock's step.
+- In a large, tangled plan with Insert waits on, the page can fall behind a quick drag and cut its
+  corners.
+
+These are choices that the reviews questioned, and they stay too.
+
+- Moving a droplet's start lists its dismissed near miss again if the pair of squares changes, even if
+  the warning reads the same.
+- Any edit to the tracks forgets a dismissal that the Insert waits switch has hidden, even an edit to
+  another droplet.
+- The arrows edit the selected droplet's track while the focus is in the results, such as the
+  Electrodes table.
+- Move start drops the droplet's Waits along with the route that it replaces, and doesn't say so.
+- Delete step on a split removes the new droplet's track, and those of any that it splits off, with no
+  message.
+- Scrolling the tracks with a finger also selects the track and the step where it landed.
+
 ## The rules, and how each is checked
 
 There are three kinds of warning. In a *touch*, two droplets are on the same or neighboring squares. In

@@ -1,5 +1,8 @@
 # Reviews
 
+Bugs 1, 2, 4, 6 and 7 have been fixed, and the first question is settled: a dismissal covers only the
+places that its warning had. The owner has left the rest for now, and README.md lists them.
+
 ## 2027-01-09, at 1006454
 
 I read the rules, the state and the views, and tried the page in Chromium: Dismiss and Restore by
