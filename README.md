@@ -145,9 +145,10 @@ phone.
 - It keeps clear of the partner of every merge that has to wait for it, and not just the next, even
   one that hasn't got to its square yet. A way that runs into a droplet that's already at rest doesn't
   count as a way round.
-- A merge only changes sides if the new way keeps as clear of every droplet that comes to rest, and fits
-  in the 600 actions. Meetings with moving droplets are left to the waits, as on any route. Of the clean
-  sides, it takes the one with the fewest near misses, and then the nearest.
+- A merge only changes sides if the new way keeps as clear of every droplet that comes to rest, brings
+  no more collisions between different liquids, and fits in the 600 actions. Other meetings with moving
+  droplets are left to the waits, as on any route. Of the clean sides, it takes the one with the fewest
+  near misses, and then the nearest.
 - Two droplets can't be given the same square and the same step to come on at. One that comes on where
   another just happens to be is accepted and warned, since inserted waits may cure that.
 - If inserted waits hold back a late start, the line under the plate names both steps, and the playhead

@@ -200,12 +200,14 @@ fn way_to_merge(run: Run, kept: Stop, start: Stop) -> List<Direction> {
   terrain = Terrain(run, start, run.plan.steps)
   usual = terrain.suggest(start.square, goals, [target])
   known = Set.of(plain_crossings(run))
-  if clean_run(run, with_merge(run, kept, start, usual), known) is not none { return usual }
+  first = trial(run, kept, start, usual) else return usual
+  if first.crossings.all(it => known.has(it)) { return usual }
 
-  ways = terrain.cleanest_ways(start.square, goals, [target], usual)
-  clean = ways.filter_map(way => {
-    tried = try clean_run(run, with_merge(run, kept, start, way), known)
-    (tried.near_misses.size, way)
+  most_collisions = collisions(first)
+  clean = terrain.cleanest_ways(start.square, goals, [target], usual).filter_map(way => {
+    tried = try trial(run, kept, start, way)
+    is_clean = tried.crossings.all(it => known.has(it)) and collisions(tried) <= most_collisions
+    if is_clean { (tried.near_misses.size, way) } else { none }
   })
 
   (_, best) = clean.min_by(((near_misses, way)) => (near_misses, way.size)) else return usual
@@ -217,7 +219,14 @@ fn with_merge(run: Run, kept: Stop, start: Stop, moves: [Direction]) -> List<Ste
   run.plan.steps + moves_of(joiner, moves) + [Step { droplet: keeper, action: :merge(joiner) }]
 }
 
-// Like any suggested route, this goes by the plate as it is before waits are inserted.
+// Like any suggested route, a merge goes by the plate as it is before waits are inserted. This is
+// none if there are too many steps.
+fn trial(run: Run, kept: Stop, start: Stop, moves: [Direction]) -> Run? {
+  Run(Plan { plate: run.plan.plate, steps: with_merge(run, kept, start, moves) }) catch _ {
+    return none
+  }
+}
+
 fn plain_crossings(run: Run) -> List<Warning> {
   if run.resolved == 0 { return copy run.crossings }
 
@@ -228,10 +237,17 @@ fn plain_crossings(run: Run) -> List<Warning> {
   plain.crossings
 }
 
-// This is none if the steps bring a crossing that isn't known, or if there are too many of them.
-fn clean_run(run: Run, steps: [Step], known: Set<Warning>) -> Run? {
-  tried = Run(Plan { plate: run.plan.plate, steps }) catch _ { return none }
-  if tried.crossings.all(crossing => known.has(crossing)) { tried } else { none }
+// How often a droplet comes onto a square that another liquid is still on. That brings no warning
+// of residue, but a way is no cleaner for it.
+fn collisions(run: Run) -> Int {
+  liquids = run.stays.filter(stay => not stay.stop.is_wash)
+  liquids.sum(
+    comer => liquids.count(
+      host => host.stop.square == comer.stop.square
+        and host.covers(comer.arrives)
+        and not host.stop.mixture.is_same_liquid(comer.stop.mixture)
+    )
+  )
 }
 
 // The droplet goes from the end of its track to the edge, unless it's there already, and drains.

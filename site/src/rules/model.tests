@@ -646,7 +646,25 @@ fn adds_a_crossing(run: Run, steps: [Step]) -> Bool {
   Run(Plan { ..run.plan, steps }).crossings.any(it => not run.crossings.has(it))
 }
 
+// Whether a droplet shares its square with another, from the tick at which this stay begins.
+fn is_run_into(steps: [Step], stay: Stay) -> Bool {
+  frames = play(steps, steps.map(_ => 0))
+  frames[stay.arrives..].any(((frame, _)) => {
+    own = frame[stay.stop.droplet]
+    frame.any((other, drop) => other != stay.stop.droplet and drop.distance_to(own) == 0)
+  })
+}
+
 test "wherever a side is clean and clear, a suggested merge is too" (seed: u64) {
+  expect_clean_merges(seed)
+}
+
+// In these, a quicker or a slower way only turns the crossing into a collision.
+test "a side where the keeper would be run into doesn't count as clean" {
+  expect_clean_merges(each(4355068754819682619, 7163442888711387662))
+}
+
+fn expect_clean_merges(seed: u64) {
   run = Run(random_plan(seed))
   resting = resting_places(run).filter(it => not it.stop.is_wash)
   for joiner in resting {
@@ -657,6 +675,7 @@ test "wherever a side is clean and clear, a suggested merge is too" (seed: u64) 
         moves = way.map(it => Step { droplet: joiner.stop.droplet, action: :move(it) })
         side.direction_to(keeper.stop.square, distance: 2) is not none
           and not adds_a_crossing(run, run.plan.steps + moves + [merge])
+          and not is_run_into(run.plan.steps + moves + [merge], keeper)
       })
 
       if not has_clean_side { continue }

@@ -222,3 +222,15 @@ test "a clean side that there are too few actions left to reach isn't used" {
   expect merged(run, 1, 2).plan.steps.size == 600
   expect merged(run, 1, 2).warnings().map(summary) == ["residue Bo Ada 16-16 G5"]
 }
+
+test "a side isn't clean just because the merge would get there before another droplet" {
+  run = run_of("""
+    Ada starts A1 blue 1
+    Bo starts B1 red 1 at 5
+    Bo drains
+    Cy starts A2 red 1 at 40
+    Cy drains
+    Dot starts H1 blue 1
+    """)
+  expect route_of(merged(run, 0, 3).plan.steps, 0) == "A1 B1"
+}
