@@ -1,44 +1,32 @@
 // Dismissing and restoring warnings.
 import test_tabs { BrowserTab, css }
 import ./helpers {
-  click_square, clock, counts, dismissed, drag_over, enter, first_visit, marked_squares, open_with,
-  scrub, two_crossings, warnings,
+  bo_crossing, choose_last_download, click_square, clock, counts, csv, cy_crossing, dismissed,
+  drag_over, enter, first_visit, marked_squares, open_with, saved, scrub, two_crossings, warnings,
 }
 
 with test_tabs
-
-const bo = "Bo crosses Ada's residue: Step 14, at D5"
-const cy = "Cy crosses Ada's residue: Step 24, at K5"
 
 const all_clear = "No droplets come too close, and none crosses another's residue."
 
 fn with_bo_dismissed() -> BrowserTab {
   tab = open_with(two_crossings)
-  tab.click("Dismiss {bo}")
+  tab.click("Dismiss {bo_crossing}")
   tab
-}
-
-fn saved(tab: BrowserTab) -> Text? { tab.stored(:local, "experiment") }
-
-fn csv(tab: BrowserTab) -> Text {
-  tab.click("Electrodes")
-  tab.click("Download as CSV")
-  tab.click(css("[role=tab]", showing: "Warnings"))
-  tab.downloads()[tab.downloads().size - 1].text()
 }
 
 test "a dismissed warning moves to a closed section, and still leads to its step" {
   tab = open_with(two_crossings)
   scrub(tab, 3)
   before = csv(tab)
-  expect warnings(tab) == [bo, cy] and counts(tab) == "Warnings 2"
+  expect warnings(tab) == [bo_crossing, cy_crossing] and counts(tab) == "Warnings 2"
 
-  tab.click("Dismiss {bo}")
-  expect warnings(tab) == [cy] and counts(tab) == "Warnings 1, Dismissed 1"
+  tab.click("Dismiss {bo_crossing}")
+  expect warnings(tab) == [cy_crossing] and counts(tab) == "Warnings 1, Dismissed 1"
   expect not tab.is_visible("Bo crosses Ada's residue")
   expect clock(tab) == "Step 3 of 28" and csv(tab) == before
 
-  expect dismissed(tab) == [bo] and tab.is_visible("Bo crosses Ada's residue")
+  expect dismissed(tab) == [bo_crossing] and tab.is_visible("Bo crosses Ada's residue")
   tab.click(css(".warning-row", showing: "Bo crosses"))
   expect clock(tab) == "Step 14 of 28"
 }
@@ -76,29 +64,29 @@ test "the help explains dismissing" {
 test "restoring leaves the experiment as it was, and can be undone and redone" {
   tab = open_with(two_crossings)
   before = saved(tab)
-  tab.click("Dismiss {bo}")
-  expect dismissed(tab) == [bo] and saved(tab) != before
-  tab.click("Restore {bo}")
-  expect warnings(tab) == [bo, cy] and counts(tab) == "Warnings 2" and saved(tab) == before
+  tab.click("Dismiss {bo_crossing}")
+  expect dismissed(tab) == [bo_crossing] and saved(tab) != before
+  tab.click("Restore {bo_crossing}")
+  expect warnings(tab) == [bo_crossing, cy_crossing]
+    and counts(tab) == "Warnings 2"
+    and saved(tab) == before
 
   tab.click("Undo")
-  expect warnings(tab) == [cy] and dismissed(tab) == [bo]
+  expect warnings(tab) == [cy_crossing] and dismissed(tab) == [bo_crossing]
   tab.click("Redo")
-  expect warnings(tab) == [bo, cy] and counts(tab) == "Warnings 2"
+  expect warnings(tab) == [bo_crossing, cy_crossing] and counts(tab) == "Warnings 2"
 }
 
 test "a dismissal outlasts a reload, and comes back with its file" {
   tab = with_bo_dismissed()
   tab.reload()
-  expect warnings(tab) == [cy] and dismissed(tab) == [bo]
+  expect warnings(tab) == [cy_crossing] and dismissed(tab) == [bo_crossing]
 
   tab.click("Download")
-  file = tab.downloads()[0]
   tab.click("New")
   expect counts(tab) == "Warnings"
-  tab.add_file(file.name, "application/json", file.body)
-  tab.type(css("input[type=file]"), file.name)
-  expect warnings(tab) == [cy] and dismissed(tab) == [bo]
+  choose_last_download(tab)
+  expect warnings(tab) == [cy_crossing] and dismissed(tab) == [bo_crossing]
 }
 
 test "a warning stays dismissed when an edit moves it to another step" {
@@ -106,7 +94,7 @@ test "a warning stays dismissed when an edit moves it to another step" {
   tab.click("Select Bo")
   enter(tab, "Comes on at step", "12")
   expect dismissed(tab) == ["Bo crosses Ada's residue: Step 16, at D5"]
-  expect warnings(tab) == [cy] and counts(tab) == "Warnings 1, Dismissed 1"
+  expect warnings(tab) == [cy_crossing] and counts(tab) == "Warnings 1, Dismissed 1"
 }
 
 test "a new droplet's warning is listed" {
@@ -115,7 +103,7 @@ test "a new droplet's warning is listed" {
   tab.click("Green dye")
   click_square(tab, "G1")
   drag_over(tab, "G1 G9")
-  expect warnings(tab) == [cy, "Dot crosses Ada's residue: Step 34, at G5"]
+  expect warnings(tab) == [cy_crossing, "Dot crosses Ada's residue: Step 34, at G5"]
   expect counts(tab) == "Warnings 2, Dismissed 1"
 }
 
@@ -123,40 +111,39 @@ test "a cured warning leaves the section, and only Undo brings it back there" {
   tab = with_bo_dismissed()
   tab.click("Select Bo")
   tab.type("Starting reagent", "Blue dye")
-  expect warnings(tab) == [cy] and counts(tab) == "Warnings 1"
+  expect warnings(tab) == [cy_crossing] and counts(tab) == "Warnings 1"
   tab.click("Undo")
-  expect warnings(tab) == [cy] and dismissed(tab) == [bo]
+  expect warnings(tab) == [cy_crossing] and dismissed(tab) == [bo_crossing]
 
   tab.click("Redo")
   tab.type("Starting reagent", "Red dye")
-  expect warnings(tab) == [bo, cy] and counts(tab) == "Warnings 2"
+  expect warnings(tab) == [bo_crossing, cy_crossing] and counts(tab) == "Warnings 2"
 }
 
 test "a warning stays dismissed when inserted waits move it to another step" {
   tab = open_with("{two_crossings}\nDot starts D2 red 2\nDot goes ..........RRR")
-  tab.click("Dismiss {bo}")
+  tab.click("Dismiss {bo_crossing}")
   tab.click("Insert waits")
-  expect dismissed(tab) == ["Bo crosses Ada's residue: Step 17, at D5"] and warnings(tab) == [cy]
+  expect dismissed(tab) == ["Bo crosses Ada's residue: Step 17, at D5"]
+    and warnings(tab) == [cy_crossing]
   tab.click("Insert waits")
-  expect dismissed(tab) == [bo]
+  expect dismissed(tab) == [bo_crossing]
 }
 
 test "a file opens with its own dismissals, and not those of what it replaces" {
   tab = open_with(two_crossings)
   tab.click("Download")
-  file = tab.downloads()[0]
-  tab.click("Dismiss {bo}")
-  tab.add_file(file.name, "application/json", file.body)
-  tab.type(css("input[type=file]"), file.name)
+  tab.click("Dismiss {bo_crossing}")
+  choose_last_download(tab)
   tab.click("Replace")
-  expect warnings(tab) == [bo, cy]
+  expect warnings(tab) == [bo_crossing, cy_crossing]
 }
 
 test "dismissed warnings keep their order, and the page doesn't say that all is clear" {
   tab = open_with(two_crossings)
-  tab.click("Dismiss {cy}")
-  tab.click("Dismiss {bo}")
-  expect counts(tab) == "Warnings, Dismissed 2" and dismissed(tab) == [bo, cy]
+  tab.click("Dismiss {cy_crossing}")
+  tab.click("Dismiss {bo_crossing}")
+  expect counts(tab) == "Warnings, Dismissed 2" and dismissed(tab) == [bo_crossing, cy_crossing]
   expect not tab.is_visible(all_clear)
 
   tab.click("Select Ada")
@@ -169,22 +156,24 @@ test "the keyboard dismisses and restores, and keeps its place" {
   key = each("enter", "space")
   tab.press_in(css(".warning-row", showing: "Bo crosses"), "tab")
   tab.press(key)
-  expect warnings(tab) == [cy] and tab.is_focused("Dismiss {cy}")
+  expect warnings(tab) == [cy_crossing] and tab.is_focused("Dismiss {cy_crossing}")
   tab.press(key)
   expect counts(tab) == "Warnings, Dismissed 2"
 
   for next in ["tab", key, "tab", "tab", key] { tab.press(next) }
-  expect warnings(tab) == [bo] and tab.is_focused("Restore {cy}") and clock(tab) == "Step 0 of 28"
+  expect warnings(tab) == [bo_crossing]
+    and tab.is_focused("Restore {cy_crossing}")
+    and clock(tab) == "Step 0 of 28"
 }
 
 test "a finger dismisses and restores on a phone" {
   tab = open_with(two_crossings)
   tab.resize(390, 844)
-  tab.tap("Dismiss {bo}")
+  tab.tap("Dismiss {bo_crossing}")
   tab.tap(css("summary"))
-  expect warnings(tab) == [cy] and not tab.overflows_horizontally(css("html"))
-  tab.tap("Restore {bo}")
-  expect warnings(tab) == [bo, cy]
+  expect warnings(tab) == [cy_crossing] and not tab.overflows_horizontally(css("html"))
+  tab.tap("Restore {bo_crossing}")
+  expect warnings(tab) == [bo_crossing, cy_crossing]
 }
 
 test "an example with a dismissal is work that New asks about" {
@@ -196,9 +185,10 @@ test "an example with a dismissal is work that New asks about" {
 
 test "two tabs keep each other's dismissals" {
   (first, second) = (open_with(two_crossings), first_visit())
-  first.click("Dismiss {bo}")
-  second.click("Dismiss {cy}")
-  expect dismissed(first) == [bo, cy] and dismissed(second) == [bo, cy]
+  first.click("Dismiss {bo_crossing}")
+  second.click("Dismiss {cy_crossing}")
+  expect dismissed(first) == [bo_crossing, cy_crossing]
+    and dismissed(second) == [bo_crossing, cy_crossing]
 }
 
 const corner = "Ada starts H4 blue 2\nBo starts A5 red 2\nBo goes RRRRRR"

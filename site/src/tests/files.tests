@@ -1,14 +1,15 @@
 import json
-import test_tabs { css, open_blank_tab }
+import test_tabs
 import ../rules/examples { Example }
 import ../rules/grid { Plate }
 import ../rules/plan { Plan }
 import ../rules/script { steps_from }
-import ./helpers { clock, first_visit, lit_squares, open_with, scrub, track, warnings }
+import ./helpers {
+  choose_file, choose_last_download, clock, first_visit, lit_squares, open_saved, open_with, saved,
+  scrub, track, warnings,
+}
 
 with test_tabs
-
-const file_field = "input[type=file]"
 
 test "an example replaces the experiment, and Undo brings that back" {
   tab = open_with("Ada starts B2 blue 1\nAda goes RR")
@@ -41,12 +42,10 @@ test "the experiment is still there after a reload, and a blank title is turned 
 test "a download can be opened again" {
   tab = first_visit()
   tab.click("Download")
-  file = tab.downloads()[0]
-  expect file.name == "Color wheel.json"
+  expect tab.downloads()[0].name == "Color wheel.json"
 
   tab.click("New")
-  tab.add_file(file.name, "application/json", file.body)
-  tab.type(css(file_field), file.name)
+  choose_last_download(tab)
   expect tab.value("Title") == "Color wheel" and lit_squares(tab) == "H1 B5 O5 H6 P8"
 }
 
@@ -54,9 +53,7 @@ test "a download can be opened again" {
 const earlier_plan = `{"title":"Lab 2","notes":"","plate":{"columns":16,"rows":9},"reagent_names":["Water","Wash","Yellow dye","Red dye","Green dye","Violet dye"],"steps":[{"droplet":0,"action":{"dispense":{"square":{"column":2,"row":0},"reagent":"blue","volume":1}}},{"droplet":0,"action":{"move":"right"}},{"droplet":0,"action":{"move":"right"}},{"droplet":1,"action":{"dispense":{"square":{"column":0,"row":0},"reagent":"red","volume":1}}},{"droplet":1,"action":{"move":"right"}},{"droplet":1,"action":{"move":"right"}}],"inserts_waits":true}`
 
 test "an experiment from before washes opens as it did, even with a dye that's named Wash" {
-  tab = open_blank_tab()
-  tab.store(:local, "experiment", earlier_plan)
-  tab.visit("/")
+  tab = open_saved(earlier_plan)
   expect track(tab, "Bo") == "dispense inserted right right"
   expect warnings(tab) == ["Bo crosses Ada's residue: Step 3, at C1"]
 }
@@ -67,16 +64,13 @@ fn impossible_plan() -> Text {
 
 test "a file that can't be run is refused" {
   tab = first_visit()
-  tab.add_file("odd.json", "application/json", each("", "\{}", impossible_plan()).bytes)
-  tab.type(css(file_field), "odd.json")
+  choose_file(tab, each("", "\{}", impossible_plan()).bytes)
   expect tab.is_visible("That file isn't an experiment that this page can run.")
   expect tab.value("Title") == "Color wheel"
 }
 
 test "a saved experiment that can't be run gives way to the first example" {
-  tab = open_blank_tab()
-  tab.store(:local, "experiment", impossible_plan())
-  tab.visit("/")
+  tab = open_saved(impossible_plan())
   expect tab.value("Title") == "Color wheel"
     and tab.is_visible("The saved experiment couldn't be read.")
 }
@@ -100,16 +94,11 @@ test "work goes on if the browser can't save it" {
 
 // Downloads the experiment, starts a new one and opens the download.
 fn comes_back(plan: Plan) -> Bool {
-  tab = open_blank_tab()
-  tab.store(:local, "experiment", json.encode(plan))
-  tab.visit("/")
+  tab = open_saved(json.encode(plan))
   tab.click("Download")
-  file = tab.downloads()[0]
-
   tab.click("New")
-  tab.add_file(file.name, "application/json", file.body)
-  tab.type(css(file_field), file.name)
-  tab.stored(:local, "experiment") == json.encode(plan)
+  choose_last_download(tab)
+  saved(tab) == json.encode(plan)
 }
 
 test "a download can be opened again with a long log in its notes" {

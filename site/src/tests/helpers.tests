@@ -1,5 +1,5 @@
 import json
-import test_tabs { BrowserTab, css, open_blank_tab, wait }
+import test_tabs { BrowserTab, TestFile, css, open_blank_tab, wait }
 import ../picture/layout { center }
 import ../rules/grid { Plate, Square }
 import ../rules/plan { Plan }
@@ -7,6 +7,9 @@ import ../rules/script { steps_from }
 
 // Every frame is really drawn, so a low rate keeps the tests quick.
 const frame_rate = 10
+
+// This isn't imported from the page, so that a change to it there can't lose saved work unnoticed.
+const storage_key = "experiment"
 
 pub const two_crossings = """
   Ada starts A5 blue 2
@@ -18,20 +21,45 @@ pub const two_crossings = """
   Cy goes DDDDDDDD
   """
 
-pub fn first_visit() -> BrowserTab {
+// The warnings of `two_crossings`.
+pub const bo_crossing = "Bo crosses Ada's residue: Step 14, at D5"
+pub const cy_crossing = "Cy crosses Ada's residue: Step 24, at K5"
+
+pub fn saved(tab: BrowserTab) -> Text? { tab.stored(:local, storage_key) }
+
+// A page that's open takes this for another tab's save.
+pub fn save(tab: BrowserTab, text: Str?) { tab.store(:local, storage_key, text) }
+
+// Opens the page in a new tab, after saving this text if there is any. Tabs share their storage.
+pub fn open_saved(text: Str?, is_storage_full: Bool = false) -> BrowserTab {
   tab = open_blank_tab()
   tab.set_frame_rate(frame_rate)
+  if text is not none { save(tab, text) }
+  if is_storage_full { tab.set_storage_full(true) }
   tab.visit("/")
   tab
 }
 
+pub fn first_visit() -> BrowserTab { open_saved(none) }
+
 // Opens the page as someone who had left it with these steps.
 pub fn open_with(script: Str, plate: Plate = Plate {}) -> BrowserTab {
-  tab = open_blank_tab()
-  tab.set_frame_rate(frame_rate)
-  tab.store(:local, "experiment", json.encode(Plan { plate, steps: steps_from(script) }))
-  tab.visit("/")
-  tab
+  open_saved(json.encode(Plan { plate, steps: steps_from(script) }))
+}
+
+// Picks a file for the Open button.
+pub fn choose_file(tab: BrowserTab, contents: [u8], name: Str = "chosen.json") {
+  tab.add_file(name, "application/json", contents)
+  tab.type(css("input[type=file]"), name)
+}
+
+pub fn choose_last_download(tab: BrowserTab) {
+  file = last_download(tab)
+  choose_file(tab, file.body, name: file.name)
+}
+
+fn last_download(tab: BrowserTab) -> TestFile {
+  tab.downloads().last() else panic("nothing has been downloaded")
 }
 
 // Moves the playhead, and waits for the droplets to glide there.
@@ -56,6 +84,12 @@ pub fn square_under(tab: BrowserTab, name: Str) -> Text? {
   Plate {}.squares()
     .first_where(it => place == "translate({center(it).x.to_fixed(0)} {center(it).y.to_fixed(0)})")
     ?.name()
+}
+
+// The same, after scrubbing to this tick.
+pub fn square_at(tab: BrowserTab, name: Str, tick: Int) -> Text? {
+  scrub(tab, tick)
+  square_under(tab, name)
 }
 
 // A droplet's lane from tick 0 to its last cell, with "-" for each tick before it exists.
@@ -124,11 +158,15 @@ pub fn mixture_of(tab: BrowserTab, name: Str) -> Text {
   parts.join(" | ")
 }
 
-pub fn csv_line(tab: BrowserTab, tick: Int) -> Text {
+// Downloads the electrodes, and goes back to the warnings.
+pub fn csv(tab: BrowserTab) -> Text {
   tab.click("Electrodes")
   tab.click("Download as CSV")
-  tab.downloads()[0].text().lines()[tick + 1]
+  tab.click(css("[role=tab]", showing: "Warnings"))
+  last_download(tab).text()
 }
+
+pub fn csv_line(tab: BrowserTab, tick: Int) -> Text { csv(tab).lines()[tick + 1] }
 
 pub fn enter(tab: BrowserTab, field: Str, typed: Str) {
   tab.type(field, typed)
@@ -137,7 +175,7 @@ pub fn enter(tab: BrowserTab, field: Str, typed: Str) {
 
 // The attempt has to give this reason, and change nothing.
 pub fn expect_refused(tab: BrowserTab, reason: Str, attempt: fn()) {
-  saved = tab.stored(:local, "experiment")
+  before = saved(tab)
   attempt()
-  expect tab.has_text(css("body"), reason) and tab.stored(:local, "experiment") == saved
+  expect tab.has_text(css("body"), reason) and saved(tab) == before
 }

@@ -3,7 +3,8 @@ import random
 import test_tabs { BrowserTab, css }
 import ../rules/grid { Plate }
 import ./helpers {
-  click_square, first_visit, hint, open_with, point_at, scrub, square_under, track,
+  click_square, first_visit, hint, open_with, point_at, saved, scrub, square_at, square_under,
+  track,
 }
 
 with test_tabs
@@ -15,11 +16,6 @@ fn aim(tab: BrowserTab, tick: Int, from: Str, to: Str) {
   scrub(tab, tick)
   click_square(tab, from)
   point_at(tab, to)
-}
-
-fn square_at(tab: BrowserTab, name: Str, tick: Int) -> Text? {
-  scrub(tab, tick)
-  square_under(tab, name)
 }
 
 test "an idle droplet sets off from where it became idle" {
@@ -44,14 +40,14 @@ test "a droplet that's on the move sets off from the playhead" {
 
 test "a drag names the step too, and changes nothing until it's let go" {
   tab = open_with("Ada starts E1 blue 2\nAda goes DD\nBo starts A7 blue 2\nBo goes RRRRRRRRRR")
-  saved = tab.stored(:local, "experiment")
+  untouched = saved(tab)
   scrub(tab, 8)
   point_at(tab, "E3")
   tab.pointer_down()
   for square in ["F3", "G3"] { point_at(tab, square) }
   expect hint(tab) == "Let go to give Ada 2 moves, from step 2."
   expect track(tab, "Ada") == "dispense down down" and tab.is_disabled("Undo")
-  expect tab.stored(:local, "experiment") == saved
+  expect saved(tab) == untouched
 
   tab.pointer_up()
   expect square_at(tab, "Ada", 3) == "F3"
@@ -72,10 +68,10 @@ test "a droplet that's holding for a merge sets off from where it began to hold"
 test "the step counts the waits that an edit brings, and not those that it removes" {
   tab = open_with("Ada starts E3 blue 2\nBo starts C5 blue 2\nBo goes RRRRRRRR")
   tab.click("Insert waits")
-  saved = tab.stored(:local, "experiment")
+  untouched = saved(tab)
   aim(tab, 8, "E3", "E9")
   expect hint(tab) == "Send Ada to E9, from step 4."
-  expect track(tab, "Ada") == "dispense" and tab.stored(:local, "experiment") == saved
+  expect track(tab, "Ada") == "dispense" and saved(tab) == untouched
 
   click_square(tab, "E9")
   expect track(tab, "Ada") == "dispense{" inserted".repeat(4)}{" down".repeat(6)}"
@@ -172,13 +168,13 @@ test "whatever is clicked or dragged, the timeline then agrees with the step tha
     scrub(tab, tick)
     if tab.count(css(".droplet[data-droplet={name}]")) == 0 { continue }
 
-    saved = tab.stored(:local, "experiment")
+    untouched = saved(tab)
     point_at(tab, square_under(tab, name) else panic("the droplet is between squares"))
     tab.pointer_down()
     if not drags { tab.pointer_up() }
     point_at(tab, squares[rng.below(squares.size)].name())
     line = hint(tab)
-    expect tab.stored(:local, "experiment") == saved
+    expect saved(tab) == untouched
 
     if not drags { tab.pointer_down() }
     tab.pointer_up()

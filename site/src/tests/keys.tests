@@ -1,6 +1,8 @@
 import test_tabs { css, wait }
 import ../state/keys
-import ./helpers { click_square, clock, first_visit, hint, lit_squares, open_with, point_at, track }
+import ./helpers {
+  click_square, clock, first_visit, hint, lit_squares, open_with, point_at, saved, track,
+}
 
 with test_tabs
 
@@ -101,11 +103,11 @@ test "a key splits just as the button does, whatever is in the field" {
     tab.type("Split off", typed)
     is_allowed = not tab.is_disabled("Split right")
     if is_allowed { tab.click("Split right") }
-    by_button = tab.stored(:local, "experiment")
+    by_button = saved(tab)
     if is_allowed { tab.press("ctrl+z") }
 
     tab.press_in("Wait", "shift+right")
-    expect tab.stored(:local, "experiment") == by_button
+    expect saved(tab) == by_button
     tab.press("ctrl+z")
   }
 }
@@ -136,12 +138,12 @@ test "a square that the arrows aimed at isn't offered as a route afterward" {
 test "no shortcut edits the experiment or moves the playhead from inside a menu" {
   tab = open_with("Ada starts B2 blue 2\nAda goes D\nBo starts H2 red 1")
   tab.click("Select Ada")
-  before = (tab.stored(:local, "experiment"), clock(tab))
+  before = (saved(tab), clock(tab))
   tab.press_in(each("Merge into", "Examples"), "enter")
   for command in keys.all {
     if command.keys is "enter" | "escape" { continue }
     tab.press(command.keys.replace("mod", "ctrl"))
-    expect (tab.stored(:local, "experiment"), clock(tab)) == before
+    expect (saved(tab), clock(tab)) == before
   }
 }
 

@@ -1,11 +1,11 @@
 import json
-import test_tabs { css, open_blank_tab, wait }
+import test_tabs { css, wait }
 import ../rules/droplet { name_of }
 import ../rules/grid { Plate, column_letter }
 import ../rules/plan { Plan }
 import ../rules/run { Run }
 import ../rules/script { steps_from }
-import ./helpers { click_square, clock, enter, first_visit, open_with, point_at }
+import ./helpers { click_square, clock, enter, first_visit, open_saved, open_with, point_at }
 
 with test_tabs
 
@@ -101,9 +101,7 @@ test "thousands of dismissals are carried through an edit and the switch" {
   set_time_limit(120s)
   run = Run(Plan { plate: largest_plate, steps: steps_from(procession()) })
   plan = Plan { ..run.plan, dismissed: Set.of(run.warnings()[1..]) }
-  tab = open_blank_tab()
-  tab.store(:local, "experiment", json.encode(plan))
-  tab.visit("/")
+  tab = open_saved(json.encode(plan))
   tab.set_reduced_motion(true)
   tab.click("Select Ada")
   enter(tab, "Comes on at step", "1")

@@ -1,6 +1,6 @@
 // The fields that take a whole number, and what they say when they refuse one.
 import test_tabs { css, role, wait }
-import ./helpers { hint, open_with }
+import ./helpers { hint, open_with, saved }
 
 with test_tabs
 
@@ -24,7 +24,7 @@ const never_allowed: List<Text> = [
 test "each volume says what's allowed, whatever it refuses" {
   tab = open_with("Ada starts B2 blue 2")
   tab.click("Select Ada")
-  saved = tab.stored(:local, "experiment")
+  untouched = saved(tab)
   field = each("Volume to dispense", "Starting volume")
   for typed in never_allowed {
     tab.type(field, typed)
@@ -34,7 +34,7 @@ test "each volume says what's allowed, whatever it refuses" {
     expect tab.count(css(".toast")) == 0
   }
 
-  expect tab.stored(:local, "experiment") == saved
+  expect saved(tab) == untouched
 }
 
 test "the plate's size says what's allowed, whatever it refuses" {

@@ -2,14 +2,11 @@
 import random
 import test_tabs { BrowserTab, css, wait }
 import ./helpers {
-  clock, counts, dismissed, click_square, enter, tap_square, open_with, scrub, square_under, track,
-  two_crossings, warnings,
+  bo_crossing, click_square, clock, counts, cy_crossing, dismissed, enter, open_with, save, saved,
+  scrub, square_at, tap_square, track, two_crossings, warnings,
 }
 
 with test_tabs
-
-const bo = "Bo crosses Ada's residue: Step 14, at D5"
-const cy = "Cy crosses Ada's residue: Step 24, at K5"
 
 type Pointer = mouse | finger
 
@@ -25,18 +22,19 @@ test "Dismiss takes the step that's been typed, and dismisses the warning that i
   tab = open_with(two_crossings)
   tab.click("Select Bo")
   tab.type("Comes on at step", "30")
-  press(tab, each(Pointer.mouse, :finger), "Dismiss {bo}")
-  expect warnings(tab) == [cy] and dismissed(tab) == ["Bo crosses Ada's residue: Step 34, at D5"]
+  press(tab, each(Pointer.mouse, :finger), "Dismiss {bo_crossing}")
+  expect warnings(tab) == [cy_crossing]
+    and dismissed(tab) == ["Bo crosses Ada's residue: Step 34, at D5"]
 
   tab.click("Undo")
-  expect warnings(tab) == [cy, "Bo crosses Ada's residue: Step 34, at D5"]
+  expect warnings(tab) == [cy_crossing, "Bo crosses Ada's residue: Step 34, at D5"]
 }
 
 test "nothing is dismissed if the typed step cures the warning" {
   tab = open_with(two_crossings)
   tab.click("Select Ada")
   tab.type("Comes on at step", "40")
-  press(tab, each(Pointer.mouse, :finger), "Dismiss {bo}")
+  press(tab, each(Pointer.mouse, :finger), "Dismiss {bo_crossing}")
   expect counts(tab) == "Warnings 2"
   expect warnings(tab)
     == ["Ada crosses Bo's residue: Step 43, at D5", "Ada crosses Cy's residue: Step 50, at K5"]
@@ -107,22 +105,17 @@ fn typing_at_step_16(due: Str) -> BrowserTab {
   tab
 }
 
-fn bo_at(tab: BrowserTab, tick: Int) -> Text? {
-  scrub(tab, tick)
-  square_under(tab, "Bo")
-}
-
 test "End track here takes the step that's been typed, and ends the track where the clock was" {
   tab = typing_at_step_16("11")
   press(tab, each(Pointer.mouse, :finger), "End track here")
   expect track(tab, "Bo") == "{"- ".repeat(11)}dispense{" down".repeat(5)}"
-  expect bo_at(tab, 16) == "D6"
+  expect square_at(tab, "Bo", 16) == "D6"
 }
 
 test "Wait takes the step that's been typed, and goes in where the clock was" {
   tab = typing_at_step_16("11")
   press(tab, each(Pointer.mouse, :finger), "Wait")
-  expect [16, 17, 19, 20].map(tick => bo_at(tab, tick)) == ["D6", "D6", "D8", "D9"]
+  expect [16, 17, 19, 20].map(tick => square_at(tab, "Bo", tick)) == ["D6", "D6", "D8", "D9"]
 }
 
 test "neither does any more, if the typed step takes the droplet off the plate at the clock's" {
@@ -137,11 +130,11 @@ const at_the_playhead: List<Str> = [
 
 // Starts again at step 16 with Bo selected, and gives what's saved and the clock after these steps.
 fn outcome(tab: BrowserTab, plan: Text?, steps: fn()) -> (Text?, Text) {
-  tab.store(:local, "experiment", plan)
+  save(tab, plan)
   tab.click("Select Bo")
   tab.type("Step", "16")
   steps()
-  (tab.stored(:local, "experiment"), clock(tab))
+  (saved(tab), clock(tab))
 }
 
 test "whatever is pressed while a step is typed does just what it would at the step that's shown" {
@@ -149,7 +142,7 @@ test "whatever is pressed while a step is typed does just what it would at the s
   (pointer, field) = (each(Pointer.mouse, :finger), each("Comes on at step", "Step to dispense at"))
   tab = open_with(two_crossings)
   tab.set_reduced_motion(true)
-  plan = tab.stored(:local, "experiment")
+  plan = saved(tab)
   for control in at_the_playhead + ["A9"] {
     results = [false, true].map(is_entered => outcome(tab, plan, () => {
       // With a bottle in hand, the playhead follows the step that it's dispensed at.
@@ -179,7 +172,7 @@ test "a button that's held down during playback acts at the step that it was pre
   set_time_limit(120s)
   tab = open_with(two_crossings)
   tab.set_reduced_motion(true)
-  plan = tab.stored(:local, "experiment")
+  plan = saved(tab)
   for control in at_the_playhead {
     var pressed_at = ""
     held = outcome(tab, plan, () => {
@@ -207,9 +200,9 @@ test "Enter and Tab still take the playhead to the step that's been typed" {
 
 test "a double click on Dismiss counts once, and a click a second later counts again" {
   tab = open_with(two_crossings)
-  tab.hover("Dismiss {bo}")
-  tab.double_click("Dismiss {bo}")
-  expect warnings(tab) == [cy] and counts(tab) == "Warnings 1, Dismissed 1"
+  tab.hover("Dismiss {bo_crossing}")
+  tab.double_click("Dismiss {bo_crossing}")
+  expect warnings(tab) == [cy_crossing] and counts(tab) == "Warnings 1, Dismissed 1"
 
   wait(1s)
   tab.pointer_down()

@@ -5,7 +5,10 @@ import ../rules/examples { Example }
 import ../rules/plan { Plan }
 import ../rules/script { steps_from }
 import ../state/keys
-import ./helpers { click_square, clock, first_visit, lit_squares, open_with, scrub }
+import ./helpers {
+  choose_file, choose_last_download, click_square, clock, first_visit, lit_squares, open_with,
+  saved, scrub,
+}
 
 with test_tabs
 
@@ -14,13 +17,6 @@ const work = "Ada starts B2 blue 1\nAda goes RR"
 type Way = new | example | file
 
 fn question(tab: BrowserTab) -> Text? { tab.texts(css("dialog h2")).first() }
-
-fn saved(tab: BrowserTab) -> Text? { tab.stored(:local, "experiment") }
-
-fn choose_file(tab: BrowserTab, contents: [u8]) {
-  tab.add_file("chosen.json", "application/json", contents)
-  tab.type(css("input[type=file]"), "chosen.json")
-}
 
 fn choose_example(tab: BrowserTab, title: Str) {
   tab.click("Examples")
@@ -115,7 +111,7 @@ test "an example with a droplet added is asked about until it has been downloade
   tab.click("New")
   tab.click("Download and replace")
   expect lit_squares(tab) == "" and tab.downloads()[0].name == "Head on.json"
-  choose_file(tab, tab.downloads()[0].body)
+  choose_last_download(tab)
   expect question(tab) is none and lit_squares(tab) == "H1 C5 N5"
   tab.click("New")
   expect question(tab) is none and lit_squares(tab) == ""

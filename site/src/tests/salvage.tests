@@ -1,17 +1,10 @@
 // The notice that the saved experiment couldn't be read.
-import test_tabs { BrowserTab, css, open_blank_tab, wait }
-import ./helpers { first_visit, open_with }
+import test_tabs { BrowserTab, css, wait }
+import ./helpers { first_visit, open_saved, open_with, save }
 
 with test_tabs
 
 const cut_off = `{"title":"My assay","steps":[{"droplet":0,"act`
-
-fn open_saved(text: Str) -> BrowserTab {
-  tab = open_blank_tab()
-  tab.store(:local, "experiment", text)
-  tab.visit("/")
-  tab
-}
 
 fn has_notice(tab: BrowserTab) -> Bool { tab.is_visible("The saved experiment couldn't be read.") }
 
@@ -62,15 +55,12 @@ test "there's no notice on a first visit, or for an experiment that can be read"
 
 test "if another tab saves something that can't be read, there's one, and the work stays open" {
   tab = open_with("Ada starts B2 blue 1")
-  tab.store(:local, "experiment", cut_off)
+  save(tab, cut_off)
   expect tab.value("Title") == "Untitled experiment" and download_text(tab) == cut_off
 }
 
 test "the text is offered even if the browser can't save anything" {
-  tab = open_blank_tab()
-  tab.store(:local, "experiment", cut_off)
-  tab.set_storage_full(true)
-  tab.visit("/")
+  tab = open_saved(cut_off, is_storage_full: true)
   tab.click("Insert waits")
   expect download_text(tab) == cut_off
 }

@@ -1,6 +1,6 @@
 // Text that's been typed, in a field that still has the focus.
 import test_tabs { BoundingBox, BrowserTab, becomes_true, css, role, wait }
-import ./helpers { clock, first_visit, open_with, point_at, scrub, tap_square }
+import ./helpers { clock, first_visit, open_with, point_at, save, saved, scrub, tap_square }
 
 with test_tabs
 
@@ -28,7 +28,7 @@ fn kept_after(field: Str, typed: Str, press: fn(BrowserTab)) -> (Text?, Text) {
   tab.type(field, typed)
   press(tab)
   tab.click("Water")
-  kept = (tab.stored(:local, "experiment"), tab.value("Volume to dispense"))
+  kept = (saved(tab), tab.value("Volume to dispense"))
   tab.close()
   kept
 }
@@ -88,7 +88,7 @@ test "a finger on any control of the page never loses what's been typed" {
   field = "Bo's share of this split"
   tab = open_with(split_and_go)
   tab.set_reduced_motion(true)
-  plan = tab.stored(:local, "experiment")
+  plan = saved(tab)
   begin_typing(tab, field)
   var losers = List<BoundingBox>()
   for box in tab.bounding_boxes(css(":is(button, input, select, svg[role=img]):not([type=file])")) {
@@ -99,7 +99,7 @@ test "a finger on any control of the page never loses what's been typed" {
       losers.push(box)
     }
 
-    tab.store(:local, "experiment", plan)
+    save(tab, plan)
     tab.reload()
     begin_typing(tab, field)
   }

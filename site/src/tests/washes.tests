@@ -4,8 +4,8 @@ import test_tabs { BrowserTab, css, role }
 import ../rules/plan { Plan }
 import ../rules/script { steps_from }
 import ./helpers {
-  click_square, drag_over, enter, expect_refused, first_visit, lit_squares, marked_squares,
-  open_with, scrub, square_under, track, warnings,
+  choose_file, choose_last_download, click_square, drag_over, enter, expect_refused, first_visit,
+  lit_squares, marked_squares, open_with, saved, scrub, square_under, track, warnings,
 }
 
 with test_tabs
@@ -15,11 +15,6 @@ const washed = "{ada}\nBo starts K1 wash 2 at 10\nBo goes DDDDDDDD\nBo drains"
 const crossed = "{washed}\nCy starts K1 red 2 at 20\nCy goes DDDDDDDD"
 const bo_advice = "Bo can't both be a wash and merge or split."
 
-fn open_file(tab: BrowserTab, body: [u8]) {
-  tab.add_file("plan.json", "application/json", body)
-  tab.type(css("input[type=file]"), "plan.json")
-}
-
 test "a wash is dispensed from the seventh bottle, and sent straight over a trail" {
   tab = open_with(ada)
   expect tab.texts(css(".bottles button")).size == 7
@@ -27,7 +22,7 @@ test "a wash is dispensed from the seventh bottle, and sent straight over a trai
   tab.click(css(".bottles button", text: "Wash"))
   for square in ["K1", "K9"] { click_square(tab, square) }
   tab.click("Drain")
-  expect tab.stored(:local, "experiment") == json.encode(Plan { steps: steps_from(washed) })
+  expect saved(tab) == json.encode(Plan { steps: steps_from(washed) })
   expect track(tab, "Bo") == "{"- ".repeat(10)}dispense{" down".repeat(8)} drain"
   expect tab.count(css(".names .wash")) == 1
     and tab.count(css("[aria-label='Select Bo'] .wash")) == 1
@@ -62,14 +57,14 @@ test "late starts, drains and washes outlast a reload, and a download and Open" 
   tab = open_with("{washed}\nCy starts M1 red 2 at 20")
   tab.click("Select Cy")
   drag_over(tab, "M1 M9")
-  before = (tab.stored(:local, "experiment"), track(tab, "Bo"), warnings(tab))
+  before = (saved(tab), track(tab, "Bo"), warnings(tab))
   tab.reload()
-  expect (tab.stored(:local, "experiment"), track(tab, "Bo"), warnings(tab)) == before
+  expect (saved(tab), track(tab, "Bo"), warnings(tab)) == before
 
   tab.click("Download")
   tab.click("New")
-  open_file(tab, tab.downloads()[0].body)
-  expect (tab.stored(:local, "experiment"), track(tab, "Bo"), warnings(tab)) == before
+  choose_last_download(tab)
+  expect (saved(tab), track(tab, "Bo"), warnings(tab)) == before
 }
 
 test "inserted waits hold back a wash, and the droplet that needs it" {
@@ -123,7 +118,7 @@ test "a file that breaks a rule of late starts, drains or washes is a bad file" 
   expect_refused(
     tab,
     "That file isn't an experiment that this page can run.",
-    () => open_file(tab, file.bytes),
+    () => choose_file(tab, file.bytes),
   )
 }
 
