@@ -2,7 +2,8 @@
 import test_tabs { BrowserTab, css }
 import ./helpers {
   bo_crossing, choose_last_download, click_square, clock, counts, csv, cy_crossing, dismissed,
-  drag_over, enter, first_visit, marked_squares, open_with, saved, scrub, two_crossings, warnings,
+  drag_over, enter, first_visit, marked_squares, open_with, save, saved, scrub, two_crossings,
+  warnings,
 }
 
 with test_tabs
@@ -233,4 +234,54 @@ test "a dismissed near miss is listed again when it slides along two routes" {
   enter(tab, "Comes on at step", "10")
   expect warnings(tab) == ["Ada comes too close to Bo: Steps 12–13, at C5"]
   expect counts(tab) == "Warnings 1"
+}
+
+const crossroads =
+  "Ada starts A5 blue 2\nAda goes RRRRRRRRRR\nBo starts E1 blue 2\nBo goes DDDDDDDD"
+
+const at_crossroads = "Ada comes too close to Bo: Steps 3–5, at D5"
+
+type Interlude = reload | download_and_open | settings
+
+fn go_through(tab: BrowserTab, interlude: Interlude) {
+  match interlude {
+    :reload => tab.reload()
+    :download_and_open => {
+      for button in ["Download", "New"] { tab.click(button) }
+      choose_last_download(tab)
+    }
+    :settings => {
+      tab.click("Plate and reagents")
+      tab.type("Columns", "20")
+      tab.type("Name of the blue reagent", "Enzyme")
+      tab.click("Save")
+      enter(tab, "Title", "Lab 4")
+    }
+  }
+}
+
+test "a dismissal that waits for the switch outlasts whatever leaves the tracks alone" {
+  tab = open_with(crossroads)
+  tab.click("Dismiss {at_crossroads}")
+  tab.click("Insert waits")
+  expect counts(tab) == "Warnings"
+
+  go_through(tab, each(Interlude.reload, :download_and_open, :settings))
+  tab.click("Insert waits")
+  expect warnings(tab) == [] and dismissed(tab) == [at_crossroads]
+}
+
+test "so does one that an older save has among its other dismissals" {
+  tab = open_with(crossroads)
+  tab.click("Dismiss {at_crossroads}")
+  older = saved(tab)
+    ?.replace(`"inserts_waits":false`, `"inserts_waits":true`)
+    .replace(`,"dismissed_if_switched":[]`, "")
+  expect older?.contains("dismissed_if_switched") == false
+  save(tab, older)
+  expect counts(tab) == "Warnings"
+
+  go_through(tab, each(Interlude.reload, :download_and_open, :settings))
+  tab.click("Insert waits")
+  expect warnings(tab) == [] and dismissed(tab) == [at_crossroads]
 }

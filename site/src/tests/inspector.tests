@@ -1,5 +1,7 @@
 import test_tabs { BrowserTab, css, role }
-import ./helpers { click_square, clock, first_visit, lit_squares, open_with, scrub, track }
+import ./helpers {
+  click_square, clock, first_visit, lit_squares, open_with, scrub, square_at, track, warnings,
+}
 
 with test_tabs
 
@@ -104,4 +106,26 @@ test "a droplet whose start is moved beyond its partner goes round it to their m
   expect track(tab, "Ada") == "dispense up up left left left left left left down down merge"
   scrub(tab, 11)
   expect lit_squares(tab) == "E5" and tab.count(css(".warning-row")) == 0
+}
+
+test "a merge goes round to a clean side while waits are inserted elsewhere" {
+  tab = open_with("""
+    Ada starts H5 blue 2
+    Ada splits R 1/2 Bo
+    Cy starts I1 clear 2
+    Cy goes DD
+    Bo absorbs Cy
+    Dot starts A9 green 2
+    Dot goes RRR
+    Eli starts C9 green 2
+    Eli goes RRR
+    """)
+  tab.click("Insert waits")
+  expect tab.is_visible("1 wait inserted, to resolve 1 near miss.")
+
+  tab.click("Select Bo")
+  tab.click("Merge into")
+  tab.click(role(:menuitem, "Ada"))
+  expect clock(tab) == "Step 7 of 7" and whereabouts(tab) == "4 µL on G4" and warnings(tab) == []
+  expect [4, 5, 6].map(tick => square_at(tab, "Bo", tick)) == ["I3", "H3", "G3"]
 }

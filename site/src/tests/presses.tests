@@ -2,8 +2,8 @@
 import random
 import test_tabs { BrowserTab, css, wait }
 import ./helpers {
-  bo_crossing, click_square, clock, counts, cy_crossing, dismissed, enter, open_with, save, saved,
-  scrub, square_at, tap_square, track, two_crossings, warnings,
+  bo_crossing, click_square, clock, counts, cy_crossing, dismissed, enter, mixture_of, open_with,
+  save, saved, scrub, square_at, tap_square, track, two_crossings, warnings,
 }
 
 with test_tabs
@@ -53,6 +53,15 @@ test "nothing is dismissed if the typed step brings the warning to another place
   tab.type("Comes on at step", "10")
   press(tab, each(Pointer.mouse, :finger), "Dismiss Ada comes too close to Bo: Steps 7–8, at H5")
   expect warnings(tab) == ["Ada comes too close to Bo: Steps 12–13, at C5"]
+}
+
+test "a warning's row follows a near miss that the typed step slides along two routes" {
+  tab = open_with(head_on)
+  tab.click("Select Ada")
+  tab.type("Comes on at step", "10")
+  press(tab, each(Pointer.mouse, :finger), css(".warning-row"))
+  expect warnings(tab) == ["Ada comes too close to Bo: Steps 12–13, at C5"]
+  expect clock(tab) == "Step 12 of 25"
 }
 
 // A droplet that goes down a column, over Ada's trail.
@@ -122,6 +131,37 @@ test "neither does any more, if the typed step takes the droplet off the plate a
   tab = typing_at_step_16("30")
   press(tab, each(Pointer.mouse, :finger), each("End track here", "Wait"))
   expect track(tab, "Bo") == "{"- ".repeat(30)}dispense{" down".repeat(8)}"
+}
+
+const step_advice = "Use a whole number from 0 to 600."
+
+test "End track here still acts when the typed step is refused" {
+  tab = typing_at_step_16("900")
+  press(tab, each(Pointer.mouse, :finger), "End track here")
+  expect tab.has_text(css(".toast"), step_advice) and tab.value("Comes on at step") == "10"
+  expect track(tab, "Bo") == "{"- ".repeat(10)}dispense{" down".repeat(6)}"
+  expect square_at(tab, "Bo", 16) == "D7"
+}
+
+test "Dismiss still acts when the typed step is refused" {
+  tab = typing_at_step_16("900")
+  press(tab, each(Pointer.mouse, :finger), "Dismiss {bo_crossing}")
+  expect tab.has_text(css(".toast"), step_advice) and tab.value("Comes on at step") == "10"
+  expect warnings(tab) == [cy_crossing] and dismissed(tab) == [bo_crossing]
+}
+
+test "Drain takes the volume that's been typed, and each is its own step of Undo" {
+  tab = open_with(two_crossings)
+  tab.click("Mixtures")
+  tab.click("Select Bo")
+  tab.type("Starting volume", "7")
+  press(tab, each(Pointer.mouse, :finger), "Drain")
+  expect mixture_of(tab, "Bo").starts_with("Bo | drained at step 19 | 7 µL |")
+
+  for volume in [7, 2] {
+    tab.click("Undo")
+    expect mixture_of(tab, "Bo").starts_with("Bo | on D9 | {volume} µL |")
+  }
 }
 
 const at_the_playhead: List<Str> = [

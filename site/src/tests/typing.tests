@@ -1,6 +1,6 @@
 // Text that's been typed, in a field that still has the focus.
 import test_tabs { BoundingBox, BrowserTab, becomes_true, css, role, wait }
-import ./helpers { clock, first_visit, open_with, point_at, save, saved, scrub, tap_square }
+import ./helpers { clock, enter, first_visit, open_with, point_at, save, saved, scrub, tap_square }
 
 with test_tabs
 
@@ -79,6 +79,29 @@ test "a finger that has taken a share goes on scrubbing" {
   for x in [120.0, 170.0, 225.0] { tab.finger_move(scrubber, x, 8.0) }
   tab.finger_up()
   expect clock(tab) == "Step 4 of 4" and tab.texts(css(".whereabouts")) == ["10/7 µL on B5"]
+}
+
+test "Step forward still steps when the typed share is refused" {
+  tab = open_with(split_and_go)
+  tab.click("Select Ada")
+  scrub(tab, 1)
+  tab.type("Bo's share of this split", "1/1001")
+  tab.click("Step forward")
+  expect tab.is_visible("Write a fraction below 1, such as 1/3, with at most 1000 underneath.")
+  expect clock(tab) == "Step 2 of 4" and tab.texts(css(".whereabouts")) == ["1 µL on B3"]
+}
+
+test "the reason for refusing a share shows for five seconds, and that for a number for four" {
+  tab = open_with(split_and_go)
+  tab.click("Select Ada")
+  scrub(tab, 1)
+  (field, duration) =
+    each(("Bo's share of this split", 5s), ("Starting volume", 4s), ("Comes on at step", 4s))
+  enter(tab, field, "9/7")
+  wait(duration - 400ms)
+  expect tab.count(css(".toast")) == 1
+  wait(900ms)
+  expect tab.count(css(".toast")) == 0
 }
 
 // The share's field goes as soon as the playhead or the selection changes. A share that's refused
