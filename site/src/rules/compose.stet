@@ -229,12 +229,7 @@ fn trial(run: Run, kept: Stop, start: Stop, moves: [Direction]) -> Run? {
 
 fn plain_crossings(run: Run) -> List<Warning> {
   if run.resolved == 0 { return copy run.crossings }
-
-  plain = Run(Plan { ..run.plan, inserts_waits: false }) catch _ {
-    panic("the switch can't make a plan impossible")
-  }
-
-  plain.crossings
+  run.with_switch(false).crossings
 }
 
 // How often a droplet comes onto a square that another liquid is still on. That brings no warning

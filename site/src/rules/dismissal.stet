@@ -87,13 +87,13 @@ pub fn with_steps(run: Run, steps: [Step]) -> Plan fails Fault {
   plan = Plan { ..run.plan, steps, dismissed_if_switched: Set() }
   if plan.dismissed.is_empty() { return plan }
 
-  kept = carried(run.plan.dismissed, run, Run(plan))
-  proof dismissals_change_no_run(plan, kept, plan.dismissed_if_switched)
-  Plan { ..plan, dismissed: kept }
+  still_dismissed = carried_over(run.plan.dismissed, run, Run(plan))
+  proof dismissals_change_no_run(plan, still_dismissed, plan.dismissed_if_switched)
+  Plan { ..plan, dismissed: still_dismissed }
 }
 
-// The plan after a turn of the switch. It keeps the dismissals that couldn't be carried back, for
-// when the switch is turned again.
+// The plan after a turn of the Insert waits switch. Unlike an edit, that forgets nothing: turning
+// it back gives the dismissals that there were.
 pub fn with_waits(run: Run, inserts_waits: Bool) -> Plan {
   claim is_the_same_but_for_dismissals(result, Plan { ..run.plan, inserts_waits })
   claim if inserts_waits == run.plan.inserts_waits {
@@ -103,11 +103,7 @@ pub fn with_waits(run: Run, inserts_waits: Bool) -> Plan {
   }
 
   claim if inserts_waits != run.plan.inserts_waits and Run(result) returns later {
-    every warning in result.dismissed {
-      kept_for_switch(run).has(warning)
-        or ((any earlier in run.plan.dismissed { is_like(warning, earlier) })
-          and is_at_no_new_place(later, warning, run, run.plan.dismissed))
-    }
+    every warning in result.dismissed { may_hide_after_switch(later, warning, run) }
   }
 
   if inserts_waits == run.plan.inserts_waits { return copy run.plan }
@@ -115,54 +111,64 @@ pub fn with_waits(run: Run, inserts_waits: Bool) -> Plan {
   plan = Plan { ..run.plan, inserts_waits }
   if plan.dismissed.is_empty() and plan.dismissed_if_switched.is_empty() { return plan }
 
-  switched = Run(plan) catch _ { panic("the switch can't make a plan impossible") }
-  shown = Set.of(dismissed(run))
-  moved = carried(shown, run, switched)
-  prove every warning in shown { run.plan.dismissed.has(warning) }
-  prove hides_nothing_new(moved, run.plan.dismissed)
-  prove every warning in moved {
-    is_at_no_new_place(switched, warning, run, run.plan.dismissed)
-  }
-
-  kept = returning(run, switched, moved).union(moved)
-  left = shown.difference(carried(kept, switched, run))
-  proof dismissals_change_no_run(plan, kept, left)
-  prove if Run(Plan { ..plan, dismissed: kept, dismissed_if_switched: left }) returns later {
-    identical(later.stays, switched.stays)
-      and identical(later.plan.steps, switched.plan.steps)
-      and every warning in moved { is_at_no_new_place(later, warning, run, run.plan.dismissed) }
-  }
-
-  Plan { ..plan, dismissed: kept, dismissed_if_switched: left }
+  after = dismissals_after_switch(run, run.with_switch(inserts_waits))
+  proof dismissals_change_no_run(plan, after.in_force, after.if_switched)
+  Plan { ..plan, dismissed: after.in_force, dismissed_if_switched: after.if_switched }
 }
 
-// An older save has these among its other dismissals.
-fn kept_for_switch(run: Run) -> Set<Warning> {
+// Those `in_force` are of warnings that the run has. Those `if_switched` are of warnings that it
+// will have again when the switch is turned.
+data Dismissals { in_force: Set<Warning>, if_switched: Set<Warning> }
+
+// An older save has both kinds in `dismissed`. Opening a save doesn't rewrite it, so they're told
+// apart here, and no other code needs to know.
+fn dismissals_of(run: Run) -> Dismissals {
+  claim every warning in result.in_force { run.plan.dismissed.has(warning) }
   claim every warning: Warning {
-    result.has(warning)
-      == (run.plan.dismissed_if_switched.has(warning)
-        or (run.plan.dismissed.has(warning) and not is_in(run, warning)))
+    result.if_switched.has(warning) == waits_for_switch(run, warning)
   }
 
-  run.plan.dismissed.difference(Set.of(dismissed(run))).union(run.plan.dismissed_if_switched)
+  in_force = Set.of(dismissed(run))
+  from_older_save = run.plan.dismissed.difference(in_force)
+  Dismissals { in_force, if_switched: from_older_save.union(run.plan.dismissed_if_switched) }
 }
 
-// The dismissals that come back with the switch, beside those that have `moved`. One whose warning
-// had only shrunk doesn't, if the student has restored what was left of it.
-fn returning(run: Run, switched: Run, moved: Set<Warning>) -> Set<Warning> {
-  claim every warning in result { kept_for_switch(run).has(warning) }
+fn dismissals_after_switch(run: Run, switched: Run) -> Dismissals {
+  claim every warning in result.in_force { may_hide_after_switch(switched, warning, run) }
+  claim every warning in result.if_switched { run.plan.dismissed.has(warning) }
 
-  kept = kept_for_switch(run)
-  if kept.is_empty() { return kept }
+  before = dismissals_of(run)
+  still_dismissed = carried_over(before.in_force, run, switched)
+  dismissed_again = unless_restored(before.if_switched, still_dismissed, run, switched)
+  in_force = dismissed_again.union(still_dismissed)
 
-  (succession, expected) = (Succession(switched, run), carried(kept.union(moved), switched, run))
-  restored = listed(run).filter(warning => expected.has(warning))
-  kept.difference(Set.of(restored.flat_map(warning => succession.forerunners(warning))))
+  // Whatever another turn wouldn't carry back has to be kept for it.
+  carried_back = carried_over(in_force, switched, run)
+  Dismissals { in_force, if_switched: before.in_force.difference(carried_back) }
 }
 
-// The later warnings that come only from dismissed ones, are no worse than those were, and happen
-// nowhere that those didn't.
-fn carried(put_aside: Set<Warning>, earlier: Run, later: Run) -> Set<Warning> {
+// The switch may only have shrunk or moved a warning whose dismissal is `waiting`. If the student
+// has since restored what was left of it, that dismissal is dropped.
+fn unless_restored(
+  waiting: Set<Warning>,
+  still_dismissed: Set<Warning>,
+  run: Run,
+  switched: Run,
+) -> Set<Warning> {
+  claim every warning in result { waiting.has(warning) }
+
+  if waiting.is_empty() { return Set() }
+
+  // One that's listed, though these dismissals would cover it, must have been restored.
+  covered = carried_over(waiting.union(still_dismissed), switched, run)
+  restored = listed(run).filter(warning => covered.has(warning))
+  succession = Succession(switched, run)
+  waiting.difference(Set.of(restored.flat_map(warning => succession.forerunners(warning))))
+}
+
+// The later run's warnings that stay dismissed. They come only from ones that were `put_aside`, are
+// no worse than those were, and happen nowhere that those didn't.
+fn carried_over(put_aside: Set<Warning>, earlier: Run, later: Run) -> Set<Warning> {
   claim hides_nothing_new(result, put_aside)
   claim every warning in result { is_at_no_new_place(later, warning, earlier, put_aside) }
 
@@ -192,6 +198,18 @@ spec fn is_the_same_but_for_dismissals(plan: Plan, other: Plan) -> Bool {
     dismissed: plan.dismissed,
     dismissed_if_switched: plan.dismissed_if_switched,
   }
+}
+
+spec fn waits_for_switch(run: Run, warning: Warning) -> Bool {
+  run.plan.dismissed_if_switched.has(warning)
+    or (run.plan.dismissed.has(warning) and not is_in(run, warning))
+}
+
+// Its dismissal was waiting for the switch, or else it hides nothing that wasn't hidden already.
+spec fn may_hide_after_switch(later: Run, warning: Warning, run: Run) -> Bool {
+  waits_for_switch(run, warning)
+    or ((any earlier in run.plan.dismissed { is_like(warning, earlier) })
+      and is_at_no_new_place(later, warning, run, run.plan.dismissed))
 }
 
 // Wherever it happens, a warning about the same thing had been put aside in the earlier run.

@@ -184,6 +184,11 @@ spec fn adds_no_pair(warnings: [Warning], earlier: [Warning]) -> Bool {
   }
 }
 
+// The same experiment, with the Insert waits switch on or off.
+pub fn Run.with_switch(self, inserts_waits: Bool) -> Run {
+  Run(Plan { ..@plan, inserts_waits }) catch _ { panic("the switch can't make a plan impossible") }
+}
+
 // Every warning, in the order in which they begin.
 pub fn Run.warnings(self) -> List<Warning> {
   claim is_permutation(result, @near_misses + @crossings)

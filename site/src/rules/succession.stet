@@ -35,6 +35,10 @@ pub fn Succession.forerunners(self, warning: Warning) -> List<Warning> {
   in_place = alike.filter(earlier => @overlaps(earlier, warning))
   if not in_place.is_empty() or not warning.is_near_miss() { return in_place }
 
+  // A near miss that has slid along the routes is still the same warning. Its row has to lead to it
+  // when a typed step slides it. It also has to stay dismissed if it slides round to the places
+  // that it had, as on a route that goes to and fro. At any other place, ./dismissal lists it
+  // again.
   alike.filter(
     earlier => @could_slide(earlier, warning)
       and not @after.warnings.any(later => @overlaps(earlier, later))
