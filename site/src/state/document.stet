@@ -44,7 +44,8 @@ pub fn read_plan(text: Str) -> Plan? {
   found
 }
 
-// Fails, and changes nothing, if the new plan couldn't be carried out.
+// Keeps the new plan just as it is, dismissals and all, as one step of Undo. Fails, and changes
+// nothing, if it couldn't be carried out.
 pub fn replace_plan(next: Plan) {
   _ = follow(next.plate, next.steps)
   if next == @plan { return }
@@ -54,28 +55,14 @@ pub fn replace_plan(next: Plan) {
   @saved.set(next)
 }
 
-// The same, for an edit to the tracks.
+// An edit to the tracks or a turn of the switch can move the warnings. So these two carry the
+// dismissals over, and then replace the plan.
 pub fn replace_steps(steps: [Step]) { replace_plan(dismissal.with_steps(@run, steps)) }
 
 pub fn set_inserts_waits(inserts_waits: Bool) {
-  keep_tracks(dismissal.with_waits(@run, inserts_waits))
-}
-
-// Keeps a plan whose dismissals have been changed, and carries those through any edit to the tracks
-// that has been made since.
-pub fn take_dismissals(changed: Plan) {
-  if changed.steps == @plan.steps { return keep_tracks(changed) }
-
-  next = dismissal.with_steps(Run(changed), @plan.steps) catch _ {
-    panic("a plan is checked before it's kept")
+  replace_plan(dismissal.with_waits(@run, inserts_waits)) catch _ {
+    panic("only a step or the plate can make a plan impossible")
   }
-
-  keep_tracks(next)
-}
-
-// Replaces the plan with one that has the same steps and plate.
-fn keep_tracks(next: Plan) {
-  replace_plan(next) catch _ { panic("only a step or the plate can make a plan impossible") }
 }
 
 // While the field is blank, the experiment has the title that it had before.

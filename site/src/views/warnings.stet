@@ -5,7 +5,7 @@ import ../rules/warning { Warning }
 import ../state/document
 import ../state/focus
 import ../state/playhead
-import ../state/review
+import ../state/warning_list
 
 pub view Warnings() {
   <WaitsSwitch/>
@@ -18,7 +18,7 @@ pub view Warnings() {
   <WarningList
     warnings={document.listed_warnings}
     verb="Dismiss"
-    on.press={await review.dismiss(value)}
+    on.press={await warning_list.dismiss(value)}
   />
   if not document.dismissed_warnings.is_empty() {
     <details class="put-aside">
@@ -26,7 +26,7 @@ pub view Warnings() {
       <WarningList
         warnings={document.dismissed_warnings}
         verb="Restore"
-        on.press={await review.restore(value)}
+        on.press={await warning_list.restore(value)}
       />
     </details>
   }
@@ -94,7 +94,7 @@ view WarningButton(warning: Warning) {
     class="plain warning-row"
     class.soiled={not warning.is_near_miss()}
     aria-current={warning.covers(playhead.tick)}
-    on.click={await review.go_to(warning)}
+    on.click={await warning_list.go_to(warning)}
   >
     <Icon name={if warning.is_near_miss() { icons.triangle_alert } else { icons.footprints }}/>
     <strong>{headline(warning)}</strong>
