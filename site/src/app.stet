@@ -5,6 +5,7 @@ import widgets/tooltips
 import ./state/focus
 import ./state/keys
 import ./state/salvage
+import ./state/typing
 import ./views/header { Header }
 import ./views/help { Help }
 import ./views/hint { Hint }
@@ -19,7 +20,7 @@ view Page() {
     id={focus.app_id}
     class="app dark"
     on.keydown={keys.hear(event)}
-    on.input={focus.hear_typing()}
+    on.input={typing.hear_input()}
   >
     <Header/>
     <Tools/>

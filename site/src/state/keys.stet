@@ -9,6 +9,7 @@ import ./focus
 import ./playhead
 import ./pointer
 import ./selection
+import ./typing
 
 pub type Key =
   | play
@@ -59,7 +60,7 @@ live is_placing = editor.tool != :route
 pub fn set_shows_help(shows: Bool) { @shows_help = shows }
 
 pub fn hear(event: KeyEvent) {
-  focus.hear_key(event.key)
+  typing.hear_key(event.key)
   if event.in_text_field or focus.is_in_menu() { return }
 
   // Someone who tabs to a control means Enter for that, and not for the square that was aimed at.

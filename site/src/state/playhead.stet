@@ -19,8 +19,6 @@ pub fn go_to(tick: Int) {
   @wanted_tick = tick.clamp(0, document.run.end)
 }
 
-// A button that acts at the playhead does this as it goes down, so that playback can't move on
-// before it's let go.
 pub fn pause() { go_to(@tick) }
 
 pub fn step(by: Int) { go_to(@tick + by) }

@@ -6,8 +6,8 @@ import ../rules/run { Run }
 import ../rules/succession { successor }
 import ../rules/warning { Warning }
 import ./document
-import ./focus
 import ./playhead
+import ./typing
 
 pub fn dismiss(warning: Warning) {
   await keep_after_typing(dismissal.dismiss(document.plan, warning))
@@ -19,7 +19,7 @@ pub fn restore(warning: Warning) {
 
 // `changed` is the plan that was shown, with one warning dismissed or restored.
 fn keep_after_typing(take changed: Plan) {
-  await focus.leave_any_field()
+  await typing.take_text()
   document.replace_plan(with_latest_steps(changed)) catch _ {
     panic("a plan is checked before it's kept")
   }
@@ -33,6 +33,6 @@ fn with_latest_steps(take plan: Plan) -> Plan {
 
 pub fn go_to(warning: Warning) {
   shown = copy document.run
-  await focus.leave_any_field()
+  await typing.take_text()
   if successor(shown, warning, document.run) is some(now) { playhead.go_to(now.from) }
 }

@@ -1,8 +1,7 @@
 // Fields that change a droplet's dose, and the share of the split that the playhead has just
 // passed.
-import widgets/toasts
 import ../rules/droplet { Droplet, name_of }
-import ../rules/ledger { Share, Volume, max_denominator }
+import ../rules/ledger { Share, Volume }
 import ../rules/mixture { Reagent }
 import ../rules/plan { Dose, Split }
 import ../rules/revise
@@ -10,9 +9,7 @@ import ../rules/track { start_of, step_by }
 import ../state/document
 import ../state/editor
 import ../state/playhead
-
-pub const share_advice: Text =
-  "Write a fraction below 1, such as 1/3, with at most {max_denominator} underneath."
+import ../state/typing
 
 pub view Adjustments(droplet: Droplet) {
   steps = document.plan.steps
@@ -28,8 +25,7 @@ pub view Adjustments(droplet: Droplet) {
 }
 
 view ShareField(at: Size, split: Split) {
-  fn change_share(typed: Str) {
-    share = Share.parse(typed) else return toasts.show(share_advice, kind: :warning)
+  fn change_share(share: Share) {
     editor.apply(() => revise.set_share(document.run, at, share))
   }
 
@@ -37,7 +33,10 @@ view ShareField(at: Size, split: Split) {
   <section on.input={playhead.pause()}>
     <label class="line">
       "{name_of(split.child)}'s share of this split"
-      <input value={split.share.text()} on.change={change_share(value)}/>
+      <input
+        value={split.share.text()}
+        on.change={if typing.read_share(value) is some(share) { change_share(share) }}
+      />
     </label>
   </section>
 }
@@ -55,7 +54,7 @@ view DoseFields(droplet: Droplet, at: Size, dose: Dose) {
       <input
         inputmode="numeric"
         value="{dose.due}"
-        on.change={if editor.read_due(value) is some(due) { editor.change_due(at, due) }}
+        on.change={if typing.read_due(value) is some(due) { editor.change_due(at, due) }}
       />
     </label>
     <div class="line">
@@ -76,7 +75,7 @@ view DoseFields(droplet: Droplet, at: Size, dose: Dose) {
         aria-label="Starting volume"
         value="{dose.volume}"
         on.change={
-          if editor.read_volume(value) is some(volume) { change_dose(dose.reagent, volume) }
+          if typing.read_volume(value) is some(volume) { change_dose(dose.reagent, volume) }
         }
       />
       "µL of"

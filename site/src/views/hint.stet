@@ -10,6 +10,7 @@ import ../state/document
 import ../state/editor
 import ../state/playhead
 import ../state/pointer
+import ../state/refusals
 import ../state/selection
 
 pub view Hint() {
@@ -20,8 +21,8 @@ fn hint() -> Text {
   if pointer.intent is some(intent) {
     return promise(intent) catch problem {
       match problem {
-        Refusal(refusal) => editor.explain(refusal)
-        Fault(fault) => editor.explain_fault(fault)
+        Refusal(refusal) => refusals.explain(refusal)
+        Fault(fault) => refusals.explain_fault(fault)
       }
     }
   }
@@ -69,7 +70,7 @@ fn invitation() -> Text {
   droplet = selection.droplet
     else return "Drag a droplet to draw its route, or drop it on another to merge them."
   if stay_at(document.run, droplet, playhead.tick) is none {
-    return editor.explain(:absent(droplet))
+    return refusals.explain(:absent(droplet))
   }
 
   "Click a square to send {name_of(droplet)} there, or drag to draw the route yourself."

@@ -9,8 +9,9 @@ import ../rules/track { resting_place, resting_places, stay_at }
 import ../state/commands
 import ../state/document
 import ../state/playhead
-import ./adjust { Adjustments, share_advice }
-import ./parts { IconButton, Swatch }
+import ../state/typing
+import ./adjust { Adjustments }
+import ./parts { IconButton, PlayheadButton, Swatch }
 import ./recipe { Microliters, Recipe }
 
 pub view Inspector(droplet: Droplet) {
@@ -35,14 +36,9 @@ pub view Inspector(droplet: Droplet) {
       />
     </header>
     <div class="trio">
-      <button
-        class="small"
-        disabled={@is_absent}
-        on.pointerdown={playhead.pause()}
-        on.click={commands.wait()}
-      >
+      <PlayheadButton class="small" disabled={@is_absent} on.click={commands.wait()}>
         <Icon name={icons.pause}/>"Wait"
-      </button>
+      </PlayheadButton>
       <MergeMenu joiner={droplet}/>
       <button
         class="small"
@@ -54,22 +50,20 @@ pub view Inspector(droplet: Droplet) {
     </div>
     <SplitButtons is_absent={@is_absent}/>
     <div class="pair">
-      <button
+      <PlayheadButton
         class="small"
         disabled={track.step_by(document.run, droplet, playhead.tick) is none}
-        on.pointerdown={playhead.pause()}
         on.click={commands.remove_step()}
       >
         "Delete step"
-      </button>
-      <button
+      </PlayheadButton>
+      <PlayheadButton
         class="small"
         disabled={@stay?.leaves is none}
-        on.pointerdown={playhead.pause()}
         on.click={commands.end_track()}
       >
         "End track here"
-      </button>
+      </PlayheadButton>
     </div>
   </section>
   <Adjustments droplet={droplet}/>
@@ -111,19 +105,20 @@ view SplitButtons(is_absent: Bool) {
       />
     </label>
     for direction in [Direction.left, :up, :down, :right] {
-      <button
+      <PlayheadButton
         class="small icon"
         aria-label="Split {direction.name}"
         data-tip="Split, sending the new droplet {direction.name}"
         disabled={is_absent or not @is_valid}
-        on.pointerdown={playhead.pause()}
         on.click={commands.split(direction)}
       >
         <Icon name={arrow(direction)}/>
-      </button>
+      </PlayheadButton>
     }
   </div>
-  if not @is_valid { <small class="danger" role="alert">{share_advice}</small> }
+  if not @is_valid {
+    <small class="danger" role="alert">{typing.share_advice}</small>
+  }
 }
 
 table arrow(direction: Direction) -> icons.Drawing {

@@ -6,10 +6,10 @@ import ../rules/droplet { name_of }
 import ../rules/electrodes { energized }
 import ../rules/grid { Square, column_letter }
 import ../state/document
-import ../state/focus
 import ../state/playhead
 import ../state/pointer
 import ../state/selection
+import ../state/typing
 import ./routes { Hazards, Preview, Routes }
 
 live figures = scene.figures(document.run, playhead.time)
@@ -25,7 +25,7 @@ pub view Plate() {
     aria-label="The plate"
     class.grabbable={pointer.hovered_droplet is not none or pointer.is_dragging}
     on.pointerdown={
-      await focus.leave_field()
+      await typing.take_text_and_focus()
       if event.button == 0 { pointer.begin(event.id, square_under(event)) }
     }
     on.pointermove={pointer.move(event.id, square_under(event))}

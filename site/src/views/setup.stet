@@ -6,7 +6,7 @@ import ../rules/mixture { Reagent, reagent_count }
 import ../rules/plan { Plan }
 import ../rules/typed { whole_number }
 import ../state/document
-import ../state/editor
+import ../state/refusals
 import ./parts { Swatch }
 
 pub view Setup(on.close) {
@@ -31,7 +31,7 @@ pub view Setup(on.close) {
       at => latest(@names[at], @opened.reagent_names[at], now.reagent_names[at]),
     )
     document.replace_plan(Plan { ..now, plate, reagent_names }) catch fault {
-      @problem = editor.explain_fault(fault)
+      @problem = refusals.explain_fault(fault)
       return
     }
 

@@ -3,6 +3,7 @@ import ../picture/color { color_of }
 import ../rules/mixture { Reagent }
 import ../state/document
 import ../state/editor
+import ../state/typing
 import ./parts { Swatch }
 
 pub view Shelf() {
@@ -14,7 +15,7 @@ pub view Shelf() {
           inputmode="numeric"
           aria-label="Volume to dispense"
           value="{editor.volume}"
-          on.change={if editor.read_volume(value) is some(volume) { editor.set_volume(volume) }}
+          on.change={if typing.read_volume(value) is some(volume) { editor.set_volume(volume) }}
         />
         <span>"µL"</span>
       </span>
@@ -24,7 +25,7 @@ pub view Shelf() {
           inputmode="numeric"
           aria-label="Step to dispense at"
           value="{editor.due}"
-          on.change={if editor.read_due(value) is some(due) { editor.set_due(due) }}
+          on.change={if typing.read_due(value) is some(due) { editor.set_due(due) }}
         />
       </span>
     </header>

@@ -5,9 +5,9 @@ import ../picture/lanes { Lane }
 import ../picture/layout { wanted_height }
 import ../rules/droplet { name_of }
 import ../state/document
-import ../state/focus
 import ../state/playhead
 import ../state/selection
+import ../state/typing
 import ./parts { Swatch }
 import ./tracks { Tracks, lane_height, middle_of, tick_width }
 
@@ -42,7 +42,7 @@ pub view Timeline() {
         role="img"
         aria-label="Tracks"
         on.pointerdown={
-          await focus.leave_field()
+          await typing.take_text_and_focus()
           select_lane(event)
           start_scrubbing(event)
         }
@@ -64,7 +64,7 @@ view Ruler() {
       role="img"
       aria-label="Ruler"
       on.pointerdown={
-        await focus.leave_any_field()
+        await typing.take_text()
         start_scrubbing(event)
       }
       on.pointermove={scrub(event)}

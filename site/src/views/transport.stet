@@ -1,9 +1,9 @@
 // The buttons that play the experiment and step through it.
 import icons { Icon }
 import ../state/document
-import ../state/focus
 import ../state/playhead
-import ./parts { IconButton }
+import ../state/typing
+import ./parts { IconButton, PlayheadButton }
 import ./tracks { Legend }
 
 pub view Transport() {
@@ -29,20 +29,8 @@ pub view Transport() {
         disabled={@is_at_start}
         on.click={playhead.go_to(0)}
       />
-      <IconButton
-        label="Step back"
-        icon={icons.chevron_left}
-        disabled={@is_at_start}
-        on.pointerdown={playhead.pause()}
-        on.click={playhead.step(-1)}
-      />
-      <IconButton
-        label="Step forward"
-        icon={icons.chevron_right}
-        disabled={@is_at_end}
-        on.pointerdown={playhead.pause()}
-        on.click={playhead.step(1)}
-      />
+      <StepButton label="Step back" by={-1} disabled={@is_at_start}/>
+      <StepButton label="Step forward" by={1} disabled={@is_at_end}/>
       <IconButton
         label="Go to the end"
         icon={icons.skip_forward}
@@ -57,10 +45,23 @@ pub view Transport() {
       min="0"
       max={document.run.end}
       value={playhead.tick}
-      on.pointerdown={await focus.leave_any_field()}
+      on.pointerdown={await typing.take_text()}
       on.input={playhead.go_to(value)}
       on.keydown={if event.key.starts_with("Arrow") { event.stop_propagation() }}
     />
     <Legend/>
   </div>
+}
+
+view StepButton(label: Str, by: Int, disabled: Bool) {
+  <PlayheadButton
+    type="button"
+    class="ghost icon"
+    aria-label={label}
+    data-tip={label}
+    disabled={disabled}
+    on.click={playhead.step(by)}
+  >
+    <Icon name={if by < 0 { icons.chevron_left } else { icons.chevron_right }}/>
+  </PlayheadButton>
 }

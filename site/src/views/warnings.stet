@@ -3,8 +3,8 @@ import icons { Icon }
 import ../rules/droplet { name_of }
 import ../rules/warning { Warning }
 import ../state/document
-import ../state/focus
 import ../state/playhead
+import ../state/typing
 import ../state/warning_list
 
 pub view Warnings() {
@@ -40,7 +40,7 @@ view WarningList(warnings: [Warning], verb: Str, on.press: Warning) {
     Window.focus_match("[data-verb={verb}] > li > :last-child", at)
   }
 
-  <ul class="warnings" data-verb={verb} tabindex="-1" on.mousedown={focus.stay_in_field(event)}>
+  <ul class="warnings" data-verb={verb} tabindex="-1" on.mousedown={typing.put_off_taking(event)}>
     for at, warning in warnings key warning {
       <li>
         <WarningButton warning={warning}/>
