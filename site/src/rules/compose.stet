@@ -1,38 +1,18 @@
-// The edits that add to a plan. Each goes on from a droplet's last action by the playhead's tick,
-// and returns new steps without changing anything, so the page can preview one before it's made.
+// The edits that add to a plan. Each goes on from a droplet's last action by the playhead's tick.
 import ./droplet { Droplet }
+import ./edits { Edit, Refusal, check_start, present }
 import ./grid { Direction, Square }
 import ./ledger { Share }
 import ./meaning {
-  has_part_in, is_idle, is_possible, is_unaffected, is_walk, is_wash_after, spot_after, spot_of,
+  has_part_in, is_possible, is_unaffected, is_walk, is_wash_after, spot_after, spot_of,
 }
 import ./pathfinder { Terrain }
 import ./plan { Dose, Plan, Split, Step }
-import ./route { Fault, Stop }
+import ./route { Stop }
 import ./run { Run }
-import ./schedule { Stay, stops_in }
+import ./schedule { stops_in }
 import ./track { holding_squares, resting_place, start_of, stay_at, unused_name }
 import ./warning { Warning }
-
-// `focus` is the position of the step that the playhead should go to afterward.
-pub data Edit { steps: List<Step>, focus: Size? }
-
-// What an edit claims. Each step can still be carried out, so only the limit on their number can
-// stop the new plan from running.
-pub spec fn Edit.is_sound(self, run: Run) -> Bool {
-  is_possible(run.plan.plate, @steps) and if @focus is some(step) { step < @steps.size }
-}
-
-pub type Refusal =
-  | absent(Droplet)
-  | already_merges(Droplet)
-  | already_drains(Droplet)
-  | occupied(Square)
-  | no_names_left
-  | no_room_to_move(Droplet)
-  | no_room_to_split(Droplet)
-  | depended_on
-  | would_cause(Fault)
 
 pub fn dispense(run: Run, dose: Dose) -> Edit {
   claim if succeeds and run.plan.plate.has(dose.square) { result.is_sound(run) }
@@ -42,17 +22,6 @@ pub fn dispense(run: Run, dose: Dose) -> Edit {
   Edit {
     steps: run.plan.steps + [Step { droplet, action: :dispense(dose) }],
     focus: run.plan.steps.size,
-  }
-}
-
-// Refuses a new place or tick for a droplet to come on. One that's only passing is left to the
-// warnings, since an edit or an inserted wait can change where it is by then.
-pub fn check_start(run: Run, droplet: Droplet, dose: Dose) {
-  if dose.is_late_off_edge(run.plan.plate) { fail Refusal.would_cause(:starts_off_edge(droplet)) }
-  for step in run.plan.steps {
-    if step.action is :dispense(other) and (other.square, other.due) == (dose.square, dose.due) {
-      fail Refusal.occupied(dose.square)
-    }
   }
 }
 
@@ -96,18 +65,6 @@ pub fn travel_to(run: Run, droplet: Droplet, tick: Int, goal: Square) -> Edit {
   stop = present(run, droplet, tick).stop
   terrain = Terrain(run, stop, steps_up_to(run, stop))
   travel(run, droplet, tick, terrain.suggest(stop.square, [goal], holding_squares(run, stop)))
-}
-
-// Whether the droplet's next step from where it is at this tick is a move, with no change before
-// it.
-spec fn Edit.sends_off(self, run: Run, droplet: Droplet, tick: Int) -> Bool {
-  stay = stay_at(run, droplet, tick) else return false
-  at = stay.stop.ended_by else run.plan.steps.size
-  at < @steps.size
-    and at <= run.plan.steps.size
-    and identical(@steps[..at], run.plan.steps[..at])
-    and @steps[at].droplet == droplet
-    and @steps[at].action is :move(_)
 }
 
 // The last tick at which the droplet is still on its square, once it has been given the moves that
@@ -287,15 +244,6 @@ pub fn relocate(run: Run, droplet: Droplet, square: Square) -> Edit {
   }
 
   Edit { steps: splice(run, stop, head, square), focus: stop.began_by }
-}
-
-fn present(run: Run, droplet: Droplet, tick: Int) -> Stay {
-  claim if succeeds { identical(stay_at(run, droplet, tick), some(result)) }
-  claim if succeeds {
-    run.stays.has(result) and result.stop.droplet == droplet and result.covers(tick)
-  }
-
-  stay_at(run, droplet, tick) else fail Refusal.absent(droplet)
 }
 
 // Where in the plan a step goes, if it's to follow straight on from this stop.

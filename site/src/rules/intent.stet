@@ -1,7 +1,8 @@
 // What a press on the plate would do if it were let go now. The preview, the hint and the edit
 // itself all come from one of these, so they can't disagree.
-import ./compose { Edit, Refusal }
+import ./compose
 import ./droplet { Droplet }
+import ./edits { Edit, Refusal }
 import ./grid { Direction, Plate, Square }
 import ./plan { Dose, max_steps }
 import ./run { Run }

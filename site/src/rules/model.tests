@@ -5,6 +5,7 @@ import ./balance
 import ./compose
 import ./dismissal
 import ./droplet { Droplet }
+import ./edits { Edit, Refusal }
 import ./electrodes { energized }
 import ./grid { Direction, Plate, Square }
 import ./ledger { Share }
@@ -29,7 +30,7 @@ fn random_plan(seed: u64) -> Plan {
       edge_edit(run, edit rng)
     } else {
       random_edit(run, edit rng)
-    }) catch compose.Refusal(_) {
+    }) catch Refusal(_) {
       continue
     }
 
@@ -40,7 +41,7 @@ fn random_plan(seed: u64) -> Plan {
   run.plan
 }
 
-fn edge_edit(run: Run, edit rng: random.Rng) -> compose.Edit {
+fn edge_edit(run: Run, edit rng: random.Rng) -> Edit {
   names = droplets(run)
   if not names.is_empty() and rng.below(2) == 0 {
     return compose.drain(run, names[rng.below(names.size)])
@@ -55,7 +56,7 @@ fn edge_edit(run: Run, edit rng: random.Rng) -> compose.Edit {
   })
 }
 
-fn random_edit(run: Run, edit rng: random.Rng) -> compose.Edit {
+fn random_edit(run: Run, edit rng: random.Rng) -> Edit {
   square = plate.squares()[rng.below(plate.columns * plate.rows)]
   names = droplets(run)
   if names.size < 3 or rng.below(16) == 0 {
@@ -584,7 +585,7 @@ test "no run of edits and turns of the switch hides a place that hasn't been dis
     if rng.below(3) == 0 {
       run = Run(dismissal.with_waits(run, not run.plan.inserts_waits))
     } else {
-      made = random_edit(run, edit rng) catch compose.Refusal(_) { continue }
+      made = random_edit(run, edit rng) catch Refusal(_) { continue }
       run = Run(dismissal.with_steps(run, made.steps))
     }
 
@@ -603,7 +604,7 @@ test "no edit hides a new place, or changes a warning that it leaves alone" (
   run = with_dismissals(seed, inserts_waits)
   var rng = random.new(seed)
   for _ in 0..5 {
-    made = random_edit(run, edit rng) catch compose.Refusal(_) { continue }
+    made = random_edit(run, edit rng) catch Refusal(_) { continue }
     after = Run(dismissal.with_steps(run, made.steps))
     expect after.plan.dismissed == Set.of(dismissal.dismissed(after))
     expect hidden_places(after).difference(hidden_places(run)) == Set()

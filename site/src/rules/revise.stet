@@ -1,8 +1,8 @@
 // The edits that remove or adjust steps that are already in a plan.
-import ./compose { Edit, Refusal, check_start }
 import ./droplet { Droplet }
+import ./edits { Edit, Refusal, check_start }
 import ./ledger { Share, Volume }
-import ./meaning { has_part_in, is_idle, is_possible, is_unaffected, spot_after }
+import ./meaning { is_idle, is_possible, is_unaffected, spot_after }
 import ./mixture { Reagent }
 import ./plan { Due, Step }
 import ./route

@@ -1,6 +1,7 @@
 // What the buttons and the keys do to the selected droplet, at the playhead.
-import ../rules/compose { Edit, Refusal }
+import ../rules/compose
 import ../rules/droplet { Droplet }
+import ../rules/edits { Edit, Refusal }
 import ../rules/grid { Direction }
 import ../rules/ledger { Share }
 import ../rules/revise

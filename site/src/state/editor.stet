@@ -1,6 +1,6 @@
 // What's in hand, and carrying out the student's edits.
-import ../rules/compose { Edit, Refusal }
 import ../rules/droplet { Droplet }
+import ../rules/edits { Edit, Refusal }
 import ../rules/ledger { Volume }
 import ../rules/mixture { Reagent }
 import ../rules/plan { Due }

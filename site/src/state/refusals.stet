@@ -1,7 +1,7 @@
 // Says why an edit, or a value that's been typed, is refused.
 import widgets/toasts
-import ../rules/compose { Refusal }
 import ../rules/droplet { max_droplets, name_of }
+import ../rules/edits { Refusal }
 import ../rules/plan { max_steps }
 import ../rules/route { Fault }
 

@@ -1,6 +1,7 @@
 // The line under the plate that says what a click or a drag will do.
-import ../rules/compose { Edit, Refusal, departure }
+import ../rules/compose { departure }
 import ../rules/droplet { name_of }
+import ../rules/edits { Edit, Refusal }
 import ../rules/intent { Intent }
 import ../rules/plan { Dose, Plan }
 import ../rules/route { Fault }
