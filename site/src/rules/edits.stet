@@ -1,10 +1,10 @@
 // What every edit shares. An edit returns new steps without changing anything, so the page can
 // preview one before it's made. ./compose has those that add to a plan, and ./revise the others.
 import ./droplet { Droplet }
-import ./grid { Square }
-import ./meaning { is_possible }
+import ./grid { Direction, Square }
+import ./meaning { is_possible, is_wash_after, spot_after, spot_of }
 import ./plan { Dose, Step }
-import ./route { Fault }
+import ./route { Fault, Stop }
 import ./run { Run }
 import ./schedule { Stay }
 import ./track { stay_at }
@@ -43,7 +43,7 @@ pub type Refusal =
 
 // Refuses a new place or tick for a droplet to come on. One that's only passing is left to the
 // warnings, since an edit or an inserted wait can change where it is by then.
-pub fn check_start(run: Run, droplet: Droplet, dose: Dose) {
+internal fn check_start(run: Run, droplet: Droplet, dose: Dose) {
   if dose.is_late_off_edge(run.plan.plate) { fail Refusal.would_cause(:starts_off_edge(droplet)) }
   for step in run.plan.steps {
     if step.action is :dispense(other) and (other.square, other.due) == (dose.square, dose.due) {
@@ -53,11 +53,38 @@ pub fn check_start(run: Run, droplet: Droplet, dose: Dose) {
 }
 
 // Where the droplet is at this tick. It can't be given a step unless it's on the plate.
-pub fn present(run: Run, droplet: Droplet, tick: Int) -> Stay {
+internal fn present(run: Run, droplet: Droplet, tick: Int) -> Stay {
   claim if succeeds { identical(stay_at(run, droplet, tick), some(result)) }
   claim if succeeds {
     run.stays.has(result) and result.stop.droplet == droplet and result.covers(tick)
   }
 
   stay_at(run, droplet, tick) else fail Refusal.absent(droplet)
+}
+
+// Where in the plan a step goes, if it's to follow straight on from this stop.
+internal fn position_after(run: Run, stop: Stop) -> Size {
+  proved require stop.is_in_place(run.plan.steps)
+  claim result == (stop.ended_by else run.plan.steps.size)
+  claim is_possible(run.plan.plate, run.plan.steps[..result])
+  claim spot_after(run.plan.steps[..result], stop.droplet) == spot_of(stop.square)
+  claim is_wash_after(run.plan.steps[..result], stop.droplet) == stop.is_wash
+
+  at = stop.ended_by else run.plan.steps.size
+  proof route.stays_put(run.plan.steps, stop, at)
+  at
+}
+
+internal fn moves_of(droplet: Droplet, moves: [Direction]) -> List<Step> {
+  moves.map(direction => Step { droplet, action: :move(direction) })
+}
+
+internal fn steps_up_to(run: Run, stop: Stop) -> List<Step> {
+  proved require stop.is_in_place(run.plan.steps)
+  claim identical(result, run.plan.steps[..(stop.ended_by else run.plan.steps.size)])
+  claim is_possible(run.plan.plate, result)
+    and spot_after(result, stop.droplet) == spot_of(stop.square)
+    and is_wash_after(result, stop.droplet) == stop.is_wash
+
+  run.plan.steps[..position_after(run, stop)]
 }
