@@ -1,4 +1,5 @@
 // The edits that add to a plan. Each goes on from a droplet's last action by the playhead's tick.
+import ./clean_side { way_to_merge, with_merge }
 import ./detour { splice }
 import ./droplet { Droplet }
 import ./edits { Edit, Refusal, check_start, moves_of, position_after, present, steps_up_to }
@@ -11,7 +12,6 @@ import ./route { Stop }
 import ./run { Run }
 import ./schedule { stops_in }
 import ./track { holding_squares, resting_place, start_of, stay_at, unused_name }
-import ./warning { Warning }
 
 pub fn dispense(run: Run, dose: Dose) -> Edit {
   claim if succeeds and run.plan.plate.has(dose.square) { result.is_sound(run) }
@@ -140,65 +140,6 @@ pub fn merge(run: Run, keeper: Droplet, joiner: Droplet) -> Edit {
   steps = with_merge(run, kept, start, moves)
   proof lines_up(run, kept, start, moves)
   Edit { steps, focus: steps.size - 1 }
-}
-
-// The cheapest way to a side of the keeper, unless that brings a warning of residue and another
-// doesn't. The terrain can't judge the square where they meet, since that takes a new mixture.
-fn way_to_merge(run: Run, kept: Stop, start: Stop) -> List<Direction> {
-  claim any side: Direction {
-    is_walk(run.plan.plate, spot_of(start.square), result, spot_of(kept.square).moved(side, 2))
-  }
-
-  (plate, target) = (run.plan.plate, kept.square)
-  goals = Direction.all.filter_map(
-    side => plate.square(target.column + 2 * side.dx, target.row + 2 * side.dy)
-  )
-  terrain = Terrain(run, start, run.plan.steps)
-  usual = terrain.suggest(start.square, goals, [target])
-  known = Set.of(plain_crossings(run))
-  first = trial(run, kept, start, usual) else return usual
-  if first.crossings.all(it => known.has(it)) { return usual }
-
-  most_collisions = collisions(first)
-  clean = terrain.cleanest_ways(start.square, goals, [target], usual).filter_map(way => {
-    tried = try trial(run, kept, start, way)
-    is_clean = tried.crossings.all(it => known.has(it)) and collisions(tried) <= most_collisions
-    if is_clean { (tried.near_misses.size, way) } else { none }
-  })
-
-  (_, best) = clean.min_by(((near_misses, way)) => (near_misses, way.size)) else return usual
-  best
-}
-
-fn with_merge(run: Run, kept: Stop, start: Stop, moves: [Direction]) -> List<Step> {
-  (keeper, joiner) = (kept.droplet, start.droplet)
-  run.plan.steps + moves_of(joiner, moves) + [Step { droplet: keeper, action: :merge(joiner) }]
-}
-
-// Like any suggested route, a merge goes by the plate as it is before waits are inserted. This is
-// none if there are too many steps.
-fn trial(run: Run, kept: Stop, start: Stop, moves: [Direction]) -> Run? {
-  Run(Plan { plate: run.plan.plate, steps: with_merge(run, kept, start, moves) }) catch _ {
-    return none
-  }
-}
-
-fn plain_crossings(run: Run) -> List<Warning> {
-  if run.resolved == 0 { return copy run.crossings }
-  run.with_switch(false).crossings
-}
-
-// How often a droplet comes onto a square that another liquid is still on. That brings no warning
-// of residue, but a way is no cleaner for it.
-fn collisions(run: Run) -> Int {
-  liquids = run.stays.filter(stay => not stay.stop.is_wash)
-  liquids.sum(
-    comer => liquids.count(
-      host => host.stop.square == comer.stop.square
-        and host.covers(comer.arrives)
-        and not host.stop.mixture.is_same_liquid(comer.stop.mixture)
-    )
-  )
 }
 
 // The droplet goes from the end of its track to the edge, unless it's there already, and drains.
