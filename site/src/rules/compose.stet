@@ -7,10 +7,9 @@ import ./grid { Direction, Square }
 import ./ledger { Share }
 import ./meaning { is_possible, is_walk, spot_of }
 import ./pathfinder { Terrain }
-import ./plan { Dose, Plan, Split, Step }
+import ./plan { Dose, Split, Step }
 import ./route { Stop }
 import ./run { Run }
-import ./schedule { stops_in }
 import ./track { holding_squares, resting_place, start_of, stay_at, unused_name }
 
 pub fn dispense(run: Run, dose: Dose) -> Edit {
@@ -64,29 +63,6 @@ pub fn travel_to(run: Run, droplet: Droplet, tick: Int, goal: Square) -> Edit {
   stop = present(run, droplet, tick).stop
   terrain = Terrain(run, stop, steps_up_to(run, stop))
   travel(run, droplet, tick, terrain.suggest(stop.square, [goal], holding_squares(run, stop)))
-}
-
-// The last tick at which the droplet is still on its square, once it has been given the moves that
-// `travel` or `travel_to` made at this tick. The edit can change which waits are inserted, so this
-// is read from the run that it would lead to.
-pub fn departure(run: Run, droplet: Droplet, tick: Int, made: Edit) -> Int {
-  claim if succeeds and made.sends_off(run, droplet, tick) {
-    stay_at(run, droplet, tick) is some(now)
-      and any stay in Run(Plan { ..run.plan, steps: made.steps }).stays {
-        (stay.stop.droplet, stay.stop.square) == (droplet, now.stop.square)
-          and stay.stop.began_by == now.stop.began_by
-          and stay.leaves == result + 1
-      }
-  }
-
-  stop = present(run, droplet, tick).stop
-  first_move = position_after(run, stop)
-  edited = Run(Plan { ..run.plan, steps: made.steps })
-  proof if made.sends_off(run, droplet, tick) {
-    route.keeps_stop(run.plan.steps, stop, made.steps, stops_in(edited.stays), first_move)
-  }
-
-  edited.ticks[first_move] - 1
 }
 
 pub fn wait(run: Run, droplet: Droplet, tick: Int) -> Edit {

@@ -65,7 +65,7 @@ test "a droplet that starts somewhere else still gets to its merge" {
 }
 
 fn warnings_after(made: Edit) -> List<Text> {
-  Run(Plan { steps: made.steps }).warnings().map(summary)
+  Run(plan.Plan { steps: made.steps }).warnings().map(summary)
 }
 
 const dye_and_water = "Ada starts C5 red 1\nBo starts E5 clear 99"
@@ -158,7 +158,7 @@ test "it goes round the partner of a later merge too" {
 test "it crosses residue if that's the only way round" {
   trails = "Cy starts F1 red 1\nCy goes DDUURRRRRRRRRR\nDot starts F7 red 1\nDot goes DDRRRRRRRRRR"
   run = run_of("{blue_and_yellow}\n{trails}\nAda absorbs Bo")
-  edited = Run(Plan { steps: relocate(run, 0, square("J5")).steps })
+  edited = Run(plan.Plan { steps: relocate(run, 0, square("J5")).steps })
   expect not edited.near_misses.any(it => it.is_between(0, 1)) and edited.crossings.size == 1
 }
 

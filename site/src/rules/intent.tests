@@ -1,7 +1,7 @@
 // The claims on the edits would allow one that panicked, always refused, or erased other tracks.
 // This looks for those, by trying everything that could be pointed at or pressed.
 import random
-import ./compose { departure }
+import ./forecast { departure }
 import ./ledger { Share }
 import ./mixture { Reagent }
 import ./plan { Action, Plan, Split, Step }

@@ -7,6 +7,7 @@ import ./dismissal
 import ./droplet { Droplet }
 import ./edits { Edit, Refusal }
 import ./electrodes { energized }
+import ./forecast
 import ./grid { Direction, Plate, Square }
 import ./ledger { Share }
 import ./mixture { Reagent }
@@ -440,7 +441,7 @@ test "a droplet sets off from the tick that's foretold, wherever the playhead is
 
     // The new moves come after whatever the droplet had done by the playhead.
     done = busy_ticks(run, droplet).count(busy => busy <= tick)
-    departure = compose.departure(run, droplet, tick, made)
+    departure = forecast.departure(run, droplet, tick, made)
     expect departure == busy_ticks(edited, droplet)[done] - 1
 
     frames = play(made.steps, edited.waits)

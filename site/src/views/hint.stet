@@ -1,11 +1,10 @@
 // The line under the plate that says what a click or a drag will do.
-import ../rules/compose { departure }
 import ../rules/droplet { name_of }
 import ../rules/edits { Edit, Refusal }
+import ../rules/forecast { arrival, departure }
 import ../rules/intent { Intent }
-import ../rules/plan { Dose, Plan }
+import ../rules/plan { Dose }
 import ../rules/route { Fault }
-import ../rules/run { Run }
 import ../rules/track { stay_at }
 import ../state/document
 import ../state/editor
@@ -51,11 +50,10 @@ fn promise(intent: Intent) -> Text {
   }
 }
 
-// The edit can bring inserted waits, so the step is read from the run that it would lead to.
 fn timing(dose: Dose, made: Edit) -> Text {
   if dose.due == 0 { return "" }
 
-  tick = Run(Plan { ..document.plan, steps: made.steps }).ticks[made.steps.size - 1]
+  tick = arrival(document.run, made)
   if tick == dose.due {
     " at step {tick}"
   } else {
