@@ -5,85 +5,17 @@ import ./balance
 import ./compose
 import ./dismissal
 import ./droplet { Droplet }
-import ./edits { Edit, Refusal }
+import ./edits { Refusal }
 import ./electrodes { energized }
 import ./forecast
-import ./grid { Direction, Plate, Square }
-import ./ledger { Share }
+import ./generator { plate, random_edit, random_plan, random_square }
+import ./grid { Direction, Square }
 import ./mixture { Reagent }
 import ./plan { Dose, Plan, Step }
-import ./revise
 import ./run { Run }
 import ./schedule { Stay }
 import ./track { drained_by, droplets, resting_places, stay_at, stays_of }
 import ./warning { Warning }
-
-const plate = Plate { columns: 9, rows: 7 }
-
-// Builds a plan as a student might, by edits at any point in any track.
-fn random_plan(seed: u64) -> Plan {
-  var rng = random.new(seed)
-  var run = Run(Plan { plate, steps: [] })
-  for round in 0..24 + Int(seed % 25) {
-    // Drains come late, or too few droplets would be left to merge and split.
-    is_at_edge = round >= 24 and rng.below(2) == 0
-    made = (if is_at_edge {
-      edge_edit(run, edit rng)
-    } else {
-      random_edit(run, edit rng)
-    }) catch Refusal(_) {
-      continue
-    }
-
-    // No edit that's accepted may leave a plan that can't be followed.
-    run = Run(Plan { plate, steps: made.steps })
-  }
-
-  run.plan
-}
-
-fn edge_edit(run: Run, edit rng: random.Rng) -> Edit {
-  names = droplets(run)
-  if not names.is_empty() and rng.below(2) == 0 {
-    return compose.drain(run, names[rng.below(names.size)])
-  }
-
-  edges = plate.squares().filter(square => plate.has_on_edge(square))
-  compose.dispense(run, Dose {
-    square: edges[rng.below(edges.size)],
-    reagent: if rng.below(2) == 0 { :wash } else { Reagent.all[rng.below(3)] },
-    volume: 1,
-    due: rng.below(12),
-  })
-}
-
-fn random_edit(run: Run, edit rng: random.Rng) -> Edit {
-  square = plate.squares()[rng.below(plate.columns * plate.rows)]
-  names = droplets(run)
-  if names.size < 3 or rng.below(16) == 0 {
-    return compose.dispense(run, Dose {
-      square,
-      reagent: Reagent.all[rng.below(3)],
-      volume: 1 + rng.below(3),
-    })
-  }
-
-  (droplet, other) = (names[rng.below(names.size)], names[rng.below(names.size)])
-  tick = if rng.below(2) == 0 { run.end } else { rng.below(run.end + 1) }
-  direction = Direction.all[rng.below(4)]
-  match rng.below(14) {
-    0 | 1 => compose.travel_to(run, droplet, tick, square)
-    2 | 3 => compose.travel(run, droplet, tick, [direction, direction])
-    4 | 5 =>
-      compose.split(run, droplet, tick, direction, Share { part: 1, whole: 2 + rng.below(2) })
-    6 | 7 | 8 if other != droplet => compose.merge(run, droplet, other)
-    9 => compose.relocate(run, droplet, square)
-    10 => revise.remove_step(run, droplet, tick)
-    11 => revise.end_track(run, droplet, tick)
-    12 if rng.below(3) == 0 => revise.remove_droplet(run, droplet)
-    else => compose.wait(run, droplet, tick)
-  }
-}
 
 // The model counts in units so small that no split of a generated plan leaves a remainder.
 const units_per_microliter: i128 = 2_821_109_907_456
@@ -241,12 +173,6 @@ fn amount_in(drops: [Drop], reagent: Reagent) -> Text {
   ratio(drops.sum(drop => drop.units[Int(reagent)]), units_per_microliter)
 }
 
-test "some of those plans have drains, and late starts that are held back" {
-  runs = List.filled_by(60, seed => Run(Plan { ..random_plan(u64(seed)), inserts_waits: true }))
-  expect runs.count(run => run.plan.steps.any(step => step.action is :drain)) >= 20
-  expect runs.count(run => run.stays.any(stay => run.waits_off_plate(stay) > 0)) >= 3
-}
-
 fn ratio(top: i128, bottom: i128) -> Text {
   var factor = top, rest = bottom
   while rest != 0 { (factor, rest) = (rest, factor % rest) }
@@ -363,11 +289,6 @@ test "the ticks that are warned are the same whichever name survives a merge" (s
   }
 }
 
-test "some of those plans have a droplet that crosses its own earlier residue" {
-  runs = List.filled_by(60, seed => Run(random_plan(u64(seed))))
-  expect runs.count(run => run.crossings.any(it => it.droplet == it.other)) >= 3
-}
-
 // The same timing, with a Wait for each tick at which a droplet is idle or held back.
 fn with_every_wait(run: Run) -> List<Step> {
   var steps = List<Step>()
@@ -433,7 +354,7 @@ test "a droplet sets off from the tick that's foretold, wherever the playhead is
   for droplet in droplets(run) {
     tick = rng.below(run.end + 1)
     start = (stay_at(run, droplet, tick) else continue).stop.square
-    goal = plate.squares()[rng.below(plate.columns * plate.rows)]
+    goal = random_square(edit rng)
     if goal == start { continue }
 
     made = compose.travel_to(run, droplet, tick, goal)
@@ -477,7 +398,7 @@ test "two droplets are kept apart whenever any waits could do it" (seed: u64) {
     })
 
     for _ in 0..3 {
-      goal = plate.squares()[rng.below(plate.columns * plate.rows)]
+      goal = random_square(edit rng)
       run = Run(Plan { plate, steps: compose.travel_to(run, droplet, run.end, goal).steps })
     }
   }
