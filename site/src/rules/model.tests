@@ -10,7 +10,7 @@ import ./electrodes { energized }
 import ./forecast
 import ./generator { plate, random_edit, random_plan, random_square }
 import ./grid { Direction, Square }
-import ./mixture { Reagent }
+import ./mixture { Reagent, bottle_count }
 import ./plan { Dose, Plan, Step }
 import ./run { Run }
 import ./schedule { Stay }
@@ -68,7 +68,7 @@ fn take_step(edit frame: Frame, step: Step) {
       frame[step.droplet] = Drop {
         column: (one.column + another.column) / 2,
         row: (one.row + another.row) / 2,
-        units: List.filled_by(7, at => one.units[at] + another.units[at]),
+        units: List.filled_by(bottle_count, at => one.units[at] + another.units[at]),
       }
     }
     :split(split) => {
@@ -212,7 +212,10 @@ test "near misses are reported at just the ticks where the model has them" (
 
 fn is_other_liquid(one: Drop, another: Drop) -> Bool {
   List
-    .filled_by(7, at => one.units[at] * another.volume() - another.units[at] * one.volume())
+    .filled_by(
+      bottle_count,
+      at => one.units[at] * another.volume() - another.units[at] * one.volume(),
+    )
     .any(it => it != 0)
 }
 
@@ -454,23 +457,24 @@ test "dismissals follow their warnings when every droplet is given a wait at its
     == run.warnings().map(it => run.plan.dismissed.has(it))
 }
 
-// Where a droplet is, in a warning's place.
-type Spot = (Int, Int, Int)
+data Position { droplet: Int, column: Int, row: Int }
 
-fn spot_in(frame: Frame, droplet: Int) -> Spot {
-  (droplet, frame[droplet].column, frame[droplet].row)
+// One of the places of a warning. In a near miss, the droplets are in the order of their names. In
+// a crossing, `other` is the droplet that left the residue.
+data Encounter { is_near_miss: Bool, one: Position, other: Position }
+
+fn position_in(frame: Frame, droplet: Int) -> Position {
+  Position { droplet, column: frame[droplet].column, row: frame[droplet].row }
 }
 
-// Whether it's a near miss, and a spot for each of the two droplets.
-type Place = (Bool, Spot, Spot)
-
-fn places_of(frames: [(Frame, List<Step>)], warning: Warning) -> Set<Place> {
-  var places = Set<Place>()
+fn encounters_of(frames: [(Frame, List<Step>)], warning: Warning) -> Set<Encounter> {
+  var found = Set<Encounter>()
   for tick in warning.from..=warning.to {
     (frame, taken) = frames[tick]
     if not warning.is_near_miss() {
-      spot = spot_in(frame, warning.droplet)
-      places.add((false, spot, (warning.other, spot.1, spot.2)))
+      crosser = position_in(frame, warning.droplet)
+      residue = Position { ..crosser, droplet: warning.other }
+      found.add(Encounter { is_near_miss: false, one: crosser, other: residue })
       continue
     }
 
@@ -480,20 +484,22 @@ fn places_of(frames: [(Frame, List<Step>)], warning: Warning) -> Set<Place> {
         and not taken.any(step => cast_of(step).has(one) and cast_of(step).has(another))
       for moment in (if is_behind { tick - 1 } else { tick })..=tick {
         if frames[moment].0.get(another) is some(other) and drop.distance_to(other) <= 1 {
-          spots = [spot_in(frame, one), spot_in(frames[moment].0, another)].sorted()
-          places.add((true, spots[0], spots[1]))
+          pair = [position_in(frame, one), position_in(frames[moment].0, another)].sorted_by(
+            it => it.droplet
+          )
+          found.add(Encounter { is_near_miss: true, one: pair[0], other: pair[1] })
         }
       }
     }
   }
 
-  places
+  found
 }
 
-fn hidden_places(run: Run) -> Set<Place> {
+fn hidden_places(run: Run) -> Set<Encounter> {
   frames = play(run.plan.steps, run.waits)
-  var places = Set<Place>()
-  for warning in dismissal.dismissed(run) { places = places.union(places_of(frames, warning)) }
+  var places = Set<Encounter>()
+  for warning in dismissal.dismissed(run) { places = places.union(encounters_of(frames, warning)) }
   places
 }
 
@@ -514,7 +520,7 @@ test "no run of edits and turns of the switch hides a place that hasn't been dis
     expect hidden_places(run).difference(seen) == Set()
     if dismissal.listed(run).first() is some(warning) {
       run = Run(dismissal.dismiss(run.plan, warning))
-      seen = seen.union(places_of(play(run.plan.steps, run.waits), warning))
+      seen = seen.union(encounters_of(play(run.plan.steps, run.waits), warning))
     }
   }
 }
