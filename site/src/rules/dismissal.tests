@@ -1,5 +1,10 @@
+import random
+import ./edits { Refusal }
+import ./generator { random_edit, random_plan }
 import ./helpers { run_of, summary }
+import ./model
 import ./script { steps_from }
+import ./track { stays_of }
 
 const trail = "Ada starts A5 blue 2\nAda goes RRRRRRRRRRRRRRR\nAda drains"
 
@@ -153,4 +158,100 @@ test "a near miss that the switch shrinks is dismissed on both sides, until it's
 
   restored = Run(restore(waiting.plan, waiting.warnings()[0]))
   expect shown(switched(restored)) == ["touch Ada Bo 0-3 B3", "brush Cy Bo 1-2 D2"]
+}
+
+// A generated run, with about half of its warnings dismissed.
+fn with_dismissals(seed: u64, inserts_waits: Bool) -> Run {
+  var rng = random.new(seed)
+  run = Run(Plan { ..random_plan(seed), inserts_waits })
+  Run(Plan { ..run.plan, dismissed: Set.of(run.warnings().filter(_ => rng.below(2) == 0)) })
+}
+
+test "dismissing moves just that warning and changes no run, and restoring undoes it" (
+  seed: u64,
+  inserts_waits: Bool,
+) {
+  run = with_dismissals(seed, inserts_waits)
+  before = listed(run)
+  warning = before.first() else return
+  after = Run(dismiss(run.plan, warning))
+  expect listed(after) == before[1..] and after.warnings() == run.warnings()
+  expect (after.stays, after.ticks, after.waits) == (run.stays, run.ticks, run.waits)
+  expect restore(after.plan, warning) == run.plan
+}
+
+test "turning the switch and back leaves the dismissals as they were" (
+  seed: u64,
+  inserts_waits: Bool,
+) {
+  run = with_dismissals(seed, inserts_waits)
+  expect with_waits(switched(run), inserts_waits) == run.plan
+}
+
+test "dismissals follow their warnings when every droplet is given a wait at its start" (
+  seed: u64,
+) {
+  run = with_dismissals(seed, false)
+  var steps = List<Step>()
+  for step in run.plan.steps {
+    steps.push(step)
+    if edit steps[steps.size - 1].action is :dispense(dose) {
+      if dose.due > 0 { dose.due += 1 } else { steps.push(Step { ..step, action: :wait }) }
+    }
+  }
+
+  later = Run(with_steps(run, steps))
+  expect later.warnings().map(it => later.plan.dismissed.has(it))
+    == run.warnings().map(it => run.plan.dismissed.has(it))
+}
+
+// Where the dismissed warnings happen, by the model's account and not by ./place.
+fn hidden_places(run: Run) -> Set<model.Encounter> {
+  frames = model.play(run.plan.steps, run.waits)
+  var places = Set<model.Encounter>()
+  for warning in dismissed(run) { places = places.union(model.encounters_of(frames, warning)) }
+  places
+}
+
+test "no run of edits and turns of the switch hides a place that hasn't been dismissed" (
+  seed: u64,
+  inserts_waits: Bool,
+) {
+  var run = with_dismissals(seed, inserts_waits), rng = random.new(seed)
+  var seen = hidden_places(run)
+  for _ in 0..8 {
+    if rng.below(3) == 0 {
+      run = Run(with_waits(run, not run.plan.inserts_waits))
+    } else {
+      made = random_edit(run, edit rng) catch Refusal(_) { continue }
+      run = Run(with_steps(run, made.steps))
+    }
+
+    expect hidden_places(run).difference(seen) == Set()
+    if listed(run).first() is some(warning) {
+      run = Run(dismiss(run.plan, warning))
+      seen = seen.union(model.encounters_of(model.play(run.plan.steps, run.waits), warning))
+    }
+  }
+}
+
+test "no edit hides a new place, or changes a warning that it leaves alone" (
+  seed: u64,
+  inserts_waits: Bool,
+) {
+  run = with_dismissals(seed, inserts_waits)
+  var rng = random.new(seed)
+  for _ in 0..5 {
+    made = random_edit(run, edit rng) catch Refusal(_) { continue }
+    after = Run(with_steps(run, made.steps))
+    expect after.plan.dismissed == Set.of(dismissed(after))
+    expect hidden_places(after).difference(hidden_places(run)) == Set()
+    for warning in after.warnings() {
+      is_dismissed = after.plan.dismissed.has(warning)
+      cast = [warning.droplet, warning.other]
+      if run.warnings().has(warning) and cast.all(it => stays_of(after, it) == stays_of(run, it)) {
+        expect is_dismissed == run.plan.dismissed.has(warning)
+      }
+    }
+  }
 }

@@ -3,12 +3,10 @@
 import random
 import ./balance
 import ./compose
-import ./dismissal
 import ./droplet { Droplet }
-import ./edits { Refusal }
 import ./electrodes { energized }
 import ./forecast
-import ./generator { plate, random_edit, random_plan, random_square }
+import ./generator { plate, random_plan, random_square }
 import ./grid { Direction, Square }
 import ./mixture { Reagent, bottle_count }
 import ./plan { Dose, Plan, Step }
@@ -20,9 +18,9 @@ import ./warning { Warning }
 // The model counts in units so small that no split of a generated plan leaves a remainder.
 const units_per_microliter: i128 = 2_821_109_907_456
 
-data Drop { column: Int, row: Int, units: List<i128> }
+pub data Drop { column: Int, row: Int, units: List<i128> }
 
-type Frame = Map<Int, Drop>
+pub type Frame = Map<Int, Drop>
 
 fn Drop.moved(self, direction: Direction, sign: Int = 1) -> Drop {
   Drop { ..self, column: @column + sign * direction.dx, row: @row + sign * direction.dy }
@@ -90,7 +88,7 @@ fn take_step(edit frame: Frame, step: Step) {
 // The plate at each tick, and the steps that led to it. At each tick, every step whose droplets
 // have nothing earlier to do either uses up one of its waits or is taken. A late start has a wait
 // for each tick before it's due.
-fn play(steps: [Step], waits: [Size]) -> List<(Frame, List<Step>)> {
+pub fn play(steps: [Step], waits: [Size]) -> List<(Frame, List<Step>)> {
   var frame = Frame(), pending = List<(Step, Int)>()
   for at, step in steps {
     match step.action {
@@ -411,63 +409,17 @@ test "two droplets are kept apart whenever any waits could do it" (seed: u64) {
   expect waiting.near_misses.is_empty() == can_keep_apart(routes[0], routes[1])
 }
 
-// A generated run, with about half of its warnings dismissed.
-fn with_dismissals(seed: u64, inserts_waits: Bool) -> Run {
-  var rng = random.new(seed)
-  run = Run(Plan { ..random_plan(seed), inserts_waits })
-  Run(Plan { ..run.plan, dismissed: Set.of(run.warnings().filter(_ => rng.below(2) == 0)) })
-}
-
-test "dismissing moves just that warning and changes no run, and restoring undoes it" (
-  seed: u64,
-  inserts_waits: Bool,
-) {
-  run = with_dismissals(seed, inserts_waits)
-  listed = dismissal.listed(run)
-  warning = listed.first() else return
-  after = Run(dismissal.dismiss(run.plan, warning))
-  expect dismissal.listed(after) == listed[1..] and after.warnings() == run.warnings()
-  expect (after.stays, after.ticks, after.waits) == (run.stays, run.ticks, run.waits)
-  expect dismissal.restore(after.plan, warning) == run.plan
-}
-
-test "turning the switch and back leaves the dismissals as they were" (
-  seed: u64,
-  inserts_waits: Bool,
-) {
-  run = with_dismissals(seed, inserts_waits)
-  switched = Run(dismissal.with_waits(run, not inserts_waits))
-  expect dismissal.with_waits(switched, inserts_waits) == run.plan
-}
-
-test "dismissals follow their warnings when every droplet is given a wait at its start" (
-  seed: u64,
-) {
-  run = with_dismissals(seed, false)
-  var steps = List<Step>()
-  for step in run.plan.steps {
-    steps.push(step)
-    if edit steps[steps.size - 1].action is :dispense(dose) {
-      if dose.due > 0 { dose.due += 1 } else { steps.push(Step { ..step, action: :wait }) }
-    }
-  }
-
-  later = Run(dismissal.with_steps(run, steps))
-  expect later.warnings().map(it => later.plan.dismissed.has(it))
-    == run.warnings().map(it => run.plan.dismissed.has(it))
-}
-
-data Position { droplet: Int, column: Int, row: Int }
+pub data Position { droplet: Int, column: Int, row: Int }
 
 // One of the places of a warning. In a near miss, the droplets are in the order of their names. In
 // a crossing, `other` is the droplet that left the residue.
-data Encounter { is_near_miss: Bool, one: Position, other: Position }
+pub data Encounter { is_near_miss: Bool, one: Position, other: Position }
 
 fn position_in(frame: Frame, droplet: Int) -> Position {
   Position { droplet, column: frame[droplet].column, row: frame[droplet].row }
 }
 
-fn encounters_of(frames: [(Frame, List<Step>)], warning: Warning) -> Set<Encounter> {
+pub fn encounters_of(frames: [(Frame, List<Step>)], warning: Warning) -> Set<Encounter> {
   var found = Set<Encounter>()
   for tick in warning.from..=warning.to {
     (frame, taken) = frames[tick]
@@ -494,56 +446,6 @@ fn encounters_of(frames: [(Frame, List<Step>)], warning: Warning) -> Set<Encount
   }
 
   found
-}
-
-fn hidden_places(run: Run) -> Set<Encounter> {
-  frames = play(run.plan.steps, run.waits)
-  var places = Set<Encounter>()
-  for warning in dismissal.dismissed(run) { places = places.union(encounters_of(frames, warning)) }
-  places
-}
-
-test "no run of edits and turns of the switch hides a place that hasn't been dismissed" (
-  seed: u64,
-  inserts_waits: Bool,
-) {
-  var run = with_dismissals(seed, inserts_waits), rng = random.new(seed)
-  var seen = hidden_places(run)
-  for _ in 0..8 {
-    if rng.below(3) == 0 {
-      run = Run(dismissal.with_waits(run, not run.plan.inserts_waits))
-    } else {
-      made = random_edit(run, edit rng) catch Refusal(_) { continue }
-      run = Run(dismissal.with_steps(run, made.steps))
-    }
-
-    expect hidden_places(run).difference(seen) == Set()
-    if dismissal.listed(run).first() is some(warning) {
-      run = Run(dismissal.dismiss(run.plan, warning))
-      seen = seen.union(encounters_of(play(run.plan.steps, run.waits), warning))
-    }
-  }
-}
-
-test "no edit hides a new place, or changes a warning that it leaves alone" (
-  seed: u64,
-  inserts_waits: Bool,
-) {
-  run = with_dismissals(seed, inserts_waits)
-  var rng = random.new(seed)
-  for _ in 0..5 {
-    made = random_edit(run, edit rng) catch Refusal(_) { continue }
-    after = Run(dismissal.with_steps(run, made.steps))
-    expect after.plan.dismissed == Set.of(dismissal.dismissed(after))
-    expect hidden_places(after).difference(hidden_places(run)) == Set()
-    for warning in after.warnings() {
-      is_dismissed = after.plan.dismissed.has(warning)
-      cast = [warning.droplet, warning.other]
-      if run.warnings().has(warning) and cast.all(it => stays_of(after, it) == stays_of(run, it)) {
-        expect is_dismissed == run.plan.dismissed.has(warning)
-      }
-    }
-  }
 }
 
 // The shortest way to each square that keeps off every other liquid's squares, and clear of every
