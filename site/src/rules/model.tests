@@ -1,18 +1,14 @@
 // Plays generated experiments on a slow, plain model, one tick at a time, and compares it with the
-// real rules. The model shares none of their code for times, mixtures or warnings.
-import random
+// real rules. The model shares none of their code for times, mixtures or warnings. The tests of
+// waits, forecasts, dismissals and clean sides also use it, from their own files.
 import ./balance
-import ./compose
-import ./droplet { Droplet }
 import ./electrodes { energized }
-import ./forecast
-import ./generator { plate, random_plan, random_square }
+import ./generator { random_plan }
 import ./grid { Direction, Square }
 import ./mixture { Reagent, bottle_count }
-import ./plan { Dose, Plan, Step }
+import ./plan { Plan, Step }
 import ./run { Run }
-import ./schedule { Stay }
-import ./track { drained_by, droplets, resting_places, stay_at, stays_of }
+import ./track { drained_by, droplets, stay_at }
 import ./warning { Warning }
 
 // The model counts in units so small that no split of a generated plan leaves a remainder.
@@ -26,7 +22,7 @@ fn Drop.moved(self, direction: Direction, sign: Int = 1) -> Drop {
   Drop { ..self, column: @column + sign * direction.dx, row: @row + sign * direction.dy }
 }
 
-fn Drop.distance_to(self, other: Drop) -> Int {
+pub fn Drop.distance_to(self, other: Drop) -> Int {
   max((@column - other.column).abs(), (@row - other.row).abs())
 }
 
@@ -34,7 +30,7 @@ fn Drop.volume(self) -> i128 { @units.sum() }
 
 fn Drop.is_wash(self) -> Bool { @units[Int(Reagent.wash)] > 0 }
 
-fn cast_of(step: Step) -> List<Int> {
+pub fn cast_of(step: Step) -> List<Int> {
   match step.action {
     :merge(joiner) => [step.droplet, joiner]
     :split(split) => [step.droplet, split.child]
@@ -261,154 +257,6 @@ test "crossings are reported at just the ticks where the model has them" (
   }
 }
 
-// The same plan, but for the name that survives the merge at this position.
-fn with_other_name(steps: [Step], at: Size, keeper: Droplet, joiner: Droplet) -> List<Step> {
-  later = steps[at + 1..].map(step => Step {
-    droplet: if step.droplet == keeper { joiner } else { step.droplet },
-    action: if step.action == :merge(keeper) { :merge(joiner) } else { step.action },
-  })
-
-  steps[..at] + [Step { droplet: joiner, action: :merge(keeper) }] + later
-}
-
-fn ticks_of(warnings: [Warning]) -> Set<Int> {
-  var ticks = Set<Int>()
-  for warning in warnings {
-    for tick in warning.from..=warning.to { ticks.add(tick) }
-  }
-
-  ticks
-}
-
-test "the ticks that are warned are the same whichever name survives a merge" (seed: u64) {
-  run = Run(random_plan(seed))
-  for at, step in run.plan.steps {
-    :merge(joiner) = step.action else continue
-    renamed = Run(Plan { plate, steps: with_other_name(run.plan.steps, at, step.droplet, joiner) })
-    expect ticks_of(renamed.crossings) == ticks_of(run.crossings)
-    expect ticks_of(renamed.near_misses) == ticks_of(run.near_misses)
-  }
-}
-
-// The same timing, with a Wait for each tick at which a droplet is idle or held back.
-fn with_every_wait(run: Run) -> List<Step> {
-  var steps = List<Step>()
-  for at, step in run.plan.steps {
-    for stay in run.stays {
-      if stay.stop.ended_by == at { steps.append(waits_during(stay, run.ticks[at])) }
-    }
-
-    steps.push(step)
-    if edit steps[steps.size - 1].action is :dispense(dose) { dose.due = run.ticks[at] }
-  }
-
-  steps + resting_places(run).flat_map(stay => waits_during(stay, run.end + 1))
-}
-
-fn waits_during(stay: Stay, end: Int) -> List<Step> {
-  List.filled(end - stay.arrives - 1, Step { droplet: stay.stop.droplet, action: :wait })
-}
-
-test "the warnings are the same whether a droplet waits or is idle" (
-  seed: u64,
-  inserts_waits: Bool,
-) {
-  idle = Run(Plan { ..random_plan(seed), inserts_waits })
-  waiting = Run(Plan { plate, steps: with_every_wait(idle) })
-  expect waiting.end == idle.end
-  expect Set.of(waiting.warnings()) == Set.of(idle.warnings())
-}
-
-fn route_in(frames: [(Frame, List<Step>)], droplet: Int) -> List<Drop> {
-  var route = List<Drop>()
-  for (frame, _) in frames {
-    if frame.get(droplet) is some(drop) and route.last() != drop { route.push(drop) }
-  }
-
-  route
-}
-
-test "inserted waits change no droplet's squares or contents in the model" (seed: u64) {
-  run = Run(Plan { ..random_plan(seed), inserts_waits: true })
-  (plain, waiting) = (play(run.plan.steps, run.waits.map(_ => 0)), play(run.plan.steps, run.waits))
-  for droplet in droplets(run) {
-    expect route_in(waiting, droplet) == route_in(plain, droplet)
-  }
-}
-
-// The ticks at which a droplet has a part in a step, leaving out a dispense at tick 0.
-fn busy_ticks(run: Run, droplet: Int) -> List<Int> {
-  var ticks = List<Int>()
-  for tick, (_, taken) in play(run.plan.steps, run.waits) {
-    if taken.flat_map(cast_of).has(droplet) { ticks.push(tick) }
-  }
-
-  ticks
-}
-
-test "a droplet sets off from the tick that's foretold, wherever the playhead is" (
-  seed: u64,
-  inserts_waits: Bool,
-) {
-  run = Run(Plan { ..random_plan(seed), inserts_waits })
-  var rng = random.new(seed)
-  for droplet in droplets(run) {
-    tick = rng.below(run.end + 1)
-    start = (stay_at(run, droplet, tick) else continue).stop.square
-    goal = random_square(edit rng)
-    if goal == start { continue }
-
-    made = compose.travel_to(run, droplet, tick, goal)
-    edited = Run(Plan { ..run.plan, steps: made.steps })
-
-    // The new moves come after whatever the droplet had done by the playhead.
-    done = busy_ticks(run, droplet).count(busy => busy <= tick)
-    departure = forecast.departure(run, droplet, tick, made)
-    expect departure == busy_ticks(edited, droplet)[done] - 1
-
-    frames = play(made.steps, edited.waits)
-    (before, after) = (frames[departure].0[droplet], frames[departure + 1].0[droplet])
-    expect (before.column, before.row) == (start.column, start.row)
-    expect before.distance_to(after) == 1
-  }
-}
-
-// Tries every way of interleaving two routes. `reached[i][j]` says whether the first droplet can be
-// at its square i while the second is at its square j, with no near miss so far.
-fn can_keep_apart(one: [Square], another: [Square]) -> Bool {
-  var reached = List.filled(one.size, List.filled(another.size, false))
-  for i, here in one {
-    for j, there in another {
-      is_reachable =
-        (i == 0 and j == 0) or (i > 0 and reached[i - 1][j]) or (j > 0 and reached[i][j - 1])
-      reached[i][j] = is_reachable and not here.is_near(there)
-    }
-  }
-
-  reached[one.size - 1][another.size - 1]
-}
-
-test "two droplets are kept apart whenever any waits could do it" (seed: u64) {
-  var rng = random.new(seed)
-  var run = Run(Plan { plate, steps: [] })
-  for droplet in 0..2 {
-    start = Square { column: droplet * 8, row: rng.below(plate.rows) }
-    run = Run(Plan {
-      plate,
-      steps: compose.dispense(run, Dose { square: start, reagent: :blue, volume: 1 }).steps,
-    })
-
-    for _ in 0..3 {
-      goal = random_square(edit rng)
-      run = Run(Plan { plate, steps: compose.travel_to(run, droplet, run.end, goal).steps })
-    }
-  }
-
-  routes = [0, 1].map(droplet => stays_of(run, droplet).map(stay => stay.stop.square))
-  waiting = Run(Plan { ..run.plan, inserts_waits: true })
-  expect waiting.near_misses.is_empty() == can_keep_apart(routes[0], routes[1])
-}
-
 pub data Position { droplet: Int, column: Int, row: Int }
 
 // One of the places of a warning. In a near miss, the droplets are in the order of their names. In
@@ -446,76 +294,4 @@ pub fn encounters_of(frames: [(Frame, List<Step>)], warning: Warning) -> Set<Enc
   }
 
   found
-}
-
-// The shortest way to each square that keeps off every other liquid's squares, and clear of every
-// droplet that rests.
-fn plain_ways(run: Run, start: Stay) -> Map<Square, List<Direction>> {
-  var ways = Map<Square, List<Direction>>(), pending = Deque<Square>()
-  ways[start.stop.square] = []
-  pending.push_back(start.stop.square)
-  while pending.pop_front() is some(here) {
-    for direction in Direction.all {
-      next = plate.next_to(here, direction) else continue
-      is_soiled = run.stays.any(
-        it => it.stop.square == next and not it.stop.mixture.is_same_liquid(start.stop.mixture)
-      )
-      if ways.has(next) or is_soiled or is_beside_a_rest(run, start, next) { continue }
-      ways[next] = ways[here] + [direction]
-      pending.push_back(next)
-    }
-  }
-
-  ways
-}
-
-fn is_beside_a_rest(run: Run, mover: Stay, square: Square) -> Bool {
-  resting_places(run).any(it => it != mover and it.stop.square.is_near(square))
-}
-
-fn adds_a_crossing(run: Run, steps: [Step]) -> Bool {
-  Run(Plan { ..run.plan, steps }).crossings.any(it => not run.crossings.has(it))
-}
-
-// Whether a droplet shares its square with another, from the tick at which this stay begins.
-fn is_run_into(steps: [Step], stay: Stay) -> Bool {
-  frames = play(steps, steps.map(_ => 0))
-  frames[stay.arrives..].any(((frame, _)) => {
-    own = frame[stay.stop.droplet]
-    frame.any((other, drop) => other != stay.stop.droplet and drop.distance_to(own) == 0)
-  })
-}
-
-test "wherever a side is clean and clear, a suggested merge is too" (seed: u64) {
-  expect_clean_merges(seed)
-}
-
-// In these, a quicker or a slower way only turns the crossing into a collision.
-test "a side where the keeper would be run into doesn't count as clean" {
-  expect_clean_merges(each(4355068754819682619, 7163442888711387662))
-}
-
-fn expect_clean_merges(seed: u64) {
-  run = Run(random_plan(seed))
-  resting = resting_places(run).filter(it => not it.stop.is_wash)
-  for joiner in resting {
-    ways = plain_ways(run, joiner)
-    for keeper in resting.filter(it => it != joiner) {
-      merge = Step { droplet: keeper.stop.droplet, action: :merge(joiner.stop.droplet) }
-      has_clean_side = ways.any((side, way) => {
-        moves = way.map(it => Step { droplet: joiner.stop.droplet, action: :move(it) })
-        side.direction_to(keeper.stop.square, distance: 2) is not none
-          and not adds_a_crossing(run, run.plan.steps + moves + [merge])
-          and not is_run_into(run.plan.steps + moves + [merge], keeper)
-      })
-
-      if not has_clean_side { continue }
-      steps = compose.merge(run, keeper.stop.droplet, joiner.stop.droplet).steps
-      expect not adds_a_crossing(run, steps)
-      for stay in Run(Plan { plate, steps }).stays {
-        is_on_the_way = run.plan.steps.size <= stay.stop.began_by < steps.size - 1
-        if is_on_the_way { expect not is_beside_a_rest(run, joiner, stay.stop.square) }
-      }
-    }
-  }
 }

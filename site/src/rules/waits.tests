@@ -1,11 +1,14 @@
-// What inserted waits do on crowded plates. Few crowds are awkward, so each test tries many.
+// What inserted waits do on crowded plates and generated plans. Few crowds are awkward, so a test
+// may try many.
 import random
 import ./compose
 import ./droplet { name_of }
+import ./generator { random_plan, random_square }
 import ./grid { Direction, Plate, Square }
 import ./helpers { run_of }
 import ./mixture { Reagent }
-import ./plan { Plan }
+import ./model
+import ./plan { Dose, Plan }
 import ./residue { rescues }
 import ./run { Run }
 import ./schedule { schedule }
@@ -80,6 +83,43 @@ test "two droplets take turns at a spot, however long each is there" (
   (ada, bo) = (each("RL", "..").repeat(145 - fewer_for_ada), "LR".repeat(145 - fewer_for_bo))
   script = "Ada starts C7 blue 1\nAda goes UUUU{ada}DDDD\nBo starts H3 blue 1\nBo goes LLLL{bo}RRRR"
   expect run_of(script, inserts_waits: true).near_misses == []
+}
+
+// Tries every way of interleaving two routes. `reached[i][j]` says whether the first droplet can be
+// at its square i while the second is at its square j, with no near miss so far.
+fn can_keep_two_apart(one: [Square], another: [Square]) -> Bool {
+  var reached = List.filled(one.size, List.filled(another.size, false))
+  for i, here in one {
+    for j, there in another {
+      is_reachable =
+        (i == 0 and j == 0) or (i > 0 and reached[i - 1][j]) or (j > 0 and reached[i][j - 1])
+      reached[i][j] = is_reachable and not here.is_near(there)
+    }
+  }
+
+  reached[one.size - 1][another.size - 1]
+}
+
+test "two droplets are kept apart whenever any waits could do it" (seed: u64) {
+  var rng = random.new(seed)
+  plate = generator.plate
+  var run = Run(Plan { plate, steps: [] })
+  for droplet in 0..2 {
+    start = Square { column: droplet * 8, row: rng.below(plate.rows) }
+    run = Run(Plan {
+      plate,
+      steps: compose.dispense(run, Dose { square: start, reagent: :blue, volume: 1 }).steps,
+    })
+
+    for _ in 0..3 {
+      goal = random_square(edit rng)
+      run = Run(Plan { plate, steps: compose.travel_to(run, droplet, run.end, goal).steps })
+    }
+  }
+
+  routes = [0, 1].map(droplet => stays_of(run, droplet).map(stay => stay.stop.square))
+  waiting = Run(Plan { ..run.plan, inserts_waits: true })
+  expect waiting.near_misses.is_empty() == can_keep_two_apart(routes[0], routes[1])
 }
 
 // Tries every order in which the droplets could make their moves, one at a time.
@@ -188,4 +228,22 @@ test "a long queue of dyes and washes that come on too close together is spaced 
   })
 
   expect run_of(lines.join("\n"), inserts_waits: true).warnings() == []
+}
+
+fn route_in(frames: [(model.Frame, List<Step>)], droplet: Int) -> List<model.Drop> {
+  var route = List<model.Drop>()
+  for (frame, _) in frames {
+    if frame.get(droplet) is some(drop) and route.last() != drop { route.push(drop) }
+  }
+
+  route
+}
+
+test "inserted waits change no droplet's squares or contents in the model" (seed: u64) {
+  run = Run(Plan { ..random_plan(seed), inserts_waits: true })
+  (plain, waiting) =
+    (model.play(run.plan.steps, run.waits.map(_ => 0)), model.play(run.plan.steps, run.waits))
+  for droplet in track.droplets(run) {
+    expect route_in(waiting, droplet) == route_in(plain, droplet)
+  }
 }
