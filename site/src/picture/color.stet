@@ -1,5 +1,6 @@
 // The color of a mixture. Dyes absorb light, so they mix as paints do, and blue and yellow make
 // green.
+import colors
 import ../rules/mixture { Mixture, Reagent }
 
 pub data Color { red: F64, green: F64, blue: F64 }
@@ -36,6 +37,12 @@ pub fn Color.toward(self, other: Color, amount: F64) -> Color {
     green: @green * (other.green / @green).pow(amount),
     blue: @blue * (other.blue / @blue).pow(amount),
   }
+}
+
+// The form that a style, a `fill` or a `stroke` takes.
+pub fn Color.css(self) -> colors.Color {
+  (red, green, blue) = @rounded()
+  colors.rgb(u8(red), u8(green), u8(blue))
 }
 
 pub fn Color.rounded(self) -> (Int, Int, Int) { (channel(@red), channel(@green), channel(@blue)) }

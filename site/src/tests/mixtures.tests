@@ -1,4 +1,5 @@
-import test_tabs { css, wait }
+import colors
+import test_tabs { BrowserTab, css, wait }
 import ./helpers { first_visit, mixture_of, open_with, scrub }
 
 with test_tabs
@@ -47,15 +48,19 @@ test "an empty plate has no mixtures" {
   expect tab.is_visible("There are no droplets yet.")
 }
 
+fn fill_of(tab: BrowserTab, selector: Str) -> colors.Color? {
+  colors.parse(try tab.attribute(css(selector), "fill"))
+}
+
 test "a droplet, its cell in the timeline and its bar are drawn from its mixture" {
   tab = open_with("Ada starts B3 blue 1\nBo starts D3 yellow 3\nAda absorbs Bo")
   tab.click("Mixtures")
   scrub(tab, 1)
 
   // Each channel is blue's to the power 1/4, times yellow's to the power 3/4.
-  expect tab.attribute(css(".liquid circle"), "fill") == "rgb(164 205 68)"
+  expect fill_of(tab, ".liquid circle") == colors.rgb(164, 205, 68)
   expect tab.attribute(css(".cell[data-mark=merge]"), "style")?.contains("164, 205, 68") == true
-  expect tab.attribute(css(".residue [data-square=D3]"), "fill") == "rgb(255 222 44)"
+  expect fill_of(tab, ".residue [data-square=D3]") == colors.rgb(255, 222, 44)
 
   widths = tab.bounding_boxes(css(".bar span")).map(box => box.width)
   expect (widths[1] / widths[0]).round() == 3.0

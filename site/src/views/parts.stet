@@ -16,7 +16,5 @@ pub view PlayheadButton(children: view(), ...button) {
 }
 
 pub view Swatch(color: Color) {
-  (red, green, blue) = color.rounded()
-
-  <span class="swatch" style.background-color="rgb({red} {green} {blue})"></span>
+  <span class="swatch" style.background-color="{color.css()}"></span>
 }

@@ -110,13 +110,12 @@ view Residue() {
   <g class="residue">
     for stay in scene.smears(document.run, playhead.nearest_tick)
         key (stay.stop.began_by, stay.stop.droplet) {
-      (red, green, blue) = tint(stay.stop.mixture).rounded()
       at = center(stay.stop.square)
       <circle
         cx={at.x}
         cy={at.y}
         r="9"
-        fill="rgb({red} {green} {blue})"
+        fill="{tint(stay.stop.mixture).css()}"
         data-square={stay.stop.square.name()}
       />
     }
@@ -127,14 +126,12 @@ view Droplets() {
   <g class="liquid" filter="url(#liquid)">
     for figure in @figures {
       for at, blob in figure.tails + figure.bodies key at {
-        (red, green, blue) = blob.color.rounded()
-        <circle cx={blob.at.x} cy={blob.at.y} r={blob.radius} fill="rgb({red} {green} {blue})"/>
+        <circle cx={blob.at.x} cy={blob.at.y} r={blob.radius} fill="{blob.color.css()}"/>
       }
     }
   </g>
   for figure in @figures {
     body = figure.bodies[0]
-    (red, green, blue) = body.color.rounded()
     <g
       class="droplet"
       data-droplet={name_of(figure.droplet)}
@@ -142,7 +139,7 @@ view Droplets() {
     >
       <circle r={body.radius} fill="url(#gloss)"/>
       if selection.droplet == figure.droplet { <circle class="halo" r={body.radius + 3.0}/> }
-      <text stroke="rgb({red} {green} {blue})">{name_of(figure.droplet)}</text>
+      <text stroke="{body.color.css()}">{name_of(figure.droplet)}</text>
     </g>
   }
 }

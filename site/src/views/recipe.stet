@@ -8,10 +8,9 @@ import ./parts { Swatch }
 pub view Recipe(mixture: Mixture) {
   <div class="bar" aria-hidden="true">
     for reagent in mixture.ingredients() {
-      (red, green, blue) = color_of(reagent).rounded()
       <span
         style.flex-grow={mixture.concentration(reagent).to_float()}
-        style.background-color="rgb({red} {green} {blue})"
+        style.background-color="{color_of(reagent).css()}"
       ></span>
     }
   </div>

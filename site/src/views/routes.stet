@@ -17,12 +17,11 @@ pub view Routes() {
     if stay.arrives <= playhead.nearest_tick { continue }
     for position in stay.stop.sources {
       source = document.run.stays[position].stop
-      (red, green, blue) = tint(source.mixture).rounded()
       <polyline
         class="route"
         class.selected={selection.droplet == source.droplet}
         points={line_through([source.square, stay.stop.square])}
-        stroke="rgb({red} {green} {blue})"
+        stroke="{tint(source.mixture).css()}"
       />
     }
   }
@@ -64,8 +63,7 @@ pub view Preview() {
   if pointer.intent is some(intent) and pointer.hovered is some(square) {
     at = center(square)
     if intent is :dispense(dose) {
-      (red, green, blue) = color_of(dose.reagent).rounded()
-      <circle class="ghost-drop" cx={at.x} cy={at.y} r="16" fill="rgb({red} {green} {blue})"/>
+      <circle class="ghost-drop" cx={at.x} cy={at.y} r="16" fill="{color_of(dose.reagent).css()}"/>
     } else if not @squares.is_empty() {
       <circle
         class="target"

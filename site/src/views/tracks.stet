@@ -62,37 +62,33 @@ pub view Legend() {
 // The line that a lane's cells sit on. It runs on to the end if the droplet is still there.
 view Thread(lane: Lane) {
   last = lane.cells[lane.cells.size - 1]
-  (red, green, blue) = last.color.rounded()
   end = if lane.is_resting { F64(document.run.end) + 0.4 } else { F64(last.tick) }
 
   <line
     class="thread"
     x1={middle_of(F64(lane.cells[0].tick))}
     x2={middle_of(end)}
-    stroke="rgb({red} {green} {blue})"
+    stroke="{last.color.css()}"
   />
 }
 
 view LinkCurve(link: Link) {
-  (red, green, blue) = link.color.rounded()
   (start, end) = (middle_of(F64(link.tick - 1)), middle_of(F64(link.tick)))
   (from, to) = (lane_middle(link.from_lane), lane_middle(link.to_lane))
 
   <path
     class="transfer"
     d="M {start} {from} C {end} {from} {start} {to} {end} {to}"
-    stroke="rgb({red} {green} {blue})"
+    stroke="{link.color.css()}"
   />
 }
 
 view CellMark(cell: Cell) {
-  (red, green, blue) = cell.color.rounded()
-
   <Pill
     mark={cell.mark}
     data-tick={cell.tick}
     transform="translate({middle_of(F64(cell.tick))} 0)"
-    style.color="rgb({red} {green} {blue})"
+    style.color="{cell.color.css()}"
   />
 }
 
