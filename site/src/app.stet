@@ -4,7 +4,7 @@ import widgets/toasts
 import widgets/tooltips
 import ./state/focus
 import ./state/keys
-import ./state/salvage
+import ./state/salvage  // Nothing calls it, but its tasks start with the page.
 import ./state/typing
 import ./views/header { Header }
 import ./views/help { Help }

@@ -9,7 +9,7 @@ pub const max_volume = 100
 pub const max_denominator = 1000
 
 // What is dispensed at once, in microliters.
-pub type Volume = Int where 1 <= it <= max_volume, "Use a whole number from 1 to 100."
+pub type Volume = Int where 1 <= it <= max_volume
 
 // The fraction of a droplet that a split gives to the new droplet.
 pub data Share { part: Int, whole: Int } where 0 < part < whole <= max_denominator

@@ -1,7 +1,6 @@
 // What a plan's steps mean, for the claims. None of this runs, and it shares no code with ./route
 // or ./ledger, so that a mistake in those can't also be made here.
 import ./droplet { Droplet }
-import ./fraction { scales }
 import ./grid { Direction, Plate, Square }
 import ./mixture { Mixture, Reagent }
 import ./plan { Dose, Step }

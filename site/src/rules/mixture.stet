@@ -3,16 +3,16 @@ import big { Nat }
 import json { Json }
 import ./fraction { Fraction }
 
-// The bottles on the shelf. Six are known by their colors, and a plan can give those any names.
+// What's in the bottles on the shelf. All but the wash are known by their colors.
 pub type Reagent = clear | blue | yellow | red | green | violet | wash
 pub Reagent is Json
 
 pub const bottle_count = 7
 
-// This leaves out the wash.
-pub const reagent_count = 6
+// A plan can give any names to this many bottles, which are all those before the wash.
+pub const nameable_count = 6
 
-// Volumes are in microliters. Both lists have an entry for each reagent, in the shelf's order.
+// Volumes are in microliters. Both lists have an entry for each bottle, in the shelf's order.
 pub type Mixture {
   pub readonly volume: Fraction,
   amounts: List<Fraction>,

@@ -3,7 +3,7 @@ import json { Json }
 import ./droplet { Droplet }
 import ./grid { Direction, Plate, Square }
 import ./ledger { Share, Volume }
-import ./mixture { Reagent, reagent_count }
+import ./mixture { Reagent, nameable_count }
 import ./warning { Warning }
 
 // Everything is worked out again after each edit, and this keeps that quick.
@@ -37,7 +37,7 @@ pub type Action =
 
 pub data Step { droplet: Droplet, action: Action }
 
-pub type ReagentNames = List<Text> where it.size == reagent_count
+pub type ReagentNames = List<Text> where it.size == nameable_count
 
 // The tracks are interleaved in one list, in an order in which they could be carried out. So two
 // droplets can never be left waiting for each other. `dismissed` has the warnings that the student

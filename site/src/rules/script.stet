@@ -8,7 +8,7 @@
 //     Cy drains                leaves the plate
 //
 // It never reads what a user wrote, so a mistake in it is a bug, and panics.
-import ./droplet { Droplet, droplet_named }
+import ./droplet { droplet_named }
 import ./grid { Direction, Square }
 import ./ledger { Share }
 import ./mixture { Reagent }

@@ -1,6 +1,6 @@
 // Droplets of wash, and the residue that they clear.
 import json
-import test_tabs { BrowserTab, css, role }
+import test_tabs { css, role }
 import ../rules/plan { Plan }
 import ../rules/script { steps_from }
 import ./helpers {

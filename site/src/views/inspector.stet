@@ -4,7 +4,6 @@ import widgets/menus
 import ../picture/color { tint }
 import ../rules/droplet { Droplet, name_of }
 import ../rules/grid { Direction }
-import ../rules/ledger { Share }
 import ../rules/track { resting_place, resting_places, stay_at }
 import ../state/commands
 import ../state/document

@@ -2,7 +2,7 @@
 import widgets/dialog
 import ../picture/color { color_of }
 import ../rules/grid { Plate, max_columns, max_rows, min_side }
-import ../rules/mixture { Reagent, reagent_count }
+import ../rules/mixture { Reagent, nameable_count }
 import ../rules/plan { Plan }
 import ../rules/typed { whole_number }
 import ../state/document
@@ -44,7 +44,7 @@ pub view Setup(on.close) {
       <div class="fields">
         <label>"Columns" <input inputmode="numeric" value={edit @columns}/></label>
         <label>"Rows" <input inputmode="numeric" value={edit @rows}/></label>
-        for at, reagent in Reagent.all[..reagent_count] key at {
+        for at, reagent in Reagent.all[..nameable_count] key at {
           <span class="input">
             <Swatch color={color_of(reagent)}/>
             <input
